@@ -1,0 +1,93 @@
+// A bottle is a body with a flat base and a flat top, on which a round neck stands. The neck's bore
+// runs down through the glass to the top of the cavity.
+import ./outline { Outline }
+import ./solid { Band, Cut, Solid }
+import ./units { Length, Volume, in_mm, mm }
+
+// Soda-lime flint glass, in grams per cubic millimetre.
+pub const glass_density = 0.0025
+
+pub type Section = round | oval | square
+
+// A body's depth from front to back, as a percentage of its width.
+pub type DepthPercent = Int where 20 <= it <= 100
+
+// A neck is round whatever the body is, so that a pump fits it.
+pub data Neck { radius: Length, bore_radius: Length, height: Length }
+
+// Everything about a bottle but its cavity. `oval_depth` is kept while another section is chosen.
+pub data Outside { outline: Outline, section: Section, oval_depth: DepthPercent, neck: Neck }
+
+// The cavity has the same cross section as the outside.
+pub data Bottle { outside: Outside, cavity: Outline }
+
+// The bottle that a new design starts from, which has a thick base and sloping shoulders.
+pub fn Bottle.starter() -> Bottle {
+  Bottle {
+    outside: Outside {
+      outline: Outline.in_mm([(19, 0), (23, 6), (26, 34), (24, 50), (14, 60)]),
+      section: :round,
+      oval_depth: 60,
+      neck: Neck { radius: 750, bore_radius: 4 * mm, height: 12 * mm },
+    },
+    cavity: Outline.in_mm([(12, 10), (18, 15), (22, 34), (20, 48), (10, 56)]),
+  }
+}
+
+pub fn Outside.depth_percent(self) -> DepthPercent {
+  match @section {
+    :round | :square => 100
+    :oval => @oval_depth
+  }
+}
+
+// The height of the lip.
+pub fn Outside.height(self) -> Int { @outline.top().height + @neck.height }
+
+fn Outside.cut(self) -> Cut {
+  match @section {
+    :round | :oval => :ellipse(F64(@depth_percent()) / 100.0)
+    :square => :square
+  }
+}
+
+// Returns the solid inside `profile`, with a round column from its top up to the lip.
+fn Outside.solid_of(self, profile: Outline, column_radius: Length) -> Solid {
+  var bands = List<Band>()
+  for i in 1..profile.points.size {
+    (low, high) = (profile.points[i - 1], profile.points[i])
+    bands.push(Band {
+      cut: @cut(),
+      bottom: in_mm(low.height),
+      top: in_mm(high.height),
+      bottom_half_width: in_mm(low.half_width),
+      top_half_width: in_mm(high.half_width),
+    })
+  }
+
+  bands.push(Band {
+    cut: solid.circle,
+    bottom: in_mm(profile.top().height),
+    top: in_mm(@height()),
+    bottom_half_width: in_mm(column_radius),
+    top_half_width: in_mm(column_radius),
+  })
+
+  Solid { bands }
+}
+
+// The body and the neck, as if they weren't hollow.
+pub fn Bottle.envelope(self) -> Solid { @outside.solid_of(@outside.outline, @outside.neck.radius) }
+
+// The cavity and the bore.
+pub fn Bottle.hollow(self) -> Solid { @outside.solid_of(@cavity, @outside.neck.bore_radius) }
+
+// What the bottle holds when it's full to the lip, rounded down.
+pub fn Bottle.capacity(self) -> Volume {
+  @hollow().volume().to_int() else panic("a bottle's lengths are limited")
+}
+
+// In grams.
+pub fn Bottle.glass_weight(self) -> F64 {
+  (@envelope().volume() - @hollow().volume()) * glass_density
+}

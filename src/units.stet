@@ -1,0 +1,21 @@
+// A design is stored in whole numbers, so that what's printed is exactly what was drawn. Weights,
+// levels and angles are worked out from it in floats, in millimetres, grams and degrees.
+
+// Hundredths of a millimetre.
+pub type Length = Int where 0 <= it <= max_length
+
+// Microlitres, which are cubic millimetres.
+pub type Volume = Int
+
+pub const mm = 100
+pub const ml = 1000
+pub const max_length = 500 * mm
+
+pub fn in_mm(length: Int) -> F64 { F64(length) / F64(mm) }
+
+pub fn length_text(length: Int) -> Text { in_mm(length).to_fixed(2) }
+
+pub fn volume_text(volume: Volume) -> Text { (F64(volume) / F64(ml)).to_fixed(2) }
+
+expect length_text(1205) == "12.05"
+expect volume_text(54_016) == "54.02"
