@@ -1,0 +1,29 @@
+// The figures that a designer watches while shaping a bottle.
+import ./bottle { Bottle }
+import ./units { Volume, in_mm }
+
+// What happens when the label's volume is poured in. An overflow holds the amount that spills.
+pub type Fill = reaches(FillLine) | overflows(Volume)
+
+// `height` is measured from the table and `gap` from the lip, in millimetres. `headspace` is the
+// empty space between the two.
+pub data FillLine { height: F64, gap: F64, headspace: Volume }
+
+pub data Measurements { capacity: Volume, fill: Fill, glass_weight: F64 }
+
+pub fn Measurements.of(bottle: Bottle, label: Volume) -> Measurements {
+  Measurements {
+    capacity: bottle.capacity(),
+    fill: fill(bottle, label),
+    glass_weight: bottle.glass_weight(),
+  }
+}
+
+fn fill(bottle: Bottle, label: Volume) -> Fill {
+  capacity = bottle.capacity()
+  if label > capacity { return :overflows(label - capacity) }
+
+  height = bottle.hollow().level_of(F64(label))
+  gap = in_mm(bottle.outside.height()) - height
+  :reaches(FillLine { height, gap, headspace: capacity - label })
+}

@@ -1,0 +1,33 @@
+// The measurements in words.
+import ./measure { Measurements }
+import ./units { volume_text }
+
+// A warning is a figure that the designer has to do something about.
+pub data Reading { title: Text, value: Text, is_warning: Bool = false }
+
+pub fn readings(measured: Measurements) -> List<Reading> {
+  capacity = Reading { title: "Capacity", value: "{volume_text(measured.capacity)} ml" }
+  glass = Reading { title: "Glass weight", value: "{measured.glass_weight.to_fixed(1)} g" }
+  [capacity] + fill_readings(measured) + [glass]
+}
+
+fn fill_readings(measured: Measurements) -> List<Reading> {
+  match measured.fill {
+    :reaches(line) => {
+      percent = 100.0 * F64(line.headspace) / F64(measured.capacity - line.headspace)
+      [
+        Reading { title: "Fill line", value: "{line.height.to_fixed(1)} mm" },
+        Reading { title: "Below the lip", value: "{line.gap.to_fixed(1)} mm" },
+        Reading {
+          title: "Empty space",
+          value: "{volume_text(line.headspace)} ml, {percent.to_fixed(1)}%",
+        },
+      ]
+    }
+    :overflows(spilled) => [
+      Reading { title: "Fill line", value: "{volume_text(spilled)} ml spills", is_warning: true },
+      Reading { title: "Below the lip", value: "-" },
+      Reading { title: "Empty space", value: "none", is_warning: true },
+    ]
+  }
+}
