@@ -1,4 +1,5 @@
 // The figures that a designer watches while shaping a bottle.
+import ./balance { tipping_angle }
 import ./bottle { Bottle }
 import ./units { Volume, in_mm }
 
@@ -9,13 +10,23 @@ pub type Fill = reaches(FillLine) | overflows(Volume)
 // empty space between the two.
 pub data FillLine { height: F64, gap: F64, headspace: Volume }
 
-pub data Measurements { capacity: Volume, fill: Fill, glass_weight: F64 }
+// The weight is in grams, and the tipping angles are in degrees.
+pub data Measurements {
+  capacity: Volume,
+  fill: Fill,
+  glass_weight: F64,
+  tips_filled: F64,
+  tips_empty: F64,
+}
 
 pub fn Measurements.of(bottle: Bottle, label: Volume) -> Measurements {
+  capacity = bottle.capacity()
   Measurements {
-    capacity: bottle.capacity(),
+    capacity,
     fill: fill(bottle, label),
     glass_weight: bottle.glass_weight(),
+    tips_filled: tipping_angle(bottle, min(label, capacity)),  // What spills doesn't count.
+    tips_empty: tipping_angle(bottle, 0),
   }
 }
 

@@ -7,8 +7,11 @@ pub data Reading { title: Text, value: Text, is_warning: Bool = false }
 
 pub fn readings(measured: Measurements) -> List<Reading> {
   capacity = Reading { title: "Capacity", value: "{volume_text(measured.capacity)} ml" }
-  glass = Reading { title: "Glass weight", value: "{measured.glass_weight.to_fixed(1)} g" }
-  [capacity] + fill_readings(measured) + [glass]
+  [capacity] + fill_readings(measured) + [
+    Reading { title: "Glass weight", value: "{measured.glass_weight.to_fixed(1)} g" },
+    Reading { title: "Tips, filled", value: "{measured.tips_filled.to_fixed(1)}°" },
+    Reading { title: "Tips, empty", value: "{measured.tips_empty.to_fixed(1)}°" },
+  ]
 }
 
 fn fill_readings(measured: Measurements) -> List<Reading> {

@@ -13,10 +13,31 @@ pub data Band { cut: Cut, bottom: F64, top: F64, bottom_half_width: F64, top_hal
 // The bands are in order from the bottom up, and each starts where the one before ends.
 pub data Solid { bands: List<Band> }
 
-pub fn Cut.area(self, half_width: F64) -> F64 {
+fn Cut.area(self, half_width: F64) -> F64 {
   match self {
     :ellipse(depth_ratio) => pi * depth_ratio * half_width * half_width
     :square => 4.0 * half_width * half_width
+  }
+}
+
+pub fn Cut.half_depth(self, half_width: F64) -> F64 {
+  match self {
+    :ellipse(depth_ratio) => depth_ratio * half_width
+    :square => half_width
+  }
+}
+
+// Returns the share of the cut's area that lies beyond a line, and that share times how far out its
+// centre is. The line and the centre are measured in half depths from the axis.
+pub fn Cut.part_beyond(self, line: F64) -> (F64, F64) {
+  if line <= -1.0 { return (1.0, 0.0) }
+  if line >= 1.0 { return (0.0, 0.0) }
+  match self {
+    :ellipse(_) => {
+      half_chord = (1.0 - line * line).sqrt()
+      ((line.acos() - line * half_chord) / pi, 2.0 * half_chord.powi(3) / (3.0 * pi))
+    }
+    :square => ((1.0 - line) / 2.0, (1.0 - line * line) / 4.0)
   }
 }
 
@@ -33,7 +54,25 @@ pub fn Band.half_width_at(self, height: F64) -> F64 {
 fn Band.volume_below(self, level: F64) -> F64 {
   if level <= @bottom { return 0.0 }
   if level >= @top { return @volume() }
-  Band { ..self, top: level, top_half_width: @half_width_at(level) }.volume()
+  @part(@bottom, level).volume()
+}
+
+fn Band.part(self, bottom: F64, top: F64) -> Band {
+  (bottom_half_width, top_half_width) = (@half_width_at(bottom), @half_width_at(top))
+  Band { cut: @cut, bottom, top, bottom_half_width, top_half_width }
+}
+
+// Divides the band evenly into slices that are no thicker than this.
+pub fn Band.slices(self, max_thickness: F64) -> List<Band> {
+  count = ((@top - @bottom) / max_thickness).ceil().to_int() else panic("a slice has a thickness")
+  thickness = (@top - @bottom) / F64(count)
+  List.filled_by(count, i => @part(@bottom + F64(i) * thickness, @bottom + F64(i + 1) * thickness))
+}
+
+fn Band.moment(self) -> F64 {
+  (a, b, height) = (@bottom_half_width, @top_half_width, @top - @bottom)
+  about_bottom = @cut.area(1.0) * height * height * (a * a + 2.0 * a * b + 3.0 * b * b) / 12.0
+  about_bottom + @volume() * @bottom
 }
 
 pub fn Solid.bottom(self) -> F64 { @bands[0].bottom }
@@ -41,6 +80,9 @@ pub fn Solid.bottom(self) -> F64 { @bands[0].bottom }
 pub fn Solid.top(self) -> F64 { @bands[@bands.size - 1].top }
 
 pub fn Solid.volume(self) -> F64 { @bands.sum(band => band.volume()) }
+
+// The volume times the height of its centre.
+pub fn Solid.moment(self) -> F64 { @bands.sum(band => band.moment()) }
 
 // Returns the height that has this much of the solid below it.
 pub fn Solid.level_of(self, volume: F64) -> F64 {

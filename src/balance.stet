@@ -1,0 +1,106 @@
+// How far a bottle can lean and still come back upright.
+//
+// It's leaned the way that it falls most easily, which is toward a flat side if it's square and
+// toward a broad side if it's oval. Angles are in radians until the last step.
+import math { pi }
+import ./bottle { Bottle, glass_density }
+import ./search
+import ./solid { Band, Solid }
+import ./units { Volume, in_mm }
+
+// Perfume is mostly alcohol. In grams per cubic millimetre.
+const perfume_density = 0.00085
+
+// The hollow is cut into about this many slices to find where a tilted liquid lies.
+const slice_count = 200.0
+
+// A place in the upright bottle. `out` is measured from the axis, in the direction of the lean.
+data Place { out: F64, up: F64 }
+
+// An amount of glass or liquid, and the sums of its parts' places, each weighted by its amount.
+data Moments { amount: F64 = 0.0, out: F64 = 0.0, up: F64 = 0.0 }
+
+// `liquid` is in cubic millimetres, and `glass` in grams.
+data Load { glass: Moments, slices: List<Band>, liquid: F64 }
+
+// Returns the lean, in degrees, past which the bottle falls with this much perfume in it. It's 90
+// for a bottle that would get up even from its side.
+pub fn tipping_angle(shape: Bottle, liquid: Volume) -> F64 {
+  require 0 <= liquid <= shape.capacity()
+
+  load = Load { glass: glass_of(shape), slices: slices_of(shape.hollow()), liquid: F64(liquid) }
+  depth_ratio = F64(shape.outside.depth_percent()) / 100.0
+  edges = shape.outside.outline.points.map(point => Place {
+    out: in_mm(point.half_width) * depth_ratio,
+    up: in_mm(point.height),
+  })
+
+  // The bottle turns on the edge of its base until a wider edge reaches the table and takes over.
+  var pivot = edges[0], from = 0.0
+  loop {
+    next = next_pivot(edges, pivot)
+    until = if next is some(edge) { landing_angle(pivot, edge) } else { pi / 2.0 }
+    if load.falls_over(pivot, until) {
+      return search.threshold(from, until, lean => load.falls_over(pivot, lean)).to_degrees()
+    }
+
+    pivot = next else return 90.0
+    from = until
+  }
+}
+
+fn next_pivot(edges: [Place], pivot: Place) -> Place? {
+  wider = edges.filter(edge => edge.up > pivot.up and edge.out > pivot.out)
+  wider.min_by(edge => landing_angle(pivot, edge))
+}
+
+fn landing_angle(pivot: Place, edge: Place) -> F64 {
+  (edge.up - pivot.up).atan2(edge.out - pivot.out)
+}
+
+// Returns whether the centre of mass has passed over the pivot.
+fn Load.falls_over(self, pivot: Place, lean: F64) -> Bool {
+  perfume = @liquid_at(lean)
+  weight = @glass.amount + perfume.amount * perfume_density
+  out = perfume.out * perfume_density / weight
+  up = (@glass.up + perfume.up * perfume_density) / weight
+  (out - pivot.out) * lean.cos() + (up - pivot.up) * lean.sin() > 0.0
+}
+
+// The liquid's surface stays level, so it runs toward the low side and helps the bottle over.
+fn Load.liquid_at(self, lean: F64) -> Moments {
+  if @liquid == 0.0 { return Moments {} }
+
+  // No part of a bottle is this far from the centre of its base.
+  reach = 3.0 * in_mm(units.max_length)
+  level = search.threshold(-reach, reach, tried => @part_below(tried, lean).amount >= @liquid)
+  @part_below(level, lean)
+}
+
+// `level` is measured straight up from the centre of the leaning base.
+fn Load.part_below(self, level: F64, lean: F64) -> Moments {
+  (sine, cosine) = (lean.sin(), lean.cos())
+  var total = Moments {}
+  for slice in @slices {
+    up = (slice.bottom + slice.top) / 2.0
+    half_depth = slice.cut.half_depth(slice.half_width_at(up))
+    shore = (up * cosine - level) / sine / half_depth
+    (share, moment) = slice.cut.part_beyond(shore)
+    volume = slice.volume()
+    total.amount += volume * share
+    total.out += volume * moment * half_depth
+    total.up += volume * share * up
+  }
+
+  total
+}
+
+fn glass_of(shape: Bottle) -> Moments {
+  up = shape.envelope().moment() - shape.hollow().moment()
+  Moments { amount: shape.glass_weight(), up: up * glass_density }
+}
+
+fn slices_of(hollow: Solid) -> List<Band> {
+  thickness = (hollow.top() - hollow.bottom()) / slice_count
+  hollow.bands.flat_map(band => band.slices(thickness))
+}
