@@ -41,6 +41,19 @@ pub fn Outside.depth_percent(self) -> DepthPercent {
   }
 }
 
+// Returns the smallest half width at which the cross section holds a circle of this radius.
+pub fn Outside.half_width_around(self, radius: Length) -> Int {
+  (radius * 100).ceil_div(@depth_percent())
+}
+
+// The largest half width of the body.
+pub fn Outside.widest(self) -> Length {
+  @outline.points.map(point => point.half_width).max() else panic("an outline has points")
+}
+
+// From front to back, rounded to the nearest unit.
+pub fn Outside.depth(self) -> Int { (2 * @widest() * @depth_percent() + 50) / 100 }
+
 // The height of the lip.
 pub fn Outside.height(self) -> Int { @outline.top().height + @neck.height }
 

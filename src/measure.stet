@@ -1,7 +1,9 @@
 // The figures that a designer watches while shaping a bottle.
 import ./balance { tipping_angle }
 import ./bottle { Bottle }
+import ./design { Design }
 import ./units { Volume, in_mm }
+import ./wall { Wall }
 
 // What happens when the label's volume is poured in. An overflow holds the amount that spills.
 pub type Fill = reaches(FillLine) | overflows(Volume)
@@ -17,9 +19,11 @@ pub data Measurements {
   glass_weight: F64,
   tips_filled: F64,
   tips_empty: F64,
+  thinnest: Wall,
 }
 
-pub fn Measurements.of(bottle: Bottle, label: Volume) -> Measurements {
+pub fn Measurements.of(drawn: Design) -> Measurements {
+  (bottle, label) = (drawn.bottle, drawn.label)
   capacity = bottle.capacity()
   Measurements {
     capacity,
@@ -27,6 +31,15 @@ pub fn Measurements.of(bottle: Bottle, label: Volume) -> Measurements {
     glass_weight: bottle.glass_weight(),
     tips_filled: tipping_angle(bottle, min(label, capacity)),  // What spills doesn't count.
     tips_empty: tipping_angle(bottle, 0),
+    thinnest: wall.thinnest(bottle),
+  }
+}
+
+// The height that the liquid comes to, which is the lip if it overflows.
+pub fn Measurements.level(self, drawn: Design) -> F64 {
+  match @fill {
+    :reaches(line) => line.height
+    :overflows(_) => in_mm(drawn.bottle.outside.height())
   }
 }
 

@@ -31,6 +31,39 @@ pub fn Outline.bottom(self) -> Point { @points[0] }
 
 pub fn Outline.top(self) -> Point { @points[@points.size - 1] }
 
+// Returns the half width of the straight line between two points, rounded down.
+pub fn half_width_between(low: Point, high: Point, height: Int) -> Int {
+  require low.height <= height <= high.height and low.height < high.height
+
+  weighted = low.half_width * (high.height - height) + high.half_width * (height - low.height)
+  weighted / (high.height - low.height)
+}
+
+// Rounded down.
+pub fn Outline.half_width_at(self, height: Int) -> Int {
+  require @bottom().height <= height <= @top().height
+
+  above = 1 + @points[1..].partition_point(point => point.height < height)
+  half_width_between(@points[above - 1], @points[above], height)
+}
+
+// Returns whether `inner` is inside this outline and touches it nowhere.
+pub fn Outline.encloses(self, inner: Outline) -> Bool {
+  (floor, ceiling) = (inner.bottom().height, inner.top().height)
+  if floor <= @bottom().height or ceiling >= @top().height { return false }
+
+  // Both are straight between their points, so they can only cross if they do at one.
+  corners = (@points + inner.points).filter(point => floor <= point.height <= ceiling)
+  corners.all(corner => inner.half_width_at(corner.height) < @half_width_at(corner.height))
+}
+
+test "the half width follows the line between two points" {
+  waisted = Outline.in_mm([(20, 0), (10, 30), (15, 40)])
+  heights = [0, 1, 1500, 3000, 3500, 4000]
+  expect heights.map(height => waisted.half_width_at(height))
+    == [2000, 1999, 1500, 1000, 1250, 1500]
+}
+
 test "an outline's points have to rise" {
   (low, high) = (Point { half_width: 5, height: 0 }, Point { half_width: 5, height: 1 })
   expect Outline.through([low, high]) is not none

@@ -1,16 +1,27 @@
 // The measurements in words.
+import ./design { Design }
 import ./measure { Measurements }
 import ./units { volume_text }
 
 // A warning is a figure that the designer has to do something about.
 pub data Reading { title: Text, value: Text, is_warning: Bool = false }
 
-pub fn readings(measured: Measurements) -> List<Reading> {
-  capacity = Reading { title: "Capacity", value: "{volume_text(measured.capacity)} ml" }
+pub fn readings(drawn: Design, measured: Measurements) -> List<Reading> {
+  capacity = Reading {
+    title: "Capacity",
+    value: "{volume_text(measured.capacity)} ml",
+    is_warning: measured.capacity < drawn.needed_capacity(),
+  }
+
   [capacity] + fill_readings(measured) + [
     Reading { title: "Glass weight", value: "{measured.glass_weight.to_fixed(1)} g" },
     Reading { title: "Tips, filled", value: "{measured.tips_filled.to_fixed(1)}°" },
     Reading { title: "Tips, empty", value: "{measured.tips_empty.to_fixed(1)}°" },
+    Reading {
+      title: "Thinnest wall",
+      value: "{measured.thinnest.text()} mm",
+      is_warning: measured.thinnest.is_under(drawn.min_wall),
+    },
   ]
 }
 

@@ -1,5 +1,6 @@
 // Bottles and comparisons that the tests share.
 import ./bottle { Bottle, Neck, Outside, Section }
+import ./design { Design }
 import ./outline { Outline }
 
 pub fn is_near(actual: F64, expected: F64, tolerance: F64 = 0.001) -> Bool {
@@ -24,3 +25,6 @@ pub fn bottle_of(section: Section, outer: [(Int, Int)], inner: [(Int, Int)]) -> 
 pub fn straight(section: Section) -> Bottle {
   bottle_of(section, [(25, 0), (25, 60)], [(20, 10), (20, 55)])
 }
+
+// It's labelled 50 ml, and asks for 8% of headspace and walls of 2 mm.
+pub fn design_of(shape: Bottle) -> Design { Design { ..Design.starter(), bottle: shape } }

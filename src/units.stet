@@ -17,5 +17,9 @@ pub fn length_text(length: Int) -> Text { in_mm(length).to_fixed(2) }
 
 pub fn volume_text(volume: Volume) -> Text { (F64(volume) / F64(ml)).to_fixed(2) }
 
+// A volume as a label would give it, with no zeros at the end.
+pub fn label_text(volume: Volume) -> Text { "{F64(volume) / F64(ml)}" }
+
+expect label_text(50_000) == "50" and label_text(7500) == "7.5"
 expect length_text(1205) == "12.05"
 expect volume_text(54_016) == "54.02"

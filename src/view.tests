@@ -1,5 +1,8 @@
 // A Session runs the view with no terminal.
 
+const up = "\x1b[A"
+const right = "\x1b[C"
+
 // Returns the text on an 80 by 24 screen after these keys, with each run of spaces made into one.
 fn screen_after(keys: Str) -> Text {
   var app = App.new(), session = ui.Session.new((80, 24))
@@ -14,4 +17,30 @@ test "the screen shows the measurements" {
   expect screen.contains("Fill line 50.9 mm")
   expect screen.contains("Empty space 3.62 ml, 7.2%")
   expect screen.contains("Glass weight 131.9 g")
+}
+
+// The first design's neck is 15 mm across, with a bore of 8 mm, and its body is thicker than that.
+test "the screen shows the thinnest wall" {
+  expect screen_after("").contains("Thinnest wall 3.50 mm")
+}
+
+test "the drawing has the fill line and the overall size" {
+  expect screen_after("").contains("50 ml ╌")
+  expect screen_after("").contains("52.00 wide × 52.00 deep × 72.00 mm tall")
+}
+
+test "the arrows move the selected point, and u puts it back" {
+  expect screen_after("  {right}{up}").contains("Point 3 of 5: 27.00 mm from the axis, 35.00 mm up")
+  expect screen_after("  {right}").contains("54.00 wide")
+  expect screen_after("  {right}u") == screen_after("  ")
+}
+
+test "a wall under the minimum is pointed out" {
+  expect not screen_after("\t  {right}").contains("◂thin")
+  expect screen_after("\t  {right}{right}{right}").contains("◂thin")
+}
+
+test "a refusal is explained until the next key" {
+  expect screen_after(up).contains("The base has to stand on the table.")
+  expect screen_after("{up}z").contains("Step 0.10 mm")
 }

@@ -1,0 +1,59 @@
+fn is_refused(app: App, flaw: Flaw) -> Bool { app.notice?.text == flaw.message }
+
+test "a point moves by the chosen step, and the measurements follow" {
+  var app = App.new()
+  before = app.measured
+  app.select_point(2)
+  app.move_point(1, 0)
+  app.next_step()
+  app.move_point(0, -1)
+  expect app.points()[2] == Point { half_width: 2700, height: 3390 }
+  expect app.measured.glass_weight > before.glass_weight
+  expect app.measured.capacity == before.capacity
+}
+
+test "a point can't pass its neighbour, leave the table or break through" {
+  var app = App.new()
+  app.move_point(0, 1)
+  expect is_refused(app, :off_the_table)
+  app.move_point(0, -1)
+  expect is_refused(app, :out_of_range)
+  app.select_point(1)
+  app.move_point(0, -6)
+  expect is_refused(app, :out_of_order)
+  app.select_surface(:inner)
+  app.move_point(12, 0)
+  expect is_refused(app, :breaks_through)
+  expect app.design == Design.starter()
+}
+
+test "a new point is halfway up to the next one, or down from the top one" {
+  var app = App.new()
+  app.add_point()
+  expect app.index == 1 and app.points()[1] == Point { half_width: 2100, height: 300 }
+  app.select_point(-2)
+  app.add_point()
+  expect app.index == 5 and app.points()[5] == Point { half_width: 1900, height: 5500 }
+}
+
+test "points can be removed until two are left" {
+  var app = App.new()
+  app.select_surface(:inner)
+  app.select_point(-1)
+  for _ in 0..4 { app.remove_point() }
+  expect app.points().size == 2 and app.index == 1 and is_refused(app, :too_few_points)
+}
+
+test "changes can be undone and redone, until there's a new one" {
+  var app = App.new()
+  app.move_point(1, 0)
+  moved = copy app
+  app.undo()
+  expect app.design == Design.starter() and app.measured == App.new().measured
+  app.redo()
+  expect app.design == moved.design and app.measured == moved.measured
+  app.undo()
+  app.add_point()
+  app.redo()
+  expect app.notice?.text == "There's nothing to redo."
+}

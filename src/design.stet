@@ -1,0 +1,60 @@
+// A bottle together with what the designer asks of it, and the ways in which it could be
+// impossible.
+import ./bottle { Bottle }
+import ./units { Volume, ml, mm }
+
+pub const min_label = 1 * ml
+pub const max_label = 5000 * ml
+pub type Label = Int where min_label <= it <= max_label
+
+// The air to leave above the liquid, as a percentage of the label's volume.
+pub type Headspace = Int where 0 <= it <= 100
+
+pub type MinWall = Int where mm / 2 <= it <= 10 * mm
+
+// The smallest radius of a bore, and the smallest half width of a cavity.
+pub const min_bore_radius = 1 * mm
+const min_cavity_half_width = mm / 2
+
+pub data Design { bottle: Bottle, label: Label, headspace: Headspace, min_wall: MinWall }
+
+pub table Flaw       | message: Str {
+  out_of_range       | "A point has to be 0 to 500 mm from the table and from the axis."
+  out_of_order       | "Each point has to be higher than the one before it."
+  too_few_points     | "An outline needs two points."
+  off_the_table      | "The base has to stand on the table."
+  no_neck            | "The neck has to have some height."
+  bore_too_narrow    | "The bore has to be at least 2 mm across."
+  neck_wall_too_thin | "The neck's wall can't be under the minimum. Widen the neck, or narrow its bore."
+  narrower_than_neck | "The body can't be narrower than the neck."
+  too_short          | "The body has to be taller than two minimum walls."
+  cavity_pinched     | "The cavity has to be at least 1 mm wide."
+  breaks_through     | "The cavity would break through the glass."
+}
+
+pub fn Design.starter() -> Design {
+  Design { bottle: Bottle.starter(), label: 50 * ml, headspace: 8, min_wall: 2 * mm }
+}
+
+// The capacity that holds the label's volume and the headspace.
+pub fn Design.needed_capacity(self) -> Volume { (@label * (100 + @headspace)).ceil_div(100) }
+
+// Returns why there can be no such bottle. A wall of the body that's under the minimum isn't a
+// flaw, since the designer may pass through that on the way to a shape, and a fit mends it.
+pub fn Design.flaw(self) -> Flaw? {
+  (outside, cavity) = (@bottle.outside, @bottle.cavity)
+  neck = outside.neck
+  narrowest = outside.half_width_around(neck.radius)
+  if outside.outline.bottom().height != 0 { return :off_the_table }
+  if neck.height == 0 { return :no_neck }
+  if neck.bore_radius < min_bore_radius { return :bore_too_narrow }
+  if neck.radius - neck.bore_radius < @min_wall { return :neck_wall_too_thin }
+  if outside.outline.points.any(point => point.half_width < narrowest) {
+    return :narrower_than_neck
+  }
+
+  if outside.outline.top().height <= 2 * @min_wall { return :too_short }
+  if cavity.points.any(point => point.half_width < min_cavity_half_width) { return :cavity_pinched }
+  if not outside.outline.encloses(cavity) { return :breaks_through }
+  none
+}

@@ -1,0 +1,28 @@
+// What each key does.
+import extra/tui { Key }
+import ./app { App }
+
+pub fn press(edit app: App, key: Key) {
+  app.notice = none
+  match key {
+    :tab => app.select_surface(if app.surface is :outer { :inner } else { :outer })
+    :char('z') => app.next_step()
+    :char('u') => app.undo()
+    :char('U') => app.redo()
+    else => shape(edit app, key)
+  }
+}
+
+fn shape(edit app: App, key: Key) {
+  match key {
+    :left | :char('h') => app.move_point(-1, 0)
+    :right | :char('l') => app.move_point(1, 0)
+    :up | :char('k') => app.move_point(0, 1)
+    :down | :char('j') => app.move_point(0, -1)
+    :char(' ') | :char(']') | :page_up => app.select_point(1)
+    :char('[') | :page_down => app.select_point(-1)
+    :char('a') => app.add_point()
+    :char('x') | :delete => app.remove_point()
+    else => {}
+  }
+}

@@ -1,0 +1,43 @@
+import ./samples { bottle_of, is_near, straight }
+
+const tall_body = [(25, 0), (25, 60)]
+
+fn is_thinnest(shape: Bottle, thickness: F64, height: F64) -> Bool {
+  found = thinnest(shape)
+  is_near(found.thickness, thickness) and is_near(found.height, height)
+}
+
+test "the thinnest wall can be the side, the base, the top or the neck" {
+  expect is_thinnest(bottle_of(:round, tall_body, [(20, 10), (23, 30), (20, 55)]), 2.0, 30.0)
+  expect is_thinnest(bottle_of(:round, tall_body, [(20, 1), (20, 55)]), 1.0, 1.0)
+  expect is_thinnest(bottle_of(:round, tall_body, [(20, 10), (20, 57)]), 3.0, 57.0)
+  expect is_near(thinnest(straight(:round)).thickness, 4.0)
+}
+
+test "an oval's wall is thinnest from front to back" {
+  expect is_near(thinnest(straight(:oval)).thickness, 2.5)
+}
+
+// It's 5 mm from side to side, on a slope of three in four.
+test "a sloping wall is measured straight through" {
+  shape = bottle_of(:round, [(50, 0), (10, 30)], [(37, 6), (21, 18)])
+  expect is_near(thinnest(shape).thickness, 3.0)
+}
+
+test "a notch in the outside is noticed between the cavity's points" {
+  shape = bottle_of(:round, [(25, 0), (21, 30), (25, 60)], [(20, 10), (20, 55)])
+  expect is_thinnest(shape, 1.0, 30.0)
+}
+
+test "a cavity that ends under the neck has no ledge over it, unless its corners stick out" {
+  inner = [(20, 10), (6, 59)]
+  expect is_near(thinnest(bottle_of(:round, tall_body, inner)).thickness, F64(5).sqrt())
+  expect is_thinnest(bottle_of(:square, tall_body, inner), 1.0, 59.0)
+}
+
+test "a wall of exactly the minimum isn't under it" {
+  wall = thinnest(straight(:oval))
+  expect not wall.is_under(250) and wall.is_under(251)
+}
+
+expect Wall { thickness: 1.999, height: 0.0 }.text() == "1.99"
