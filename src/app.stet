@@ -2,14 +2,12 @@
 import ./design { Design, Flaw }
 import ./measure { Measurements }
 import ./outline { Point }
+import ./settings { Setting }
 import ./shaping { Surface, outline_of }
+import ./units { Step }
 
-// How far one key moves a point.
-pub table Step | length: Int {
-  normal       | 100
-  fine         | 10
-  coarse       | 500
-}
+// What the arrow keys act on.
+pub type Focus = points | settings
 
 // What the last key did, or why it did nothing.
 pub data Notice { text: Text, is_warning: Bool = false }
@@ -17,6 +15,8 @@ pub data Notice { text: Text, is_warning: Bool = false }
 pub type App {
   pub readonly design: Design,
   pub readonly measured: Measurements,
+  pub readonly focus: Focus = :points,
+  pub readonly setting: Setting = :section,
   // The selected point is the one at `index` on this surface's outline.
   pub readonly surface: Surface = :outer,
   pub readonly index: Size = 0,
@@ -33,10 +33,19 @@ pub fn App.new() -> App {
 
 pub fn App.points(self) -> [Point] { outline_of(@design, @surface).points }
 
+// Goes from the outer outline to the inner one, then to the settings, and round again.
+pub fn App.next_focus(edit self) {
+  match (@focus, @surface) {
+    (:points, :outer) => @select_surface(:inner)
+    (:points, :inner) => @focus = :settings
+    (:settings, _) => @select_surface(:outer)
+  }
+}
+
 // Selects the point on that surface which is nearest in height to the selected one.
-pub fn App.select_surface(edit self, surface: Surface) {
+fn App.select_surface(edit self, surface: Surface) {
   height = @points()[@index].height
-  @surface = surface
+  (@focus, @surface) = (:points, surface)
   @index = @points().find_min_by(point => (point.height - height).abs())
     else panic("an outline has points")
 }
@@ -73,6 +82,18 @@ pub fn App.add_point(edit self) {
 pub fn App.remove_point(edit self) {
   removed = shaping.remove_point(@design, @surface, @index) catch flaw { return @refuse(flaw) }
   _ = @adopt(removed)
+}
+
+pub fn App.select_setting(edit self, places: Int) {
+  @setting = Setting.all[(Int(@setting) + places).floor_mod(Setting.all.size)]
+}
+
+pub fn App.adjust(edit self, setting: Setting, steps: Int) {
+  adjusted = setting.adjusted(@design, steps, @step) else return @warn(setting.limits)
+  is_widened = adjusted.bottle.outside.outline != @design.bottle.outside.outline
+  if @adopt(adjusted) and is_widened {
+    @notice = Notice { text: "The body was widened where it would be narrower than the neck." }
+  }
 }
 
 pub fn App.undo(edit self) {

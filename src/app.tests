@@ -57,3 +57,38 @@ test "changes can be undone and redone, until there's a new one" {
   app.redo()
   expect app.notice?.text == "There's nothing to redo."
 }
+
+test "each setting goes up by a step and comes back" {
+  setting = each(Setting.all)
+  var app = App.new()
+  app.adjust(setting, 1)
+  expect setting.value_text(app.design) == match setting {
+    :section => "oval"
+    :oval_depth => "61%"
+    :label => "55 ml"
+    :headspace => "9%"
+    :min_wall => "2.50 mm"
+    :neck_diameter => "15.50 mm"
+    :bore_diameter => "8.50 mm"
+    :neck_height => "12.50 mm"
+  }
+
+  app.adjust(setting, -1)
+  expect app.design == Design.starter()
+}
+
+test "a setting stops at its limit, and the minimum wall at the neck's" {
+  var app = App.new()
+  app.adjust(:label, -10)
+  expect app.notice?.text == Setting.label.limits
+  app.adjust(:min_wall, 4)
+  expect is_refused(app, :neck_wall_too_thin) and app.design == Design.starter()
+}
+
+test "a flatter oval widens the shoulder that the neck stands on, and says so" {
+  var app = App.new()
+  app.adjust(:section, 1)
+  app.adjust(:oval_depth, -10)
+  expect app.points().map(point => point.half_width) == [1900, 2300, 2600, 2400, 1500]
+  expect app.notice is some(notice) and notice.text.contains("widened")
+}

@@ -37,8 +37,10 @@ pub fn draw(edit frame: Frame, state: App) {
     frame.put(column, front.row_at(measured.thinnest.height), "◂thin", Style { color: :red })
   }
 
-  for point in state.points() { mark(edit frame, front, point, "○", Style { bold: true }) }
-  mark(edit frame, front, state.points()[state.index], "◆", selected)
+  if state.focus is :points {
+    for point in state.points() { mark(edit frame, front, point, "○", Style { bold: true }) }
+    mark(edit frame, front, state.points()[state.index], "◆", selected)
+  }
 }
 
 fn mark(edit frame: Frame, stand: Stand, point: Point, glyph: Str, style: Style) {

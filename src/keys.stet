@@ -5,11 +5,25 @@ import ./app { App }
 pub fn press(edit app: App, key: Key) {
   app.notice = none
   match key {
-    :tab => app.select_surface(if app.surface is :outer { :inner } else { :outer })
+    :tab => app.next_focus()
+    :char('c') => app.adjust(:section, 1)
     :char('z') => app.next_step()
     :char('u') => app.undo()
     :char('U') => app.redo()
-    else => shape(edit app, key)
+    else => match app.focus {
+      :points => shape(edit app, key)
+      :settings => choose(edit app, key)
+    }
+  }
+}
+
+fn choose(edit app: App, key: Key) {
+  match key {
+    :left | :char('h') => app.adjust(app.setting, -1)
+    :right | :char('l') => app.adjust(app.setting, 1)
+    :up | :char('k') => app.select_setting(-1)
+    :down | :char('j') => app.select_setting(1)
+    else => {}
   }
 }
 

@@ -11,6 +11,13 @@ pub const mm = 100
 pub const ml = 1000
 pub const max_length = 500 * mm
 
+// How much one key changes a point, a length in the settings, a volume or a percentage.
+pub table Step | length: Int | setting_length: Int | volume: Volume | percent: Int {
+  normal       | 100         | 50                  | 5000           | 1
+  fine         | 10          | 10                  | 500            | 1
+  coarse       | 500         | 200                 | 50_000         | 10
+}
+
 pub fn in_mm(length: Int) -> F64 { F64(length) / F64(mm) }
 
 pub fn length_text(length: Int) -> Text { in_mm(length).to_fixed(2) }

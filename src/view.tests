@@ -1,6 +1,7 @@
 // A Session runs the view with no terminal.
 
 const up = "\x1b[A"
+const down = "\x1b[B"
 const right = "\x1b[C"
 
 // Returns the text on an 80 by 24 screen after these keys, with each run of spaces made into one.
@@ -43,4 +44,15 @@ test "a wall under the minimum is pointed out" {
 test "a refusal is explained until the next key" {
   expect screen_after(up).contains("The base has to stand on the table.")
   expect screen_after("{up}z").contains("Step 0.10 mm")
+}
+
+test "c goes through the cross sections" {
+  expect screen_after("c").contains("52.00 wide × 31.20 deep")
+  expect screen_after("cc").contains("Capacity 68.05 ml")  // 4 / π of the round cavity
+  expect screen_after("ccc") == screen_after("")
+}
+
+test "a label that's more than the bottle holds spills" {
+  screen = screen_after("\t\t{down}{down}{right}")
+  expect screen.contains("Label ◂ 55 ml ▸") and screen.contains("Fill line 1.38 ml spills")
 }

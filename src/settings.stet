@@ -1,0 +1,61 @@
+// The choices in a design other than its points, and how the left and right keys change them.
+import ./bottle { DepthPercent, Outside, Section }
+import ./design { Design, Headspace, Label, MinWall }
+import ./outline { Outline, Point }
+import ./units { Length, Step, label_text, length_text }
+
+// `limits` is what the designer is told on going past either end.
+pub table Setting | title: Str      | limits: Str {
+  section         | "Cross section" | "The neck is too wide for an oval."
+  oval_depth      | "Oval's depth"  | "An oval's depth has to be 20% to 100% of its width."
+  label           | "Label"         | "A label has to say 1 to 5000 ml."
+  headspace       | "Headspace"     | "The headspace has to be 0% to 100% of the label's volume."
+  min_wall        | "Minimum wall"  | "The minimum wall has to be 0.5 to 10 mm."
+  neck_diameter   | "Neck diameter" | "The neck doesn't fit on a body 0 to 1000 mm wide."
+  bore_diameter   | "Neck bore"     | "The bore has to be 2 to 1000 mm across."
+  neck_height     | "Neck height"   | "The neck has to be 0 to 500 mm tall."
+}
+
+pub fn Setting.value_text(self, drawn: Design) -> Text {
+  outside = drawn.bottle.outside
+  match self {
+    :section => outside.section.name
+    :oval_depth => "{outside.oval_depth}%"
+    :label => "{label_text(drawn.label)} ml"
+    :headspace => "{drawn.headspace}%"
+    :min_wall => "{length_text(drawn.min_wall)} mm"
+    :neck_diameter => "{length_text(2 * outside.neck.radius)} mm"
+    :bore_diameter => "{length_text(2 * outside.neck.bore_radius)} mm"
+    :neck_height => "{length_text(outside.neck.height)} mm"
+  }
+}
+
+// Returns the design with this setting so many steps higher, or none if that's past its limits.
+pub fn Setting.adjusted(self, take drawn: Design, steps: Int, step: Step) -> Design? {
+  (length, percent) = (steps * step.setting_length, steps * step.percent)
+  edit outside = drawn.bottle.outside
+  match self {
+    :section =>
+      outside.section = Section.all[(Int(outside.section) + steps).floor_mod(Section.all.size)]
+    :oval_depth => outside.oval_depth = try DepthPercent.of(outside.oval_depth + percent)
+    :label => drawn.label = try Label.of(drawn.label + steps * step.volume)
+    :headspace => drawn.headspace = try Headspace.of(drawn.headspace + percent)
+    :min_wall => drawn.min_wall = try MinWall.of(drawn.min_wall + length)
+    :neck_diameter => outside.neck.radius = try Length.of(outside.neck.radius + length / 2)
+    :bore_diameter =>
+      outside.neck.bore_radius = try Length.of(outside.neck.bore_radius + length / 2)
+    :neck_height => outside.neck.height = try Length.of(outside.neck.height + length)
+  }
+
+  outside.outline = try widened_for_neck(outside)
+  drawn
+}
+
+// A wider neck or a flatter oval needs a wider body to stand on.
+fn widened_for_neck(outside: Outside) -> Outline? {
+  narrowest = try Length.of(outside.half_width_around(outside.neck.radius))
+  Outline.through(outside.outline.points.map(point => Point {
+    ..point,
+    half_width: max(point.half_width, narrowest),
+  }))
+}
