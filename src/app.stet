@@ -1,7 +1,9 @@
 // The state of the interface, and what the designer can do to it. It doesn't know about the screen.
 import ./design { Design, Flaw }
+import ./fit
 import ./measure { Measurements }
 import ./outline { Point }
+import ./readout
 import ./settings { Setting }
 import ./shaping { Surface, outline_of }
 import ./units { Step }
@@ -93,6 +95,16 @@ pub fn App.adjust(edit self, setting: Setting, steps: Int) {
   is_widened = adjusted.bottle.outside.outline != @design.bottle.outside.outline
   if @adopt(adjusted) and is_widened {
     @notice = Notice { text: "The body was widened where it would be narrower than the neck." }
+  }
+}
+
+pub fn App.fit_cavity(edit self) {
+  var fitted = @design
+  outcome = fit.fit(edit fitted.bottle, fitted.min_wall, fitted.needed_capacity())
+  if not @adopt(fitted) { panic("a fit leaves no flaw") }
+  @notice = Notice {
+    text: readout.outcome_text(@design, outcome),
+    is_warning: outcome is not :fitted,
   }
 }
 

@@ -7,6 +7,7 @@ pub fn press(edit app: App, key: Key) {
   match key {
     :tab => app.next_focus()
     :char('c') => app.adjust(:section, 1)
+    :char('f') => app.fit_cavity()
     :char('z') => app.next_step()
     :char('u') => app.undo()
     :char('U') => app.redo()

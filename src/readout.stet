@@ -1,7 +1,8 @@
 // The measurements in words.
 import ./design { Design }
+import ./fit { Outcome }
 import ./measure { Measurements }
-import ./units { volume_text }
+import ./units { label_text, length_text, shortfall_text, volume_text }
 
 // A warning is a figure that the designer has to do something about.
 pub data Reading { title: Text, value: Text, is_warning: Bool = false }
@@ -39,9 +40,27 @@ fn fill_readings(measured: Measurements) -> List<Reading> {
       ]
     }
     :overflows(spilled) => [
-      Reading { title: "Fill line", value: "{volume_text(spilled)} ml spills", is_warning: true },
+      Reading {
+        title: "Fill line",
+        value: "{shortfall_text(spilled)} ml spills",
+        is_warning: true,
+      },
       Reading { title: "Below the lip", value: "-" },
       Reading { title: "Empty space", value: "none", is_warning: true },
     ]
+  }
+}
+
+// Says how the fit that led to this design went.
+pub fn outcome_text(fitted: Design, outcome: Outcome) -> Text {
+  needed = "{label_text(fitted.label)} ml and {fitted.headspace}% of headspace"
+  holds = "{volume_text(fitted.bottle.capacity())} ml"
+  match outcome {
+    :fitted => "The cavity is fitted to {needed}."
+    :short(missing) => {
+      limit = "With {length_text(fitted.min_wall)} mm walls it holds {holds} at most."
+      "{shortfall_text(missing)} ml short of {needed}. {limit}"
+    }
+    :oversized(spare) => "{volume_text(spare)} ml over {needed}. The bore alone holds {holds}."
   }
 }

@@ -1,7 +1,7 @@
 // Bottles and comparisons that the tests share.
-import ./bottle { Bottle, Neck, Outside, Section }
-import ./design { Design }
-import ./outline { Outline }
+import ./bottle { Bottle, DepthPercent, Neck, Outside, Section }
+import ./design { Design, Headspace }
+import ./outline { Outline, Point }
 
 pub fn is_near(actual: F64, expected: F64, tolerance: F64 = 0.001) -> Bool {
   (actual - expected).abs() <= tolerance
@@ -28,3 +28,52 @@ pub fn straight(section: Section) -> Bottle {
 
 // It's labelled 50 ml, and asks for 8% of headspace and walls of 2 mm.
 pub fn design_of(shape: Bottle) -> Design { Design { ..Design.starter(), bottle: shape } }
+
+// Parts from which a test builds a design. The lengths are in hundredths of a millimetre, and are
+// kept to a hand's size so that many designs can be tried.
+pub data Sketch {
+  section: Section,
+  oval_depth: DepthPercent,
+  min_wall: SketchedWall,
+  neck_spare: u8,
+  bore_spare: u8,
+  outer: Strokes,
+  inner: Strokes,
+  label_ml: u8,
+  headspace: Headspace,
+}
+
+// The next point of an outline, by how much wider it is than it has to be, and how far it rises.
+pub data Stroke { spare: StrokeLength, rise: StrokeLength }
+pub type StrokeLength = Int where 0 <= it <= 3000
+pub type Strokes = List<Stroke> where 2 <= it.size <= 7
+pub type SketchedWall = Int where 50 <= it <= 400
+
+// The design's outside has no flaw, but its cavity may be anywhere.
+pub fn Sketch.design(self) -> Design {
+  bore_radius = design.min_bore_radius + Int(@bore_spare)
+  neck = Neck { radius: bore_radius + @min_wall + @neck_spare, bore_radius, height: 1000 }
+  var outside = Outside { ..straight(@section).outside, oval_depth: @oval_depth, neck }
+  var outer = stroked(@outer, outside.half_width_around(neck.radius))
+  outer[0].height = 0
+  edit top = outer[outer.size - 1]
+  top.height = max(top.height, 2 * @min_wall + 1)
+  outside.outline = Outline.through(outer) else panic("it rises")
+  cavity = Outline.through(stroked(@inner, 50)) else panic("it rises")
+  Design {
+    ..design_of(Bottle { outside, cavity }),
+    label: (Int(@label_ml) + 1) * 1000,
+    headspace: @headspace,
+    min_wall: @min_wall,
+  }
+}
+
+fn stroked(strokes: [Stroke], narrowest: Int) -> List<Point> {
+  var points = List<Point>(), height = 0
+  for stroke in strokes {
+    height += stroke.rise + 1
+    points.push(Point { half_width: narrowest + stroke.spare, height })
+  }
+
+  points
+}

@@ -31,7 +31,7 @@ pub fn show(edit app: App) {
     :settings => "↑↓ choose|←→ change|Tab outlines"
   })
 
-  hints("c section|z step|u undo|q quit")
+  hints("f fit|c section|z step|u undo|q quit")
 
   ui.intercept_keys(event => {
     :key(key, :plain) = event else return false

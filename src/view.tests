@@ -14,9 +14,9 @@ fn screen_after(keys: Str) -> Text {
 
 test "the screen shows the measurements" {
   screen = screen_after("")
-  expect screen.contains("Capacity 53.62 ml")
+  expect screen.contains("Capacity 53.61 ml")
   expect screen.contains("Fill line 50.9 mm")
-  expect screen.contains("Empty space 3.62 ml, 7.2%")
+  expect screen.contains("Empty space 3.61 ml, 7.2%")
   expect screen.contains("Glass weight 131.9 g")
 }
 
@@ -48,11 +48,24 @@ test "a refusal is explained until the next key" {
 
 test "c goes through the cross sections" {
   expect screen_after("c").contains("52.00 wide × 31.20 deep")
-  expect screen_after("cc").contains("Capacity 68.05 ml")  // 4 / π of the round cavity
+  expect screen_after("cc").contains("Capacity 68.04 ml")  // 4 / π of the round cavity
   expect screen_after("ccc") == screen_after("")
 }
 
 test "a label that's more than the bottle holds spills" {
   screen = screen_after("\t\t{down}{down}{right}")
-  expect screen.contains("Label ◂ 55 ml ▸") and screen.contains("Fill line 1.38 ml spills")
+  expect screen.contains("Label ◂ 55 ml ▸") and screen.contains("Fill line 1.39 ml spills")
+}
+
+test "f fits the cavity, and u takes that back" {
+  screen = screen_after("f")
+  expect screen.contains("The cavity is fitted to 50 ml and 8% of headspace.")
+  expect screen.contains("Capacity 54.00 ml")
+  expect screen_after("fu") == screen_after("")
+}
+
+test "a fit states the shortfall" {
+  screen = screen_after("cf")
+  expect screen.contains("ml short of 50 ml and 8% of headspace. With 2.00 mm walls it holds")
+  expect screen.contains("Thinnest wall 2.00 mm")
 }

@@ -1,0 +1,102 @@
+import ./samples { Sketch, bottle_of, straight }
+import ./units { ml }
+import ./wall
+
+fn heights(shape: Bottle) -> List<Int> { shape.cavity.points.map(point => point.height) }
+
+test "a cavity that has room widens or narrows, and keeps its points' heights" {
+  volume = each(20 * ml, 54 * ml, 60 * ml)
+  var shape = Bottle.starter()
+  expect fit(edit shape, 200, volume) == :fitted
+  expect volume <= shape.capacity() <= volume + 50
+  expect heights(shape) == heights(Bottle.starter())
+}
+
+// 46² mm² over 45 mm and the bore hold 95.97 ml.
+test "the base is only thinned when the sides are at the minimum" {
+  var shape = straight(:square)
+  expect fit(edit shape, 200, 95 * ml) == :fitted and heights(shape) == [1000, 5500]
+  expect fit(edit shape, 200, 110 * ml) == :fitted and heights(shape) == [630, 5800]
+}
+
+// The most is 46² mm² over 56 mm, and 12 mm of bore, which is 119,099 mm³.
+test "a volume that can't fit leaves the largest cavity, and the shortfall" {
+  var shape = straight(:square)
+  expect fit(edit shape, 200, 120 * ml) == :short(901)
+  expect shape.cavity == Outline.in_mm([(23, 2), (23, 58)])
+  expect fit(edit shape, 200, 119_099) == :fitted
+  expect fit(edit shape, 200, 119_100) == :short(1)
+}
+
+test "a tiny volume gets a tube as wide as the bore, and the bore itself may be too much" {
+  var shape = straight(:round)
+  expect fit(edit shape, 200, 2 * ml) == :fitted
+  expect shape.cavity.points.map(point => point.half_width) == [400, 400]
+  expect fit(edit shape, 200, 500) == :oversized(254)
+}
+
+test "a wall that was drawn too thin is mended, with new points around a waist" {
+  var shape = bottle_of(:round, [(30, 0), (15, 30), (30, 60)], [(14, 1), (14, 59)])
+  expect fit(edit shape, 300, 54 * ml) == :fitted
+  expect shape.cavity.points.size > 2 and not wall.thinnest(shape).is_under(300)
+}
+
+// Lengths come in steps of 0.01 mm, so a fit can't be exact. This is the volume of a layer 0.05 mm
+// thick on the cavity's side, and 0.01 mm thick on its floor and its ceiling.
+fn skin(shape: Bottle) -> Volume {
+  narrower = shape.cavity.points.map(point => Point { ..point, half_width: point.half_width - 5 })
+  cavity = Outline.through(narrower) else panic("no height has changed")
+  ends = [shape.cavity.bottom(), shape.cavity.top()].sum(end => 4 * end.half_width * end.half_width)
+  shape.capacity() - Bottle { ..shape, cavity }.capacity() + ends.ceil_div(1_000_000)
+}
+
+// Its floor is 44 mm across, so a step of 0.01 mm at both ends adds 30 mm³.
+test "a small volume in a wide, flat bottle is met to within one step" {
+  var shape = bottle_of(:round, [(24, 0), (24, 10)], [(23, 2), (23, 3)])
+  expect fit(edit shape, 200, 4 * ml) == :fitted and 4 * ml <= shape.capacity() <= 4 * ml + 31
+}
+
+// `wall.thinnest` measures between the straight lines in floats, and shares no code with the fit.
+test "any fit keeps the outside and the wall, and leaves a bottle with no flaw" (sketch: Sketch) {
+  drawn = sketch.design()
+  var shape = drawn.bottle
+  volume = drawn.needed_capacity()
+  outcome = fit(edit shape, drawn.min_wall, volume)
+  expect shape.outside == drawn.bottle.outside
+  expect not wall.thinnest(shape).is_under(drawn.min_wall)
+  expect design.Design { ..drawn, bottle: shape }.flaw() is none
+  expect match outcome {
+    :fitted => shape.capacity() - skin(shape) < volume <= shape.capacity()
+    :short(missing) => missing > 0 and shape.capacity() + missing == volume
+    :oversized(spare) => spare > 0 and shape.capacity() - spare == volume
+  }
+}
+
+// Returns whether a thin disc that reaches this far out would have the minimum wall around it.
+fn has_room(outside: Outside, minimum: MinWall, half_width: Int, height: Int) -> Bool {
+  disc = Outline.through([Point { half_width, height }, Point { half_width, height: height + 1 }])
+    else panic("it rises")
+  outside.outline.encloses(disc)
+    and not wall.thinnest(Bottle { outside, cavity: disc }).is_under(minimum)
+}
+
+expect has_room(straight(:round).outside, 200, 2300, 3000)
+expect not has_room(straight(:round).outside, 200, 2301, 3000)
+
+test "a shortfall is real, since the cavity is everywhere within 0.13 mm of the wall" (
+  sketch: Sketch,
+) {
+  drawn = sketch.design()
+  var shape = drawn.bottle
+  expect fit(edit shape, drawn.min_wall, 1_000_000 * ml) is :short(_)
+  (floor, ceiling) = (shape.cavity.bottom().height, shape.cavity.top().height)
+  expect floor == drawn.min_wall and ceiling == shape.outside.outline.top().height - drawn.min_wall
+  for height in floor..ceiling by 97 {
+    expect not has_room(
+      shape.outside,
+      drawn.min_wall + 3,
+      shape.cavity.half_width_at(height) + 10,
+      height,
+    )
+  }
+}
