@@ -16,7 +16,14 @@ pub type MinWall = Int where mm / 2 <= it <= 10 * mm
 pub const min_bore_radius = 1 * mm
 const min_cavity_half_width = mm / 2
 
-pub data Design { bottle: Bottle, label: Label, headspace: Headspace, min_wall: MinWall }
+pub data Design {
+  bottle: Bottle,
+  label: Label,
+  headspace: Headspace,
+  min_wall: MinWall,
+  // The labels of the bottles to derive from this one, in any order.
+  sizes: List<Label>,
+}
 
 pub table Flaw       | message: Str {
   out_of_range       | "A point has to be 0 to 500 mm from the table and from the axis."
@@ -33,7 +40,22 @@ pub table Flaw       | message: Str {
 }
 
 pub fn Design.starter() -> Design {
-  Design { bottle: Bottle.starter(), label: 50 * ml, headspace: 8, min_wall: 2 * mm }
+  Design {
+    bottle: Bottle.starter(),
+    label: 50 * ml,
+    headspace: 8,
+    min_wall: 2 * mm,
+    sizes: [15 * ml, 30 * ml, 50 * ml, 100 * ml, 200 * ml],
+  }
+}
+
+// Each label in the range once, from the smallest up. The design's own is always one of them.
+pub fn Design.labels(self) -> List<Label> {
+  var labels = @sizes
+  labels.push(@label)
+  labels.sort()
+  labels.dedup()
+  labels
 }
 
 // The capacity that holds the label's volume and the headspace.

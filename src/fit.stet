@@ -41,15 +41,19 @@ pub fn fit(edit shape: Bottle, wall: MinWall, volume: Volume) -> Outcome {
   require shape.outside.outline.top().height > 2 * wall
 
   cavities = Sequence.of(shape, wall)
-  position = search.first(0, cavities.last(), tried => {
-    Bottle { outside: shape.outside, cavity: cavities.at(tried) }.capacity() >= volume
-  })
+  position = search.first(0, cavities.last(), tried => cavities.capacity_at(tried) >= volume)
 
   shape.cavity = cavities.at(position)
 
   capacity = shape.capacity()
   if capacity < volume { return :short(volume - capacity) }
   if capacity > volume and position == 0 { :oversized(capacity - volume) } else { :fitted }
+}
+
+// The most that a fit can make this bottle hold.
+pub fn largest_capacity(shape: Bottle, wall: MinWall) -> Volume {
+  cavities = Sequence.of(shape, wall)
+  cavities.capacity_at(cavities.last())
 }
 
 fn Sequence.of(drawn: Bottle, wall: MinWall) -> Sequence {
@@ -82,6 +86,10 @@ fn Sequence.plan(self, position: Int) -> Plan {
 // The proposal needn't be exact, since it's `pull_in` that keeps the wall.
 fn Sequence.at(self, position: Int) -> Outline {
   clearance.pull_in(@proposal(@plan(position)), @room)
+}
+
+fn Sequence.capacity_at(self, position: Int) -> Volume {
+  Bottle { outside: @drawn.outside, cavity: @at(position) }.capacity()
 }
 
 // Follows the scaled outline where it has room, and the minimum wall where it hasn't.
