@@ -1,18 +1,26 @@
 // The state of the interface, and what the designer can do to it. It doesn't know about the screen.
-import ./design { Design, Flaw }
+import ./design { Design, Flaw, Label }
 import ./fit
 import ./measure { Measurements }
 import ./outline { Point }
+import ./range
 import ./readout
 import ./settings { Setting }
 import ./shaping { Surface, outline_of }
 import ./units { Step }
+
+const own_size_is_fixed = "That's the design's own size. Its label is in the settings."
 
 // What the arrow keys act on.
 pub type Focus = points | settings
 
 // What the last key did, or why it did nothing.
 pub data Notice { text: Text, is_warning: Bool = false }
+
+pub data Member { design: Design, measured: Measurements }
+
+// The range is only worked out while it's on the screen, since each size needs a fit.
+pub data RangeScreen { members: List<Member>, selected: Size }
 
 pub type App {
   pub readonly design: Design,
@@ -23,6 +31,7 @@ pub type App {
   pub readonly surface: Surface = :outer,
   pub readonly index: Size = 0,
   pub readonly step: Step = :normal,
+  pub readonly range: RangeScreen? = none,
   pub notice: Notice? = none,
   past: List<Frozen<Design>> = [],
   undone: List<Frozen<Design>> = [],
@@ -108,6 +117,62 @@ pub fn App.fit_cavity(edit self) {
   }
 }
 
+pub fn App.open_range(edit self) { @show_range(@design.label) }
+
+pub fn App.close_range(edit self) { @range = none }
+
+pub fn App.select_size(edit self, places: Int) {
+  edit screen = @range else return
+  screen.selected = (screen.selected + places).floor_mod(screen.members.size)
+}
+
+// Changes the selected size's label by so many steps, passing over those that the range has.
+pub fn App.adjust_size(edit self, steps: Int) {
+  selected = @selected_size() else return
+  if selected == @design.label { return @warn(own_size_is_fixed) }
+  label = @free_label(selected, steps * @step.volume) else return @warn(Setting.label.limits)
+  @change_sizes(@design.sizes.filter(size => size != selected) + [label], label)
+}
+
+// Adds a size just above the selected one.
+pub fn App.add_size(edit self) {
+  selected = @selected_size() else return
+  label = @free_label(selected, @step.volume) else return @warn(Setting.label.limits)
+  @change_sizes(@design.sizes + [label], label)
+}
+
+pub fn App.remove_size(edit self) {
+  selected = @selected_size() else return
+  if selected == @design.label { return @warn(own_size_is_fixed) }
+  @change_sizes(@design.sizes.filter(size => size != selected), selected)
+}
+
+fn App.selected_size(self) -> Label? {
+  screen = try @range
+  screen.members[screen.selected].design.label
+}
+
+fn App.free_label(self, start: Label, stride: Int) -> Label? {
+  var label = start
+  while @design.labels().has(label) { label = try Label.of(label + stride) }
+  label
+}
+
+fn App.change_sizes(edit self, take sizes: List<Label>, selected: Label) {
+  @close_range()
+  _ = @adopt(Design { ..@design, sizes })
+  @show_range(selected)
+}
+
+// Selects the size that's nearest to this one.
+fn App.show_range(edit self, label: Label) {
+  members =
+    range.all_sizes(@design).map(size => Member { design: size, measured: Measurements.of(size) })
+  selected = members.find_min_by(member => (member.design.label - label).abs())
+    else panic("a range has the design's own size")
+  @range = RangeScreen { members, selected }
+}
+
 pub fn App.undo(edit self) {
   earlier = @past.pop() else return @warn("There's nothing to undo.")
   @undone.push(Frozen.of(@design))
@@ -140,6 +205,7 @@ fn App.show(edit self, take shown: Design) {
   @measured = Measurements.of(shown)
   @design = shown
   @index = min(@index, @points().size - 1)
+  if @selected_size() is some(label) { @show_range(label) }
 }
 
 fn App.refuse(edit self, flaw: Flaw) { @warn(flaw.message) }

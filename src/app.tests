@@ -92,3 +92,31 @@ test "a flatter oval widens the shoulder that the neck stands on, and says so" {
   expect app.points().map(point => point.half_width) == [1900, 2300, 2600, 2400, 1500]
   expect app.notice is some(notice) and notice.text.contains("widened")
 }
+
+fn labels_shown(app: App) -> List<Int> {
+  screen = app.range else panic("the range is closed")
+  screen.members.map(member => member.design.label / 1000)
+}
+
+test "sizes can be changed, added and removed, and that can be undone" {
+  var app = App.new()
+  app.open_range()
+  app.select_size(-2)
+  for _ in 0..3 { app.adjust_size(1) }
+  expect labels_shown(app) == [30, 35, 50, 100, 200]
+  app.add_size()
+  expect labels_shown(app) == [30, 35, 40, 50, 100, 200]
+  app.select_size(-2)
+  app.remove_size()
+  expect labels_shown(app) == [35, 40, 50, 100, 200]
+  app.undo()
+  expect labels_shown(app) == [30, 35, 40, 50, 100, 200]
+}
+
+test "the design's own size stays in the range" {
+  var app = App.new()
+  app.open_range()
+  app.remove_size()
+  app.adjust_size(1)
+  expect app.design == Design.starter() and app.notice?.text == own_size_is_fixed
+}

@@ -5,12 +5,14 @@ import ./app { App }
 pub fn press(edit app: App, key: Key) {
   app.notice = none
   match key {
-    :tab => app.next_focus()
     :char('c') => app.adjust(:section, 1)
     :char('f') => app.fit_cavity()
     :char('z') => app.next_step()
     :char('u') => app.undo()
     :char('U') => app.redo()
+    _ if app.range is not none => plan_range(edit app, key)
+    :char('r') => app.open_range()
+    :tab => app.next_focus()
     else => match app.focus {
       :points => shape(edit app, key)
       :settings => choose(edit app, key)
@@ -38,6 +40,19 @@ fn shape(edit app: App, key: Key) {
     :char('[') | :page_down => app.select_point(-1)
     :char('a') => app.add_point()
     :char('x') | :delete => app.remove_point()
+    else => {}
+  }
+}
+
+fn plan_range(edit app: App, key: Key) {
+  match key {
+    :left | :char('h') => app.adjust_size(-1)
+    :right | :char('l') => app.adjust_size(1)
+    :up | :char('k') => app.select_size(-1)
+    :down | :char('j') => app.select_size(1)
+    :char('a') => app.add_size()
+    :char('x') | :delete => app.remove_size()
+    :char('r') | :escape => app.close_range()
     else => {}
   }
 }

@@ -1,4 +1,5 @@
 // The measurements in words.
+import ./bottle { Neck }
 import ./design { Design }
 import ./fit { Outcome }
 import ./measure { Measurements }
@@ -51,9 +52,33 @@ fn fill_readings(measured: Measurements) -> List<Reading> {
   }
 }
 
+pub fn neck_text(neck: Neck) -> Text {
+  across = "{length_text(2 * neck.radius)} across"
+  "{across}, {length_text(2 * neck.bore_radius)} in the bore and {length_text(neck.height)} tall"
+}
+
+// Returns a sentence for each thing that the design asks of its bottle and doesn't get.
+pub fn cautions(drawn: Design, measured: Measurements) -> List<Text> {
+  var found = List<Text>()
+  missing = drawn.needed_capacity() - measured.capacity
+  if missing > 0 {
+    found.push("It's {shortfall_text(missing)} ml short of {needs_text(drawn)}.")
+  }
+
+  if measured.thinnest.is_under(drawn.min_wall) {
+    found.push("Its wall is under the minimum of {length_text(drawn.min_wall)} mm.")
+  }
+
+  found
+}
+
+fn needs_text(drawn: Design) -> Text {
+  "{label_text(drawn.label)} ml and {drawn.headspace}% of headspace"
+}
+
 // Says how the fit that led to this design went.
 pub fn outcome_text(fitted: Design, outcome: Outcome) -> Text {
-  needed = "{label_text(fitted.label)} ml and {fitted.headspace}% of headspace"
+  needed = needs_text(fitted)
   holds = "{volume_text(fitted.bottle.capacity())} ml"
   match outcome {
     :fitted => "The cavity is fitted to {needed}."

@@ -1,12 +1,13 @@
 // What the screen shows.
 import extra/term_ui as ui
 import extra/tui { Run, Style }
-import ./app { App, Focus }
+import ./app { App, Focus, Member }
 import ./drawing
 import ./keys
+import ./range_view
 import ./readout
 import ./settings { Setting }
-import ./units { length_text, volume_text }
+import ./units { label_text, length_text, volume_text }
 
 const side_columns = 34
 const warning = Style { color: :red, bold: true }
@@ -14,6 +15,24 @@ const success = Style { color: :green }
 
 // This runs again after every key, so the state is only changed inside a handler.
 pub fn show(edit app: App) {
+  if app.range is some(screen) { range_view.show(screen, app.design.label) } else { workbench(app) }
+  status_line(app)
+  hints(match app.focus {
+    _ if app.range is not none => "↑↓ choose|←→ change its label|a add|x remove|Esc back"
+    :points => "←↑↓→ move|Space next point|a add|x remove|Tab next outline, settings"
+    :settings => "↑↓ choose|←→ change|Tab outlines"
+  })
+
+  hints("f fit|c section|r range|z step|u undo|q quit")
+
+  ui.intercept_keys(event => {
+    :key(key, :plain) = event else return false
+    if key is :char('q') { ui.quit() } else { keys.press(edit app, key) }
+    true
+  })
+}
+
+fn workbench(app: App) {
   ui.row(height: :fill, () => {
     ui.panel(drawing_title(app), width: :fill, border_style: border(app, :points), () => {
       ui.canvas((edit frame) => drawing.draw(edit frame, app))
@@ -23,20 +42,6 @@ pub fn show(edit app: App) {
       measurements(app)
       setting_list(app)
     })
-  })
-
-  status_line(app)
-  hints(match app.focus {
-    :points => "←↑↓→ move|Space next point|a add|x remove|Tab next outline, settings"
-    :settings => "↑↓ choose|←→ change|Tab outlines"
-  })
-
-  hints("f fit|c section|z step|u undo|q quit")
-
-  ui.intercept_keys(event => {
-    :key(key, :plain) = event else return false
-    if key is :char('q') { ui.quit() } else { keys.press(edit app, key) }
-    true
   })
 }
 
@@ -57,17 +62,36 @@ fn status_line(app: App) {
     return ui.text(notice.text, style: if notice.is_warning { warning } else { success })
   }
 
-  ui.label(match app.focus {
-    :points => {
-      point = app.points()[app.index]
-      place = "{length_text(point.half_width)} mm from the axis, {length_text(point.height)} mm up"
-      "Point {app.index + 1} of {app.points().size}: {place}. Step {length_text(app.step.length)} mm."
-    }
-    :settings => {
-      needed = volume_text(app.design.needed_capacity())
-      "The label and its headspace need {needed} ml. The step is {app.step.name}."
-    }
+  ui.text(match app.focus {
+    _ if app.range is some(screen) => size_status(app, screen.members[screen.selected])
+    :points => point_status(app)
+    :settings => setting_status(app)
   })
+}
+
+fn point_status(app: App) -> Text {
+  point = app.points()[app.index]
+  place = "{length_text(point.half_width)} mm from the axis, {length_text(point.height)} mm up"
+  "Point {app.index + 1} of {app.points().size}: {place}. Step {length_text(app.step.length)} mm."
+}
+
+// This repeats the setting, since a short screen has no room for the whole list.
+fn setting_status(app: App) -> Text {
+  setting = "{app.setting.title}: {app.setting.value_text(app.design)}"
+  needed = volume_text(app.design.needed_capacity())
+  "{setting}. Label and headspace need {needed} ml. Step {app.step.name}."
+}
+
+fn size_status(app: App, member: Member) -> Text {
+  origin = if member.design.label == app.design.label { "as drawn" } else { "scaled and fitted" }
+  cautions = readout.cautions(member.design, member.measured)
+  rest = if cautions.is_empty() {
+    "Step {label_text(app.step.volume)} ml."
+  } else {
+    cautions.join(" ")
+  }
+
+  "{label_text(member.design.label)} ml, {origin}. {rest}"
 }
 
 // A line of keys, each followed by what it does, with bars between them.

@@ -69,3 +69,16 @@ test "a fit states the shortfall" {
   expect screen.contains("ml short of 50 ml and 8% of headspace. With 2.00 mm walls it holds")
   expect screen.contains("Thinnest wall 2.00 mm")
 }
+
+test "r shows the range, and goes back" {
+  screen = screen_after("r")
+  expect screen.contains("Necks: 15.00 across, 8.00 in the bore and 12.00 tall")
+  expect screen.contains("15 ml 30 ml 50 ml 100 ml 200 ml")
+  expect screen.contains("* 50 52.00 52.00 72.00 53.61 50.9 3.50 131.9 34.0°")
+  expect screen.contains("50 ml, as drawn. It's 0.39 ml short of 50 ml and 8% of headspace.")
+  expect screen_after("rr") == screen_after("")
+}
+
+test "the range follows a change to the design" {
+  expect screen_after("rc").contains("* 50 52.00 31.20")
+}
