@@ -3,7 +3,7 @@ import ./design { Design, Flaw, Label }
 import ./fit
 import ./measure { Measurements }
 import ./outline { Point }
-import ./range
+import ./range { Member }
 import ./readout
 import ./settings { Setting }
 import ./shaping { Surface, outline_of }
@@ -14,10 +14,11 @@ const own_size_is_fixed = "That's the design's own size. Its label is in the set
 // What the arrow keys act on.
 pub type Focus = points | settings
 
+// How the designer has asked to leave.
+pub type Exit = quit | print
+
 // What the last key did, or why it did nothing.
 pub data Notice { text: Text, is_warning: Bool = false }
-
-pub data Member { design: Design, measured: Measurements }
 
 // The range is only worked out while it's on the screen, since each size needs a fit.
 pub data RangeScreen { members: List<Member>, selected: Size }
@@ -32,6 +33,7 @@ pub type App {
   pub readonly index: Size = 0,
   pub readonly step: Step = :normal,
   pub readonly range: RangeScreen? = none,
+  pub readonly exit: Exit? = none,
   pub notice: Notice? = none,
   past: List<Frozen<Design>> = [],
   undone: List<Frozen<Design>> = [],
@@ -166,12 +168,13 @@ fn App.change_sizes(edit self, take sizes: List<Label>, selected: Label) {
 
 // Selects the size that's nearest to this one.
 fn App.show_range(edit self, label: Label) {
-  members =
-    range.all_sizes(@design).map(size => Member { design: size, measured: Measurements.of(size) })
+  members = range.members(@design)
   selected = members.find_min_by(member => (member.design.label - label).abs())
     else panic("a range has the design's own size")
   @range = RangeScreen { members, selected }
 }
+
+pub fn App.leave(edit self, exit: Exit) { @exit = exit }
 
 pub fn App.undo(edit self) {
   earlier = @past.pop() else return @warn("There's nothing to undo.")

@@ -52,7 +52,11 @@ pub fn Outside.widest(self) -> Length {
 }
 
 // From front to back, rounded to the nearest unit.
-pub fn Outside.depth(self) -> Int { (2 * @widest() * @depth_percent() + 50) / 100 }
+pub fn Outside.depth_at(self, half_width: Length) -> Int {
+  (2 * half_width * @depth_percent() + 50) / 100
+}
+
+pub fn Outside.depth(self) -> Int { @depth_at(@widest()) }
 
 // The height of the lip.
 pub fn Outside.height(self) -> Int { @outline.top().height + @neck.height }

@@ -10,6 +10,8 @@ pub fn press(edit app: App, key: Key) {
     :char('z') => app.next_step()
     :char('u') => app.undo()
     :char('U') => app.redo()
+    :char('p') => app.leave(:print)
+    :char('q') => app.leave(:quit)
     _ if app.range is not none => plan_range(edit app, key)
     :char('r') => app.open_range()
     :tab => app.next_focus()

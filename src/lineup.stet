@@ -1,17 +1,17 @@
 // The bottles of the range side by side, all at one scale.
 import extra/tui { Frame, Style }
-import ./app { Member }
 import ./picture { Stand }
+import ./range { Member }
 import ./units { in_mm, label_text }
 
 // Each bottle gets this many columns besides its own width, so that the labels stay apart.
 const spare_columns = 4
 
 // If there are too many to show, it shows those around the selected one.
-pub fn draw(edit frame: Frame, range: [Member], selected: Size) {
-  count = min(range.size, max(frame.columns / (3 * spare_columns), 1))
-  first = (selected - count / 2).clamp(0, range.size - count)
-  shown = range[first..first + count]
+pub fn draw(edit frame: Frame, members: [Member], selected: Size) {
+  count = min(members.size, max(frame.columns / (3 * spare_columns), 1))
+  first = (selected - count / 2).clamp(0, members.size - count)
+  shown = members[first..first + count]
 
   widths = shown.map(member => in_mm(2 * member.design.bottle.outside.widest()))
   tallest = shown.map(member => member.design.bottle.outside.height()).max()

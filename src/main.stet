@@ -7,6 +7,8 @@ import screen_io { ScreenIo }
 import terminal
 import extra/term_ui as ui
 import ./app { App }
+import ./design { Design }
+import ./sheet
 import ./view
 
 // Shapes a perfume bottle.
@@ -37,9 +39,11 @@ fn main() -> u8 {
     return io.report(1, "bottle: can't use the terminal: {e}")
   }
 
-  // Save the user's work however it ended, but act on what they chose only after a quit.
-  match ending {
-    :quit => 0
-    :interrupted => 130  // as a shell reports Ctrl-C
-  }
+  if ending is :interrupted { return 130 }  // As a shell reports Ctrl-C.
+  if app.exit == :print { print_sheet(app.design) } else { 0 }
+}
+
+fn print_sheet(drawn: Design) -> u8 {
+  io.write_stdout(sheet.text(drawn)) catch e { return io.report(1, "bottle: can't print: {e}") }
+  0
 }

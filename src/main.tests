@@ -15,7 +15,7 @@ test "q quits, and the terminal is put back" {
   run_as_written()
   Stdin.after(2s, "q")
   expect main() == 0 and Terminal.mode is :normal
-  expect Stdout.out.contains("Capacity")
+  expect Stdout.out.contains("Capacity") and not Stdout.out.contains("Perfume bottle range")
 }
 
 test "Ctrl-C isn't a success" {
@@ -34,4 +34,11 @@ test "the terminal is put back after SIGTERM" {
 test "it says so if there's no terminal" {
   Terminal.attached = false
   expect main() == 1 and Log.lines.any(line => line.contains("can't use the terminal"))
+}
+
+test "p leaves the screen, and prints the dimensions of what was on it" {
+  run_as_written()
+  Stdin.after(1s, "ccp")
+  expect main() == 0 and Terminal.mode is :normal
+  expect Stdout.out.contains("Cross section: square\n")
 }

@@ -2,6 +2,7 @@
 import ./bottle { Bottle, Outside }
 import ./design { Design, Label }
 import ./fit
+import ./measure { Measurements }
 import ./outline { Outline, Point }
 import ./search
 import ./units { max_length }
@@ -9,8 +10,14 @@ import ./units { max_length }
 // A scale of this much leaves the body as it is.
 const full_scale = 10_000
 
+pub data Member { design: Design, measured: Measurements }
+
+pub fn members(drawn: Design) -> List<Member> {
+  all_sizes(drawn).map(size => Member { design: size, measured: Measurements.of(size) })
+}
+
 // Returns a design for each size, from the smallest up. The designer's own is left as it was drawn.
-pub fn all_sizes(drawn: Design) -> List<Design> {
+fn all_sizes(drawn: Design) -> List<Design> {
   drawn.labels().map(label => if label == drawn.label { drawn } else { derive(drawn, label) })
 }
 

@@ -1,24 +1,12 @@
 // The screen that shows the range.
 import extra/term_ui as ui
 import extra/tui { Style }
-import ./app { Member, RangeScreen }
+import ./app { RangeScreen }
 import ./lineup
-import ./readout
-import ./units { label_text, length_text, volume_text }
+import ./range { Member }
+import ./readout { Column }
 
 const most_table_rows = 7
-
-table Column | title: Str {
-  label      | "Label"
-  width      | "Width"
-  depth      | "Depth"
-  height     | "Height"
-  capacity   | "Holds"
-  fill_line  | "Fill"
-  wall       | "Wall"
-  glass      | "Glass g"
-  tips       | "Tips at"
-}
 
 pub fn show(screen: RangeScreen, own_label: Int) {
   neck = readout.neck_text(screen.members[0].design.bottle.outside.neck)
@@ -36,20 +24,8 @@ pub fn show(screen: RangeScreen, own_label: Int) {
 }
 
 fn cell(member: Member, column: Column, own_label: Int) {
-  (size, measured) = (member.design, member.measured)
-  outside = size.bottle.outside
-  text = match column {
-    :label => "{if size.label == own_label { "* " } else { "" }}{label_text(size.label)}"
-    :width => length_text(2 * outside.widest())
-    :depth => length_text(outside.depth())
-    :height => length_text(outside.height())
-    :capacity => volume_text(measured.capacity)
-    :fill_line => if measured.fill is :reaches(line) { line.height.to_fixed(1) } else { "spills" }
-    :wall => measured.thinnest.text()
-    :glass => measured.glass_weight.to_fixed(1)
-    :tips => "{measured.tips_filled.to_fixed(1)}°"
-  }
-
-  is_faulty = not readout.cautions(size, measured).is_empty()
+  is_own = column is :label and member.design.label == own_label
+  text = if is_own { "* {column.text(member)}" } else { column.text(member) }
+  is_faulty = not readout.cautions(member.design, member.measured).is_empty()
   ui.label(text, style: Style { color: if is_faulty { :red } else { :usual } }, align: :right)
 }

@@ -3,6 +3,7 @@ import ./bottle { Neck }
 import ./design { Design }
 import ./fit { Outcome }
 import ./measure { Measurements }
+import ./range { Member }
 import ./units { label_text, length_text, shortfall_text, volume_text }
 
 // A warning is a figure that the designer has to do something about.
@@ -88,4 +89,36 @@ pub fn outcome_text(fitted: Design, outcome: Outcome) -> Text {
     }
     :oversized(spare) => "{volume_text(spare)} ml over {needed}. The bore alone holds {holds}."
   }
+}
+
+// The columns of a table of the range.
+pub table Column | title: Str {
+  label          | "Label"
+  width          | "Width"
+  depth          | "Depth"
+  height         | "Height"
+  capacity       | "Holds"
+  fill_line      | "Fill"
+  wall           | "Wall"
+  glass          | "Glass g"
+  tips           | "Tips at"
+}
+
+pub fn Column.text(self, member: Member) -> Text {
+  (outside, measured) = (member.design.bottle.outside, member.measured)
+  match self {
+    :label => label_text(member.design.label)
+    :width => length_text(2 * outside.widest())
+    :depth => length_text(outside.depth())
+    :height => length_text(outside.height())
+    :capacity => volume_text(measured.capacity)
+    :fill_line => if measured.fill is :reaches(line) { line.height.to_fixed(1) } else { "spills" }
+    :wall => measured.thinnest.text()
+    :glass => measured.glass_weight.to_fixed(1)
+    :tips => "{measured.tips_filled.to_fixed(1)}°"
+  }
+}
+
+pub fn origin(size: Design, drawn: Design) -> Str {
+  if size.label == drawn.label { "as drawn" } else { "scaled and fitted" }
 }

@@ -1,9 +1,10 @@
 // What the screen shows.
 import extra/term_ui as ui
 import extra/tui { Run, Style }
-import ./app { App, Focus, Member }
+import ./app { App, Focus }
 import ./drawing
 import ./keys
+import ./range { Member }
 import ./range_view
 import ./readout
 import ./settings { Setting }
@@ -23,11 +24,12 @@ pub fn show(edit app: App) {
     :settings => "↑↓ choose|←→ change|Tab outlines"
   })
 
-  hints("f fit|c section|r range|z step|u undo|q quit")
+  hints("f fit|c section|r range|z step|u undo|p print|q quit")
 
   ui.intercept_keys(event => {
     :key(key, :plain) = event else return false
-    if key is :char('q') { ui.quit() } else { keys.press(edit app, key) }
+    keys.press(edit app, key)
+    if app.exit is not none { ui.quit() }
     true
   })
 }
@@ -83,7 +85,7 @@ fn setting_status(app: App) -> Text {
 }
 
 fn size_status(app: App, member: Member) -> Text {
-  origin = if member.design.label == app.design.label { "as drawn" } else { "scaled and fitted" }
+  origin = readout.origin(member.design, app.design)
   cautions = readout.cautions(member.design, member.measured)
   rest = if cautions.is_empty() {
     "Step {label_text(app.step.volume)} ml."

@@ -1,0 +1,65 @@
+// The dimensions of the whole range, as plain text to print.
+import unicode
+import ./bottle { Outside }
+import ./design { Design }
+import ./outline { Outline }
+import ./range { Member }
+import ./readout { Column }
+import ./units { label_text, length_text }
+
+pub fn text(drawn: Design) -> Text {
+  members = range.members(drawn)
+  parts = [heading(drawn), summary(members)] + members.map(member => details(member, drawn))
+  parts.join("\n")
+}
+
+fn heading(drawn: Design) -> Text {
+  outside = drawn.bottle.outside
+  section = match outside.section {
+    :round | :square => Text(outside.section.name)
+    :oval => "oval, {outside.oval_depth}% as deep as it's wide"
+  }
+
+  """
+    Perfume bottle range
+    Lengths are in mm and volumes in ml. Heights are from the base.
+    Cross section: {section}
+    Minimum wall: {length_text(drawn.min_wall)}
+    Headspace: {drawn.headspace}% of the label
+
+    """
+}
+
+fn summary(members: [Member]) -> Text {
+  titles = Column.all.map(column => Text(column.title))
+  aligned([titles] + members.map(member => Column.all.map(column => column.text(member))))
+}
+
+fn details(member: Member, drawn: Design) -> Text {
+  size = member.design
+  var lines: List<Text> = ["{label_text(size.label)} ml, {readout.origin(size, drawn)}"]
+  for caution in readout.cautions(size, member.measured) { lines.push("WARNING: {caution}") }
+  lines.push("Neck: {readout.neck_text(size.bottle.outside.neck)}")
+  for reading in readout.readings(size, member.measured) {
+    lines.push("{reading.title}: {reading.value}")
+  }
+
+  outside = size.bottle.outside
+  outer = point_rows("Outer", outside.outline, outside)
+  inner = point_rows("Inner", size.bottle.cavity, outside)
+  titles: List<Text> = ["Point", "Height", "Width", "Depth"]
+  lines.push(aligned([titles] + outer + inner))
+  lines.join("\n")
+}
+
+fn point_rows(name: Str, profile: Outline, outside: Outside) -> List<List<Text>> {
+  List.filled_by(profile.points.size, i => {
+    point = profile.points[i]
+    lengths = [point.height, 2 * point.half_width, outside.depth_at(point.half_width)]
+    ["{name} {i + 1}"] + lengths.map(length => length_text(length))
+  })
+}
+
+fn aligned(rows: [List<Text>]) -> Text {
+  unicode.format_table(rows, List.filled(rows[0].size, unicode.Align.right))
+}

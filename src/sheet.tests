@@ -1,0 +1,44 @@
+import ./samples { design_of, straight }
+import ./units { ml }
+
+test "the sheet gives every measurement and every point" {
+  drawn = Design { ..design_of(straight(:oval)), label: 20 * ml, sizes: [] }
+  expect text(drawn) == """
+    Perfume bottle range
+    Lengths are in mm and volumes in ml. Heights are from the base.
+    Cross section: oval, 50% as deep as it's wide
+    Minimum wall: 2.00
+    Headspace: 8% of the label
+
+    Label  Width  Depth  Height  Holds  Fill  Wall  Glass g  Tips at
+       20  50.00  25.00   70.00  29.02  41.8  2.50     79.7    23.5°
+
+    20 ml, as drawn
+    Neck: 16.00 across, 8.00 in the bore and 10.00 tall
+    Capacity: 29.02 ml
+    Fill line: 41.8 mm
+    Below the lip: 28.2 mm
+    Empty space: 9.02 ml, 45.1%
+    Glass weight: 79.7 g
+    Tips, filled: 23.5°
+    Tips, empty: 23.2°
+    Thinnest wall: 2.50 mm
+      Point  Height  Width  Depth
+    Outer 1    0.00  50.00  25.00
+    Outer 2   60.00  50.00  25.00
+    Inner 1   10.00  40.00  20.00
+    Inner 2   55.00  40.00  20.00
+
+    """
+}
+
+test "each size is printed with the same neck" {
+  expect text(Design.starter()).count("Neck: 15.00 across, 8.00 in the bore and 12.00 tall\n") == 5
+}
+
+test "a shortfall and a thin wall are printed as warnings" {
+  printed = text(Design { ..design_of(straight(:oval)), min_wall: 300 })
+  expect printed.contains("WARNING: It's 24.98 ml short of 50 ml and 8% of headspace.")
+  expect printed.contains("WARNING: Its wall is under the minimum of 3.00 mm.")
+  expect printed.count("WARNING") == 2
+}
