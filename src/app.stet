@@ -33,16 +33,21 @@ pub type App {
   pub readonly index: Size = 0,
   pub readonly step: Step = :normal,
   pub readonly range: RangeScreen? = none,
+  // A way of leaving that waits for the designer to say whether to save first.
+  pub readonly asked_exit: Exit? = none,
   pub readonly exit: Exit? = none,
   pub notice: Notice? = none,
+  // The design as it was opened or last saved.
+  saved: Design,
   past: List<Frozen<Design>> = [],
   undone: List<Frozen<Design>> = [],
 }
 
-pub fn App.new() -> App {
-  starter = Design.starter()
-  App { design: starter, measured: Measurements.of(starter) }
+pub fn App.new(opened: Design = Design.starter()) -> App {
+  App { design: opened, measured: Measurements.of(opened), saved: opened }
 }
+
+pub fn App.has_unsaved_changes(self) -> Bool { @design != @saved }
 
 pub fn App.points(self) -> [Point] { outline_of(@design, @surface).points }
 
@@ -174,7 +179,26 @@ fn App.show_range(edit self, label: Label) {
   @range = RangeScreen { members, selected }
 }
 
-pub fn App.leave(edit self, exit: Exit) { @exit = exit }
+// `write` returns why it couldn't save the design, or none if it did.
+pub fn App.save(edit self, write: fn(Design) -> Text?) {
+  if write(@design) is some(reason) {
+    @stay()
+    return @warn("Not saved: {reason}")
+  }
+
+  @saved = @design
+  @notice = Notice { text: "Saved." }
+  @confirm_exit()
+}
+
+pub fn App.leave(edit self, exit: Exit) {
+  if @has_unsaved_changes() { @asked_exit = exit } else { @exit = exit }
+}
+
+// Leaves, if the designer has asked to.
+pub fn App.confirm_exit(edit self) { @exit = @asked_exit.take() }
+
+pub fn App.stay(edit self) { @asked_exit = none }
 
 pub fn App.undo(edit self) {
   earlier = @past.pop() else return @warn("There's nothing to undo.")

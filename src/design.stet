@@ -1,5 +1,6 @@
 // A bottle together with what the designer asks of it, and the ways in which it could be
 // impossible.
+import json { Json }
 import ./bottle { Bottle }
 import ./units { Volume, ml, mm }
 
@@ -24,6 +25,8 @@ pub data Design {
   // The labels of the bottles to derive from this one, in any order.
   sizes: List<Label>,
 }
+
+pub Design is Json { is_saved = true }
 
 pub table Flaw       | message: Str {
   out_of_range       | "A point has to be 0 to 500 mm from the table and from the axis."

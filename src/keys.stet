@@ -1,10 +1,14 @@
 // What each key does.
 import extra/tui { Key }
 import ./app { App }
+import ./design { Design }
 
-pub fn press(edit app: App, key: Key) {
+pub fn press(edit app: App, key: Key, save: fn(Design) -> Text?) {
   app.notice = none
   match key {
+    :char('s') => app.save(save)
+    :char('d') if app.asked_exit is not none => app.confirm_exit()
+    _ if app.asked_exit is not none => app.stay()
     :char('c') => app.adjust(:section, 1)
     :char('f') => app.fit_cavity()
     :char('z') => app.next_step()

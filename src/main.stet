@@ -1,6 +1,6 @@
-// bottle
+// bottle [FILE] [--print]
 //
-// Shapes a perfume bottle on the terminal.
+// Shapes a perfume bottle on the terminal, or prints the dimensions of one that was saved.
 import cli
 import io
 import screen_io { ScreenIo }
@@ -8,23 +8,28 @@ import terminal
 import extra/term_ui as ui
 import ./app { App }
 import ./design { Design }
+import ./file
 import ./sheet
 import ./view
 
-// Shapes a perfume bottle.
-data Options is cli.Cli {}
+// Shapes a perfume bottle. The design is kept in FILE, or else in bottle.json.
+data Options {
+  file: cli.File?,
+  print: Bool,  // print the saved design's dimensions, and don't open the screen
+}
+
+Options is cli.Cli { file as "FILE" }
 
 // How long the program has to finish after a signal such as SIGTERM.
 const time_to_stop = 5s
 
 // Takes over the terminal, runs the view until it ends, and then puts the terminal back.
-fn run_on_screen(edit app: App) -> ui.Ending {
+fn run_on_screen(edit app: App, path: Path) -> ui.Ending {
+  options = ui.Options { uses_mouse: false }
   (ending, received) = terminal.full_screen(time_to_stop, screen => with ScreenIo = screen.io() {
-    ui.run(
-      edit app,
-      ui.Options { uses_mouse: false },
-      (edit draft, edit provider) => with ui.View = edit provider { view.show(edit draft) },
-    )
+    ui.run(edit app, options, (edit draft, edit provider) => with ui.View = edit provider {
+      view.show(edit draft, drawn => file.save(path, drawn))
+    })
   })
 
   // If a signal stopped the program, it exits by that signal once main has returned.
@@ -32,18 +37,24 @@ fn run_on_screen(edit app: App) -> ui.Ending {
   ending
 }
 
+fn print_sheet(drawn: Design) -> u8 {
+  io.write_stdout(sheet.text(drawn)) catch e { return io.report(1, "bottle: can't print: {e}") }
+  0
+}
+
 fn main() -> u8 {
-  _ = cli.read<Options>("bottle") catch e { return cli.report(e) }
-  var app = App.new()
-  ending = run_on_screen(edit app) catch e {
+  options = cli.read<Options>("bottle") catch e { return cli.report(e) }
+  path: Path = if options.file is some(named) { named.path() } else { "bottle.json" }
+  saved = file.load(path) catch e { return io.report(1, "bottle: {e.message}") }
+  if options.print {
+    return print_sheet(saved else return io.report(1, "bottle: there's no design in {path}"))
+  }
+
+  var app = App.new(saved else Design.starter())
+  ending = run_on_screen(edit app, path) catch e {
     return io.report(1, "bottle: can't use the terminal: {e}")
   }
 
   if ending is :interrupted { return 130 }  // As a shell reports Ctrl-C.
   if app.exit == :print { print_sheet(app.design) } else { 0 }
-}
-
-fn print_sheet(drawn: Design) -> u8 {
-  io.write_stdout(sheet.text(drawn)) catch e { return io.report(1, "bottle: can't print: {e}") }
-  0
 }

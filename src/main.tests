@@ -1,9 +1,11 @@
 // These tests run the real main on a fake terminal. Time is simulated, so waiting takes no time.
+import json
 import sockets { FakeSignals }
-import system { FakeEnv, FakeLog, FakeStdin, FakeStdout }
+import system { FakeDisk, FakeEnv, FakeLog, FakeStdin, FakeStdout }
 import unix { FakeTerminal }
 
 with Env = FakeEnv.new(),
+  Fs, Disk = FakeDisk.new(),
   Log = FakeLog.new(),
   Signals = FakeSignals.new(),
   Stdin = FakeStdin { input: [], stays_open: true },
@@ -38,7 +40,49 @@ test "it says so if there's no terminal" {
 
 test "p leaves the screen, and prints the dimensions of what was on it" {
   run_as_written()
-  Stdin.after(1s, "ccp")
+  Stdin.after(1s, "ccpd")
   expect main() == 0 and Terminal.mode is :normal
-  expect Stdout.out.contains("Cross section: square\n")
+  expect Stdout.out.contains("Cross section: square\n") and not Fs.files.has("bottle.json")
+}
+
+test "a design that's saved on leaving is there the next time" {
+  run_as_written()
+  Stdin.after(1s, "ccfqs")
+  expect main() == 0
+  Stdin.after(1s, "p")
+  expect main() == 0 and Stdout.out.contains("Cross section: square\n")
+  expect not Stdout.out.contains("WARNING")
+}
+
+test "--print prints the named file's design with no terminal" {
+  run_as_written()
+  Terminal.attached = false
+  Env.arguments = ["rose.json", "--print"]
+  expect main() == 1 and Log.lines.any(line => line.contains("there's no design in"))
+
+  rose = Design { ..Design.starter(), headspace: 5 }
+  expect file.save("rose.json", rose) is none
+  expect main() == 0 and Stdout.out == sheet.text(rose)
+}
+
+test "if the save fails, it says so and doesn't leave" {
+  run_as_written()
+  Fs.free_bytes = 0
+  Stdin.after(1s, "cqs")
+  Stdin.after(2s, "\x03")
+  expect main() == 130 and Stdout.out.contains("Not saved")
+}
+
+test "a file that isn't a possible design is refused, and left alone" {
+  run_as_written()
+  good = json.encode(Design.starter())
+  (text, complaint) = each(
+    (Text("shopping list"), "doesn't hold a design"),
+    (good.replace(`"label":50000`, `"label":0`), "doesn't hold a design"),
+    (good.replace(`"height":600}`, `"height":3400}`), "doesn't hold a design"),
+    (good.replace(`"half_width":2200`, `"half_width":2700`), "would break through"),
+  )
+  Fs.files["bottle.json"] = copy text.bytes
+  expect main() == 1 and Log.lines.any(line => line.contains(complaint))
+  expect Fs.files["bottle.json"] == text
 }

@@ -1,5 +1,6 @@
 // One side of a bottle or of its cavity, as seen from the front. The other side is its mirror
 // image.
+import json { Json }
 import ./units { Length }
 
 // `half_width` is measured from the bottle's axis, and `height` from the table that it stands on.
@@ -7,6 +8,8 @@ pub data Point { half_width: Length, height: Length }
 
 // Points from the bottom up, joined by straight lines. Both ends are closed by a flat face.
 pub type Outline { pub readonly points: List<Point> } where is_rising(points)
+
+pub Outline is Json
 
 fn is_rising(points: [Point]) -> Bool {
   points.size >= 2 and every i in 1..points.size { points[i - 1].height < points[i].height }

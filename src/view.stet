@@ -2,6 +2,7 @@
 import extra/term_ui as ui
 import extra/tui { Run, Style }
 import ./app { App, Focus }
+import ./design { Design }
 import ./drawing
 import ./keys
 import ./range { Member }
@@ -15,7 +16,7 @@ const warning = Style { color: :red, bold: true }
 const success = Style { color: :green }
 
 // This runs again after every key, so the state is only changed inside a handler.
-pub fn show(edit app: App) {
+pub fn show(edit app: App, save: fn(Design) -> Text?) {
   if app.range is some(screen) { range_view.show(screen, app.design.label) } else { workbench(app) }
   status_line(app)
   hints(match app.focus {
@@ -24,11 +25,16 @@ pub fn show(edit app: App) {
     :settings => "↑↓ choose|←→ change|Tab outlines"
   })
 
-  hints("f fit|c section|r range|z step|u undo|p print|q quit")
+  hints("f fit|c section|r range|z step|u undo|s save|p print|q quit")
+  if app.asked_exit is not none {
+    ui.dialog("unsaved", "Save your changes before leaving?", () => {
+      hints("s save|d discard them|Esc stay")
+    })
+  }
 
   ui.intercept_keys(event => {
     :key(key, :plain) = event else return false
-    keys.press(edit app, key)
+    keys.press(edit app, key, save)
     if app.exit is not none { ui.quit() }
     true
   })

@@ -8,7 +8,8 @@ const right = "\x1b[C"
 fn screen_after(keys: Str) -> Text {
   var app = App.new(), session = ui.Session.new((80, 24))
   session.send_keys(keys)
-  frame = session.render((edit provider) => with ui.View = edit provider { show(edit app) })
+  frame =
+    session.render((edit provider) => with ui.View = edit provider { show(edit app, _ => none) })
   frame.text().words().list().join(" ")
 }
 
@@ -81,4 +82,11 @@ test "r shows the range, and goes back" {
 
 test "the range follows a change to the design" {
   expect screen_after("rc").contains("* 50 52.00 31.20")
+}
+
+test "leaving asks about changes that aren't saved" {
+  expect screen_after("cq").contains("Save your changes")
+  expect screen_after("cq\x1b") == screen_after("c")
+  expect not screen_after("csq").contains("Save your changes")
+  expect not screen_after("cuq").contains("Save your changes")
 }
