@@ -36,6 +36,7 @@ pub type App {
   // A way of leaving that waits for the designer to say whether to save first.
   pub readonly asked_exit: Exit? = none,
   pub readonly exit: Exit? = none,
+  pub shows_help: Bool = false,
   pub notice: Notice? = none,
   // The design as it was opened or last saved.
   saved: Design,

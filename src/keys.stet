@@ -3,9 +3,25 @@ import extra/tui { Key }
 import ./app { App }
 import ./design { Design }
 
+pub const help: List<(Text, Text)> = [
+  ("Tab", "outer outline, inner outline, settings"),
+  ("← ↑ ↓ →  h k j l", "move the point, or choose and change a row"),
+  ("Space ]  [", "select the point above, or below"),
+  ("a  x", "add or remove a point, or a size in the range"),
+  ("z", "step by 1, 0.1 or 5 mm, and 5, 0.5 or 50 ml"),
+  ("c", "round, oval or square cross section"),
+  ("f", "fit the cavity to the label and its headspace"),
+  ("r", "show the range of sizes, or go back"),
+  ("u  U", "undo, redo"),
+  ("s", "save"),
+  ("p", "leave, and print every size's dimensions"),
+  ("q", "quit"),
+]
+
 pub fn press(edit app: App, key: Key, save: fn(Design) -> Text?) {
   app.notice = none
   match key {
+    _ if app.shows_help => app.shows_help = false
     :char('s') => app.save(save)
     :char('d') if app.asked_exit is not none => app.confirm_exit()
     _ if app.asked_exit is not none => app.stay()
@@ -14,6 +30,7 @@ pub fn press(edit app: App, key: Key, save: fn(Design) -> Text?) {
     :char('z') => app.next_step()
     :char('u') => app.undo()
     :char('U') => app.redo()
+    :char('?') => app.shows_help = true
     :char('p') => app.leave(:print)
     :char('q') => app.leave(:quit)
     _ if app.range is not none => plan_range(edit app, key)

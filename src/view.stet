@@ -25,7 +25,8 @@ pub fn show(edit app: App, save: fn(Design) -> Text?) {
     :settings => "↑↓ choose|←→ change|Tab outlines"
   })
 
-  hints("f fit|c section|r range|z step|u undo|s save|p print|q quit")
+  hints("f fit|c section|r range|z step|u undo|s save|p print|? help|q quit")
+  if app.shows_help { help() }
   if app.asked_exit is not none {
     ui.dialog("unsaved", "Save your changes before leaving?", () => {
       hints("s save|d discard them|Esc stay")
@@ -37,6 +38,17 @@ pub fn show(edit app: App, save: fn(Design) -> Text?) {
     keys.press(edit app, key, save)
     if app.exit is not none { ui.quit() }
     true
+  })
+}
+
+fn help() {
+  ui.dialog("help", "Keys. Press any to go back", width: :fixed(70), () => {
+    for (names, action) in keys.help {
+      ui.row(() => {
+        ui.label(names, style: Style { bold: true }, width: :fixed(19))
+        ui.label(action)
+      })
+    }
   })
 }
 

@@ -1,4 +1,5 @@
 // A Session runs the view with no terminal.
+import ./measure
 
 const up = "\x1b[A"
 const down = "\x1b[B"
@@ -89,4 +90,46 @@ test "leaving asks about changes that aren't saved" {
   expect screen_after("cq\x1b") == screen_after("c")
   expect not screen_after("csq").contains("Save your changes")
   expect not screen_after("cuq").contains("Save your changes")
+}
+
+test "? lists the keys, and the next key only closes the list" {
+  expect screen_after("?").contains("u U undo, redo")
+  expect screen_after("?c") == screen_after("")
+}
+
+const every_key = [
+  "\t", "h", "j", "k", "l", " ", "[", "a", "x", "z", "c", "f", "r", "u", "U", "s", "?",
+]
+
+// A key, and how many more times it's pressed.
+data Burst { key: u8, repeats: Repeats }
+type Repeats = Int where 0 <= it <= 8
+type Bursts = List<Burst> where it.size <= 24
+
+test "no keys make an impossible bottle or a stale figure, on a screen of any size" (
+  bursts: Bursts,
+  columns: u8,
+  rows: u8,
+) {
+  set_time_limit(120s)
+  var app = App.new(), session = ui.Session.new((columns, rows / 4))
+  for burst in bursts {
+    session.send_keys(every_key[burst.key % every_key.size].repeat(burst.repeats + 1))
+    _ = session.render((edit provider) => with ui.View = edit provider {
+      show(edit app, _ => none)
+    })
+
+    expect app.design.flaw() is none and app.measured == measure.Measurements.of(app.design)
+  }
+
+  if app.range is some(screen) { expect screen.members == range.members(app.design) }
+}
+
+test "each screen can be drawn however small the terminal is" {
+  size = (each(1, 20, 37, 52), each(1, 6, 9, 14))
+  var app = App.new(), session = ui.Session.new(size)
+  session.send_keys(each("", "c", "r", "?"))
+  frame =
+    session.render((edit provider) => with ui.View = edit provider { show(edit app, _ => none) })
+  expect (frame.columns, frame.rows) == size
 }
