@@ -1,11 +1,9 @@
 // The room that the minimum wall leaves for a cavity.
-//
-// The cavity and the outside have the same cross section, so they're nearest each other on the
-// body's narrow side. There a width counts for only `depth` percent of itself.
 import ./bottle { DepthPercent, Outside }
 import ./design { MinWall }
 import ./outline { Outline, Point, half_width_between }
 import ./units
+import ./wall_rule { inner_edge, is_apart, is_clear, outer_edge }
 
 // Outlines are compared at whole heights. Two places between those may each be up to a unit nearer
 // to the other, so this much of the distance up or down is never counted as wall.
@@ -13,35 +11,87 @@ const slack = 2
 
 // Returns the largest half width that a cavity can have at each height of the body's side.
 pub fn room(outside: Outside, wall: MinWall) -> List<Int> {
-  outer = half_widths(outside.outline)
-  margins =
-    List.filled_by(wall + slack, up => margin(max(up - slack, 0), wall, outside.depth_percent()))
+  claim every height, widest in result {
+    every half_width: Int {
+      if half_width <= widest { is_clear(outside, half_width, height, wall) }
+    }
+  }
+
+  (outer, depth) = (half_widths(outside.outline), outside.depth_percent())
+  margins = List.filled_by(wall + slack, up => margin(up, wall, depth))
   List.filled_by(outer.size, height => room_at(outer, margins, height))
+}
+
+spec fn follows(widths: [Int], low: Point, high: Point) -> Bool {
+  high.height < widths.size
+    and every height in low.height..=high.height { widths[height] == outer_edge(low, high, height) }
 }
 
 // Returns the half width at each height, rounded down.
 fn half_widths(profile: Outline) -> List<Int> {
-  var widths = List.filled(profile.top().height + 1, 0)
+  require profile.bottom().height == 0
+  claim every j in 1..profile.points.size {
+    follows(result, profile.points[j - 1], profile.points[j])
+  }
+
+  var widths: List<Int> = [profile.bottom().half_width]
   for i in 1..profile.points.size {
-    (low, high) = (profile.points[i - 1], profile.points[i])
-    for height in low.height..high.height + 1 {
-      widths[height] = half_width_between(low, high, height)
-    }
+    invariant widths.size == profile.points[i - 1].height + 1
+    invariant widths[widths.size - 1] == profile.points[i - 1].half_width
+    invariant every j in 1..i { follows(widths, profile.points[j - 1], profile.points[j]) }
+
+    widths.append(half_widths_above(profile.points[i - 1], profile.points[i]))
   }
 
   widths
 }
 
+// Leaves out the height of `low`, which ends the line before.
+fn half_widths_above(low: Point, high: Point) -> List<Int> {
+  require low.height < high.height
+  claim result.size == high.height - low.height and result[result.size - 1] == high.half_width
+  claim every i, half_width in result { half_width == outer_edge(low, high, low.height + 1 + i) }
+
+  List.filled_by(high.height - low.height, i => half_width_between(low, high, low.height + 1 + i))
+}
+
 // Returns how far in from the outside the cavity has to stay, at this distance above or below it.
 fn margin(up: Int, wall: MinWall, depth: DepthPercent) -> Int {
-  require 0 <= up < wall
+  require 0 <= up < wall + slack
+  claim every across: Int {
+    if across >= result { is_apart(across, up, wall, depth) }
+  }
 
-  square = 10_000 * (wall * wall - up * up)
+  counted = max(up - slack, 0)
+  square = 10_000 * (wall * wall - counted * counted)
   root = (square - 1).isqrt() + 1  // Rounded up.
-  root.ceil_div(depth)
+  least = root.ceil_div(depth)
+  prove every across: Int {
+    if across >= least { is_apart(across, up, wall, depth) }
+  } by {
+    wider_is_apart(across, least, root, up, wall, depth)
+  }
+
+  least
+}
+
+proof fn wider_is_apart(across: Int, least: Int, root: Int, up: Int, wall: Int, depth: Int) {
+  require across >= least, least * depth >= root, root >= 0, depth > 0
+  require root * root >= 10_000 * (wall * wall - max(up - 2, 0) * max(up - 2, 0))
+  claim is_apart(across, up, wall, depth)
+
+  mul_monotonic(least, across, depth)
+  mul_monotonic(root, across * depth, root)
+  mul_monotonic(root, across * depth, across * depth)
 }
 
 fn room_at(outer: [Int], margins: [Int], height: Int) -> Int {
+  claim every other in 0..outer.size {
+    if (other - height).abs() < margins.size {
+      result <= outer[other] - margins[(other - height).abs()]
+    }
+  }
+
   var widest = units.max_length
   for other in max(height - margins.size + 1, 0)..min(height + margins.size, outer.size) {
     widest = min(widest, outer[other] - margins[(other - height).abs()])
@@ -50,9 +100,22 @@ fn room_at(outer: [Int], margins: [Int], height: Int) -> Int {
   widest
 }
 
+pub spec fn is_within(low: Point, high: Point, widest: [Int], excess: Int) -> Bool {
+  every height in low.height..=high.height {
+    height < widest.size and inner_edge(low, high, height) <= widest[height] + excess
+  }
+}
+
 // Narrows each line of a proposed cavity by as much as it strays outside the room that it has. This
 // is meant for small errors, and panics if a point would have to pass the axis.
 pub fn pull_in(proposed: Outline, widest: [Int]) -> Outline {
+  claim every i in 1..result.points.size {
+    is_within(result.points[i - 1], result.points[i], widest, 0)
+  }
+
+  claim result.points.size == proposed.points.size
+  claim every i, point in result.points { point.height == proposed.points[i].height }
+
   var points = proposed.points
   for i in 1..points.size {
     excess = excess_between(points[i - 1], points[i], widest)
@@ -64,6 +127,9 @@ pub fn pull_in(proposed: Outline, widest: [Int]) -> Outline {
 }
 
 fn excess_between(low: Point, high: Point, widest: [Int]) -> Int {
+  require low.height < high.height
+  claim result >= 0 and is_within(low, high, widest, result)
+
   var excess = 0
   for height in low.height..high.height + 1 {
     widening = (high.half_width - low.half_width) * (height - low.height)

@@ -10,6 +10,7 @@ import ./design { MinWall, min_bore_radius }
 import ./outline { Outline, Point, half_width_between }
 import ./search
 import ./units { Volume, max_length }
+import ./wall_rule { keeps_wall }
 
 // `short` holds what the largest cavity lacks, and `oversized` what the smallest has to spare.
 pub type Outcome = fitted | short(Volume) | oversized(Volume)
@@ -39,6 +40,15 @@ data Sequence {
 // The old cavity is only a guide, and may be anywhere.
 pub fn fit(edit shape: Bottle, wall: MinWall, volume: Volume) -> Outcome {
   require shape.outside.outline.top().height > 2 * wall
+  claim shape.outside == old shape.outside
+  claim keeps_wall(shape.outside, shape.cavity.points, wall)
+  claim match result {
+    :fitted => shape.capacity() >= volume
+    :short(missing) => missing > 0 and shape.capacity() + missing == volume
+    :oversized(spare) => spare > 0 and shape.capacity() - spare == volume
+  }
+
+  claim if result is :short(_) { shape.capacity() == largest_capacity(old shape, wall) }
 
   cavities = Sequence.of(shape, wall)
   position = search.first(0, cavities.last(), tried => cavities.capacity_at(tried) >= volume)
@@ -52,6 +62,8 @@ pub fn fit(edit shape: Bottle, wall: MinWall, volume: Volume) -> Outcome {
 
 // The most that a fit can make this bottle hold.
 pub fn largest_capacity(shape: Bottle, wall: MinWall) -> Volume {
+  claim result == Sequence.of(shape, wall).capacity_at(Sequence.of(shape, wall).last())
+
   cavities = Sequence.of(shape, wall)
   cavities.capacity_at(cavities.last())
 }
@@ -89,11 +101,15 @@ fn Sequence.at(self, position: Int) -> Outline {
 }
 
 fn Sequence.capacity_at(self, position: Int) -> Volume {
+  claim result == Bottle { outside: @drawn.outside, cavity: @at(position) }.capacity()
+
   Bottle { outside: @drawn.outside, cavity: @at(position) }.capacity()
 }
 
 // Follows the scaled outline where it has room, and the minimum wall where it hasn't.
 fn Sequence.proposal(self, plan: Plan) -> Outline {
+  claim result.bottom().height == plan.floor and result.top().height == plan.ceiling
+
   scaled = scaled_cavity(@drawn, plan.scale)
   wanted = List.filled_by(plan.ceiling + 1, height => {
     min(
@@ -130,8 +146,17 @@ pub fn narrowest(outside: Outside, point: Point) -> Int {
 
 // Adds points up to this height, splitting each line where it strays furthest from `wanted`.
 fn extend_to(edit points: List<Point>, end: Int, wanted: [Int]) {
+  require points.size > 0
+  claim points.size > 0 and points[0] == (old points)[0] and points[points.size - 1].height == end
+
   var pending: List<Int> = [end]
   while pending.last() is some(height) {
+    invariant if pending.is_empty() {
+      points[points.size - 1].height == end
+    } else {
+      pending[0] == end
+    }
+
     (low, high) = (points[points.size - 1], Point { half_width: wanted[height], height })
     if furthest_stray(low, high, wanted) is some(split) {
       pending.push(split)

@@ -38,8 +38,8 @@ pub fn Outline.top(self) -> Point { @points[@points.size - 1] }
 pub fn half_width_between(low: Point, high: Point, height: Int) -> Int {
   require low.height <= height <= high.height and low.height < high.height
 
-  weighted = low.half_width * (high.height - height) + high.half_width * (height - low.height)
-  weighted / (high.height - low.height)
+  widening = (high.half_width - low.half_width) * (height - low.height)
+  low.half_width + widening.floor_div(high.height - low.height)
 }
 
 // Rounded down.

@@ -6,6 +6,7 @@ import ./measure { Measurements }
 import ./outline { Outline, Point }
 import ./search
 import ./units { max_length }
+import ./wall_rule { keeps_wall }
 
 // A scale of this much leaves the body as it is.
 const full_scale = 10_000
@@ -13,6 +14,12 @@ const full_scale = 10_000
 pub data Member { design: Design, measured: Measurements }
 
 pub fn members(drawn: Design) -> List<Member> {
+  claim every member in result {
+    member.design.bottle.outside.neck == drawn.bottle.outside.neck
+  }
+
+  claim result.map(member => member.design.label) == drawn.labels()
+
   all_sizes(drawn).map(size => Member { design: size, measured: Measurements.of(size) })
 }
 
@@ -23,6 +30,9 @@ fn all_sizes(drawn: Design) -> List<Design> {
 
 // Scales the body, and fits its cavity to this label.
 fn derive(drawn: Design, label: Label) -> Design {
+  claim result.label == label and result.bottle.outside.neck == drawn.bottle.outside.neck
+  claim keeps_wall(result.bottle.outside, result.bottle.cavity.points, drawn.min_wall)
+
   var derived = Design { ..drawn, label }
   derived.bottle = scaled(drawn, body_scale(drawn, derived))
 

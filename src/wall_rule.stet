@@ -1,0 +1,89 @@
+// What it means for a cavity to keep the minimum wall. Only claims use this, and it calls none of
+// the code that they're about.
+//
+// The cavity and the outside have the same cross section, so they're nearest each other on the
+// body's narrow side. There a width counts for only `depth` percent of itself.
+import ./bottle { Outside }
+import ./outline { Point }
+
+// Whether no part of the cavity is nearer than `wall` to the base, the top or the side of the body.
+pub spec fn keeps_wall(outside: Outside, cavity: [Point], wall: Int) -> Bool {
+  outer = outside.outline.points
+  cavity.size >= 2
+    and cavity[0].height >= wall
+    and cavity[cavity.size - 1].height <= outer[outer.size - 1].height - wall
+    and every i in 1..cavity.size {
+      every height in cavity[i - 1].height..=cavity[i].height {
+        is_clear(outside, inner_edge(cavity[i - 1], cavity[i], height), height, wall)
+      }
+    }
+}
+
+// Whether this place is at least `wall` inside the side of the body, in every direction.
+pub spec fn is_clear(outside: Outside, half_width: Int, height: Int, wall: Int) -> Bool {
+  outer = outside.outline.points
+  depth = if outside.section is :oval { outside.oval_depth } else { 100 }
+  every j in 1..outer.size {
+    every other in outer[j - 1].height..=outer[j].height {
+      is_apart(
+        outer_edge(outer[j - 1], outer[j], other) - half_width,
+        (other - height).abs(),
+        wall,
+        depth,
+      )
+    }
+  }
+}
+
+// Pythagoras, with everything multiplied by 100 to keep the percentage whole. Outlines are compared
+// at whole heights, and two places between those may each be a unit nearer to the other, so 2 units
+// of `up` aren't counted.
+pub spec fn is_apart(across: Int, up: Int, wall: Int, depth: Int) -> Bool {
+  (deep, tall, least) = (across * depth, max(up - 2, 0) * 100, wall * 100)
+  tall >= least or (deep >= 0 and deep * deep + tall * tall >= least * least)
+}
+
+// The half width of a straight line at a height. Each surface is rounded toward the other.
+pub spec fn inner_edge(low: Point, high: Point, height: Int) -> Int {
+  widening = (high.half_width - low.half_width) * (height - low.height)
+  low.half_width + widening.ceil_div(max(high.height - low.height, 1))
+}
+
+pub spec fn outer_edge(low: Point, high: Point, height: Int) -> Int {
+  widening = (high.half_width - low.half_width) * (height - low.height)
+  low.half_width + widening.floor_div(max(high.height - low.height, 1))
+}
+
+// Whatever the rule says of slopes and ovals, a caliper held level must find the minimum of glass
+// between the cavity and the outside, so the bottle can't leak.
+pub proof fn level_wall_is_kept(
+  outside: Outside,
+  cavity: [Point],
+  wall: Int,
+  i: Int,
+  j: Int,
+  height: Int,
+) {
+  require keeps_wall(outside, cavity, wall), wall > 0
+  require 1 <= i < cavity.size, cavity[i - 1].height <= height <= cavity[i].height
+  require 1 <= j < outside.outline.points.size
+  require outside.outline.points[j - 1].height <= height <= outside.outline.points[j].height
+  claim outer_edge(outside.outline.points[j - 1], outside.outline.points[j], height)
+    >= inner_edge(cavity[i - 1], cavity[i], height) + wall
+
+  outer = outside.outline.points
+  across = outer_edge(outer[j - 1], outer[j], height) - inner_edge(cavity[i - 1], cavity[i], height)
+  level_gap(across, wall, if outside.section is :oval { outside.oval_depth } else { 100 })
+}
+
+proof fn level_gap(across: Int, wall: Int, depth: Int) {
+  require is_apart(across, 0, wall, depth), wall > 0, 0 < depth <= 100
+  claim across >= wall
+
+  if across < wall {
+    prove across >= 0
+    mul_monotonic(depth, 100, across)
+    mul_monotonic(across * depth, wall * 100 - 1, across * depth)
+    mul_monotonic(across * depth, wall * 100 - 1, wall * 100 - 1)
+  }
+}
