@@ -38,6 +38,8 @@ fn half_widths(profile: Outline) -> List<Int> {
   for i in 1..profile.points.size {
     invariant widths.size == profile.points[i - 1].height + 1
     invariant widths[widths.size - 1] == profile.points[i - 1].half_width
+
+    // The lines that are done are never touched again.
     invariant every j in 1..i { follows(widths, profile.points[j - 1], profile.points[j]) }
 
     widths.append(half_widths_above(profile.points[i - 1], profile.points[i]))
@@ -81,8 +83,6 @@ proof fn wider_is_apart(across: Int, least: Int, root: Int, up: Int, wall: Int, 
   claim is_apart(across, up, wall, depth)
 
   mul_monotonic(least, across, depth)
-  mul_monotonic(root, across * depth, root)
-  mul_monotonic(root, across * depth, across * depth)
 }
 
 fn room_at(outer: [Int], margins: [Int], height: Int) -> Int {

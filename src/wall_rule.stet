@@ -79,11 +79,4 @@ pub proof fn level_wall_is_kept(
 proof fn level_gap(across: Int, wall: Int, depth: Int) {
   require is_apart(across, 0, wall, depth), wall > 0, 0 < depth <= 100
   claim across >= wall
-
-  if across < wall {
-    prove across >= 0
-    mul_monotonic(depth, 100, across)
-    mul_monotonic(across * depth, wall * 100 - 1, across * depth)
-    mul_monotonic(across * depth, wall * 100 - 1, wall * 100 - 1)
-  }
 }
