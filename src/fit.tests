@@ -72,6 +72,17 @@ test "any fit keeps the outside and the wall, and leaves a bottle with no flaw" 
   }
 }
 
+test "fitting again and again doesn't wear the cavity away or pile up points" {
+  var shape = bottle_of(:oval, [(30, 0), (20, 30), (30, 60)], [(14, 8), (14, 55)])
+  volume = each(20 * ml, 35 * ml, 100 * ml)
+  _ = fit(edit shape, 200, volume)
+  once = copy shape
+  for _ in 0..20 { _ = fit(edit shape, 200, volume) }
+  expect (shape.capacity() - once.capacity()).abs() <= 50
+  expect shape.cavity.points.size <= once.cavity.points.size + 2
+  expect (shape.cavity.bottom().height - once.cavity.bottom().height).abs() <= 5
+}
+
 // Returns whether a thin disc that reaches this far out would have the minimum wall around it.
 fn has_room(outside: Outside, minimum: MinWall, half_width: Int, height: Int) -> Bool {
   disc = Outline.through([Point { half_width, height }, Point { half_width, height: height + 1 }])

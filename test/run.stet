@@ -25,12 +25,16 @@ fn main() {
     input_permit: exec.any_input(),
   }
 
-  // To pass arguments, write "{program} ARG" in place of `program`.
-  :started(child) = exec.start(program, options) else panic("it didn't start")
+  // The file isn't there and is never saved, so the program starts from its first design.
+  :started(child) = exec.start("{program} never-saved.json", options) else panic("it didn't start")
   terminal = Exec.stream(child, :input) else panic("it has no terminal")
   var screen = tui.Pane.new(80, 24, 0)
-  wait_for(terminal, edit screen, "Capacity")
-  terminal.add("q".bytes)
+  wait_for(terminal, edit screen, "53.61 ml")
+  terminal.add("f".bytes)
+  wait_for(terminal, edit screen, "54.00 ml")
+  terminal.add("r".bytes)
+  wait_for(terminal, edit screen, "200 ml")
+  terminal.add("qd".bytes)
 
   // Read to the end, since it can't end while the terminal's buffer is full.
   while tasks.limit_waits(10s, () => terminal.next()) is not none {}

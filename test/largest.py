@@ -1,0 +1,57 @@
+#!/usr/bin/env python3
+"""Prints the range of the largest bottle there can be, with a thousand points on each outline, and
+checks each derived size from its printed dimensions alone."""
+import json
+import math
+import os
+import subprocess
+import tempfile
+
+POINTS = 1000
+NECK_HEIGHT, BORE = 500, 8
+
+outer = [
+    {"half_width": 50_000 - int(3000 * abs(math.sin(i * 1.3))), "height": 50_000 * i // (POINTS - 1)}
+    for i in range(POINTS)
+]
+inner = [
+    {"half_width": 6000 + int(2000 * math.sin(i * 0.7)), "height": 1 + 49_998 * i // (POINTS - 1)}
+    for i in range(POINTS)
+]
+neck = {"radius": 1500, "bore_radius": BORE * 50, "height": NECK_HEIGHT * 100}
+outside = {"outline": {"points": outer}, "section": "oval", "oval_depth": 20, "neck": neck}
+design = {
+    "bottle": {"outside": outside, "cavity": {"points": inner}},
+    "label": 4_000_000,
+    "headspace": 100,
+    "min_wall": 1000,
+    "sizes": [50_000, 1_000_000, 5_000_000],
+}
+
+with tempfile.TemporaryDirectory() as folder:
+    path = os.path.join(folder, "largest.json")
+    with open(path, "w") as file:
+        json.dump(design, file)
+    command = [os.environ["PROGRAM"], path, "--print"]
+    sheet = subprocess.run(command, check=True, capture_output=True, text=True, timeout=60).stdout
+
+
+def points(lines, name):
+    """Returns the height and the width of each point."""
+    rows = [line.split() for line in lines]
+    return [(float(row[2]), float(row[3])) for row in rows if row[0] == name]
+
+
+derived = [part.splitlines() for part in sheet.split("\n\n") if "scaled and fitted" in part]
+assert [lines[0].split()[0] for lines in derived] == ["50", "1000", "5000"]
+for lines in derived:
+    assert lines[1] == "Neck: 30.00 across, 8.00 in the bore and 500.00 tall", lines[1]
+    assert "Thinnest wall: 10.00 mm" in lines
+
+    cavity = points(lines, "Inner")
+    lip = points(lines, "Outer")[-1][0] + NECK_HEIGHT
+    capacity = math.pi * BORE**2 / 4 * (lip - cavity[-1][0])
+    for (bottom, a), (top, b) in zip(cavity, cavity[1:]):
+        capacity += math.pi * 0.2 * (top - bottom) * (a * a + a * b + b * b) / 12
+    needed = 2000 * float(lines[0].split()[0])
+    assert needed <= capacity <= needed * 1.001, (needed, capacity)
