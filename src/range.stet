@@ -19,6 +19,10 @@ pub fn members(drawn: Design) -> List<Member> {
   }
 
   claim result.map(member => member.design.label) == drawn.labels()
+  claim every member in result {
+    shape = member.design.bottle
+    member.design == drawn or keeps_wall(shape.outside, shape.cavity.points, drawn.min_wall)
+  }
 
   all_sizes(drawn).map(size => Member { design: size, measured: Measurements.of(size) })
 }

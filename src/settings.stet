@@ -11,7 +11,7 @@ pub table Setting | title: Str      | limits: Str {
   label           | "Label"         | "A label has to say 1 to 5000 ml."
   headspace       | "Headspace"     | "The headspace has to be 0% to 100% of the label's volume."
   min_wall        | "Minimum wall"  | "The minimum wall has to be 0.5 to 10 mm."
-  neck_diameter   | "Neck diameter" | "The neck doesn't fit on a body 0 to 1000 mm wide."
+  neck_diameter   | "Neck diameter" | "The neck has to fit on a body up to 1000 mm wide."
   bore_diameter   | "Neck bore"     | "The bore has to be 2 to 1000 mm across."
   neck_height     | "Neck height"   | "The neck has to be 0 to 500 mm tall."
 }
