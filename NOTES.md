@@ -6,6 +6,8 @@
   chooses. A headspace of 0% fits the label alone.
 - Does the minimum wall cover the neck? It does here. Fitting can't change the neck, so a minimum
   that's thicker than the neck's wall is refused.
+- Should a fit that falls short change the cavity? Here it leaves the largest one, and can be undone.
+- Should designs be saved? The spec doesn't say. They are, on request, in one file.
 
 ## Rules that must always hold
 1. Fitting the cavity never changes the outside of my bottle.
@@ -15,3 +17,31 @@
 4. Every size in the range has exactly my neck.
 5. The fill line is where the label's volume really comes to.
 6. No key gives me a bottle that couldn't exist, such as one whose cavity breaks through the glass.
+
+## Other rules
+- Points are joined by straight lines, and each is higher than the one before. The base and the top
+  are flat. The cavity has the body's cross section, and the neck and its bore are always round.
+- The body is nowhere narrower than the neck. A setting that would make it so widens those points,
+  and says that it has.
+- A wall can be drawn under the minimum. It's shown in red, and a fit mends it.
+- The capacity is to the lip, and includes the bore. No room is taken for a pump or its tube.
+- Capacities and walls are shown rounded down, and shortfalls rounded up.
+- The headspace and the empty space are percentages of the label's volume.
+- Glass weighs 2.5 g/ml, and perfume 0.85 g/ml. No cap or pump is counted.
+- The tipping angle is the slow lean, in the easiest direction, from which the bottle no longer comes
+  back upright. The liquid stays level, and a heel that reaches the table becomes the pivot. "Filled"
+  means the label's volume, or a full bottle if that spills.
+- A fit widens or narrows the cavity in proportion, and adds points where it has to follow the
+  minimum wall. It lowers the floor and raises the ceiling only when it can't widen. It doesn't
+  narrow a point below the bore, and raises the floor instead.
+- A fit keeps the whole ceiling a minimum wall below the body's top, even under the neck. So a cavity
+  that's drawn by hand up into the neck's root can hold slightly more than a fit's largest.
+- A derived size is the body scaled by the cube root of the labels' ratio, with its cavity fitted. If
+  the minimum wall leaves too little room, the body is made just large enough. The design's own size
+  is shown as drawn, with a warning if it's short or too thin.
+- Lengths are in steps of 0.01 mm. A point is at most 500 mm from the table and from the axis, which
+  keeps a fit quick. A label is 1 to 5000 ml, the minimum wall 0.5 to 10 mm, the headspace 0 to 100%,
+  an oval's depth 20 to 100% of its width, the bore at least 2 mm and the cavity at least 1 mm wide.
+- The file is JSON, with lengths in hundredths of a millimetre and volumes in microlitres. One that
+  isn't a possible design is refused and left alone. A save replaces whatever the file holds.
+- q and p ask about unsaved changes. Ctrl-C leaves at once without saving, and exits with 130.
