@@ -1,3 +1,5 @@
+import ./design { Design }
+import ./extremes { Extreme, each_limit }
 import ./samples { Sketch, bottle_of, straight }
 import ./units { ml }
 import ./wall
@@ -57,19 +59,27 @@ test "a small volume in a wide, flat bottle is met to within one step" {
 }
 
 // `wall.thinnest` measures between the straight lines in floats, and shares no code with the fit.
-test "any fit keeps the outside and the wall, and leaves a bottle with no flaw" (sketch: Sketch) {
-  drawn = sketch.design()
+fn expect_a_sound_fit(drawn: Design) {
   var shape = drawn.bottle
   volume = drawn.needed_capacity()
   outcome = fit(edit shape, drawn.min_wall, volume)
   expect shape.outside == drawn.bottle.outside
   expect not wall.thinnest(shape).is_under(drawn.min_wall)
-  expect design.Design { ..drawn, bottle: shape }.flaw() is none
+  expect Design { ..drawn, bottle: shape }.flaw() is none
   expect match outcome {
     :fitted => shape.capacity() - skin(shape) < volume <= shape.capacity()
     :short(missing) => missing > 0 and shape.capacity() + missing == volume
     :oversized(spare) => spare > 0 and shape.capacity() - spare == volume
   }
+}
+
+test "any fit keeps the outside and the wall, and leaves a bottle with no flaw" (sketch: Sketch) {
+  expect_a_sound_fit(sketch.design())
+}
+
+test "a fit is as sound at the limits" (extreme: Extreme) {
+  set_time_limit(120s)
+  expect_a_sound_fit(extreme.design())
 }
 
 test "fitting again and again doesn't wear the cavity away or pile up points" {
@@ -83,8 +93,11 @@ test "fitting again and again doesn't wear the cavity away or pile up points" {
   expect (shape.cavity.bottom().height - once.cavity.bottom().height).abs() <= 5
 }
 
-// Returns whether a thin disc that reaches this far out would have the minimum wall around it.
-fn has_room(outside: Outside, minimum: MinWall, half_width: Int, height: Int) -> Bool {
+// Returns whether a thin disc that reaches this far out would have the minimum wall around it. The
+// bore is closed, or a neck with just the minimum wall would leave no room anywhere.
+fn has_room(take outside: Outside, minimum: Int, half_width: Int, height: Int) -> Bool {
+  outside.neck.bore_radius = 0
+  if half_width > max_length { return false }
   disc = Outline.through([Point { half_width, height }, Point { half_width, height: height + 1 }])
     else panic("it rises")
   outside.outline.encloses(disc)
@@ -94,12 +107,9 @@ fn has_room(outside: Outside, minimum: MinWall, half_width: Int, height: Int) ->
 expect has_room(straight(:round).outside, 200, 2300, 3000)
 expect not has_room(straight(:round).outside, 200, 2301, 3000)
 
-test "a shortfall is real, since the cavity is everywhere within 0.13 mm of the wall" (
-  sketch: Sketch,
-) {
-  drawn = sketch.design()
+fn expect_a_real_shortfall(drawn: Design) {
   var shape = drawn.bottle
-  expect fit(edit shape, drawn.min_wall, 1_000_000 * ml) is :short(_)
+  expect fit(edit shape, drawn.min_wall, 10_000_000 * ml) is :short(_)
   (floor, ceiling) = (shape.cavity.bottom().height, shape.cavity.top().height)
   expect floor == drawn.min_wall and ceiling == shape.outside.outline.top().height - drawn.min_wall
   for height in floor..ceiling by 97 {
@@ -110,4 +120,22 @@ test "a shortfall is real, since the cavity is everywhere within 0.13 mm of the 
       height,
     )
   }
+}
+
+test "a shortfall is real, since the cavity is everywhere within 0.13 mm of the wall" (
+  sketch: Sketch,
+) {
+  expect_a_real_shortfall(sketch.design())
+}
+
+test "a shortfall is as real at the limits" (extreme: Extreme) {
+  set_time_limit(120s)
+  expect_a_real_shortfall(extreme.design())
+}
+
+test "a fit is sound and a shortfall is real at many limits at once" {
+  set_time_limit(120s)
+  drawn = each_limit()
+  expect_a_sound_fit(drawn)
+  expect_a_real_shortfall(drawn)
 }

@@ -1,3 +1,4 @@
+import ./extremes { Extreme }
 import ./samples { Sketch, bottle_of, design_of, straight }
 import ./units { ml }
 import ./wall
@@ -36,16 +37,25 @@ test "a size that would be over 500 mm stops there, and falls short" {
   expect giant.flaw() is none and giant.bottle.capacity() < giant.needed_capacity()
 }
 
-test "any size has the same neck and no flaw, and holds its volume unless it's at the limit" (
-  sketch: Sketch,
-  label: Label,
-) {
-  var drawn = sketch.design()
-  _ = fit.fit(edit drawn.bottle, drawn.min_wall, drawn.needed_capacity())
+fn expect_a_sound_size(drawn: Design, label: Label) {
   size = derive(drawn, label)
   outside = size.bottle.outside
   expect outside.neck == drawn.bottle.outside.neck and size.flaw() is none
   expect not wall.thinnest(size.bottle).is_under(drawn.min_wall)
   is_at_limit = max(outside.widest(), outside.outline.top().height) > max_length - 10
   expect size.bottle.capacity() >= size.needed_capacity() or is_at_limit
+}
+
+test "any size has the same neck and no flaw, and holds its volume unless it's at the limit" (
+  sketch: Sketch,
+  label: Label,
+) {
+  var drawn = sketch.design()
+  _ = fit.fit(edit drawn.bottle, drawn.min_wall, drawn.needed_capacity())
+  expect_a_sound_size(drawn, label)
+}
+
+test "a size of a design at the limits is as sound" (extreme: Extreme, label: Label) {
+  set_time_limit(120s)
+  expect_a_sound_size(extreme.design(), label)
 }

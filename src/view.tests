@@ -1,4 +1,5 @@
 // A Session runs the view with no terminal.
+import ./extremes { Extreme }
 import ./measure
 
 const up = "\x1b[A"
@@ -105,14 +106,10 @@ const every_key = [
 data Burst { key: u8, repeats: Repeats }
 type Repeats = Int where 0 <= it <= 8
 type Bursts = List<Burst> where it.size <= 24
+type FewBursts = List<Burst> where it.size <= 4
 
-test "no keys make an impossible bottle or a stale figure, on a screen of any size" (
-  bursts: Bursts,
-  columns: u8,
-  rows: u8,
-) {
-  set_time_limit(120s)
-  var app = App.new(), session = ui.Session.new((columns, rows / 4))
+fn expect_sound_keys(opened: Design, bursts: [Burst], size: (Int, Int)) {
+  var app = App.new(opened), session = ui.Session.new(size)
   for burst in bursts {
     session.send_keys(every_key[burst.key % every_key.size].repeat(burst.repeats + 1))
     _ = session.render((edit provider) => with ui.View = edit provider {
@@ -123,6 +120,20 @@ test "no keys make an impossible bottle or a stale figure, on a screen of any si
   }
 
   if app.range is some(screen) { expect screen.members == range.members(app.design) }
+}
+
+test "no keys make an impossible bottle or a stale figure, on a screen of any size" (
+  bursts: Bursts,
+  columns: u8,
+  rows: u8,
+) {
+  set_time_limit(120s)
+  expect_sound_keys(Design.starter(), bursts, (columns, rows / 4))
+}
+
+test "nor do they from a design at the limits" (extreme: Extreme, bursts: FewBursts) {
+  set_time_limit(120s)
+  expect_sound_keys(extreme.design(), bursts, (80, 24))
 }
 
 test "each screen can be drawn however small the terminal is" {
