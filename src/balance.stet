@@ -11,8 +11,9 @@ import ./units { Volume, in_mm }
 // Perfume is mostly alcohol. In grams per cubic millimetre.
 const perfume_density = 0.00085
 
-// The hollow is cut into about this many slices to find where a tilted liquid lies.
+// The hollow is cut into at least this many slices to find where a tilted liquid lies.
 const slice_count = 200.0
+const layers_per_half_depth = 16.0
 
 // A place in the upright bottle. `out` is measured from the axis, in the direction of the lean.
 data Place { out: F64, up: F64 }
@@ -24,11 +25,17 @@ data Moments { amount: F64 = 0.0, out: F64 = 0.0, up: F64 = 0.0 }
 data Load { glass: Moments, slices: List<Band>, liquid: F64 }
 
 // Returns the lean, in degrees, past which the bottle falls with this much perfume in it. It's 90
-// for a bottle that would get up even from its side.
+// for a bottle that would get up even from its side. What spills doesn't count.
 pub fn tipping_angle(shape: Bottle, liquid: Volume) -> F64 {
-  require 0 <= liquid <= shape.capacity()
+  require liquid >= 0
 
-  load = Load { glass: glass_of(shape), slices: slices_of(shape.hollow()), liquid: F64(liquid) }
+  hollow = shape.hollow()
+  load = Load {
+    glass: glass_of(shape),
+    slices: slices_of(hollow),
+    liquid: min(F64(liquid), hollow.volume()),
+  }
+
   depth_ratio = F64(shape.outside.depth_percent()) / 100.0
   edges = shape.outside.outline.points.map(point => Place {
     out: in_mm(point.half_width) * depth_ratio,
@@ -82,14 +89,26 @@ fn Load.part_below(self, level: F64, lean: F64) -> Moments {
   (sine, cosine) = (lean.sin(), lean.cos())
   var total = Moments {}
   for slice in @slices {
-    up = (slice.bottom + slice.top) / 2.0
-    half_depth = slice.cut.half_depth(slice.half_width_at(up))
-    shore = (up * cosine - level) / sine / half_depth
-    (share, moment) = slice.cut.part_beyond(shore)
-    volume = slice.volume()
-    total.amount += volume * share
-    total.out += volume * moment * half_depth
-    total.up += volume * share * up
+    half_depth = slice.cut.half_depth(slice.half_width_at((slice.bottom + slice.top) / 2.0))
+    area = slice.volume() / (slice.top - slice.bottom)
+
+    // The slice is all liquid below `wet`, and all air above `dry`.
+    wet = ((level - half_depth * sine) / cosine).clamp(slice.bottom, slice.top)
+    dry = ((level + half_depth * sine) / cosine).clamp(slice.bottom, slice.top)
+    total.amount += area * (wet - slice.bottom)
+    total.up += area * (wet - slice.bottom) * (wet + slice.bottom) / 2.0
+
+    // At a slight lean the surface crosses much of a slice, which then needs several layers.
+    crossed = (dry - wet) * cosine / sine / half_depth
+    layers = (crossed * layers_per_half_depth).ceil().to_int() else panic("a lean is above zero")
+    for i in 0..layers {
+      up = wet + (dry - wet) * (F64(i) + 0.5) / F64(layers)
+      (share, moment) = slice.cut.part_beyond((up * cosine - level) / sine / half_depth)
+      volume = area * (dry - wet) / F64(layers)
+      total.amount += volume * share
+      total.out += volume * moment * half_depth
+      total.up += volume * share * up
+    }
   }
 
   total
@@ -100,7 +119,9 @@ fn glass_of(shape: Bottle) -> Moments {
   Moments { amount: shape.glass_weight(), up: up * glass_density }
 }
 
+// A low band can hold most of the liquid, so each gets at least an equal share of the slices.
 fn slices_of(hollow: Solid) -> List<Band> {
   thickness = (hollow.top() - hollow.bottom()) / slice_count
-  hollow.bands.flat_map(band => band.slices(thickness))
+  fewest = slice_count / F64(hollow.bands.size)
+  hollow.bands.flat_map(band => band.slices(min(thickness, (band.top - band.bottom) / fewest)))
 }

@@ -24,12 +24,11 @@ pub data Measurements {
 
 pub fn Measurements.of(drawn: Design) -> Measurements {
   (bottle, label) = (drawn.bottle, drawn.label)
-  capacity = bottle.capacity()
   Measurements {
-    capacity,
+    capacity: bottle.capacity(),
     fill: fill(bottle, label),
     glass_weight: bottle.glass_weight(),
-    tips_filled: tipping_angle(bottle, min(label, capacity)),  // What spills doesn't count.
+    tips_filled: tipping_angle(bottle, label),
     tips_empty: tipping_angle(bottle, 0),
     thinnest: wall.thinnest(bottle),
   }

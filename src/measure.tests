@@ -1,4 +1,8 @@
-import ./samples { bottle_of, is_near, straight }
+import ./bottle { Neck, Outside, Section }
+import ./extremes { Extreme, each_limit }
+import ./fit
+import ./model
+import ./samples { Sketch, bottle_of, design_of, exactly, is_near, straight }
 import ./units { ml }
 
 fn fill_line(bottle: Bottle, label: Volume) -> FillLine {
@@ -26,4 +30,110 @@ test "a bottle can be filled to the lip, and no further" {
   expect brim.headspace == 0 and is_near(brim.gap, 0.0, 0.02)
   expect fill(straight(:round), 57_303) == :overflows(1)
   expect fill(straight(:round), 60 * ml) == :overflows(2698)
+}
+
+// The cavity is 40 mm by 20 mm, so each millimetre holds 200π mm³.
+test "an oval's liquid stands twice as deep as it would in a round bottle" {
+  expect is_near(fill_line(straight(:oval), 20 * ml).height, 41.831)
+  expect is_near(fill_line(straight(:round), 20 * ml).height, 25.915)
+}
+
+// The model has to hold too little a micrometre below the line, and enough a micrometre above it.
+fn expect_true_fill(drawn: Design, measured: Measurements) {
+  (shape, label) = (drawn.bottle, F64(drawn.label))
+  expect -0.001 < model.held(shape) - F64(measured.capacity) < 1.001
+  match measured.fill {
+    :reaches(line) => {
+      expect model.held_below(shape, line.height - 0.001) < label
+      expect model.held_below(shape, line.height + 0.001) >= label
+      lip = shape.outside.outline.top().height + shape.outside.neck.height
+      expect is_near(line.height + line.gap, F64(lip) / 100.0)
+      expect line.headspace >= 0 and drawn.label + line.headspace == measured.capacity
+    }
+    :overflows(spilled) => expect spilled > 0 and drawn.label - spilled == measured.capacity
+  }
+}
+
+// An angle is shown to a tenth of a degree.
+const angle_tolerance = 0.1
+
+// The model has to come back from each lean short of the angle, and fall from one just past it.
+fn expect_true_angle(shape: Bottle, liquid: Volume, angle: F64) {
+  expect 0.0 < angle <= 90.0
+  for share in [0.3, 0.7, 1.0] {
+    lean = angle * share - angle_tolerance
+    if lean > 0.0 { expect model.overhang(shape, liquid, lean, lean) < 0.0 }
+  }
+
+  if angle < 90.0 {
+    expect model.overhang(shape, liquid, angle + angle_tolerance, angle) > 0.0
+  }
+}
+
+fn expect_true_measurements(drawn: Design) {
+  measured = Measurements.of(drawn)
+  expect_true_fill(drawn, measured)
+  expect is_near(measured.glass_weight, model.glass_grams(drawn.bottle))
+  expect_true_angle(drawn.bottle, 0, measured.tips_empty)
+  expect_true_angle(drawn.bottle, drawn.label, measured.tips_filled)
+}
+
+// Its walls are thin, so that the liquid has much to do with when it falls.
+test "a part-filled bottle of each cross section agrees with the model" {
+  flask = bottle_of(
+    each(:round, :oval, :square),
+    [(30, 0), (41, 20), (20, 90)],
+    [(29, 1), (40, 20), (19, 89)],
+  )
+  expect_true_measurements(Design { ..design_of(flask), label: flask.capacity() * each(1..=5) / 5 })
+}
+
+test "any fitted bottle agrees with the model" (sketch: Sketch) {
+  set_time_limit(120s)
+  var drawn = sketch.design()
+  _ = fit.fit(edit drawn.bottle, drawn.min_wall, drawn.needed_capacity())
+  expect_true_measurements(drawn)
+}
+
+// Most labels are far from what such a bottle holds, so it's also tried with one that part fills
+// it.
+test "a bottle at the limits agrees with the model" (extreme: Extreme, share: u8) {
+  set_time_limit(120s)
+  drawn = extreme.design()
+  expect_true_measurements(drawn)
+  if design.Label.of(drawn.bottle.capacity() * share / 255) is some(label) {
+    expect_true_measurements(Design { ..drawn, label })
+  }
+}
+
+// The points are in hundredths of a millimetre, and the neck is the narrowest that there can be.
+fn thin_necked(
+  section: Section,
+  outer: [(Int, Int)],
+  inner: [(Int, Int)],
+  neck_height: Int,
+) -> Design {
+  neck = Neck { radius: 150, bore_radius: 100, height: neck_height }
+  outside = Outside { outline: exactly(outer), section, oval_depth: 24, neck }
+  Design { ..design_of(Bottle { outside, cavity: exactly(inner) }), min_wall: 50 }
+}
+
+test "a pool that's much wider than its slices are thick agrees with the model" {
+  outer = [(150, 0), (50_000, 25_098), (150, 50_000)]
+  top = thin_necked(:round, outer, [(50, 1), (49_999, 25_098), (150, 49_999)], 1)
+  expect_true_measurements(Design { ..top, label: 5000 * ml })
+}
+
+test "a low cavity under a tall neck agrees with the model" {
+  tray = thin_necked(:square, [(50_000, 0), (150, 101)], [(49_505, 1), (50, 100)], 50_000)
+  expect_true_measurements(Design { ..tray, label: 3873 })
+}
+
+test "a tiny bottle that spills has no bubble left in it" {
+  expect_true_measurements(thin_necked(:oval, [(625, 0), (625, 101)], [(624, 1), (50, 12)], 1))
+}
+
+test "a bottle at many limits at once agrees with the model" {
+  set_time_limit(120s)
+  expect_true_measurements(each_limit())
 }

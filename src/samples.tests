@@ -7,6 +7,12 @@ pub fn is_near(actual: F64, expected: F64, tolerance: F64 = 0.001) -> Bool {
   (actual - expected).abs() <= tolerance
 }
 
+// Builds an outline from (half width, height) pairs in hundredths of a millimetre.
+pub fn exactly(pairs: [(Int, Int)]) -> Outline {
+  Outline.through(pairs.map(((half_width, height)) => Point { half_width, height }))
+    else panic("it rises")
+}
+
 // The points are (half width, height) in millimetres. The neck is 16 mm across and 10 mm tall, with
 // an 8 mm bore, and an oval is half as deep as it's wide.
 pub fn bottle_of(section: Section, outer: [(Int, Int)], inner: [(Int, Int)]) -> Bottle {
