@@ -1,11 +1,12 @@
 // How far a bottle can lean and still come back upright.
 //
-// It's leaned the way that it falls most easily, which is toward a flat side if it's square and
-// toward a broad side if it's oval. Angles are in radians until the last step.
+// It's leaned the way that it falls most easily, which is toward a flat side if it's square. An
+// oval usually falls toward a broad side, but a flat one's liquid can run far enough along its
+// width to bring it down that way first. Angles are in radians until the last step.
 import math { pi }
 import ./bottle { Bottle, glass_density }
 import ./search
-import ./solid { Band, Solid }
+import ./solid { Cut, Solid }
 import ./units { Volume, in_mm }
 
 // Perfume is mostly alcohol. In grams per cubic millimetre.
@@ -13,7 +14,10 @@ const perfume_density = 0.00085
 
 // The hollow is cut into at least this many slices to find where a tilted liquid lies.
 const slice_count = 200.0
-const layers_per_half_depth = 16.0
+const layers_per_reach = 16.0
+
+// Which way the bottle is leaned.
+type Heading = front | side
 
 // A place in the upright bottle. `out` is measured from the axis, in the direction of the lean.
 data Place { out: F64, up: F64 }
@@ -21,24 +25,34 @@ data Place { out: F64, up: F64 }
 // An amount of glass or liquid, and the sums of its parts' places, each weighted by its amount.
 data Moments { amount: F64 = 0.0, out: F64 = 0.0, up: F64 = 0.0 }
 
+// A slice of the hollow, with upright sides that are `reach` from the axis on the lean's heading.
+data Slab { cut: Cut, bottom: F64, top: F64, reach: F64, area: F64 }
+
 // `liquid` is in cubic millimetres, and `glass` in grams.
-data Load { glass: Moments, slices: List<Band>, liquid: F64 }
+data Load { glass: Moments, slices: List<Slab>, liquid: F64 }
 
 // Returns the lean, in degrees, past which the bottle falls with this much perfume in it. It's 90
 // for a bottle that would get up even from its side. What spills doesn't count.
 pub fn tipping_angle(shape: Bottle, liquid: Volume) -> F64 {
   require liquid >= 0
 
+  forward = angle_toward(:front, shape, liquid, pi / 2.0)
+  may_fall_sideways = shape.outside.section is :oval and liquid > 0
+  least = if may_fall_sideways { angle_toward(:side, shape, liquid, forward) } else { forward }
+  least.to_degrees()
+}
+
+// Returns `limit` if the bottle still comes back from that lean.
+fn angle_toward(toward: Heading, shape: Bottle, liquid: Volume, limit: F64) -> F64 {
   hollow = shape.hollow()
   load = Load {
     glass: glass_of(shape),
-    slices: slices_of(hollow),
+    slices: slices_of(hollow, toward),
     liquid: min(F64(liquid), hollow.volume()),
   }
 
-  depth_ratio = F64(shape.outside.depth_percent()) / 100.0
   edges = shape.outside.outline.points.map(point => Place {
-    out: in_mm(point.half_width) * depth_ratio,
+    out: toward.reach(shape.outside.cut(), in_mm(point.half_width)),
     up: in_mm(point.height),
   })
 
@@ -46,13 +60,22 @@ pub fn tipping_angle(shape: Bottle, liquid: Volume) -> F64 {
   var pivot = edges[0], from = 0.0
   loop {
     next = next_pivot(edges, pivot)
-    until = if next is some(edge) { landing_angle(pivot, edge) } else { pi / 2.0 }
+    until = if next is some(edge) { min(landing_angle(pivot, edge), limit) } else { limit }
     if load.falls_over(pivot, until) {
-      return search.threshold(from, until, lean => load.falls_over(pivot, lean)).to_degrees()
+      return search.threshold(from, until, lean => load.falls_over(pivot, lean))
     }
 
-    pivot = next else return 90.0
+    if until == limit { return limit }
+    pivot = next else panic("a lean stops short of the limit only at an edge")
     from = until
+  }
+}
+
+// How far a cut extends from the axis in the direction of the lean.
+fn Heading.reach(self, cut: Cut, half_width: F64) -> F64 {
+  match self {
+    :front => cut.half_depth(half_width)
+    :side => half_width
   }
 }
 
@@ -86,27 +109,28 @@ fn Load.liquid_at(self, lean: F64) -> Moments {
 
 // `level` is measured straight up from the centre of the leaning base.
 fn Load.part_below(self, level: F64, lean: F64) -> Moments {
-  (sine, cosine) = (lean.sin(), lean.cos())
+  (middle, slope) = (level / lean.cos(), lean.tan())  // The surface, in the bottle's own terms.
   var total = Moments {}
   for slice in @slices {
-    half_depth = slice.cut.half_depth(slice.half_width_at((slice.bottom + slice.top) / 2.0))
-    area = slice.volume() / (slice.top - slice.bottom)
+    (reach, area) = (slice.reach, slice.area)
 
     // The slice is all liquid below `wet`, and all air above `dry`.
-    wet = ((level - half_depth * sine) / cosine).clamp(slice.bottom, slice.top)
-    dry = ((level + half_depth * sine) / cosine).clamp(slice.bottom, slice.top)
+    wet = (middle - reach * slope).clamp(slice.bottom, slice.top)
+    dry = (middle + reach * slope).clamp(slice.bottom, slice.top)
     total.amount += area * (wet - slice.bottom)
     total.up += area * (wet - slice.bottom) * (wet + slice.bottom) / 2.0
+    if wet == dry { continue }
 
     // At a slight lean the surface crosses much of a slice, which then needs several layers.
-    crossed = (dry - wet) * cosine / sine / half_depth
-    layers = (crossed * layers_per_half_depth).ceil().to_int() else panic("a lean is above zero")
+    crossed = (dry - wet) / (reach * slope)
+    layers = (crossed * layers_per_reach).ceil().to_int() else panic("a lean is above zero")
+    thickness = (dry - wet) / F64(layers)
     for i in 0..layers {
-      up = wet + (dry - wet) * (F64(i) + 0.5) / F64(layers)
-      (share, moment) = slice.cut.part_beyond((up * cosine - level) / sine / half_depth)
-      volume = area * (dry - wet) / F64(layers)
+      up = wet + thickness * (F64(i) + 0.5)
+      (share, moment) = slice.cut.part_beyond((up - middle) / (reach * slope))
+      volume = area * thickness
       total.amount += volume * share
-      total.out += volume * moment * half_depth
+      total.out += volume * moment * reach
       total.up += volume * share * up
     }
   }
@@ -120,8 +144,16 @@ fn glass_of(shape: Bottle) -> Moments {
 }
 
 // A low band can hold most of the liquid, so each gets at least an equal share of the slices.
-fn slices_of(hollow: Solid) -> List<Band> {
+fn slices_of(hollow: Solid, toward: Heading) -> List<Slab> {
   thickness = (hollow.top() - hollow.bottom()) / slice_count
   fewest = slice_count / F64(hollow.bands.size)
-  hollow.bands.flat_map(band => band.slices(min(thickness, (band.top - band.bottom) / fewest)))
+  bands =
+    hollow.bands.flat_map(band => band.slices(min(thickness, (band.top - band.bottom) / fewest)))
+  bands.map(band => Slab {
+    cut: band.cut,
+    bottom: band.bottom,
+    top: band.top,
+    reach: toward.reach(band.cut, band.half_width_at((band.bottom + band.top) / 2.0)),
+    area: band.volume() / (band.top - band.bottom),
+  })
 }

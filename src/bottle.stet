@@ -61,7 +61,7 @@ pub fn Outside.depth(self) -> Int { @depth_at(@widest()) }
 // The height of the lip.
 pub fn Outside.height(self) -> Int { @outline.top().height + @neck.height }
 
-fn Outside.cut(self) -> Cut {
+pub fn Outside.cut(self) -> Cut {
   match @section {
     :round | :oval => :ellipse(F64(@depth_percent()) / 100.0)
     :square => :square

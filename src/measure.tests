@@ -1,7 +1,7 @@
 import ./bottle { Neck, Outside, Section }
 import ./extremes { Extreme, each_limit }
 import ./fit
-import ./model
+import ./model { Lean }
 import ./samples { Sketch, bottle_of, design_of, exactly, is_near, straight }
 import ./units { ml }
 
@@ -57,17 +57,25 @@ fn expect_true_fill(drawn: Design, measured: Measurements) {
 // An angle is shown to a tenth of a degree.
 const angle_tolerance = 0.1
 
-// The model has to come back from each lean short of the angle, and fall from one just past it.
+// The model has to come back from each lean short of the angle, whichever way it's leaned, and has
+// to fall from one just past it.
 fn expect_true_angle(shape: Bottle, liquid: Volume, angle: F64) {
   expect 0.0 < angle <= 90.0
-  for share in [0.3, 0.7, 1.0] {
-    lean = angle * share - angle_tolerance
-    if lean > 0.0 { expect model.overhang(shape, liquid, lean, lean) < 0.0 }
+  for (share, heading) in [
+    (0.3, 0.0),
+    (0.7, 0.0),
+    (1.0, 0.0),
+    (1.0, 20.0),
+    (1.0, 45.0),
+    (1.0, 90.0),
+  ] {
+    lean = Lean { angle: angle * share - angle_tolerance, heading }
+    if lean.angle > 0.0 { expect model.overhang(shape, liquid, lean, lean.angle) < 0.0 }
   }
 
-  if angle < 90.0 {
-    expect model.overhang(shape, liquid, angle + angle_tolerance, angle) > 0.0
-  }
+  expect angle == 90.0 or [0.0, 90.0].any(heading => {
+    model.overhang(shape, liquid, Lean { angle: angle + angle_tolerance, heading }, angle) > 0.0
+  })
 }
 
 fn expect_true_measurements(drawn: Design) {
@@ -131,6 +139,17 @@ test "a low cavity under a tall neck agrees with the model" {
 
 test "a tiny bottle that spills has no bubble left in it" {
   expect_true_measurements(thin_necked(:oval, [(625, 0), (625, 101)], [(624, 1), (50, 12)], 1))
+}
+
+// The liquid has further to run along an oval's width, and here that outweighs the wider base.
+test "a flat oval on a small foot falls toward its narrow end" {
+  outer = [(700, 0), (700, 600), (10_000, 650), (10_000, 2550), (700, 2600)]
+  saucer = thin_necked(:oval, outer, [(9750, 710), (9750, 2490)], 1000).bottle
+  drawn = Design { ..design_of(saucer), label: 75 * ml, min_wall: 50 }
+  expect drawn.flaw() is none
+  expect_true_measurements(drawn)
+  angle = Measurements.of(drawn).tips_filled
+  expect model.overhang(saucer, drawn.label, Lean { angle: angle + 0.5 }, angle) < 0.0
 }
 
 test "a bottle at many limits at once agrees with the model" {

@@ -11,8 +11,11 @@ data Piece { bottom: F64, top: F64, lower: F64, upper: F64, depth: F64, is_squar
 // Some liquid, and its volume times how far its centre is out from the axis, and up from the base.
 data Pool { volume: F64 = 0.0, out: F64 = 0.0, up: F64 = 0.0 }
 
+// In degrees. A heading of 0 is toward the front, and one of 90 toward the side.
+pub data Lean { angle: F64, heading: F64 = 0.0 }
+
 // A level surface in a leaning bottle. `level` is its height above the centre of the base.
-data Surface { sine: F64, cosine: F64, level: F64 }
+data Surface { sine: F64, cosine: F64, heading: F64, level: F64 = 0.0 }
 
 fn millimetres(length: Int) -> F64 { F64(length) * 0.01 }
 
@@ -59,6 +62,18 @@ fn Piece.area(self, up: F64) -> F64 {
   if @is_square { wide * deep } else { wide * deep * pi / 4.0 }
 }
 
+// How far the cross section reaches from the axis on this heading, which is in radians.
+fn Piece.reach(self, up: F64, heading: F64) -> F64 {
+  (forward, sideways) = (heading.cos().abs() * @depth, heading.sin().abs())
+  @half_width(up) * if @is_square { forward + sideways } else { forward.hypot(sideways) }
+}
+
+// The share of a square's area for each unit of its reach, this far out.
+fn square_density(out: F64, heading: F64) -> F64 {
+  (a, b) = (heading.cos().abs(), heading.sin().abs())
+  (a + b) * min(0.5 / max(a, b), (a + b) * (1.0 - out.abs()) / (4.0 * a * b + 1e-30))
+}
+
 // Simpson's rule, which is exact for an area, and for an area times its height.
 fn integral(from: F64, to: F64, f: fn(F64) -> F64) -> F64 {
   if to <= from {
@@ -98,7 +113,7 @@ const strips: List<F64> = sample_places(4)
 
 // Adds what's under the surface in one layer of a piece, a strip at a time.
 fn Pool.add_layer(edit self, piece: Piece, surface: Surface, up: F64, thickness: F64) {
-  reach = piece.half_width(up) * piece.depth
+  reach = piece.reach(up, surface.heading)
   shore = ((up * surface.cosine - surface.level) / (surface.sine * reach)).clamp(-1.0, 1.0)
   if shore == 1.0 { return }
 
@@ -107,7 +122,7 @@ fn Pool.add_layer(edit self, piece: Piece, surface: Surface, up: F64, thickness:
   for place in strips {
     at = from + (to - from) * place
     (out, density) = if piece.is_square {
-      (at, 0.5)
+      (at, square_density(at, surface.heading))
     } else {
       (at.sin(), at.cos().powi(2) * 2.0 / pi)
     }
@@ -122,7 +137,7 @@ fn Pool.add_layer(edit self, piece: Piece, surface: Surface, up: F64, thickness:
 // Returns the height at which the surface meets a piece's near side (1) or its far side (-1).
 fn Piece.meets(self, surface: Surface, side: F64) -> F64 {
   above = [@bottom, @top].map(up => {
-    up * surface.cosine - side * @half_width(up) * @depth * surface.sine - surface.level
+    up * surface.cosine - side * @reach(up, surface.heading) * surface.sine - surface.level
   })
 
   if above[0] * above[1] >= 0.0 { return @bottom }
@@ -152,32 +167,33 @@ fn pool_under(stack: [Piece], surface: Surface) -> Pool {
   pool
 }
 
-fn pool_of(shape: Bottle, liquid: Int, sine: F64, cosine: F64) -> Pool {
+fn pool_of(shape: Bottle, liquid: Int, lean: Lean) -> Pool {
   if liquid == 0 { return Pool {} }
-  stack = hollow(shape)
+  (stack, angle) = (hollow(shape), lean.angle.to_radians())
+  surface = Surface { sine: angle.sin(), cosine: angle.cos(), heading: lean.heading.to_radians() }
   var low = -2000.0, high = 2000.0
   for _ in 0..36 {
     level = (low + high) / 2.0
-    is_enough = pool_under(stack, Surface { sine, cosine, level }).volume >= F64(liquid)
+    is_enough = pool_under(stack, Surface { ..surface, level }).volume >= F64(liquid)
     if is_enough { high = level } else { low = level }
   }
 
-  pool_under(stack, Surface { sine, cosine, level: high })
+  pool_under(stack, Surface { ..surface, level: high })
 }
 
 // How far the centre of mass is past the edge that the bottle stands on, measured along the table.
 // The bottle comes back if it's negative. The edge is the one that's lowest at `resting` degrees.
-pub fn overhang(shape: Bottle, liquid: Int, degrees: F64, resting: F64) -> F64 {
-  require degrees > 0.0
+pub fn overhang(shape: Bottle, liquid: Int, lean: Lean, resting: F64) -> F64 {
+  require lean.angle > 0.0
 
-  (sine, cosine) = (degrees.to_radians().sin(), degrees.to_radians().cos())
-  (pool, grams_per_volume) = (pool_of(shape, liquid, sine, cosine), 0.85 / 1000.0)
+  (sine, cosine) = (lean.angle.to_radians().sin(), lean.angle.to_radians().cos())
+  (pool, grams_per_volume) = (pool_of(shape, liquid, lean), 0.85 / 1000.0)
   grams = glass_grams(shape) + pool.volume * grams_per_volume
   along =
     over_glass(shape, up => up * sine) + (pool.out * cosine + pool.up * sine) * grams_per_volume
 
-  edges = shape.outside.outline.points.map(point => {
-    (millimetres(point.half_width) * depth_of(shape.outside), millimetres(point.height))
+  edges = whole(shape).flat_map(piece => {
+    [piece.bottom, piece.top].map(up => (piece.reach(up, lean.heading.to_radians()), up))
   })
 
   rest = resting.to_radians()
@@ -190,14 +206,14 @@ test "the model gives the figures that were worked out by hand" {
   expect samples.is_near(held(tank), 72_753.982) and held_below(tank, 40.0) == 48_000.0
   expect samples.is_near(glass_grams(samples.straight(:oval)), 79.718)
   angle = F64(25).atan2(28.3076).to_degrees()
-  expect samples.is_near(overhang(tank, 0, angle, angle), 0.0)
+  expect samples.is_near(overhang(tank, 0, Lean { angle }, angle), 0.0)
 }
 
 // Leaned until its tangent is 1/2, the surface runs from the floor's far edge to 20 mm up the near
 // side. Such a wedge holds half of a cylinder that tall, and is centred a quarter of a radius out.
 test "the model's liquid lies in a wedge as the textbook's does" {
-  lean = F64(0.5).atan()
-  pool = pool_of(samples.straight(:round), 12_566, lean.sin(), lean.cos())  // 400π × 10
+  lean = Lean { angle: F64(0.5).atan().to_degrees() }
+  pool = pool_of(samples.straight(:round), 12_566, lean)  // 400π × 10
   expect samples.is_near(pool.out / pool.volume, 5.0, 0.002)
   expect samples.is_near(pool.up / pool.volume, 16.25, 0.002)  // 10 + 20 × 5 / 16
 }
