@@ -2,6 +2,7 @@
 // impossible.
 import json { Json }
 import ./bottle { Bottle }
+import ./bottle_rule { could_exist, is_clearly_enclosed, is_open, is_sound }
 import ./units { Volume, ml, mm }
 
 pub const min_label = 1 * ml
@@ -54,6 +55,9 @@ pub fn Design.starter() -> Design {
 
 // Each label in the range once, from the smallest up. The design's own is always one of them.
 pub fn Design.labels(self) -> List<Label> {
+  claim every label: Label { result.has(label) == (label == @label or @sizes.has(label)) }
+  claim every i in 1..result.size { result[i - 1] < result[i] }
+
   var labels = @sizes
   labels.push(@label)
   labels.sort()
@@ -67,6 +71,15 @@ pub fn Design.needed_capacity(self) -> Volume { (@label * (100 + @headspace)).ce
 // Returns why there can be no such bottle. A wall of the body that's under the minimum isn't a
 // flaw, since the designer may pass through that on the way to a shape, and a fit mends it.
 pub fn Design.flaw(self) -> Flaw? {
+  // No impossible bottle gets through, and a possible one is only refused if its glass is under
+  // 0.02 mm thick somewhere.
+  claim if result is none { could_exist(@bottle, @min_wall) }
+  claim if is_sound(@bottle.outside, @min_wall)
+      and is_open(@bottle.cavity.points)
+      and is_clearly_enclosed(@bottle.outside.outline.points, @bottle.cavity.points) {
+    result is none
+  }
+
   (outside, cavity) = (@bottle.outside, @bottle.cavity)
   neck = outside.neck
   narrowest = outside.half_width_around(neck.radius)

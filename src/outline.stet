@@ -1,6 +1,8 @@
 // One side of a bottle or of its cavity, as seen from the front. The other side is its mirror
 // image.
 import json { Json }
+import ./bottle_rule { is_clearly_enclosed, is_enclosed }
+import ./lines { spans, width_at }
 import ./units { Length }
 
 // `half_width` is measured from the bottle's axis, and `height` from the table that it stands on.
@@ -45,19 +47,43 @@ pub fn half_width_between(low: Point, high: Point, height: Int) -> Int {
 // Rounded down.
 pub fn Outline.half_width_at(self, height: Int) -> Int {
   require @bottom().height <= height <= @top().height
+  claim result == width_at(@points, height)
 
   above = 1 + @points[1..].partition_point(point => point.height < height)
+  proof lines.width_on_line(@points, above, height)
   half_width_between(@points[above - 1], @points[above], height)
 }
 
 // Returns whether `inner` is inside this outline and touches it nowhere.
 pub fn Outline.encloses(self, inner: Outline) -> Bool {
+  claim if result { is_enclosed(@points, inner.points) }
+  claim if is_clearly_enclosed(@points, inner.points) { result }
+
   (floor, ceiling) = (inner.bottom().height, inner.top().height)
   if floor <= @bottom().height or ceiling >= @top().height { return false }
 
   // Both are straight between their points, so they can only cross if they do at one.
   corners = (@points + inner.points).filter(point => floor <= point.height <= ceiling)
-  corners.all(corner => inner.half_width_at(corner.height) < @half_width_at(corner.height))
+  is_inside =
+    corners.all(corner => inner.half_width_at(corner.height) < @half_width_at(corner.height))
+  prove every i in 0..inner.points.size { spans(inner.points, inner.points[i].height) } by {
+    lines.later_is_higher(inner.points, 0, i)
+    lines.later_is_higher(inner.points, i, inner.points.size - 1)
+  }
+
+  prove if is_inside { is_enclosed(@points, inner.points) } by {
+    lines.enclosed_by_corners(@points, inner.points)
+  }
+
+  prove every corner in corners {
+    if is_clearly_enclosed(@points, inner.points) {
+      width_at(inner.points, corner.height) < width_at(@points, corner.height)
+    }
+  } by {
+    lines.clearly_enclosed_at(@points, inner.points, corner.height)
+  }
+
+  is_inside
 }
 
 test "the half width follows the line between two points" {

@@ -22,7 +22,7 @@ pub spec fn keeps_wall(outside: Outside, cavity: [Point], wall: Int) -> Bool {
 // Whether this place is at least `wall` inside the side of the body, in every direction.
 pub spec fn is_clear(outside: Outside, half_width: Int, height: Int, wall: Int) -> Bool {
   outer = outside.outline.points
-  depth = if outside.section is :oval { outside.oval_depth } else { 100 }
+  depth = depth_of(outside)
   every j in 1..outer.size {
     every other in outer[j - 1].height..=outer[j].height {
       is_apart(
@@ -33,6 +33,10 @@ pub spec fn is_clear(outside: Outside, half_width: Int, height: Int, wall: Int) 
       )
     }
   }
+}
+
+pub spec fn depth_of(outside: Outside) -> Int {
+  if outside.section is :oval { outside.oval_depth } else { 100 }
 }
 
 // Pythagoras, with everything multiplied by 100 to keep the percentage whole. Outlines are compared
@@ -73,7 +77,7 @@ pub proof fn level_wall_is_kept(
 
   outer = outside.outline.points
   across = outer_edge(outer[j - 1], outer[j], height) - inner_edge(cavity[i - 1], cavity[i], height)
-  level_gap(across, wall, if outside.section is :oval { outside.oval_depth } else { 100 })
+  level_gap(across, wall, depth_of(outside))
 }
 
 proof fn level_gap(across: Int, wall: Int, depth: Int) {
