@@ -1,6 +1,7 @@
 // The room that the minimum wall leaves for a cavity.
 import ./bottle { DepthPercent, Outside }
 import ./design { MinWall }
+import ./lines { line_at, rises, spans, width_at }
 import ./outline { Outline, Point, half_width_between }
 import ./units
 import ./wall_rule { inner_edge, is_apart, is_clear, outer_edge }
@@ -11,14 +12,48 @@ const slack = 2
 
 // Returns the largest half width that a cavity can have at each height of the body's side.
 pub fn room(outside: Outside, wall: MinWall) -> List<Int> {
+  claim result.size == outside.outline.top().height + 1
+    and every widest in result { widest <= units.max_length }
   claim every height, widest in result {
     every half_width: Int {
       if half_width <= widest { is_clear(outside, half_width, height, wall) }
     }
   }
 
+  claim every height, widest in result {
+    every half_width: Int {
+      if half_width > widest { not is_clear(outside, half_width, height, wall) }
+    }
+  }
+
   (outer, depth) = (half_widths(outside.outline), outside.depth_percent())
   margins = List.filled_by(wall + slack, up => margin(up, wall, depth))
+  prove every height in 0..outer.size {
+    every half_width: Int {
+      if is_clear(outside, half_width, height, wall) {
+        half_width <= units.max_length and is_within_margins(outer, margins, height, half_width)
+      }
+    }
+  } by {
+    prove every other in 0..outer.size {
+      is_apart(outer[other] - half_width, (other - height).abs(), wall, depth)
+        and outer[other] <= units.max_length
+    } by {
+      j = line_at(outside.outline.points, other)
+      lines.edge_bounds(outside.outline.points[j - 1], outside.outline.points[j], other)
+    }
+
+    prove half_width <= outer[height] - margins[0]
+  }
+
+  prove every height in 0..outer.size {
+    every half_width: Int {
+      if is_within_margins(outer, margins, height, half_width) {
+        is_clear(outside, half_width, height, wall)
+      }
+    }
+  }
+
   List.filled_by(outer.size, height => room_at(outer, margins, height))
 }
 
@@ -30,6 +65,7 @@ spec fn follows(widths: [Int], low: Point, high: Point) -> Bool {
 // Returns the half width at each height, rounded down.
 fn half_widths(profile: Outline) -> List<Int> {
   require profile.bottom().height == 0
+  claim result.size == profile.top().height + 1
   claim every j in 1..profile.points.size {
     follows(result, profile.points[j - 1], profile.points[j])
   }
@@ -64,6 +100,11 @@ fn margin(up: Int, wall: MinWall, depth: DepthPercent) -> Int {
     if across >= result { is_apart(across, up, wall, depth) }
   }
 
+  claim result >= 0
+  claim every across: Int {
+    if across < result { not is_apart(across, up, wall, depth) }
+  }
+
   counted = max(up - slack, 0)
   square = 10_000 * (wall * wall - counted * counted)
   root = (square - 1).isqrt() + 1  // Rounded up.
@@ -74,7 +115,21 @@ fn margin(up: Int, wall: MinWall, depth: DepthPercent) -> Int {
     wider_is_apart(across, least, root, up, wall, depth)
   }
 
+  prove every across: Int {
+    if across < least { not is_apart(across, up, wall, depth) }
+  } by {
+    narrower_is_not_apart(across, least, root, up, wall, depth)
+  }
+
   least
+}
+
+proof fn narrower_is_not_apart(across: Int, least: Int, root: Int, up: Int, wall: Int, depth: Int) {
+  require across < least, (least - 1) * depth < root, depth > 0, max(up - 2, 0) < wall
+  require (root - 1) * (root - 1) < 10_000 * (wall * wall - max(up - 2, 0) * max(up - 2, 0))
+  claim not is_apart(across, up, wall, depth)
+
+  mul_monotonic(across, least - 1, depth)
 }
 
 proof fn wider_is_apart(across: Int, least: Int, root: Int, up: Int, wall: Int, depth: Int) {
@@ -85,12 +140,17 @@ proof fn wider_is_apart(across: Int, least: Int, root: Int, up: Int, wall: Int, 
   mul_monotonic(least, across, depth)
 }
 
-fn room_at(outer: [Int], margins: [Int], height: Int) -> Int {
-  claim every other in 0..outer.size {
+spec fn is_within_margins(outer: [Int], margins: [Int], height: Int, half_width: Int) -> Bool {
+  every other in 0..outer.size {
     if (other - height).abs() < margins.size {
-      result <= outer[other] - margins[(other - height).abs()]
+      half_width <= outer[other] - margins[(other - height).abs()]
     }
   }
+}
+
+fn room_at(outer: [Int], margins: [Int], height: Int) -> Int {
+  claim result <= units.max_length and is_within_margins(outer, margins, height, result)
+  claim result == units.max_length or not is_within_margins(outer, margins, height, result + 1)
 
   var widest = units.max_length
   for other in max(height - margins.size + 1, 0)..min(height + margins.size, outer.size) {
@@ -106,6 +166,10 @@ pub spec fn is_within(low: Point, high: Point, widest: [Int], excess: Int) -> Bo
   }
 }
 
+pub spec fn is_nearly_within(points: [Point], widest: [Int]) -> Bool {
+  every i in 1..points.size { is_within(points[i - 1], points[i], widest, 3) }
+}
+
 // Narrows each line of a proposed cavity by as much as it strays outside the room that it has. This
 // is meant for small errors, and panics if a point would have to pass the axis.
 pub fn pull_in(proposed: Outline, widest: [Int]) -> Outline {
@@ -116,8 +180,39 @@ pub fn pull_in(proposed: Outline, widest: [Int]) -> Outline {
   claim result.points.size == proposed.points.size
   claim every i, point in result.points { point.height == proposed.points[i].height }
 
+  // A small error costs little, since a point is narrowed once for each of its two lines.
+  claim if is_nearly_within(proposed.points, widest) {
+    every i, point in result.points { 0 <= proposed.points[i].half_width - point.half_width <= 6 }
+  }
+
   var points = proposed.points
   for i in 1..points.size {
+    invariant if is_nearly_within(proposed.points, widest) {
+      every k in 0..points.size {
+        0
+          <= proposed.points[k].half_width - points[k].half_width
+          <= if k >= i { 0 } else if k == i - 1 { 3 } else { 6 }
+      }
+    }
+
+    prove if is_nearly_within(proposed.points, widest) {
+      is_within(points[i - 1], points[i], widest, 3)
+    } by {
+      prove every height in points[i - 1].height..=points[i].height {
+        inner_edge(points[i - 1], points[i], height)
+          <= inner_edge(proposed.points[i - 1], proposed.points[i], height)
+      } by {
+        lines.shifted_edge(
+          points[i - 1],
+          points[i],
+          proposed.points[i - 1],
+          proposed.points[i],
+          0,
+          height,
+        )
+      }
+    }
+
     excess = excess_between(points[i - 1], points[i], widest)
     points[i - 1].half_width -= excess
     points[i].half_width -= excess
@@ -129,11 +224,15 @@ pub fn pull_in(proposed: Outline, widest: [Int]) -> Outline {
 fn excess_between(low: Point, high: Point, widest: [Int]) -> Int {
   require low.height < high.height
   claim result >= 0 and is_within(low, high, widest, result)
+  claim if is_within(low, high, widest, 3) { result <= 3 }
 
   var excess = 0
   for height in low.height..high.height + 1 {
+    invariant if is_within(low, high, widest, 3) { excess <= 3 }
+
     widening = (high.half_width - low.half_width) * (height - low.height)
     half_width = low.half_width + widening.ceil_div(high.height - low.height)
+    prove half_width == inner_edge(low, high, height)
     excess = max(excess, half_width - widest[height])
   }
 

@@ -4,13 +4,17 @@
 // narrow as the bore grows down from the ceiling to the drawn floor. Then the drawn outline widens
 // in proportion, and stops wherever it meets the minimum wall. Only when it can't widen does it
 // grow down and up, so a thick base is the last thing to go.
+part proofs/fit
+
 import ./bottle { Bottle, Outside }
 import ./clearance
 import ./design { MinWall, min_bore_radius }
+import ./fit_rule { fills_body, is_only_the_bore }
+import ./lines { have_same_heights, passes, rises, spans, width_at }
 import ./outline { Outline, Point, half_width_between }
 import ./search
 import ./units { Volume, max_length }
-import ./wall_rule { keeps_wall }
+import ./wall_rule { depth_of, inner_edge, is_clear, keeps_wall, outer_edge }
 
 // `short` holds what the largest cavity lacks, and `oversized` what the smallest has to spare.
 pub type Outcome = fitted | short(Volume) | oversized(Volume)
@@ -50,10 +54,20 @@ pub fn fit(edit shape: Bottle, wall: MinWall, volume: Volume) -> Outcome {
 
   claim if result is :short(_) { shape.capacity() == largest_capacity(old shape, wall) }
 
+  // A shortfall is real, and so is an excess.
+  claim if result is :short(_) { fills_body(shape.outside, shape.cavity.points, wall) }
+  claim if result is :oversized(_) { is_only_the_bore(shape.outside, shape.cavity.points) }
+
   cavities = Sequence.of(shape, wall)
   position = search.first(0, cavities.last(), tried => cavities.capacity_at(tried) >= volume)
 
   shape.cavity = cavities.at(position)
+
+  proof {
+    room_keeps_wall(cavities, wall, shape.cavity.points)
+    if position == cavities.last() { last_fills_body(cavities, wall, shape.cavity.points) }
+    if position == 0 { first_is_only_the_bore(cavities, shape.cavity.points) }
+  }
 
   capacity = shape.capacity()
   if capacity < volume { return :short(volume - capacity) }
@@ -97,7 +111,69 @@ fn Sequence.plan(self, position: Int) -> Plan {
 
 // The proposal needn't be exact, since it's `pull_in` that keeps the wall.
 fn Sequence.at(self, position: Int) -> Outline {
-  clearance.pull_in(@proposal(@plan(position)), @room)
+  claim @follows(@plan(position), result.points)
+  claim every i in 1..result.points.size {
+    clearance.is_within(result.points[i - 1], result.points[i], @room, 0)
+  }
+
+  plan = @plan(position)
+  proposed = @proposal(plan)
+  cavity = clearance.pull_in(proposed, @room)
+  prove every i in 1..proposed.points.size {
+    clearance.is_within(proposed.points[i - 1], proposed.points[i], @room, 3)
+  } by {
+    prove every height in proposed.points[i - 1].height..=proposed.points[i].height {
+      height < @room.size
+        and inner_edge(proposed.points[i - 1], proposed.points[i], height) <= @room[height] + 3
+    } by {
+      lines.width_on_line(proposed.points, i, height)
+      lines.edge_bounds(proposed.points[i - 1], proposed.points[i], height)
+    }
+  }
+
+  prove every height in plan.floor..=plan.ceiling {
+    -8 <= width_at(cavity.points, height) - @wanted(plan.scale, height) <= 2
+  } by {
+    lines.shifted_width(cavity.points, proposed.points, 0, height)
+    lines.shifted_width(proposed.points, cavity.points, 6, height)
+  }
+
+  cavity
+}
+
+// The half width that a plan asks for at a height.
+spec fn Sequence.wanted(self, scale: Int, height: Int) -> Int {
+  opaque
+
+  claim if 0 <= height < @room.size { result <= @room[height] }
+
+  drawn = @drawn.cavity.points
+  nearest = min(max(height, drawn[0].height), drawn[drawn.size - 1].height)
+  min(width_at(scaled_points(@drawn, scale), nearest), @room.get(height) else 0)
+}
+
+spec fn scaled_points(drawn: Bottle, scale: Int) -> [Point] {
+  drawn.cavity.points.map(point => Point {
+    ..point,
+    half_width: scaled_width(drawn.outside, point, scale),
+  })
+}
+
+spec fn scaled_width(outside: Outside, point: Point, scale: Int) -> Int {
+  claim 100 <= result <= max_length
+
+  scaled = max(point.half_width, min_bore_radius) * scale / full_scale
+  min(max(scaled, narrowest(outside, point)), max_length)
+}
+
+// A cavity is at most 0.08 mm inside what its plan asks for, and at most 0.02 mm outside.
+spec fn Sequence.follows(self, plan: Plan, cavity: [Point]) -> Bool {
+  rises(cavity)
+    and cavity[0].height == plan.floor
+    and cavity[cavity.size - 1].height == plan.ceiling
+    and every height in plan.floor..=plan.ceiling {
+      -8 <= width_at(cavity, height) - @wanted(plan.scale, height) <= 2
+    }
 }
 
 fn Sequence.capacity_at(self, position: Int) -> Volume {
@@ -109,6 +185,10 @@ fn Sequence.capacity_at(self, position: Int) -> Volume {
 // Follows the scaled outline where it has room, and the minimum wall where it hasn't.
 fn Sequence.proposal(self, plan: Plan) -> Outline {
   claim result.bottom().height == plan.floor and result.top().height == plan.ceiling
+  claim plan.ceiling < @room.size
+  claim every height in plan.floor..=plan.ceiling {
+    (width_at(result.points, height) - @wanted(plan.scale, height)).abs() <= tolerance
+  }
 
   scaled = scaled_cavity(@drawn, plan.scale)
   wanted = List.filled_by(plan.ceiling + 1, height => {
@@ -124,12 +204,29 @@ fn Sequence.proposal(self, plan: Plan) -> Outline {
   })
 
   var points: List<Point> = [Point { half_width: wanted[plan.floor], height: plan.floor }]
-  for corner in kept { extend_to(edit points, corner.height, wanted) }
+  for corner in kept {
+    invariant traces(points, wanted)
+
+    extend_to(edit points, corner.height, wanted)
+  }
+
   extend_to(edit points, plan.ceiling, wanted)
-  Outline.through(points) else panic("each point is added above the last")
+  traced = Outline.through(points) else panic("each point is added above the last")
+  prove every height in plan.floor..=plan.ceiling { wanted[height] == @wanted(plan.scale, height) }
+  prove every height in plan.floor..=plan.ceiling {
+    (width_at(traced.points, height) - wanted[height]).abs() <= tolerance
+  } by {
+    i = lines.line_at(traced.points, height)
+    lines.width_on_line(traced.points, i, height)
+    lines.edge_bounds(traced.points[i - 1], traced.points[i], height)
+  }
+
+  traced
 }
 
 fn scaled_cavity(drawn: Bottle, scale: Int) -> Outline {
+  claim result.points == scaled_points(drawn, scale)
+
   points = drawn.cavity.points.map(point => {
     scaled = max(point.half_width, min_bore_radius) * scale / full_scale
     Point { ..point, half_width: min(max(scaled, narrowest(drawn.outside, point)), max_length) }
@@ -144,10 +241,23 @@ pub fn narrowest(outside: Outside, point: Point) -> Int {
   max(min(point.half_width, outside.half_width_around(outside.neck.bore_radius)), min_bore_radius)
 }
 
+spec fn stays_near(low: Point, high: Point, wanted: [Int]) -> Bool {
+  every height in low.height + 1..high.height {
+    height < wanted.size and (outer_edge(low, high, height) - wanted[height]).abs() <= tolerance
+  }
+}
+
+// Each point is where it's wanted, and each line stays near.
+spec fn traces(points: [Point], wanted: [Int]) -> Bool {
+  (every point in points { wanted.get(point.height) == point.half_width })
+    and every i in 1..points.size { stays_near(points[i - 1], points[i], wanted) }
+}
+
 // Adds points up to this height, splitting each line where it strays furthest from `wanted`.
 fn extend_to(edit points: List<Point>, end: Int, wanted: [Int]) {
   require points.size > 0
   claim points.size > 0 and points[0] == (old points)[0] and points[points.size - 1].height == end
+  claim if traces(old points, wanted) { traces(points, wanted) }
 
   var pending: List<Int> = [end]
   while pending.last() is some(height) {
@@ -156,6 +266,8 @@ fn extend_to(edit points: List<Point>, end: Int, wanted: [Int]) {
     } else {
       pending[0] == end
     }
+
+    invariant if traces(old points, wanted) { traces(points, wanted) }
 
     (low, high) = (points[points.size - 1], Point { half_width: wanted[height], height })
     if furthest_stray(low, high, wanted) is some(split) {
@@ -168,8 +280,16 @@ fn extend_to(edit points: List<Point>, end: Int, wanted: [Int]) {
 }
 
 fn furthest_stray(low: Point, high: Point, wanted: [Int]) -> Int? {
+  claim if result is none { stays_near(low, high, wanted) }
+
   var furthest: Int? = none, distance = tolerance
   for height in low.height + 1..high.height {
+    invariant if furthest is none {
+      distance == tolerance and every below in low.height + 1..height {
+        below < wanted.size and (outer_edge(low, high, below) - wanted[below]).abs() <= tolerance
+      }
+    }
+
     stray = (half_width_between(low, high, height) - wanted[height]).abs()
     if stray > distance { (furthest, distance) = (height, stray) }
   }

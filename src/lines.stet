@@ -66,6 +66,47 @@ pub proof fn edge_bounds(low: Point, high: Point, height: Int) {
   claim if height == high.height { outer_edge(low, high, height) == high.half_width }
 }
 
+// If neither end of a line is more than `most` outside another's, then nor is any part of it.
+pub proof fn shifted_edge(a: Point, b: Point, c: Point, d: Point, most: Int, height: Int) {
+  require a.height == c.height,
+    b.height == d.height,
+    a.height < b.height,
+    a.height <= height <= b.height
+  require a.half_width <= c.half_width + most, b.half_width <= d.half_width + most
+  claim outer_edge(a, b, height) <= outer_edge(c, d, height) + most
+  claim inner_edge(a, b, height) <= inner_edge(c, d, height) + most
+
+  mul_monotonic(a.half_width, c.half_width + most, b.height - height)
+  mul_monotonic(b.half_width, d.half_width + most, height - a.height)
+}
+
+pub spec fn have_same_heights(points: [Point], others: [Point]) -> Bool {
+  points.size == others.size and every i in 0..points.size { points[i].height == others[i].height }
+}
+
+pub proof fn shifted_width(points: [Point], others: [Point], most: Int, height: Int) {
+  require rises(points), have_same_heights(points, others), spans(points, height)
+  require every i in 0..points.size { points[i].half_width <= others[i].half_width + most }
+  claim width_at(points, height) <= width_at(others, height) + most
+
+  i = line_at(points, height)
+  width_on_line(points, i, height)
+  width_on_line(others, i, height)
+  shifted_edge(points[i - 1], points[i], others[i - 1], others[i], most, height)
+}
+
+// A line lies between its ends.
+pub proof fn width_between(points: [Point], least: Int, most: Int, height: Int) {
+  require rises(points),
+    spans(points, height),
+    every point in points { least <= point.half_width <= most }
+  claim least <= width_at(points, height) <= most
+
+  i = line_at(points, height)
+  width_on_line(points, i, height)
+  edge_bounds(points[i - 1], points[i], height)
+}
+
 // Both are straight between their points, so they can only cross if they do at one.
 pub proof fn enclosed_by_corners(outer: [Point], inner: [Point]) {
   require rises(outer), rises(inner), is_between_ends(outer, inner)

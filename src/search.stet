@@ -17,11 +17,15 @@ pub fn threshold(low: F64, high: F64, is_past: fn(F64) -> Bool) -> F64 {
 // Returns a number in `low..=high` at which `is_past` holds, and doesn't for the number before. If
 // the search finds none that holds, it returns `high` without trying it.
 pub fn first(low: Int, high: Int, is_past: fn(Int) -> Bool) -> Int {
+  require low <= high
+  claim low <= result <= high
   claim result == high or is_past(result)
+  claim result == low or not is_past(result - 1)
 
   var from = low, until = high
   while from < until {
     invariant until == high or is_past(until)
+    invariant from == low or not is_past(from - 1)
 
     middle = from + (until - from) / 2
     if is_past(middle) { until = middle } else { from = middle + 1 }

@@ -1,0 +1,30 @@
+// What it means for a fit to waste nothing. Only claims use this, and it knows nothing of how a fit
+// finds its cavity. Lengths are in hundredths of a millimetre.
+import ./bottle { Outside }
+import ./lines { spans, width_at }
+import ./outline { Point }
+import ./wall_rule { depth_of, is_clear }
+
+// The cavity is as tall as the minimum wall allows, and at no height could it reach over 0.08 mm
+// further out.
+pub spec fn fills_body(outside: Outside, cavity: [Point], wall: Int) -> Bool {
+  outer = outside.outline.points
+  cavity.size >= 2
+    and cavity[0].height == wall
+    and cavity[cavity.size - 1].height == outer[outer.size - 1].height - wall
+    and every height in wall..=cavity[cavity.size - 1].height {
+      every half_width in width_at(cavity, height) + 9..=1_000_000 {
+        not is_clear(outside, half_width, height, wall)
+      }
+    }
+}
+
+// The cavity is 0.01 mm tall, and reaches at most 0.03 mm further out than it takes to hold the
+// bore.
+pub spec fn is_only_the_bore(outside: Outside, cavity: [Point]) -> Bool {
+  cavity.size >= 2
+    and cavity[cavity.size - 1].height == cavity[0].height + 1
+    and every height in cavity[0].height..=cavity[0].height + 1 {
+      (width_at(cavity, height) - 3) * depth_of(outside) < max(outside.neck.bore_radius, 100) * 100
+    }
+}

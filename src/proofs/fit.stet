@@ -1,0 +1,88 @@
+// Why the cavities of the sequence keep the rules that `fit` claims.
+part of fit
+
+spec fn Sequence.is_ordered(self) -> Bool {
+  0 < @lowest <= @floor < @ceiling <= @highest < @room.size <= max_length + 1
+}
+
+proof fn scaled_points_rise(drawn: Bottle, scale: Int) {
+  claim rises(scaled_points(drawn, scale))
+    and have_same_heights(scaled_points(drawn, scale), drawn.cavity.points)
+  claim every i, point in scaled_points(drawn, scale) {
+    point.half_width == scaled_width(drawn.outside, drawn.cavity.points[i], scale)
+  }
+}
+
+// What's wanted lies between the least and the most that any point is scaled to, if there's room.
+proof fn wanted_between(cavities: Sequence, scale: Int, least: Int, most: Int, height: Int) {
+  require 0 <= height < cavities.room.size
+  require every point in cavities.drawn.cavity.points {
+    least <= scaled_width(cavities.drawn.outside, point, scale) <= most
+  }
+
+  claim min(least, cavities.room[height]) <= cavities.wanted(scale, height) <= most
+
+  drawn = cavities.drawn.cavity.points
+  scaled_points_rise(cavities.drawn, scale)
+  lines.later_is_higher(drawn, 0, drawn.size - 1)
+  lines.width_between(
+    scaled_points(cavities.drawn, scale),
+    least,
+    most,
+    min(max(height, drawn[0].height), drawn[drawn.size - 1].height),
+  )
+}
+
+proof fn room_keeps_wall(cavities: Sequence, wall: MinWall, cavity: [Point]) {
+  require cavity.size >= 2,
+    cavity[0].height >= wall,
+    cavity[cavity.size - 1].height <= cavities.drawn.outside.outline.top().height - wall
+  require every i in 1..cavity.size {
+    clearance.is_within(cavity[i - 1], cavity[i], cavities.room, 0)
+  }
+
+  require every height, widest in cavities.room {
+    every half_width: Int {
+      if half_width <= widest { is_clear(cavities.drawn.outside, half_width, height, wall) }
+    }
+  }
+
+  claim keeps_wall(cavities.drawn.outside, cavity, wall)
+}
+
+proof fn last_fills_body(cavities: Sequence, wall: MinWall, cavity: [Point]) {
+  require cavities.is_ordered(), cavities.follows(cavities.plan(cavities.last()), cavity)
+  require cavities.lowest == wall,
+    cavities.highest == cavities.drawn.outside.outline.top().height - wall
+  require every height, widest in cavities.room {
+    widest <= max_length and every half_width: Int {
+      if half_width > widest {
+        not is_clear(cavities.drawn.outside, half_width, height, wall)
+      }
+    }
+  }
+
+  claim fills_body(cavities.drawn.outside, cavity, wall)
+
+  prove cavities.plan(cavities.last())
+    == Plan { scale: max_scale, floor: wall, ceiling: cavities.highest }
+  prove every height in wall..=cavities.highest {
+    width_at(cavity, height) + 8 >= cavities.room[height]
+  } by {
+    wanted_between(cavities, max_scale, max_length, max_length, height)
+  }
+}
+
+proof fn first_is_only_the_bore(cavities: Sequence, cavity: [Point]) {
+  require cavities.is_ordered(), cavities.follows(cavities.plan(0), cavity)
+  claim is_only_the_bore(cavities.drawn.outside, cavity)
+
+  outside = cavities.drawn.outside
+  around = max(outside.half_width_around(outside.neck.bore_radius), 100)
+  prove every height in cavities.ceiling - 1..=cavities.ceiling {
+    (width_at(cavity, height) - 3) * depth_of(outside) < max(outside.neck.bore_radius, 100) * 100
+  } by {
+    wanted_between(cavities, 0, 0, around, height)
+    mul_monotonic(width_at(cavity, height) - 3, around - 1, depth_of(outside))
+  }
+}
