@@ -43,8 +43,17 @@ pub type App {
   past: List<Frozen<Design>> = [],
   undone: List<Frozen<Design>> = [],
 }
+  // No key gives the designer an impossible bottle, and nor does undo or redo.
+  claim @design.flaw() is none
+  claim every earlier in @past { earlier.value.flaw() is none }
+  claim every later in @undone { later.value.flaw() is none }
+  // The figures and the range on the screen are always those of this design.
+  claim identical(@measured, Measurements.of(@design))
+  claim if @range is some(screen) { identical(screen.members, range.members(@design)) }
 
 pub fn App.new(opened: Design = Design.starter()) -> App {
+  proved require opened.flaw() is none
+
   App { design: opened, measured: Measurements.of(opened), saved: opened }
 }
 
@@ -230,10 +239,14 @@ fn App.adopt(edit self, take changed: Design) -> Bool {
 }
 
 fn App.show(edit self, take shown: Design) {
+  proved require shown.flaw() is none
+
+  selected = @selected_size()
+  @close_range()
   @measured = Measurements.of(shown)
   @design = shown
   @index = min(@index, @points().size - 1)
-  if @selected_size() is some(label) { @show_range(label) }
+  if selected is some(label) { @show_range(label) }
 }
 
 fn App.refuse(edit self, flaw: Flaw) { @warn(flaw.message) }

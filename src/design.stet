@@ -44,6 +44,8 @@ pub table Flaw       | message: Str {
 }
 
 pub fn Design.starter() -> Design {
+  claim result.flaw() is none
+
   Design {
     bottle: Bottle.starter(),
     label: 50 * ml,

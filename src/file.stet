@@ -8,6 +8,8 @@ pub data LoadError { message: LogLine }
 
 // Returns none if there's no such file.
 pub fn load(path: Path) -> Design? {
+  claim if succeeds and result is some(opened) { opened.flaw() is none }
+
   bytes = io.read(path) catch e {
     if e.reason is :missing { return none }
     fail LoadError { message: "can't read the design: {e}" }
