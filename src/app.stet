@@ -127,7 +127,7 @@ pub fn App.adjust(edit self, setting: Setting, steps: Int) {
 pub fn App.fit_cavity(edit self) {
   var fitted = @design
   outcome = fit.fit(edit fitted.bottle, fitted.min_wall, fitted.needed_capacity())
-  if not @adopt(fitted) { panic("a fit leaves no flaw") }
+  @change_to(fitted)
   @notice = Notice {
     text: readout.outcome_text(@design, outcome),
     is_warning: outcome is not :fitted,
@@ -229,13 +229,18 @@ fn App.adopt(edit self, take changed: Design) -> Bool {
     return false
   }
 
+  @change_to(changed)
+  true
+}
+
+fn App.change_to(edit self, take changed: Design) {
+  proved require changed.flaw() is none
+
   if changed != @design {
     @past.push(Frozen.of(@design))
     @undone.clear()
     @show(changed)
   }
-
-  true
 }
 
 fn App.show(edit self, take shown: Design) {

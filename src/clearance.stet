@@ -1,10 +1,11 @@
 // The room that the minimum wall leaves for a cavity.
 import ./bottle { DepthPercent, Outside }
+import ./bottle_rule { is_sound }
 import ./design { MinWall }
 import ./lines { line_at, rises, spans, width_at }
 import ./outline { Outline, Point, half_width_between }
 import ./units
-import ./wall_rule { inner_edge, is_apart, is_clear, outer_edge }
+import ./wall_rule { depth_of, inner_edge, is_apart, is_clear, outer_edge }
 
 // Outlines are compared at whole heights. Two places between those may each be up to a unit nearer
 // to the other, so this much of the distance up or down is never counted as wall.
@@ -24,6 +25,17 @@ pub fn room(outside: Outside, wall: MinWall) -> List<Int> {
     every half_width: Int {
       if half_width > widest { not is_clear(outside, half_width, height, wall) }
     }
+  }
+
+  // A body that can carry its neck has room for the narrowest bore all the way down.
+  claim if is_sound(outside, wall) {
+    every widest in result { widest >= 100 }
+  }
+
+  prove every height in 0..=outside.outline.top().height {
+    if is_sound(outside, wall) { is_clear(outside, 100, height, wall) }
+  } by {
+    bore_is_clear(outside, wall, height)
   }
 
   (outer, depth) = (half_widths(outside.outline), outside.depth_percent())
@@ -55,6 +67,23 @@ pub fn room(outside: Outside, wall: MinWall) -> List<Int> {
   }
 
   List.filled_by(outer.size, height => room_at(outer, margins, height))
+}
+
+proof fn bore_is_clear(outside: Outside, wall: MinWall, height: Int) {
+  require is_sound(outside, wall)
+  claim is_clear(outside, 100, height, wall)
+
+  (outer, depth) = (outside.outline.points, depth_of(outside))
+  prove every j in 1..outer.size {
+    every other in outer[j - 1].height..=outer[j].height {
+      is_apart(outer_edge(outer[j - 1], outer[j], other) - 100, (other - height).abs(), wall, depth)
+    }
+  } by {
+    edge = outer_edge(outer[j - 1], outer[j], other)
+    lines.edge_bounds(outer[j - 1], outer[j], other)
+    mul_monotonic(min(outer[j - 1].half_width, outer[j].half_width), edge, depth)
+    wider_is_apart(edge - 100, edge - 100, wall * 100, (other - height).abs(), wall, depth)
+  }
 }
 
 spec fn follows(widths: [Int], low: Point, high: Point) -> Bool {

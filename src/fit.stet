@@ -7,6 +7,7 @@
 part proofs/fit
 
 import ./bottle { Bottle, Outside }
+import ./bottle_rule { is_clearly_enclosed, is_open, is_sound }
 import ./clearance
 import ./design { MinWall, min_bore_radius }
 import ./fit_rule { fills_body, is_only_the_bore }
@@ -44,8 +45,13 @@ data Sequence {
 // The old cavity is only a guide, and may be anywhere.
 pub fn fit(edit shape: Bottle, wall: MinWall, volume: Volume) -> Outcome {
   require shape.outside.outline.top().height > 2 * wall
+  proved require is_sound(shape.outside, wall)
   claim shape.outside == old shape.outside
   claim keeps_wall(shape.outside, shape.cavity.points, wall)
+
+  // The cavity is neither pinched shut nor through the glass, so the design has no flaw.
+  claim is_open(shape.cavity.points)
+  claim is_clearly_enclosed(shape.outside.outline.points, shape.cavity.points)
   claim match result {
     :fitted => shape.capacity() >= volume
     :short(missing) => missing > 0 and shape.capacity() + missing == volume
@@ -65,6 +71,8 @@ pub fn fit(edit shape: Bottle, wall: MinWall, volume: Volume) -> Outcome {
 
   proof {
     room_keeps_wall(cavities, wall, shape.cavity.points)
+    wall_encloses(shape.outside, shape.cavity.points, wall)
+    stays_open(cavities, cavities.plan(position), shape.cavity.points)
     if position == cavities.last() { last_fills_body(cavities, wall, shape.cavity.points) }
     if position == 0 { first_is_only_the_bore(cavities, shape.cavity.points) }
   }
@@ -83,6 +91,8 @@ pub fn largest_capacity(shape: Bottle, wall: MinWall) -> Volume {
 }
 
 fn Sequence.of(drawn: Bottle, wall: MinWall) -> Sequence {
+  claim if is_sound(drawn.outside, wall) { result.is_ordered() and result.is_roomy() }
+
   (lowest, highest) = (wall, drawn.outside.outline.top().height - wall)
   floor = drawn.cavity.bottom().height.clamp(lowest, highest - 1)
   ceiling = drawn.cavity.top().height.clamp(floor + 1, highest)

@@ -57,6 +57,15 @@ pub proof fn width_on_line(points: [Point], i: Int, height: Int) {
   edge_bounds(points[k - 1], points[k], height)
 }
 
+pub proof fn width_at_point(points: [Point], i: Int) {
+  require rises(points), 0 <= i < points.size
+  claim spans(points, points[i].height)
+    and width_at(points, points[i].height) == points[i].half_width
+
+  width_on_line(points, max(i, 1), points[i].height)
+  edge_bounds(points[max(i, 1) - 1], points[max(i, 1)], points[i].height)
+}
+
 pub proof fn edge_bounds(low: Point, high: Point, height: Int) {
   require low.height <= height <= high.height, low.height < high.height
   claim min(low.half_width, high.half_width) <= outer_edge(low, high, height)

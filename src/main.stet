@@ -38,6 +38,8 @@ fn run_on_screen(edit app: App, path: Path) -> ui.Ending {
 }
 
 fn print_sheet(drawn: Design) -> u8 {
+  proved require drawn.flaw() is none
+
   io.write_stdout(sheet.text(drawn)) catch e { return io.report(1, "bottle: can't print: {e}") }
   0
 }

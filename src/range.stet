@@ -1,5 +1,6 @@
 // Smaller and larger bottles from one design.
 import ./bottle { Bottle, Outside }
+import ./bottle_rule { is_sound }
 import ./design { Design, Label }
 import ./fit
 import ./measure { Measurements }
@@ -14,28 +15,51 @@ const full_scale = 10_000
 pub data Member { design: Design, measured: Measurements }
 
 pub fn members(drawn: Design) -> List<Member> {
+  proved require drawn.flaw() is none
   claim every member in result {
     member.design.bottle.outside.neck == drawn.bottle.outside.neck
   }
 
   claim result.map(member => member.design.label) == drawn.labels()
+  claim every member in result { member.design.flaw() is none }
+  claim every member in result { identical(member.measured, Measurements.of(member.design)) }
   claim every member in result {
-    shape = member.design.bottle
-    member.design == drawn or keeps_wall(shape.outside, shape.cavity.points, drawn.min_wall)
+    if member.design.label == drawn.label {
+      member.design == drawn
+    } else {
+      is_derived(member.design, drawn)
+    }
   }
 
   all_sizes(drawn).map(size => Member { design: size, measured: Measurements.of(size) })
 }
 
+// A size differs from the design only in its label and its two outlines. It keeps the minimum wall,
+// and holds its label and headspace unless its body is within 0.05 mm of the limit.
+spec fn is_derived(size: Design, drawn: Design) -> Bool {
+  (shape, outside) = (size.bottle, size.bottle.outside)
+  size == Design { ..drawn, label: size.label, bottle: shape }
+    and outside == Outside { ..drawn.bottle.outside, outline: outside.outline }
+    and keeps_wall(outside, shape.cavity.points, drawn.min_wall)
+    and (100 * shape.capacity() >= size.label * (100 + drawn.headspace)
+      or is_at_limit(outside.outline.points))
+}
+
+spec fn is_at_limit(points: [Point]) -> Bool {
+  any point in points { max(point.half_width, point.height) >= max_length - 5 }
+}
+
 // Returns a design for each size, from the smallest up. The designer's own is left as it was drawn.
 fn all_sizes(drawn: Design) -> List<Design> {
+  proved require drawn.flaw() is none
+
   drawn.labels().map(label => if label == drawn.label { drawn } else { derive(drawn, label) })
 }
 
 // Scales the body, and fits its cavity to this label.
 fn derive(drawn: Design, label: Label) -> Design {
-  claim result.label == label and result.bottle.outside.neck == drawn.bottle.outside.neck
-  claim keeps_wall(result.bottle.outside, result.bottle.cavity.points, drawn.min_wall)
+  proved require drawn.flaw() is none
+  claim result.label == label and result.flaw() is none and is_derived(result, drawn)
 
   var derived = Design { ..drawn, label }
   derived.bottle = scaled(drawn, body_scale(drawn, derived))
@@ -48,8 +72,10 @@ fn derive(drawn: Design, label: Label) -> Design {
 // The body's volume goes with the label's. But the minimum wall doesn't shrink with it, so a body
 // that's then too tight is made just large enough.
 fn body_scale(drawn: Design, derived: Design) -> Int {
-  outside = drawn.bottle.outside
-  largest = max_length * full_scale / max(outside.widest(), outside.outline.top().height)
+  proved require drawn.flaw() is none
+  claim has_room(drawn, result, derived) or result == largest_scale(drawn.bottle.outside)
+
+  largest = largest_scale(drawn.bottle.outside)
   ratio = (F64(derived.label) / F64(drawn.label)).cbrt()
   in_proportion = (ratio * F64(full_scale)).round().to_int() else panic("labels are limited")
   least = min(in_proportion, largest)
@@ -62,12 +88,27 @@ fn body_scale(drawn: Design, derived: Design) -> Int {
   search.first(least, enough, scale => has_room(drawn, scale, derived))
 }
 
+fn largest_scale(outside: Outside) -> Int {
+  claim any point in outside.outline.points {
+    max(point.half_width, point.height) * result / full_scale >= max_length - 5
+  }
+
+  max_length * full_scale / max(outside.widest(), outside.outline.top().height)
+}
+
 fn has_room(drawn: Design, scale: Int, derived: Design) -> Bool {
   fit.largest_capacity(scaled(drawn, scale), drawn.min_wall) >= derived.needed_capacity()
 }
 
 // The body stays wide enough for the neck, and tall enough for its walls.
 fn scaled(drawn: Design, scale: Int) -> Bottle {
+  claim result.outside == Outside { ..drawn.bottle.outside, outline: result.outside.outline }
+  claim if is_sound(drawn.bottle.outside, drawn.min_wall) {
+    is_sound(result.outside, drawn.min_wall)
+  }
+
+  claim is_scaled_up(result.outside.outline.points, drawn.bottle.outside.outline.points, scale)
+
   outside = drawn.bottle.outside
   around_neck = outside.half_width_around(outside.neck.radius)
   var outer = scaled_points(outside.outline, scale, _ => around_neck)
@@ -81,8 +122,19 @@ fn scaled(drawn: Design, scale: Int) -> Bottle {
   }
 }
 
+spec fn is_scaled_up(points: [Point], drawn: [Point], scale: Int) -> Bool {
+  points.size == drawn.size and every i in 0..points.size {
+    points[i].half_width >= drawn[i].half_width * scale / full_scale
+      and points[i].height >= drawn[i].height * scale / full_scale
+  }
+}
+
 // Points that would round to the same height are kept a unit apart.
 fn scaled_points(profile: Outline, scale: Int, narrowest: fn(Point) -> Int) -> List<Point> {
+  claim is_scaled_up(result, profile.points, scale)
+  claim every i, point in result { point.half_width >= narrowest(profile.points[i]) }
+  claim if profile.points[0].height == 0 { result[0].height == 0 }
+
   var points = List<Point>(), lowest = 0
   for point in profile.points {
     height = max(point.height * scale / full_scale, lowest)

@@ -8,6 +8,8 @@ import ./readout { Column }
 import ./units { label_text, length_text }
 
 pub fn text(drawn: Design) -> Text {
+  proved require drawn.flaw() is none
+
   members = range.members(drawn)
   parts = [heading(drawn), summary(members)] + members.map(member => details(member, drawn))
   parts.join("\n")

@@ -5,6 +5,10 @@ spec fn Sequence.is_ordered(self) -> Bool {
   0 < @lowest <= @floor < @ceiling <= @highest < @room.size <= max_length + 1
 }
 
+spec fn Sequence.is_roomy(self) -> Bool {
+  every widest in @room { widest >= min_bore_radius }
+}
+
 proof fn scaled_points_rise(drawn: Bottle, scale: Int) {
   claim rises(scaled_points(drawn, scale))
     and have_same_heights(scaled_points(drawn, scale), drawn.cavity.points)
@@ -84,5 +88,33 @@ proof fn first_is_only_the_bore(cavities: Sequence, cavity: [Point]) {
   } by {
     wanted_between(cavities, 0, 0, around, height)
     mul_monotonic(width_at(cavity, height) - 3, around - 1, depth_of(outside))
+  }
+}
+
+proof fn stays_open(cavities: Sequence, plan: Plan, cavity: [Point]) {
+  require cavities.is_roomy(), cavities.follows(plan, cavity), plan.ceiling < cavities.room.size
+  claim is_open(cavity)
+
+  prove every i in 0..cavity.size { cavity[i].half_width >= 50 } by {
+    lines.width_at_point(cavity, i)
+    wanted_between(cavities, plan.scale, min_bore_radius, max_length, cavity[i].height)
+  }
+}
+
+proof fn wall_encloses(outside: Outside, cavity: [Point], wall: MinWall) {
+  require keeps_wall(outside, cavity, wall), outside.outline.points[0].height == 0
+  claim is_clearly_enclosed(outside.outline.points, cavity)
+
+  outer = outside.outline.points
+  prove every i in 1..cavity.size {
+    every j in 1..outer.size {
+      every height in cavity[i - 1].height..=cavity[i].height {
+        if outer[j - 1].height <= height <= outer[j].height {
+          inner_edge(cavity[i - 1], cavity[i], height) < outer_edge(outer[j - 1], outer[j], height)
+        }
+      }
+    }
+  } by {
+    wall_rule.level_wall_is_kept(outside, cavity, wall, i, j, height)
   }
 }
