@@ -1,5 +1,6 @@
 // A bottle is a body with a flat base and a flat top, on which a round neck stands. The neck's bore
 // runs down through the glass to the top of the cavity.
+import ./lines
 import ./outline { Outline }
 import ./solid { Band, Cut, Solid }
 import ./units { Length, Volume, in_mm, mm }
@@ -70,17 +71,21 @@ pub fn Outside.cut(self) -> Cut {
 
 // Returns the solid inside `profile`, with a round column from its top up to the lip.
 fn Outside.solid_of(self, profile: Outline, column_radius: Length) -> Solid {
-  var bands = List<Band>()
-  for i in 1..profile.points.size {
-    (low, high) = (profile.points[i - 1], profile.points[i])
-    bands.push(Band {
+  claim never panics
+  claim terminates
+  claim result.is_bounded()
+
+  proof lines.later_is_higher(profile.points, 0, profile.points.size - 1)
+  var bands = List.filled_by(profile.points.size - 1, i => {
+    (low, high) = (profile.points[i], profile.points[i + 1])
+    Band {
       cut: @cut(),
       bottom: in_mm(low.height),
       top: in_mm(high.height),
       bottom_half_width: in_mm(low.half_width),
       top_half_width: in_mm(high.half_width),
-    })
-  }
+    }
+  })
 
   bands.push(Band {
     cut: solid.circle,
@@ -101,6 +106,10 @@ pub fn Bottle.hollow(self) -> Solid { @outside.solid_of(@cavity, @outside.neck.b
 
 // What the bottle holds when it's full to the lip, rounded down.
 pub fn Bottle.capacity(self) -> Volume {
+  claim never panics
+  claim terminates
+  claim result.abs() <= 20_000_000_000_000_000
+
   @hollow().volume().to_int() else panic("a bottle's lengths are limited")
 }
 

@@ -13,6 +13,8 @@ const slack = 2
 
 // Returns the largest half width that a cavity can have at each height of the body's side.
 pub fn room(outside: Outside, wall: MinWall) -> List<Int> {
+  require outside.outline.bottom().height == 0
+  claim never panics
   claim result.size == outside.outline.top().height + 1
     and every widest in result { widest <= units.max_length }
   claim every height, widest in result {
@@ -95,6 +97,7 @@ spec fn follows(widths: [Int], low: Point, high: Point) -> Bool {
 fn half_widths(profile: Outline) -> List<Int> {
   require profile.bottom().height == 0
   claim result.size == profile.top().height + 1
+  claim every half_width in result { 0 <= half_width <= units.max_length }
   claim every j in 1..profile.points.size {
     follows(result, profile.points[j - 1], profile.points[j])
   }
@@ -129,7 +132,7 @@ fn margin(up: Int, wall: MinWall, depth: DepthPercent) -> Int {
     if across >= result { is_apart(across, up, wall, depth) }
   }
 
-  claim result >= 0
+  claim 0 <= result <= 100 * wall
   claim every across: Int {
     if across < result { not is_apart(across, up, wall, depth) }
   }
@@ -202,6 +205,11 @@ pub spec fn is_nearly_within(points: [Point], widest: [Int]) -> Bool {
 // Narrows each line of a proposed cavity by as much as it strays outside the room that it has. This
 // is meant for small errors, and panics if a point would have to pass the axis.
 pub fn pull_in(proposed: Outline, widest: [Int]) -> Outline {
+  proved require is_nearly_within(proposed.points, widest),
+    every point in proposed.points { point.half_width >= 6 }
+  proved require every each in widest { 0 <= each <= units.max_length }
+  claim never panics
+  claim terminates
   claim every i in 1..result.points.size {
     is_within(result.points[i - 1], result.points[i], widest, 0)
   }

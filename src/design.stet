@@ -1,7 +1,7 @@
 // A bottle together with what the designer asks of it, and the ways in which it could be
 // impossible.
 import json { Json }
-import ./bottle { Bottle }
+import ./bottle { Bottle, Outside }
 import ./bottle_rule { could_exist, is_clearly_enclosed, is_open, is_sound }
 import ./units { Volume, ml, mm }
 
@@ -83,18 +83,26 @@ pub fn Design.flaw(self) -> Flaw? {
   }
 
   (outside, cavity) = (@bottle.outside, @bottle.cavity)
+  if outside_flaw(outside, @min_wall) is some(flaw) { return flaw }
+  if cavity.points.any(point => point.half_width < min_cavity_half_width) { return :cavity_pinched }
+  if not outside.outline.encloses(cavity) { return :breaks_through }
+  none
+}
+
+// Returns why no cavity would make this into a bottle.
+pub fn outside_flaw(outside: Outside, wall: MinWall) -> Flaw? {
+  claim (result is none) == is_sound(outside, wall)
+
   neck = outside.neck
   narrowest = outside.half_width_around(neck.radius)
   if outside.outline.bottom().height != 0 { return :off_the_table }
   if neck.height == 0 { return :no_neck }
   if neck.bore_radius < min_bore_radius { return :bore_too_narrow }
-  if neck.radius - neck.bore_radius < @min_wall { return :neck_wall_too_thin }
+  if neck.radius - neck.bore_radius < wall { return :neck_wall_too_thin }
   if outside.outline.points.any(point => point.half_width < narrowest) {
     return :narrower_than_neck
   }
 
-  if outside.outline.top().height <= 2 * @min_wall { return :too_short }
-  if cavity.points.any(point => point.half_width < min_cavity_half_width) { return :cavity_pinched }
-  if not outside.outline.encloses(cavity) { return :breaks_through }
+  if outside.outline.top().height <= 2 * wall { return :too_short }
   none
 }

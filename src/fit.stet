@@ -9,8 +9,8 @@ part proofs/fit
 import ./bottle { Bottle, Outside }
 import ./bottle_rule { is_clearly_enclosed, is_open, is_sound }
 import ./clearance
-import ./design { MinWall, min_bore_radius }
-import ./fit_rule { fills_body, is_only_the_bore }
+import ./design { MinWall, min_bore_radius, outside_flaw }
+import ./fit_rule { fills_body, is_barely_larger, is_only_the_bore, is_snug }
 import ./lines { have_same_heights, passes, rises, spans, width_at }
 import ./outline { Outline, Point, half_width_between }
 import ./search
@@ -32,7 +32,7 @@ const tolerance = 2
 data Plan { scale: Int, floor: Int, ceiling: Int }
 
 // `floor` and `ceiling` are the drawn cavity's, moved to between `lowest` and `highest`.
-data Sequence {
+type Sequence {
   drawn: Bottle,
   room: List<Int>,
   lowest: Int,
@@ -40,12 +40,16 @@ data Sequence {
   floor: Int,
   ceiling: Int,
 }
+  claim 0 < @lowest <= @floor < @ceiling <= @highest < @room.size <= max_length + 1
+  claim every widest in @room { min_bore_radius <= widest <= max_length }
 
 // Gives the bottle a cavity with which its capacity is `volume`, or as near to that as it can be.
 // The old cavity is only a guide, and may be anywhere.
 pub fn fit(edit shape: Bottle, wall: MinWall, volume: Volume) -> Outcome {
-  require shape.outside.outline.top().height > 2 * wall
+  require 0 <= volume <= 1 << 60
   proved require is_sound(shape.outside, wall)
+  claim never panics
+  claim terminates
   claim shape.outside == old shape.outside
   claim keeps_wall(shape.outside, shape.cavity.points, wall)
 
@@ -64,8 +68,11 @@ pub fn fit(edit shape: Bottle, wall: MinWall, volume: Volume) -> Outcome {
   claim if result is :short(_) { fills_body(shape.outside, shape.cavity.points, wall) }
   claim if result is :oversized(_) { is_only_the_bore(shape.outside, shape.cavity.points) }
 
+  // A bottle holds more than was asked only if one that's barely smaller would hold too little.
+  claim if result is :fitted and shape.capacity() > volume { is_snug(shape, volume) }
+
   cavities = Sequence.of(shape, wall)
-  position = search.first(0, cavities.last(), tried => cavities.capacity_at(tried) >= volume)
+  position = search.first(0, cavities.last(), tried => cavities.shortfall_at(tried, volume) is none)
 
   shape.cavity = cavities.at(position)
 
@@ -75,6 +82,11 @@ pub fn fit(edit shape: Bottle, wall: MinWall, volume: Volume) -> Outcome {
     stays_open(cavities, cavities.plan(position), shape.cavity.points)
     if position == cavities.last() { last_fills_body(cavities, wall, shape.cavity.points) }
     if position == 0 { first_is_only_the_bore(cavities, shape.cavity.points) }
+    if position > 0 {
+      smaller = cavities.at(position - 1)
+      steps_are_small(cavities, position, shape.cavity.points, smaller.points)
+      prove Bottle { outside: shape.outside, cavity: smaller }.capacity() < volume
+    }
   }
 
   capacity = shape.capacity()
@@ -91,7 +103,9 @@ pub fn largest_capacity(shape: Bottle, wall: MinWall) -> Volume {
 }
 
 fn Sequence.of(drawn: Bottle, wall: MinWall) -> Sequence {
-  claim if is_sound(drawn.outside, wall) { result.is_ordered() and result.is_roomy() }
+  require outside_flaw(drawn.outside, wall) is none
+  claim never panics
+  claim terminates
 
   (lowest, highest) = (wall, drawn.outside.outline.top().height - wall)
   floor = drawn.cavity.bottom().height.clamp(lowest, highest - 1)
@@ -121,6 +135,9 @@ fn Sequence.plan(self, position: Int) -> Plan {
 
 // The proposal needn't be exact, since it's `pull_in` that keeps the wall.
 fn Sequence.at(self, position: Int) -> Outline {
+  require 0 <= position <= @last()
+  claim never panics
+  claim terminates
   claim @follows(@plan(position), result.points)
   claim every i in 1..result.points.size {
     clearance.is_within(result.points[i - 1], result.points[i], @room, 0)
@@ -128,7 +145,11 @@ fn Sequence.at(self, position: Int) -> Outline {
 
   plan = @plan(position)
   proposed = @proposal(plan)
-  cavity = clearance.pull_in(proposed, @room)
+  prove every i in 0..proposed.points.size { proposed.points[i].half_width >= 6 } by {
+    lines.width_at_point(proposed.points, i)
+    wanted_between(self, plan.scale, min_bore_radius, max_length, proposed.points[i].height)
+  }
+
   prove every i in 1..proposed.points.size {
     clearance.is_within(proposed.points[i - 1], proposed.points[i], @room, 3)
   } by {
@@ -141,6 +162,7 @@ fn Sequence.at(self, position: Int) -> Outline {
     }
   }
 
+  cavity = clearance.pull_in(proposed, @room)
   prove every height in plan.floor..=plan.ceiling {
     -8 <= width_at(cavity.points, height) - @wanted(plan.scale, height) <= 2
   } by {
@@ -187,20 +209,31 @@ spec fn Sequence.follows(self, plan: Plan, cavity: [Point]) -> Bool {
 }
 
 fn Sequence.capacity_at(self, position: Int) -> Volume {
+  require 0 <= position <= @last()
+  claim never panics
+  claim terminates
   claim result == Bottle { outside: @drawn.outside, cavity: @at(position) }.capacity()
 
   Bottle { outside: @drawn.outside, cavity: @at(position) }.capacity()
 }
 
+fn Sequence.shortfall_at(self, position: Int, volume: Volume) -> Volume? {
+  capacity = @capacity_at(position)
+  if capacity < volume { volume - capacity } else { none }
+}
+
 // Follows the scaled outline where it has room, and the minimum wall where it hasn't.
 fn Sequence.proposal(self, plan: Plan) -> Outline {
+  proved require 0 <= plan.floor < plan.ceiling < @room.size, 0 <= plan.scale <= max_scale
+  claim never panics
+  claim terminates
   claim result.bottom().height == plan.floor and result.top().height == plan.ceiling
-  claim plan.ceiling < @room.size
   claim every height in plan.floor..=plan.ceiling {
     (width_at(result.points, height) - @wanted(plan.scale, height)).abs() <= tolerance
   }
 
   scaled = scaled_cavity(@drawn, plan.scale)
+  proof lines.later_is_higher(scaled.points, 0, scaled.points.size - 1)
   wanted = List.filled_by(plan.ceiling + 1, height => {
     min(
       scaled.half_width_at(height.clamp(scaled.bottom().height, scaled.top().height)),
@@ -213,28 +246,48 @@ fn Sequence.proposal(self, plan: Plan) -> Outline {
     plan.floor < point.height < plan.ceiling and point.half_width <= @room[point.height]
   })
 
+  prove every height in 0..=plan.ceiling { wanted[height] == @wanted(plan.scale, height) }
+  prove every height in 0..=plan.ceiling { 0 <= wanted[height] <= max_length } by {
+    wanted_between(self, plan.scale, 0, max_length, height)
+  }
+
+  prove every j in 0..scaled.points.size {
+    every i in 0..j { scaled.points[i].height < scaled.points[j].height }
+  } by {
+    lines.later_is_higher(scaled.points, i, j)
+  }
+
+  prove every j in 0..kept.size {
+    every i in 0..j { kept[i].height < kept[j].height }
+  }
+
   var points: List<Point> = [Point { half_width: wanted[plan.floor], height: plan.floor }]
-  for corner in kept {
-    invariant traces(points, wanted)
+  for i, corner in kept {
+    invariant 0 < points.size <= points[points.size - 1].height + 1
+      and traces(points, wanted)
+      and points[0].height == plan.floor
+    invariant points[points.size - 1].height == if i == 0 { plan.floor } else { kept[i - 1].height }
 
     extend_to(edit points, corner.height, wanted)
   }
 
   extend_to(edit points, plan.ceiling, wanted)
   traced = Outline.through(points) else panic("each point is added above the last")
-  prove every height in plan.floor..=plan.ceiling { wanted[height] == @wanted(plan.scale, height) }
   prove every height in plan.floor..=plan.ceiling {
     (width_at(traced.points, height) - wanted[height]).abs() <= tolerance
   } by {
-    i = lines.line_at(traced.points, height)
-    lines.width_on_line(traced.points, i, height)
-    lines.edge_bounds(traced.points[i - 1], traced.points[i], height)
+    line = lines.line_at(traced.points, height)
+    lines.width_on_line(traced.points, line, height)
+    lines.edge_bounds(traced.points[line - 1], traced.points[line], height)
   }
 
   traced
 }
 
 fn scaled_cavity(drawn: Bottle, scale: Int) -> Outline {
+  proved require 0 <= scale <= max_scale
+  claim never panics
+  claim terminates
   claim result.points == scaled_points(drawn, scale)
 
   points = drawn.cavity.points.map(point => {
@@ -257,17 +310,27 @@ spec fn stays_near(low: Point, high: Point, wanted: [Int]) -> Bool {
   }
 }
 
-// Each point is where it's wanted, and each line stays near.
+// Each point is where it's wanted, and each line rises and stays near.
 spec fn traces(points: [Point], wanted: [Int]) -> Bool {
   (every point in points { wanted.get(point.height) == point.half_width })
-    and every i in 1..points.size { stays_near(points[i - 1], points[i], wanted) }
+    and every i in 1..points.size {
+      points[i - 1].height < points[i].height and stays_near(points[i - 1], points[i], wanted)
+    }
 }
 
 // Adds points up to this height, splitting each line where it strays furthest from `wanted`.
 fn extend_to(edit points: List<Point>, end: Int, wanted: [Int]) {
   require points.size > 0
-  claim points.size > 0 and points[0] == (old points)[0] and points[points.size - 1].height == end
-  claim if traces(old points, wanted) { traces(points, wanted) }
+  proved require traces(points, wanted),
+    points[points.size - 1].height < end < wanted.size <= max_length + 1
+  proved require every half_width in wanted { 0 <= half_width <= max_length }
+  claim never panics
+  claim terminates
+  proved require points.size <= points[points.size - 1].height + 1
+  claim 0 < points.size <= end + 1
+    and points[0] == (old points)[0]
+    and points[points.size - 1].height == end
+  claim traces(points, wanted)
 
   var pending: List<Int> = [end]
   while pending.last() is some(height) {
@@ -277,7 +340,14 @@ fn extend_to(edit points: List<Point>, end: Int, wanted: [Int]) {
       pending[0] == end
     }
 
-    invariant if traces(old points, wanted) { traces(points, wanted) }
+    invariant 0 < points.size <= points[points.size - 1].height + 1 and traces(points, wanted)
+    invariant if pending.last() is some(nearest) { pending.size <= end - nearest + 1 }
+    invariant every j in 0..pending.size {
+      every i in 0..j { pending[j] < pending[i] }
+    }
+
+    invariant every each in pending { points[points.size - 1].height < each <= end }
+    decreases (end - points[points.size - 1].height, pending.last() else 0)
 
     (low, high) = (points[points.size - 1], Point { half_width: wanted[height], height })
     if furthest_stray(low, high, wanted) is some(split) {
@@ -290,6 +360,7 @@ fn extend_to(edit points: List<Point>, end: Int, wanted: [Int]) {
 }
 
 fn furthest_stray(low: Point, high: Point, wanted: [Int]) -> Int? {
+  claim if result is some(height) { low.height < height < high.height }
   claim if result is none { stays_near(low, high, wanted) }
 
   var furthest: Int? = none, distance = tolerance

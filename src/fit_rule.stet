@@ -1,8 +1,8 @@
 // What it means for a fit to waste nothing. Only claims use this, and it knows nothing of how a fit
 // finds its cavity. Lengths are in hundredths of a millimetre.
-import ./bottle { Outside }
+import ./bottle { Bottle, Outside }
 import ./lines { spans, width_at }
-import ./outline { Point }
+import ./outline { Outline, Point }
 import ./wall_rule { depth_of, is_clear }
 
 // The cavity is as tall as the minimum wall allows, and at no height could it reach over 0.08 mm
@@ -16,6 +16,25 @@ pub spec fn fills_body(outside: Outside, cavity: [Point], wall: Int) -> Bool {
       every half_width in width_at(cavity, height) + 9..=1_000_000 {
         not is_clear(outside, half_width, height, wall)
       }
+    }
+}
+
+// There's a cavity that's barely smaller than this bottle's, with which it would hold too little.
+pub spec fn is_snug(shape: Bottle, volume: Int) -> Bool {
+  any smaller: Outline {
+    is_barely_larger(shape.cavity.points, smaller.points)
+      and Bottle { outside: shape.outside, cavity: smaller }.capacity() < volume
+  }
+}
+
+// The cavity goes at most 0.01 mm below and above the other, and at most 0.11 mm further out.
+pub spec fn is_barely_larger(cavity: [Point], other: [Point]) -> Bool {
+  cavity.size >= 2
+    and other.size >= 2
+    and 0 <= other[0].height - cavity[0].height <= 1
+    and 0 <= cavity[cavity.size - 1].height - other[other.size - 1].height <= 1
+    and every height in other[0].height..=other[other.size - 1].height {
+      width_at(cavity, height) <= width_at(other, height) + 11
     }
 }
 

@@ -41,7 +41,22 @@ pub fn Cut.part_beyond(self, line: F64) -> (F64, F64) {
   }
 }
 
+// A band of a bottle is within a metre of the centre of its base, in each direction.
+pub spec fn Band.is_bounded(self) -> Bool {
+  0.0 <= @bottom <= 1001.0
+    and 0.0 <= @top <= 1001.0
+    and 0.0 <= @bottom_half_width <= 1001.0
+    and 0.0 <= @top_half_width <= 1001.0
+    and if @cut is :ellipse(depth_ratio) { 0.0 <= depth_ratio <= 1.1 }
+}
+
+pub spec fn Solid.is_bounded(self) -> Bool {
+  @bands.size <= 100_000 and every band in @bands { band.is_bounded() }
+}
+
 pub fn Band.volume(self) -> F64 {
+  claim if @is_bounded() { result.abs() <= 1e10 }
+
   (a, b) = (@bottom_half_width, @top_half_width)
   @cut.area(1.0) * (@top - @bottom) * (a * a + a * b + b * b) / 3.0
 }
@@ -79,7 +94,18 @@ pub fn Solid.bottom(self) -> F64 { @bands[0].bottom }
 
 pub fn Solid.top(self) -> F64 { @bands[@bands.size - 1].top }
 
-pub fn Solid.volume(self) -> F64 { @bands.sum(band => band.volume()) }
+pub fn Solid.volume(self) -> F64 {
+  claim if @is_bounded() { result.abs() <= 1e16 }
+
+  var total = 0.0
+  for i, band in @bands {
+    invariant if @is_bounded() { total.abs() <= F64(i) * 2e10 }
+
+    total += band.volume()
+  }
+
+  total
+}
 
 // The volume times the height of its centre.
 pub fn Solid.moment(self) -> F64 { @bands.sum(band => band.moment()) }

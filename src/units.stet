@@ -18,7 +18,11 @@ pub table Step | length: Int | setting_length: Int | volume: Volume | percent: I
   coarse       | 500         | 200                 | 50_000         | 10
 }
 
-pub fn in_mm(length: Int) -> F64 { F64(length) / F64(mm) }
+pub fn in_mm(length: Int) -> F64 {
+  claim if 0 <= length <= 2 * max_length { 0.0 <= result <= 1001.0 }
+
+  F64(length) / F64(mm)
+}
 
 pub fn length_text(length: Int) -> Text { in_mm(length).to_fixed(2) }
 

@@ -1,14 +1,6 @@
 // Why the cavities of the sequence keep the rules that `fit` claims.
 part of fit
 
-spec fn Sequence.is_ordered(self) -> Bool {
-  0 < @lowest <= @floor < @ceiling <= @highest < @room.size <= max_length + 1
-}
-
-spec fn Sequence.is_roomy(self) -> Bool {
-  every widest in @room { widest >= min_bore_radius }
-}
-
 proof fn scaled_points_rise(drawn: Bottle, scale: Int) {
   claim rises(scaled_points(drawn, scale))
     and have_same_heights(scaled_points(drawn, scale), drawn.cavity.points)
@@ -55,7 +47,7 @@ proof fn room_keeps_wall(cavities: Sequence, wall: MinWall, cavity: [Point]) {
 }
 
 proof fn last_fills_body(cavities: Sequence, wall: MinWall, cavity: [Point]) {
-  require cavities.is_ordered(), cavities.follows(cavities.plan(cavities.last()), cavity)
+  require cavities.follows(cavities.plan(cavities.last()), cavity)
   require cavities.lowest == wall,
     cavities.highest == cavities.drawn.outside.outline.top().height - wall
   require every height, widest in cavities.room {
@@ -78,7 +70,7 @@ proof fn last_fills_body(cavities: Sequence, wall: MinWall, cavity: [Point]) {
 }
 
 proof fn first_is_only_the_bore(cavities: Sequence, cavity: [Point]) {
-  require cavities.is_ordered(), cavities.follows(cavities.plan(0), cavity)
+  require cavities.follows(cavities.plan(0), cavity)
   claim is_only_the_bore(cavities.drawn.outside, cavity)
 
   outside = cavities.drawn.outside
@@ -92,7 +84,7 @@ proof fn first_is_only_the_bore(cavities: Sequence, cavity: [Point]) {
 }
 
 proof fn stays_open(cavities: Sequence, plan: Plan, cavity: [Point]) {
-  require cavities.is_roomy(), cavities.follows(plan, cavity), plan.ceiling < cavities.room.size
+  require cavities.follows(plan, cavity), plan.ceiling < cavities.room.size
   claim is_open(cavity)
 
   prove every i in 0..cavity.size { cavity[i].half_width >= 50 } by {
@@ -116,5 +108,34 @@ proof fn wall_encloses(outside: Outside, cavity: [Point], wall: MinWall) {
     }
   } by {
     wall_rule.level_wall_is_kept(outside, cavity, wall, i, j, height)
+  }
+}
+
+proof fn steps_are_small(cavities: Sequence, position: Int, cavity: [Point], before: [Point]) {
+  require 0 < position <= cavities.last()
+  require cavities.follows(cavities.plan(position), cavity),
+    cavities.follows(cavities.plan(position - 1), before)
+  claim is_barely_larger(cavity, before)
+
+  (plan, earlier, drawn) =
+    (cavities.plan(position), cavities.plan(position - 1), cavities.drawn.cavity.points)
+  scaled_points_rise(cavities.drawn, plan.scale)
+  scaled_points_rise(cavities.drawn, earlier.scale)
+  lines.later_is_higher(drawn, 0, drawn.size - 1)
+  prove 0 <= earlier.scale <= plan.scale <= earlier.scale + 1
+  prove every point in drawn {
+    scaled_width(cavities.drawn.outside, point, plan.scale)
+      <= scaled_width(cavities.drawn.outside, point, earlier.scale) + 1
+  }
+
+  prove every height in earlier.floor..=earlier.ceiling {
+    cavities.wanted(plan.scale, height) <= cavities.wanted(earlier.scale, height) + 1
+  } by {
+    lines.shifted_width(
+      scaled_points(cavities.drawn, plan.scale),
+      scaled_points(cavities.drawn, earlier.scale),
+      1,
+      min(max(height, drawn[0].height), drawn[drawn.size - 1].height),
+    )
   }
 }
