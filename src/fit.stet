@@ -11,6 +11,7 @@ import ./bottle_rule { is_clearly_enclosed, is_open, is_sound }
 import ./clearance
 import ./design { MinWall, min_bore_radius, outside_flaw }
 import ./fit_rule { fills_body, is_barely_larger, is_only_the_bore, is_snug }
+import ./glass_rule { has_wall_all_round }
 import ./lines { have_same_heights, passes, rises, spans, width_at }
 import ./outline { Outline, Point, half_width_between }
 import ./search
@@ -52,6 +53,7 @@ pub fn fit(edit shape: Bottle, wall: MinWall, volume: Volume) -> Outcome {
   claim terminates
   claim shape.outside == old shape.outside
   claim keeps_wall(shape.outside, shape.cavity.points, wall)
+  claim has_wall_all_round(shape, wall)
 
   // The cavity is neither pinched shut nor through the glass, so the design has no flaw.
   claim is_open(shape.cavity.points)
@@ -78,6 +80,7 @@ pub fn fit(edit shape: Bottle, wall: MinWall, volume: Volume) -> Outcome {
 
   proof {
     room_keeps_wall(cavities, wall, shape.cavity.points)
+    glass_rule.wall_goes_all_round(shape, wall)
     wall_encloses(shape.outside, shape.cavity.points, wall)
     stays_open(cavities, cavities.plan(position), shape.cavity.points)
     if position == cavities.last() { last_fills_body(cavities, wall, shape.cavity.points) }

@@ -3,6 +3,7 @@ import ./bottle { Bottle, Outside }
 import ./bottle_rule { is_sound }
 import ./design { Design, Label }
 import ./fit
+import ./glass_rule { has_wall_all_round }
 import ./measure { Measurements }
 import ./outline { Outline, Point }
 import ./search
@@ -41,6 +42,7 @@ spec fn is_derived(size: Design, drawn: Design) -> Bool {
   size == Design { ..drawn, label: size.label, bottle: shape }
     and outside == Outside { ..drawn.bottle.outside, outline: outside.outline }
     and keeps_wall(outside, shape.cavity.points, drawn.min_wall)
+    and has_wall_all_round(shape, drawn.min_wall)
     and (100 * shape.capacity() >= size.label * (100 + drawn.headspace)
       or is_at_limit(outside.outline.points))
 }
