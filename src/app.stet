@@ -2,6 +2,7 @@
 import ./design { Design, Flaw, Label }
 import ./fit
 import ./measure { Measurements }
+import ./key_rule { is_refitted, is_told_truly }
 import ./outline { Point }
 import ./range { Member }
 import ./readout
@@ -125,6 +126,9 @@ pub fn App.adjust(edit self, setting: Setting, steps: Int) {
 }
 
 pub fn App.fit_cavity(edit self) {
+  claim is_refitted(@design, old @design)
+  claim @notice is some(notice) and is_told_truly(@design, notice)
+
   var fitted = @design
   outcome = fit.fit(edit fitted.bottle, fitted.min_wall, fitted.needed_capacity())
   @change_to(fitted)
@@ -235,6 +239,7 @@ fn App.adopt(edit self, take changed: Design) -> Bool {
 
 fn App.change_to(edit self, take changed: Design) {
   proved require changed.flaw() is none
+  claim @design == changed
 
   if changed != @design {
     @past.push(Frozen.of(@design))

@@ -2,6 +2,7 @@
 import extra/tui { Key }
 import ./app { App }
 import ./design { Design }
+import ./key_rule { is_refitted, is_told_truly }
 
 pub const help: List<(Text, Text)> = [
   ("Tab", "outer outline, inner outline, settings"),
@@ -19,6 +20,13 @@ pub const help: List<(Text, Text)> = [
 ]
 
 pub fn press(edit app: App, key: Key, save: fn(Design) -> Text?) {
+  // f fits the cavity on every screen, unless it's closing the help or the question about saving.
+  claim if key is :char('f') and not old app.shows_help and old app.asked_exit is none {
+    is_refitted(app.design, old app.design)
+      and app.notice is some(notice)
+      and is_told_truly(app.design, notice)
+  }
+
   app.notice = none
   match key {
     _ if app.shows_help => app.shows_help = false

@@ -79,6 +79,12 @@ fn needs_text(drawn: Design) -> Text {
 
 // Says how the fit that led to this design went.
 pub fn outcome_text(fitted: Design, outcome: Outcome) -> Text {
+  claim match outcome {
+    :fitted => result.starts_with("The cavity is fitted")
+    :short(missing) => result.starts_with("{shortfall_text(missing)} ml short of ")
+    :oversized(spare) => result.starts_with("{volume_text(spare)} ml over ")
+  }
+
   needed = needs_text(fitted)
   holds = "{volume_text(fitted.bottle.capacity())} ml"
   match outcome {

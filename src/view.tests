@@ -1,14 +1,15 @@
 // A Session runs the view with no terminal.
 import ./extremes { Extreme }
 import ./measure
+import ./samples
 
 const up = "\x1b[A"
 const down = "\x1b[B"
 const right = "\x1b[C"
 
 // Returns the text on an 80 by 24 screen after these keys, with each run of spaces made into one.
-fn screen_after(keys: Str) -> Text {
-  var app = App.new(), session = ui.Session.new((80, 24))
+fn screen_after(keys: Str, opened: Design = Design.starter()) -> Text {
+  var app = App.new(opened), session = ui.Session.new((80, 24))
   session.send_keys(keys)
   frame =
     session.render((edit provider) => with ui.View = edit provider { show(edit app, _ => none) })
@@ -71,6 +72,21 @@ test "a fit states the shortfall" {
   screen = screen_after("cf")
   expect screen.contains("ml short of 50 ml and 8% of headspace. With 2.00 mm walls it holds")
   expect screen.contains("Thinnest wall 2.00 mm")
+}
+
+// A square cavity 44 mm wide and 54 mm tall, under 13 mm of bore, holds 105,197 mm³.
+test "f uses the design's own wall, label and headspace, and shows the exact shortfall" {
+  drawn = Design {
+    bottle: samples.straight(:square),
+    label: 100_000,
+    headspace: 20,
+    min_wall: 300,
+    sizes: [],
+  }
+
+  expect screen_after(each("f", "\t\tf", "rf"), drawn).contains(
+    "14.81 ml short of 100 ml and 20% of headspace. With 3.00 mm walls it holds 105.19 ml at most."
+  )
 }
 
 test "r shows the range, and goes back" {
