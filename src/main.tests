@@ -3,6 +3,7 @@ import json
 import sockets { FakeSignals }
 import system { FakeDisk, FakeEnv, FakeLog, FakeStdin, FakeStdout }
 import unix { FakeTerminal }
+import ./extremes { Extreme }
 
 with Env = FakeEnv.new(),
   Fs, Disk = FakeDisk.new(),
@@ -85,4 +86,11 @@ test "a file that isn't a possible design is refused, and left alone" {
   Fs.files["bottle.json"] = copy text.bytes
   expect main() == 1 and Log.lines.any(line => line.contains(complaint))
   expect Fs.files["bottle.json"] == text
+}
+
+test "a design at the limits comes back from its file unchanged" (extreme: Extreme) {
+  run_as_written()
+  drawn = extreme.design()
+  expect file.save("rose.json", drawn) is none
+  expect file.load("rose.json") == drawn
 }

@@ -3,6 +3,7 @@ import ./bottle { Bottle, Outside }
 import ./bottle_rule { is_sound }
 import ./design { Design, Label }
 import ./fit
+import ./fit_rule { is_only_the_bore, is_snug }
 import ./glass_rule { has_wall_all_round }
 import ./measure { Measurements }
 import ./outline { Outline, Point }
@@ -36,15 +37,19 @@ pub fn members(drawn: Design) -> List<Member> {
 }
 
 // A size differs from the design only in its label and its two outlines. It keeps the minimum wall,
-// and holds its label and headspace unless its body is within 0.05 mm of the limit.
+// and holds its label and headspace unless its body is within 0.05 mm of the limit. It holds no
+// more than a fit has to.
 spec fn is_derived(size: Design, drawn: Design) -> Bool {
   (shape, outside) = (size.bottle, size.bottle.outside)
+  needed = (size.label * (100 + drawn.headspace)).ceil_div(100)
   size == Design { ..drawn, label: size.label, bottle: shape }
     and outside == Outside { ..drawn.bottle.outside, outline: outside.outline }
     and keeps_wall(outside, shape.cavity.points, drawn.min_wall)
     and has_wall_all_round(shape, drawn.min_wall)
-    and (100 * shape.capacity() >= size.label * (100 + drawn.headspace)
-      or is_at_limit(outside.outline.points))
+    and (shape.capacity() >= needed or is_at_limit(outside.outline.points))
+    and (shape.capacity() <= needed
+      or is_snug(shape, needed)
+      or is_only_the_bore(outside, shape.cavity.points))
 }
 
 spec fn is_at_limit(points: [Point]) -> Bool {

@@ -1,4 +1,4 @@
-import ./samples { design_of, straight }
+import ./samples { bottle_of, design_of, straight }
 import ./units { ml }
 
 test "the sheet gives every measurement and every point" {
@@ -41,4 +41,15 @@ test "a shortfall and a thin wall are printed as warnings" {
   expect printed.contains("WARNING: It's 24.98 ml short of 50 ml and 8% of headspace.")
   expect printed.contains("WARNING: Its wall is under the minimum of 3.00 mm.")
   expect printed.count("WARNING") == 2
+}
+
+// The body stops at 500 mm, where it's 22.5 mm wide. A cavity 18.5 mm wide and 496 mm tall, under
+// 12 mm of bore, holds 133,929 mm³.
+test "a derived size that can't be made large enough is printed with its shortfall" {
+  slim = design_of(bottle_of(:round, [(9, 0), (9, 400)], [(6, 5), (6, 395)]))
+  printed = text(Design { ..slim, label: 40 * ml, sizes: [200 * ml] })
+  expect printed.contains(
+    "200 ml, scaled and fitted\nWARNING: It's 82.08 ml short of 200 ml and 8%"
+  )
+  expect printed.count("WARNING") == 1
 }
