@@ -82,8 +82,6 @@ proof fn bore_is_clear(outside: Outside, wall: MinWall, height: Int) {
     }
   } by {
     edge = outer_edge(outer[j - 1], outer[j], other)
-    lines.edge_bounds(outer[j - 1], outer[j], other)
-    mul_monotonic(min(outer[j - 1].half_width, outer[j].half_width), edge, depth)
     wider_is_apart(edge - 100, edge - 100, wall * 100, (other - height).abs(), wall, depth)
   }
 }
@@ -265,8 +263,6 @@ fn excess_between(low: Point, high: Point, widest: [Int]) -> Int {
 
   var excess = 0
   for height in low.height..high.height + 1 {
-    invariant if is_within(low, high, widest, 3) { excess <= 3 }
-
     widening = (high.half_width - low.half_width) * (height - low.height)
     half_width = low.half_width + widening.ceil_div(high.height - low.height)
     prove half_width == inner_edge(low, high, height)

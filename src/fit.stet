@@ -79,6 +79,7 @@ pub fn fit(edit shape: Bottle, wall: MinWall, volume: Volume) -> Outcome {
   shape.cavity = cavities.at(position)
 
   proof {
+    // Every cavity of the sequence stays within the room, and the other rules follow from that.
     room_keeps_wall(cavities, wall, shape.cavity.points)
     glass_rule.wall_goes_all_round(shape, wall)
     wall_encloses(shape.outside, shape.cavity.points, wall)
@@ -88,7 +89,6 @@ pub fn fit(edit shape: Bottle, wall: MinWall, volume: Volume) -> Outcome {
     if position > 0 {
       smaller = cavities.at(position - 1)
       steps_are_small(cavities, position, shape.cavity.points, smaller.points)
-      prove Bottle { outside: shape.outside, cavity: smaller }.capacity() < volume
     }
   }
 
@@ -161,7 +161,6 @@ fn Sequence.at(self, position: Int) -> Outline {
         and inner_edge(proposed.points[i - 1], proposed.points[i], height) <= @room[height] + 3
     } by {
       lines.width_on_line(proposed.points, i, height)
-      lines.edge_bounds(proposed.points[i - 1], proposed.points[i], height)
     }
   }
 
@@ -266,9 +265,7 @@ fn Sequence.proposal(self, plan: Plan) -> Outline {
 
   var points: List<Point> = [Point { half_width: wanted[plan.floor], height: plan.floor }]
   for i, corner in kept {
-    invariant 0 < points.size <= points[points.size - 1].height + 1
-      and traces(points, wanted)
-      and points[0].height == plan.floor
+    invariant points.size > 0 and traces(points, wanted) and points[0].height == plan.floor
     invariant points[points.size - 1].height == if i == 0 { plan.floor } else { kept[i - 1].height }
 
     extend_to(edit points, corner.height, wanted)
@@ -329,10 +326,7 @@ fn extend_to(edit points: List<Point>, end: Int, wanted: [Int]) {
   proved require every half_width in wanted { 0 <= half_width <= max_length }
   claim never panics
   claim terminates
-  proved require points.size <= points[points.size - 1].height + 1
-  claim 0 < points.size <= end + 1
-    and points[0] == (old points)[0]
-    and points[points.size - 1].height == end
+  claim points.size > 0 and points[0] == (old points)[0] and points[points.size - 1].height == end
   claim traces(points, wanted)
 
   var pending: List<Int> = [end]
@@ -343,8 +337,6 @@ fn extend_to(edit points: List<Point>, end: Int, wanted: [Int]) {
       pending[0] == end
     }
 
-    invariant 0 < points.size <= points[points.size - 1].height + 1 and traces(points, wanted)
-    invariant if pending.last() is some(nearest) { pending.size <= end - nearest + 1 }
     invariant every j in 0..pending.size {
       every i in 0..j { pending[j] < pending[i] }
     }

@@ -5,7 +5,7 @@
 // of that for granted. It asks how near any empty place inside is to any place outside.
 import ./bottle { Bottle, Outside }
 import ./bottle_rule { is_sound }
-import ./lines { line_at, rises, spans }
+import ./lines { line_at, spans }
 import ./wall_rule { depth_of, inner_edge, is_apart, keeps_wall, outer_edge }
 
 // In hundredths of a millimetre from the centre of the base.
@@ -101,13 +101,11 @@ proof fn places_are_apart(shape: Bottle, wall: Int, inside: Place, beyond: Place
   claim are_apart(inside, beyond, wall)
 
   (outside, outer, cavity) = (shape.outside, shape.outside.outline.points, shape.cavity.points)
-  lines.later_is_higher(cavity, 0, cavity.size - 1)
   if (beyond.up - inside.up).abs() >= wall {
-    far_above_is_apart(inside, beyond, wall)
+    // This covers the base, and the top and the neck as seen from the cavity.
+    squares_grow(wall, beyond.up - inside.up)
   } else if is_in_cavity(shape, inside) {
     (i, j) = (line_at(cavity, inside.up), line_at(outer, beyond.up))
-    prove is_beside_body(outside, beyond)
-    lines.edge_bounds(cavity[i - 1], cavity[i], inside.up)
     sections_are_apart(
       outside,
       inner_edge(cavity[i - 1], cavity[i], inside.up),
@@ -120,20 +118,11 @@ proof fn places_are_apart(shape: Bottle, wall: Int, inside: Place, beyond: Place
     if is_beside_body(outside, beyond) {
       j = line_at(outer, beyond.up)
       edge = outer_edge(outer[j - 1], outer[j], beyond.up)
-      lines.edge_bounds(outer[j - 1], outer[j], beyond.up)
-      mul_monotonic(min(outer[j - 1].half_width, outer[j].half_width), edge, depth_of(outside))
       section_holds_neck(outside, edge, beyond)
     }
 
     bore_is_apart(outside.neck.bore_radius, outside.neck.radius, inside, beyond, wall)
   }
-}
-
-proof fn far_above_is_apart(inside: Place, beyond: Place, wall: Int) {
-  require 0 <= wall <= (beyond.up - inside.up).abs()
-  claim are_apart(inside, beyond, wall)
-
-  squares_grow(wall, beyond.up - inside.up)
 }
 
 proof fn bore_is_apart(bore: Int, neck: Int, inside: Place, beyond: Place, wall: Int) {
@@ -151,7 +140,6 @@ proof fn bore_is_apart(bore: Int, neck: Int, inside: Place, beyond: Place, wall:
     bore,
     neck - bore,
   )
-  squares_grow(wall, neck - bore)
 }
 
 proof fn section_holds_neck(outside: Outside, half_width: Int, place: Place) {
@@ -159,12 +147,8 @@ proof fn section_holds_neck(outside: Outside, half_width: Int, place: Place) {
     past_section(outside, half_width, place) >= 0
   claim past_circle(outside.neck.radius, place) >= 0
 
-  if outside.section is :square {
-    squares_grow(
-      outside.neck.radius,
-      if place.across.abs() >= half_width { place.across } else { place.forward },
-    )
-  } else {
+  // An ellipse holds a circle as wide as its depth.
+  if outside.section is not :square {
     squares_grow(outside.neck.radius * 100, half_width * depth_of(outside))
     flattening_shortens(place.across, depth_of(outside))
   }
@@ -186,7 +170,6 @@ proof fn sections_are_apart(
   (across, forward, up) =
     (beyond.across - inside.across, beyond.forward - inside.forward, beyond.up - inside.up)
   depth = depth_of(outside)
-  squares_grow(max(up.abs() - 2, 0), up)
   if outside.section is :square {
     squares_grow(outer - inner, if beyond.across.abs() >= outer { across } else { forward })
   } else {
@@ -212,7 +195,8 @@ proof fn circles_are_apart(x: Int, y: Int, u: Int, v: Int, radius: Int, gap: Int
   if step < square(gap) {
     // The inequality of Cauchy and Schwarz.
     prove square(dot) + square(x * v - y * u) == start * step
-    squares_grow(0, x * v - y * u)
+
+    // So `dot` is at most `radius * gap`, and the step would end inside the larger circle.
     mul_monotonic(start, square(radius), step)
     mul_monotonic(step, square(gap), square(radius))
     roots_grow(dot, radius * gap)

@@ -48,13 +48,9 @@ pub proof fn width_on_line(points: [Point], i: Int, height: Int) {
   claim spans(points, height)
   claim width_at(points, height) == outer_edge(points[i - 1], points[i], height)
 
-  later_is_higher(points, 0, i - 1)
-  later_is_higher(points, i, points.size - 1)
   k = line_at(points, height)
   if k < i { later_is_higher(points, k, i - 1) }
-  if k > i { later_is_higher(points, i, k - 1) }
   edge_bounds(points[i - 1], points[i], height)
-  edge_bounds(points[k - 1], points[k], height)
 }
 
 pub proof fn width_at_point(points: [Point], i: Int) {
@@ -99,8 +95,6 @@ pub proof fn shifted_width(points: [Point], others: [Point], most: Int, height: 
   claim width_at(points, height) <= width_at(others, height) + most
 
   i = line_at(points, height)
-  width_on_line(points, i, height)
-  width_on_line(others, i, height)
   shifted_edge(points[i - 1], points[i], others[i - 1], others[i], most, height)
 }
 
@@ -110,10 +104,6 @@ pub proof fn width_between(points: [Point], least: Int, most: Int, height: Int) 
     spans(points, height),
     every point in points { least <= point.half_width <= most }
   claim least <= width_at(points, height) <= most
-
-  i = line_at(points, height)
-  width_on_line(points, i, height)
-  edge_bounds(points[i - 1], points[i], height)
 }
 
 // Both are straight between their points, so they can only cross if they do at one.
@@ -142,7 +132,6 @@ pub proof fn enclosed_by_corners(outer: [Point], inner: [Point]) {
   } by {
     from = max(inner[i - 1].height, outer[j - 1].height)
     to = min(inner[i].height, outer[j].height)
-    width_on_line(inner, i, from)
     width_on_line(inner, i, to)
     gap_of_widths(outer, inner, j, i, from)
     gap_of_widths(outer, inner, j, i, to)
@@ -158,8 +147,6 @@ proof fn gap_of_widths(outer: [Point], inner: [Point], j: Int, i: Int, height: I
   width_on_line(outer, j, height)
   width_on_line(inner, i, height)
   (a, b, c, d) = (outer[j - 1], outer[j], inner[i - 1], inner[i])
-  rounded_edge(a, b, height)
-  rounded_edge(c, d, height)
   fractions_apart(
     exact_edge(a, b, height),
     b.height - a.height,
@@ -202,7 +189,5 @@ pub proof fn clearly_enclosed_at(outer: [Point], inner: [Point], height: Int) {
   claim width_at(inner, height) < width_at(outer, height)
 
   (i, j) = (line_at(inner, height), line_at(outer, height))
-  width_on_line(inner, i, height)
-  width_on_line(outer, j, height)
   edge_bounds(inner[i - 1], inner[i], height)
 }

@@ -68,7 +68,6 @@ pub fn Outline.encloses(self, inner: Outline) -> Bool {
     corners.all(corner => inner.half_width_at(corner.height) < @half_width_at(corner.height))
   prove every i in 0..inner.points.size { spans(inner.points, inner.points[i].height) } by {
     lines.later_is_higher(inner.points, 0, i)
-    lines.later_is_higher(inner.points, i, inner.points.size - 1)
   }
 
   prove if is_inside { is_enclosed(@points, inner.points) } by {

@@ -24,6 +24,7 @@ pub fn first(low: Int, high: Int, is_past: fn(Int) -> Bool) -> Int {
 
   var from = low, until = high
   while from < until {
+    // The condition turns somewhere in `from..=until`.
     invariant until == high or is_past(until)
     invariant from == low or not is_past(from - 1)
 

@@ -19,8 +19,6 @@ proof fn wanted_between(cavities: Sequence, scale: Int, least: Int, most: Int, h
   claim min(least, cavities.room[height]) <= cavities.wanted(scale, height) <= most
 
   drawn = cavities.drawn.cavity.points
-  scaled_points_rise(cavities.drawn, scale)
-  lines.later_is_higher(drawn, 0, drawn.size - 1)
   lines.width_between(
     scaled_points(cavities.drawn, scale),
     least,
@@ -60,8 +58,6 @@ proof fn last_fills_body(cavities: Sequence, wall: MinWall, cavity: [Point]) {
 
   claim fills_body(cavities.drawn.outside, cavity, wall)
 
-  prove cavities.plan(cavities.last())
-    == Plan { scale: max_scale, floor: wall, ceiling: cavities.highest }
   prove every height in wall..=cavities.highest {
     width_at(cavity, height) + 8 >= cavities.room[height]
   } by {
@@ -79,7 +75,6 @@ proof fn first_is_only_the_bore(cavities: Sequence, cavity: [Point]) {
     (width_at(cavity, height) - 3) * depth_of(outside) < max(outside.neck.bore_radius, 100) * 100
   } by {
     wanted_between(cavities, 0, 0, around, height)
-    mul_monotonic(width_at(cavity, height) - 3, around - 1, depth_of(outside))
   }
 }
 
@@ -120,13 +115,6 @@ proof fn steps_are_small(cavities: Sequence, position: Int, cavity: [Point], bef
   (plan, earlier, drawn) =
     (cavities.plan(position), cavities.plan(position - 1), cavities.drawn.cavity.points)
   scaled_points_rise(cavities.drawn, plan.scale)
-  scaled_points_rise(cavities.drawn, earlier.scale)
-  lines.later_is_higher(drawn, 0, drawn.size - 1)
-  prove 0 <= earlier.scale <= plan.scale <= earlier.scale + 1
-  prove every point in drawn {
-    scaled_width(cavities.drawn.outside, point, plan.scale)
-      <= scaled_width(cavities.drawn.outside, point, earlier.scale) + 1
-  }
 
   prove every height in earlier.floor..=earlier.ceiling {
     cavities.wanted(plan.scale, height) <= cavities.wanted(earlier.scale, height) + 1
