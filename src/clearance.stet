@@ -2,7 +2,7 @@
 import ./bottle { DepthPercent, Outside }
 import ./bottle_rule { is_sound }
 import ./design { MinWall }
-import ./lines { line_at, rises, spans, width_at }
+import ./lines { line_at }
 import ./outline { Outline, Point, half_width_between }
 import ./units
 import ./wall_rule { depth_of, inner_edge, is_apart, is_clear, outer_edge }
@@ -201,7 +201,7 @@ pub spec fn is_nearly_within(points: [Point], widest: [Int]) -> Bool {
 }
 
 // Narrows each line of a proposed cavity by as much as it strays outside the room that it has. This
-// is meant for small errors, and panics if a point would have to pass the axis.
+// is only for small errors.
 pub fn pull_in(proposed: Outline, widest: [Int]) -> Outline {
   proved require is_nearly_within(proposed.points, widest),
     every point in proposed.points { point.half_width >= 6 }
@@ -216,38 +216,26 @@ pub fn pull_in(proposed: Outline, widest: [Int]) -> Outline {
   claim every i, point in result.points { point.height == proposed.points[i].height }
 
   // A small error costs little, since a point is narrowed once for each of its two lines.
-  claim if is_nearly_within(proposed.points, widest) {
-    every i, point in result.points { 0 <= proposed.points[i].half_width - point.half_width <= 6 }
+  claim every i, point in result.points {
+    0 <= proposed.points[i].half_width - point.half_width <= 6
   }
 
   var points = proposed.points
   for i in 1..points.size {
-    invariant if is_nearly_within(proposed.points, widest) {
-      every k in 0..points.size {
-        0
-          <= proposed.points[k].half_width - points[k].half_width
-          <= if k >= i { 0 } else if k == i - 1 { 3 } else { 6 }
-      }
+    invariant every k in 0..points.size {
+      most = if k >= i { 0 } else if k == i - 1 { 3 } else { 6 }
+      0 <= proposed.points[k].half_width - points[k].half_width <= most
     }
 
-    prove if is_nearly_within(proposed.points, widest) {
-      is_within(points[i - 1], points[i], widest, 3)
+    // The line was nearly within its room, and has only been narrowed since.
+    spec first = proposed.points
+    prove every height in points[i - 1].height..=points[i].height {
+      inner_edge(points[i - 1], points[i], height) <= inner_edge(first[i - 1], first[i], height)
     } by {
-      prove every height in points[i - 1].height..=points[i].height {
-        inner_edge(points[i - 1], points[i], height)
-          <= inner_edge(proposed.points[i - 1], proposed.points[i], height)
-      } by {
-        lines.shifted_edge(
-          points[i - 1],
-          points[i],
-          proposed.points[i - 1],
-          proposed.points[i],
-          0,
-          height,
-        )
-      }
+      lines.shifted_edge(points[i - 1], points[i], first[i - 1], first[i], 0, height)
     }
 
+    prove is_within(points[i - 1], points[i], widest, 3)
     excess = excess_between(points[i - 1], points[i], widest)
     points[i - 1].half_width -= excess
     points[i].half_width -= excess

@@ -12,7 +12,7 @@ import ./clearance
 import ./design { MinWall, min_bore_radius, outside_flaw }
 import ./fit_rule { fills_body, is_barely_larger, is_only_the_bore, is_snug }
 import ./glass_rule { has_wall_all_round }
-import ./lines { have_same_heights, passes, rises, spans, width_at }
+import ./lines { have_same_heights, rises, width_at }
 import ./outline { Outline, Point, half_width_between }
 import ./search
 import ./units { Volume, max_length }
@@ -175,41 +175,6 @@ fn Sequence.at(self, position: Int) -> Outline {
   cavity
 }
 
-// The half width that a plan asks for at a height.
-spec fn Sequence.wanted(self, scale: Int, height: Int) -> Int {
-  opaque
-
-  claim if 0 <= height < @room.size { result <= @room[height] }
-
-  drawn = @drawn.cavity.points
-  nearest = min(max(height, drawn[0].height), drawn[drawn.size - 1].height)
-  min(width_at(scaled_points(@drawn, scale), nearest), @room.get(height) else 0)
-}
-
-spec fn scaled_points(drawn: Bottle, scale: Int) -> [Point] {
-  drawn.cavity.points.map(point => Point {
-    ..point,
-    half_width: scaled_width(drawn.outside, point, scale),
-  })
-}
-
-spec fn scaled_width(outside: Outside, point: Point, scale: Int) -> Int {
-  claim 100 <= result <= max_length
-
-  scaled = max(point.half_width, min_bore_radius) * scale / full_scale
-  min(max(scaled, narrowest(outside, point)), max_length)
-}
-
-// A cavity is at most 0.08 mm inside what its plan asks for, and at most 0.02 mm outside.
-spec fn Sequence.follows(self, plan: Plan, cavity: [Point]) -> Bool {
-  rises(cavity)
-    and cavity[0].height == plan.floor
-    and cavity[cavity.size - 1].height == plan.ceiling
-    and every height in plan.floor..=plan.ceiling {
-      -8 <= width_at(cavity, height) - @wanted(plan.scale, height) <= 2
-    }
-}
-
 fn Sequence.capacity_at(self, position: Int) -> Volume {
   require 0 <= position <= @last()
   claim never panics
@@ -302,20 +267,6 @@ fn scaled_cavity(drawn: Bottle, scale: Int) -> Outline {
 // way.
 pub fn narrowest(outside: Outside, point: Point) -> Int {
   max(min(point.half_width, outside.half_width_around(outside.neck.bore_radius)), min_bore_radius)
-}
-
-spec fn stays_near(low: Point, high: Point, wanted: [Int]) -> Bool {
-  every height in low.height + 1..high.height {
-    height < wanted.size and (outer_edge(low, high, height) - wanted[height]).abs() <= tolerance
-  }
-}
-
-// Each point is where it's wanted, and each line rises and stays near.
-spec fn traces(points: [Point], wanted: [Int]) -> Bool {
-  (every point in points { wanted.get(point.height) == point.half_width })
-    and every i in 1..points.size {
-      points[i - 1].height < points[i].height and stays_near(points[i - 1], points[i], wanted)
-    }
 }
 
 // Adds points up to this height, splitting each line where it strays furthest from `wanted`.

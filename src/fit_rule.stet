@@ -1,7 +1,7 @@
 // What it means for a fit to waste nothing. Only claims use this, and it knows nothing of how a fit
 // finds its cavity. Lengths are in hundredths of a millimetre.
 import ./bottle { Bottle, Outside }
-import ./lines { spans, width_at }
+import ./lines { width_at }
 import ./outline { Outline, Point }
 import ./wall_rule { depth_of, is_clear }
 
@@ -13,8 +13,10 @@ pub spec fn fills_body(outside: Outside, cavity: [Point], wall: Int) -> Bool {
     and cavity[0].height == wall
     and cavity[cavity.size - 1].height == outer[outer.size - 1].height - wall
     and every height in wall..=cavity[cavity.size - 1].height {
-      every half_width in width_at(cavity, height) + 9..=1_000_000 {
-        not is_clear(outside, half_width, height, wall)
+      every half_width: Int {
+        if half_width > width_at(cavity, height) + 8 {
+          not is_clear(outside, half_width, height, wall)
+        }
       }
     }
 }

@@ -162,13 +162,6 @@ proof fn fractions_apart(big: Int, over: Int, small: Int, under: Int, high: Int,
   claim big * under - small * over > 0
 }
 
-pub proof fn rounded_edge(low: Point, high: Point, height: Int) {
-  require low.height < high.height
-  claim outer_edge(low, high, height) * (high.height - low.height) <= exact_edge(low, high, height)
-  claim exact_edge(low, high, height)
-    < (outer_edge(low, high, height) + 1) * (high.height - low.height)
-}
-
 proof fn gap_between(a: Point, b: Point, c: Point, d: Point, from: Int, to: Int, height: Int) {
   require from <= height <= to, gap(a, b, c, d, from) > 0, gap(a, b, c, d, to) > 0
   claim gap(a, b, c, d, height) > 0
@@ -188,6 +181,6 @@ pub proof fn clearly_enclosed_at(outer: [Point], inner: [Point], height: Int) {
   require rises(outer), rises(inner), is_clearly_enclosed(outer, inner), spans(inner, height)
   claim width_at(inner, height) < width_at(outer, height)
 
-  (i, j) = (line_at(inner, height), line_at(outer, height))
+  i = line_at(inner, height)
   edge_bounds(inner[i - 1], inner[i], height)
 }
