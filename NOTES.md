@@ -29,13 +29,17 @@
 - The headspace and the empty space are percentages of the label's volume.
 - Glass weighs 2.5 g/ml, and perfume 0.85 g/ml. No cap or pump is counted.
 - The tipping angle is the slow lean, in the easiest direction, from which the bottle no longer comes
-  back upright. The liquid stays level, and a heel that reaches the table becomes the pivot. "Filled"
-  means the label's volume, or a full bottle if that spills.
+  back upright. For a wide, shallow oval with liquid in it, that can be toward a narrow end. The
+  liquid stays level, and a heel that reaches the table becomes the pivot. "Filled" means the label's
+  volume, or a full bottle if that spills.
 - A fit widens or narrows the cavity in proportion, and adds points where it has to follow the
   minimum wall. It lowers the floor and raises the ceiling only when it can't widen. It doesn't
   narrow a point below the bore, and raises the floor instead.
 - A fit keeps the whole ceiling a minimum wall below the body's top, even under the neck. So a cavity
-  that's drawn by hand up into the neck's root can hold slightly more than a fit's largest.
+  that's drawn by hand up into the neck's root can hold more than a fit's largest: about 0.1 ml under
+  the first design's neck, and more under a wide neck with a narrow bore.
+- If the bore alone holds too much, a fit says by how much. It doesn't raise the ceiling to shorten the
+  bore. A derived size like that has no warning, and its capacity and fill line show it.
 - A derived size is the body scaled by the cube root of the labels' ratio, with its cavity fitted. If
   the minimum wall leaves too little room, the body is made just large enough. The design's own size
   is shown as drawn, with a warning if it's short or too thin.

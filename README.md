@@ -28,25 +28,55 @@ It needs a UTF-8 terminal, and looks best at 80 by 24 or larger.
 | ?, q | List the keys, quit |
 
 ## What's proved
-These hold whenever a fit or a range finishes. That it finishes without a panic is only tested.
+Each rule's exact wording is in the file beside it. "Capacity" here is the figure that the program
+works out. That it's the bottle's true volume is only tested.
 
-- A fit doesn't change the outer outline, the cross section or the neck.
-- After a fit, the cavity is at least the minimum wall from the base, the top and the side of the
-  body, measured straight through the glass on the body's narrow side, at every 0.01 mm of height.
-  The same goes for each derived size. src/wall_rule.stet has the exact rule.
-- After a fit, the capacity is at least the volume that was asked for, or else the fit returns
-  exactly what's missing. It only falls short with the largest cavity that it can make.
-- The range has a bottle for each of its labels, and each has exactly the design's neck.
+**The f key** (src/key_rule.stet)
+- It changes nothing in the design but the cavity, and fits with the design's own minimum wall, label
+  and headspace.
+- Afterward the capacity is at least the label and its headspace, or else the notice is a warning that
+  begins with exactly what's missing. Rounding that figure and drawing it are only tested.
+- No empty place in the cavity or the bore is nearer than the minimum wall to any place outside the
+  bottle, in any direction and for each cross section. That covers the base, the sides, the top, the
+  neck and its root. The places are those on a grid of 0.01 mm (src/glass_rule.stet).
+- A fit only falls short with a cavity that runs from one minimum wall above the base to one below the
+  top, and that's within 0.08 mm of the widest that the wall rule allows at every height
+  (src/fit_rule.stet). That rule doesn't count 0.02 mm of any distance up or down. The proof leaves
+  out the room in the neck's root, which a fit doesn't use (see NOTES.md).
+- A fit only gives more than was asked if there's a cavity that holds too little and is at most
+  0.11 mm less far out, and 0.01 mm shorter at each end. Or else the cavity has shrunk to the bore
+  alone, and a warning begins with the excess.
+- The search for the cavity always finishes, with no panic, and leaves a possible bottle.
 
-## What's checked as it runs
-Every edit and every file is refused if its bottle would be impossible: if the cavity breaks through,
-the body is narrower than the neck, or the neck's wall is under the minimum. The last two are what
-keep the minimum wall around the bore, which the proof above leaves out.
+**The range** (src/range.stet)
+- It has one bottle for each of its labels. Each is a possible bottle, with exactly the design's neck
+  and cross section. The design's own size is exactly as it was drawn.
+- Each other size keeps the minimum wall as above, and holds no more than a fit has to. It holds its
+  label and headspace, unless its body has come within 0.05 mm of the 500 mm limit.
+
+**Every key and every file** (src/app.stet, src/bottle_rule.stet)
+- The design that's being edited or printed is always a possible bottle, after undo and redo too: its
+  cavity is open and touches the outside nowhere, and its body carries a neck that has the minimum
+  wall. For a fit and a derived size that's proved outright. An edit or a file is checked as the
+  program runs, and what's proved is that none skips the check, and that the check is right.
+- That check doesn't refuse a possible bottle whose glass is everywhere 0.02 mm or more across.
+- The measurements and the range that the screen is given are never those of an earlier design.
+
+Apart from the search for a cavity, these are about calls that finish. That measuring, scaling and
+drawing finish without a panic is only tested.
 
 ## What's only tested
-- The capacity itself, the fill line, the weight and the tipping angles, against worked examples.
-- That a fit overshoots by less than a layer 0.05 mm thick, and that its largest cavity comes within
-  0.13 mm of the minimum wall, so that a shortfall is real. Both use generated bottles, whose walls,
-  the neck's included, are measured again by separate code.
-- That each derived size holds its volume, unless that would take a body over the size limit.
-- The screen, the keys, the messages, the printed sheet, and loading and saving.
+The generated designs are both of a hand's size and out to every limit in NOTES.md, with up to ten
+points on an outline as drawn. One script prints the largest bottle, with 1,000.
+
+- The capacity, the fill line, the weight and the tipping angles, against worked examples, and on
+  generated designs against separate arithmetic (src/model.tests). The fill line has to agree to
+  0.001 mm, the weight to 0.001 g and the angles to 0.1°, with the bottle leaned on four headings.
+- The thinnest wall that's shown, against worked examples. It shares no code with the fit, so the tests
+  also use it to measure generated fits again, and to see that the largest cavity comes within 0.13 mm
+  of the minimum wall.
+- That a fit overshoots by less than a layer 0.05 mm thick.
+- That a fitted cavity follows the drawn one, and that a derived body is in proportion and no larger
+  than it has to be, against worked examples.
+- The screen, what the other keys do, the other messages, the printed sheet with its warnings, and
+  that a saved design comes back unchanged.
