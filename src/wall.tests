@@ -1,3 +1,4 @@
+import ./bottle { Neck, Section }
 import ./samples { bottle_of, is_near, straight }
 
 const tall_body = [(25, 0), (25, 60)]
@@ -33,6 +34,26 @@ test "a cavity that ends under the neck has no ledge over it, unless its corners
   inner = [(20, 10), (6, 59)]
   expect is_near(thinnest(bottle_of(:round, tall_body, inner)).thickness, F64(5).sqrt())
   expect is_thinnest(bottle_of(:square, tall_body, inner), 1.0, 59.0)
+}
+
+// The neck is 30 mm across and 0.5 mm tall, with an 8 mm bore.
+fn under_a_low_neck(section: Section, inner: [(Int, Int)]) -> Bottle {
+  var shape = straight(section)
+  shape.outside.neck = Neck { radius: 1500, bore_radius: 400, height: 50 }
+  shape.outside.oval_depth = 100
+  shape.cavity = Outline.in_mm(inner)
+  shape
+}
+
+test "the glass between the cavity and the lip is a wall" {
+  expect is_thinnest(under_a_low_neck(:round, [(20, 10), (20, 50), (10, 59)]), 1.5, 59.0)
+
+  // This one comes in to the bore's edge at 58 mm, and above that there's only air over it.
+  expect is_thinnest(under_a_low_neck(:round, [(20, 10), (20, 42), (3, 59)]), 2.5, 58.0)
+
+  // Only the corners of this one reach out under the lip.
+  expect is_thinnest(under_a_low_neck(:square, [(3, 10), (3, 59)]), 1.5, 59.0)
+  expect is_thinnest(under_a_low_neck(:round, [(3, 10), (3, 59)]), 10.0, 10.0)
 }
 
 test "a wall of exactly the minimum isn't under it" {
