@@ -201,6 +201,60 @@ pub fn overhang(shape: Bottle, liquid: Int, lean: Lean, resting: F64) -> F64 {
   along / grams - (edge.0 * cosine + edge.1 * sine)
 }
 
+// In millimetres from the centre of the base.
+pub data Spot { across: F64, forward: F64, up: F64 }
+
+// `bearing` is in radians, from the side toward the front.
+fn Piece.spot(self, up: F64, bearing: F64) -> Spot {
+  (cosine, sine) = (bearing.cos(), bearing.sin())
+  out = @half_width(up) / if @is_square { max(cosine, sine) } else { 1.0 }
+  Spot { across: out * cosine, forward: out * sine * @depth, up }
+}
+
+fn Piece.has(self, spot: Spot) -> Bool {
+  (across, forward) = (spot.across.abs(), spot.forward.abs() / @depth)
+  out = if @is_square { max(across, forward) } else { across.hypot(forward) }
+  @bottom <= spot.up <= @top and out <= @half_width(spot.up)
+}
+
+// Returns a spot on the inner surface from which a step this long leaves the bottle, if it finds
+// one. From within the bore's circle the way up is open, so a step past the lip doesn't count there.
+pub fn way_out(shape: Bottle, length: F64) -> Spot? {
+  stack = whole(shape)
+  endless = stack + [Piece { ..stack[stack.size - 1], top: 10_000.0 }]
+  for piece in hollow(shape) {
+    for share in [0.0, 0.25, 0.5, 0.75, 1.0] {
+      for bearing in [0.0, pi / 4.0, pi / 2.0] {
+        from = piece.spot(piece.bottom + (piece.top - piece.bottom) * share, bearing)
+        out = from.across.hypot(from.forward)
+        is_covered = out > millimetres(shape.outside.neck.bore_radius) + 0.000001
+        for turn in 0..32 {
+          angle = F64(turn) * pi / 16.0
+          stretch = 1.0 + length * angle.cos() / out
+          to = Spot {
+            across: from.across * stretch,
+            forward: from.forward * stretch,
+            up: from.up + length * angle.sin(),
+          }
+
+          if not (if is_covered { stack } else { endless }).any(part => part.has(to)) {
+            return from
+          }
+        }
+      }
+    }
+  }
+
+  none
+}
+
+// The oval's wall is 2.5 mm thick at the front, and the others are thinnest at the neck.
+test "the model finds a way out once a step is longer than the thinnest wall" {
+  (section, wall) = each((bottle.Section.oval, 2.5), (:round, 4.0), (:square, 4.0))
+  expect way_out(samples.straight(section), wall - 0.001) is none
+  expect way_out(samples.straight(section), wall + 0.001) is not none
+}
+
 test "the model gives the figures that were worked out by hand" {
   tank = samples.straight(:square)
   expect samples.is_near(held(tank), 72_753.982) and held_below(tank, 40.0) == 48_000.0

@@ -1,4 +1,6 @@
 import ./bottle { Neck, Section }
+import ./extremes { Extreme }
+import ./model
 import ./samples { bottle_of, is_near, straight }
 
 const tall_body = [(25, 0), (25, 60)]
@@ -59,6 +61,26 @@ test "the glass between the cavity and the lip is a wall" {
 test "a wall of exactly the minimum isn't under it" {
   wall = thinnest(straight(:oval))
   expect not wall.is_under(250) and wall.is_under(251)
+}
+
+fn expect_no_thinner_wall(shape: Bottle) {
+  expect model.way_out(shape, thinnest(shape).thickness * 0.999) is none
+}
+
+test "no way through the glass is shorter than the thinnest wall" (extreme: Extreme) {
+  expect_no_thinner_wall(extreme.design().bottle)
+}
+
+// Most generated bottles have a side or a base that's so thin that it hides the other walls.
+test "nor is one where the cavity, the shoulder and the neck meet" {
+  var shape = bottle_of(
+    each(Section.all),
+    [(50, 0), (50, 40), (each(32, 50), 60)],
+    [(20, 20), (20, 45), (each(2, 6, 12, 20), each(54, 59))],
+  )
+  shape.outside.neck = Neck { radius: 1500, bore_radius: each(100, 400), height: each(50, 1000) }
+  expect samples.design_of(shape).flaw() is none
+  expect_no_thinner_wall(shape)
 }
 
 expect Wall { thickness: 1.999, height: 0.0 }.text() == "1.99"
