@@ -218,7 +218,8 @@ fn Piece.has(self, spot: Spot) -> Bool {
 }
 
 // Returns a spot on the inner surface from which a step this long leaves the bottle, if it finds
-// one. From within the bore's circle the way up is open, so a step past the lip doesn't count there.
+// one. From within the bore's circle the way up is open, so a step past the lip doesn't count
+// there.
 pub fn way_out(shape: Bottle, length: F64) -> Spot? {
   stack = whole(shape)
   endless = stack + [Piece { ..stack[stack.size - 1], top: 10_000.0 }]

@@ -35,7 +35,16 @@ fn walls_in_cut(shape: Bottle, stretch: F64) -> List<Wall> {
   inner = surface(shape.cavity, stretch, neck.bore_radius, lip)
   from_inside = inner.map(corner => wall_between(corner, nearest(outer, corner)))
   from_outside = outer.map(corner => wall_between(nearest(inner, corner), corner))
-  from_inside + from_outside
+  from_inside + from_outside + walls_under_lip(inner, in_mm(neck.bore_radius), in_mm(lip))
+}
+
+// The lip meets the bore, so its face is only a wall over places that are further out than that.
+// The highest of those is where the inner surface comes in to the bore for the last time.
+fn walls_under_lip(inner: [Place], bore_radius: F64, lip: F64) -> List<Wall> {
+  last = inner.find_last_where(corner => corner.out > bore_radius) else return []
+  (low, high) = (inner[last], inner[last + 1])
+  height = low.up + (high.up - low.up) * (low.out - bore_radius) / (low.out - high.out)
+  [Wall { thickness: lip - height, height }]
 }
 
 fn wall_between(inner: Place, outer: Place) -> Wall {
