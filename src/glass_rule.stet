@@ -1,5 +1,5 @@
 // The minimum wall in three dimensions, for the whole bottle: its base, side and top, the glass
-// around the bore, the neck and the neck's root. Only claims use this.
+// around the bore, the neck, its root and its lip. Only claims use this.
 //
 // wall_rule.stet argues that only the narrow side and the body need looking at. This takes nothing
 // of that for granted. It asks how near any empty place inside is to any place outside.
@@ -16,11 +16,17 @@ pub spec fn has_wall_all_round(shape: Bottle, wall: Int) -> Bool {
 
   every inside: Place {
     every beyond: Place {
-      if is_hollow(shape, inside) and is_outside(shape.outside, beyond) {
-        are_apart(inside, beyond, wall)
-      }
+      if needs_a_wall(shape, inside, beyond) { are_apart(inside, beyond, wall) }
     }
   }
+}
+
+// The bore opens at the lip, so it's only the cavity that has to stay clear of what's above that.
+spec fn needs_a_wall(shape: Bottle, inside: Place, beyond: Place) -> Bool {
+  outer = shape.outside.outline.points
+  lip = outer[outer.size - 1].height + shape.outside.neck.height
+  (is_hollow(shape, inside) and is_outside(shape.outside, beyond))
+    or (is_in_cavity(shape, inside) and beyond.up >= lip)
 }
 
 spec fn are_apart(a: Place, b: Place, wall: Int) -> Bool {
@@ -47,7 +53,7 @@ spec fn is_in_bore(shape: Bottle, place: Place) -> Bool {
     and past_circle(shape.outside.neck.bore_radius, place) <= 0
 }
 
-// What's straight above the neck is left out, since the bore opens there.
+// Apart from what's straight above the neck.
 spec fn is_outside(outside: Outside, place: Place) -> Bool {
   outer = outside.outline.points
   place.up <= 0
@@ -84,9 +90,7 @@ pub proof fn wall_goes_all_round(shape: Bottle, wall: Int) {
 
   prove every inside: Place {
     every beyond: Place {
-      if is_hollow(shape, inside) and is_outside(shape.outside, beyond) {
-        are_apart(inside, beyond, wall)
-      }
+      if needs_a_wall(shape, inside, beyond) { are_apart(inside, beyond, wall) }
     }
   } by {
     places_are_apart(shape, wall, inside, beyond)
@@ -97,12 +101,12 @@ proof fn places_are_apart(shape: Bottle, wall: Int, inside: Place, beyond: Place
   require wall > 0,
     is_sound(shape.outside, wall),
     keeps_wall(shape.outside, shape.cavity.points, wall)
-  require is_hollow(shape, inside), is_outside(shape.outside, beyond)
+  require needs_a_wall(shape, inside, beyond)
   claim are_apart(inside, beyond, wall)
 
   (outside, outer, cavity) = (shape.outside, shape.outside.outline.points, shape.cavity.points)
   if (beyond.up - inside.up).abs() >= wall {
-    // This covers the base, and the top and the neck as seen from the cavity.
+    // This covers the base, and the top, the neck and the lip as seen from the cavity.
     squares_grow(wall, beyond.up - inside.up)
   } else if is_in_cavity(shape, inside) {
     (i, j) = (line_at(cavity, inside.up), line_at(outer, beyond.up))
