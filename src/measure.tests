@@ -152,6 +152,32 @@ test "a flat oval on a small foot falls toward its narrow end" {
   expect model.overhang(saucer, drawn.label, Lean { angle: angle + 0.5 }, angle) < 0.0
 }
 
+fn comes_back(drawn: Design, lean: Lean) -> Bool {
+  model.overhang(drawn.bottle, drawn.label, lean, lean.angle) < 0.0
+}
+
+// Toward the front it falls at 11.5°, and toward the side its rim lands first and holds it up.
+test "a flat oval on a foot falls soonest between its broad side and its narrow end" {
+  outer = [(2092, 0), (2092, 1000), (10_000, 1050), (10_000, 3000), (2092, 3050)]
+  var drawn = thin_necked(:oval, outer, [(9833, 1110), (9833, 2940)], 100)
+  (drawn.bottle.outside.oval_depth, drawn.label) = (30, 64_300)
+  expect drawn.flaw() is none and not comes_back(drawn, Lean { angle: 8.8, heading: 55.0 })
+  expect Measurements.of(drawn).tips_filled < 8.8
+  expect_true_measurements(drawn)
+}
+
+// A little liquid runs further up the trough of a corner than it does up a flat side.
+test "a thin square box falls soonest between a side and a corner" {
+  var drawn = thin_necked(
+    :square,
+    [(50_000, 0), (50_000, 50_000)],
+    [(50, 1), (49_999, 40), (49_999, 49_999)],
+    1,
+  )
+  drawn.bottle.outside.neck = Neck { radius: 50_000, bore_radius: 49_950, height: 1 }
+  expect_true_measurements(Design { ..drawn, label: 79_415 })
+}
+
 test "a bottle at many limits at once agrees with the model" {
   set_time_limit(120s)
   expect_true_measurements(each_limit())
