@@ -61,21 +61,19 @@ const angle_tolerance = 0.1
 // to fall from one just past it.
 fn expect_true_angle(shape: Bottle, liquid: Volume, angle: F64) {
   expect 0.0 < angle <= 90.0
-  for (share, heading) in [
-    (0.3, 0.0),
-    (0.7, 0.0),
-    (1.0, 0.0),
-    (1.0, 20.0),
-    (1.0, 45.0),
-    (1.0, 90.0),
-  ] {
+  for (share, heading) in [(0.3, 0.0), (0.7, 0.0)] + headings(5.0).map(heading => (1.0, heading)) {
     lean = Lean { angle: angle * share - angle_tolerance, heading }
     if lean.angle > 0.0 { expect model.overhang(shape, liquid, lean, lean.angle) < 0.0 }
   }
 
-  expect angle == 90.0 or [0.0, 90.0].any(heading => {
+  expect angle == 90.0 or headings(0.25).any(heading => {
     model.overhang(shape, liquid, Lean { angle: angle + angle_tolerance, heading }, angle) > 0.0
   })
+}
+
+// From the front round to the side, so many degrees apart.
+fn headings(step: F64) -> List<F64> {
+  List.filled_by((90.0 / step).to_int_clamped(0, 1000) + 1, i => F64(i) * step)
 }
 
 fn expect_true_measurements(drawn: Design) {
@@ -164,6 +162,16 @@ test "a flat oval on a foot falls soonest between its broad side and its narrow 
   expect drawn.flaw() is none and not comes_back(drawn, Lean { angle: 8.8, heading: 55.0 })
   expect Measurements.of(drawn).tips_filled < 8.8
   expect_true_measurements(drawn)
+}
+
+// The heading matters most where the liquid outweighs the glass and has far to run. The foot's
+// height decides on which headings the rim lands in time.
+test "a thin, flat bottle on a foot agrees with the model" {
+  set_time_limit(120s)
+  (foot, rise) = (each(1200, 2000), each(400, 700, 1000))
+  outer = [(foot, 0), (foot, rise), (10_000, rise + 50), (10_000, rise + 2000), (foot, rise + 2050)]
+  drawn = thin_necked(each(:oval, :square), outer, [(9800, rise + 100), (9800, rise + 1950)], 100)
+  expect_true_measurements(Design { ..drawn, label: drawn.bottle.capacity() * each(1..=3) / 4 })
 }
 
 // A little liquid runs further up the trough of a corner than it does up a flat side.
