@@ -1,12 +1,12 @@
 // How far a bottle can lean and still come back upright.
 //
-// It's leaned the way that it falls most easily, which is toward a flat side if it's square. An
-// oval usually falls toward a broad side, but a flat one's liquid can run far enough along its
-// width to bring it down that way first. Angles are in radians until the last step.
+// It's leaned the way that it falls most easily. That's usually toward the front, where its base is
+// narrowest, but on another heading its liquid has further to run, and may bring it down sooner.
+// Angles are in radians until the last step.
 import math { pi }
 import ./bottle { Bottle, glass_density }
 import ./search
-import ./solid { Cut, Solid }
+import ./solid { Cut, Heading, Solid }
 import ./units { Volume, in_mm }
 
 // Perfume is mostly alcohol. In grams per cubic millimetre.
@@ -16,8 +16,13 @@ const perfume_density = 0.00085
 const slice_count = 200.0
 const layers_per_reach = 16.0
 
-// Which way the bottle is leaned.
-type Heading = front | side
+// So many headings are tried between the front and the side, and then others at half the distance
+// from the easiest, so many times over.
+const heading_count = 18
+const heading_halvings = 6
+
+// A lean at which the bottle falls, and how far round from the front it's leaned.
+data Fall { turn: F64, lean: F64 }
 
 // A place in the upright bottle. `out` is measured from the axis, in the direction of the lean.
 data Place { out: F64, up: F64 }
@@ -29,30 +34,44 @@ data Moments { amount: F64 = 0.0, out: F64 = 0.0, up: F64 = 0.0 }
 data Slab { cut: Cut, bottom: F64, top: F64, reach: F64, area: F64 }
 
 // `liquid` is in cubic millimetres, and `glass` in grams.
-data Load { glass: Moments, slices: List<Slab>, liquid: F64 }
+data Load { toward: Heading, glass: Moments, slices: List<Slab>, liquid: F64 }
 
 // Returns the lean, in degrees, past which the bottle falls with this much perfume in it. It's 90
 // for a bottle that would get up even from its side. What spills doesn't count.
 pub fn tipping_angle(shape: Bottle, liquid: Volume) -> F64 {
   require liquid >= 0
 
-  forward = angle_toward(:front, shape, liquid, pi / 2.0)
-  may_fall_sideways = shape.outside.section is :oval and liquid > 0
-  least = if may_fall_sideways { angle_toward(:side, shape, liquid, forward) } else { forward }
-  least.to_degrees()
+  var easiest = Fall { turn: 0.0, lean: angle_toward(Heading(0.0), shape, liquid, pi / 2.0) }
+  if liquid == 0 or shape.outside.section is :round { return easiest.lean.to_degrees() }
+
+  var step = pi / 2.0 / F64(heading_count)
+  for i in 1..=heading_count { easiest.try_turn(F64(i) * step, shape, liquid) }
+  for _ in 0..heading_halvings {
+    step /= 2.0
+    for turn in [easiest.turn - step, easiest.turn + step] { easiest.try_turn(turn, shape, liquid) }
+  }
+
+  easiest.lean.to_degrees()
+}
+
+// Becomes the fall on this heading, if that comes sooner.
+fn Fall.try_turn(edit self, turn: F64, shape: Bottle, liquid: Volume) {
+  lean = angle_toward(Heading(turn), shape, liquid, @lean)
+  if lean < @lean { self = Fall { turn, lean } }
 }
 
 // Returns `limit` if the bottle still comes back from that lean.
 fn angle_toward(toward: Heading, shape: Bottle, liquid: Volume, limit: F64) -> F64 {
   hollow = shape.hollow()
   load = Load {
+    toward,
     glass: glass_of(shape),
     slices: slices_of(hollow, toward),
     liquid: min(F64(liquid), hollow.volume()),
   }
 
   edges = shape.outside.outline.points.map(point => Place {
-    out: toward.reach(shape.outside.cut(), in_mm(point.half_width)),
+    out: shape.outside.cut().reach(in_mm(point.half_width), toward),
     up: in_mm(point.height),
   })
 
@@ -68,14 +87,6 @@ fn angle_toward(toward: Heading, shape: Bottle, liquid: Volume, limit: F64) -> F
     if until == limit { return limit }
     pivot = next else panic("a lean stops short of the limit only at an edge")
     from = until
-  }
-}
-
-// How far a cut extends from the axis in the direction of the lean.
-fn Heading.reach(self, cut: Cut, half_width: F64) -> F64 {
-  match self {
-    :front => cut.half_depth(half_width)
-    :side => half_width
   }
 }
 
@@ -127,7 +138,7 @@ fn Load.part_below(self, level: F64, lean: F64) -> Moments {
     thickness = (dry - wet) / F64(layers)
     for i in 0..layers {
       up = wet + thickness * (F64(i) + 0.5)
-      (share, moment) = slice.cut.part_beyond((up - middle) / (reach * slope))
+      (share, moment) = slice.cut.part_beyond((up - middle) / (reach * slope), @toward)
       volume = area * thickness
       total.amount += volume * share
       total.out += volume * moment * reach
@@ -153,7 +164,7 @@ fn slices_of(hollow: Solid, toward: Heading) -> List<Slab> {
     cut: band.cut,
     bottom: band.bottom,
     top: band.top,
-    reach: toward.reach(band.cut, band.half_width_at((band.bottom + band.top) / 2.0)),
+    reach: band.cut.reach(band.half_width_at((band.bottom + band.top) / 2.0), toward),
     area: band.volume() / (band.top - band.bottom),
   })
 }

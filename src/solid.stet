@@ -7,6 +7,15 @@ pub type Cut = ellipse(F64) | square
 
 pub const circle: Cut = :ellipse(1.0)
 
+// A level direction, by how much of it is toward the front and how much toward the side. Every cut
+// is its own mirror image both ways, so neither is negative.
+pub data Heading { forward: F64, sideways: F64 }
+
+// `turn` is in radians from the front.
+pub fn Heading.new(turn: F64) -> Heading {
+  Heading { forward: turn.cos().abs(), sideways: turn.sin().abs() }
+}
+
 // The half width changes steadily from the bottom of a band to its top.
 pub data Band { cut: Cut, bottom: F64, top: F64, bottom_half_width: F64, top_half_width: F64 }
 
@@ -27,9 +36,17 @@ pub fn Cut.half_depth(self, half_width: F64) -> F64 {
   }
 }
 
-// Returns the share of the cut's area that lies beyond a line, and that share times how far out its
-// centre is. The line and the centre are measured in half depths from the axis.
-pub fn Cut.part_beyond(self, line: F64) -> (F64, F64) {
+// How far the cut extends from the axis on this heading.
+pub fn Cut.reach(self, half_width: F64, toward: Heading) -> F64 {
+  match self {
+    :ellipse(depth_ratio) => half_width * (depth_ratio * toward.forward).hypot(toward.sideways)
+    :square => half_width * (toward.forward + toward.sideways)
+  }
+}
+
+// Returns the share of the cut's area that lies beyond a line across this heading, and that share
+// times how far out its centre is. The line and the centre are measured in reaches from the axis.
+pub fn Cut.part_beyond(self, line: F64, toward: Heading) -> (F64, F64) {
   if line <= -1.0 { return (1.0, 0.0) }
   if line >= 1.0 { return (0.0, 0.0) }
   match self {
@@ -37,8 +54,23 @@ pub fn Cut.part_beyond(self, line: F64) -> (F64, F64) {
       half_chord = (1.0 - line * line).sqrt()
       ((line.acos() - line * half_chord) / pi, 2.0 * half_chord.powi(3) / (3.0 * pi))
     }
-    :square => ((1.0 - line) / 2.0, (1.0 - line * line) / 4.0)
+    :square => {
+      (share, moment) = square_beyond(line.abs(), toward)
+      (if line < 0.0 { 1.0 - share } else { share }, moment)
+    }
   }
+}
+
+// A turned square is equally broad from the axis out to one corner, and from there it tapers to the
+// furthest one.
+fn square_beyond(line: F64, toward: Heading) -> (F64, F64) {
+  corner = (toward.forward - toward.sideways).abs() / (toward.forward + toward.sideways)
+  breadth = 1.0 / (1.0 + corner)
+  tip = 1.0 - max(line, corner)
+  tip_breadth = if line > corner { breadth * tip / (1.0 - corner) } else { breadth }
+  tip_share = tip_breadth * tip / 2.0
+  even_share = breadth * max(corner - line, 0.0)
+  (tip_share + even_share, tip_share * (1.0 - tip * 2.0 / 3.0) + even_share * (line + corner) / 2.0)
 }
 
 // A band of a bottle is within a metre of the centre of its base, in each direction.
