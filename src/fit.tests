@@ -37,6 +37,13 @@ test "a tiny volume gets a tube as wide as the bore, and the bore itself may be 
   expect fit(edit shape, 200, 500) == :oversized(254)
 }
 
+// The bore holds 2,262 mm³ down to the drawn ceiling, and 2,000 mm³ down to 30.2 mm.
+test "a low ceiling is raised if the bore above it holds too much" {
+  var shape = bottle_of(:round, [(25, 0), (25, 60)], [(20, 10), (20, 25)])
+  expect fit(edit shape, 200, 2 * ml) == :fitted
+  expect shape.capacity() == 2 * ml and heights(shape) == [3021, 3022]
+}
+
 test "a wall that was drawn too thin is mended, with new points around a waist" {
   var shape = bottle_of(:round, [(30, 0), (15, 30), (30, 60)], [(14, 1), (14, 59)])
   expect fit(edit shape, 300, 54 * ml) == :fitted
