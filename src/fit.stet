@@ -68,7 +68,7 @@ pub fn fit(edit shape: Bottle, wall: MinWall, volume: Volume) -> Outcome {
 
   // A shortfall is real, and so is an excess.
   claim if result is :short(_) { fills_body(shape.outside, shape.cavity.points, wall) }
-  claim if result is :oversized(_) { is_only_the_bore(shape.outside, shape.cavity.points) }
+  claim if result is :oversized(_) { is_only_the_bore(shape.outside, shape.cavity.points, wall) }
 
   // A bottle holds more than was asked only if one that's barely smaller would hold too little.
   claim if result is :fitted and shape.capacity() > volume { is_snug(shape, volume) }
@@ -85,7 +85,7 @@ pub fn fit(edit shape: Bottle, wall: MinWall, volume: Volume) -> Outcome {
     wall_encloses(shape.outside, shape.cavity.points, wall)
     stays_open(cavities, cavities.plan(position), shape.cavity.points)
     if position == cavities.last() { last_fills_body(cavities, wall, shape.cavity.points) }
-    if position == 0 { first_is_only_the_bore(cavities, shape.cavity.points) }
+    if position == 0 { first_is_only_the_bore(cavities, wall, shape.cavity.points) }
     if position > 0 {
       smaller = cavities.at(position - 1)
       steps_are_small(cavities, position, shape.cavity.points, smaller.points)

@@ -41,9 +41,11 @@ pub spec fn is_barely_larger(cavity: [Point], other: [Point]) -> Bool {
 }
 
 // The cavity is 0.01 mm tall, and reaches at most 0.03 mm further out than it takes to hold the
-// bore.
-pub spec fn is_only_the_bore(outside: Outside, cavity: [Point]) -> Bool {
+// bore. It's just one minimum wall below the top, so the bore is as short as a fit can make it.
+pub spec fn is_only_the_bore(outside: Outside, cavity: [Point], wall: Int) -> Bool {
+  outer = outside.outline.points
   cavity.size >= 2
+    and cavity[cavity.size - 1].height == outer[outer.size - 1].height - wall
     and cavity[cavity.size - 1].height == cavity[0].height + 1
     and every height in cavity[0].height..=cavity[0].height + 1 {
       (width_at(cavity, height) - 3) * depth_of(outside) < max(outside.neck.bore_radius, 100) * 100

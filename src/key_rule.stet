@@ -25,7 +25,7 @@ pub spec fn is_told_truly(fitted: Design, notice: Notice) -> Bool {
   } else if notice.is_warning {
     missing < 0
       and notice.text.starts_with("{volume_text(-missing)} ml over ")
-      and is_only_the_bore(shape.outside, shape.cavity.points)
+      and is_only_the_bore(shape.outside, shape.cavity.points, fitted.min_wall)
   } else {
     notice.text.starts_with("The cavity is fitted") and (missing == 0 or is_snug(shape, needed))
   }

@@ -49,7 +49,7 @@ spec fn is_derived(size: Design, drawn: Design) -> Bool {
     and (shape.capacity() >= needed or is_at_limit(outside.outline.points))
     and (shape.capacity() <= needed
       or is_snug(shape, needed)
-      or is_only_the_bore(outside, shape.cavity.points))
+      or is_only_the_bore(outside, shape.cavity.points, drawn.min_wall))
 }
 
 spec fn is_at_limit(points: [Point]) -> Bool {

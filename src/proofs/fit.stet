@@ -114,9 +114,10 @@ proof fn last_fills_body(cavities: Sequence, wall: MinWall, cavity: [Point]) {
   }
 }
 
-proof fn first_is_only_the_bore(cavities: Sequence, cavity: [Point]) {
+proof fn first_is_only_the_bore(cavities: Sequence, wall: MinWall, cavity: [Point]) {
   require cavities.follows(cavities.plan(0), cavity)
-  claim is_only_the_bore(cavities.drawn.outside, cavity)
+  require cavities.highest == cavities.drawn.outside.outline.top().height - wall
+  claim is_only_the_bore(cavities.drawn.outside, cavity, wall)
 
   outside = cavities.drawn.outside
   around = max(outside.half_width_around(outside.neck.bore_radius), 100)
