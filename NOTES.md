@@ -34,12 +34,12 @@
   volume, or a full bottle if that spills.
 - A fit widens or narrows the cavity in proportion, and adds points where it has to follow the
   minimum wall. It lowers the floor and raises the ceiling only when it can't widen. It doesn't
-  narrow a point below the bore, and raises the floor instead.
+  narrow a point below the bore, and raises the floor instead, and then the ceiling.
 - A fit keeps the whole ceiling a minimum wall below the body's top, even under the neck. So a cavity
   that's drawn by hand up into the neck's root can hold more than a fit's largest: about 0.1 ml under
   the first design's neck, and more under a wide neck with a narrow bore.
-- If the bore alone holds too much, a fit says by how much. It doesn't raise the ceiling to shorten the
-  bore. A derived size like that has no warning, and its capacity and fill line show it.
+- If the bore alone holds too much, even when it ends one minimum wall below the top, a fit says by how
+  much. A derived size like that has no warning, and its capacity and fill line show it.
 - A derived size is the body scaled by the cube root of the labels' ratio, with its cavity fitted. If
   the minimum wall leaves too little room, the body is made just large enough. The design's own size
   is shown as drawn, with a warning if it's short or too thin.

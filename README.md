@@ -44,8 +44,8 @@ works out. That it's the bottle's true volume is only tested.
   (src/fit_rule.stet). That rule doesn't count 0.02 mm of any distance up or down. The proof leaves
   out the room in the neck's root, which a fit doesn't use (see NOTES.md).
 - A fit only gives more than was asked if there's a cavity that holds too little and is at most
-  0.11 mm less far out, and 0.01 mm shorter at each end. Or else the cavity has shrunk to the bore
-  alone, and a warning begins with the excess.
+  0.11 mm less far out, and within 0.01 mm of it at each end. Or else the cavity has shrunk to the bore
+  alone, which ends one minimum wall below the top, and a warning begins with the excess.
 - The search for the cavity always finishes, with no panic, and leaves a possible bottle.
 
 **The range** (src/range.stet)

@@ -1,9 +1,9 @@
 // Fits a cavity to a volume.
 //
-// The cavities that are tried form one sequence, from the smallest to the largest. First a tube as
-// narrow as the bore grows down from the ceiling to the drawn floor. Then the drawn outline widens
-// in proportion, and stops wherever it meets the minimum wall. Only when it can't widen does it
-// grow down and up, so a thick base is the last thing to go.
+// The cavities that are tried form one sequence, from the smallest to the largest. First the bore
+// grows down to the drawn ceiling, and a tube as narrow goes on to the drawn floor. Then the drawn
+// outline widens in proportion, and stops wherever it meets the minimum wall. Only when it can't
+// widen does it grow down and up, so a thick base is the last thing to go.
 part proofs/fit
 
 import ./bottle { Bottle, Outside }
@@ -116,14 +116,15 @@ fn Sequence.of(drawn: Bottle, wall: MinWall) -> Sequence {
   Sequence { drawn, room: clearance.room(drawn.outside, wall), lowest, highest, floor, ceiling }
 }
 
-fn Sequence.tube_steps(self) -> Int { @ceiling - 1 - @floor }
+fn Sequence.tube_steps(self) -> Int { @highest - 1 - @floor }
 
 fn Sequence.last(self) -> Int { @tube_steps() + max_scale + (@highest - @lowest) }
 
 fn Sequence.plan(self, position: Int) -> Plan {
   scale = position - @tube_steps()
   if scale < 0 {
-    return Plan { scale: 0, floor: @floor - scale, ceiling: @ceiling }
+    floor = @floor - scale
+    return Plan { scale: 0, floor, ceiling: max(@ceiling, floor + 1) }
   }
 
   if scale <= max_scale { return Plan { scale, floor: @floor, ceiling: @ceiling } }

@@ -34,7 +34,7 @@ test "a tiny volume gets a tube as wide as the bore, and the bore itself may be 
   var shape = straight(:round)
   expect fit(edit shape, 200, 2 * ml) == :fitted
   expect shape.cavity.points.map(point => point.half_width) == [400, 400]
-  expect fit(edit shape, 200, 500) == :oversized(254)
+  expect fit(edit shape, 200, 500) == :oversized(103)  // 12 mm of bore holds 603 mm³.
 }
 
 // The bore holds 2,262 mm³ down to the drawn ceiling, and 2,000 mm³ down to 30.2 mm.

@@ -29,12 +29,13 @@ pub spec fn is_snug(shape: Bottle, volume: Int) -> Bool {
   }
 }
 
-// The cavity goes at most 0.01 mm below and above the other, and at most 0.11 mm further out.
+// The cavity goes at most 0.01 mm below and above the other, and at most 0.11 mm further out. Its
+// ceiling may be 0.01 mm lower instead, which lengthens the bore.
 pub spec fn is_barely_larger(cavity: [Point], other: [Point]) -> Bool {
   cavity.size >= 2
     and other.size >= 2
     and 0 <= other[0].height - cavity[0].height <= 1
-    and 0 <= cavity[cavity.size - 1].height - other[other.size - 1].height <= 1
+    and -1 <= cavity[cavity.size - 1].height - other[other.size - 1].height <= 1
     and every height in other[0].height..=other[other.size - 1].height {
       width_at(cavity, height) <= width_at(other, height) + 11
     }

@@ -121,7 +121,7 @@ proof fn first_is_only_the_bore(cavities: Sequence, wall: MinWall, cavity: [Poin
 
   outside = cavities.drawn.outside
   around = max(outside.half_width_around(outside.neck.bore_radius), 100)
-  prove every height in cavities.ceiling - 1..=cavities.ceiling {
+  prove every height in cavities.highest - 1..=cavities.highest {
     (width_at(cavity, height) - 3) * depth_of(outside) < max(outside.neck.bore_radius, 100) * 100
   } by {
     wanted_between(cavities, 0, 0, around, height)
