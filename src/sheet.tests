@@ -1,3 +1,4 @@
+import ./bottle { Neck }
 import ./samples { bottle_of, design_of, straight }
 import ./units { ml }
 
@@ -51,5 +52,14 @@ test "a derived size that can't be made large enough is printed with its shortfa
   expect printed.contains(
     "200 ml, scaled and fitted\nWARNING: It's 82.08 ml short of 200 ml and 8%"
   )
+  expect printed.count("WARNING") == 1
+}
+
+// The shortest bore is 14 mm long, and holds 1,858 mm³.
+test "a derived size whose bore alone holds too much is printed with its excess" {
+  var drawn = Design { ..design_of(straight(:round)), sizes: [1 * ml, 2 * ml] }
+  drawn.bottle.outside.neck = Neck { radius: 1000, bore_radius: 650, height: 1200 }
+  printed = text(drawn)
+  expect printed.contains("1 ml, scaled and fitted\nWARNING: It's 0.78 ml over 1 ml and 8%")
   expect printed.count("WARNING") == 1
 }
