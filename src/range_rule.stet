@@ -1,0 +1,34 @@
+// What the range owes the designer, on the screen and on the sheet. Only claims use this.
+import ./design { Design }
+import ./fit_rule { is_snug }
+import ./range
+import ./readout
+import ./units { shortfall_text }
+
+// A size that's short says first by how much. A derived one that holds more than it needs is either
+// snug, or says first how far over it is.
+pub proof fn every_size_is_told_truly(drawn: Design, i: Int) {
+  require drawn.flaw() is none, 0 <= i < range.members(drawn).size
+  claim is_cautioned_truly(
+    range.members(drawn)[i].design,
+    readout.cautions(range.members(drawn)[i].design, range.members(drawn)[i].measured),
+    drawn,
+  )
+}
+
+spec fn is_cautioned_truly(size: Design, cautions: [Text], drawn: Design) -> Bool {
+  needed = (size.label * (100 + drawn.headspace)).ceil_div(100)
+  missing = needed - size.bottle.capacity()
+  if missing > 0 {
+    begins_with(cautions, "It's {shortfall_text(missing)} ml short of ")
+  } else {
+    missing == 0
+      or size.label == drawn.label
+      or is_snug(size.bottle, needed)
+      or begins_with(cautions, "It's {shortfall_text(-missing)} ml over ")
+  }
+}
+
+spec fn begins_with(cautions: [Text], start: Str) -> Bool {
+  cautions.size > 0 and cautions[0].starts_with(start)
+}
