@@ -39,7 +39,7 @@
   that's drawn by hand up into the neck's root can hold more than a fit's largest: about 0.1 ml under
   the first design's neck, and more under a wide neck with a narrow bore.
 - If the bore alone holds too much, even when it ends one minimum wall below the top, a fit says by how
-  much. A derived size like that has no warning, and its capacity and fill line show it.
+  much, and so does a warning on a derived size.
 - A derived size is the body scaled by the cube root of the labels' ratio, with its cavity fitted. If
   the minimum wall leaves too little room, the body is made just large enough. The design's own size
   is shown as drawn, with a warning if it's short or too thin.

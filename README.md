@@ -53,6 +53,8 @@ works out. That it's the bottle's true volume is only tested.
   and cross section. The design's own size is exactly as it was drawn.
 - Each other size keeps the minimum wall as above, and holds no more than a fit has to. It holds its
   label and headspace, unless its body has come within 0.05 mm of the 500 mm limit.
+- The first warning of a size that's short begins with exactly what's missing, and that of a derived
+  size whose bore holds too much with the excess (src/range_rule.stet). Showing them is only tested.
 
 **Every key and every file** (src/app.stet, src/bottle_rule.stet)
 - The design that's being edited or printed is always a possible bottle, after undo and redo too: its

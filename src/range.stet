@@ -14,8 +14,10 @@ import ./wall_rule { keeps_wall }
 // A scale of this much leaves the body as it is.
 const full_scale = 10_000
 
-pub data Member { design: Design, measured: Measurements }
+// `is_oversized` is for a derived size whose bore alone holds more than it needs.
+pub data Member { design: Design, measured: Measurements, is_oversized: Bool = false }
 
+// From the smallest up. The designer's own is left as it was drawn.
 pub fn members(drawn: Design) -> List<Member> {
   proved require drawn.flaw() is none
   claim every member in result {
@@ -24,22 +26,28 @@ pub fn members(drawn: Design) -> List<Member> {
 
   claim result.map(member => member.design.label) == drawn.labels()
   claim every member in result { member.design.flaw() is none }
+  claim every member in result { member.measured.capacity == member.design.bottle.capacity() }
   claim every member in result { identical(member.measured, Measurements.of(member.design)) }
   claim every member in result {
     if member.design.label == drawn.label {
       member.design == drawn
     } else {
-      is_derived(member.design, drawn)
+      is_derived(member, drawn)
     }
   }
 
-  all_sizes(drawn).map(size => Member { design: size, measured: Measurements.of(size) })
+  drawn.labels().map(label => if label == drawn.label {
+    Member { design: drawn, measured: Measurements.of(drawn) }
+  } else {
+    derive(drawn, label)
+  })
 }
 
 // A size differs from the design only in its label and its two outlines. It keeps the minimum wall,
 // and holds its label and headspace unless its body is within 0.05 mm of the limit. It holds no
 // more than a fit has to.
-spec fn is_derived(size: Design, drawn: Design) -> Bool {
+spec fn is_derived(member: Member, drawn: Design) -> Bool {
+  size = member.design
   (shape, outside) = (size.bottle, size.bottle.outside)
   needed = (size.label * (100 + drawn.headspace)).ceil_div(100)
   size == Design { ..drawn, label: size.label, bottle: shape }
@@ -47,33 +55,31 @@ spec fn is_derived(size: Design, drawn: Design) -> Bool {
     and keeps_wall(outside, shape.cavity.points, drawn.min_wall)
     and has_wall_all_round(shape, drawn.min_wall)
     and (shape.capacity() >= needed or is_at_limit(outside.outline.points))
-    and (shape.capacity() <= needed
-      or is_snug(shape, needed)
-      or is_only_the_bore(outside, shape.cavity.points, drawn.min_wall))
+    and if member.is_oversized {
+      shape.capacity() > needed and is_only_the_bore(outside, shape.cavity.points, drawn.min_wall)
+    } else {
+      shape.capacity() <= needed or is_snug(shape, needed)
+    }
 }
 
 spec fn is_at_limit(points: [Point]) -> Bool {
   any point in points { max(point.half_width, point.height) >= max_length - 5 }
 }
 
-// Returns a design for each size, from the smallest up. The designer's own is left as it was drawn.
-fn all_sizes(drawn: Design) -> List<Design> {
-  proved require drawn.flaw() is none
-
-  drawn.labels().map(label => if label == drawn.label { drawn } else { derive(drawn, label) })
-}
-
 // Scales the body, and fits its cavity to this label.
-fn derive(drawn: Design, label: Label) -> Design {
+fn derive(drawn: Design, label: Label) -> Member {
   proved require drawn.flaw() is none
-  claim result.label == label and result.flaw() is none and is_derived(result, drawn)
+  claim result.design.label == label and result.design.flaw() is none and is_derived(result, drawn)
+  claim identical(result.measured, Measurements.of(result.design))
 
   var derived = Design { ..drawn, label }
   derived.bottle = scaled(drawn, body_scale(drawn, derived))
-
-  // Anyone who shows a size compares its capacity with what it needs.
-  _ = fit.fit(edit derived.bottle, derived.min_wall, derived.needed_capacity())
-  derived
+  outcome = fit.fit(edit derived.bottle, derived.min_wall, derived.needed_capacity())
+  Member {
+    design: derived,
+    measured: Measurements.of(derived),
+    is_oversized: outcome is :oversized(_),
+  }
 }
 
 // The body's volume goes with the label's. But the minimum wall doesn't shrink with it, so a body

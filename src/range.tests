@@ -5,13 +5,13 @@ import ./wall
 
 test "the range has each size once, in order, with the designer's own as it was drawn" {
   drawn = Design { ..Design.starter(), sizes: [100 * ml, 30 * ml, 50 * ml, 30 * ml] }
-  sizes = all_sizes(drawn)
+  sizes = members(drawn).map(member => member.design)
   expect sizes.map(size => size.label) == [30 * ml, 50 * ml, 100 * ml] and sizes[1] == drawn
 }
 
 test "eight times the volume is twice as wide and tall, under the same neck" {
   drawn = design_of(straight(:square))
-  large = derive(drawn, 400 * ml).bottle
+  large = derive(drawn, 400 * ml).design.bottle
   expect large.outside
     == Outside { ..drawn.bottle.outside, outline: Outline.in_mm([(50, 0), (50, 120)]) }
   expect 432 * ml <= large.capacity() <= 432 * ml + 300
@@ -20,25 +20,25 @@ test "eight times the volume is twice as wide and tall, under the same neck" {
 // Half the size would be 25 mm by 30 mm, which holds at most 9.1 ml within 3.5 mm walls.
 test "a small size grows until the minimum wall leaves room for its volume" {
   drawn = Design { ..design_of(straight(:square)), label: 80 * ml, min_wall: 350 }
-  small = derive(drawn, 10 * ml).bottle
+  small = derive(drawn, 10 * ml).design.bottle
   expect 1250 < small.outside.widest() < 1350
   expect 10_800 <= small.capacity() <= 10_820 and not wall.thinnest(small).is_under(350)
 }
 
 test "a tiny size is still wide enough for the neck" {
-  tiny = derive(Design.starter(), 1 * ml)
+  tiny = derive(Design.starter(), 1 * ml).design
   expect tiny.flaw() is none and tiny.bottle.outside.widest() == 750
 }
 
 test "a size that would be over 500 mm stops there, and falls short" {
   slim = design_of(bottle_of(:round, [(9, 0), (9, 400)], [(6, 5), (6, 395)]))
-  giant = derive(slim, 5000 * ml)
+  giant = derive(slim, 5000 * ml).design
   expect giant.bottle.outside.outline.top().height == max_length
   expect giant.flaw() is none and giant.bottle.capacity() < giant.needed_capacity()
 }
 
 fn expect_a_sound_size(drawn: Design, label: Label) {
-  size = derive(drawn, label)
+  size = derive(drawn, label).design
   outside = size.bottle.outside
   expect outside.neck == drawn.bottle.outside.neck and size.flaw() is none
   expect not wall.thinnest(size.bottle).is_under(drawn.min_wall)

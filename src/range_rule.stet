@@ -1,19 +1,19 @@
 // What the range owes the designer, on the screen and on the sheet. Only claims use this.
 import ./design { Design }
 import ./fit_rule { is_snug }
-import ./range
+import ./range { Member }
 import ./readout
 import ./units { shortfall_text }
 
 // A size that's short says first by how much. A derived one that holds more than it needs is either
 // snug, or says first how far over it is.
-pub proof fn every_size_is_told_truly(drawn: Design, i: Int) {
-  require drawn.flaw() is none, 0 <= i < range.members(drawn).size
-  claim is_cautioned_truly(
-    range.members(drawn)[i].design,
-    readout.cautions(range.members(drawn)[i].design, range.members(drawn)[i].measured),
-    drawn,
-  )
+pub proof fn every_size_is_told_truly(drawn: Design, member: Member) {
+  require drawn.flaw() is none
+  claim if range.members(drawn) returns members
+      and any each in members { identical(each, member) }
+      and readout.cautions(member) returns cautions {
+    is_cautioned_truly(member.design, cautions, drawn)
+  }
 }
 
 spec fn is_cautioned_truly(size: Design, cautions: [Text], drawn: Design) -> Bool {

@@ -26,6 +26,6 @@ pub fn show(screen: RangeScreen, own_label: Int) {
 fn cell(member: Member, column: Column, own_label: Int) {
   is_own = column is :label and member.design.label == own_label
   text = if is_own { "* {column.text(member)}" } else { column.text(member) }
-  is_faulty = not readout.cautions(member.design, member.measured).is_empty()
+  is_faulty = not readout.cautions(member).is_empty()
   ui.label(text, style: Style { color: if is_faulty { :red } else { :usual } }, align: :right)
 }

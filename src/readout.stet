@@ -59,11 +59,21 @@ pub fn neck_text(neck: Neck) -> Text {
 }
 
 // Returns a sentence for each thing that the design asks of its bottle and doesn't get.
-pub fn cautions(drawn: Design, measured: Measurements) -> List<Text> {
+pub fn cautions(member: Member) -> List<Text> {
+  spec lack = member.design.needed_capacity() - member.measured.capacity
+  claim if lack > 0 {
+    result.size > 0 and result[0].starts_with("It's {shortfall_text(lack)} ml short of ")
+  } else if member.is_oversized {
+    result.size > 0 and result[0].starts_with("It's {shortfall_text(-lack)} ml over ")
+  }
+
+  (drawn, measured) = (member.design, member.measured)
   var found = List<Text>()
   missing = drawn.needed_capacity() - measured.capacity
   if missing > 0 {
     found.push("It's {shortfall_text(missing)} ml short of {needs_text(drawn)}.")
+  } else if member.is_oversized {
+    found.push("It's {shortfall_text(-missing)} ml over {needs_text(drawn)}, in the bore alone.")
   }
 
   if measured.thinnest.is_under(drawn.min_wall) {

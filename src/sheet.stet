@@ -40,7 +40,7 @@ fn summary(members: [Member]) -> Text {
 fn details(member: Member, drawn: Design) -> Text {
   size = member.design
   var lines: List<Text> = ["{label_text(size.label)} ml, {readout.origin(size, drawn)}"]
-  for caution in readout.cautions(size, member.measured) { lines.push("WARNING: {caution}") }
+  for caution in readout.cautions(member) { lines.push("WARNING: {caution}") }
   lines.push("Neck: {readout.neck_text(size.bottle.outside.neck)}")
   for reading in readout.readings(size, member.measured) {
     lines.push("{reading.title}: {reading.value}")

@@ -104,7 +104,7 @@ fn setting_status(app: App) -> Text {
 
 fn size_status(app: App, member: Member) -> Text {
   origin = readout.origin(member.design, app.design)
-  cautions = readout.cautions(member.design, member.measured)
+  cautions = readout.cautions(member)
   rest = if cautions.is_empty() {
     "Step {label_text(app.step.volume)} ml."
   } else {
