@@ -52,7 +52,8 @@ works out. That it's the bottle's true volume is only tested.
 - It has one bottle for each of its labels. Each is a possible bottle, with exactly the design's neck
   and cross section. The design's own size is exactly as it was drawn.
 - Each other size keeps the minimum wall as above, and holds no more than a fit has to. It holds its
-  label and headspace, unless its body has come within 0.05 mm of the 500 mm limit.
+  label and headspace, unless its body has come within 0.05 mm of the 500 mm limit, and its cavity
+  fills that body as above.
 - The first warning of a size that's short begins with exactly what's missing, and that of a derived
   size whose bore holds too much with the excess (src/range_rule.stet). Showing them is only tested.
 

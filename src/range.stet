@@ -3,7 +3,7 @@ import ./bottle { Bottle, Outside }
 import ./bottle_rule { is_sound }
 import ./design { Design, Label }
 import ./fit
-import ./fit_rule { is_only_the_bore, is_snug }
+import ./fit_rule { fills_body, is_only_the_bore, is_snug }
 import ./glass_rule { has_wall_all_round }
 import ./measure { Measurements }
 import ./outline { Outline, Point }
@@ -44,8 +44,8 @@ pub fn members(drawn: Design) -> List<Member> {
 }
 
 // A size differs from the design only in its label and its two outlines. It keeps the minimum wall,
-// and holds its label and headspace unless its body is within 0.05 mm of the limit. It holds no
-// more than a fit has to.
+// and holds its label and headspace unless its cavity fills a body that's within 0.05 mm of the
+// limit. It holds no more than a fit has to.
 spec fn is_derived(member: Member, drawn: Design) -> Bool {
   size = member.design
   (shape, outside) = (size.bottle, size.bottle.outside)
@@ -54,7 +54,9 @@ spec fn is_derived(member: Member, drawn: Design) -> Bool {
     and outside == Outside { ..drawn.bottle.outside, outline: outside.outline }
     and keeps_wall(outside, shape.cavity.points, drawn.min_wall)
     and has_wall_all_round(shape, drawn.min_wall)
-    and (shape.capacity() >= needed or is_at_limit(outside.outline.points))
+    and (shape.capacity() >= needed
+      or (is_at_limit(outside.outline.points)
+        and fills_body(outside, shape.cavity.points, drawn.min_wall)))
     and if member.is_oversized {
       shape.capacity() > needed and is_only_the_bore(outside, shape.cavity.points, drawn.min_wall)
     } else {
