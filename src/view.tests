@@ -89,6 +89,13 @@ test "f uses the design's own wall, label and headspace, and shows the exact sho
   )
 }
 
+// The shortest bore is 20 mm long, and holds 1,005 mm³.
+test "an excess is never shown as nothing" {
+  var drawn = Design { ..samples.design_of(samples.straight(:round)), label: 1000, headspace: 0 }
+  drawn.bottle.outside.neck.height = 1800
+  expect screen_after("f", drawn).contains("0.01 ml over 1 ml and 0% of headspace.")
+}
+
 test "r shows the range, and goes back" {
   screen = screen_after("r")
   expect screen.contains("Necks: 15.00 across, 8.00 in the bore and 12.00 tall")
