@@ -25,7 +25,7 @@
   and says that it has.
 - A wall can be drawn under the minimum. It's shown in red, and a fit mends it.
 - The capacity is to the lip, and includes the bore. No room is taken for a pump or its tube.
-- Capacities and walls are shown rounded down, and shortfalls rounded up.
+- Capacities and walls are shown rounded down, and a shortfall or an excess rounded up.
 - The headspace and the empty space are percentages of the label's volume.
 - Glass weighs 2.5 g/ml, and perfume 0.85 g/ml. No cap or pump is counted.
 - The tipping angle is the slow lean, in the easiest direction, from which the bottle no longer comes

@@ -4,7 +4,7 @@ import ./bottle { Bottle }
 import ./design { Design }
 import ./fit_rule { fills_body, is_only_the_bore, is_snug }
 import ./glass_rule { has_wall_all_round }
-import ./units { shortfall_text, volume_text }
+import ./units { shortfall_text }
 
 // Nothing but the cavity has changed, and it keeps the design's own minimum wall.
 pub spec fn is_refitted(fitted: Design, drawn: Design) -> Bool {
@@ -24,7 +24,7 @@ pub spec fn is_told_truly(fitted: Design, notice: Notice) -> Bool {
       and fills_body(shape.outside, shape.cavity.points, fitted.min_wall)
   } else if notice.is_warning {
     missing < 0
-      and notice.text.starts_with("{volume_text(-missing)} ml over ")
+      and notice.text.starts_with("{shortfall_text(-missing)} ml over ")
       and is_only_the_bore(shape.outside, shape.cavity.points, fitted.min_wall)
   } else {
     notice.text.starts_with("The cavity is fitted") and (missing == 0 or is_snug(shape, needed))

@@ -92,7 +92,7 @@ pub fn outcome_text(fitted: Design, outcome: Outcome) -> Text {
   claim match outcome {
     :fitted => result.starts_with("The cavity is fitted")
     :short(missing) => result.starts_with("{shortfall_text(missing)} ml short of ")
-    :oversized(spare) => result.starts_with("{volume_text(spare)} ml over ")
+    :oversized(spare) => result.starts_with("{shortfall_text(spare)} ml over ")
   }
 
   needed = needs_text(fitted)
@@ -103,7 +103,7 @@ pub fn outcome_text(fitted: Design, outcome: Outcome) -> Text {
       limit = "With {length_text(fitted.min_wall)} mm walls it holds {holds} at most."
       "{shortfall_text(missing)} ml short of {needed}. {limit}"
     }
-    :oversized(spare) => "{volume_text(spare)} ml over {needed}. The bore alone holds {holds}."
+    :oversized(spare) => "{shortfall_text(spare)} ml over {needed}. The bore alone holds {holds}."
   }
 }
 

@@ -29,7 +29,7 @@ pub fn length_text(length: Int) -> Text { in_mm(length).to_fixed(2) }
 // Rounded down, so that a bottle never seems to hold more than it does.
 pub fn volume_text(volume: Volume) -> Text { (F64(volume / 10) / 100.0).to_fixed(2) }
 
-// Rounded up, so that something missing never reads as 0.00.
+// Rounded up, so that a shortfall or an excess never reads as 0.00.
 pub fn shortfall_text(volume: Volume) -> Text { volume_text(volume.round_up(10)) }
 
 // A volume as a label would give it, with no zeros at the end.
