@@ -1,4 +1,5 @@
 // A Session runs the view with no terminal.
+import ./bottle
 import ./extremes { Extreme }
 import ./measure
 import ./samples
@@ -87,6 +88,26 @@ test "f uses the design's own wall, label and headspace, and shows the exact sho
   expect screen_after(each("f", "\t\tf", "rf"), drawn).contains(
     "14.81 ml short of 100 ml and 20% of headspace. With 3.00 mm walls it holds 105.19 ml at most."
   )
+}
+
+// The cavity is drawn up into the root of a 30 mm neck, with 2 mm walls, and holds 94.62 ml. A fit
+// stays below that root, and reaches 93.77 ml.
+fn drawn_into_the_neck(label: Int) -> Design {
+  var shape = samples.straight(:round)
+  shape.outside.neck = bottle.Neck { radius: 1500, bore_radius: 400, height: 1200 }
+  shape.cavity = samples.exactly([(2300, 200), (2300, 5790), (1300, 5800), (1300, 5990)])
+  Design { ..samples.design_of(shape), label, headspace: 0 }
+}
+
+test "f doesn't spill a volume that the cavity already holds within the minimum wall" {
+  screen = screen_after("f", drawn_into_the_neck(94_500))
+  expect screen.contains("Capacity 94.62 ml") and screen.contains("Thinnest wall 2.00 mm")
+  expect not screen.contains("short of")
+}
+
+test "f doesn't add to the shortfall of a cavity that keeps the minimum wall" {
+  screen = screen_after("f", drawn_into_the_neck(95_000))
+  expect screen.contains("0.38 ml short of 95 ml") and not screen.contains("at most")
 }
 
 // The shortest bore is 20 mm long, and holds 1,005 mm³.
