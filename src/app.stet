@@ -2,7 +2,7 @@
 import ./design { Design, Flaw, Label }
 import ./fit
 import ./measure { Measurements }
-import ./key_rule { is_refitted, is_told_truly }
+import ./key_rule { is_refitted, is_told_truly, loses_nothing }
 import ./outline { Point }
 import ./range { Member }
 import ./readout
@@ -128,6 +128,7 @@ pub fn App.adjust(edit self, setting: Setting, steps: Int) {
 pub fn App.fit_cavity(edit self) {
   claim is_refitted(@design, old @design)
   claim @notice is some(notice) and is_told_truly(@design, notice)
+  claim loses_nothing(@design, old @design, old @measured.thinnest)
 
   var fitted = @design
   outcome = fit.fit(edit fitted.bottle, fitted.min_wall, fitted.needed_capacity())
