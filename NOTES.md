@@ -7,13 +7,15 @@
 - Does the minimum wall cover the neck? It does here. Fitting can't change the neck, so a minimum
   that's thicker than the neck's wall is refused.
 - Should a fit that falls short change the cavity? Here it leaves the largest one, and can be undone.
+  But a drawn cavity that holds more than that, with no wall under the minimum, is left as it is.
 - Should designs be saved? The spec doesn't say. They are, on request, in one file.
 
 ## Rules that must always hold
 1. Fitting the cavity never changes the outside of my bottle.
 2. After a fit, no wall is thinner than my minimum, measured straight through the glass in any
    direction. That includes the base, a sloping shoulder and the narrow side of an oval.
-3. After a fit, either the bottle holds the volume, or I'm told how much is missing.
+3. After a fit, either the bottle holds the volume, or I'm told how much is missing. If my walls were
+   thick enough, no more is missing than before.
 4. Every size in the range has exactly my neck.
 5. The fill line is where the label's volume really comes to.
 6. No key gives me a bottle that couldn't exist, such as one whose cavity breaks through the glass.
@@ -37,7 +39,7 @@
   narrow a point below the bore, and raises the floor instead, and then the ceiling.
 - A fit keeps the whole ceiling a minimum wall below the body's top, even under the neck. So a cavity
   that's drawn by hand up into the neck's root can hold more than a fit's largest: about 0.1 ml under
-  the first design's neck, and more under a wide neck with a narrow bore.
+  the first design's neck, and 0.85 ml under a 30 mm neck with an 8 mm bore.
 - If the bore alone holds too much, even when it ends one minimum wall below the top, a fit says by how
   much, and so does a warning on a derived size.
 - A derived size is the body scaled by the cube root of the labels' ratio, with its cavity fitted. If

@@ -36,6 +36,9 @@ works out. That it's the bottle's true volume is only tested.
   and headspace.
 - Afterward the capacity is at least the label and its headspace, or else the notice is a warning that
   begins with exactly what's missing. Rounding that figure and drawing it are only tested.
+- If no wall was shown under the minimum, the bottle is left no shorter of its volume than it was. So
+  such a cavity stays as it is when it holds more than a fit that falls short. Its walls are then only
+  measured, which is only tested. The rules below are about every other case.
 - No empty place in the cavity or the bore is nearer than the minimum wall to any place outside the
   bottle, in any direction and for each cross section. That covers the base, the sides, the top, the
   neck and its root. The places are those on a grid of 0.01 mm (src/glass_rule.stet).

@@ -2,7 +2,7 @@
 import ./design { Design, Flaw, Label }
 import ./fit
 import ./measure { Measurements }
-import ./key_rule { is_refitted, is_told_truly, loses_nothing }
+import ./key_rule { is_answered }
 import ./outline { Point }
 import ./range { Member }
 import ./readout
@@ -126,12 +126,23 @@ pub fn App.adjust(edit self, setting: Setting, steps: Int) {
 }
 
 pub fn App.fit_cavity(edit self) {
-  claim is_refitted(@design, old @design)
-  claim @notice is some(notice) and is_told_truly(@design, notice)
-  claim loses_nothing(@design, old @design, old @measured.thinnest)
+  claim @notice is some(notice)
+    and is_answered(@design, notice, old @design, old @measured.thinnest)
 
   var fitted = @design
   outcome = fit.fit(edit fitted.bottle, fitted.min_wall, fitted.needed_capacity())
+
+  // A cavity that's drawn by hand can hold more than a fit's largest, as by using the neck's root.
+  (had, reached) = (@design.bottle.capacity(), fitted.bottle.capacity())
+  if outcome is :short(_) and had > reached and not @measured.thinnest.is_under(@design.min_wall) {
+    @notice = Notice {
+      text: readout.left_text(@design, reached),
+      is_warning: had < @design.needed_capacity(),
+    }
+
+    return
+  }
+
   @change_to(fitted)
   @notice = Notice {
     text: readout.outcome_text(@design, outcome),

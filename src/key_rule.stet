@@ -4,17 +4,26 @@ import ./bottle { Bottle }
 import ./design { Design }
 import ./fit_rule { fills_body, is_only_the_bore, is_snug }
 import ./glass_rule { has_wall_all_round }
+import ./outline { Outline }
 import ./units { shortfall_text }
 import ./wall { Wall }
 
+// Either the cavity is fitted, or nothing has changed because it was better than a fit. `thinnest`
+// is the wall that was shown before.
+pub spec fn is_answered(after: Design, notice: Notice, drawn: Design, thinnest: Wall) -> Bool {
+  loses_nothing(after, drawn, thinnest)
+    and ((is_refitted(after, drawn) and is_told_truly(after, notice))
+      or (after == drawn and is_rightly_left(drawn, notice, thinnest)))
+}
+
 // Nothing but the cavity has changed, and it keeps the design's own minimum wall.
-pub spec fn is_refitted(fitted: Design, drawn: Design) -> Bool {
+spec fn is_refitted(fitted: Design, drawn: Design) -> Bool {
   fitted == Design { ..drawn, bottle: Bottle { ..drawn.bottle, cavity: fitted.bottle.cavity } }
     and has_wall_all_round(fitted.bottle, drawn.min_wall)
 }
 
 // A bottle with no wall shown under the minimum is left no shorter of its volume than it was.
-pub spec fn loses_nothing(fitted: Design, drawn: Design, thinnest: Wall) -> Bool {
+spec fn loses_nothing(fitted: Design, drawn: Design, thinnest: Wall) -> Bool {
   needed = (drawn.label * (100 + drawn.headspace)).ceil_div(100)
   thinnest.is_under(drawn.min_wall)
     or fitted.bottle.capacity() >= min(drawn.bottle.capacity(), needed)
@@ -22,7 +31,7 @@ pub spec fn loses_nothing(fitted: Design, drawn: Design, thinnest: Wall) -> Bool
 
 // The bottle holds the label's volume and the headspace with nothing wasted, or else a warning
 // begins with how far short or over it is.
-pub spec fn is_told_truly(fitted: Design, notice: Notice) -> Bool {
+spec fn is_told_truly(fitted: Design, notice: Notice) -> Bool {
   shape = fitted.bottle
   needed = (fitted.label * (100 + fitted.headspace)).ceil_div(100)
   missing = needed - shape.capacity()
@@ -37,4 +46,22 @@ pub spec fn is_told_truly(fitted: Design, notice: Notice) -> Bool {
   } else {
     notice.text.starts_with("The cavity is fitted") and (missing == 0 or is_snug(shape, needed))
   }
+}
+
+// No wall is shown under the minimum, and a cavity that fills the body would fall shorter than this
+// one. The notice says that it's left, or else is a warning that begins with how far short it is.
+spec fn is_rightly_left(drawn: Design, notice: Notice, thinnest: Wall) -> Bool {
+  (outside, capacity) = (drawn.bottle.outside, drawn.bottle.capacity())
+  needed = (drawn.label * (100 + drawn.headspace)).ceil_div(100)
+  not thinnest.is_under(drawn.min_wall)
+    and (any largest: Outline {
+      fills_body(outside, largest.points, drawn.min_wall)
+        and Bottle { outside, cavity: largest }.capacity() < min(capacity, needed)
+    })
+    and if capacity < needed {
+      notice.is_warning
+        and notice.text.starts_with("{shortfall_text(needed - capacity)} ml short of ")
+    } else {
+      notice.text.starts_with("The cavity is left")
+    }
 }

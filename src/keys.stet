@@ -2,7 +2,7 @@
 import extra/tui { Key }
 import ./app { App }
 import ./design { Design }
-import ./key_rule { is_refitted, is_told_truly }
+import ./key_rule { is_answered }
 
 pub const help: List<(Text, Text)> = [
   ("Tab", "outer outline, inner outline, settings"),
@@ -22,9 +22,8 @@ pub const help: List<(Text, Text)> = [
 pub fn press(edit app: App, key: Key, save: fn(Design) -> Text?) {
   // f fits the cavity on every screen, unless it's closing the help or the question about saving.
   claim if key is :char('f') and not old app.shows_help and old app.asked_exit is none {
-    is_refitted(app.design, old app.design)
-      and app.notice is some(notice)
-      and is_told_truly(app.design, notice)
+    app.notice is some(notice)
+      and is_answered(app.design, notice, old app.design, old app.measured.thinnest)
   }
 
   app.notice = none

@@ -4,7 +4,7 @@ import ./design { Design }
 import ./fit { Outcome }
 import ./measure { Measurements }
 import ./range { Member }
-import ./units { label_text, length_text, shortfall_text, volume_text }
+import ./units { Volume, label_text, length_text, shortfall_text, volume_text }
 
 // A warning is a figure that the designer has to do something about.
 pub data Reading { title: Text, value: Text, is_warning: Bool = false }
@@ -96,15 +96,35 @@ pub fn outcome_text(fitted: Design, outcome: Outcome) -> Text {
   }
 
   needed = needs_text(fitted)
-  holds = "{volume_text(fitted.bottle.capacity())} ml"
+  capacity = fitted.bottle.capacity()
   match outcome {
     :fitted => "The cavity is fitted to {needed}."
-    :short(missing) => {
-      limit = "With {length_text(fitted.min_wall)} mm walls it holds {holds} at most."
-      "{shortfall_text(missing)} ml short of {needed}. {limit}"
-    }
-    :oversized(spare) => "{shortfall_text(spare)} ml over {needed}. The bore alone holds {holds}."
+    :short(missing) => "{short_text(fitted, missing)} {reach_text(fitted, capacity)}"
+    :oversized(spare) =>
+      "{shortfall_text(spare)} ml over {needed}. The bore alone holds {volume_text(capacity)} ml."
   }
+}
+
+// Says that this design's cavity wasn't replaced by a fitted one, which would hold only `reached`.
+pub fn left_text(drawn: Design, reached: Volume) -> Text {
+  spec lack = drawn.needed_capacity() - drawn.bottle.capacity()
+  claim if lack > 0 {
+    result.starts_with("{shortfall_text(lack)} ml short of ")
+  } else {
+    result.starts_with("The cavity is left")
+  }
+
+  missing = drawn.needed_capacity() - drawn.bottle.capacity()
+  left = "The cavity is left as it is. {reach_text(drawn, reached)}"
+  if missing > 0 { "{short_text(drawn, missing)} {left}" } else { left }
+}
+
+fn short_text(drawn: Design, missing: Volume) -> Text {
+  "{shortfall_text(missing)} ml short of {needs_text(drawn)}."
+}
+
+fn reach_text(drawn: Design, reached: Volume) -> Text {
+  "A fit with {length_text(drawn.min_wall)} mm walls reaches {volume_text(reached)} ml."
 }
 
 // The columns of a table of the range.

@@ -71,7 +71,7 @@ test "f fits the cavity, and u takes that back" {
 
 test "a fit states the shortfall" {
   screen = screen_after("cf")
-  expect screen.contains("ml short of 50 ml and 8% of headspace. With 2.00 mm walls it holds")
+  expect screen.contains("ml short of 50 ml and 8% of headspace. A fit with 2.00 mm walls reaches")
   expect screen.contains("Thinnest wall 2.00 mm")
 }
 
@@ -86,7 +86,7 @@ test "f uses the design's own wall, label and headspace, and shows the exact sho
   }
 
   expect screen_after(each("f", "\t\tf", "rf"), drawn).contains(
-    "14.81 ml short of 100 ml and 20% of headspace. With 3.00 mm walls it holds 105.19 ml at most."
+    "14.81 ml short of 100 ml and 20% of headspace. A fit with 3.00 mm walls reaches 105.19 ml."
   )
 }
 
@@ -102,12 +102,19 @@ fn drawn_into_the_neck(label: Int) -> Design {
 test "f doesn't spill a volume that the cavity already holds within the minimum wall" {
   screen = screen_after("f", drawn_into_the_neck(94_500))
   expect screen.contains("Capacity 94.62 ml") and screen.contains("Thinnest wall 2.00 mm")
+  expect screen.contains("The cavity is left as it is. A fit with 2.00 mm walls reaches 93.77 ml.")
   expect not screen.contains("short of")
 }
 
 test "f doesn't add to the shortfall of a cavity that keeps the minimum wall" {
   screen = screen_after("f", drawn_into_the_neck(95_000))
   expect screen.contains("0.38 ml short of 95 ml") and not screen.contains("at most")
+}
+
+test "f still mends a thin wall, and still narrows such a cavity to a volume that fits" {
+  thin = screen_after("f", Design { ..drawn_into_the_neck(94_500), min_wall: 201 })
+  expect thin.contains("ml short of 94.5 ml") and thin.contains("Thinnest wall 2.01 mm")
+  expect screen_after("f", drawn_into_the_neck(90_000)).contains("The cavity is fitted to 90 ml")
 }
 
 // The shortest bore is 20 mm long, and holds 1,005 mm³.
