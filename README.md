@@ -67,6 +67,8 @@ works out. That it's the bottle's true volume is only tested.
   program runs, and what's proved is that none skips the check, and that the check is right.
 - That check doesn't refuse a possible bottle whose glass is everywhere 0.02 mm or more across.
 - The measurements and the range that the screen is given are never those of an earlier design.
+- q and p only leave changes unsaved after a d in answer to the question (src/keys.stet). That a save
+  really writes the design is only tested, and Ctrl-C doesn't ask.
 
 Apart from the search for a cavity, these are about calls that finish. That measuring, scaling and
 drawing finish without a panic is only tested.

@@ -26,6 +26,11 @@ pub fn press(edit app: App, key: Key, save: fn(Design) -> Text?) {
       and is_answered(app.design, notice, old app.design, old app.measured.thinnest)
   }
 
+  // Changes that aren't saved are only left behind by a d in answer to the question.
+  claim if old app.exit is none and app.exit is not none and app.has_unsaved_changes() {
+    key is :char('d') and old app.asked_exit is not none
+  }
+
   app.notice = none
   match key {
     _ if app.shows_help => app.shows_help = false
