@@ -51,18 +51,30 @@ test "a wall that was drawn too thin is mended, with new points around a waist" 
 }
 
 // Lengths come in steps of 0.01 mm, so a fit can't be exact. This is the volume of a layer 0.05 mm
-// thick on the cavity's side, and 0.01 mm thick on its floor and its ceiling.
+// thick on the cavity's side, and 0.01 mm thick on its floor and its ceiling. A cavity that has no
+// height left is only the bore's end, so then it's the bore's floor that moves.
 fn skin(shape: Bottle) -> Volume {
   narrower = shape.cavity.points.map(point => Point { ..point, half_width: point.half_width - 5 })
   cavity = Outline.through(narrower) else panic("no height has changed")
   ends = [shape.cavity.bottom(), shape.cavity.top()].sum(end => 4 * end.half_width * end.half_width)
-  shape.capacity() - Bottle { ..shape, cavity }.capacity() + ends.ceil_div(1_000_000)
+  is_flat = shape.cavity.top().height - shape.cavity.bottom().height == 1
+  bore = if is_flat { 4 * shape.outside.neck.bore_radius.pow(2) } else { 0 }
+  shape.capacity() - Bottle { ..shape, cavity }.capacity() + max(ends, bore).ceil_div(1_000_000)
 }
 
 // Its floor is 44 mm across, so a step of 0.01 mm at both ends adds 30 mm³.
 test "a small volume in a wide, flat bottle is met to within one step" {
   var shape = bottle_of(:round, [(24, 0), (24, 10)], [(23, 2), (23, 3)])
   expect fit(edit shape, 200, 4 * ml) == :fitted and 4 * ml <= shape.capacity() <= 4 * ml + 31
+}
+
+// The bore is 999 mm across, so a step of 0.01 mm adds 7,838 mm³.
+test "a volume that a very wide bore holds alone is met to within one step" {
+  var shape = bottle_of(:square, [(500, 0), (500, 7)], [(1, 0), (1, 1)])
+  shape.outside.neck = bottle.Neck { radius: 50_000, bore_radius: 49_950, height: 1 }
+  expect fit(edit shape, 50, 4000 * ml) == :fitted
+  expect 4000 * ml <= shape.capacity() < 4000 * ml + 7838
+  expect shape.capacity() - skin(shape) < 4000 * ml
 }
 
 // `wall.thinnest` measures between the straight lines in floats, and shares no code with the fit.
