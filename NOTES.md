@@ -8,7 +8,17 @@
   that's thicker than the neck's wall is refused.
 - Should a fit that falls short change the cavity? Here it leaves the largest one, and can be undone.
   But a drawn cavity that holds more than that, with no wall under the minimum, is left as it is.
-- Should designs be saved? The spec doesn't say. They are, on request, in one file.
+- Should a fit hollow out the neck's root? It doesn't, so a stated shortfall can be larger than the
+  least possible, by about 0.1 ml under the first design's neck and 0.85 ml under a 30 mm neck with an
+  8 mm bore. Using that room would put a pocket under the neck of every tight size.
+- Should choosing an oval change the outline for good? It widens any point that's too narrow for the
+  neck, and c passes through oval on the way to square. With a 20 mm neck, the first design's shoulder
+  goes from 28 to 33.34 mm and stays there. The alternative is to refuse the oval, or to pass over it.
+- Should the range follow a design that's too small for its own label? The design's own size is shown
+  as drawn, with its shortfall, so the next size down can be the larger bottle.
+- Should designs be saved? The spec doesn't say. They are, on request, in one file. Of two sessions on
+  that file the later save wins unasked, and Ctrl-C or a closed terminal loses what isn't saved. The
+  alternatives are a question before replacing a changed file, and a recovery file.
 
 ## Rules that must always hold
 1. Fitting the cavity never changes the outside of my bottle.
@@ -25,21 +35,21 @@
   are flat. The cavity has the body's cross section, and the neck and its bore are always round.
 - The body is nowhere narrower than the neck. A setting that would make it so widens those points,
   and says that it has.
-- A wall can be drawn under the minimum. It's shown in red, and a fit mends it.
+- A wall can be drawn under the minimum. It's shown in red, and a fit mends it. The glass between the
+  cavity and the lip is a wall too.
 - The capacity is to the lip, and includes the bore. No room is taken for a pump or its tube.
 - Capacities and walls are shown rounded down, and a shortfall or an excess rounded up.
 - The headspace and the empty space are percentages of the label's volume.
 - Glass weighs 2.5 g/ml, and perfume 0.85 g/ml. No cap or pump is counted.
 - The tipping angle is the slow lean, in the easiest direction, from which the bottle no longer comes
-  back upright. For a wide, shallow oval with liquid in it, that can be toward a narrow end. The
+  back upright. With liquid in an oval or a square, that can be on any heading. The
   liquid stays level, and a heel that reaches the table becomes the pivot. "Filled" means the label's
   volume, or a full bottle if that spills.
 - A fit widens or narrows the cavity in proportion, and adds points where it has to follow the
   minimum wall. It lowers the floor and raises the ceiling only when it can't widen. It doesn't
   narrow a point below the bore, and raises the floor instead, and then the ceiling.
 - A fit keeps the whole ceiling a minimum wall below the body's top, even under the neck. So a cavity
-  that's drawn by hand up into the neck's root can hold more than a fit's largest: about 0.1 ml under
-  the first design's neck, and 0.85 ml under a 30 mm neck with an 8 mm bore.
+  that's drawn by hand up into the neck's root can hold more than a fit's largest.
 - If the bore alone holds too much, even when it ends one minimum wall below the top, a fit says by how
   much, and so does a warning on a derived size.
 - A derived size is the body scaled by the cube root of the labels' ratio, with its cavity fitted. If

@@ -36,19 +36,20 @@ works out. That it's the bottle's true volume is only tested.
   and headspace.
 - Afterward the capacity is at least the label and its headspace, or else the notice is a warning that
   begins with exactly what's missing. Rounding that figure and drawing it are only tested.
-- If no wall was shown under the minimum, the bottle is left no shorter of its volume than it was. So
-  such a cavity stays as it is when it holds more than a fit that falls short. Its walls are then only
-  measured, which is only tested. The rules below are about every other case.
+- If no wall was shown under the minimum, no more of the volume is missing afterward than before. To
+  that end, such a cavity is left as it is when a fit would fall shorter. Measuring its walls is only
+  tested, and the next three rules are about every other case.
 - No empty place in the cavity or the bore is nearer than the minimum wall to any place outside the
   bottle, in any direction and for each cross section. That covers the base, the sides, the top, the
-  neck and its root. The places are those on a grid of 0.01 mm (src/glass_rule.stet).
+  neck, its root and the lip over the cavity. The places are those on a grid of 0.01 mm
+  (src/glass_rule.stet).
 - A fit only falls short with a cavity that runs from one minimum wall above the base to one below the
   top, and that's within 0.08 mm of the widest that the wall rule allows at every height
   (src/fit_rule.stet). That rule doesn't count 0.02 mm of any distance up or down. The proof leaves
   out the room in the neck's root, which a fit doesn't use (see NOTES.md).
 - A fit only gives more than was asked if there's a cavity that holds too little and is at most
-  0.11 mm less far out, and within 0.01 mm of it at each end. Or else the cavity has shrunk to the bore
-  alone, which ends one minimum wall below the top, and a warning begins with the excess.
+  0.11 mm less far out, and within 0.01 mm of it at each end. Or else the cavity has shrunk to the
+  bore alone, which ends one minimum wall below the top, and a warning begins with the excess.
 - The search for the cavity always finishes, with no panic, and leaves a possible bottle.
 
 **The range** (src/range.stet)
@@ -79,12 +80,12 @@ points on an outline as drawn. One script prints the largest bottle, with 1,000.
 
 - The capacity, the fill line, the weight and the tipping angles, against worked examples, and on
   generated designs against separate arithmetic (src/model.tests). The fill line has to agree to
-  0.001 mm, the weight to 0.001 g and the angles to 0.1°, with the bottle leaned on four headings.
-- The thinnest wall that's shown, against worked examples. It shares no code with the fit, so the tests
-  also use it to measure generated fits again, and to see that the largest cavity comes within 0.13 mm
-  of the minimum wall.
+  0.001 mm, the weight to 0.001 g and the angles to 0.1°, with the bottle leaned on a heading every 5°.
+- The thinnest wall that's shown, against worked examples, and on generated designs by looking for a
+  shorter way through the glass. It shares no code with the fit, so the tests also use it to measure
+  generated fits again, and to see that the largest cavity comes within 0.13 mm of the minimum wall.
 - That a fit overshoots by less than a layer 0.05 mm thick.
 - That a fitted cavity follows the drawn one, and that a derived body is in proportion and no larger
   than it has to be, against worked examples.
-- The screen, what the other keys do, the other messages, the printed sheet with its warnings, and
-  that a saved design comes back unchanged.
+- The screen, what the other keys do, the other messages, the printed sheet, and that a saved design
+  comes back unchanged.
