@@ -79,8 +79,8 @@ The generated designs are both of a hand's size and out to every limit in NOTES.
 points on an outline as drawn. One script prints the largest bottle, with 1,000.
 
 - The capacity, the fill line, the weight and the tipping angles, against worked examples, and on
-  generated designs against separate arithmetic (src/model.tests). The fill line has to agree to
-  0.001 mm, the weight to 0.001 g and the angles to 0.1°, with the bottle leaned on a heading every 5°.
+  generated designs against separate arithmetic (src/model.tests). The fill line has to agree to 0.001
+  mm, the weight to 0.001 g and the angles to 0.1°, with the bottle leaned on a heading every 5°.
 - The thinnest wall that's shown, against worked examples, and on generated designs by looking for a
   shorter way through the glass. It shares no code with the fit, so the tests also use it to measure
   generated fits again, and to see that the largest cavity comes within 0.13 mm of the minimum wall.
