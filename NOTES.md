@@ -1,24 +1,11 @@
 # Notes
 
 ## Open questions
-- Does "a volume" to fit mean the label's, or the label's with air above it? A bottle that's full to
-  the lip can't be closed, so the cavity is fitted to the label plus a headspace that the designer
-  chooses. A headspace of 0% fits the label alone.
-- Does the minimum wall cover the neck? It does here. Fitting can't change the neck, so a minimum
-  that's thicker than the neck's wall is refused.
-- Should a fit that falls short change the cavity? Here it leaves the largest one, and can be undone.
-  But a drawn cavity that holds more than that, with no wall under the minimum, is left as it is.
-- Should a fit hollow out the neck's root? It doesn't, so a stated shortfall can be larger than the
-  least possible, by about 0.1 ml under the first design's neck and 0.85 ml under a 30 mm neck with an
-  8 mm bore. Using that room would put a pocket under the neck of every tight size.
 - Should choosing an oval change the outline for good? It widens any point that's too narrow for the
   neck, and c passes through oval on the way to square. With a 20 mm neck, the first design's shoulder
   goes from 28 to 33.34 mm and stays there. The alternative is to refuse the oval, or to pass over it.
-- Should the range follow a design that's too small for its own label? The design's own size is shown
-  as drawn, with its shortfall, so the next size down can be the larger bottle.
-- Should designs be saved? The spec doesn't say. They are, on request, in one file. Of two sessions on
-  that file the later save wins unasked, and Ctrl-C or a closed terminal loses what isn't saved. The
-  alternatives are a question before replacing a changed file, and a recovery file.
+- Should a save ask before it replaces a changed file? Of two sessions on one file the later save wins
+  unasked.
 
 ## Rules that must always hold
 1. Fitting the cavity never changes the outside of my bottle.
@@ -35,6 +22,8 @@
   are flat. The cavity has the body's cross section, and the neck and its bore are always round.
 - The body is nowhere narrower than the neck. A setting that would make it so widens those points,
   and says that it has.
+- The minimum wall covers the neck. A fit can't change the neck, so a minimum that's thicker than the
+  neck's wall is refused.
 - A wall can be drawn under the minimum. It's shown in red, and a fit mends it. The glass between the
   cavity and the lip is a wall too.
 - The capacity is to the lip, and includes the bore. No room is taken for a pump or its tube.
@@ -45,19 +34,25 @@
   back upright. With liquid in an oval or a square, that can be on any heading. The
   liquid stays level, and a heel that reaches the table becomes the pivot. "Filled" means the label's
   volume, or a full bottle if that spills.
+- A fit aims at the label plus its headspace. A headspace of 0% fits the label alone.
 - A fit widens or narrows the cavity in proportion, and adds points where it has to follow the
   minimum wall. It lowers the floor and raises the ceiling only when it can't widen. It doesn't
   narrow a point below the bore, and raises the floor instead, and then the ceiling.
-- A fit keeps the whole ceiling a minimum wall below the body's top, even under the neck. So a cavity
-  that's drawn by hand up into the neck's root can hold more than a fit's largest.
+- A fit that falls short leaves the largest cavity, and can be undone. But a drawn cavity that holds
+  more than that, with no wall under the minimum, is left as it is.
+- A fit doesn't hollow the neck's root, and keeps the whole ceiling a minimum wall below the body's
+  top. So a cavity that's drawn up into that root can hold more than a fit's largest, by about 0.1 ml
+  under the first design's neck and 0.85 ml under a 30 mm neck with an 8 mm bore.
 - If the bore alone holds too much, even when it ends one minimum wall below the top, a fit says by how
   much, and so does a warning on a derived size.
 - A derived size is the body scaled by the cube root of the labels' ratio, with its cavity fitted. If
   the minimum wall leaves too little room, the body is made just large enough. The design's own size
-  is shown as drawn, with a warning if it's short or too thin.
+  is shown as drawn, with a warning if it's short or too thin, so the next size down can be the larger
+  bottle.
 - Lengths are in steps of 0.01 mm. A point is at most 500 mm from the table and from the axis, which
   keeps a fit quick. A label is 1 to 5000 ml, the minimum wall 0.5 to 10 mm, the headspace 0 to 100%,
   an oval's depth 20 to 100% of its width, the bore at least 2 mm and the cavity at least 1 mm wide.
 - The file is JSON, with lengths in hundredths of a millimetre and volumes in microlitres. One that
   isn't a possible design is refused and left alone. A save replaces whatever the file holds.
-- q and p ask about unsaved changes. Ctrl-C leaves at once without saving, and exits with 130.
+- A design is only saved on request. q and p ask about unsaved changes. Ctrl-C and a closed terminal
+  leave at once without saving, and Ctrl-C exits with 130.
