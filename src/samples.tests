@@ -35,6 +35,14 @@ pub fn straight(section: Section) -> Bottle {
 // It's labelled 50 ml, and asks for 8% of headspace and walls of 2 mm.
 pub fn design_of(shape: Bottle) -> Design { Design { ..Design.starter(), bottle: shape } }
 
+// A round travel vial, 18 mm wide under the first design's 15 mm neck.
+pub fn vial() -> Design {
+  var drawn = Design { ..Design.starter(), label: 10_000 }
+  drawn.bottle.outside.outline = Outline.in_mm([(9, 0), (9, 80)])
+  drawn.bottle.cavity = exactly([(650, 400), (650, 7700)])
+  drawn
+}
+
 // Parts from which a test builds a design. The lengths are in hundredths of a millimetre, and are
 // kept to a hand's size so that many designs can be tried.
 pub data Sketch {

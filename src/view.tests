@@ -7,6 +7,7 @@ import ./samples
 const up = "\x1b[A"
 const down = "\x1b[B"
 const right = "\x1b[C"
+const left = "\x1b[D"
 
 // Returns the text on an 80 by 24 screen after these keys, with each run of spaces made into one.
 fn screen_after(keys: Str, opened: Design = Design.starter()) -> Text {
@@ -55,6 +56,50 @@ test "c goes through the cross sections" {
   expect screen_after("c").contains("52.00 wide × 31.20 deep")
   expect screen_after("cc").contains("Capacity 68.04 ml")  // 4 / π of the round cavity
   expect screen_after("ccc") == screen_after("")
+}
+
+fn passed_over(percent: Int) -> Text {
+  "Oval passed over: it needs a depth of {percent}% or more to carry the neck."
+}
+
+test "an oval that's too narrow for the neck is passed over" {
+  screen = screen_after(each<Text>("c", "\t\t{right}"), samples.vial())
+  expect screen.contains("square") and screen.contains("18.00 wide × 18.00 deep")
+  expect screen.contains("Capacity 13.09 ml") and screen.contains("Glass weight 37.4 g")
+  expect screen.contains(passed_over(84))
+}
+
+test "it's passed over on the way back too, and on the range's screen" {
+  screen = screen_after("c\t\t{left}", samples.vial())
+  expect screen.contains("◂ round ▸") and screen.contains("18.00 wide × 18.00 deep")
+  expect screen.contains(passed_over(84))
+  expect screen_after("rc", samples.vial()).contains(passed_over(84))
+  expect not screen_after("\t\t{left}", samples.vial()).contains("passed over")
+}
+
+test "one u, or one more c, gives the vial as it was opened" {
+  opened = screen_after("", samples.vial())
+  expect opened.contains("Capacity 10.44 ml") and opened.contains("Glass weight 30.1 g")
+  keys = each("cu", "cc")
+  expect screen_after(keys, samples.vial()) == opened
+  expect not screen_after("{keys}q", samples.vial()).contains("Save your changes")
+}
+
+test "an oval that's just deep enough is chosen, and flattening it then widens the body" {
+  keys = "\t\t{down}{right.repeat(24)}c"
+  oval = screen_after(keys, samples.vial())
+  expect oval.contains("◂ 84% ▸") and oval.contains("18.00 wide × 15.12 deep")
+  expect oval.contains("Capacity 8.89 ml") and not oval.contains("passed over")
+  flatter = screen_after("{keys}{left}", samples.vial())
+  expect flatter.contains("18.08 wide") and flatter.contains("The body was widened")
+}
+
+test "a wide neck doesn't make c move the first design's shoulder" {
+  keys = "[\t\t{down.repeat(5)}{right.repeat(10)}c"
+  screen = screen_after(keys)
+  expect screen.contains("Neck diameter ◂ 20.00 mm ▸") and screen.contains("Cross section square")
+  expect screen.contains(passed_over(72))
+  expect screen_after("{keys}\t").contains("Point 5 of 5: 14.00 mm from the axis")
 }
 
 test "a label that's more than the bottle holds spills" {
