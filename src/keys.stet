@@ -3,6 +3,7 @@ import extra/tui { Key }
 import ./app { App }
 import ./design { Design }
 import ./key_rule { is_answered }
+import ./section_rule { is_next_section }
 
 pub const help: List<(Text, Text)> = [
   ("Tab", "outer outline, inner outline, settings"),
@@ -24,6 +25,12 @@ pub fn press(edit app: App, key: Key, save: fn(Design) -> Text?) {
   claim if key is :char('f') and not old app.shows_help and old app.asked_exit is none {
     app.notice is some(notice)
       and is_answered(app.design, notice, old app.design, old app.measured.thinnest)
+  }
+
+  // c, and left and right on the cross section's row, choose the next section and do nothing else.
+  spec steps = section_steps(old app, key)
+  claim if steps != 0 {
+    is_next_section(app.design, app.notice, old app.design, steps)
   }
 
   // Changes that aren't saved are only left behind by a d in answer to the question.
@@ -52,6 +59,18 @@ pub fn press(edit app: App, key: Key, save: fn(Design) -> Text?) {
       :points => shape(edit app, key)
       :settings => choose(edit app, key)
     }
+  }
+}
+
+// Which way this key goes round the cross sections, or 0 if it doesn't.
+spec fn section_steps(app: App, key: Key) -> Int {
+  is_on_row = app.range is none and app.focus is :settings and app.setting is :section
+  match key {
+    _ if app.shows_help or app.asked_exit is not none => 0
+    :char('c') => 1
+    :right | :char('l') if is_on_row => 1
+    :left | :char('h') if is_on_row => -1
+    else => 0
   }
 }
 
