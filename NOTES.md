@@ -1,9 +1,6 @@
 # Notes
 
 ## Open questions
-- Should choosing an oval change the outline for good? It widens any point that's too narrow for the
-  neck, and c passes through oval on the way to square. With a 20 mm neck, the first design's shoulder
-  goes from 28 to 33.34 mm and stays there. The alternative is to refuse the oval, or to pass over it.
 - Should a save ask before it replaces a changed file? Of two sessions on one file the later save wins
   unasked.
 
@@ -16,12 +13,14 @@
 4. Every size in the range has exactly my neck.
 5. The fill line is where the label's volume really comes to.
 6. No key gives me a bottle that couldn't exist, such as one whose cavity breaks through the glass.
+7. Choosing a cross section never moves a point of either outline.
 
 ## Other rules
 - Points are joined by straight lines, and each is higher than the one before. The base and the top
   are flat. The cavity has the body's cross section, and the neck and its bore are always round.
-- The body is nowhere narrower than the neck. A setting that would make it so widens those points,
-  and says that it has.
+- The body is nowhere narrower than the neck. Flattening an oval or widening the neck widens the points
+  that would be, and says so. Choosing a cross section passes over such an oval instead, in either
+  direction and as one change to undo, and names the least whole percentage of depth that would do.
 - The minimum wall covers the neck. A fit can't change the neck, so a minimum that's thicker than the
   neck's wall is refused.
 - A wall can be drawn under the minimum. It's shown in red, and a fit mends it. The glass between the

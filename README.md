@@ -19,7 +19,7 @@ It needs a UTF-8 terminal, and looks best at 80 by 24 or larger.
 | Space or ], and [ | Select the point above, or below |
 | a, x | Add or remove a point, or a size in the range |
 | z | Changes the step: normal, fine or coarse |
-| c | Changes the cross section |
+| c | Changes the cross section, passing over an oval that's too narrow for the neck |
 | f | Fits the cavity to the label and its headspace, or says how much is missing |
 | r | Shows the range, or goes back. The size that you drew has a `*` |
 | u, U | Undo, redo |
@@ -51,6 +51,11 @@ works out. That it's the bottle's true volume is only tested.
   0.11 mm less far out, and within 0.01 mm of it at each end. Or else the cavity has shrunk to the
   bore alone, which ends one minimum wall below the top, and a warning begins with the excess.
 - The search for the cavity always finishes, with no panic, and leaves a possible bottle.
+
+**Choosing a cross section** (src/section_rule.stet)
+- c, and left or right in the settings, change nothing in the design but its cross section, so no point
+  moves. They go to the next one, or past it if that's an oval that would be narrower than the neck.
+  The notice then names the least depth that would do. That it's one change to undo is only tested.
 
 **The range** (src/range.stet)
 - It has one bottle for each of its labels. Each is a possible bottle, with exactly the design's neck

@@ -6,6 +6,7 @@ import ./key_rule { is_answered }
 import ./outline { Point }
 import ./range { Member }
 import ./readout
+import ./section_rule { is_next_section }
 import ./settings { Setting }
 import ./shaping { Surface, outline_of }
 import ./units { Step }
@@ -118,9 +119,16 @@ pub fn App.select_setting(edit self, places: Int) {
 }
 
 pub fn App.adjust(edit self, setting: Setting, steps: Int) {
+  claim if setting is :section and steps.abs() == 1 and old @notice is none {
+    is_next_section(@design, @notice, old @design, steps)
+  }
+
+  before = @design.bottle.outside
   adjusted = setting.adjusted(@design, steps, @step) else return @warn(setting.limits)
-  is_widened = adjusted.bottle.outside.outline != @design.bottle.outside.outline
-  if @adopt(adjusted) and is_widened {
+  if not @adopt(adjusted) { return }
+  if setting is :section and settings.passes_over_oval(before, steps) {
+    @notice = Notice { text: readout.passed_over_text(before.least_oval_depth()) }
+  } else if @design.bottle.outside.outline != before.outline {
     @notice = Notice { text: "The body was widened where it would be narrower than the neck." }
   }
 }

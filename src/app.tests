@@ -1,3 +1,6 @@
+import ./extremes { Extreme }
+import ./samples
+
 fn is_refused(app: App, flaw: Flaw) -> Bool { app.notice?.text == flaw.message }
 
 test "a point moves by the chosen step, and the measurements follow" {
@@ -90,6 +93,35 @@ test "a flatter oval widens the shoulder that the neck stands on, and says so" {
   app.adjust(:section, 1)
   app.adjust(:oval_depth, -10)
   expect app.points().map(point => point.half_width) == [1900, 2300, 2600, 2400, 1500]
+  expect app.notice is some(notice) and notice.text.contains("widened")
+}
+
+test "going round the sections either way gives the design back" (extreme: Extreme, is_back: Bool) {
+  set_time_limit(120s)
+  drawn = extreme.design()
+  var app = App.new(drawn)
+  for _ in 0..3 {
+    app.adjust(:section, if is_back { -1 } else { 1 })
+    expect app.design.bottle.outside.outline == drawn.bottle.outside.outline
+    if app.design == drawn { break }
+  }
+
+  expect app.design == drawn and app.past.size >= 2
+}
+
+test "an oval that's exactly as deep as the neck is wide isn't passed over" {
+  var drawn = samples.vial()
+  drawn.bottle.outside.neck.radius = 540
+  drawn.bottle.outside.neck.bore_radius = 300
+  var app = App.new(drawn)
+  app.adjust(:section, 1)
+  expect app.design.bottle.outside.section is :oval and app.notice is none
+}
+
+test "widening the neck widens the body, and says so" {
+  var app = App.new(samples.vial())
+  app.adjust(:neck_diameter, 7)
+  expect app.points().map(point => point.half_width) == [925, 925]
   expect app.notice is some(notice) and notice.text.contains("widened")
 }
 

@@ -2,6 +2,7 @@
 // runs down through the glass to the top of the cavity.
 import ./lines
 import ./outline { Outline }
+import ./section_rule { carries_neck }
 import ./solid { Band, Cut, Solid }
 import ./units { Length, Volume, in_mm, mm }
 
@@ -9,6 +10,11 @@ import ./units { Length, Volume, in_mm, mm }
 pub const glass_density = 0.0025
 
 pub type Section = round | oval | square
+
+// The section that's so many places further on, going round at the ends.
+pub fn Section.after(self, places: Int) -> Section {
+  Section.all[(Int(self) + places).floor_mod(Section.all.size)]
+}
 
 // A body's depth from front to back, as a percentage of its width.
 pub type DepthPercent = Int where 20 <= it <= 100
@@ -45,6 +51,14 @@ pub fn Outside.depth_percent(self) -> DepthPercent {
 // Returns the smallest half width at which the cross section holds a circle of this radius.
 pub fn Outside.half_width_around(self, radius: Length) -> Int {
   (radius * 100).ceil_div(@depth_percent())
+}
+
+// The least depth, as a percentage, at which an oval would be nowhere narrower than the neck.
+pub fn Outside.least_oval_depth(self) -> Int {
+  claim carries_neck(self, result) and not carries_neck(self, result - 1)
+
+  narrowest = @outline.points.min_by(point => point.half_width) else panic("an outline has points")
+  (@neck.radius * 100).ceil_div(narrowest.half_width)
 }
 
 // The largest half width of the body.

@@ -58,6 +58,10 @@ pub fn neck_text(neck: Neck) -> Text {
   "{across}, {length_text(2 * neck.bore_radius)} in the bore and {length_text(neck.height)} tall"
 }
 
+pub fn passed_over_text(least_depth: Int) -> Text {
+  "Oval passed over: it needs a depth of {least_depth}% or more to carry the neck."
+}
+
 // Returns a sentence for each thing that the design asks of its bottle and doesn't get.
 pub fn cautions(member: Member) -> List<Text> {
   spec lack = member.design.needed_capacity() - member.measured.capacity

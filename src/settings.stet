@@ -1,12 +1,12 @@
 // The choices in a design other than its points, and how the left and right keys change them.
-import ./bottle { DepthPercent, Outside, Section }
+import ./bottle { DepthPercent, Outside }
 import ./design { Design, Headspace, Label, MinWall }
 import ./outline { Outline, Point }
 import ./units { Length, Step, label_text, length_text }
 
-// `limits` is what the designer is told on going past either end.
+// `limits` is what the designer is told on going past either end. The cross sections have no ends.
 pub table Setting | title: Str      | limits: Str {
-  section         | "Cross section" | "The neck is too wide for an oval."
+  section         | "Cross section" | ""
   oval_depth      | "Oval's depth"  | "An oval's depth has to be 20% to 100% of its width."
   label           | "Label"         | "A label has to say 1 to 5000 ml."
   headspace       | "Headspace"     | "The headspace has to be 0% to 100% of the label's volume."
@@ -35,8 +35,11 @@ pub fn Setting.adjusted(self, take drawn: Design, steps: Int, step: Step) -> Des
   (length, percent) = (steps * step.setting_length, steps * step.percent)
   edit outside = drawn.bottle.outside
   match self {
-    :section =>
-      outside.section = Section.all[(Int(outside.section) + steps).floor_mod(Section.all.size)]
+    :section => {
+      places = if passes_over_oval(outside, steps) { steps + steps.sign() } else { steps }
+      outside.section = outside.section.after(places)
+      return drawn
+    }
     :oval_depth => outside.oval_depth = try DepthPercent.of(outside.oval_depth + percent)
     :label => drawn.label = try Label.of(drawn.label + steps * step.volume)
     :headspace => drawn.headspace = try Headspace.of(drawn.headspace + percent)
@@ -49,6 +52,11 @@ pub fn Setting.adjusted(self, take drawn: Design, steps: Int, step: Step) -> Des
 
   outside.outline = try widened_for_neck(outside)
   drawn
+}
+
+// Whether these steps would end on an oval that's too narrow for the neck.
+pub fn passes_over_oval(outside: Outside, steps: Int) -> Bool {
+  outside.section.after(steps) is :oval and outside.oval_depth < outside.least_oval_depth()
 }
 
 // A wider neck or a flatter oval needs a wider body to stand on.
