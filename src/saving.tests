@@ -1,8 +1,10 @@
 // These tests run main as separate programs, each on a terminal of its own, that share a disk.
+import file_details
 import json
 import tasks
 import extra/tui
 import server/scenarios { HostProcess, main_host, read_file, start_command, write_file }
+import ./bottle { Section }
 import ./design { Design }
 import ./main
 import ./shaping
@@ -118,4 +120,88 @@ test "a file that has gone, or holds the same again, is saved unasked" {
 
 fn delete_design() {
   main_host().edit_disk(disk => { _ = disk.files.swap_remove(design_file) })
+}
+
+// Something that's done in one of two terminals, or to the file from elsewhere.
+type Deed = key(Seat, SavingKey) | write(Contents) | delete
+type Seat = left | right
+
+// A short run seldom has a save after someone else's.
+type Deeds = List<Deed> where 12 <= it.size <= 24
+
+// c changes the design, and s is here twice so that it comes up more.
+table SavingKey | key: Str {
+  change        | "c"
+  save          | "s"
+  save_again    | "s"
+  overwrite     | "o"
+}
+
+// `respaced` is the design that was opened, in other bytes.
+type Contents = opened | respaced | notes | empty
+
+fn Contents.text(self) -> Text {
+  match self {
+    :opened => json.encode(Design.starter())
+    :respaced => json.encode(Design.starter()) + " "
+    :notes => "my notes"
+    :empty => ""
+  }
+}
+
+// What a terminal should know. `seen` is what it last read from the file or wrote to it.
+data Sitting { program: HostProcess, seen: Text?, changes: Int = 0, is_asked: Bool = false }
+
+fn Sitting.expect_key(edit self, key: Str) {
+  before = read_file(design_file)
+  is_save = key == "s" and not @is_asked
+  should_write = (is_save and (before is none or before == @seen)) or (key == "o" and @is_asked)
+  if key == "c" and not @is_asked { @changes += 1 }
+  @is_asked = is_save and not should_write
+
+  screen = press(@program, key)
+  expect screen.contains("Saved.") == should_write and screen.contains(question) == @is_asked
+  if should_write {
+    expect saved_design()?.bottle.outside.section == Section.all[@changes % 3]
+    @seen = read_file(design_file)
+  } else {
+    expect read_file(design_file) == before
+  }
+}
+
+test "whatever is done to the file, only o replaces what a terminal hasn't seen" (
+  starts_with_file: Bool,
+  deeds: Deeds,
+) {
+  set_time_limit(120s)
+  run_as_written()
+  scenarios.run(main.main, autostart: false, () => {
+    if starts_with_file { write_file(design_file, Contents.opened.text()) }
+    var sittings = List<Sitting>()
+    for _ in Seat.all {
+      sittings.push(Sitting { program: open_terminal(), seen: read_file(design_file) })
+    }
+
+    for deed in deeds {
+      match deed {
+        :key(seat, pressed) => sittings[Int(seat)].expect_key(pressed.key)
+        :write(contents) => write_file(design_file, contents.text())
+        :delete => delete_design()
+      }
+    }
+  })
+}
+
+test "a file that can't be read isn't replaced, even by o, and I'm told why" {
+  run_as_written()
+  (earlier, later) = each(("", "s"), ("", "qs"), ("s", "o"), ("qs", "o"))
+  scenarios.run(main.main, autostart: false, () => {
+    second = open_and_get_overtaken()
+    _ = press(second, "c{earlier}")
+    main_host().run_function(() => file_details.chmod(design_file, 0o200))
+    screen = press(second, later)
+    expect screen.contains("Not saved: ") and screen.contains("permission denied")
+    expect not screen.contains(question) and second.exit_code() is none
+    expect saved_design() == moved_design()
+  })
 }
