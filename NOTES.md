@@ -1,8 +1,7 @@
 # Notes
 
 ## Open questions
-- Should a save ask before it replaces a changed file? Of two sessions on one file the later save wins
-  unasked.
+None.
 
 ## Rules that must always hold
 1. Fitting the cavity never changes the outside of my bottle.
@@ -14,6 +13,7 @@
 5. The fill line is where the label's volume really comes to.
 6. No key gives me a bottle that couldn't exist, such as one whose cavity breaks through the glass.
 7. Choosing a cross section never moves a point of either outline.
+8. A save never replaces contents that the program hasn't read or written, unless I press o.
 
 ## Other rules
 - Points are joined by straight lines, and each is higher than the one before. The base and the top
@@ -52,6 +52,11 @@
   keeps a fit quick. A label is 1 to 5000 ml, the minimum wall 0.5 to 10 mm, the headspace 0 to 100%,
   an oval's depth 20 to 100% of its width, the bore at least 2 mm and the cavity at least 1 mm wide.
 - The file is JSON, with lengths in hundredths of a millimetre and volumes in microlitres. One that
-  isn't a possible design is refused and left alone. A save replaces whatever the file holds.
+  isn't a possible design is refused and left alone.
+- If the file holds other bytes than the program last read from it or wrote to it, a save writes nothing
+  and asks whether to overwrite. So it does if a file has appeared, design or not. Only o overwrites,
+  and then leaves if q or p had asked to. Any other key closes the question, and the program stays open.
+- A file that has gone is written again unasked. One that can't be read isn't replaced, even by o, and
+  the notice says why.
 - A design is only saved on request. q and p ask about unsaved changes. Ctrl-C and a closed terminal
   leave at once without saving, and Ctrl-C exits with 130.

@@ -23,9 +23,12 @@ It needs a UTF-8 terminal, and looks best at 80 by 24 or larger.
 | f | Fits the cavity to the label and its headspace, or says how much is missing |
 | r | Shows the range, or goes back. The size that you drew has a `*` |
 | u, U | Undo, redo |
-| s | Saves |
+| s | Saves. If the file was changed from elsewhere it asks first, and only o overwrites |
 | p | Leaves the screen, and prints every size's dimensions |
 | ?, q | List the keys, quit |
+
+A save looks at the file and then writes it, so two saves in the same instant aren't told apart, and the
+later one wins unasked.
 
 ## What's proved
 Each rule's exact wording is in the file beside it. "Capacity" here is the figure that the program
@@ -66,6 +69,12 @@ works out. That it's the bottle's true volume is only tested.
 - The first warning of a size that's short begins with exactly what's missing, and that of a derived
   size whose bore holds too much with the excess (src/range_rule.stet). Showing them is only tested.
 
+**Saving** (src/file.stet, src/keys.stet)
+- Only a save writes a file, and only just after reading it. Unless o has answered the question, it only
+  writes if the file was missing, or held exactly the bytes that the program remembers. Opening and
+  saving each report the bytes that they read or wrote. That the program then remembers those, and that
+  it asks the question, are only tested.
+
 **Every key and every file** (src/app.stet, src/bottle_rule.stet)
 - The design that's being edited or printed is always a possible bottle, after undo and redo too: its
   cavity is open and touches the outside nowhere, and its body carries a neck that has the minimum
@@ -92,5 +101,7 @@ points on an outline as drawn. One script prints the largest bottle, with 1,000.
 - That a fit overshoots by less than a layer 0.05 mm thick.
 - That a fitted cavity follows the drawn one, and that a derived body is in proportion and no larger
   than it has to be, against worked examples.
+- Two programs on one file, with generated keys, while it's rewritten and deleted from elsewhere
+  (src/saving.tests).
 - The screen, what the other keys do, the other messages, the printed sheet, and that a saved design
   comes back unchanged.

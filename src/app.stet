@@ -1,5 +1,6 @@
 // The state of the interface, and what the designer can do to it. It doesn't know about the screen.
 import ./design { Design, Flaw, Label }
+import ./file { Replaces, SaveOutcome, Seen }
 import ./fit
 import ./measure { Measurements }
 import ./key_rule { is_answered }
@@ -37,11 +38,15 @@ pub type App {
   pub readonly range: RangeScreen? = none,
   // A way of leaving that waits for the designer to say whether to save first.
   pub readonly asked_exit: Exit? = none,
+  // A save has found the file changed, and waits for an answer. `asked_exit` then waits too.
+  pub readonly asks_to_overwrite: Bool = false,
   pub readonly exit: Exit? = none,
   pub shows_help: Bool = false,
   pub notice: Notice? = none,
   // The design as it was opened or last saved.
   saved: Design,
+  // The file's contents at that time.
+  pub readonly seen: Seen,
   past: List<Frozen<Design>> = [],
   undone: List<Frozen<Design>> = [],
 }
@@ -53,10 +58,10 @@ pub type App {
   claim identical(@measured, Measurements.of(@design))
   claim if @range is some(screen) { identical(screen.members, range.members(@design)) }
 
-pub fn App.new(opened: Design = Design.starter()) -> App {
+pub fn App.new(opened: Design = Design.starter(), seen: Seen = Seen.nothing()) -> App {
   proved require opened.flaw() is none
 
-  App { design: opened, measured: Measurements.of(opened), saved: opened }
+  App { design: opened, measured: Measurements.of(opened), saved: opened, seen }
 }
 
 pub fn App.has_unsaved_changes(self) -> Bool { @design != @saved }
@@ -213,16 +218,20 @@ fn App.show_range(edit self, label: Label) {
   @range = RangeScreen { members, selected }
 }
 
-// `write` returns why it couldn't save the design, or none if it did.
-pub fn App.save(edit self, write: fn(Design) -> Text?) {
-  if write(@design) is some(reason) {
-    @stay()
-    return @warn("Not saved: {reason}")
+pub fn App.save(edit self, replaces: Replaces, write: fn(Design, Replaces) -> SaveOutcome) {
+  @asks_to_overwrite = false
+  match write(@design, replaces) {
+    :saved(seen) => {
+      (@saved, @seen) = (@design, seen)
+      @notice = Notice { text: "Saved." }
+      @confirm_exit()
+    }
+    :changed_elsewhere => @asks_to_overwrite = true
+    :failed(reason) => {
+      @stay()
+      @warn("Not saved: {reason}")
+    }
   }
-
-  @saved = @design
-  @notice = Notice { text: "Saved." }
-  @confirm_exit()
 }
 
 pub fn App.leave(edit self, exit: Exit) {
@@ -232,7 +241,8 @@ pub fn App.leave(edit self, exit: Exit) {
 // Leaves, if the designer has asked to.
 pub fn App.confirm_exit(edit self) { @exit = @asked_exit.take() }
 
-pub fn App.stay(edit self) { @asked_exit = none }
+// Closes whichever question is open.
+pub fn App.stay(edit self) { (@asked_exit, @asks_to_overwrite) = (none, false) }
 
 pub fn App.undo(edit self) {
   earlier = @past.pop() else return @warn("There's nothing to undo.")

@@ -6,15 +6,27 @@ import ./design { Design }
 
 pub data LoadError { message: LogLine }
 
-// Returns none if there's no such file.
-pub fn load(path: Path) -> Design? {
-  claim if succeeds and result is some(opened) { opened.flaw() is none }
+// What the program last read from the file or wrote to it, or none if there has been no file.
+pub type Seen { contents: List<u8>? }
 
-  bytes = io.read(path) catch e {
-    if e.reason is :missing { return none }
+pub fn Seen.nothing() -> Seen { Seen { contents: none } }
+
+// What a save may take the place of.
+pub type Replaces = only(Seen) | anything
+
+// `failed` holds the reason.
+pub type SaveOutcome = saved(Seen) | changed_elsewhere | failed(Text)
+
+// Returns no design if there's no such file.
+pub fn load(path: Path) -> (Design?, Seen) {
+  claim if succeeds and result.0 is some(opened) { opened.flaw() is none }
+  claim if succeeds { last read_if_there(from) returned held and from == path and result.1.contents == held }
+
+  contents = read_if_there(path) catch e {
     fail LoadError { message: "can't read the design: {e}" }
   }
 
+  bytes = contents else return (none, Seen.nothing())
   loaded = json.decode<Design>(bytes) catch e {
     fail LoadError { message: "that file doesn't hold a design: {e}" }
   }
@@ -24,11 +36,46 @@ pub fn load(path: Path) -> Design? {
     fail LoadError { message: "that file's bottle is impossible. {reason}" }
   }
 
-  loaded
+  (loaded, Seen { contents })
 }
 
-// Returns why the design wasn't saved, or none if it was.
-pub fn save(path: Path, drawn: Design) -> Text? {
-  io.save(path, json.pretty(json.encode(drawn))) catch e { return "{e}" }
-  none
+// A file that has gone is written again, and one that can't be read is always left alone.
+pub fn save(path: Path, drawn: Design, replaces: Replaces) -> SaveOutcome {
+  claim never uses files except [files.read, io.save]
+  claim io.save.calls.size <= 1
+  claim before io.save(to, _, _) {
+    to == path and last read_if_there(from) returned held and from == path
+      and (held is none or replaces is :anything or (replaces is :only(seen) and held == seen.contents))
+  }
+
+  claim if result is :saved(seen) {
+    any io.save(_, written, _) returned _ { seen.contents is some(kept) and kept == written }
+  }
+
+  held = {
+    // Reading a named pipe would wait forever.
+    if io.stat(path) is some(found) and found.kind is not :file { fail io.error(path, :not_file) }
+    read_if_there(path)
+  } catch e {
+    return :failed("can't read the file: {e}")
+  }
+
+  if replaces is :only(seen) and held is not none and held != seen.contents {
+    return :changed_elsewhere
+  }
+
+  contents = json.pretty(json.encode(drawn)).into_bytes()
+  io.save(path, contents) catch e { return :failed("{e}") }
+  :saved(Seen { contents })
+}
+
+fn read_if_there(path: Path) -> List<u8>? {
+  claim if succeeds {
+    match result {
+      some(held) => last io.read(from, _) returned contents and from == path and contents == held
+      none => io.read failed io.Error { reason: :missing, .. }
+    }
+  }
+
+  io.read(path) catch io.Error { reason: :missing, .. } { return none }
 }

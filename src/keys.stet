@@ -2,6 +2,7 @@
 import extra/tui { Key }
 import ./app { App }
 import ./design { Design }
+import ./file { Replaces, SaveOutcome }
 import ./key_rule { is_answered }
 import ./section_rule { is_next_section }
 
@@ -20,9 +21,9 @@ pub const help: List<(Text, Text)> = [
   ("q", "quit"),
 ]
 
-pub fn press(edit app: App, key: Key, save: fn(Design) -> Text?) {
-  // f fits the cavity on every screen, unless it's closing the help or the question about saving.
-  claim if key is :char('f') and not old app.shows_help and old app.asked_exit is none {
+pub fn press(edit app: App, key: Key, save: fn(Design, Replaces) -> SaveOutcome) {
+  // f fits the cavity on every screen, unless it's closing the help or a question.
+  claim if key is :char('f') and not has_dialog(old app) {
     app.notice is some(notice)
       and is_answered(app.design, notice, old app.design, old app.measured.thinnest)
   }
@@ -35,13 +36,23 @@ pub fn press(edit app: App, key: Key, save: fn(Design) -> Text?) {
 
   // Changes that aren't saved are only left behind by a d in answer to the question.
   claim if old app.exit is none and app.exit is not none and app.has_unsaved_changes() {
-    key is :char('d') and old app.asked_exit is not none
+    key is :char('d') and old app.asked_exit is not none and not old app.asks_to_overwrite
+  }
+
+  // A save only replaces what the program has seen, unless o answers the question about that.
+  claim before App.save(_, replaces, _) {
+    match replaces {
+      :only(seen) => seen == old app.seen
+      :anything => key is :char('o') and old app.asks_to_overwrite
+    }
   }
 
   app.notice = none
   match key {
     _ if app.shows_help => app.shows_help = false
-    :char('s') => app.save(save)
+    :char('o') if app.asks_to_overwrite => app.save(:anything, save)
+    _ if app.asks_to_overwrite => app.stay()
+    :char('s') => app.save(:only(app.seen), save)
     :char('d') if app.asked_exit is not none => app.confirm_exit()
     _ if app.asked_exit is not none => app.stay()
     :char('c') => app.adjust(:section, 1)
@@ -62,11 +73,15 @@ pub fn press(edit app: App, key: Key, save: fn(Design) -> Text?) {
   }
 }
 
+spec fn has_dialog(app: App) -> Bool {
+  app.shows_help or app.asked_exit is not none or app.asks_to_overwrite
+}
+
 // Which way this key goes round the cross sections, or 0 if it doesn't.
 spec fn section_steps(app: App, key: Key) -> Int {
   is_on_row = app.range is none and app.focus is :settings and app.setting is :section
   match key {
-    _ if app.shows_help or app.asked_exit is not none => 0
+    _ if has_dialog(app) => 0
     :char('c') => 1
     :right | :char('l') if is_on_row => 1
     :left | :char('h') if is_on_row => -1

@@ -20,6 +20,9 @@ data Options {
 
 Options is cli.Cli { file as "FILE" }
 
+// The only way to change a file is the one that looks first at what it holds.
+claim never uses files except [files.read, file.save]
+
 // How long the program has to finish after a signal such as SIGTERM.
 const time_to_stop = 5s
 
@@ -28,7 +31,7 @@ fn run_on_screen(edit app: App, path: Path) -> ui.Ending {
   options = ui.Options { uses_mouse: false }
   (ending, received) = terminal.full_screen(time_to_stop, screen => with ScreenIo = screen.io() {
     ui.run(edit app, options, (edit draft, edit provider) => with ui.View = edit provider {
-      view.show(edit draft, drawn => file.save(path, drawn))
+      view.show(edit draft, (drawn, replaces) => file.save(path, drawn, replaces))
     })
   })
 
@@ -47,12 +50,12 @@ fn print_sheet(drawn: Design) -> u8 {
 fn main() -> u8 {
   options = cli.read<Options>("bottle") catch e { return cli.report(e) }
   path: Path = if options.file is some(named) { named.path() } else { "bottle.json" }
-  saved = file.load(path) catch e { return io.report(1, "bottle: {e.message}") }
+  (saved, seen) = file.load(path) catch e { return io.report(1, "bottle: {e.message}") }
   if options.print {
     return print_sheet(saved else return io.report(1, "bottle: there's no design in {path}"))
   }
 
-  var app = App.new(saved else Design.starter())
+  var app = App.new(saved else Design.starter(), seen)
   ending = run_on_screen(edit app, path) catch e {
     return io.report(1, "bottle: can't use the terminal: {e}")
   }

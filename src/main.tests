@@ -6,7 +6,7 @@ import unix { FakeTerminal }
 import ./extremes { Extreme }
 
 with Env = FakeEnv.new(),
-  Fs, Disk = FakeDisk.new(),
+  Fs, Disk, FileInfo = FakeDisk.new(),
   Log = FakeLog.new(),
   Signals = FakeSignals.new(),
   Stdin = FakeStdin { input: [], stays_open: true },
@@ -62,7 +62,7 @@ test "--print prints the named file's design with no terminal" {
   expect main() == 1 and Log.lines.any(line => line.contains("there's no design in"))
 
   rose = Design { ..Design.starter(), headspace: 5 }
-  expect file.save("rose.json", rose) is none
+  expect file.save("rose.json", rose, :anything) is :saved(_)
   expect main() == 0 and Stdout.out == sheet.text(rose)
 }
 
@@ -91,6 +91,6 @@ test "a file that isn't a possible design is refused, and left alone" {
 test "a design at the limits comes back from its file unchanged" (extreme: Extreme) {
   run_as_written()
   drawn = extreme.design()
-  expect file.save("rose.json", drawn) is none
-  expect file.load("rose.json") == drawn
+  expect file.save("rose.json", drawn, :anything) is :saved(_)
+  expect file.load("rose.json").0 == drawn
 }

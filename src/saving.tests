@@ -200,8 +200,17 @@ test "a file that can't be read isn't replaced, even by o, and I'm told why" {
     _ = press(second, "c{earlier}")
     main_host().run_function(() => file_details.chmod(design_file, 0o200))
     screen = press(second, later)
-    expect screen.contains("Not saved: ") and screen.contains("permission denied")
+    expect screen.contains(`Not saved: can't read the file: "bottle.json": access is denied`)
     expect not screen.contains(question) and second.exit_code() is none
     expect saved_design() == moved_design()
+  })
+}
+
+test "a save doesn't wait on a named pipe that has appeared" {
+  run_as_written()
+  scenarios.run(main.main, autostart: false, () => {
+    program = open_terminal()
+    main_host().run_function(() => file_details.make_pipe(design_file, 0o600))
+    expect press(program, "s").contains("Not saved: can't read the file")
   })
 }

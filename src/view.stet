@@ -4,6 +4,7 @@ import extra/tui { Run, Style }
 import ./app { App, Focus }
 import ./design { Design }
 import ./drawing
+import ./file { Replaces, SaveOutcome }
 import ./keys
 import ./range { Member }
 import ./range_view
@@ -16,7 +17,7 @@ const warning = Style { color: :red, bold: true }
 const success = Style { color: :green }
 
 // This runs again after every key, so the state is only changed inside a handler.
-pub fn show(edit app: App, save: fn(Design) -> Text?) {
+pub fn show(edit app: App, save: fn(Design, Replaces) -> SaveOutcome) {
   if app.range is some(screen) { range_view.show(screen, app.design.label) } else { workbench(app) }
   status_line(app)
   hints(match app.focus {
@@ -27,14 +28,25 @@ pub fn show(edit app: App, save: fn(Design) -> Text?) {
 
   hints("f fit|c section|r range|z step|u undo|s save|p print|? help|q quit")
   if app.shows_help { help() }
-  if app.asked_exit is not none {
+  if app.asks_to_overwrite {
+    ui.dialog("changed", "The file has changed. Overwrite it?", () => {
+      ui.text("Something else has written to it. Your design isn't saved yet.")
+      hints("o overwrite|Esc or any other key leaves it")
+    })
+  } else if app.asked_exit is not none {
     ui.dialog("unsaved", "Save your changes before leaving?", () => {
       hints("s save|d discard them|Esc stay")
     })
   }
 
   ui.intercept_keys(event => {
-    :key(key, :plain) = event else return false
+    :key(key, mods) = event else return false
+    if mods is not :plain {
+      // This is "any other key" too. It's passed on, so that Ctrl-C still leaves.
+      if app.asks_to_overwrite { app.stay() }
+      return false
+    }
+
     keys.press(edit app, key, save)
     if app.exit is not none { ui.quit() }
     true

@@ -9,12 +9,18 @@ const down = "\x1b[B"
 const right = "\x1b[C"
 const left = "\x1b[D"
 
+fn pretend_to_save(_drawn: Design, _replaces: Replaces) -> SaveOutcome {
+  :saved(file.Seen.nothing())
+}
+
 // Returns the text on an 80 by 24 screen after these keys, with each run of spaces made into one.
 fn screen_after(keys: Str, opened: Design = Design.starter()) -> Text {
   var app = App.new(opened), session = ui.Session.new((80, 24))
   session.send_keys(keys)
-  frame =
-    session.render((edit provider) => with ui.View = edit provider { show(edit app, _ => none) })
+  frame = session.render((edit provider) => with ui.View = edit provider {
+    show(edit app, pretend_to_save)
+  })
+
   frame.text().words().list().join(" ")
 }
 
@@ -209,7 +215,7 @@ fn expect_sound_keys(opened: Design, bursts: [Burst], size: (Int, Int)) {
   for burst in bursts {
     session.send_keys(every_key[burst.key % every_key.size].repeat(burst.repeats + 1))
     _ = session.render((edit provider) => with ui.View = edit provider {
-      show(edit app, _ => none)
+      show(edit app, pretend_to_save)
     })
 
     expect app.design.flaw() is none and app.measured == measure.Measurements.of(app.design)
@@ -236,7 +242,9 @@ test "each screen can be drawn however small the terminal is" {
   size = (each(1, 20, 37, 52), each(1, 6, 9, 14))
   var app = App.new(), session = ui.Session.new(size)
   session.send_keys(each("", "c", "r", "?"))
-  frame =
-    session.render((edit provider) => with ui.View = edit provider { show(edit app, _ => none) })
+  frame = session.render((edit provider) => with ui.View = edit provider {
+    show(edit app, pretend_to_save)
+  })
+
   expect (frame.columns, frame.rows) == size
 }
