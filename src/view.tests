@@ -168,6 +168,17 @@ test "f still mends a thin wall, and still narrows such a cavity to a volume tha
   expect screen_after("f", drawn_into_the_neck(90_000)).contains("The cavity is fitted to 90 ml")
 }
 
+test "f mends the wall of an oval whose waist comes in between the cavity's points" {
+  var drawn = Design.starter()
+  drawn.bottle.outside.section = :oval
+  drawn.bottle.outside.outline = samples.exactly([(2500, 0), (2300, 3000), (2500, 6000)])
+  drawn.bottle.cavity = samples.exactly([(2100, 200), (2100, 5800)])
+  (before, after) = (screen_after("", drawn), screen_after("f", drawn))
+  expect after.contains("Capacity 45.40 ml") and after.contains("Thinnest wall 2.00 mm")
+  expect after.contains("╯ 8.60 ml short of 50 ml")
+  expect before.contains("Capacity 47.25 ml") and before.contains("Thinnest wall 1.20 mm")
+}
+
 // The shortest bore is 20 mm long, and holds 1,005 mm³.
 test "an excess is never shown as nothing" {
   var drawn = Design { ..samples.design_of(samples.straight(:round)), label: 1000, headspace: 0 }

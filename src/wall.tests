@@ -27,9 +27,20 @@ test "a sloping wall is measured straight through" {
   expect is_near(thinnest(shape).thickness, 3.0)
 }
 
-test "a notch in the outside is noticed between the cavity's points" {
-  shape = bottle_of(:round, [(25, 0), (21, 30), (25, 60)], [(20, 10), (20, 55)])
-  expect is_thinnest(shape, 1.0, 30.0)
+test "a notch in the outside is noticed between the cavity's points, in any section" {
+  (section, thickness) = each((Section.round, 1.0), (:oval, 0.5), (:square, 1.0))
+  shape = bottle_of(section, [(25, 0), (21, 30), (25, 60)], [(20, 10), (20, 55)])
+  expect is_thinnest(shape, thickness, 30.0)
+}
+
+// The neck is 30 mm across, and the cavity passes under its edge on a slope of three in four. A
+// square's corner is further out, so its slope is gentler.
+test "so is the corner where the neck meets the body" {
+  (section, ceiling, thickness, height) =
+    each((Section.round, 11, 3.2, 57.44), (:oval, 11, 3.2, 57.44), (:square, 9, 1.948, 58.279))
+  var shape = bottle_of(section, [(50, 0), (50, 60)], [(20, 10), (ceiling + 16, 47), (ceiling, 59)])
+  shape.outside.neck.radius = 1500
+  expect is_thinnest(shape, thickness, height)
 }
 
 test "a cavity that ends under the neck has no ledge over it, unless its corners stick out" {
