@@ -20,7 +20,9 @@ pub type SaveOutcome = saved(Seen) | changed_elsewhere | failed(Text)
 // Returns no design if there's no such file.
 pub fn load(path: Path) -> (Design?, Seen) {
   claim if succeeds and result.0 is some(opened) { opened.flaw() is none }
-  claim if succeeds { last read_if_there(from) returned held and from == path and result.1.contents == held }
+  claim if succeeds {
+    last read_if_there(from) returned held and from == path and result.1.contents == held
+  }
 
   contents = read_if_there(path) catch e {
     fail LoadError { message: "can't read the design: {e}" }
@@ -44,8 +46,12 @@ pub fn save(path: Path, drawn: Design, replaces: Replaces) -> SaveOutcome {
   claim never uses files except [files.read, io.save]
   claim io.save.calls.size <= 1
   claim before io.save(to, _, _) {
-    to == path and last read_if_there(from) returned held and from == path
-      and (held is none or replaces is :anything or (replaces is :only(seen) and held == seen.contents))
+    to == path
+      and last read_if_there(from) returned held
+      and from == path
+      and (held is none
+        or replaces is :anything
+        or (replaces is :only(seen) and held == seen.contents))
   }
 
   claim if result is :saved(seen) {
