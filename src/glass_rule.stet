@@ -29,7 +29,7 @@ spec fn needs_a_wall(shape: Bottle, inside: Place, beyond: Place) -> Bool {
     or (is_in_cavity(shape, inside) and beyond.up >= lip)
 }
 
-spec fn are_apart(a: Place, b: Place, wall: Int) -> Bool {
+pub spec fn are_apart(a: Place, b: Place, wall: Int) -> Bool {
   square(b.across - a.across) + square(b.forward - a.forward) + square(b.up - a.up) >= square(wall)
 }
 
@@ -47,7 +47,7 @@ spec fn is_in_cavity(shape: Bottle, place: Place) -> Bool {
   past_section(shape.outside, inner_edge(cavity[i - 1], cavity[i], place.up), place) <= 0
 }
 
-spec fn is_in_bore(shape: Bottle, place: Place) -> Bool {
+pub spec fn is_in_bore(shape: Bottle, place: Place) -> Bool {
   cavity = shape.cavity.points
   place.up >= cavity[cavity.size - 1].height
     and past_circle(shape.outside.neck.bore_radius, place) <= 0
@@ -69,11 +69,11 @@ spec fn is_beside_body(outside: Outside, place: Place) -> Bool {
 }
 
 // These two are below 0 inside the shape, 0 on it and above 0 outside it.
-spec fn past_circle(radius: Int, place: Place) -> Int {
+pub spec fn past_circle(radius: Int, place: Place) -> Int {
   square(place.across) + square(place.forward) - square(radius)
 }
 
-spec fn past_section(outside: Outside, half_width: Int, place: Place) -> Int {
+pub spec fn past_section(outside: Outside, half_width: Int, place: Place) -> Int {
   if outside.section is :square {
     return max(place.across.abs(), place.forward.abs()) - half_width
   }

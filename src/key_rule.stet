@@ -5,13 +5,15 @@ import ./design { Design }
 import ./fit_rule { fills_body, is_only_the_bore, is_snug }
 import ./glass_rule { has_wall_all_round }
 import ./outline { Outline }
+import ./thickness_rule { has_no_thin_wall }
 import ./units { shortfall_text }
 import ./wall { Wall }
 
-// Either the cavity is fitted, or nothing has changed because it was better than a fit. `thinnest`
-// is the wall that was shown before.
+// Either the cavity is fitted, or nothing has changed because it was better than a fit. Neither
+// leaves a wall under the minimum. `thinnest` is the wall that was shown before.
 pub spec fn is_answered(after: Design, notice: Notice, drawn: Design, thinnest: Wall) -> Bool {
-  loses_nothing(after, drawn, thinnest)
+  has_no_thin_wall(after.bottle, drawn.min_wall)
+    and loses_nothing(after, drawn, thinnest)
     and ((is_refitted(after, drawn) and is_told_truly(after, notice))
       or (after == drawn and is_rightly_left(drawn, notice, thinnest)))
 }
