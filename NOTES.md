@@ -5,8 +5,9 @@ None.
 
 ## Rules that must always hold
 1. Fitting the cavity never changes the outside of my bottle.
-2. After a fit, no wall is thinner than my minimum, measured straight through the glass in any
-   direction. That includes the base, a sloping shoulder and the narrow side of an oval.
+2. After f no wall is under my minimum, whether the cavity was fitted or left. It's measured straight
+   through the glass in any direction, which includes the base, a sloping shoulder and the narrow side
+   of an oval.
 3. After a fit, either the bottle holds the volume, or I'm told how much is missing. If my walls were
    thick enough, no more is missing than before.
 4. Every size in the range has exactly my neck.

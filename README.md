@@ -39,13 +39,17 @@ works out. That it's the bottle's true volume is only tested.
   and headspace.
 - Afterward the capacity is at least the label and its headspace, or else the notice is a warning that
   begins with exactly what's missing. Rounding that figure and drawing it are only tested.
-- If no wall was shown under the minimum, no more of the volume is missing afterward than before. To
-  that end, such a cavity is left as it is when a fit would fall shorter. Measuring its walls is only
-  tested, and the next three rules are about every other case.
-- No empty place in the cavity or the bore is nearer than the minimum wall to any place outside the
-  bottle, in any direction and for each cross section. That covers the base, the sides, the top, the
-  neck, its root and the lip over the cavity. The places are those on a grid of 0.01 mm
-  (src/glass_rule.stet).
+- Afterward no wall is under the minimum, whether the cavity was fitted or left. That is, no empty place
+  in the cavity or the bore is nearer than the minimum to any place outside the bottle, in any direction
+  and for each cross section. That covers the base, the sides, the top, the neck, its root and the lip,
+  except that within the bore's circle the way up is open. The places are those on a grid of 0.01 mm
+  (src/thickness_rule.stet). None of this rests on the thinnest wall that's shown.
+- If the cavity had good walls, no more of the volume is missing afterward than before. To that end,
+  such a cavity is left as it is when a fit would fall shorter. Its walls are good if the outlines keep
+  the minimum with no rounding (src/gauge_rule.stet), and none was shown under it. That a good wall isn't
+  shown as too thin is only tested. The next three rules are about a cavity that was fitted.
+- A fitted cavity keeps the minimum wall even with each surface rounded toward the other, and all of it
+  stays that far below the lip (src/glass_rule.stet).
 - A fit only falls short with a cavity that runs from one minimum wall above the base to one below the
   top, and that's within 0.08 mm of the widest that the wall rule allows at every height
   (src/fit_rule.stet). That rule doesn't count 0.02 mm of any distance up or down. The proof leaves
@@ -63,7 +67,7 @@ works out. That it's the bottle's true volume is only tested.
 **The range** (src/range.stet)
 - It has one bottle for each of its labels. Each is a possible bottle, with exactly the design's neck
   and cross section. The design's own size is exactly as it was drawn.
-- Each other size keeps the minimum wall as above, and holds no more than a fit has to. It holds its
+- Each other size keeps the minimum wall as a fit does, and holds no more than a fit has to. It holds its
   label and headspace, unless its body has come within 0.05 mm of the 500 mm limit, and its cavity
   fills that body as above.
 - The first warning of a size that's short begins with exactly what's missing, and that of a derived
@@ -85,8 +89,8 @@ works out. That it's the bottle's true volume is only tested.
 - q and p only leave changes unsaved after a d in answer to the question (src/keys.stet). That a save
   really writes the design is only tested, and Ctrl-C doesn't ask.
 
-Apart from the search for a cavity, these are about calls that finish. That measuring, scaling and
-drawing finish without a panic is only tested.
+Apart from the search for a cavity, these are about calls that finish. That measuring, checking walls,
+scaling and drawing finish without a panic is only tested.
 
 ## What's only tested
 The generated designs are both of a hand's size and out to every limit in NOTES.md, with up to ten
@@ -98,6 +102,8 @@ points on an outline as drawn. One script prints the largest bottle, with 1,000.
 - The thinnest wall that's shown, against worked examples, and on generated designs by looking for a
   shorter way through the glass. It shares no code with the fit, so the tests also use it to measure
   generated fits again, and to see that the largest cavity comes within 0.13 mm of the minimum wall.
+  It also has to agree with the exact check that f makes (src/gauge.tests), on generated designs and on
+  ones whose outside comes in between two of the cavity's points, in each cross section.
 - That a fit overshoots by less than a layer 0.05 mm thick.
 - That a fitted cavity follows the drawn one, and that a derived body is in proportion and no larger
   than it has to be, against worked examples.

@@ -2,6 +2,7 @@
 import ./design { Design, Flaw, Label }
 import ./file { Replaces, SaveOutcome, Seen }
 import ./fit
+import ./gauge
 import ./measure { Measurements }
 import ./key_rule { is_answered }
 import ./outline { Point }
@@ -10,6 +11,7 @@ import ./readout
 import ./section_rule { is_next_section }
 import ./settings { Setting }
 import ./shaping { Surface, outline_of }
+import ./thickness_rule
 import ./units { Step }
 
 const own_size_is_fixed = "That's the design's own size. Its label is in the settings."
@@ -147,7 +149,11 @@ pub fn App.fit_cavity(edit self) {
 
   // A cavity that's drawn by hand can hold more than a fit's largest, as by using the neck's root.
   (had, reached) = (@design.bottle.capacity(), fitted.bottle.capacity())
-  if outcome is :short(_) and had > reached and not @measured.thinnest.is_under(@design.min_wall) {
+  if outcome is :short(_)
+      and had > reached
+      and not @measured.thinnest.is_under(@design.min_wall)
+      and gauge.passes(@design.bottle, @design.min_wall) {
+    proof thickness_rule.good_walls_are_thick(@design.bottle, @design.min_wall)
     @notice = Notice {
       text: readout.left_text(@design, reached),
       is_warning: had < @design.needed_capacity(),
@@ -156,6 +162,7 @@ pub fn App.fit_cavity(edit self) {
     return
   }
 
+  proof thickness_rule.fitted_walls_are_thick(fitted.bottle, fitted.min_wall)
   @change_to(fitted)
   @notice = Notice {
     text: readout.outcome_text(@design, outcome),

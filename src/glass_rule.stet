@@ -22,7 +22,7 @@ pub spec fn has_wall_all_round(shape: Bottle, wall: Int) -> Bool {
 }
 
 // The bore opens at the lip, so it's only the cavity that has to stay clear of what's above that.
-spec fn needs_a_wall(shape: Bottle, inside: Place, beyond: Place) -> Bool {
+pub spec fn needs_a_wall(shape: Bottle, inside: Place, beyond: Place) -> Bool {
   outer = shape.outside.outline.points
   lip = outer[outer.size - 1].height + shape.outside.neck.height
   (is_hollow(shape, inside) and is_outside(shape.outside, beyond))
@@ -33,7 +33,7 @@ pub spec fn are_apart(a: Place, b: Place, wall: Int) -> Bool {
   square(b.across - a.across) + square(b.forward - a.forward) + square(b.up - a.up) >= square(wall)
 }
 
-spec fn square(n: Int) -> Int { n * n }
+pub spec fn square(n: Int) -> Int { n * n }
 
 // The inner surface counts as hollow, and the outer one as outside.
 spec fn is_hollow(shape: Bottle, place: Place) -> Bool {
@@ -129,7 +129,7 @@ proof fn places_are_apart(shape: Bottle, wall: Int, inside: Place, beyond: Place
   }
 }
 
-proof fn bore_is_apart(bore: Int, neck: Int, inside: Place, beyond: Place, wall: Int) {
+pub proof fn bore_is_apart(bore: Int, neck: Int, inside: Place, beyond: Place, wall: Int) {
   require 0 <= bore,
     0 <= wall <= neck - bore,
     past_circle(bore, inside) <= 0,
@@ -146,7 +146,7 @@ proof fn bore_is_apart(bore: Int, neck: Int, inside: Place, beyond: Place, wall:
   )
 }
 
-proof fn section_holds_neck(outside: Outside, half_width: Int, place: Place) {
+pub proof fn section_holds_neck(outside: Outside, half_width: Int, place: Place) {
   require half_width * depth_of(outside) >= outside.neck.radius * 100,
     past_section(outside, half_width, place) >= 0
   claim past_circle(outside.neck.radius, place) >= 0
@@ -171,8 +171,22 @@ proof fn sections_are_apart(
   require past_section(outside, inner, inside) <= 0, past_section(outside, outer, beyond) >= 0
   claim are_apart(inside, beyond, wall)
 
-  (across, forward, up) =
-    (beyond.across - inside.across, beyond.forward - inside.forward, beyond.up - inside.up)
+  narrow_side_is_nearest(outside, inner, outer, inside, beyond)
+}
+
+pub proof fn narrow_side_is_nearest(
+  outside: Outside,
+  inner: Int,
+  outer: Int,
+  inside: Place,
+  beyond: Place,
+) {
+  require 0 <= inner <= outer
+  require past_section(outside, inner, inside) <= 0, past_section(outside, outer, beyond) >= 0
+  claim 10_000 * (square(beyond.across - inside.across) + square(beyond.forward - inside.forward))
+    >= square((outer - inner) * depth_of(outside))
+
+  (across, forward) = (beyond.across - inside.across, beyond.forward - inside.forward)
   depth = depth_of(outside)
   if outside.section is :square {
     squares_grow(outer - inner, if beyond.across.abs() >= outer { across } else { forward })
@@ -207,7 +221,7 @@ proof fn circles_are_apart(x: Int, y: Int, u: Int, v: Int, radius: Int, gap: Int
   }
 }
 
-proof fn squares_grow(small: Int, large: Int) {
+pub proof fn squares_grow(small: Int, large: Int) {
   require 0 <= small <= large.abs()
   claim square(small) <= square(large)
 }
@@ -217,7 +231,7 @@ proof fn roots_grow(small: Int, large: Int) {
   claim small <= large
 }
 
-proof fn flattening_shortens(length: Int, depth: Int) {
+pub proof fn flattening_shortens(length: Int, depth: Int) {
   require 0 <= depth <= 100
   claim square(length * depth) <= 10_000 * square(length)
 }

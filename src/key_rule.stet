@@ -3,6 +3,7 @@ import ./app { Notice }
 import ./bottle { Bottle }
 import ./design { Design }
 import ./fit_rule { fills_body, is_only_the_bore, is_snug }
+import ./gauge_rule { has_good_walls }
 import ./glass_rule { has_wall_all_round }
 import ./outline { Outline }
 import ./thickness_rule { has_no_thin_wall }
@@ -24,10 +25,12 @@ spec fn is_refitted(fitted: Design, drawn: Design) -> Bool {
     and has_wall_all_round(fitted.bottle, drawn.min_wall)
 }
 
-// A bottle with no wall shown under the minimum is left no shorter of its volume than it was.
+// A bottle with good walls, none of them shown under the minimum, is left no shorter of its volume
+// than it was.
 spec fn loses_nothing(fitted: Design, drawn: Design, thinnest: Wall) -> Bool {
   needed = (drawn.label * (100 + drawn.headspace)).ceil_div(100)
   thinnest.is_under(drawn.min_wall)
+    or not has_good_walls(drawn.bottle, drawn.min_wall)
     or fitted.bottle.capacity() >= min(drawn.bottle.capacity(), needed)
 }
 

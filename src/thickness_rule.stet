@@ -2,11 +2,17 @@
 //
 // glass_rule.stet rounds each surface toward the other, and keeps the whole cavity away from the
 // lip. A fit has that much to spare, but a drawn cavity with just the minimum wall needn't.
+part proofs/thickness
+
 import ./bottle { Bottle, Outside }
-import ./bottle_rule { exact_edge }
-import ./glass_rule { Place, are_apart, is_in_bore, past_circle, past_section }
+import ./bottle_rule { could_exist, exact_edge }
+import ./gauge_rule { clears_side, clears_top, has_good_walls, roots_fit, squared_reach }
+import ./glass_rule {
+  Place, are_apart, has_wall_all_round, is_in_bore, past_circle, past_section, square,
+}
 import ./lines { line_at, spans }
 import ./outline { Point }
+import ./wall_rule { depth_of, inner_edge, outer_edge }
 
 pub spec fn has_no_thin_wall(shape: Bottle, wall: Int) -> Bool {
   opaque
@@ -40,12 +46,15 @@ spec fn is_outside(outside: Outside, place: Place) -> Bool {
     or (place.up >= outer[outer.size - 1].height and past_circle(outside.neck.radius, place) >= 0)
 }
 
-// Below 0 inside the outline, 0 on it and above 0 outside it. Everything is multiplied by the
-// line's height, so that nothing is rounded.
+// Below 0 inside the outline, 0 on it and above 0 outside it.
 spec fn past_outline(outside: Outside, points: [Point], place: Place) -> Int {
   if not spans(points, place.up) { return 0 }
   i = line_at(points, place.up)
-  (low, high) = (points[i - 1], points[i])
+  past_line(outside, points[i - 1], points[i], place)
+}
+
+// Everything is multiplied by the line's height, so that nothing is rounded.
+spec fn past_line(outside: Outside, low: Point, high: Point, place: Place) -> Int {
   past_section(outside, exact_edge(low, high, place.up), times(place, high.height - low.height))
 }
 

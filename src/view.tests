@@ -162,6 +162,16 @@ test "f doesn't add to the shortfall of a cavity that keeps the minimum wall" {
   expect screen.contains("0.38 ml short of 95 ml") and not screen.contains("at most")
 }
 
+// A fit gives up a little on a slope. This one is three in four, and its wall is exactly 3 mm.
+test "nor of one whose sloping wall is exactly the minimum" {
+  shape =
+    samples.bottle_of(each(bottle.Section.round, :square), [(50, 0), (10, 30)], [(41, 3), (9, 27)])
+  drawn = Design { ..samples.design_of(shape), label: 200_000, min_wall: 300 }
+  screen = screen_after("f", drawn)
+  expect screen.contains("Thinnest wall 3.00 mm")
+    and screen.contains("The cavity is left as it is.")
+}
+
 test "f still mends a thin wall, and still narrows such a cavity to a volume that fits" {
   thin = screen_after("f", Design { ..drawn_into_the_neck(94_500), min_wall: 201 })
   expect thin.contains("ml short of 94.5 ml") and thin.contains("Thinnest wall 2.01 mm")
