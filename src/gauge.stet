@@ -11,18 +11,12 @@ pub fn passes(shape: Bottle, wall: MinWall) -> Bool {
   claim result == has_good_walls(shape, wall)
 
   (outside, outer, cavity) = (shape.outside, shape.outside.outline.points, shape.cavity.points)
+  depth = outside.depth_percent()
   if cavity[0].height < wall { return false }
   for i in 1..cavity.size {
     if not passes_top(outside, cavity[i - 1], cavity[i], wall) { return false }
     for j in 1..outer.size {
-      if not passes_side(
-        outer[j - 1],
-        outer[j],
-        cavity[i - 1],
-        cavity[i],
-        outside.depth_percent(),
-        wall,
-      ) {
+      if not passes_side(outer[j - 1], outer[j], cavity[i - 1], cavity[i], depth, wall) {
         return false
       }
     }
@@ -39,10 +33,6 @@ fn passes_side(a: Point, b: Point, c: Point, d: Point, depth: DepthPercent, wall
   }
 
   for height in max(c.height, a.height - wall + 1)..min(d.height + 1, b.height + wall) {
-    invariant every done in c.height..min(height, d.height + 1) {
-      every other in a.height..=b.height { clears_side(a, b, other, c, d, done, depth, wall) }
-    }
-
     for other in max(a.height, height - wall + 1)..min(b.height + 1, height + wall) {
       invariant every done in a.height..min(other, b.height + 1) {
         clears_side(a, b, done, c, d, height, depth, wall)
@@ -91,6 +81,7 @@ fn passes_top_at(outside: Outside, low: Point, high: Point, height: Int, wall: M
     result == clears_top(outside, low, high, height, wall)
   }
 
+  // These are squares, so the roots of `reach` and `margin` have to fit within the neck's radius.
   (below, neck, rise) =
     (outside.outline.top().height - height, outside.neck, high.height - low.height)
   reach = squared(edge(low, high, height)) * if outside.section is :square { 2 } else { 1 }

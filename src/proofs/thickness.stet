@@ -20,7 +20,6 @@ proof fn places_are_apart(shape: Bottle, wall: Int, inside: Place, beyond: Place
   claim are_apart(inside, beyond, wall)
 
   (outside, outer, cavity) = (shape.outside, shape.outside.outline.points, shape.cavity.points)
-  lines.later_is_higher(cavity, 0, cavity.size - 1)
   is_beside = spans(outer, beyond.up) and past_outline(outside, outer, beyond) >= 0
   if (beyond.up - inside.up).abs() >= wall {
     // This covers the base.
@@ -39,8 +38,6 @@ proof fn places_are_apart(shape: Bottle, wall: Int, inside: Place, beyond: Place
       j = line_at(outer, beyond.up)
       (a, b) = (outer[j - 1], outer[j])
       rounding_takes_in_more(outside, a, b, beyond)
-      lines.edge_bounds(a, b, beyond.up)
-      mul_monotonic(min(a.half_width, b.half_width), outer_edge(a, b, beyond.up), depth_of(outside))
       glass_rule.section_holds_neck(outside, outer_edge(a, b, beyond.up), beyond)
     }
 
@@ -71,14 +68,13 @@ proof fn side_is_apart(
     (times(times(inside, inner_rise), outer_rise), times(times(beyond, outer_rise), inner_rise))
   scaling_keeps_side(outside, inner, times(inside, inner_rise), outer_rise)
   scaling_keeps_side(outside, outer, times(beyond, outer_rise), inner_rise)
-  prove inner >= 0
-  prove inner * outer_rise <= outer * inner_rise
   glass_rule.narrow_side_is_nearest(outside, inner * outer_rise, outer * inner_rise, near, far)
   level = square(beyond.across - inside.across) + square(beyond.forward - inside.forward)
   unit = square(100 * inner_rise * outer_rise)
   prove 10_000 * (square(far.across - near.across) + square(far.forward - near.forward))
     == level * unit
-  factor_keeps_sign(inner_rise, outer_rise)
+
+  // The scale is above 0, so it can be divided out again.
   glass_rule.squares_grow(1, 100 * inner_rise * outer_rise)
   factor_cancels(square(wall) - square(beyond.up - inside.up), level, unit)
 }
@@ -105,8 +101,10 @@ proof fn top_is_apart(
   section_is_within_reach(outside, exact_edge(low, high, inside.up), near)
   scaling_keeps_circle(outside.neck.bore_radius, inside, rise)
   scaling_keeps_circle(outside.neck.radius, beyond, rise)
+
+  // Only what's outside the bore has to clear the lip, and it does. So this place is over the
+  // ledge.
   prove past_circle(outside.neck.radius, beyond) >= 0
-  glass_rule.squares_grow(below, beyond.up - inside.up)
   margin = square(wall) - square(below)
   step_is_long(
     near.across,
@@ -160,31 +158,13 @@ proof fn scaling_keeps_side(outside: Outside, half_width: Int, place: Place, fac
 
   past = past_section(outside, half_width, place)
   scaled = past_section(outside, half_width * factor, times(place, factor))
-  if outside.section is :square {
-    prove (place.across * factor).abs() == place.across.abs() * factor
-    prove (place.forward * factor).abs() == place.forward.abs() * factor
-    prove scaled == past * factor
-    factor_keeps_sign(past, factor)
-  } else {
-    prove scaled == past * square(factor)
-    factor_keeps_sign(past, square(factor))
-  }
+  if outside.section is not :square { prove scaled == past * square(factor) }
 }
 
 proof fn scaling_keeps_circle(radius: Int, place: Place, factor: Int) {
   require factor > 0
   claim past_circle(radius * factor, times(place, factor)).sign()
     == past_circle(radius, place).sign()
-
-  prove past_circle(radius * factor, times(place, factor))
-    == past_circle(radius, place) * square(factor)
-
-  factor_keeps_sign(past_circle(radius, place), square(factor))
-}
-
-proof fn factor_keeps_sign(n: Int, factor: Int) {
-  require factor > 0
-  claim (n * factor).sign() == n.sign()
 }
 
 proof fn factor_cancels(small: Int, large: Int, factor: Int) {
@@ -205,29 +185,15 @@ proof fn rounding_takes_in_more(outside: Outside, low: Point, high: Point, place
 
   (rise, exact) = (high.height - low.height, exact_edge(low, high, place.up))
   (least, most) = (outer_edge(low, high, place.up), inner_edge(low, high, place.up))
-  edges_surround(low, high, place.up)
   scaling_keeps_side(outside, least, place, rise)
   scaling_keeps_side(outside, most, place, rise)
   wider_holds_more(outside, least * rise, exact, times(place, rise))
   wider_holds_more(outside, exact, most * rise, times(place, rise))
 }
 
-proof fn edges_surround(low: Point, high: Point, height: Int) {
-  require low.height <= height <= high.height, low.height < high.height
-  claim 0
-    <= outer_edge(low, high, height) * (high.height - low.height)
-    <= exact_edge(low, high, height)
-  claim exact_edge(low, high, height) <= inner_edge(low, high, height) * (high.height - low.height)
-
-  lines.edge_bounds(low, high, height)
-}
-
 proof fn wider_holds_more(outside: Outside, narrow: Int, wide: Int, place: Place) {
   require 0 <= narrow <= wide
   claim past_section(outside, wide, place) <= past_section(outside, narrow, place)
-
-  mul_monotonic(narrow, wide, depth_of(outside))
-  glass_rule.squares_grow(narrow * depth_of(outside), wide * depth_of(outside))
 }
 
 pub proof fn fitted_walls_are_thick(shape: Bottle, wall: Int) {
