@@ -74,10 +74,13 @@ works out. That it's the bottle's true volume is only tested.
   size whose bore holds too much with the excess (src/range_rule.stet). Showing them is only tested.
 
 **Saving** (src/file.stet, src/keys.stet)
-- Only a save writes a file, and only just after reading it. Unless o has answered the question, it only
-  writes if the file was missing, or held exactly the bytes that the program remembers. Opening and
-  saving each report the bytes that they read or wrote. That the program then remembers those, and that
-  it asks the question, are only tested.
+- Only a save writes a file, and only just after reading it. Unless it's told to overwrite, it only writes
+  if the file was missing, or held exactly the bytes that it was told to expect. Opening and saving each
+  report the bytes that they read or wrote.
+- No key but o, in answer to the question, asks for an overwrite. Any other save expects the bytes that
+  the program remembers.
+- What joins those two is only tested: that the request reaches the file as it was made, that the
+  program remembers the bytes that were reported, and that the question is shown.
 
 **Every key and every file** (src/app.stet, src/bottle_rule.stet)
 - The design that's being edited or printed is always a possible bottle, after undo and redo too: its
