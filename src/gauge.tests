@@ -64,12 +64,12 @@ fn Waisted.bottle(self, section: Section, depth: DepthPercent) -> Bottle {
   shape.outside.neck = Neck { radius: 1200, bore_radius: 100, height: 1200 }
   shape.cavity = exactly([
     (6000 + 4 * Int(@bottom), 1200),
-    (6500, 6000 + 2 * Int(@shoulder)),
-    (100 + 2 * Int(@ceiling), 7999 - 2 * Int(@lid)),
+    (6500, 2500 + 2 * Int(@shoulder)),
+    (100 + 2 * Int(@ceiling), 3999 - 2 * Int(@lid)),
   ])
-  height = 2000 + 12 * Int(@waist_height)
+  height = 1300 + 4 * Int(@waist_height)
   waist = shape.cavity.half_width_at(height) + 1 + 4 * Int(@waist_spare)
-  shape.outside.outline = exactly([(10_000, 0), (waist, height), (10_000, 5900), (10_000, 8000)])
+  shape.outside.outline = exactly([(10_000, 0), (waist, height), (10_000, 2400), (10_000, 4000)])
   shape
 }
 
