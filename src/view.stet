@@ -13,6 +13,7 @@ import ./settings { Setting }
 import ./units { label_text, length_text, volume_text }
 
 const side_columns = 34
+const border_rows = 2
 const warning = Style { color: :red, bold: true }
 const success = Style { color: :green }
 
@@ -107,7 +108,7 @@ fn point_status(app: App) -> Text {
   "Point {app.index + 1} of {app.points().size}: {place}. Step {length_text(app.step.length)} mm."
 }
 
-// This repeats the setting, since a short screen has no room for the whole list.
+// This repeats the setting, since a very short screen has no room for the list.
 fn setting_status(app: App) -> Text {
   setting = "{app.setting.title}: {app.setting.value_text(app.design)}"
   needed = volume_text(app.design.needed_capacity())
@@ -137,16 +138,29 @@ fn hints(line: Str) {
   }))
 }
 
+// If there isn't room for them all, the list scrolls as far as the chosen one.
 fn setting_list(app: App) {
-  ui.panel("Settings", height: :fill, border_style: border(app, :settings), () => {
-    for setting in Setting.all {
-      is_selected = app.focus is :settings and setting == app.setting
-      is_unused = setting is :oval_depth and app.design.bottle.outside.section is not :oval
-      value = setting.value_text(app.design)
-      shown = if is_selected { "◂ {value} ▸" } else { value }
-      titled(setting.title, shown, Style { reverse: is_selected, dim: is_unused })
+  ui.with_size((_, rows) => {
+    count = (rows - border_rows).clamp(1, Setting.all.size)
+    first = max(Int(app.setting) + 1 - count, 0)
+    title = if count == Setting.all.size {
+      "Settings"
+    } else {
+      "Settings, {first + 1} to {first + count} of {Setting.all.size}"
     }
+
+    ui.panel(title, height: :fill, border_style: border(app, :settings), () => {
+      for setting in Setting.all[first..first + count] { setting_row(app, setting) }
+    })
   })
+}
+
+fn setting_row(app: App, setting: Setting) {
+  is_selected = app.focus is :settings and setting == app.setting
+  is_unused = setting is :oval_depth and app.design.bottle.outside.section is not :oval
+  value = setting.value_text(app.design)
+  shown = if is_selected { "◂ {value} ▸" } else { value }
+  titled(setting.title, shown, Style { reverse: is_selected, dim: is_unused })
 }
 
 fn measurements(app: App) {

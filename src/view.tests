@@ -1,4 +1,5 @@
 // A Session runs the view with no terminal.
+import extra/tui { Frame }
 import ./bottle
 import ./extremes { Extreme }
 import ./measure
@@ -13,16 +14,23 @@ fn pretend_to_save(_drawn: Design, _replaces: Replaces) -> SaveOutcome {
   :saved(file.Seen.nothing())
 }
 
-// Returns the text on an 80 by 24 screen after these keys, with each run of spaces made into one.
-fn screen_after(keys: Str, opened: Design = Design.starter()) -> Text {
-  var app = App.new(opened), session = ui.Session.new((80, 24))
+fn frame_after(keys: Str, opened: Design, rows: Int = 24) -> Frame {
+  var app = App.new(opened), session = ui.Session.new((80, rows))
   session.send_keys(keys)
-  frame = session.render((edit provider) => with ui.View = edit provider {
+  session.render((edit provider) => with ui.View = edit provider {
     show(edit app, pretend_to_save)
   })
-
-  frame.text().words().list().join(" ")
 }
+
+fn single_spaced(text: Str) -> Text { text.words().list().join(" ") }
+
+// Returns the text on an 80 by 24 screen after these keys, with each run of spaces made into one.
+fn screen_after(keys: Str, opened: Design = Design.starter()) -> Text {
+  single_spaced(frame_after(keys, opened).text())
+}
+
+// The keys that go from the outer outline and the first setting to this one.
+fn choosing(setting: Setting) -> Text { "\t\t{down.repeat(Int(setting))}" }
 
 test "the screen shows the measurements" {
   screen = screen_after("")
@@ -106,6 +114,19 @@ test "a wide neck doesn't make c move the first design's shoulder" {
   expect screen.contains("Neck diameter ◂ 20.00 mm ▸") and screen.contains("Cross section square")
   expect screen.contains(passed_over(72))
   expect screen_after("{keys}\t").contains("Point 5 of 5: 14.00 mm from the axis")
+}
+
+test "the chosen setting stays in view" {
+  (setting, drawn) = (each(Setting.all), Design.starter())
+  frame = frame_after(choosing(setting), drawn, rows: each(18, 24, 40))
+  expect single_spaced(ui.highlighted_text(frame))
+    == "{setting.title} ◂ {setting.value_text(drawn)} ▸"
+}
+
+test "the title says which settings are shown, unless they all are" {
+  keys = choosing(:min_wall)
+  expect frame_after(keys, Design.starter(), rows: 18).text().contains("Settings, 3 to 5 of ")
+  expect frame_after(keys, Design.starter(), rows: 40).text().contains("Settings ─")
 }
 
 test "a label that's more than the bottle holds spills" {
