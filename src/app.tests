@@ -74,6 +74,8 @@ test "each setting goes up by a step and comes back" {
     :neck_diameter => "15.50 mm"
     :bore_diameter => "8.50 mm"
     :neck_height => "12.50 mm"
+    :cap_weight => "5 g"
+    :cap_height => "20.50 mm"
   }
 
   app.adjust(setting, -1)
@@ -86,6 +88,18 @@ test "a setting stops at its limit, and the minimum wall at the neck's" {
   expect app.notice?.text == Setting.label.limits
   app.adjust(:min_wall, 4)
   expect is_refused(app, :neck_wall_too_thin) and app.design == Design.starter()
+}
+
+test "the cap's weight goes by 5, 0.5 or 50 g, up to 500" {
+  var app = App.new()
+  for weight in ["5 g", "5.5 g", "55.5 g"] {
+    app.adjust(:cap_weight, 1)
+    expect Setting.cap_weight.value_text(app.design) == weight
+    app.next_step()
+  }
+
+  app.adjust(:cap_weight, 89)
+  expect app.notice?.text == Setting.cap_weight.limits
 }
 
 test "a flatter oval widens the shoulder that the neck stands on, and says so" {

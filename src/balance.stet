@@ -5,6 +5,7 @@
 // Angles are in radians until the last step.
 import math { pi }
 import ./bottle { Bottle, glass_density }
+import ./cap { Cap }
 import ./search
 import ./solid { Cut, Heading, Solid }
 import ./units { Volume, in_mm }
@@ -27,45 +28,51 @@ data Fall { turn: F64, lean: F64 }
 // A place in the upright bottle. `out` is measured from the axis, in the direction of the lean.
 data Place { out: F64, up: F64 }
 
-// An amount of glass or liquid, and the sums of its parts' places, each weighted by its amount.
+// An amount of solid or liquid, and the sums of its parts' places, each weighted by its amount.
 data Moments { amount: F64 = 0.0, out: F64 = 0.0, up: F64 = 0.0 }
 
 // A slice of the hollow, with upright sides that are `reach` from the axis on the lean's heading.
 data Slab { cut: Cut, bottom: F64, top: F64, reach: F64, area: F64 }
 
-// `liquid` is in cubic millimetres, and `glass` in grams.
-data Load { toward: Heading, glass: Moments, slices: List<Slab>, liquid: F64 }
+// `liquid` is in cubic millimetres. `rigid` is the glass and the cap, in grams.
+data Load { toward: Heading, rigid: Moments, slices: List<Slab>, liquid: F64 }
 
 // Returns the lean, in degrees, past which the bottle falls with this much perfume in it. It's 90
 // for a bottle that would get up even from its side. What spills doesn't count.
-pub fn tipping_angle(shape: Bottle, liquid: Volume) -> F64 {
+pub fn tipping_angle(shape: Bottle, liquid: Volume, cap: Cap = Cap {}) -> F64 {
   require liquid >= 0
 
-  var easiest = Fall { turn: 0.0, lean: angle_toward(Heading(0.0), shape, liquid, pi / 2.0) }
+  var rigid = glass_of(shape)
+  rigid.amount += cap.grams()
+  rigid.up += cap.grams() * cap.centre_on(shape.outside)
+
+  var easiest = Fall { turn: 0.0, lean: angle_toward(Heading(0.0), shape, rigid, liquid, pi / 2.0) }
   if liquid == 0 or shape.outside.section is :round { return easiest.lean.to_degrees() }
 
   var step = pi / 2.0 / F64(heading_count)
-  for i in 1..=heading_count { easiest.try_turn(F64(i) * step, shape, liquid) }
+  for i in 1..=heading_count { easiest.try_turn(F64(i) * step, shape, rigid, liquid) }
   for _ in 0..heading_halvings {
     step /= 2.0
-    for turn in [easiest.turn - step, easiest.turn + step] { easiest.try_turn(turn, shape, liquid) }
+    for turn in [easiest.turn - step, easiest.turn + step] {
+      easiest.try_turn(turn, shape, rigid, liquid)
+    }
   }
 
   easiest.lean.to_degrees()
 }
 
 // Becomes the fall on this heading, if that comes sooner.
-fn Fall.try_turn(edit self, turn: F64, shape: Bottle, liquid: Volume) {
-  lean = angle_toward(Heading(turn), shape, liquid, @lean)
+fn Fall.try_turn(edit self, turn: F64, shape: Bottle, rigid: Moments, liquid: Volume) {
+  lean = angle_toward(Heading(turn), shape, rigid, liquid, @lean)
   if lean < @lean { self = Fall { turn, lean } }
 }
 
 // Returns `limit` if the bottle still comes back from that lean.
-fn angle_toward(toward: Heading, shape: Bottle, liquid: Volume, limit: F64) -> F64 {
+fn angle_toward(toward: Heading, shape: Bottle, rigid: Moments, liquid: Volume, limit: F64) -> F64 {
   hollow = shape.hollow()
   load = Load {
     toward,
-    glass: glass_of(shape),
+    rigid,
     slices: slices_of(hollow, toward),
     liquid: min(F64(liquid), hollow.volume()),
   }
@@ -102,9 +109,9 @@ fn landing_angle(pivot: Place, edge: Place) -> F64 {
 // Returns whether the centre of mass has passed over the pivot.
 fn Load.falls_over(self, pivot: Place, lean: F64) -> Bool {
   perfume = @liquid_at(lean)
-  weight = @glass.amount + perfume.amount * perfume_density
+  weight = @rigid.amount + perfume.amount * perfume_density
   out = perfume.out * perfume_density / weight
-  up = (@glass.up + perfume.up * perfume_density) / weight
+  up = (@rigid.up + perfume.up * perfume_density) / weight
   (out - pivot.out) * lean.cos() + (up - pivot.up) * lean.sin() > 0.0
 }
 

@@ -7,6 +7,12 @@ test "an empty bottle falls when its centre of mass passes over the edge of its 
   expect is_near(tipping_angle(straight(:square), 0), F64(25).atan2(28.3076).to_degrees())
 }
 
+// 100 g at 85 mm and 198.142 g at 28.3076 mm are centred 47.3228 mm up.
+test "a cap's weight acts half its height above the lip" {
+  cap = Cap { weight: 100_000, height: 3000 }
+  expect is_near(tipping_angle(straight(:square), 0, cap), F64(25).atan2(47.3228).to_degrees())
+}
+
 // 61.84 g of perfume, centred at 32.81 mm, joins the 198.14 g of glass.
 test "a liquid that fills the bottle can't move, and only raises the centre of mass" {
   full = straight(:square)

@@ -3,6 +3,7 @@
 import json { Json }
 import ./bottle { Bottle, Outside }
 import ./bottle_rule { could_exist, is_clearly_enclosed, is_open, is_sound }
+import ./cap { Cap }
 import ./units { Volume, ml, mm }
 
 pub const min_label = 1 * ml
@@ -25,6 +26,7 @@ pub data Design {
   min_wall: MinWall,
   // The labels of the bottles to derive from this one, in any order.
   sizes: List<Label>,
+  cap: Cap = Cap {},
 }
 
 pub Design is Json { is_saved = true }

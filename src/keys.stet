@@ -11,7 +11,7 @@ pub const help: List<(Text, Text)> = [
   ("← ↑ ↓ →  h k j l", "move the point, or choose and change a row"),
   ("Space ]  [", "select the point above, or below"),
   ("a  x", "add or remove a point, or a size in the range"),
-  ("z", "step by 1, 0.1 or 5 mm, and 5, 0.5 or 50 ml"),
+  ("z", "step by 1, 0.1 or 5 mm, and 5, 0.5 or 50 ml or g"),
   ("c", "round, oval or square cross section"),
   ("f", "fit the cavity to the label and its headspace"),
   ("r", "show the range of sizes, or go back"),

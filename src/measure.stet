@@ -28,8 +28,8 @@ pub fn Measurements.of(drawn: Design) -> Measurements {
     capacity: bottle.capacity(),
     fill: fill(bottle, label),
     glass_weight: bottle.glass_weight(),
-    tips_filled: tipping_angle(bottle, label),
-    tips_empty: tipping_angle(bottle, 0),
+    tips_filled: tipping_angle(bottle, label, drawn.cap),
+    tips_empty: tipping_angle(bottle, 0, drawn.cap),
     thinnest: wall.thinnest(bottle),
   }
 }

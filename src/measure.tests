@@ -1,4 +1,5 @@
 import ./bottle { Neck, Outside, Section }
+import ./cap { Cap }
 import ./extremes { Extreme, each_limit }
 import ./fit
 import ./model { Lean }
@@ -59,15 +60,19 @@ const angle_tolerance = 0.1
 
 // The model has to come back from each lean short of the angle, whichever way it's leaned, and has
 // to fall from one just past it.
-fn expect_true_angle(shape: Bottle, liquid: Volume, angle: F64) {
+fn expect_true_angle(drawn: Design, liquid: Volume, angle: F64) {
+  (shape, cap) = (drawn.bottle, drawn.cap)
   expect 0.0 < angle <= 90.0
   for (share, heading) in [(0.3, 0.0), (0.7, 0.0)] + headings(5.0).map(heading => (1.0, heading)) {
     lean = Lean { angle: angle * share - angle_tolerance, heading }
-    if lean.angle > 0.0 { expect model.overhang(shape, liquid, lean, lean.angle) < 0.0 }
+    if lean.angle > 0.0 {
+      expect model.overhang(shape, liquid, lean, lean.angle, cap) < 0.0
+    }
   }
 
   expect angle == 90.0 or headings(0.25).any(heading => {
-    model.overhang(shape, liquid, Lean { angle: angle + angle_tolerance, heading }, angle) > 0.0
+    lean = Lean { angle: angle + angle_tolerance, heading }
+    model.overhang(shape, liquid, lean, angle, cap) > 0.0
   })
 }
 
@@ -80,8 +85,8 @@ fn expect_true_measurements(drawn: Design) {
   measured = Measurements.of(drawn)
   expect_true_fill(drawn, measured)
   expect is_near(measured.glass_weight, model.glass_grams(drawn.bottle))
-  expect_true_angle(drawn.bottle, 0, measured.tips_empty)
-  expect_true_angle(drawn.bottle, drawn.label, measured.tips_filled)
+  expect_true_angle(drawn, 0, measured.tips_empty)
+  expect_true_angle(drawn, drawn.label, measured.tips_filled)
 }
 
 // Its walls are thin, so that the liquid has much to do with when it falls.
@@ -110,6 +115,11 @@ test "a bottle at the limits agrees with the model" (extreme: Extreme, share: u8
   if design.Label.of(drawn.bottle.capacity() * share / 255) is some(label) {
     expect_true_measurements(Design { ..drawn, label })
   }
+}
+
+test "so does one under any cap" (extreme: Extreme, cap: Cap) {
+  set_time_limit(120s)
+  expect_true_measurements(Design { ..extreme.design(), cap })
 }
 
 // The points are in hundredths of a millimetre, and the neck is the narrowest that there can be.

@@ -2,6 +2,7 @@
 // apart from solid.stet and balance.stet, or one slip would change both answers.
 import math { pi }
 import ./bottle { Bottle, Outside }
+import ./cap { Cap }
 import ./outline { Point }
 import ./samples
 
@@ -23,6 +24,10 @@ fn depth_of(outside: Outside) -> F64 {
   if outside.section is :oval { F64(outside.oval_depth) * 0.01 } else { 1.0 }
 }
 
+fn lip_of(outside: Outside) -> F64 {
+  millimetres(outside.outline.top().height + outside.neck.height)
+}
+
 fn pieces(outside: Outside, points: [Point], radius: Int) -> List<Piece> {
   body = List.filled_by(points.size - 1, i => Piece {
     bottom: millimetres(points[i].height),
@@ -35,7 +40,7 @@ fn pieces(outside: Outside, points: [Point], radius: Int) -> List<Piece> {
 
   column = Piece {
     bottom: body[body.size - 1].top,
-    top: millimetres(outside.outline.top().height + outside.neck.height),
+    top: lip_of(outside),
     lower: millimetres(radius),
     upper: millimetres(radius),
     depth: 1.0,
@@ -183,14 +188,17 @@ fn pool_of(shape: Bottle, liquid: Int, lean: Lean) -> Pool {
 
 // How far the centre of mass is past the edge that the bottle stands on, measured along the table.
 // The bottle comes back if it's negative. The edge is the one that's lowest at `resting` degrees.
-pub fn overhang(shape: Bottle, liquid: Int, lean: Lean, resting: F64) -> F64 {
+pub fn overhang(shape: Bottle, liquid: Int, lean: Lean, resting: F64, cap: Cap = Cap {}) -> F64 {
   require lean.angle > 0.0
 
   (sine, cosine) = (lean.angle.to_radians().sin(), lean.angle.to_radians().cos())
   (pool, grams_per_volume) = (pool_of(shape, liquid, lean), 0.85 / 1000.0)
-  grams = glass_grams(shape) + pool.volume * grams_per_volume
-  along =
-    over_glass(shape, up => up * sine) + (pool.out * cosine + pool.up * sine) * grams_per_volume
+  cap_grams = F64(cap.weight) / 1000.0
+  cap_up = lip_of(shape.outside) + millimetres(cap.height) * 0.5
+  grams = glass_grams(shape) + cap_grams + pool.volume * grams_per_volume
+  along = over_glass(shape, up => up * sine)
+    + cap_grams * cap_up * sine
+    + (pool.out * cosine + pool.up * sine) * grams_per_volume
 
   edges = whole(shape).flat_map(piece => {
     [piece.bottom, piece.top].map(up => (piece.reach(up, lean.heading.to_radians()), up))

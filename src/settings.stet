@@ -1,5 +1,6 @@
 // The choices in a design other than its points, and how the left and right keys change them.
 import ./bottle { DepthPercent, Outside }
+import ./cap { CapHeight, CapWeight }
 import ./design { Design, Headspace, Label, MinWall }
 import ./outline { Outline, Point }
 import ./units { Length, Step, label_text, length_text }
@@ -14,6 +15,8 @@ pub table Setting | title: Str      | limits: Str {
   neck_diameter   | "Neck diameter" | "The neck has to fit on a body up to 1000 mm wide."
   bore_diameter   | "Neck bore"     | "The bore has to be 2 to 1000 mm across."
   neck_height     | "Neck height"   | "The neck has to be 0 to 500 mm tall."
+  cap_weight      | "Cap weight"    | "The cap has to weigh 0 to 500 g."
+  cap_height      | "Cap height"    | "The cap has to be 0 to 200 mm tall."
 }
 
 pub fn Setting.value_text(self, drawn: Design) -> Text {
@@ -27,6 +30,8 @@ pub fn Setting.value_text(self, drawn: Design) -> Text {
     :neck_diameter => "{length_text(2 * outside.neck.radius)} mm"
     :bore_diameter => "{length_text(2 * outside.neck.bore_radius)} mm"
     :neck_height => "{length_text(outside.neck.height)} mm"
+    :cap_weight => "{drawn.cap.grams()} g"
+    :cap_height => "{length_text(drawn.cap.height)} mm"
   }
 }
 
@@ -48,6 +53,8 @@ pub fn Setting.adjusted(self, take drawn: Design, steps: Int, step: Step) -> Des
     :bore_diameter =>
       outside.neck.bore_radius = try Length.of(outside.neck.bore_radius + length / 2)
     :neck_height => outside.neck.height = try Length.of(outside.neck.height + length)
+    :cap_weight => drawn.cap.weight = try CapWeight.of(drawn.cap.weight + steps * step.weight)
+    :cap_height => drawn.cap.height = try CapHeight.of(drawn.cap.height + length)
   }
 
   outside.outline = try widened_for_neck(outside)

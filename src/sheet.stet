@@ -22,7 +22,7 @@ fn heading(drawn: Design) -> Text {
     :oval => "oval, {outside.oval_depth}% as deep as it's wide"
   }
 
-  """
+  var lines = """
     Perfume bottle range
     Lengths are in mm and volumes in ml. Heights are from the base.
     Cross section: {section}
@@ -30,6 +30,12 @@ fn heading(drawn: Design) -> Text {
     Headspace: {drawn.headspace}% of the label
 
     """
+  cap = drawn.cap
+  if cap.weight > 0 {
+    lines.add("Cap: {cap.grams()} g and {length_text(cap.height)} tall\n")
+  }
+
+  lines
 }
 
 fn summary(members: [Member]) -> Text {

@@ -33,6 +33,14 @@ test "the sheet gives every measurement and every point" {
     """
 }
 
+test "the heading gives the cap when it has weight" {
+  var drawn = Design { ..Design.starter(), sizes: [] }
+  drawn.cap.height = 3000
+  expect not text(drawn).contains("Cap:")
+  drawn.cap.weight = 40_500
+  expect text(drawn).contains("of the label\nCap: 40.5 g and 30.00 tall\n\nLabel")
+}
+
 test "each size is printed with the same neck" {
   expect text(Design.starter()).count("Neck: 15.00 across, 8.00 in the bore and 12.00 tall\n") == 5
 }

@@ -1,5 +1,6 @@
-// A design is stored in whole numbers, so that what's printed is exactly what was drawn. Weights,
-// levels and angles are worked out from it in floats, in millimetres, grams and degrees.
+// A design is stored in whole numbers, so that what's printed is exactly what was drawn. The
+// glass's weight, levels and angles are worked out from it in floats, in millimetres, grams and
+// degrees.
 
 // Hundredths of a millimetre.
 pub type Length = Int where 0 <= it <= max_length
@@ -9,13 +10,14 @@ pub type Volume = Int
 
 pub const mm = 100
 pub const ml = 1000
+pub const gram = 1000  // A stored weight is in milligrams.
 pub const max_length = 500 * mm
 
-// How much one key changes a point, a length in the settings, a volume or a percentage.
-pub table Step | length: Int | setting_length: Int | volume: Volume | percent: Int {
-  normal       | 100         | 50                  | 5000           | 1
-  fine         | 10          | 10                  | 500            | 1
-  coarse       | 500         | 200                 | 50_000         | 10
+// How much one key changes a point, a length in the settings, a volume, a weight or a percentage.
+pub table Step | length: Int | setting_length: Int | volume: Volume | weight: Int | percent: Int {
+  normal       | 100         | 50                  | 5000           | 5000        | 1
+  fine         | 10          | 10                  | 500            | 500         | 1
+  coarse       | 500         | 200                 | 50_000         | 50_000      | 10
 }
 
 pub fn in_mm(length: Int) -> F64 {

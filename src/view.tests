@@ -226,6 +226,18 @@ test "r shows the range, and goes back" {
   expect screen_after("rr") == screen_after("")
 }
 
+test "a heavy cap makes each size tip sooner, and adds nothing to its glass or its height" {
+  before = screen_after("")
+  expect before.contains("Tips, filled 34.0°") and before.contains("Tips, empty 35.5°")
+  keys = "{choosing(:cap_weight)}{right.repeat(8)}"
+  screen = screen_after(keys)
+  expect screen.contains("Cap weight ◂ 40 g ▸")
+  expect screen.contains("Tips, filled 26.4°") and screen.contains("Tips, empty 25.7°")
+  expect screen.contains("Glass weight 131.9 g") and screen.contains("72.00 mm tall")
+  sizes = frame_after("{keys}r", Design.starter()).text()
+  expect sizes.lines().any(row => row.contains(" 15 ") and row.contains("18.6°"))
+}
+
 test "the range follows a change to the design" {
   expect screen_after("rc").contains("* 50 52.00 31.20")
 }
