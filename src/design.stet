@@ -4,6 +4,8 @@ import json { Json }
 import ./bottle { Bottle, Outside }
 import ./bottle_rule { could_exist, is_clearly_enclosed, is_open, is_sound }
 import ./cap { Cap }
+import ./pump { Pump }
+import ./pump_rule { goes_in }
 import ./units { Volume, ml, mm }
 
 pub const min_label = 1 * ml
@@ -26,6 +28,7 @@ pub data Design {
   min_wall: MinWall,
   // The labels of the bottles to derive from this one, in any order.
   sizes: List<Label>,
+  pump: Pump = Pump {},
   cap: Cap = Cap {},
 }
 
@@ -43,6 +46,12 @@ pub table Flaw       | message: Str {
   too_short          | "The body has to be taller than two minimum walls."
   cavity_pinched     | "The cavity has to be at least 1 mm wide."
   breaks_through     | "The cavity would break through the glass."
+  tube_too_wide      | "The tube can't be wider than the pump."
+  pump_too_wide      | "The bore has to be at least 0.5 mm wider than the pump."
+  pump_near_floor    | "The pump has to end at least 1 mm above the cavity's floor."
+  pump_near_table    | "The pump has to end at least the minimum wall plus 1 mm above the table."
+  pump_touches       | "The pump would touch the glass."
+  tube_touches       | "The pump's tube would touch the glass."
 }
 
 pub fn Design.starter() -> Design {
@@ -77,10 +86,11 @@ pub fn Design.needed_capacity(self) -> Volume { (@label * (100 + @headspace)).ce
 pub fn Design.flaw(self) -> Flaw? {
   // No impossible bottle gets through, and a possible one is only refused if its glass is under
   // 0.02 mm thick somewhere.
-  claim if result is none { could_exist(@bottle, @min_wall) }
+  claim if result is none { could_exist(@bottle, @min_wall) and @takes_its_pump() }
   claim if is_sound(@bottle.outside, @min_wall)
       and is_open(@bottle.cavity.points)
-      and is_clearly_enclosed(@bottle.outside.outline.points, @bottle.cavity.points) {
+      and is_clearly_enclosed(@bottle.outside.outline.points, @bottle.cavity.points)
+      and @takes_its_pump() {
     result is none
   }
 
@@ -88,6 +98,23 @@ pub fn Design.flaw(self) -> Flaw? {
   if outside_flaw(outside, @min_wall) is some(flaw) { return flaw }
   if cavity.points.any(point => point.half_width < min_cavity_half_width) { return :cavity_pinched }
   if not outside.outline.encloses(cavity) { return :breaks_through }
+  @pump_flaw()
+}
+
+pub spec fn Design.takes_its_pump(self) -> Bool {
+  @pump.tube_width <= @pump.width and goes_in(@pump, @bottle, @min_wall)
+}
+
+fn Design.pump_flaw(self) -> Flaw? {
+  claim (result is none) == @takes_its_pump()
+
+  (outside, depth) = (@bottle.outside, @bottle.outside.depth_percent())
+  if @pump.tube_width > @pump.width { return :tube_too_wide }
+  if not @pump.passes_bore(outside) { return :pump_too_wide }
+  if not @pump.allows_floor(outside, @bottle.cavity.bottom().height) { return :pump_near_floor }
+  if not @pump.allows_floor(outside, @min_wall) { return :pump_near_table }
+  if not @pump.clears_glass(@bottle, depth) { return :pump_touches }
+  if not @pump.tube_clears_glass(@bottle, depth) { return :tube_touches }
   none
 }
 

@@ -2,6 +2,7 @@
 import ./bottle { Bottle, DepthPercent, Neck, Outside, Section }
 import ./design { Design, Headspace, Label, MinWall }
 import ./outline { Outline, Point }
+import ./pump { Pump }
 import ./units { Length, max_length }
 
 // A number by where it lies between two limits, so that both ends are common, and so is every
@@ -91,6 +92,21 @@ fn joined(take points: List<Point>) -> Outline {
   points.sort_by(point => point.height)
   points.dedup_by(point => point.height)
   Outline.through(points) else panic("it has two ends")
+}
+
+pub data Sprayer { width: Span, length: Span, tube_width: Span }
+
+// Gives the design a pump that passes its bore and stops short of its base, if there is one. The
+// cavity may be in its way.
+pub fn Sprayer.put_in(self, take drawn: Design) -> Design {
+  outside = drawn.bottle.outside
+  widest = min(2 * outside.neck.bore_radius - 50, 5000)
+  longest = min(outside.height() - drawn.min_wall - 100, 20_000)
+  if widest < 200 or longest < 100 { return drawn }
+
+  (width, length) = (@width.between(200, widest), @length.between(100, longest))
+  drawn.pump = Pump { is_on: true, width, length, tube_width: @tube_width.between(50, width) }
+  drawn
 }
 
 // Runs the test on every combination of the least and the most of six things, since generated

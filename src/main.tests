@@ -3,7 +3,10 @@ import json
 import sockets { FakeSignals }
 import system { FakeDisk, FakeEnv, FakeLog, FakeStdin, FakeStdout }
 import unix { FakeTerminal }
-import ./extremes { Extreme }
+import ./cap { Cap }
+import ./extremes { Extreme, Sprayer }
+import ./pump { Pump }
+import ./samples
 
 with Env = FakeEnv.new(),
   Fs, Disk, FileInfo = FakeDisk.new(),
@@ -82,15 +85,38 @@ test "a file that isn't a possible design is refused, and left alone" {
     (good.replace(`"label":50000`, `"label":0`), "doesn't hold a design"),
     (good.replace(`"height":600}`, `"height":3400}`), "doesn't hold a design"),
     (good.replace(`"half_width":2200`, `"half_width":2700`), "would break through"),
+    (good.replace(`"is_on":false,"width":600`, `"is_on":true,"width":800`), "wider than the pump"),
+    (good.replace(`"length":2000`, `"length":20001`), "doesn't hold a design"),
   )
   Fs.files["bottle.json"] = copy text.bytes
   expect main() == 1 and Log.lines.any(line => line.contains(complaint))
   expect Fs.files["bottle.json"] == text
 }
 
-test "a design at the limits comes back from its file unchanged" (extreme: Extreme) {
+test "a file from before there were pumps opens with a new design's pump and cap" {
   run_as_written()
-  drawn = extreme.design()
+  Fs.files["vial.json"] = concat([
+    `{"bottle":{"outside":{"outline":{"points":[{"half_width":900,"height":0},`,
+    `{"half_width":900,"height":8000}]},"section":"round","oval_depth":60,`,
+    `"neck":{"radius":750,"bore_radius":400,"height":1200}},`,
+    `"cavity":{"points":[{"half_width":650,"height":400},{"half_width":650,"height":7700}]}},`,
+    `"label":10000,"headspace":8,"min_wall":200,"sizes":[15000,30000,50000,100000,200000]}`,
+  ])
+  expect file.load("vial.json").0 == Design {
+    ..samples.vial(),
+    pump: Pump { is_on: false, width: 600, length: 2000, tube_width: 150 },
+    cap: Cap { weight: 0, height: 2000 },
+  }
+}
+
+test "a design at the limits comes back from its file unchanged" (
+  extreme: Extreme,
+  sprayer: Sprayer,
+  cap: Cap,
+) {
+  run_as_written()
+  var drawn = sprayer.put_in(Design { ..extreme.design(), cap })
+  if drawn.flaw() is not none { drawn.pump.is_on = false }
   expect file.save("rose.json", drawn, :anything) is :saved(_)
   expect file.load("rose.json").0 == drawn
 }

@@ -4,6 +4,7 @@ import math { pi }
 import ./bottle { Bottle, Outside }
 import ./cap { Cap }
 import ./outline { Point }
+import ./pump { Pump }
 import ./samples
 
 // A stretch of a body, a cavity, a neck or a bore, in millimetres. `depth` is a share of the width.
@@ -207,6 +208,36 @@ pub fn overhang(shape: Bottle, liquid: Int, lean: Lean, resting: F64, cap: Cap =
   rest = resting.to_radians()
   edge = edges.min_by(((out, up)) => up * rest.cos() - out * rest.sin()) else panic("it has edges")
   along / grams - (edge.0 * cosine + edge.1 * sine)
+}
+
+// The tube and the pump, if that's on.
+fn rods(shape: Bottle, pump: Pump) -> List<Piece> {
+  if not pump.is_on { return [] }
+  lip = shape.outside.outline.top().height + shape.outside.neck.height
+  joint = lip - pump.length
+  ends = [(shape.cavity.points[0].height + 100, joint, pump.tube_width), (joint, lip, pump.width)]
+  ends.map(((bottom, top, width)) => Piece {
+    bottom: millimetres(bottom),
+    top: millimetres(top),
+    lower: millimetres(width) / 2.0,
+    upper: millimetres(width) / 2.0,
+    depth: 1.0,
+    is_square: false,
+  })
+}
+
+// Whether the pump goes in. A gap of less than a float's error counts as touching.
+pub fn takes(shape: Bottle, pump: Pump, wall: Int) -> Bool {
+  [tube, body] = rods(shape, pump) else return true
+  (stack, error) = (hollow(shape), 1e-11)
+  stack[stack.size - 1].lower - body.lower > 0.25 - error
+    and body.bottom > max(stack[0].bottom, millimetres(wall)) + 1.0 - error
+    and [tube, body].all(rod => stack.all(piece => {
+      (from, to) = (max(rod.bottom, piece.bottom), min(rod.top, piece.top))
+      from > to or List
+        .filled_by(11, i => from + (to - from) * F64(i) / 10.0)
+        .all(up => { piece.reach(up, 0.0) > rod.lower + error })
+    }))
 }
 
 // In millimetres from the centre of the base.

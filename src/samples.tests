@@ -43,6 +43,12 @@ pub fn vial() -> Design {
   drawn
 }
 
+// The same design with its pump switched on, and this long.
+pub fn pumped(take drawn: Design, length: Int = 2000) -> Design {
+  (drawn.pump.is_on, drawn.pump.length) = (true, length)
+  drawn
+}
+
 // Parts from which a test builds a design. The lengths are in hundredths of a millimetre, and are
 // kept to a hand's size so that many designs can be tried.
 pub data Sketch {

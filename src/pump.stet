@@ -1,0 +1,77 @@
+// The spray pump and its dip tube, which are solid round rods on the axis. The pump hangs from the
+// lip, and the tube goes on from its end toward the cavity's floor.
+import ./bottle { Bottle, Outside }
+import ./outline { Outline, Point }
+import ./pump_rule { is_around, pump_is_clear, tube_is_clear }
+import ./units { mm }
+
+pub type PumpWidth = Int where 2 * mm <= it <= 50 * mm
+pub type PumpLength = Int where 1 * mm <= it <= 200 * mm
+pub type TubeWidth = Int where mm / 2 <= it <= 50 * mm
+
+// How far above the floor the rods end, and how much wider than the pump the bore has to be.
+const floor_gap = 1 * mm
+const bore_gap = mm / 2
+
+// The sizes are kept while it's off.
+pub data Pump {
+  is_on: Bool = false,
+  width: PumpWidth = 6 * mm,
+  length: PumpLength = 20 * mm,
+  tube_width: TubeWidth = 150,
+}
+
+// The height at which the pump ends and its tube begins.
+pub fn Pump.end(self, outside: Outside) -> Int { outside.height() - @length }
+
+// Over a floor this high, the tube has no length.
+pub fn Pump.highest_floor(self, outside: Outside) -> Int { @end(outside) - floor_gap }
+
+// A pump that's off passes each of these four checks.
+pub fn Pump.passes_bore(self, outside: Outside) -> Bool {
+  not @is_on or @width + bore_gap <= 2 * outside.neck.bore_radius
+}
+
+pub fn Pump.allows_floor(self, outside: Outside, floor: Int) -> Bool {
+  not @is_on or floor <= @highest_floor(outside)
+}
+
+// `depth` is the cavity's, as a percentage of its width.
+pub fn Pump.clears_glass(self, shape: Bottle, depth: Int) -> Bool {
+  require 0 <= depth <= 100
+  claim result == pump_is_clear(self, shape, depth)
+
+  not @is_on or rod_passes(shape.cavity, depth, @width, @end(shape.outside), shape.outside.height())
+}
+
+pub fn Pump.tube_clears_glass(self, shape: Bottle, depth: Int) -> Bool {
+  require 0 <= depth <= 100
+  claim result == tube_is_clear(self, shape, depth)
+
+  bottom = shape.cavity.bottom().height + floor_gap
+  not @is_on or rod_passes(shape.cavity, depth, @tube_width, bottom, @end(shape.outside))
+}
+
+// A line is straight, so it's nearest to a rod at one end of the stretch that they share.
+fn rod_passes(cavity: Outline, depth: Int, width: Int, bottom: Int, top: Int) -> Bool {
+  claim result == pump_rule.rod_is_clear(cavity.points, depth, width, bottom, top)
+
+  for i in 1..cavity.points.size {
+    (low, high) = (cavity.points[i - 1], cavity.points[i])
+    (from, to) = (max(low.height, bottom), min(high.height, top))
+    if from > to { continue }
+    if not passes_at(low, high, from, depth, width) { return false }
+    if not passes_at(low, high, to, depth, width) { return false }
+  }
+
+  true
+}
+
+// Both sides are multiplied by the line's height, so that nothing is rounded.
+fn passes_at(low: Point, high: Point, height: Int, depth: Int, width: Int) -> Bool {
+  claim result == is_around(low, high, height, depth, width)
+
+  rise = high.height - low.height
+  edge = low.half_width * rise + (high.half_width - low.half_width) * (height - low.height)
+  edge * depth > 50 * width * rise
+}
