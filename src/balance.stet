@@ -6,6 +6,7 @@
 import math { pi }
 import ./bottle { Bottle, glass_density }
 import ./cap { Cap }
+import ./pump { Pump }
 import ./search
 import ./solid { Cut, Heading, Solid }
 import ./units { Volume, in_mm }
@@ -38,16 +39,23 @@ data Slab { cut: Cut, bottom: F64, top: F64, reach: F64, area: F64 }
 data Load { toward: Heading, rigid: Moments, slices: List<Slab>, liquid: F64 }
 
 // Returns the lean, in degrees, past which the bottle falls with this much perfume in it. It's 90
-// for a bottle that would get up even from its side. What spills doesn't count.
-pub fn tipping_angle(shape: Bottle, liquid: Volume, cap: Cap = Cap {}) -> F64 {
-  require liquid >= 0
+// for a bottle that would get up even from its side. What spills doesn't count, but what stays in
+// lies as if the pump weren't there.
+pub fn tipping_angle(
+  shape: Bottle,
+  poured: Volume,
+  cap: Cap = Cap {},
+  pump: Pump = Pump {},
+) -> F64 {
+  require poured >= 0
 
+  liquid = min(F64(poured), shape.hollow().volume() - pump.rods(shape).volume())
   var rigid = glass_of(shape)
   rigid.amount += cap.grams()
   rigid.up += cap.grams() * cap.centre_on(shape.outside)
 
   var easiest = Fall { turn: 0.0, lean: angle_toward(Heading(0.0), shape, rigid, liquid, pi / 2.0) }
-  if liquid == 0 or shape.outside.section is :round { return easiest.lean.to_degrees() }
+  if poured == 0 or shape.outside.section is :round { return easiest.lean.to_degrees() }
 
   var step = pi / 2.0 / F64(heading_count)
   for i in 1..=heading_count { easiest.try_turn(F64(i) * step, shape, rigid, liquid) }
@@ -62,21 +70,14 @@ pub fn tipping_angle(shape: Bottle, liquid: Volume, cap: Cap = Cap {}) -> F64 {
 }
 
 // Becomes the fall on this heading, if that comes sooner.
-fn Fall.try_turn(edit self, turn: F64, shape: Bottle, rigid: Moments, liquid: Volume) {
+fn Fall.try_turn(edit self, turn: F64, shape: Bottle, rigid: Moments, liquid: F64) {
   lean = angle_toward(Heading(turn), shape, rigid, liquid, @lean)
   if lean < @lean { self = Fall { turn, lean } }
 }
 
 // Returns `limit` if the bottle still comes back from that lean.
-fn angle_toward(toward: Heading, shape: Bottle, rigid: Moments, liquid: Volume, limit: F64) -> F64 {
-  hollow = shape.hollow()
-  load = Load {
-    toward,
-    rigid,
-    slices: slices_of(hollow, toward),
-    liquid: min(F64(liquid), hollow.volume()),
-  }
-
+fn angle_toward(toward: Heading, shape: Bottle, rigid: Moments, liquid: F64, limit: F64) -> F64 {
+  load = Load { toward, rigid, slices: slices_of(shape.hollow(), toward), liquid }
   edges = shape.outside.outline.points.map(point => Place {
     out: shape.outside.cut().reach(in_mm(point.half_width), toward),
     up: in_mm(point.height),

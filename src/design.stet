@@ -78,8 +78,11 @@ pub fn Design.labels(self) -> List<Label> {
   labels
 }
 
-// The capacity that holds the label's volume and the headspace.
-pub fn Design.needed_capacity(self) -> Volume { (@label * (100 + @headspace)).ceil_div(100) }
+// The label's volume and the headspace.
+pub fn Design.needed_space(self) -> Volume { (@label * (100 + @headspace)).ceil_div(100) }
+
+// The capacity that holds those and the pump, whose tube is as long as this cavity makes it.
+pub fn Design.needed_capacity(self) -> Volume { @needed_space() + @pump.volume_in(@bottle) }
 
 // Returns why there can be no such bottle. A wall of the body that's under the minimum isn't a
 // flaw, since the designer may pass through that on the way to a shape, and a fit mends it.

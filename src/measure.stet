@@ -2,10 +2,12 @@
 import ./balance { tipping_angle }
 import ./bottle { Bottle }
 import ./design { Design }
+import ./pump { Pump }
 import ./units { Volume, in_mm }
 import ./wall { Wall }
 
-// What happens when the label's volume is poured in. An overflow holds the amount that spills.
+// What happens when the label's volume is poured in, around the pump if that's on. An overflow
+// holds the amount that spills.
 pub type Fill = reaches(FillLine) | overflows(Volume)
 
 // `height` is measured from the table and `gap` from the lip, in millimetres. `headspace` is the
@@ -26,9 +28,9 @@ pub fn Measurements.of(drawn: Design) -> Measurements {
   (bottle, label) = (drawn.bottle, drawn.label)
   Measurements {
     capacity: bottle.capacity(),
-    fill: fill(bottle, label),
+    fill: fill(bottle, label, drawn.pump),
     glass_weight: bottle.glass_weight(),
-    tips_filled: tipping_angle(bottle, label, drawn.cap),
+    tips_filled: tipping_angle(bottle, label, drawn.cap, drawn.pump),
     tips_empty: tipping_angle(bottle, 0, drawn.cap),
     thinnest: wall.thinnest(bottle),
   }
@@ -42,11 +44,11 @@ pub fn Measurements.level(self, drawn: Design) -> F64 {
   }
 }
 
-fn fill(bottle: Bottle, label: Volume) -> Fill {
-  capacity = bottle.capacity()
-  if label > capacity { return :overflows(label - capacity) }
+fn fill(bottle: Bottle, label: Volume, pump: Pump = Pump {}) -> Fill {
+  space = pump.space_in(bottle)
+  if label > space { return :overflows(label - space) }
 
-  height = bottle.hollow().level_of(F64(label))
+  height = bottle.hollow().level_of(F64(label), pump.rods(bottle))
   gap = in_mm(bottle.outside.height()) - height
-  :reaches(FillLine { height, gap, headspace: capacity - label })
+  :reaches(FillLine { height, gap, headspace: space - label })
 }

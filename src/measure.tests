@@ -3,11 +3,12 @@ import ./cap { Cap }
 import ./extremes { Extreme, each_limit }
 import ./fit
 import ./model { Lean }
+import ./pump { Pump }
 import ./samples { Sketch, bottle_of, design_of, exactly, is_near, straight }
 import ./units { ml }
 
-fn fill_line(bottle: Bottle, label: Volume) -> FillLine {
-  :reaches(line) = fill(bottle, label) else panic("it overflows")
+fn fill_line(bottle: Bottle, label: Volume, pump: Pump = Pump {}) -> FillLine {
+  :reaches(line) = fill(bottle, label, pump) else panic("it overflows")
   line
 }
 
@@ -39,19 +40,33 @@ test "an oval's liquid stands twice as deep as it would in a round bottle" {
   expect is_near(fill_line(straight(:round), 20 * ml).height, 25.915)
 }
 
+// The tube takes π mm² from 11 mm up to 50 mm, and the pump 9π mm² from there: 688.01 mm³ in all.
+test "the liquid rises around the tube and the pump, and spills sooner" {
+  (tank, pump) = (straight(:square), Pump { is_on: true, tube_width: 200 })
+  expect is_near(fill_line(tank, 1600, pump).height, 11.0)
+  expect is_near(fill_line(tank, 48 * ml, pump).height, 40.057)  // 11 + 46,400 / (1600 - π)
+  expect is_near(fill_line(tank, 72 * ml, pump).height, 66.999)  // 70 - 65.97 / 7π
+  expect fill_line(tank, 72_064, pump).headspace == 0 and fill(tank, 72_065, pump) == :overflows(1)
+}
+
 // The model has to hold too little a micrometre below the line, and enough a micrometre above it.
 fn expect_true_fill(drawn: Design, measured: Measurements) {
   (shape, label) = (drawn.bottle, F64(drawn.label))
   expect -0.001 < model.held(shape) - F64(measured.capacity) < 1.001
+  taken = drawn.pump.volume_in(shape)
+  expect -0.001 < F64(taken) - model.taken(shape, drawn.pump) < 1.001
   match measured.fill {
     :reaches(line) => {
-      expect model.held_below(shape, line.height - 0.001) < label
-      expect model.held_below(shape, line.height + 0.001) >= label
+      held = [line.height - 0.001, line.height + 0.001].map(level => {
+        model.held_below(shape, level) - model.taken_below(shape, drawn.pump, level)
+      })
+
+      expect held[0] < label <= held[1]
       lip = shape.outside.outline.top().height + shape.outside.neck.height
       expect is_near(line.height + line.gap, F64(lip) / 100.0)
-      expect line.headspace >= 0 and drawn.label + line.headspace == measured.capacity
+      expect line.headspace >= 0 and drawn.label + line.headspace + taken == measured.capacity
     }
-    :overflows(spilled) => expect spilled > 0 and drawn.label - spilled == measured.capacity
+    :overflows(spilled) => expect spilled > 0 and drawn.label - spilled + taken == measured.capacity
   }
 }
 
@@ -61,18 +76,18 @@ const angle_tolerance = 0.1
 // The model has to come back from each lean short of the angle, whichever way it's leaned, and has
 // to fall from one just past it.
 fn expect_true_angle(drawn: Design, liquid: Volume, angle: F64) {
-  (shape, cap) = (drawn.bottle, drawn.cap)
+  (shape, cap, pump) = (drawn.bottle, drawn.cap, drawn.pump)
   expect 0.0 < angle <= 90.0
   for (share, heading) in [(0.3, 0.0), (0.7, 0.0)] + headings(5.0).map(heading => (1.0, heading)) {
     lean = Lean { angle: angle * share - angle_tolerance, heading }
     if lean.angle > 0.0 {
-      expect model.overhang(shape, liquid, lean, lean.angle, cap) < 0.0
+      expect model.overhang(shape, liquid, lean, lean.angle, cap, pump) < 0.0
     }
   }
 
   expect angle == 90.0 or headings(0.25).any(heading => {
     lean = Lean { angle: angle + angle_tolerance, heading }
-    model.overhang(shape, liquid, lean, angle, cap) > 0.0
+    model.overhang(shape, liquid, lean, angle, cap, pump) > 0.0
   })
 }
 
@@ -120,6 +135,16 @@ test "a bottle at the limits agrees with the model" (extreme: Extreme, share: u8
 test "so does one under any cap" (extreme: Extreme, cap: Cap) {
   set_time_limit(120s)
   expect_true_measurements(Design { ..extreme.design(), cap })
+}
+
+// The pump takes up to a third of this thin flask, so much of the largest label spills.
+test "a bottle with its pump in agrees with the model" {
+  var flask = bottle_of(each(Section.all), [(30, 0), (30, 90)], [(29, 1), (29, 89)])
+  flask.outside.neck = Neck { radius: 1500, bore_radius: 1300, height: 1000 }
+  pump = Pump { is_on: true, width: 2500, length: each(500, 6000, 9700), tube_width: 2000 }
+  drawn = Design { ..design_of(flask), label: flask.capacity() * each(1..=3) / 3, pump }
+  expect drawn.flaw() is none
+  expect_true_measurements(drawn)
 }
 
 // The points are in hundredths of a millimetre, and the neck is the narrowest that there can be.

@@ -173,14 +173,14 @@ fn pool_under(stack: [Piece], surface: Surface) -> Pool {
   pool
 }
 
-fn pool_of(shape: Bottle, liquid: Int, lean: Lean) -> Pool {
-  if liquid == 0 { return Pool {} }
+fn pool_of(shape: Bottle, liquid: F64, lean: Lean) -> Pool {
+  if liquid == 0.0 { return Pool {} }
   (stack, angle) = (hollow(shape), lean.angle.to_radians())
   surface = Surface { sine: angle.sin(), cosine: angle.cos(), heading: lean.heading.to_radians() }
   var low = -2000.0, high = 2000.0
   for _ in 0..36 {
     level = (low + high) / 2.0
-    is_enough = pool_under(stack, Surface { ..surface, level }).volume >= F64(liquid)
+    is_enough = pool_under(stack, Surface { ..surface, level }).volume >= liquid
     if is_enough { high = level } else { low = level }
   }
 
@@ -189,11 +189,19 @@ fn pool_of(shape: Bottle, liquid: Int, lean: Lean) -> Pool {
 
 // How far the centre of mass is past the edge that the bottle stands on, measured along the table.
 // The bottle comes back if it's negative. The edge is the one that's lowest at `resting` degrees.
-pub fn overhang(shape: Bottle, liquid: Int, lean: Lean, resting: F64, cap: Cap = Cap {}) -> F64 {
+pub fn overhang(
+  shape: Bottle,
+  liquid: Int,
+  lean: Lean,
+  resting: F64,
+  cap: Cap = Cap {},
+  pump: Pump = Pump {},
+) -> F64 {
   require lean.angle > 0.0
 
   (sine, cosine) = (lean.angle.to_radians().sin(), lean.angle.to_radians().cos())
-  (pool, grams_per_volume) = (pool_of(shape, liquid, lean), 0.85 / 1000.0)
+  kept = if pump.is_on { min(F64(liquid), held(shape) - taken(shape, pump)) } else { F64(liquid) }
+  (pool, grams_per_volume) = (pool_of(shape, kept, lean), 0.85 / 1000.0)
   cap_grams = F64(cap.weight) / 1000.0
   cap_up = lip_of(shape.outside) + millimetres(cap.height) * 0.5
   grams = glass_grams(shape) + cap_grams + pool.volume * grams_per_volume
@@ -225,6 +233,13 @@ fn rods(shape: Bottle, pump: Pump) -> List<Piece> {
     is_square: false,
   })
 }
+
+// In cubic millimetres.
+pub fn taken_below(shape: Bottle, pump: Pump, level: F64) -> F64 {
+  rods(shape, pump).sum(rod => integral(rod.bottom, min(rod.top, level), up => rod.area(up)))
+}
+
+pub fn taken(shape: Bottle, pump: Pump) -> F64 { taken_below(shape, pump, F64.infinity()) }
 
 // Whether the pump goes in. A gap of less than a float's error counts as touching.
 pub fn takes(shape: Bottle, pump: Pump, wall: Int) -> Bool {
@@ -307,7 +322,7 @@ test "the model gives the figures that were worked out by hand" {
 // side. Such a wedge holds half of a cylinder that tall, and is centred a quarter of a radius out.
 test "the model's liquid lies in a wedge as the textbook's does" {
   lean = Lean { angle: F64(0.5).atan().to_degrees() }
-  pool = pool_of(samples.straight(:round), 12_566, lean)  // 400π × 10
+  pool = pool_of(samples.straight(:round), 12_566.0, lean)  // 400π × 10
   expect samples.is_near(pool.out / pool.volume, 5.0, 0.002)
   expect samples.is_near(pool.up / pool.volume, 16.25, 0.002)  // 10 + 20 × 5 / 16
 }

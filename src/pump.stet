@@ -3,7 +3,8 @@
 import ./bottle { Bottle, Outside }
 import ./outline { Outline, Point }
 import ./pump_rule { is_around, pump_is_clear, tube_is_clear }
-import ./units { mm }
+import ./solid { Band, Solid }
+import ./units { Volume, in_mm, mm }
 
 pub type PumpWidth = Int where 2 * mm <= it <= 50 * mm
 pub type PumpLength = Int where 1 * mm <= it <= 200 * mm
@@ -26,6 +27,42 @@ pub fn Pump.end(self, outside: Outside) -> Int { outside.height() - @length }
 
 // Over a floor this high, the tube has no length.
 pub fn Pump.highest_floor(self, outside: Outside) -> Int { @end(outside) - floor_gap }
+
+pub fn Pump.tube_length(self, shape: Bottle) -> Int {
+  @highest_floor(shape.outside) - shape.cavity.bottom().height
+}
+
+// The tube and the pump. There's neither while the pump is off.
+pub fn Pump.rods(self, shape: Bottle) -> Solid {
+  if not @is_on { return Solid { bands: [] } }
+  (end, tube_length) = (@end(shape.outside), @tube_length(shape))
+  body = rod(@width, end, end + @length)
+  Solid {
+    bands: if tube_length > 0 { [rod(@tube_width, end - tube_length, end), body] } else { [body] },
+  }
+}
+
+fn rod(width: Int, bottom: Int, top: Int) -> Band {
+  radius = in_mm(width) / 2.0
+  Band {
+    cut: solid.circle,
+    bottom: in_mm(bottom),
+    top: in_mm(top),
+    bottom_half_width: radius,
+    top_half_width: radius,
+  }
+}
+
+// What the rods take from this bottle, rounded up.
+pub fn Pump.volume_in(self, shape: Bottle) -> Volume {
+  claim if not @is_on { result == 0 }
+
+  if not @is_on { return 0 }
+  @rods(shape).volume().ceil().to_int() else panic("a pump's lengths are limited")
+}
+
+// What this bottle holds with the rods in place.
+pub fn Pump.space_in(self, shape: Bottle) -> Volume { shape.capacity() - @volume_in(shape) }
 
 // A pump that's off passes each of these four checks.
 pub fn Pump.passes_bore(self, outside: Outside) -> Bool {

@@ -16,7 +16,7 @@ pub fn readings(drawn: Design, measured: Measurements) -> List<Reading> {
     is_warning: measured.capacity < drawn.needed_capacity(),
   }
 
-  [capacity] + fill_readings(measured) + [
+  [capacity] + pump_readings(drawn) + fill_readings(drawn, measured) + [
     Reading { title: "Glass weight", value: "{measured.glass_weight.to_fixed(1)} g" },
     Reading { title: "Tips, filled", value: "{measured.tips_filled.to_fixed(1)}°" },
     Reading { title: "Tips, empty", value: "{measured.tips_empty.to_fixed(1)}°" },
@@ -28,10 +28,19 @@ pub fn readings(drawn: Design, measured: Measurements) -> List<Reading> {
   ]
 }
 
-fn fill_readings(measured: Measurements) -> List<Reading> {
+fn pump_readings(drawn: Design) -> List<Reading> {
+  (pump, shape) = (drawn.pump, drawn.bottle)
+  if not pump.is_on { return [] }
+  [
+    Reading { title: "Pump takes", value: "{shortfall_text(pump.volume_in(shape))} ml" },
+    Reading { title: "Dip tube", value: "{length_text(pump.tube_length(shape))} mm" },
+  ]
+}
+
+fn fill_readings(drawn: Design, measured: Measurements) -> List<Reading> {
   match measured.fill {
     :reaches(line) => {
-      percent = 100.0 * F64(line.headspace) / F64(measured.capacity - line.headspace)
+      percent = 100.0 * F64(line.headspace) / F64(drawn.label)
       [
         Reading { title: "Fill line", value: "{line.height.to_fixed(1)} mm" },
         Reading { title: "Below the lip", value: "{line.gap.to_fixed(1)} mm" },
@@ -88,7 +97,8 @@ pub fn cautions(member: Member) -> List<Text> {
 }
 
 fn needs_text(drawn: Design) -> Text {
-  "{label_text(drawn.label)} ml and {drawn.headspace}% of headspace"
+  pump = if drawn.pump.is_on { " with the pump in" } else { "" }
+  "{label_text(drawn.label)} ml and {drawn.headspace}% of headspace{pump}"
 }
 
 // Says how the fit that led to this design went.

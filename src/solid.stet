@@ -142,9 +142,11 @@ pub fn Solid.volume(self) -> F64 {
 // The volume times the height of its centre.
 pub fn Solid.moment(self) -> F64 { @bands.sum(band => band.moment()) }
 
-// Returns the height that has this much of the solid below it.
-pub fn Solid.level_of(self, volume: F64) -> F64 {
+fn Solid.volume_below(self, level: F64) -> F64 { @bands.sum(band => band.volume_below(level)) }
+
+// Returns the height that has this much of the solid below it, not counting what `sunk` takes up.
+pub fn Solid.level_of(self, volume: F64, sunk: Solid) -> F64 {
   search.threshold(@bottom(), @top(), level => {
-    @bands.sum(band => band.volume_below(level)) >= volume
+    @volume_below(level) - sunk.volume_below(level) >= volume
   })
 }

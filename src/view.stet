@@ -10,7 +10,7 @@ import ./range { Member }
 import ./range_view
 import ./readout
 import ./settings { Setting }
-import ./units { label_text, length_text, volume_text }
+import ./units { label_text, length_text, shortfall_text, volume_text }
 
 const side_columns = 34
 const border_rows = 2
@@ -111,8 +111,14 @@ fn point_status(app: App) -> Text {
 // This repeats the setting, since a very short screen has no room for the list.
 fn setting_status(app: App) -> Text {
   setting = "{app.setting.title}: {app.setting.value_text(app.design)}"
-  needed = volume_text(app.design.needed_capacity())
-  "{setting}. Label and headspace need {needed} ml. Step {app.step.name}."
+  needed = app.design.needed_capacity()
+  needs = if app.design.pump.is_on {
+    "Label, headspace and pump need {shortfall_text(needed)} ml"
+  } else {
+    "Label and headspace need {volume_text(needed)} ml"
+  }
+
+  "{setting}. {needs}. Step {app.step.name}."
 }
 
 fn size_status(app: App, member: Member) -> Text {

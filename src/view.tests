@@ -217,6 +217,32 @@ test "an excess is never shown as nothing" {
   expect screen_after("f", drawn).contains("0.01 ml over 1 ml and 0% of headspace.")
 }
 
+test "with the pump on, the figures count it, and the capacity and the glass don't" {
+  drawn = samples.pumped(Design.starter())
+  screen = screen_after("\t\t", drawn)
+  expect screen.contains("Capacity 53.61 ml") and screen.contains("Glass weight 131.9 g")
+  expect screen.contains("Pump takes 0.64 ml") and screen.contains("Dip tube 41.00 mm")
+  expect screen.contains("Fill line 51.0 mm") and screen.contains("Empty space 2.97 ml, 6.0%")
+  expect screen.contains("Label, headspace and pump need 54.64 ml.")
+  expect not screen_after("").contains("Pump takes") and not screen_after("").contains("Dip tube")
+}
+
+test "the vial holds its label, but not with the pump in" {
+  expect screen_after("", samples.vial()).contains("Fill line 83.2 mm")
+  screen = screen_after("", samples.pumped(samples.vial()))
+  expect screen.contains("Pump takes 0.69 ml") and screen.contains("Dip tube 67.00 mm")
+  expect screen.contains("Fill line 0.25 ml spills")
+}
+
+test "the capacity is a warning if only the pump makes it too small" {
+  drawn = Design { ..Design.starter(), headspace: 7 }
+  warns = [drawn, samples.pumped(drawn)].map(shown => {
+    readout.readings(shown, measure.Measurements.of(shown))[0].is_warning
+  })
+
+  expect warns == [false, true]
+}
+
 test "r shows the range, and goes back" {
   screen = screen_after("r")
   expect screen.contains("Necks: 15.00 across, 8.00 in the bore and 12.00 tall")
