@@ -145,18 +145,18 @@ pub fn App.fit_cavity(edit self) {
     and is_answered(@design, notice, old @design, old @measured.thinnest)
 
   var fitted = @design
-  outcome = fit.fit(edit fitted.bottle, fitted.min_wall, fitted.needed_capacity())
+  outcome = fit.fit(edit fitted.bottle, fitted.min_wall, fitted.needed_space(), fitted.pump)
 
   // A cavity that's drawn by hand can hold more than a fit's largest, as by using the neck's root.
-  (had, reached) = (@design.bottle.capacity(), fitted.bottle.capacity())
+  had = @design.pump.space_in(@design.bottle)
   if outcome is :short(_)
-      and had > reached
+      and had > fitted.pump.space_in(fitted.bottle)
       and not @measured.thinnest.is_under(@design.min_wall)
       and gauge.passes(@design.bottle, @design.min_wall) {
     proof thickness_rule.good_walls_are_thick(@design.bottle, @design.min_wall)
     @notice = Notice {
-      text: readout.left_text(@design, reached),
-      is_warning: had < @design.needed_capacity(),
+      text: readout.left_text(@design, fitted.bottle.capacity()),
+      is_warning: had < @design.needed_space(),
     }
 
     return

@@ -4,16 +4,21 @@
 // grows down to the drawn ceiling, and a tube as narrow goes on to the drawn floor. Then the drawn
 // outline widens in proportion, and stops wherever it meets the minimum wall. Only when it can't
 // widen does it grow down and up, so a thick base is the last thing to go.
+//
+// A pump that's on goes into every one of them. The sequence then starts from the highest floor
+// that the pump allows, and each cavity is widened wherever it would touch a rod.
 part proofs/fit
 
 import ./bottle { Bottle, Outside }
 import ./bottle_rule { is_clearly_enclosed, is_open, is_sound }
 import ./clearance
 import ./design { MinWall, min_bore_radius, outside_flaw }
-import ./fit_rule { fills_body, is_barely_larger, is_only_the_bore, is_snug }
+import ./fit_rule { fills_body, is_barely_larger, is_smallest, is_snug }
 import ./glass_rule { has_wall_all_round }
 import ./lines { have_same_heights, rises, width_at }
 import ./outline { Outline, Point, half_width_between }
+import ./pump { Pump }
+import ./pump_rule { goes_in, suits }
 import ./search
 import ./units { Volume, max_length }
 import ./wall_rule { depth_of, inner_edge, is_clear, keeps_wall, outer_edge }
@@ -29,26 +34,32 @@ const max_scale = max_length / min_bore_radius * full_scale
 // A fitted outline gets another point where a straight line would stray by more than this.
 const tolerance = 2
 
+// With what `pull_in` takes off, a fitted outline can be this much narrower than was wanted.
+const most_lost = 8
+
 // One cavity of the sequence.
 data Plan { scale: Int, floor: Int, ceiling: Int }
 
 // `floor` and `ceiling` are the drawn cavity's, moved to between `lowest` and `highest`.
 type Sequence {
   drawn: Bottle,
+  pump: Pump,
   room: List<Int>,
   lowest: Int,
   highest: Int,
+  highest_floor: Int,
   floor: Int,
   ceiling: Int,
 }
   claim 0 < @lowest <= @floor < @ceiling <= @highest < @room.size <= max_length + 1
+  claim @floor <= @highest_floor < @highest
   claim every widest in @room { min_bore_radius <= widest <= max_length }
 
-// Gives the bottle a cavity with which its capacity is `volume`, or as near to that as it can be.
-// The old cavity is only a guide, and may be anywhere.
-pub fn fit(edit shape: Bottle, wall: MinWall, volume: Volume) -> Outcome {
+// Gives the bottle a cavity with which it holds `volume` around the pump, or as near to that as it
+// can. The old cavity is only a guide, and may be anywhere.
+pub fn fit(edit shape: Bottle, wall: MinWall, volume: Volume, pump: Pump = Pump {}) -> Outcome {
   require 0 <= volume <= 1 << 60
-  proved require is_sound(shape.outside, wall)
+  proved require is_sound(shape.outside, wall), suits(pump, shape.outside, wall)
   claim never panics
   claim terminates
   claim shape.outside == old shape.outside
@@ -58,22 +69,23 @@ pub fn fit(edit shape: Bottle, wall: MinWall, volume: Volume) -> Outcome {
   // The cavity is neither pinched shut nor through the glass, so the design has no flaw.
   claim is_open(shape.cavity.points)
   claim is_clearly_enclosed(shape.outside.outline.points, shape.cavity.points)
+  claim goes_in(pump, shape, wall)
   claim match result {
-    :fitted => shape.capacity() >= volume
-    :short(missing) => missing > 0 and shape.capacity() + missing == volume
-    :oversized(spare) => spare > 0 and shape.capacity() - spare == volume
+    :fitted => pump.space_in(shape) >= volume
+    :short(missing) => missing > 0 and pump.space_in(shape) + missing == volume
+    :oversized(spare) => spare > 0 and pump.space_in(shape) - spare == volume
   }
 
-  claim if result is :short(_) { shape.capacity() == largest_capacity(old shape, wall) }
+  claim if result is :short(_) { pump.space_in(shape) == largest_space(old shape, wall, pump) }
 
   // A shortfall is real, and so is an excess.
   claim if result is :short(_) { fills_body(shape.outside, shape.cavity.points, wall) }
-  claim if result is :oversized(_) { is_only_the_bore(shape.outside, shape.cavity.points, wall) }
+  claim if result is :oversized(_) { is_smallest(shape.outside, shape.cavity.points, wall, pump) }
 
   // A bottle holds more than was asked only if one that's barely smaller would hold too little.
-  claim if result is :fitted and shape.capacity() > volume { is_snug(shape, volume) }
+  claim if result is :fitted and pump.space_in(shape) > volume { is_snug(shape, pump, volume) }
 
-  cavities = Sequence.of(shape, wall)
+  cavities = Sequence.of(shape, wall, pump)
   position = search.first(0, cavities.last(), tried => cavities.shortfall_at(tried, volume) is none)
 
   shape.cavity = cavities.at(position)
@@ -85,38 +97,45 @@ pub fn fit(edit shape: Bottle, wall: MinWall, volume: Volume) -> Outcome {
     wall_encloses(shape.outside, shape.cavity.points, wall)
     stays_open(cavities, cavities.plan(position), shape.cavity.points)
     if position == cavities.last() { last_fills_body(cavities, wall, shape.cavity.points) }
-    if position == 0 { first_is_only_the_bore(cavities, wall, shape.cavity.points) }
+    if position == 0 { first_is_smallest(cavities, wall, shape.cavity.points) }
     if position > 0 {
       smaller = cavities.at(position - 1)
       steps_are_small(cavities, position, shape.cavity.points, smaller.points)
     }
   }
 
-  capacity = shape.capacity()
-  if capacity < volume { return :short(volume - capacity) }
-  if capacity > volume and position == 0 { :oversized(capacity - volume) } else { :fitted }
+  space = pump.space_in(shape)
+  if space < volume { return :short(volume - space) }
+  if space > volume and position == 0 { :oversized(space - volume) } else { :fitted }
 }
 
-// The most that a fit can make this bottle hold.
-pub fn largest_capacity(shape: Bottle, wall: MinWall) -> Volume {
-  claim result == Sequence.of(shape, wall).capacity_at(Sequence.of(shape, wall).last())
+// The most that a fit can make this bottle hold around the pump.
+pub fn largest_space(shape: Bottle, wall: MinWall, pump: Pump) -> Volume {
+  claim result == Sequence.of(shape, wall, pump).space_at(Sequence.of(shape, wall, pump).last())
 
-  cavities = Sequence.of(shape, wall)
-  cavities.capacity_at(cavities.last())
+  cavities = Sequence.of(shape, wall, pump)
+  cavities.space_at(cavities.last())
 }
 
-fn Sequence.of(drawn: Bottle, wall: MinWall) -> Sequence {
-  require outside_flaw(drawn.outside, wall) is none
+fn Sequence.of(drawn: Bottle, wall: MinWall, pump: Pump) -> Sequence {
+  require outside_flaw(drawn.outside, wall) is none, pump.allows_floor(drawn.outside, wall)
   claim never panics
   claim terminates
 
   (lowest, highest) = (wall, drawn.outside.outline.top().height - wall)
-  floor = drawn.cavity.bottom().height.clamp(lowest, highest - 1)
+  highest_floor = if pump.is_on {
+    min(pump.highest_floor(drawn.outside), highest - 1)
+  } else {
+    highest - 1
+  }
+
+  floor = drawn.cavity.bottom().height.clamp(lowest, highest_floor)
   ceiling = drawn.cavity.top().height.clamp(floor + 1, highest)
-  Sequence { drawn, room: clearance.room(drawn.outside, wall), lowest, highest, floor, ceiling }
+  room = clearance.room(drawn.outside, wall)
+  Sequence { drawn, pump, room, lowest, highest, highest_floor, floor, ceiling }
 }
 
-fn Sequence.tube_steps(self) -> Int { @highest - 1 - @floor }
+fn Sequence.tube_steps(self) -> Int { @highest_floor - @floor }
 
 fn Sequence.last(self) -> Int { @tube_steps() + max_scale + (@highest - @lowest) }
 
@@ -176,21 +195,26 @@ fn Sequence.at(self, position: Int) -> Outline {
   cavity
 }
 
-fn Sequence.capacity_at(self, position: Int) -> Volume {
+fn Sequence.space_at(self, position: Int) -> Volume {
   require 0 <= position <= @last()
   claim never panics
   claim terminates
-  claim result == Bottle { outside: @drawn.outside, cavity: @at(position) }.capacity()
+  claim result == @pump.space_in(Bottle { outside: @drawn.outside, cavity: @at(position) })
 
-  Bottle { outside: @drawn.outside, cavity: @at(position) }.capacity()
+  @pump.space_in(Bottle { outside: @drawn.outside, cavity: @at(position) })
 }
 
 fn Sequence.shortfall_at(self, position: Int, volume: Volume) -> Volume? {
-  capacity = @capacity_at(position)
-  if capacity < volume { volume - capacity } else { none }
+  space = @space_at(position)
+  if space < volume { volume - space } else { none }
 }
 
-// Follows the scaled outline where it has room, and the minimum wall where it hasn't.
+// The half width to ask for at this height, so that the cavity still clears the rods.
+fn Sequence.around_rods(self, height: Int) -> Int {
+  if @pump.is_on { @pump.half_width_around(@drawn.outside, height) + most_lost } else { 0 }
+}
+
+// Follows the scaled outline, or else the rods or the minimum wall where those are in its way.
 fn Sequence.proposal(self, plan: Plan) -> Outline {
   proved require 0 <= plan.floor < plan.ceiling < @room.size, 0 <= plan.scale <= max_scale
   claim never panics
@@ -203,10 +227,8 @@ fn Sequence.proposal(self, plan: Plan) -> Outline {
   scaled = scaled_cavity(@drawn, plan.scale)
   proof lines.later_is_higher(scaled.points, 0, scaled.points.size - 1)
   wanted = List.filled_by(plan.ceiling + 1, height => {
-    min(
-      scaled.half_width_at(height.clamp(scaled.bottom().height, scaled.top().height)),
-      @room[height],
-    )
+    nearest = height.clamp(scaled.bottom().height, scaled.top().height)
+    min(max(scaled.half_width_at(nearest), @around_rods(height)), @room[height])
   })
 
   // The designer's own points stay, unless the wall has cut them off.

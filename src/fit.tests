@@ -1,5 +1,6 @@
 import ./design { Design }
-import ./extremes { Extreme, each_limit }
+import ./extremes { Extreme, Sprayer, each_limit }
+import ./model
 import ./samples { Sketch, bottle_of, straight }
 import ./units { ml }
 import ./wall
@@ -80,15 +81,17 @@ test "a volume that a very wide bore holds alone is met to within one step" {
 // `wall.thinnest` measures between the straight lines in floats, and shares no code with the fit.
 fn expect_a_sound_fit(drawn: Design) {
   var shape = drawn.bottle
-  volume = drawn.needed_capacity()
-  outcome = fit(edit shape, drawn.min_wall, volume)
+  (volume, pump) = (drawn.needed_space(), drawn.pump)
+  outcome = fit(edit shape, drawn.min_wall, volume, pump)
   expect shape.outside == drawn.bottle.outside
   expect not wall.thinnest(shape).is_under(drawn.min_wall)
   expect Design { ..drawn, bottle: shape }.flaw() is none
+  expect model.takes(shape, pump, drawn.min_wall)
+  space = shape.capacity() - pump.volume_in(shape)
   expect match outcome {
-    :fitted => shape.capacity() - skin(shape) < volume <= shape.capacity()
-    :short(missing) => missing > 0 and shape.capacity() + missing == volume
-    :oversized(spare) => spare > 0 and shape.capacity() - spare == volume
+    :fitted => space - skin(shape) < volume <= space
+    :short(missing) => missing > 0 and space + missing == volume
+    :oversized(spare) => spare > 0 and space - spare == volume
   }
 }
 
@@ -99,6 +102,41 @@ test "any fit keeps the outside and the wall, and leaves a bottle with no flaw" 
 test "a fit is as sound at the limits" (extreme: Extreme) {
   set_time_limit(120s)
   expect_a_sound_fit(extreme.design())
+}
+
+test "any fit makes room for a pump, wherever the cavity was" (sketch: Sketch, sprayer: Sprayer) {
+  expect_a_sound_fit(sprayer.put_in(sketch.design()))
+}
+
+test "so does one at the limits" (extreme: Extreme, sprayer: Sprayer) {
+  set_time_limit(120s)
+  expect_a_sound_fit(sprayer.put_in(extreme.design()))
+}
+
+// With its upper point narrowed to the bore, this line would be 5.2 mm across where the pump ends.
+test "a line isn't narrowed onto the pump between two points, even on an oval's narrow side" {
+  (section, times) = each((bottle.Section.round, 1), (:square, 1), (:oval, 2))
+  var shape = bottle_of(section, [(25, 0), (25, 60)], [(times, 10), (20, 55)])
+  pump = Pump { is_on: true, length: 3600 }
+  expect model.takes(shape, pump, 200)
+  expect fit(edit shape, 200, 0, pump) is :oversized(_) and model.takes(shape, pump, 200)
+  expect 300 * times < shape.cavity.half_width_at(3400) <= 300 * times + 11
+}
+
+test "a short pump lets the floor rise into the bore, as it does with none" {
+  var shape = straight(:round)
+  expect fit(edit shape, 200, 400, Pump { is_on: true, length: 500 }) == :oversized(51)
+  expect heights(shape) == [5799, 5800]  // The rods take 152 of the bore's 603 mm³.
+}
+
+test "fitting again and again doesn't pile up points around the pump" {
+  var shape = bottle_of(:round, [(25, 0), (25, 60)], [(1, 10), (1, 30), (20, 55)])
+  (pump, volume) = (Pump { is_on: true, length: 4500, tube_width: 300 }, each(2 * ml, 9 * ml))
+  _ = fit(edit shape, 200, volume, pump)
+  once = copy shape
+  for _ in 0..20 { _ = fit(edit shape, 200, volume, pump) }
+  expect (shape.capacity() - once.capacity()).abs() <= 50
+  expect shape.cavity.points.size <= once.cavity.points.size + 2
 }
 
 test "fitting again and again doesn't wear the cavity away or pile up points" {

@@ -3,6 +3,8 @@
 import ./bottle { Bottle, Outside }
 import ./lines { width_at }
 import ./outline { Outline, Point }
+import ./pump { Pump }
+import ./pump_rule { end_of }
 import ./wall_rule { depth_of, is_clear }
 
 // The cavity is as tall as the minimum wall allows, and at no height could it reach over 0.08 mm
@@ -21,11 +23,12 @@ pub spec fn fills_body(outside: Outside, cavity: [Point], wall: Int) -> Bool {
     }
 }
 
-// There's a cavity that's barely smaller than this bottle's, with which it would hold too little.
-pub spec fn is_snug(shape: Bottle, volume: Int) -> Bool {
+// There's a cavity that's barely smaller than this bottle's, with which it would hold too little
+// around the pump.
+pub spec fn is_snug(shape: Bottle, pump: Pump, volume: Int) -> Bool {
   any smaller: Outline {
     is_barely_larger(shape.cavity.points, smaller.points)
-      and Bottle { outside: shape.outside, cavity: smaller }.capacity() < volume
+      and pump.space_in(Bottle { outside: shape.outside, cavity: smaller }) < volume
   }
 }
 
@@ -41,14 +44,16 @@ pub spec fn is_barely_larger(cavity: [Point], other: [Point]) -> Bool {
     }
 }
 
-// The cavity is 0.01 mm tall, and reaches at most 0.03 mm further out than it takes to hold the
-// bore. It's just one minimum wall below the top, so the bore is as short as a fit can make it.
-pub spec fn is_only_the_bore(outside: Outside, cavity: [Point], wall: Int) -> Bool {
+// The cavity reaches at most 0.03 mm further out than it takes to hold the bore, and its floor can
+// go no higher. Either that's just 1 mm below the pump, or else the cavity is 0.01 mm tall and just
+// one minimum wall below the top, so that the bore is as short as a fit can make it.
+pub spec fn is_smallest(outside: Outside, cavity: [Point], wall: Int, pump: Pump) -> Bool {
+  if cavity.size < 2 { return false }
   outer = outside.outline.points
-  cavity.size >= 2
-    and cavity[cavity.size - 1].height == outer[outer.size - 1].height - wall
-    and cavity[cavity.size - 1].height == cavity[0].height + 1
-    and every height in cavity[0].height..=cavity[0].height + 1 {
+  (floor, ceiling) = (cavity[0].height, cavity[cavity.size - 1].height)
+  ((pump.is_on and floor == end_of(pump, outside) - 100)
+      or (ceiling == outer[outer.size - 1].height - wall and ceiling == floor + 1))
+    and every height in floor..=ceiling {
       (width_at(cavity, height) - 3) * depth_of(outside) < max(outside.neck.bore_radius, 100) * 100
     }
 }

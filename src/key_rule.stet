@@ -2,7 +2,7 @@
 import ./app { Notice }
 import ./bottle { Bottle }
 import ./design { Design }
-import ./fit_rule { fills_body, is_only_the_bore, is_snug }
+import ./fit_rule { fills_body, is_smallest, is_snug }
 import ./gauge_rule { has_good_walls }
 import ./glass_rule { has_wall_all_round }
 import ./outline { Outline }
@@ -31,7 +31,12 @@ spec fn loses_nothing(fitted: Design, drawn: Design, thinnest: Wall) -> Bool {
   needed = (drawn.label * (100 + drawn.headspace)).ceil_div(100)
   thinnest.is_under(drawn.min_wall)
     or not has_good_walls(drawn.bottle, drawn.min_wall)
-    or fitted.bottle.capacity() >= min(drawn.bottle.capacity(), needed)
+    or space_of(fitted.bottle, drawn) >= min(space_of(drawn.bottle, drawn), needed)
+}
+
+// The capacity, less what the design's pump takes in this bottle if it's on.
+pub spec fn space_of(shape: Bottle, drawn: Design) -> Int {
+  shape.capacity() - if drawn.pump.is_on { drawn.pump.volume_in(shape) } else { 0 }
 }
 
 // The bottle holds the label's volume and the headspace with nothing wasted, or else a warning
@@ -39,7 +44,7 @@ spec fn loses_nothing(fitted: Design, drawn: Design, thinnest: Wall) -> Bool {
 spec fn is_told_truly(fitted: Design, notice: Notice) -> Bool {
   shape = fitted.bottle
   needed = (fitted.label * (100 + fitted.headspace)).ceil_div(100)
-  missing = needed - shape.capacity()
+  missing = needed - space_of(shape, fitted)
   if missing > 0 {
     notice.is_warning
       and notice.text.starts_with("{shortfall_text(missing)} ml short of ")
@@ -47,25 +52,25 @@ spec fn is_told_truly(fitted: Design, notice: Notice) -> Bool {
   } else if notice.is_warning {
     missing < 0
       and notice.text.starts_with("{shortfall_text(-missing)} ml over ")
-      and is_only_the_bore(shape.outside, shape.cavity.points, fitted.min_wall)
+      and is_smallest(shape.outside, shape.cavity.points, fitted.min_wall, fitted.pump)
   } else {
-    notice.text.starts_with("The cavity is fitted") and (missing == 0 or is_snug(shape, needed))
+    notice.text.starts_with("The cavity is fitted")
+      and (missing == 0 or is_snug(shape, fitted.pump, needed))
   }
 }
 
 // No wall is shown under the minimum, and a cavity that fills the body would fall shorter than this
 // one. The notice says that it's left, or else is a warning that begins with how far short it is.
 spec fn is_rightly_left(drawn: Design, notice: Notice, thinnest: Wall) -> Bool {
-  (outside, capacity) = (drawn.bottle.outside, drawn.bottle.capacity())
+  (outside, space) = (drawn.bottle.outside, space_of(drawn.bottle, drawn))
   needed = (drawn.label * (100 + drawn.headspace)).ceil_div(100)
   not thinnest.is_under(drawn.min_wall)
     and (any largest: Outline {
       fills_body(outside, largest.points, drawn.min_wall)
-        and Bottle { outside, cavity: largest }.capacity() < min(capacity, needed)
+        and space_of(Bottle { outside, cavity: largest }, drawn) < min(space, needed)
     })
-    and if capacity < needed {
-      notice.is_warning
-        and notice.text.starts_with("{shortfall_text(needed - capacity)} ml short of ")
+    and if space < needed {
+      notice.is_warning and notice.text.starts_with("{shortfall_text(needed - space)} ml short of ")
     } else {
       notice.text.starts_with("The cavity is left")
     }

@@ -64,6 +64,13 @@ pub fn Pump.volume_in(self, shape: Bottle) -> Volume {
 // What this bottle holds with the rods in place.
 pub fn Pump.space_in(self, shape: Bottle) -> Volume { shape.capacity() - @volume_in(shape) }
 
+// The smallest half width at which the cross section doesn't touch the rod that's at this height.
+// Below the tube's end it's still the tube's, so that the liquid can get there.
+pub fn Pump.half_width_around(self, outside: Outside, height: Int) -> Int {
+  width = if height >= @end(outside) { @width } else { @tube_width }
+  50 * width / outside.depth_percent() + 1
+}
+
 // A pump that's off passes each of these four checks.
 pub fn Pump.passes_bore(self, outside: Outside) -> Bool {
   not @is_on or @width + bore_gap <= 2 * outside.neck.bore_radius

@@ -3,10 +3,11 @@ import ./bottle { Bottle, Outside }
 import ./bottle_rule { is_sound }
 import ./design { Design, Label }
 import ./fit
-import ./fit_rule { fills_body, is_only_the_bore, is_snug }
+import ./fit_rule { fills_body, is_smallest, is_snug }
 import ./glass_rule { has_wall_all_round }
 import ./measure { Measurements }
 import ./outline { Outline, Point }
+import ./pump { Pump }
 import ./search
 import ./units { max_length }
 import ./wall_rule { keeps_wall }
@@ -58,9 +59,10 @@ spec fn is_derived(member: Member, drawn: Design) -> Bool {
       or (is_at_limit(outside.outline.points)
         and fills_body(outside, shape.cavity.points, drawn.min_wall)))
     and if member.is_oversized {
-      shape.capacity() > needed and is_only_the_bore(outside, shape.cavity.points, drawn.min_wall)
+      shape.capacity() > needed
+        and is_smallest(outside, shape.cavity.points, drawn.min_wall, drawn.pump)
     } else {
-      shape.capacity() <= needed or is_snug(shape, needed)
+      shape.capacity() <= needed or is_snug(shape, drawn.pump, needed)
     }
 }
 
@@ -76,7 +78,7 @@ fn derive(drawn: Design, label: Label) -> Member {
 
   var derived = Design { ..drawn, label }
   derived.bottle = scaled(drawn, body_scale(drawn, derived))
-  outcome = fit.fit(edit derived.bottle, derived.min_wall, derived.needed_capacity())
+  outcome = fit.fit(edit derived.bottle, derived.min_wall, derived.needed_space())
   Member {
     design: derived,
     measured: Measurements.of(derived),
@@ -112,7 +114,7 @@ fn largest_scale(outside: Outside) -> Int {
 }
 
 fn has_room(drawn: Design, scale: Int, derived: Design) -> Bool {
-  fit.largest_capacity(scaled(drawn, scale), drawn.min_wall) >= derived.needed_capacity()
+  fit.largest_space(scaled(drawn, scale), drawn.min_wall, Pump {}) >= derived.needed_space()
 }
 
 // The body stays wide enough for the neck, and tall enough for its walls.

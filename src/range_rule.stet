@@ -24,7 +24,7 @@ spec fn is_cautioned_truly(size: Design, cautions: [Text], drawn: Design) -> Boo
   } else {
     missing == 0
       or size.label == drawn.label
-      or is_snug(size.bottle, needed)
+      or is_snug(size.bottle, drawn.pump, needed)
       or begins_with(cautions, "It's {shortfall_text(-missing)} ml over ")
   }
 }

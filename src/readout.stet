@@ -114,8 +114,10 @@ pub fn outcome_text(fitted: Design, outcome: Outcome) -> Text {
   match outcome {
     :fitted => "The cavity is fitted to {needed}."
     :short(missing) => "{short_text(fitted, missing)} {reach_text(fitted, capacity)}"
-    :oversized(spare) =>
-      "{shortfall_text(spare)} ml over {needed}. The bore alone holds {volume_text(capacity)} ml."
+    :oversized(spare) => {
+      least = if fitted.pump.is_on { "The smallest fit" } else { "The bore alone" }
+      "{shortfall_text(spare)} ml over {needed}. {least} holds {volume_text(capacity)} ml."
+    }
   }
 }
 

@@ -234,6 +234,33 @@ test "the vial holds its label, but not with the pump in" {
   expect screen.contains("Fill line 0.25 ml spills")
 }
 
+test "f makes up for what the pump takes" {
+  screen = screen_after("f", samples.pumped(Design.starter()))
+  expect screen.contains("The cavity is fitted to 50 ml and 8% of headspace with the pump in.")
+  expect any hundredths in 0..=5 { screen.contains("Empty space 4.0{hundredths} ml") }
+  expect screen.contains("Dip tube 41.00 mm")
+}
+
+test "a shortfall counts the tube that the fitted cavity needs" {
+  screen = screen_after("{choosing(:label)}{right}f", samples.pumped(samples.vial()))
+  expect screen.contains("Capacity 12.40 ml") and screen.contains("Dip tube 69.00 mm")
+  expect screen.contains("╯ 4.49 ml short of 15 ml")
+}
+
+test "f raises the floor no higher than 1 mm below the pump, and states the excess" {
+  drawn = samples.pumped(Design { ..samples.vial(), label: 1000 }, 6000)
+  screen = screen_after("f", drawn)
+  expect screen.contains("Dip tube 0.00 mm") and screen.contains("╯ 0.29 ml over 1 ml")
+  expect screen_after("f\tz", drawn).contains("Point 1 of 2: 4.00 mm from the axis, 31.00 mm up")
+  expect screen_after("f\t ", drawn).contains("Point 2 of 2: 4.00 mm from the axis")
+}
+
+// The tube is 49 mm long, so the rods take 653 of the 94,621 mm³.
+test "a cavity that's left as it is has its shortfall told with the pump in" {
+  screen = screen_after("f", samples.pumped(drawn_into_the_neck(94_500)))
+  expect screen.contains("╯ 0.54 ml short of 94.5 ml") and screen.contains("Capacity 94.62 ml")
+}
+
 test "the capacity is a warning if only the pump makes it too small" {
   drawn = Design { ..Design.starter(), headspace: 7 }
   warns = [drawn, samples.pumped(drawn)].map(shown => {

@@ -9,7 +9,8 @@ spec fn Sequence.wanted(self, scale: Int, height: Int) -> Int {
 
   drawn = @drawn.cavity.points
   nearest = min(max(height, drawn[0].height), drawn[drawn.size - 1].height)
-  min(width_at(scaled_points(@drawn, scale), nearest), @room.get(height) else 0)
+  scaled = width_at(scaled_points(@drawn, scale), nearest)
+  min(max(scaled, @around_rods(height)), @room.get(height) else 0)
 }
 
 spec fn scaled_points(drawn: Bottle, scale: Int) -> [Point] {
@@ -114,10 +115,10 @@ proof fn last_fills_body(cavities: Sequence, wall: MinWall, cavity: [Point]) {
   }
 }
 
-proof fn first_is_only_the_bore(cavities: Sequence, wall: MinWall, cavity: [Point]) {
+proof fn first_is_smallest(cavities: Sequence, wall: MinWall, cavity: [Point]) {
   require cavities.follows(cavities.plan(0), cavity)
   require cavities.highest == cavities.drawn.outside.outline.top().height - wall
-  claim is_only_the_bore(cavities.drawn.outside, cavity, wall)
+  claim is_smallest(cavities.drawn.outside, cavity, wall, cavities.pump)
 
   outside = cavities.drawn.outside
   around = max(outside.half_width_around(outside.neck.bore_radius), 100)
