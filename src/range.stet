@@ -5,9 +5,10 @@ import ./design { Design, Label }
 import ./fit
 import ./fit_rule { fills_body, is_smallest, is_snug }
 import ./glass_rule { has_wall_all_round }
+import ./key_rule { space_of }
 import ./measure { Measurements }
 import ./outline { Outline, Point }
-import ./pump { Pump }
+import ./pump_rule { goes_in }
 import ./search
 import ./units { max_length }
 import ./wall_rule { keeps_wall }
@@ -15,7 +16,7 @@ import ./wall_rule { keeps_wall }
 // A scale of this much leaves the body as it is.
 const full_scale = 10_000
 
-// `is_oversized` is for a derived size whose bore alone holds more than it needs.
+// `is_oversized` is for a derived size whose smallest cavity holds more than it needs.
 pub data Member { design: Design, measured: Measurements, is_oversized: Bool = false }
 
 // From the smallest up. The designer's own is left as it was drawn.
@@ -27,6 +28,7 @@ pub fn members(drawn: Design) -> List<Member> {
 
   claim result.map(member => member.design.label) == drawn.labels()
   claim every member in result { member.design.flaw() is none }
+  claim every member in result { goes_in(drawn.pump, member.design.bottle, drawn.min_wall) }
   claim every member in result { member.measured.capacity == member.design.bottle.capacity() }
   claim every member in result { identical(member.measured, Measurements.of(member.design)) }
   claim every member in result {
@@ -45,24 +47,24 @@ pub fn members(drawn: Design) -> List<Member> {
 }
 
 // A size differs from the design only in its label and its two outlines. It keeps the minimum wall,
-// and holds its label and headspace unless its cavity fills a body that's within 0.05 mm of the
-// limit. It holds no more than a fit has to.
+// and holds its label and headspace around the pump unless its cavity fills a body that's within
+// 0.05 mm of the limit. It holds no more than a fit has to.
 spec fn is_derived(member: Member, drawn: Design) -> Bool {
   size = member.design
   (shape, outside) = (size.bottle, size.bottle.outside)
   needed = (size.label * (100 + drawn.headspace)).ceil_div(100)
+  space = space_of(shape, drawn)
   size == Design { ..drawn, label: size.label, bottle: shape }
     and outside == Outside { ..drawn.bottle.outside, outline: outside.outline }
     and keeps_wall(outside, shape.cavity.points, drawn.min_wall)
     and has_wall_all_round(shape, drawn.min_wall)
-    and (shape.capacity() >= needed
+    and (space >= needed
       or (is_at_limit(outside.outline.points)
         and fills_body(outside, shape.cavity.points, drawn.min_wall)))
     and if member.is_oversized {
-      shape.capacity() > needed
-        and is_smallest(outside, shape.cavity.points, drawn.min_wall, drawn.pump)
+      space > needed and is_smallest(outside, shape.cavity.points, drawn.min_wall, drawn.pump)
     } else {
-      shape.capacity() <= needed or is_snug(shape, drawn.pump, needed)
+      space <= needed or is_snug(shape, drawn.pump, needed)
     }
 }
 
@@ -78,7 +80,7 @@ fn derive(drawn: Design, label: Label) -> Member {
 
   var derived = Design { ..drawn, label }
   derived.bottle = scaled(drawn, body_scale(drawn, derived))
-  outcome = fit.fit(edit derived.bottle, derived.min_wall, derived.needed_space())
+  outcome = fit.fit(edit derived.bottle, derived.min_wall, derived.needed_space(), derived.pump)
   Member {
     design: derived,
     measured: Measurements.of(derived),
@@ -86,8 +88,8 @@ fn derive(drawn: Design, label: Label) -> Member {
   }
 }
 
-// The body's volume goes with the label's. But the minimum wall doesn't shrink with it, so a body
-// that's then too tight is made just large enough.
+// The body's volume goes with the label's. But the minimum wall and the pump don't shrink with it,
+// so a body that's then too tight or too low is made just large enough.
 fn body_scale(drawn: Design, derived: Design) -> Int {
   proved require drawn.flaw() is none
   claim has_room(drawn, result, derived) or result == largest_scale(drawn.bottle.outside)
@@ -114,7 +116,9 @@ fn largest_scale(outside: Outside) -> Int {
 }
 
 fn has_room(drawn: Design, scale: Int, derived: Design) -> Bool {
-  fit.largest_space(scaled(drawn, scale), drawn.min_wall, Pump {}) >= derived.needed_space()
+  (shape, pump, wall) = (scaled(drawn, scale), drawn.pump, drawn.min_wall)
+  pump.allows_floor(shape.outside, wall)
+    and fit.largest_space(shape, wall, pump) >= derived.needed_space()
 }
 
 // The body stays wide enough for the neck, and tall enough for its walls.

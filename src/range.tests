@@ -1,5 +1,6 @@
-import ./extremes { Extreme }
-import ./samples { Sketch, bottle_of, design_of, straight }
+import ./extremes { Extreme, Sprayer }
+import ./model
+import ./samples { Sketch, bottle_of, design_of, pumped, straight }
 import ./units { ml }
 import ./wall
 
@@ -37,11 +38,44 @@ test "a size that would be over 500 mm stops there, and falls short" {
   expect giant.flaw() is none and giant.bottle.capacity() < giant.needed_capacity()
 }
 
+fn tube_of(size: Design) -> Int { size.pump.tube_length(size.bottle) }
+
+fn has_its_headspace(member: Member) -> Bool {
+  member.measured.fill is :reaches(line) and line.headspace * 100 >= member.design.label * 8
+}
+
+test "each size has the same pump, its own tube, and its headspace around them" {
+  var drawn = pumped(Design.starter())
+  _ = fit.fit(edit drawn.bottle, drawn.min_wall, drawn.needed_space(), drawn.pump)
+  sizes = members(drawn)
+  expect sizes.map(member => tube_of(member.design)) == [2447, 3317, 4100, 5400, 7037]
+  expect sizes.all(member => member.design.pump == drawn.pump and has_its_headspace(member))
+}
+
+test "a long pump lowers the floor, and the body only grows if that isn't enough" {
+  (label, before, after, floor) = each((30 * ml, 6260, 6260, 660), (15 * ml, 5216, 5800, 200))
+  expect derive(Design.starter(), label).design.bottle.outside.height() == before
+  member = derive(pumped(Design.starter(), 5500), label)
+  shape = member.design.bottle
+  expect shape.outside.height() == after and shape.cavity.bottom().height == floor
+  expect shape.outside.neck == Design.starter().bottle.outside.neck
+  expect tube_of(member.design) == 0 and has_its_headspace(member)
+}
+
+// At half the size, the pump ends beside a line that would be 4 mm across.
+test "a scaled cavity is widened as far as the pump needs" {
+  drawn = pumped(design_of(bottle_of(:round, [(25, 0), (25, 60)], [(2, 10), (2, 40), (20, 55)])))
+  small = derive(Design { ..drawn, label: 8 * ml, headspace: 0 }, 1 * ml).design
+  expect small.bottle.outside.height() == 4000 and small.flaw() is none
+  expect 300 < small.bottle.cavity.half_width_at(2000) <= 311
+}
+
 fn expect_a_sound_size(drawn: Design, label: Label) {
   size = derive(drawn, label).design
   outside = size.bottle.outside
   expect outside.neck == drawn.bottle.outside.neck and size.flaw() is none
   expect not wall.thinnest(size.bottle).is_under(drawn.min_wall)
+  expect size.pump == drawn.pump and model.takes(size.bottle, drawn.pump, drawn.min_wall)
   is_at_limit = max(outside.widest(), outside.outline.top().height) > max_length - 10
   expect size.bottle.capacity() >= size.needed_capacity() or is_at_limit
 }
@@ -58,4 +92,15 @@ test "any size has the same neck and no flaw, and holds its volume unless it's a
 test "a size of a design at the limits is as sound" (extreme: Extreme, label: Label) {
   set_time_limit(120s)
   expect_a_sound_size(extreme.design(), label)
+}
+
+test "any pump that goes into a design goes into each size" (
+  extreme: Extreme,
+  sprayer: Sprayer,
+  label: Label,
+) {
+  set_time_limit(120s)
+  var drawn = sprayer.put_in(extreme.design())
+  _ = fit.fit(edit drawn.bottle, drawn.min_wall, drawn.needed_space(), drawn.pump)
+  expect_a_sound_size(drawn, label)
 }

@@ -1,6 +1,7 @@
 // What the range owes the designer, on the screen and on the sheet. Only claims use this.
 import ./design { Design }
 import ./fit_rule { is_snug }
+import ./key_rule { space_of }
 import ./range { Member }
 import ./readout
 import ./units { shortfall_text }
@@ -18,7 +19,7 @@ pub proof fn every_size_is_told_truly(drawn: Design, member: Member) {
 
 spec fn is_cautioned_truly(size: Design, cautions: [Text], drawn: Design) -> Bool {
   needed = (size.label * (100 + drawn.headspace)).ceil_div(100)
-  missing = needed - size.bottle.capacity()
+  missing = needed - space_of(size.bottle, drawn)
   if missing > 0 {
     begins_with(cautions, "It's {shortfall_text(missing)} ml short of ")
   } else {

@@ -86,7 +86,8 @@ pub fn cautions(member: Member) -> List<Text> {
   if missing > 0 {
     found.push("It's {shortfall_text(missing)} ml short of {needs_text(drawn)}.")
   } else if member.is_oversized {
-    found.push("It's {shortfall_text(-missing)} ml over {needs_text(drawn)}, in the bore alone.")
+    least = if drawn.pump.is_on { "at its smallest" } else { "in the bore alone" }
+    found.push("It's {shortfall_text(-missing)} ml over {needs_text(drawn)}, {least}.")
   }
 
   if measured.thinnest.is_under(drawn.min_wall) {

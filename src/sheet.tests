@@ -1,5 +1,5 @@
 import ./bottle { Neck }
-import ./samples { bottle_of, design_of, straight }
+import ./samples { bottle_of, design_of, pumped, straight }
 import ./units { ml }
 
 test "the sheet gives every measurement and every point" {
@@ -70,4 +70,10 @@ test "a derived size whose bore alone holds too much is printed with its excess"
   printed = text(drawn)
   expect printed.contains("1 ml, scaled and fitted\nWARNING: It's 0.78 ml over 1 ml and 8%")
   expect printed.count("WARNING") == 1
+}
+
+// The lip is 58 mm up, and 56 mm of bore holds 2,814 mm³. The pump takes 1,556.
+test "so is one that holds too much with its floor as high as the pump allows" {
+  printed = text(pumped(Design { ..Design.starter(), headspace: 0, sizes: [1 * ml] }, 5500))
+  expect printed.contains("WARNING: It's 0.26 ml over 1 ml and 0% of headspace with the pump in,")
 }

@@ -279,6 +279,11 @@ test "r shows the range, and goes back" {
   expect screen_after("rr") == screen_after("")
 }
 
+test "the range counts the pump in a shortfall" {
+  expect screen_after("r", samples.pumped(Design.starter()))
+    .contains("50 ml, as drawn. It's 1.03 ml short of 50 ml and 8% of headspace with the pump in.")
+}
+
 test "a heavy cap makes each size tip sooner, and adds nothing to its glass or its height" {
   before = screen_after("")
   expect before.contains("Tips, filled 34.0°") and before.contains("Tips, empty 35.5°")
