@@ -74,6 +74,10 @@ test "each setting goes up by a step and comes back" {
     :neck_diameter => "15.50 mm"
     :bore_diameter => "8.50 mm"
     :neck_height => "12.50 mm"
+    :pump => "on"
+    :pump_width => "6.50 mm"
+    :pump_length => "20.50 mm"
+    :tube_width => "2.00 mm"
     :cap_weight => "5 g"
     :cap_height => "20.50 mm"
   }
@@ -88,6 +92,45 @@ test "a setting stops at its limit, and the minimum wall at the neck's" {
   expect app.notice?.text == Setting.label.limits
   app.adjust(:min_wall, 4)
   expect is_refused(app, :neck_wall_too_thin) and app.design == Design.starter()
+}
+
+test "a pump that's too wide for the bore is refused, and so is switching it on" {
+  var app = App.new(samples.pumped(Design.starter()))
+  for _ in 0..4 { app.adjust(:pump_width, 1) }
+  expect app.design.pump.width == 750 and is_refused(app, :pump_too_wide)
+  app.adjust(:pump, -1)
+  app.adjust(:pump_width, 1)
+  app.notice = none
+  app.adjust(:pump, 1)
+  expect app.design.pump.width == 800 and not app.design.pump.is_on
+  expect is_refused(app, :pump_too_wide)
+}
+
+test "once the tube has no length, a longer pump, a lower neck and a higher floor are refused" {
+  var app = App.new(samples.pumped(Design.starter()))
+  app.adjust(:pump_length, 82)
+  drawn = copy app.design
+  expect drawn.pump.length == 6100 and drawn.pump.tube_length(drawn.bottle) == 0
+  match each(0..3) {
+    0 => app.adjust(:pump_length, 1)
+    1 => app.adjust(:neck_height, -1)
+    else => {
+      app.select_surface(:inner)
+      app.move_point(0, 1)
+    }
+  }
+
+  expect app.design == drawn and is_refused(app, :pump_near_floor)
+}
+
+test "the tube is 0.5 mm to the pump's width, whichever of them is changed" {
+  var app = App.new()
+  app.adjust(:tube_width, -3)
+  expect app.notice?.text == Setting.tube_width.limits
+  app.adjust(:tube_width, 9)
+  if each(true, false) { app.adjust(:tube_width, 1) } else { app.adjust(:pump_width, -1) }
+  expect is_refused(app, :tube_too_wide)
+  expect (app.design.pump.width, app.design.pump.tube_width) == (600, 600)
 }
 
 test "the cap's weight goes by 5, 0.5 or 50 g, up to 500" {

@@ -58,6 +58,19 @@ test "a design that's saved on leaving is there the next time" {
   expect not Stdout.out.contains("WARNING")
 }
 
+test "a pump that's switched on and fitted is saved, and prints the same figures" {
+  run_as_written()
+  Stdin.after(1s, "\t\tjjjjjjjjlfqs")
+  expect main() == 0
+  Env.arguments = ["--print"]
+  expect main() == 0 and Stdout.out.contains("Pump takes: 0.64 ml\nDip tube: 41.00 mm\n")
+  for tube in ["24.47", "33.17", "54.00", "70.37"] {
+    expect Stdout.out.contains("Dip tube: {tube} mm\n")
+  }
+
+  expect not Stdout.out.contains("WARNING")
+}
+
 test "--print prints the named file's design with no terminal" {
   run_as_written()
   Terminal.attached = false

@@ -3,9 +3,11 @@ import ./bottle { DepthPercent, Outside }
 import ./cap { CapHeight, CapWeight }
 import ./design { Design, Headspace, Label, MinWall }
 import ./outline { Outline, Point }
+import ./pump { PumpLength, PumpWidth, TubeWidth }
 import ./units { Length, Step, label_text, length_text }
 
-// `limits` is what the designer is told on going past either end. The cross sections have no ends.
+// `limits` is what the designer is told on going past either end. The cross sections and the pump's
+// switch go round.
 pub table Setting | title: Str      | limits: Str {
   section         | "Cross section" | ""
   oval_depth      | "Oval's depth"  | "An oval's depth has to be 20% to 100% of its width."
@@ -15,6 +17,10 @@ pub table Setting | title: Str      | limits: Str {
   neck_diameter   | "Neck diameter" | "The neck has to fit on a body up to 1000 mm wide."
   bore_diameter   | "Neck bore"     | "The bore has to be 2 to 1000 mm across."
   neck_height     | "Neck height"   | "The neck has to be 0 to 500 mm tall."
+  pump            | "Pump"          | ""
+  pump_width      | "Pump width"    | "The pump has to be 2 to 50 mm wide."
+  pump_length     | "Pump length"   | "The pump has to be 1 to 200 mm long."
+  tube_width      | "Tube width"    | "The tube has to be at least 0.5 mm wide, and no wider than the pump."
   cap_weight      | "Cap weight"    | "The cap has to weigh 0 to 500 g."
   cap_height      | "Cap height"    | "The cap has to be 0 to 200 mm tall."
 }
@@ -30,8 +36,21 @@ pub fn Setting.value_text(self, drawn: Design) -> Text {
     :neck_diameter => "{length_text(2 * outside.neck.radius)} mm"
     :bore_diameter => "{length_text(2 * outside.neck.bore_radius)} mm"
     :neck_height => "{length_text(outside.neck.height)} mm"
+    :pump => if drawn.pump.is_on { "on" } else { "off" }
+    :pump_width => "{length_text(drawn.pump.width)} mm"
+    :pump_length => "{length_text(drawn.pump.length)} mm"
+    :tube_width => "{length_text(drawn.pump.tube_width)} mm"
     :cap_weight => "{drawn.cap.grams()} g"
     :cap_height => "{length_text(drawn.cap.height)} mm"
+  }
+}
+
+// Whether the setting is only being kept for later.
+pub fn Setting.is_unused(self, drawn: Design) -> Bool {
+  match self {
+    :oval_depth => drawn.bottle.outside.section is not :oval
+    :pump_width | :pump_length | :tube_width => not drawn.pump.is_on
+    else => false
   }
 }
 
@@ -53,6 +72,10 @@ pub fn Setting.adjusted(self, take drawn: Design, steps: Int, step: Step) -> Des
     :bore_diameter =>
       outside.neck.bore_radius = try Length.of(outside.neck.bore_radius + length / 2)
     :neck_height => outside.neck.height = try Length.of(outside.neck.height + length)
+    :pump => if steps % 2 != 0 { drawn.pump.is_on = not drawn.pump.is_on }
+    :pump_width => drawn.pump.width = try PumpWidth.of(drawn.pump.width + length)
+    :pump_length => drawn.pump.length = try PumpLength.of(drawn.pump.length + length)
+    :tube_width => drawn.pump.tube_width = try TubeWidth.of(drawn.pump.tube_width + length)
     :cap_weight => drawn.cap.weight = try CapWeight.of(drawn.cap.weight + steps * step.weight)
     :cap_height => drawn.cap.height = try CapHeight.of(drawn.cap.height + length)
   }

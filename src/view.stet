@@ -163,10 +163,9 @@ fn setting_list(app: App) {
 
 fn setting_row(app: App, setting: Setting) {
   is_selected = app.focus is :settings and setting == app.setting
-  is_unused = setting is :oval_depth and app.design.bottle.outside.section is not :oval
   value = setting.value_text(app.design)
   shown = if is_selected { "◂ {value} ▸" } else { value }
-  titled(setting.title, shown, Style { reverse: is_selected, dim: is_unused })
+  titled(setting.title, shown, Style { reverse: is_selected, dim: setting.is_unused(app.design) })
 }
 
 fn measurements(app: App) {

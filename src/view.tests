@@ -1,8 +1,10 @@
 // A Session runs the view with no terminal.
 import extra/tui { Frame }
 import ./bottle
-import ./extremes { Extreme }
+import ./extremes { Extreme, Sprayer }
+import ./fit
 import ./measure
+import ./model
 import ./samples
 
 const up = "\x1b[A"
@@ -117,10 +119,16 @@ test "a wide neck doesn't make c move the first design's shoulder" {
 }
 
 test "the chosen setting stays in view" {
-  (setting, drawn) = (each(Setting.all), Design.starter())
+  (setting, drawn) = (each(Setting.all), each(Design.starter(), samples.pumped(Design.starter())))
   frame = frame_after(choosing(setting), drawn, rows: each(18, 24, 40))
   expect single_spaced(ui.highlighted_text(frame))
     == "{setting.title} ◂ {setting.value_text(drawn)} ▸"
+}
+
+test "it does under a notice of two lines too" {
+  frame = frame_after("{choosing(:cap_height)}cf", samples.pumped(Design.starter()))
+  expect frame.text().lines()[19].starts_with("╰")
+  expect single_spaced(ui.highlighted_text(frame)) == "Cap height ◂ 20.00 mm ▸"
 }
 
 test "the title says which settings are shown, unless they all are" {
@@ -227,6 +235,14 @@ test "with the pump on, the figures count it, and the capacity and the glass don
   expect not screen_after("").contains("Pump takes") and not screen_after("").contains("Dip tube")
 }
 
+test "the pump is switched on in the settings, and one u takes it out" {
+  keys = "{choosing(:pump)}{each(left, right)}"
+  expect screen_after(keys).contains("Pump ◂ on ▸") and screen_after(keys).contains("Pump takes")
+  undone = screen_after("{keys}u")
+  expect undone.contains("Fill line 50.9 mm") and undone.contains("Empty space 3.61 ml, 7.2%")
+  expect undone == screen_after(choosing(:pump))
+}
+
 test "the vial holds its label, but not with the pump in" {
   expect screen_after("", samples.vial()).contains("Fill line 83.2 mm")
   screen = screen_after("", samples.pumped(samples.vial()))
@@ -331,6 +347,7 @@ fn expect_sound_keys(opened: Design, bursts: [Burst], size: (Int, Int)) {
     })
 
     expect app.design.flaw() is none and app.measured == measure.Measurements.of(app.design)
+    expect model.takes(app.design.bottle, app.design.pump, app.design.min_wall)
   }
 
   if app.range is some(screen) { expect screen.members == range.members(app.design) }
@@ -348,6 +365,13 @@ test "no keys make an impossible bottle or a stale figure, on a screen of any si
 test "nor do they from a design at the limits" (extreme: Extreme, bursts: FewBursts) {
   set_time_limit(120s)
   expect_sound_keys(extreme.design(), bursts, (80, 24))
+}
+
+test "nor do they with any pump on" (sprayer: Sprayer, bursts: FewBursts) {
+  set_time_limit(120s)
+  var drawn = sprayer.put_in(Design.starter())
+  _ = fit.fit(edit drawn.bottle, drawn.min_wall, drawn.needed_space(), drawn.pump)
+  expect_sound_keys(drawn, bursts, (80, 24))
 }
 
 test "each screen can be drawn however small the terminal is" {
