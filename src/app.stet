@@ -130,12 +130,12 @@ pub fn App.adjust(edit self, setting: Setting, steps: Int) {
     is_next_section(@design, @notice, old @design, steps)
   }
 
-  before = @design.bottle.outside
+  before = @design
   adjusted = setting.adjusted(@design, steps, @step) else return @warn(setting.limits)
   if not @adopt(adjusted) { return }
   if setting is :section and settings.passes_over_oval(before, steps) {
-    @notice = Notice { text: readout.passed_over_text(before.least_oval_depth()) }
-  } else if @design.bottle.outside.outline != before.outline {
+    @notice = Notice { text: readout.passed_over_text(before) }
+  } else if @design.bottle.outside.outline != before.bottle.outside.outline {
     @notice = Notice { text: "The body was widened where it would be narrower than the neck." }
   }
 }

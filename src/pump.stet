@@ -2,7 +2,8 @@
 // lip, and the tube goes on from its end toward the cavity's floor.
 import ./bottle { Bottle, Outside }
 import ./outline { Outline, Point }
-import ./pump_rule { is_around, pump_is_clear, tube_is_clear }
+import ./pump_rule { is_around, pump_is_clear, touches_no_glass, tube_is_clear }
+import ./search
 import ./solid { Band, Solid }
 import ./units { Volume, in_mm, mm }
 
@@ -94,6 +95,15 @@ pub fn Pump.tube_clears_glass(self, shape: Bottle, depth: Int) -> Bool {
 
   bottom = shape.cavity.bottom().height + floor_gap
   not @is_on or rod_passes(shape.cavity, depth, @tube_width, bottom, @end(shape.outside))
+}
+
+// The least depth, as a percentage, at which an oval would touch neither rod. It's 0 if the pump is
+// off, and 101 if no depth would do.
+pub fn Pump.least_oval_depth(self, shape: Bottle) -> Int {
+  claim 0 <= result <= 101
+  claim every depth in 0..=100 { touches_no_glass(self, shape, depth) == (depth >= result) }
+
+  search.first(0, 101, depth => @clears_glass(shape, depth) and @tube_clears_glass(shape, depth))
 }
 
 // A line is straight, so it's nearest to a rod at one end of the stretch that they share.

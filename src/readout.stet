@@ -67,8 +67,14 @@ pub fn neck_text(neck: Neck) -> Text {
   "{across}, {length_text(2 * neck.bore_radius)} in the bore and {length_text(neck.height)} tall"
 }
 
-pub fn passed_over_text(least_depth: Int) -> Text {
-  "Oval passed over: it needs a depth of {least_depth}% or more to carry the neck."
+pub fn passed_over_text(drawn: Design) -> Text {
+  (neck, pump) =
+    (drawn.bottle.outside.least_oval_depth(), drawn.pump.least_oval_depth(drawn.bottle))
+  if pump > neck {
+    "Oval passed over: it needs a depth of {pump}% or more to clear the pump."
+  } else {
+    "Oval passed over: it needs a depth of {neck}% or more to carry the neck."
+  }
 }
 
 // Returns a sentence for each thing that the design asks of its bottle and doesn't get.

@@ -2,9 +2,10 @@
 import ./app { Notice }
 import ./bottle { Bottle, Outside, Section }
 import ./design { Design }
+import ./pump_rule { touches_no_glass }
 
 // Nothing but the cross section has changed, so no point has moved. It's the next one in this
-// direction that carries the neck, and a notice tells of an oval that didn't.
+// direction that carries the neck and clears the pump, and a notice tells of an oval that didn't.
 pub spec fn is_next_section(after: Design, notice: Notice?, drawn: Design, steps: Int) -> Bool {
   (outside, section) = (drawn.bottle.outside, after.bottle.outside.section)
   next = beside(outside.section, steps)
@@ -12,8 +13,8 @@ pub spec fn is_next_section(after: Design, notice: Notice?, drawn: Design, steps
     ..drawn,
     bottle: Bottle { ..drawn.bottle, outside: Outside { ..outside, section } },
   }
-    and if next is :oval and not carries_neck(outside, outside.oval_depth) {
-      section == beside(:oval, steps) and notice is some(told) and names_least_depth(told, outside)
+    and if next is :oval and not is_deep_enough(drawn, outside.oval_depth) {
+      section == beside(:oval, steps) and notice is some(told) and names_least_depth(told, drawn)
     } else {
       section == next and notice is none
     }
@@ -32,11 +33,20 @@ pub spec fn carries_neck(outside: Outside, percent: Int) -> Bool {
   every point in outside.outline.points { point.half_width * percent >= outside.neck.radius * 100 }
 }
 
-spec fn names_least_depth(notice: Notice, outside: Outside) -> Bool {
+spec fn is_deep_enough(drawn: Design, percent: Int) -> Bool {
+  carries_neck(drawn.bottle.outside, percent)
+    and touches_no_glass(drawn.pump, drawn.bottle, percent)
+}
+
+// The pump is only named if the neck would do with less.
+spec fn names_least_depth(notice: Notice, drawn: Design) -> Bool {
   any percent in 1..=100 {
-    carries_neck(outside, percent)
-      and not carries_neck(outside, percent - 1)
-      and notice.text
-        == "Oval passed over: it needs a depth of {percent}% or more to carry the neck."
+    is_deep_enough(drawn, percent)
+      and not is_deep_enough(drawn, percent - 1)
+      and if carries_neck(drawn.bottle.outside, percent - 1) {
+        notice.text == "Oval passed over: it needs a depth of {percent}% or more to clear the pump."
+      } else {
+        notice.text == "Oval passed over: it needs a depth of {percent}% or more to carry the neck."
+      }
   }
 }

@@ -57,10 +57,11 @@ pub fn Setting.is_unused(self, drawn: Design) -> Bool {
 // Returns the design with this setting so many steps higher, or none if that's past its limits.
 pub fn Setting.adjusted(self, take drawn: Design, steps: Int, step: Step) -> Design? {
   (length, percent) = (steps * step.setting_length, steps * step.percent)
+  passes_over = self is :section and passes_over_oval(drawn, steps)
   edit outside = drawn.bottle.outside
   match self {
     :section => {
-      places = if passes_over_oval(outside, steps) { steps + steps.sign() } else { steps }
+      places = if passes_over { steps + steps.sign() } else { steps }
       outside.section = outside.section.after(places)
       return drawn
     }
@@ -84,9 +85,11 @@ pub fn Setting.adjusted(self, take drawn: Design, steps: Int, step: Step) -> Des
   drawn
 }
 
-// Whether these steps would end on an oval that's too narrow for the neck.
-pub fn passes_over_oval(outside: Outside, steps: Int) -> Bool {
-  outside.section.after(steps) is :oval and outside.oval_depth < outside.least_oval_depth()
+// Whether these steps would end on an oval that's too narrow for the neck or the pump.
+pub fn passes_over_oval(drawn: Design, steps: Int) -> Bool {
+  outside = drawn.bottle.outside
+  least = max(outside.least_oval_depth(), drawn.pump.least_oval_depth(drawn.bottle))
+  outside.section.after(steps) is :oval and outside.oval_depth < least
 }
 
 // A wider neck or a flatter oval needs a wider body to stand on.

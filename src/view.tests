@@ -110,6 +110,40 @@ test "an oval that's just deep enough is chosen, and flattening it then widens t
   expect flatter.contains("18.08 wide") and flatter.contains("The body was widened")
 }
 
+// A round 30 ml bottle whose cavity ends in a throat 9 mm across.
+fn throated() -> Design {
+  var drawn = Design { ..Design.starter(), label: 30_000 }
+  drawn.bottle.outside.outline = samples.exactly([(2000, 0), (2000, 6000)])
+  drawn.bottle.cavity = samples.exactly([(1600, 500), (1600, 4000), (450, 5000), (450, 5600)])
+  drawn
+}
+
+const clear_the_pump = "Oval passed over: it needs a depth of 67% or more to clear the pump."
+
+test "an oval that would touch the pump is passed over, but not with the pump off" {
+  drawn = samples.pumped(throated())
+  screen = screen_after("c", drawn)
+  expect screen.contains("Cross section square") and screen.contains(clear_the_pump)
+  expect screen_after("cc", drawn) == screen_after("", drawn)
+  expect screen_after("c\t\t{left}", drawn).contains(clear_the_pump)
+  expect screen_after("c", throated()).contains("Cross section oval")
+}
+
+test "an oval that just clears the pump is chosen, and flattening it then is refused" {
+  keys = "{choosing(:oval_depth)}{right.repeat(7)}c"
+  expect screen_after(keys, samples.pumped(throated())).contains("Cross section oval")
+  flatter = screen_after("{keys}{left}", samples.pumped(throated()))
+  expect flatter.contains("◂ 67% ▸") and flatter.contains("The pump would touch the glass.")
+}
+
+test "the pump is only named if it needs more depth than the neck does" {
+  var drawn = samples.pumped(throated())
+  (neck_radius, told) =
+    each((1320, Text(clear_the_pump)), (1340, passed_over(67)), (1360, passed_over(68)))
+  drawn.bottle.outside.neck.radius = neck_radius
+  expect screen_after("c", drawn).contains(told)
+}
+
 test "a wide neck doesn't make c move the first design's shoulder" {
   keys = "[\t\t{down.repeat(5)}{right.repeat(10)}c"
   screen = screen_after(keys)
