@@ -30,8 +30,11 @@ pub fn draw(edit frame: Frame, state: App) {
     frame.put(left, front.row_at(level), label + line, Style { color: picture.amber })
   }
 
-  picture.draw(edit frame, front, drawn.bottle, level, :front)
-  if side is some(stand) { picture.draw(edit frame, stand, drawn.bottle, level, :side) }
+  picture.draw(edit frame, front, drawn.bottle, drawn.pump, level, :front)
+  if side is some(stand) {
+    picture.draw(edit frame, stand, drawn.bottle, drawn.pump, level, :side)
+  }
+
   if measured.thinnest.is_under(drawn.min_wall) {
     column = front.axis + front.columns_for(half_width) + 1
     frame.put(column, front.row_at(measured.thinnest.height), "◂thin", Style { color: :red })

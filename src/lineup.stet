@@ -27,7 +27,7 @@ pub fn draw(edit frame: Frame, members: [Member], selected: Size) {
   for i, member in shown {
     stand = Stand { ..origin, axis: left + halves[i] }
     level = member.measured.level(member.design)
-    picture.draw(edit frame, stand, member.design.bottle, level, :front)
+    picture.draw(edit frame, stand, member.design.bottle, member.design.pump, level, :front)
     label = "{label_text(member.design.label)} ml"
     frame.put(stand.axis - label.size / 2, rows + 1, label, Style {
       reverse: first + i == selected,

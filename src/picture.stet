@@ -1,7 +1,8 @@
-// Draws a bottle as if it were cut in half. The glass is drawn in braille, which has two by four
-// dots to a cell, so a dot is about square. The liquid is drawn in blocks.
+// Draws a bottle as if it were cut in half. The glass and the pump are drawn in braille, which has
+// two by four dots to a cell, so a dot is about square. The liquid is drawn in blocks.
 import extra/tui { Color, Frame, Style }
 import ./bottle { Bottle }
+import ./pump { Pump }
 import ./solid { Solid }
 import ./units { in_mm }
 
@@ -10,6 +11,7 @@ const dots_down = 4
 
 pub const amber: Color = :numbered(178)
 const glass_color: Color = :cyan
+const pump_color: Color = :usual
 
 pub type Side = front | side
 
@@ -17,8 +19,9 @@ pub type Side = front | side
 // the top edge of the row `table_row`.
 pub data Stand { axis: Int, table_row: Int, mm_per_dot: F64 }
 
-// One row of dots. The glass runs from `hollow` to `outer`, counted in dots from the axis.
-data DotRow { outer: Int, hollow: Int, is_wet: Bool }
+// One row of dots. The glass runs from `hollow` to `outer`, counted in dots from the axis, and the
+// pump or its tube out to `rod`.
+data DotRow { outer: Int, hollow: Int, rod: Int, is_wet: Bool }
 
 // Returns a scale at which so many millimetres fit in so many cells. It comes from a short list, so
 // that the picture holds still while a point is moved a little.
@@ -45,8 +48,15 @@ fn Stand.dots(self, length: F64) -> Int {
 }
 
 // `level` is the height of the liquid, in millimetres.
-pub fn draw(edit frame: Frame, stand: Stand, shape: Bottle, level: F64, seen_from: Side) {
-  rows = dot_rows(stand, shape, level, seen_from)
+pub fn draw(
+  edit frame: Frame,
+  stand: Stand,
+  shape: Bottle,
+  pump: Pump,
+  level: F64,
+  seen_from: Side,
+) {
+  rows = dot_rows(stand, shape, pump, level, seen_from)
   for above_table, cell_rows in rows.chunks(dots_down).list() {
     widest = cell_rows.map(row => row.outer).max() else panic("a chunk isn't empty")
     columns = widest.ceil_div(dots_across)
@@ -57,8 +67,8 @@ pub fn draw(edit frame: Frame, stand: Stand, shape: Bottle, level: F64, seen_fro
   }
 }
 
-fn dot_rows(stand: Stand, shape: Bottle, level: F64, seen_from: Side) -> List<DotRow> {
-  (envelope, hollow) = (shape.envelope(), shape.hollow())
+fn dot_rows(stand: Stand, shape: Bottle, pump: Pump, level: F64, seen_from: Side) -> List<DotRow> {
+  (envelope, hollow, rods) = (shape.envelope(), shape.hollow(), pump.rods(shape))
   count = stand.dots(in_mm(shape.outside.height()))
   heights = List.filled_by(count, i => (F64(i) + 0.5) * stand.mm_per_dot)
   outer = heights.map(height => stand.dots(half_span(envelope, height, seen_from)))
@@ -67,9 +77,13 @@ fn dot_rows(stand: Stand, shape: Bottle, level: F64, seen_from: Side) -> List<Do
     below = if i == 0 { 0 } else { outer[i - 1] }
     above = outer[min(i + 1, count - 1)]
     widest_hollow = min(outer[i] - 1, min(below, above))
+
+    // So is a thin tube.
+    rod = half_span(rods, heights[i], seen_from)
     DotRow {
       outer: outer[i],
       hollow: min(stand.dots(half_span(hollow, heights[i], seen_from)), widest_hollow),
+      rod: if rod > 0.0 { max(stand.dots(rod), 1) } else { 0 },
       is_wet: heights[i] <= level,
     }
   })
@@ -89,7 +103,7 @@ const blocks = [" ", "▂", "▄", "▆", "█"]
 
 // `column` is counted from the axis, and is negative on its left.
 fn cell(rows: [DotRow], column: Int) -> (Text, Style) {
-  var glass: u32 = 0, wet_dots = 0, outside_dots = 0
+  var glass: u32 = 0, rod: u32 = 0, wet_dots = 0, outside_dots = 0
   for up, row in rows {
     for across in 0..dots_across {
       dot = column * dots_across + across
@@ -98,17 +112,20 @@ fn cell(rows: [DotRow], column: Int) -> (Text, Style) {
         outside_dots += 1
       } else if from_axis >= row.hollow {
         glass |= braille_bits[up][across]
+      } else if from_axis < row.rod {
+        rod |= braille_bits[up][across]
       } else if row.is_wet {
         wet_dots += 1
       }
     }
   }
 
-  if glass == 0 {
+  if glass == 0 and rod == 0 {
     return (blocks[wet_dots / dots_across], Style { color: amber })
   }
 
   is_mostly_wet = wet_dots >= dots_down and outside_dots == 0
-  glyph = Char.of(0x2800 + glass) else panic("every pattern of dots is a character")
-  ("{glyph}", Style { color: glass_color, background: if is_mostly_wet { amber } else { :usual } })
+  glyph = Char.of(0x2800 + (glass | rod)) else panic("every pattern of dots is a character")
+  color = if glass == 0 { pump_color } else { glass_color }
+  ("{glyph}", Style { color, background: if is_mostly_wet { amber } else { :usual } })
 }

@@ -10,15 +10,19 @@ const most_table_rows = 7
 
 pub fn show(screen: RangeScreen, own_label: Int) {
   neck = readout.neck_text(screen.members[0].design.bottle.outside.neck)
+  columns = readout.columns(screen.members[0].design)
+
+  // With a tube's column too, equal shares of 80 would cut the longer figures short.
+  width: ui.Length = if columns.has(:tube) { :fit } else { :fill }
   ui.panel("Range, in mm and ml. Necks: {neck}", height: :fill, () => {
     ui.canvas((edit frame) => lineup.draw(edit frame, screen.members, screen.selected))
     _ = ui.table_list(
       "sizes",
-      Column.all.map(column => ui.TableColumn { title: column.title, align: :right }),
+      columns.map(column => ui.TableColumn { title: column.title, width, align: :right }),
       screen.members.size,
       screen.selected,
       height: :fixed(min(screen.members.size, most_table_rows) + 1),
-      (row, column) => cell(screen.members[row], Column.all[column], own_label),
+      (row, column) => cell(screen.members[row], columns[column], own_label),
     )
   })
 }

@@ -161,6 +161,12 @@ pub table Column | title: Str {
   wall           | "Wall"
   glass          | "Glass g"
   tips           | "Tips at"
+  tube           | "Tube"
+}
+
+// The tube's is only there while the pump is on.
+pub fn columns(drawn: Design) -> List<Column> {
+  Column.all.filter(column => column is not :tube or drawn.pump.is_on)
 }
 
 pub fn Column.text(self, member: Member) -> Text {
@@ -175,6 +181,7 @@ pub fn Column.text(self, member: Member) -> Text {
     :wall => measured.thinnest.text()
     :glass => measured.glass_weight.to_fixed(1)
     :tips => "{measured.tips_filled.to_fixed(1)}°"
+    :tube => length_text(member.design.pump.tube_length(member.design.bottle))
   }
 }
 

@@ -11,7 +11,8 @@ pub fn text(drawn: Design) -> Text {
   proved require drawn.flaw() is none
 
   members = range.members(drawn)
-  parts = [heading(drawn), summary(members)] + members.map(member => details(member, drawn))
+  parts = [heading(drawn), summary(members, readout.columns(drawn))]
+    + members.map(member => details(member, drawn))
   parts.join("\n")
 }
 
@@ -30,7 +31,12 @@ fn heading(drawn: Design) -> Text {
     Headspace: {drawn.headspace}% of the label
 
     """
-  cap = drawn.cap
+  (pump, cap) = (drawn.pump, drawn.cap)
+  if pump.is_on {
+    size = "{length_text(pump.width)} wide and {length_text(pump.length)} long"
+    lines.add("Pump: {size}, with a tube {length_text(pump.tube_width)} wide\n")
+  }
+
   if cap.weight > 0 {
     lines.add("Cap: {cap.grams()} g and {length_text(cap.height)} tall\n")
   }
@@ -38,9 +44,9 @@ fn heading(drawn: Design) -> Text {
   lines
 }
 
-fn summary(members: [Member]) -> Text {
-  titles = Column.all.map(column => Text(column.title))
-  aligned([titles] + members.map(member => Column.all.map(column => column.text(member))))
+fn summary(members: [Member], columns: [Column]) -> Text {
+  titles = columns.map(column => Text(column.title))
+  aligned([titles] + members.map(member => columns.map(column => column.text(member))))
 }
 
 fn details(member: Member, drawn: Design) -> Text {

@@ -33,6 +33,27 @@ test "the sheet gives every measurement and every point" {
     """
 }
 
+// The rods take 635 mm³. The tube raises the liquid by 0.09 mm.
+test "with the pump on, it's in the heading, the table and each size's figures" {
+  printed = text(pumped(Design { ..design_of(straight(:oval)), label: 20 * ml, sizes: [] }))
+  expect printed.contains("""
+    Headspace: 8% of the label
+    Pump: 6.00 wide and 20.00 long, with a tube 1.50 wide
+
+    Label  Width  Depth  Height  Holds  Fill  Wall  Glass g  Tips at   Tube
+       20  50.00  25.00   70.00  29.02  41.9  2.50     79.7    23.5°  39.00
+
+    20 ml, as drawn
+    Neck: 16.00 across, 8.00 in the bore and 10.00 tall
+    Capacity: 29.02 ml
+    Pump takes: 0.64 ml
+    Dip tube: 39.00 mm
+    Fill line: 41.9 mm
+    Below the lip: 28.1 mm
+    Empty space: 8.39 ml, 42.0%
+    """)
+}
+
 test "the heading gives the cap when it has weight" {
   var drawn = Design { ..Design.starter(), sizes: [] }
   drawn.cap.height = 3000

@@ -329,6 +329,22 @@ test "r shows the range, and goes back" {
   expect screen_after("rr") == screen_after("")
 }
 
+test "the pump and its tube are drawn while it's on, in the range too" {
+  expect screen_after("", samples.pumped(Design.starter())).contains("⢸⣿⢸⣿⣿⡇⣿⡇")
+  keys = each("", "r")
+  expect screen_after(keys, samples.pumped(Design.starter())).contains("█⢸⡇█")
+  expect not screen_after(keys).contains("█⢸⡇█")
+}
+
+test "the range has a Tube column while the pump is on, and cuts no figure short for it" {
+  screen = screen_after("fr", samples.pumped(Design.starter()))
+  expect screen.contains("Label Width Depth Height Holds Fill Wall Glass g Tips at Tube")
+  for tube in ["24.47", "33.17", "41.00", "54.00", "70.37"] { expect screen.contains("° {tube}") }
+  expect not screen_after("fr").contains("Tube")
+  large = Design { ..Design.starter(), label: 100_500, headspace: 100, sizes: [5_000_000] }
+  expect not screen_after("r", samples.pumped(large)).contains("…")
+}
+
 test "the range counts the pump in a shortfall" {
   expect screen_after("r", samples.pumped(Design.starter()))
     .contains("50 ml, as drawn. It's 1.03 ml short of 50 ml and 8% of headspace with the pump in.")
