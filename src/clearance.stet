@@ -29,13 +29,13 @@ pub fn room(outside: Outside, wall: MinWall) -> List<Int> {
     }
   }
 
-  // A body that can carry its neck has room for the narrowest bore all the way down.
+  // A body that can carry its neck has room for its bore all the way down.
   claim if is_sound(outside, wall) {
-    every widest in result { widest >= 100 }
+    every widest in result { widest >= bore_half_width(outside) >= 100 }
   }
 
   prove every height in 0..=outside.outline.top().height {
-    if is_sound(outside, wall) { is_clear(outside, 100, height, wall) }
+    if is_sound(outside, wall) { is_clear(outside, bore_half_width(outside), height, wall) }
   } by {
     bore_is_clear(outside, wall, height)
   }
@@ -71,18 +71,31 @@ pub fn room(outside: Outside, wall: MinWall) -> List<Int> {
   List.filled_by(outer.size, height => room_at(outer, margins, height))
 }
 
+// The half width at which the cross section is as deep as the bore, rounded down.
+pub spec fn bore_half_width(outside: Outside) -> Int {
+  claim result >= outside.neck.bore_radius
+  claim 0 <= outside.neck.bore_radius * 100 - result * depth_of(outside) < depth_of(outside)
+
+  outside.neck.bore_radius * 100 / depth_of(outside)
+}
+
 proof fn bore_is_clear(outside: Outside, wall: MinWall, height: Int) {
   require is_sound(outside, wall)
-  claim is_clear(outside, 100, height, wall)
+  claim is_clear(outside, bore_half_width(outside), height, wall)
 
-  (outer, depth) = (outside.outline.points, depth_of(outside))
+  (outer, depth, bore) = (outside.outline.points, depth_of(outside), bore_half_width(outside))
   prove every j in 1..outer.size {
     every other in outer[j - 1].height..=outer[j].height {
-      is_apart(outer_edge(outer[j - 1], outer[j], other) - 100, (other - height).abs(), wall, depth)
+      is_apart(
+        outer_edge(outer[j - 1], outer[j], other) - bore,
+        (other - height).abs(),
+        wall,
+        depth,
+      )
     }
   } by {
     edge = outer_edge(outer[j - 1], outer[j], other)
-    wider_is_apart(edge - 100, edge - 100, wall * 100, (other - height).abs(), wall, depth)
+    wider_is_apart(edge - bore, edge - bore, wall * 100, (other - height).abs(), wall, depth)
   }
 }
 

@@ -109,6 +109,8 @@ pub spec fn Design.takes_its_pump(self) -> Bool {
 }
 
 fn Design.pump_flaw(self) -> Flaw? {
+  claim never panics
+  claim terminates
   claim (result is none) == @takes_its_pump()
 
   (outside, depth) = (@bottle.outside, @bottle.outside.depth_percent())

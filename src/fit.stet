@@ -10,7 +10,7 @@
 part proofs/fit
 
 import ./bottle { Bottle, Outside }
-import ./bottle_rule { is_clearly_enclosed, is_open, is_sound }
+import ./bottle_rule { exact_edge, is_clearly_enclosed, is_open, is_sound }
 import ./clearance
 import ./design { MinWall, min_bore_radius, outside_flaw }
 import ./fit_rule { fills_body, is_barely_larger, is_smallest, is_snug }
@@ -18,7 +18,7 @@ import ./glass_rule { has_wall_all_round }
 import ./lines { have_same_heights, rises, width_at }
 import ./outline { Outline, Point, half_width_between }
 import ./pump { Pump }
-import ./pump_rule { goes_in, suits }
+import ./pump_rule { end_of, goes_in, is_around, suits }
 import ./search
 import ./units { Volume, max_length }
 import ./wall_rule { depth_of, inner_edge, is_clear, keeps_wall, outer_edge }
@@ -96,6 +96,7 @@ pub fn fit(edit shape: Bottle, wall: MinWall, volume: Volume, pump: Pump = Pump 
     glass_rule.wall_goes_all_round(shape, wall)
     wall_encloses(shape.outside, shape.cavity.points, wall)
     stays_open(cavities, cavities.plan(position), shape.cavity.points)
+    pump_goes_in(cavities, cavities.plan(position), wall, shape)
     if position == cavities.last() { last_fills_body(cavities, wall, shape.cavity.points) }
     if position == 0 { first_is_smallest(cavities, wall, shape.cavity.points) }
     if position > 0 {
@@ -211,6 +212,8 @@ fn Sequence.shortfall_at(self, position: Int, volume: Volume) -> Volume? {
 
 // The half width to ask for at this height, so that the cavity still clears the rods.
 fn Sequence.around_rods(self, height: Int) -> Int {
+  claim 0 <= result <= max_length
+
   if @pump.is_on { @pump.half_width_around(@drawn.outside, height) + most_lost } else { 0 }
 }
 

@@ -5,7 +5,7 @@ import ./outline { Outline, Point }
 import ./pump_rule { is_around, pump_is_clear, touches_no_glass, tube_is_clear }
 import ./search
 import ./solid { Band, Solid }
-import ./units { Volume, in_mm, mm }
+import ./units { Volume, in_mm, max_length, mm }
 
 pub type PumpWidth = Int where 2 * mm <= it <= 50 * mm
 pub type PumpLength = Int where 1 * mm <= it <= 200 * mm
@@ -35,6 +35,10 @@ pub fn Pump.tube_length(self, shape: Bottle) -> Int {
 
 // The tube and the pump. There's neither while the pump is off.
 pub fn Pump.rods(self, shape: Bottle) -> Solid {
+  claim never panics
+  claim terminates
+  claim result.is_bounded()
+
   if not @is_on { return Solid { bands: [] } }
   (end, tube_length) = (@end(shape.outside), @tube_length(shape))
   body = rod(@width, end, end + @length)
@@ -56,6 +60,9 @@ fn rod(width: Int, bottom: Int, top: Int) -> Band {
 
 // What the rods take from this bottle, rounded up.
 pub fn Pump.volume_in(self, shape: Bottle) -> Volume {
+  claim never panics
+  claim terminates
+  claim result.abs() <= 20_000_000_000_000_000
   claim if not @is_on { result == 0 }
 
   if not @is_on { return 0 }
@@ -84,6 +91,8 @@ pub fn Pump.allows_floor(self, outside: Outside, floor: Int) -> Bool {
 // `depth` is the cavity's, as a percentage of its width.
 pub fn Pump.clears_glass(self, shape: Bottle, depth: Int) -> Bool {
   require 0 <= depth <= 100
+  claim never panics
+  claim terminates
   claim result == pump_is_clear(self, shape, depth)
 
   not @is_on or rod_passes(shape.cavity, depth, @width, @end(shape.outside), shape.outside.height())
@@ -91,6 +100,8 @@ pub fn Pump.clears_glass(self, shape: Bottle, depth: Int) -> Bool {
 
 pub fn Pump.tube_clears_glass(self, shape: Bottle, depth: Int) -> Bool {
   require 0 <= depth <= 100
+  claim never panics
+  claim terminates
   claim result == tube_is_clear(self, shape, depth)
 
   bottom = shape.cavity.bottom().height + floor_gap
@@ -103,11 +114,24 @@ pub fn Pump.least_oval_depth(self, shape: Bottle) -> Int {
   claim 0 <= result <= 101
   claim every depth in 0..=100 { touches_no_glass(self, shape, depth) == (depth >= result) }
 
-  search.first(0, 101, depth => @clears_glass(shape, depth) and @tube_clears_glass(shape, depth))
+  least =
+    search.first(0, 101, depth => @clears_glass(shape, depth) and @tube_clears_glass(shape, depth))
+  prove every depth in 0..=100 { touches_no_glass(self, shape, depth) == (depth >= least) } by {
+    if depth >= least {
+      pump_rule.deeper_is_clear(self, shape, least, depth)
+    } else {
+      pump_rule.deeper_is_clear(self, shape, depth, least - 1)
+    }
+  }
+
+  least
 }
 
 // A line is straight, so it's nearest to a rod at one end of the stretch that they share.
 fn rod_passes(cavity: Outline, depth: Int, width: Int, bottom: Int, top: Int) -> Bool {
+  require 0 <= depth <= 100, 0 <= width <= max_length
+  claim never panics
+  claim terminates
   claim result == pump_rule.rod_is_clear(cavity.points, depth, width, bottom, top)
 
   for i in 1..cavity.points.size {
@@ -116,6 +140,9 @@ fn rod_passes(cavity: Outline, depth: Int, width: Int, bottom: Int, top: Int) ->
     if from > to { continue }
     if not passes_at(low, high, from, depth, width) { return false }
     if not passes_at(low, high, to, depth, width) { return false }
+    prove every height in from..=to { is_around(low, high, height, depth, width) } by {
+      pump_rule.around_between(low, high, from, to, height, depth, width)
+    }
   }
 
   true

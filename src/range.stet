@@ -8,7 +8,7 @@ import ./glass_rule { has_wall_all_round }
 import ./key_rule { space_of }
 import ./measure { Measurements }
 import ./outline { Outline, Point }
-import ./pump_rule { goes_in }
+import ./pump_rule { goes_in, suits }
 import ./search
 import ./units { max_length }
 import ./wall_rule { keeps_wall }
@@ -92,6 +92,7 @@ fn derive(drawn: Design, label: Label) -> Member {
 // so a body that's then too tight or too low is made just large enough.
 fn body_scale(drawn: Design, derived: Design) -> Int {
   proved require drawn.flaw() is none
+  claim if scaled(drawn, result) returns shape { suits(drawn.pump, shape.outside, drawn.min_wall) }
   claim has_room(drawn, result, derived) or result == largest_scale(drawn.bottle.outside)
 
   largest = largest_scale(drawn.bottle.outside)
@@ -108,6 +109,7 @@ fn body_scale(drawn: Design, derived: Design) -> Int {
 }
 
 fn largest_scale(outside: Outside) -> Int {
+  claim result >= full_scale
   claim any point in outside.outline.points {
     max(point.half_width, point.height) * result / full_scale >= max_length - 5
   }
@@ -128,6 +130,8 @@ fn scaled(drawn: Design, scale: Int) -> Bottle {
     is_sound(result.outside, drawn.min_wall)
   }
 
+  // A body that's no smaller than the design's takes its pump.
+  claim if scale >= full_scale { result.outside.height() >= drawn.bottle.outside.height() }
   claim is_scaled_up(result.outside.outline.points, drawn.bottle.outside.outline.points, scale)
 
   outside = drawn.bottle.outside

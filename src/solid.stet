@@ -75,8 +75,8 @@ fn square_beyond(line: F64, toward: Heading) -> (F64, F64) {
 
 // A band of a bottle is within a metre of the centre of its base, in each direction.
 pub spec fn Band.is_bounded(self) -> Bool {
-  0.0 <= @bottom <= 1001.0
-    and 0.0 <= @top <= 1001.0
+  -1001.0 <= @bottom <= 1001.0
+    and -1001.0 <= @top <= 1001.0
     and 0.0 <= @bottom_half_width <= 1001.0
     and 0.0 <= @top_half_width <= 1001.0
     and if @cut is :ellipse(depth_ratio) { 0.0 <= depth_ratio <= 1.1 }

@@ -22,6 +22,7 @@ pub table Step | length: Int | setting_length: Int | volume: Volume | weight: In
 
 pub fn in_mm(length: Int) -> F64 {
   claim if 0 <= length <= 2 * max_length { 0.0 <= result <= 1001.0 }
+  claim if -max_length <= length < 0 { -1001.0 <= result <= 0.0 }
 
   F64(length) / F64(mm)
 }

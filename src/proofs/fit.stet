@@ -59,14 +59,17 @@ proof fn scaled_points_rise(drawn: Bottle, scale: Int) {
   }
 }
 
-// What's wanted lies between the least and the most that any point is scaled to, if there's room.
+// What's wanted lies between the least and the most that any point is scaled to, if there's room
+// and no rod needs more.
 proof fn wanted_between(cavities: Sequence, scale: Int, least: Int, most: Int, height: Int) {
   require 0 <= height < cavities.room.size
   require every point in cavities.drawn.cavity.points {
     least <= scaled_width(cavities.drawn.outside, point, scale) <= most
   }
 
-  claim min(least, cavities.room[height]) <= cavities.wanted(scale, height) <= most
+  claim min(least, cavities.room[height])
+    <= cavities.wanted(scale, height)
+    <= max(most, cavities.around_rods(height))
 
   drawn = cavities.drawn.cavity.points
   lines.width_between(
@@ -118,15 +121,77 @@ proof fn last_fills_body(cavities: Sequence, wall: MinWall, cavity: [Point]) {
 proof fn first_is_smallest(cavities: Sequence, wall: MinWall, cavity: [Point]) {
   require cavities.follows(cavities.plan(0), cavity)
   require cavities.highest == cavities.drawn.outside.outline.top().height - wall
+  require suits(cavities.pump, cavities.drawn.outside, wall)
+  require cavities.highest_floor == cavities.highest - 1
+    or (cavities.pump.is_on
+      and cavities.highest_floor == end_of(cavities.pump, cavities.drawn.outside) - 100)
   claim is_smallest(cavities.drawn.outside, cavity, wall, cavities.pump)
 
   outside = cavities.drawn.outside
   around = max(outside.half_width_around(outside.neck.bore_radius), 100)
-  prove every height in cavities.highest - 1..=cavities.highest {
+  prove every height in cavities.plan(0).floor..=cavities.plan(0).ceiling {
     (width_at(cavity, height) - 3) * depth_of(outside) < max(outside.neck.bore_radius, 100) * 100
   } by {
     wanted_between(cavities, 0, 0, around, height)
+    rods_are_within_bore(cavities, wall, height)
   }
+}
+
+// The bore is 0.5 mm wider than the pump, which is more than the tracing needs to spare.
+proof fn rods_are_within_bore(cavities: Sequence, wall: MinWall, height: Int) {
+  require suits(cavities.pump, cavities.drawn.outside, wall)
+  claim cavities.around_rods(height) <= clearance.bore_half_width(cavities.drawn.outside)
+}
+
+// There's room for the bore all the way down, so the wall never cuts off what the rods need.
+proof fn pump_goes_in(cavities: Sequence, plan: Plan, wall: MinWall, shape: Bottle) {
+  require shape.outside == cavities.drawn.outside, suits(cavities.pump, shape.outside, wall)
+  require cavities.follows(plan, shape.cavity.points),
+    0 <= plan.floor,
+    plan.ceiling < cavities.room.size
+  require cavities.pump.allows_floor(shape.outside, plan.floor)
+  require every widest in cavities.room { widest >= clearance.bore_half_width(shape.outside) }
+  claim goes_in(cavities.pump, shape, wall)
+
+  (pump, cavity, depth) = (cavities.pump, shape.cavity.points, depth_of(shape.outside))
+  if pump.is_on {
+    prove every i in 1..cavity.size {
+      every height in cavity[i - 1].height..=cavity[i].height {
+        is_around(cavity[i - 1], cavity[i], height, depth, pump.tube_width)
+          and if height >= end_of(pump, shape.outside) {
+            is_around(cavity[i - 1], cavity[i], height, depth, pump.width)
+          }
+      }
+    } by {
+      lines.width_on_line(cavity, i, height)
+      rods_are_within_bore(cavities, wall, height)
+      prove cavities.wanted(plan.scale, height) >= cavities.around_rods(height)
+      prove outer_edge(cavity[i - 1], cavity[i], height)
+        >= pump.half_width_around(shape.outside, height)
+      width = if height >= end_of(pump, shape.outside) { pump.width } else { pump.tube_width }
+      wide_line_is_around(cavity[i - 1], cavity[i], height, depth, width, pump.tube_width)
+    }
+  }
+}
+
+proof fn wide_line_is_around(
+  low: Point,
+  high: Point,
+  height: Int,
+  depth: Int,
+  width: Int,
+  narrower: Int,
+) {
+  require low.height < high.height, depth > 0, 0 <= narrower <= width
+  require outer_edge(low, high, height) > 50 * width / depth
+  claim is_around(low, high, height, depth, width) and is_around(low, high, height, depth, narrower)
+
+  (edge, rise) = (outer_edge(low, high, height), high.height - low.height)
+  prove edge * rise <= exact_edge(low, high, height)
+  mul_monotonic(edge * rise, exact_edge(low, high, height), depth)
+  mul_monotonic(50 * width / depth + 1, edge, depth)
+  mul_monotonic(50 * width + 1, edge * depth, rise)
+  mul_monotonic(narrower, width, rise)
 }
 
 proof fn stays_open(cavities: Sequence, plan: Plan, cavity: [Point]) {
