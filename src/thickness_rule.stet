@@ -47,14 +47,14 @@ spec fn is_outside(outside: Outside, place: Place) -> Bool {
 }
 
 // Below 0 inside the outline, 0 on it and above 0 outside it.
-spec fn past_outline(outside: Outside, points: [Point], place: Place) -> Int {
+pub spec fn past_outline(outside: Outside, points: [Point], place: Place) -> Int {
   if not spans(points, place.up) { return 0 }
   i = line_at(points, place.up)
   past_line(outside, points[i - 1], points[i], place)
 }
 
 // Everything is multiplied by the line's height, so that nothing is rounded.
-spec fn past_line(outside: Outside, low: Point, high: Point, place: Place) -> Int {
+pub spec fn past_line(outside: Outside, low: Point, high: Point, place: Place) -> Int {
   past_section(outside, exact_edge(low, high, place.up), times(place, high.height - low.height))
 }
 
