@@ -1,6 +1,6 @@
 import ./bottle { Neck, Outside, Section }
 import ./cap { Cap }
-import ./extremes { Extreme, each_limit }
+import ./extremes { Extreme, Sprayer, each_limit }
 import ./fit
 import ./model { Lean }
 import ./pump { Pump }
@@ -118,6 +118,13 @@ test "any fitted bottle agrees with the model" (sketch: Sketch) {
   set_time_limit(120s)
   var drawn = sketch.design()
   _ = fit.fit(edit drawn.bottle, drawn.min_wall, drawn.needed_capacity())
+  expect_true_measurements(drawn)
+}
+
+test "so does one that's fitted around any pump" (sketch: Sketch, sprayer: Sprayer, cap: Cap) {
+  set_time_limit(120s)
+  var drawn = sprayer.put_in(Design { ..sketch.design(), cap })
+  _ = fit.fit(edit drawn.bottle, drawn.min_wall, drawn.needed_space(), drawn.pump)
   expect_true_measurements(drawn)
 }
 

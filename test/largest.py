@@ -1,6 +1,6 @@
 #!/usr/bin/env python3
 """Prints the range of the largest bottle there can be, with a thousand points on each outline, and
-checks each derived size from its printed dimensions alone."""
+checks each derived size from its printed dimensions alone. Then does so with the longest pump."""
 import json
 import math
 import os
@@ -8,7 +8,7 @@ import subprocess
 import tempfile
 
 POINTS = 1000
-NECK_HEIGHT, BORE = 500, 8
+NECK_HEIGHT, BORE, ROD = 500, 8, 7.5
 
 outer = [
     {"half_width": 50_000 - int(3000 * abs(math.sin(i * 1.3))), "height": 50_000 * i // (POINTS - 1)}
@@ -28,12 +28,14 @@ design = {
     "sizes": [50_000, 1_000_000, 5_000_000],
 }
 
-with tempfile.TemporaryDirectory() as folder:
-    path = os.path.join(folder, "largest.json")
-    with open(path, "w") as file:
-        json.dump(design, file)
-    command = [os.environ["PROGRAM"], path, "--print"]
-    sheet = subprocess.run(command, check=True, capture_output=True, text=True, timeout=60).stdout
+
+def print_sheet(drawn):
+    with tempfile.TemporaryDirectory() as folder:
+        path = os.path.join(folder, "largest.json")
+        with open(path, "w") as file:
+            json.dump(drawn, file)
+        command = [os.environ["PROGRAM"], path, "--print"]
+        return subprocess.run(command, check=True, capture_output=True, text=True, timeout=60).stdout
 
 
 def points(lines, name):
@@ -42,16 +44,34 @@ def points(lines, name):
     return [(float(row[2]), float(row[3])) for row in rows if row[0] == name]
 
 
-derived = [part.splitlines() for part in sheet.split("\n\n") if "scaled and fitted" in part]
-assert [lines[0].split()[0] for lines in derived] == ["50", "1000", "5000"]
-for lines in derived:
-    assert lines[1] == "Neck: 30.00 across, 8.00 in the bore and 500.00 tall", lines[1]
-    assert "Thinnest wall: 10.00 mm" in lines
+def check(drawn, neck_height, pump_length=0):
+    sheet = print_sheet(drawn)
+    derived = [part.splitlines() for part in sheet.split("\n\n") if "scaled and fitted" in part]
+    assert [lines[0].split()[0] for lines in derived] == ["50", "1000", "5000"]
+    for lines in derived:
+        assert lines[1] == f"Neck: 30.00 across, 8.00 in the bore and {neck_height}.00 tall", lines[1]
+        assert "Thinnest wall: 10.00 mm" in lines
 
-    cavity = points(lines, "Inner")
-    lip = points(lines, "Outer")[-1][0] + NECK_HEIGHT
-    capacity = math.pi * BORE**2 / 4 * (lip - cavity[-1][0])
-    for (bottom, a), (top, b) in zip(cavity, cavity[1:]):
-        capacity += math.pi * 0.2 * (top - bottom) * (a * a + a * b + b * b) / 12
-    needed = 2000 * float(lines[0].split()[0])
-    assert needed <= capacity <= needed * 1.001, (needed, capacity)
+        cavity = points(lines, "Inner")
+        lip = points(lines, "Outer")[-1][0] + neck_height
+        space = math.pi * BORE**2 / 4 * (lip - cavity[-1][0])
+        for (bottom, a), (top, b) in zip(cavity, cavity[1:]):
+            space += math.pi * 0.2 * (top - bottom) * (a * a + a * b + b * b) / 12
+
+        if pump_length:
+            tube = round(lip - pump_length - cavity[0][0] - 1, 2)
+            assert tube >= 0 and f"Dip tube: {abs(tube):.2f} mm" in lines, tube
+            assert all(0.2 * width > ROD for _, width in cavity)
+            space -= math.pi * ROD**2 / 4 * (pump_length + tube)
+
+        needed = 2000 * float(lines[0].split()[0])
+        assert needed <= space <= needed * 1.001, (needed, space)
+
+
+check(design, NECK_HEIGHT)
+
+# Under a short neck, the longest pump reaches well into each cavity.
+neck["height"] = 1000
+design["pump"] = {"is_on": True, "width": 750, "length": 20_000, "tube_width": 750}
+design["cap"] = {"weight": 500_000, "height": 20_000}
+check(design, 10, pump_length=200)
