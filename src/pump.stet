@@ -114,17 +114,7 @@ pub fn Pump.least_oval_depth(self, shape: Bottle) -> Int {
   claim 0 <= result <= 101
   claim every depth in 0..=100 { touches_no_glass(self, shape, depth) == (depth >= result) }
 
-  least =
-    search.first(0, 101, depth => @clears_glass(shape, depth) and @tube_clears_glass(shape, depth))
-  prove every depth in 0..=100 { touches_no_glass(self, shape, depth) == (depth >= least) } by {
-    if depth >= least {
-      pump_rule.deeper_is_clear(self, shape, least, depth)
-    } else {
-      pump_rule.deeper_is_clear(self, shape, depth, least - 1)
-    }
-  }
-
-  least
+  search.first(0, 101, depth => @clears_glass(shape, depth) and @tube_clears_glass(shape, depth))
 }
 
 // A line is straight, so it's nearest to a rod at one end of the stretch that they share.
@@ -140,9 +130,7 @@ fn rod_passes(cavity: Outline, depth: Int, width: Int, bottom: Int, top: Int) ->
     if from > to { continue }
     if not passes_at(low, high, from, depth, width) { return false }
     if not passes_at(low, high, to, depth, width) { return false }
-    prove every height in from..=to { is_around(low, high, height, depth, width) } by {
-      pump_rule.around_between(low, high, from, to, height, depth, width)
-    }
+    prove every height in from..=to { is_around(low, high, height, depth, width) }
   }
 
   true

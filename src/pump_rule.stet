@@ -114,38 +114,3 @@ proof fn circle_is_inside(outside: Outside, low: Point, high: Point, width: Int,
     if forward.abs() >= edge { glass_rule.squares_grow(edge, forward) }
   }
 }
-
-pub proof fn around_between(
-  low: Point,
-  high: Point,
-  from: Int,
-  to: Int,
-  height: Int,
-  depth: Int,
-  width: Int,
-) {
-  require from <= height <= to, depth >= 0
-  require is_around(low, high, from, depth, width), is_around(low, high, to, depth, width)
-  claim is_around(low, high, height, depth, width)
-
-  narrowest = if low.half_width <= high.half_width { from } else { to }
-  prove exact_edge(low, high, height) - exact_edge(low, high, narrowest)
-    == (high.half_width - low.half_width) * (height - narrowest)
-  prove exact_edge(low, high, narrowest) <= exact_edge(low, high, height)
-  mul_monotonic(exact_edge(low, high, narrowest), exact_edge(low, high, height), depth)
-}
-
-pub proof fn deeper_is_clear(pump: Pump, shape: Bottle, depth: Int, deeper: Int) {
-  require 0 <= depth <= deeper
-  claim if touches_no_glass(pump, shape, depth) { touches_no_glass(pump, shape, deeper) }
-
-  cavity = shape.cavity.points
-  prove every i in 1..cavity.size {
-    every height in cavity[i - 1].height..=cavity[i].height {
-      edge = exact_edge(cavity[i - 1], cavity[i], height)
-      2 * edge * depth <= 2 * edge * deeper
-    }
-  } by {
-    mul_monotonic(depth, deeper, exact_edge(cavity[i - 1], cavity[i], height))
-  }
-}

@@ -165,7 +165,6 @@ proof fn pump_goes_in(cavities: Sequence, plan: Plan, wall: MinWall, shape: Bott
     } by {
       lines.width_on_line(cavity, i, height)
       rods_are_within_bore(cavities, wall, height)
-      prove cavities.wanted(plan.scale, height) >= cavities.around_rods(height)
       prove outer_edge(cavity[i - 1], cavity[i], height)
         >= pump.half_width_around(shape.outside, height)
       width = if height >= end_of(pump, shape.outside) { pump.width } else { pump.tube_width }
@@ -187,11 +186,7 @@ proof fn wide_line_is_around(
   claim is_around(low, high, height, depth, width) and is_around(low, high, height, depth, narrower)
 
   (edge, rise) = (outer_edge(low, high, height), high.height - low.height)
-  prove edge * rise <= exact_edge(low, high, height)
   mul_monotonic(edge * rise, exact_edge(low, high, height), depth)
-  mul_monotonic(50 * width / depth + 1, edge, depth)
-  mul_monotonic(50 * width + 1, edge * depth, rise)
-  mul_monotonic(narrower, width, rise)
 }
 
 proof fn stays_open(cavities: Sequence, plan: Plan, cavity: [Point]) {
