@@ -54,9 +54,10 @@ None.
 - A fit widens or narrows the cavity in proportion, and adds points where it has to follow the
   minimum wall. It lowers the floor and raises the ceiling only when it can't widen. It doesn't
   narrow a point below the bore, and raises the floor instead, and then the ceiling.
-- A fit leaves the rods clear by up to about 0.1 mm, and keeps the cavity as wide as the tube right down
-  to its floor. It raises the floor no higher than 1 mm below the pump. If the bottle then holds too
-  much, a fit says by how much, and so does a warning on a derived size.
+- Where a fit has to follow a rod it stays about 0.1 mm clear, and it keeps the cavity as wide as the tube
+  right down to its floor. It raises the floor no higher than 1 mm below the pump, and doesn't lower the
+  ceiling instead. If the bottle then holds too much, a fit says by how much, and so does a warning on a
+  derived size.
 - A fit that falls short leaves the largest cavity, and can be undone. But a drawn cavity that holds
   more than that around the rods, with no wall under the minimum, is left as it is.
 - A fit doesn't hollow the neck's root, and keeps the whole ceiling a minimum wall below the body's

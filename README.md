@@ -3,7 +3,9 @@
 A full-screen terminal program for shaping a perfume bottle. Move the points of its outer and inner
 outlines, choose a round, oval or square cross section, and watch its capacity, fill line, empty
 space, glass weight and tipping angle change. It fits the cavity to the label, derives smaller and
-larger bottles with the same neck, and prints their dimensions.
+larger bottles with the same neck, and prints their dimensions. In the settings, switch on a spray pump
+to have the figures, the fit and the range make room for it and its dip tube, and give the cap a weight to
+have the tipping angles count it.
 
     stet release -o out/bottle      # builds it
     out/bottle                      # opens bottle.json, or starts a new design
@@ -19,8 +21,8 @@ It needs a UTF-8 terminal, and looks best at 80 by 24 or larger.
 | Space or ], and [ | Select the point above, or below |
 | a, x | Add or remove a point, or a size in the range |
 | z | Changes the step: normal, fine or coarse |
-| c | Changes the cross section, passing over an oval that's too narrow for the neck |
-| f | Fits the cavity to the label and its headspace, or says how much is missing |
+| c | Changes the cross section, passing over an oval that's too narrow for the neck or the pump |
+| f | Fits the cavity to the label and its headspace, around the pump, or says how much is missing |
 | r | Shows the range, or goes back. The size that you drew has a `*` |
 | u, U | Undo, redo |
 | s | Saves. If the file was changed from elsewhere it asks first, and only o overwrites |
@@ -31,13 +33,14 @@ A save looks at the file and then writes it, so two saves in the same instant ar
 later one wins unasked.
 
 ## What's proved
-Each rule's exact wording is in the file beside it. "Capacity" here is the figure that the program
-works out. That it's the bottle's true volume is only tested.
+Each rule's exact wording is in the file beside it. What a bottle "holds" here is the capacity that the
+program works out, less what it works out for the pump and its tube if that's on. That those are the
+true volumes is only tested.
 
 **The f key** (src/key_rule.stet)
-- It changes nothing in the design but the cavity, and fits with the design's own minimum wall, label
-  and headspace.
-- Afterward the capacity is at least the label and its headspace, or else the notice is a warning that
+- It changes nothing in the design but the cavity, and fits with the design's own minimum wall, label,
+  headspace and pump.
+- Afterward the bottle holds at least the label and its headspace, or else the notice is a warning that
   begins with exactly what's missing. Rounding that figure and drawing it are only tested.
 - Afterward no wall is under the minimum, whether the cavity was fitted or left. That is, no empty place
   in the cavity or the bore is nearer than the minimum to any place outside the bottle, in any direction
@@ -55,23 +58,27 @@ works out. That it's the bottle's true volume is only tested.
   (src/fit_rule.stet). That rule doesn't count 0.02 mm of any distance up or down. The proof leaves
   out the room in the neck's root, which a fit doesn't use (see NOTES.md).
 - A fit only gives more than was asked if there's a cavity that holds too little and is at most
-  0.11 mm less far out, and within 0.01 mm of it at each end. Or else the cavity has shrunk to the
-  bore alone, which ends one minimum wall below the top, and a warning begins with the excess.
-- The search for the cavity always finishes, with no panic, and leaves a possible bottle.
+  0.11 mm less far out, and within 0.01 mm of it at each end. Or else a warning begins with the excess.
+  The cavity has then shrunk to the bore alone, which ends one minimum wall below the top, or is as narrow
+  as the bore, with its floor 1 mm below the pump.
+- The search for the cavity always finishes, with no panic, and leaves a possible bottle that the pump
+  goes into.
 
 **Choosing a cross section** (src/section_rule.stet)
 - c, and left or right in the settings, change nothing in the design but its cross section, so no point
-  moves. They go to the next one, or past it if that's an oval that would be narrower than the neck.
-  The notice then names the least depth that would do. That it's one change to undo is only tested.
+  moves. They go to the next one, or past it if that's an oval that would be narrower than the neck or
+  touch a rod. The notice then names the least depth that would do, and names the pump just when the neck
+  would do with less. That it's one change to undo is only tested.
 
 **The range** (src/range.stet)
-- It has one bottle for each of its labels. Each is a possible bottle, with exactly the design's neck
-  and cross section. The design's own size is exactly as it was drawn.
+- It has one bottle for each of its labels. Each is a possible bottle, with exactly the design's neck,
+  cross section, pump and cap, and a pump that's on goes into each. The design's own size is exactly as
+  it was drawn.
 - Each other size keeps the minimum wall as a fit does, and holds no more than a fit has to. It holds its
   label and headspace, unless its body has come within 0.05 mm of the 500 mm limit, and its cavity
   fills that body as above.
 - The first warning of a size that's short begins with exactly what's missing, and that of a derived
-  size whose bore holds too much with the excess (src/range_rule.stet). Showing them is only tested.
+  size whose smallest cavity holds too much with the excess (src/range_rule.stet). Showing them is only tested.
 
 **Saving** (src/file.stet, src/keys.stet)
 - Only a save writes a file, and only just after reading it. Unless it's told to overwrite, it only writes
@@ -87,7 +94,11 @@ works out. That it's the bottle's true volume is only tested.
   cavity is open and touches the outside nowhere, and its body carries a neck that has the minimum
   wall. For a fit and a derived size that's proved outright. An edit or a file is checked as the
   program runs, and what's proved is that none skips the check, and that the check is right.
-- That check doesn't refuse a possible bottle whose glass is everywhere 0.02 mm or more across.
+- In the same way, a pump that's on always goes in (src/pump_rule.stet). The bore is at least 0.5 mm wider,
+  it ends at least 1 mm above the floor and the minimum wall plus 1 mm above the table, and no place in
+  either rod or on its surface is glass, in any cross section. The places are those on a grid of 0.01 mm.
+- That check doesn't refuse a possible bottle whose glass is everywhere 0.02 mm or more across, so long
+  as its tube is no wider than its pump, and that is off or goes in.
 - The measurements and the range that the screen is given are never those of an earlier design.
 - q and p only leave changes unsaved after a d in answer to the question (src/keys.stet). That a save
   really writes the design is only tested, and Ctrl-C doesn't ask.
@@ -97,11 +108,13 @@ scaling and drawing finish without a panic is only tested.
 
 ## What's only tested
 The generated designs are both of a hand's size and out to every limit in NOTES.md, with up to ten
-points on an outline as drawn. One script prints the largest bottle, with 1,000.
+points on an outline as drawn. One script prints the largest bottle, with 1,000, and again with the longest
+pump.
 
-- The capacity, the fill line, the weight and the tipping angles, against worked examples, and on
-  generated designs against separate arithmetic (src/model.tests). The fill line has to agree to 0.001
-  mm, the weight to 0.001 g and the angles to 0.1°, with the bottle leaned on a heading every 5°.
+- The capacity, what the pump takes, the fill line, the weight and the tipping angles, against worked
+  examples, and on generated designs, pumps and caps against separate arithmetic (src/model.tests). The
+  fill line has to agree to 0.001 mm, the weight to 0.001 g and the angles to 0.1°, with the bottle leaned
+  on a heading every 5°.
 - The thinnest wall that's shown, against worked examples, and on generated designs by looking for a
   shorter way through the glass. It shares no code with the fit, so the tests also use it to measure
   generated fits again, and to see that the largest cavity comes within 0.13 mm of the minimum wall.
@@ -109,8 +122,9 @@ points on an outline as drawn. One script prints the largest bottle, with 1,000.
   ones whose outside comes in between two of the cavity's points, in each cross section.
 - That a fit overshoots by less than a layer 0.05 mm thick.
 - That a fitted cavity follows the drawn one, and that a derived body is in proportion and no larger
-  than it has to be, against worked examples.
+  than it has to be, against worked examples. So too that a cavity is widened, its floor lowered and a
+  body enlarged no further than the pump needs, and the tube's length that's shown.
 - Two programs on one file, with generated keys, while it's rewritten and deleted from elsewhere
   (src/saving.tests).
-- The screen, what the other keys do, the other messages, the printed sheet, and that a saved design
-  comes back unchanged.
+- The screen, what the other keys do, the other messages, the printed sheet, that a saved design
+  comes back unchanged, and that a file with no pump or cap still opens.
