@@ -17,6 +17,7 @@ None.
 8. A save never replaces contents that the program hasn't read or written, unless I press o.
 9. With the pump on, it goes into my bottle after every key, and into every size in the range.
 10. Making room for a pump never changes my neck or leaves a wall under my minimum.
+11. With Keep base on, f never makes my base thinner.
 
 ## Other rules
 - Points are joined by straight lines, and each is higher than the one before. The base and the top
@@ -58,6 +59,14 @@ None.
   right down to its floor. It raises the floor no higher than 1 mm below the pump, and doesn't lower the
   ceiling instead. If the bottle then holds too much, a fit says by how much, and so does a warning on a
   derived size.
+- The base is the glass between the table and the cavity's floor. Keep base is the last setting, and
+  starts off. Left and right both switch it, and that moves no point. While it's on, the measurements and
+  each size's figures on the sheet end with "Base", which is in neither table.
+- With Keep base on, a fit neither lowers nor raises the floor, so the smallest and the largest cavity
+  are those on that floor. A notice of a shortfall or an excess then ends "The base is kept." A base
+  that's under the minimum wall is still thickened to just that, with the same notice.
+- A kept floor that's within one minimum wall of the body's top leaves a fit nothing to hollow. It then
+  gives the bore alone, which ends on a cavity 0.01 mm tall at that floor.
 - A fit that falls short leaves the largest cavity, and can be undone. But a drawn cavity that holds
   more than that around the rods, with no wall under the minimum, is left as it is.
 - A fit doesn't hollow the neck's root, and keeps the whole ceiling a minimum wall below the body's
@@ -72,6 +81,9 @@ None.
 - Every size has the same pump and cap, unscaled, and its own tube length. A scaled cavity is widened or
   its floor lowered as far as the rods need. The body only grows for the pump's length if a floor at the
   minimum wall is still too high, and then it grows in proportion.
+- With Keep base on, a derived size's base is the drawn one, scaled as its body is, or the minimum wall if
+  that's more. It's lowered neither for the label nor for the pump. The body is made just large enough for
+  both instead, in proportion, and the base grows with it. A size that holds too much gets its warning.
 - The sheet's heading gives the pump when it's on, and the cap when it has weight.
 - Lengths are in steps of 0.01 mm. A point is at most 500 mm from the table and from the axis, which
   keeps a fit quick. A label is 1 to 5000 ml, the minimum wall 0.5 to 10 mm, the headspace 0 to 100%,
@@ -81,7 +93,7 @@ None.
 - The file is JSON, with lengths in hundredths of a millimetre, volumes in microlitres and weights in
   milligrams. One that isn't a possible design is refused and left alone. One that gives no pump or cap
   opens with a new design's: a pump that's off, 6 mm wide and 20 mm long, a 1.5 mm tube, and a cap that's
-  20 mm tall and weighs nothing.
+  20 mm tall and weighs nothing. One that doesn't mention Keep base opens with it off.
 - If the file holds other bytes than the program last read from it or wrote to it, a save writes nothing
   and asks whether to overwrite. So it does if a file has appeared, design or not. Only o overwrites,
   and then leaves if q or p had asked to. Any other key closes the question, and the program stays open.
