@@ -80,6 +80,7 @@ test "each setting goes up by a step and comes back" {
     :tube_width => "2.00 mm"
     :cap_weight => "5 g"
     :cap_height => "20.50 mm"
+    :keep_base => "on"
   }
 
   app.adjust(setting, -1)
@@ -143,6 +144,16 @@ test "the cap's weight goes by 5, 0.5 or 50 g, up to 500" {
 
   app.adjust(:cap_weight, 89)
   expect app.notice?.text == Setting.cap_weight.limits
+}
+
+test "switching Keep base moves no point, and can be undone" (extreme: Extreme, is_left: Bool) {
+  set_time_limit(120s)
+  drawn = extreme.design()
+  var app = App.new(drawn)
+  app.adjust(:keep_base, if is_left { -1 } else { 1 })
+  expect app.design == samples.kept(drawn) and app.has_unsaved_changes()
+  app.undo()
+  expect app.design == drawn
 }
 
 test "a flatter oval widens the shoulder that the neck stands on, and says so" {

@@ -127,6 +127,9 @@ pub fn Bottle.capacity(self) -> Volume {
   @hollow().volume().to_int() else panic("a bottle's lengths are limited")
 }
 
+// The thickness of the glass between the table and the cavity's floor.
+pub fn Bottle.base(self) -> Length { @cavity.bottom().height }
+
 // In grams.
 pub fn Bottle.glass_weight(self) -> F64 {
   (@envelope().volume() - @hollow().volume()) * glass_density

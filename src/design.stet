@@ -30,6 +30,8 @@ pub data Design {
   sizes: List<Label>,
   pump: Pump = Pump {},
   cap: Cap = Cap {},
+  // Whether a fit has to leave the cavity's floor where it was drawn.
+  keeps_base: Bool = false,
 }
 
 pub Design is Json { is_saved = true }

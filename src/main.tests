@@ -122,13 +122,31 @@ test "a file from before there were pumps opens with a new design's pump and cap
   }
 }
 
+test "a file from before Keep base opens with it off, and prints as it did" {
+  run_as_written()
+  Fs.files["bottle.json"] = concat([
+    `{"bottle":{"outside":{"outline":{"points":[{"half_width":2200,"height":0},`,
+    `{"half_width":2200,"height":8600}]},"section":"square","oval_depth":60,`,
+    `"neck":{"radius":750,"bore_radius":400,"height":1200}},`,
+    `"cavity":{"points":[{"half_width":1950,"height":1200},{"half_width":1950,"height":8350}]}},`,
+    `"label":100000,"headspace":8,"min_wall":200,"sizes":[15000,30000,50000,200000],`,
+    `"pump":{"is_on":false,"width":600,"length":2000,"tube_width":150},`,
+    `"cap":{"weight":0,"height":2000}}`,
+  ])
+  expect file.load("bottle.json").0 == Design { ..samples.thick_square(), keeps_base: false }
+  Env.arguments = ["--print"]
+  expect main() == 0 and not Stdout.out.contains("Base")
+  expect Stdout.out.contains("\n   15  23.36  ") and Stdout.out.contains("Inner 1    2.34  ")
+}
+
 test "a design at the limits comes back from its file unchanged" (
   extreme: Extreme,
   sprayer: Sprayer,
   cap: Cap,
+  keeps_base: Bool,
 ) {
   run_as_written()
-  var drawn = sprayer.put_in(Design { ..extreme.design(), cap })
+  var drawn = sprayer.put_in(Design { ..extreme.design(), cap, keeps_base })
   if drawn.flaw() is not none { drawn.pump.is_on = false }
   expect file.save("rose.json", drawn, :anything) is :saved(_)
   expect file.load("rose.json").0 == drawn

@@ -16,16 +16,25 @@ pub fn readings(drawn: Design, measured: Measurements) -> List<Reading> {
     is_warning: measured.capacity < drawn.needed_capacity(),
   }
 
-  [capacity] + pump_readings(drawn) + fill_readings(drawn, measured) + [
-    Reading { title: "Glass weight", value: "{measured.glass_weight.to_fixed(1)} g" },
-    Reading { title: "Tips, filled", value: "{measured.tips_filled.to_fixed(1)}°" },
-    Reading { title: "Tips, empty", value: "{measured.tips_empty.to_fixed(1)}°" },
-    Reading {
-      title: "Thinnest wall",
-      value: "{measured.thinnest.text()} mm",
-      is_warning: measured.thinnest.is_under(drawn.min_wall),
-    },
-  ]
+  [capacity]
+    + pump_readings(drawn)
+    + fill_readings(drawn, measured)
+    + [
+      Reading { title: "Glass weight", value: "{measured.glass_weight.to_fixed(1)} g" },
+      Reading { title: "Tips, filled", value: "{measured.tips_filled.to_fixed(1)}°" },
+      Reading { title: "Tips, empty", value: "{measured.tips_empty.to_fixed(1)}°" },
+      Reading {
+        title: "Thinnest wall",
+        value: "{measured.thinnest.text()} mm",
+        is_warning: measured.thinnest.is_under(drawn.min_wall),
+      },
+    ]
+    + base_readings(drawn)
+}
+
+fn base_readings(drawn: Design) -> List<Reading> {
+  if not drawn.keeps_base { return [] }
+  [Reading { title: "Base", value: "{length_text(drawn.bottle.base())} mm" }]
 }
 
 fn pump_readings(drawn: Design) -> List<Reading> {

@@ -43,11 +43,28 @@ pub fn vial() -> Design {
   drawn
 }
 
+// A square 100 ml bottle with a 12 mm base.
+pub fn thick_square() -> Design {
+  var drawn = Design {
+    ..Design.starter(),
+    label: 100_000,
+    sizes: [15_000, 30_000, 50_000, 200_000],
+  }
+
+  drawn.bottle.outside.section = :square
+  drawn.bottle.outside.outline = Outline.in_mm([(22, 0), (22, 86)])
+  drawn.bottle.cavity = exactly([(1950, 1200), (1950, 8350)])
+  drawn
+}
+
 // The same design with its pump switched on, and this long.
 pub fn pumped(take drawn: Design, length: Int = 2000) -> Design {
   (drawn.pump.is_on, drawn.pump.length) = (true, length)
   drawn
 }
+
+// The same design with Keep base on.
+pub fn kept(drawn: Design) -> Design { Design { ..drawn, keeps_base: true } }
 
 // Parts from which a test builds a design. The lengths are in hundredths of a millimetre, and are
 // kept to a hand's size so that many designs can be tried.

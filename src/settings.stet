@@ -6,8 +6,8 @@ import ./outline { Outline, Point }
 import ./pump { PumpLength, PumpWidth, TubeWidth }
 import ./units { Length, Step, label_text, length_text }
 
-// `limits` is what the designer is told on going past either end. The cross sections and the pump's
-// switch go round.
+// `limits` is what the designer is told on going past either end. The cross sections and the
+// switches go round.
 pub table Setting | title: Str      | limits: Str {
   section         | "Cross section" | ""
   oval_depth      | "Oval's depth"  | "An oval's depth has to be 20% to 100% of its width."
@@ -23,6 +23,7 @@ pub table Setting | title: Str      | limits: Str {
   tube_width      | "Tube width"    | "The tube has to be at least 0.5 mm wide, and no wider than the pump."
   cap_weight      | "Cap weight"    | "The cap has to weigh 0 to 500 g."
   cap_height      | "Cap height"    | "The cap has to be 0 to 200 mm tall."
+  keep_base       | "Keep base"     | ""
 }
 
 pub fn Setting.value_text(self, drawn: Design) -> Text {
@@ -42,6 +43,7 @@ pub fn Setting.value_text(self, drawn: Design) -> Text {
     :tube_width => "{length_text(drawn.pump.tube_width)} mm"
     :cap_weight => "{drawn.cap.grams()} g"
     :cap_height => "{length_text(drawn.cap.height)} mm"
+    :keep_base => if drawn.keeps_base { "on" } else { "off" }
   }
 }
 
@@ -79,6 +81,7 @@ pub fn Setting.adjusted(self, take drawn: Design, steps: Int, step: Step) -> Des
     :tube_width => drawn.pump.tube_width = try TubeWidth.of(drawn.pump.tube_width + length)
     :cap_weight => drawn.cap.weight = try CapWeight.of(drawn.cap.weight + steps * step.weight)
     :cap_height => drawn.cap.height = try CapHeight.of(drawn.cap.height + length)
+    :keep_base => if steps % 2 != 0 { drawn.keeps_base = not drawn.keeps_base }
   }
 
   outside.outline = try widened_for_neck(outside)

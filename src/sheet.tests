@@ -1,5 +1,5 @@
 import ./bottle { Neck }
-import ./samples { bottle_of, design_of, pumped, straight }
+import ./samples { bottle_of, design_of, kept, pumped, straight }
 import ./units { ml }
 
 test "the sheet gives every measurement and every point" {
@@ -52,6 +52,13 @@ test "with the pump on, it's in the heading, the table and each size's figures" 
     Below the lip: 28.1 mm
     Empty space: 8.39 ml, 42.0%
     """)
+}
+
+test "with Keep base on, the sheet gains Base in a size's figures, and nothing else" {
+  drawn = Design { ..design_of(straight(:oval)), sizes: [] }
+  wall = "Thinnest wall: 2.50 mm\n"
+  expect text(drawn).contains(wall)
+  expect text(kept(drawn)) == text(drawn).replace(wall, "{wall}Base: 10.00 mm\n")
 }
 
 test "the heading gives the cap when it has weight" {

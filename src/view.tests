@@ -320,6 +320,21 @@ test "the capacity is a warning if only the pump makes it too small" {
   expect warns == [false, true]
 }
 
+test "Keep base is the last setting, and Base is only shown while it's on" {
+  expect screen_after("\t\t{up}").contains("Keep base ◂ off ▸")
+  expect not screen_after("\t\t{up}").contains("Base")
+  keys = "\t\t{up}{each(left, right)}"
+  screen = screen_after(keys)
+  expect screen.contains("Keep base ◂ on ▸")
+  expect screen.contains("Base 10.00 mm") and screen.contains("Capacity 53.61 ml")
+  expect screen_after("{keys}{each(left, right, "u")}") == screen_after("\t\t{up}")
+}
+
+test "Base and the chosen setting both show beside the pump's figures" {
+  screen = screen_after(choosing(:keep_base), samples.kept(samples.pumped(Design.starter())))
+  expect screen.contains("Base 10.00 mm") and screen.contains("Keep base ◂ on ▸")
+}
+
 test "r shows the range, and goes back" {
   screen = screen_after("r")
   expect screen.contains("Necks: 15.00 across, 8.00 in the bore and 12.00 tall")
