@@ -156,6 +156,21 @@ test "switching Keep base moves no point, and can be undone" (extreme: Extreme, 
   expect app.design == drawn
 }
 
+fn ends_after_fit(drawn: Design) -> (Int, Int) {
+  var app = App.new(drawn)
+  app.fit_cavity()
+  expect app.notice?.text == "The cavity is fitted to 10 ml and 8% of headspace."
+  (app.design.bottle.base(), app.design.bottle.cavity.top().height)
+}
+
+test "a cavity that can't widen grows at both ends, or only upward with Keep base on" {
+  var drawn = samples.vial()
+  drawn.bottle.cavity = samples.exactly([(650, 1000), (650, 6000)])
+  expect ends_after_fit(drawn) == (419, 6581)
+  (floor, ceiling) = ends_after_fit(samples.kept(drawn))
+  expect floor == 1000 and 7440 <= ceiling <= 7445
+}
+
 test "a flatter oval widens the shoulder that the neck stands on, and says so" {
   var app = App.new()
   app.adjust(:section, 1)

@@ -7,6 +7,8 @@
 //
 // A pump that's on goes into every one of them. The sequence then starts from the highest floor
 // that the pump allows, and each cavity is widened wherever it would touch a rod.
+//
+// If the base is kept, they all have the same floor, so the sequence only widens and then grows up.
 part proofs/fit
 
 import ./bottle { Bottle, Outside }
@@ -56,13 +58,21 @@ type Sequence {
   claim every widest in @room { min_bore_radius <= widest <= max_length }
 
 // Gives the bottle a cavity with which it holds `volume` around the pump, or as near to that as it
-// can. The old cavity is only a guide, and may be anywhere.
-pub fn fit(edit shape: Bottle, wall: MinWall, volume: Volume, pump: Pump = Pump {}) -> Outcome {
+// can. The old cavity is only a guide, and may be anywhere unless its base is to be kept.
+pub fn fit(
+  edit shape: Bottle,
+  wall: MinWall,
+  volume: Volume,
+  pump: Pump = Pump {},
+  keeps_base: Bool = false,
+) -> Outcome {
   require 0 <= volume <= 1 << 60
   proved require is_sound(shape.outside, wall), suits(pump, shape.outside, wall)
+  proved require if keeps_base { can_keep_base(shape, pump) }
   claim never panics
   claim terminates
   claim shape.outside == old shape.outside
+  claim if keeps_base { shape.base() == max(old shape.base(), wall) }
   claim keeps_wall(shape.outside, shape.cavity.points, wall)
   claim has_wall_all_round(shape, wall)
 
@@ -76,16 +86,23 @@ pub fn fit(edit shape: Bottle, wall: MinWall, volume: Volume, pump: Pump = Pump 
     :oversized(spare) => spare > 0 and pump.space_in(shape) - spare == volume
   }
 
-  claim if result is :short(_) { pump.space_in(shape) == largest_space(old shape, wall, pump) }
+  claim if result is :short(_) {
+    pump.space_in(shape) == largest_space(old shape, wall, pump, keeps_base)
+  }
 
   // A shortfall is real, and so is an excess.
-  claim if result is :short(_) { fills_body(shape.outside, shape.cavity.points, wall) }
-  claim if result is :oversized(_) { is_smallest(shape.outside, shape.cavity.points, wall, pump) }
+  claim if result is :short(_) {
+    fills_body(shape.outside, shape.cavity.points, wall, keeps_base)
+  }
+
+  claim if result is :oversized(_) {
+    is_smallest(shape.outside, shape.cavity.points, wall, pump, keeps_base)
+  }
 
   // A bottle holds more than was asked only if one that's barely smaller would hold too little.
   claim if result is :fitted and pump.space_in(shape) > volume { is_snug(shape, pump, volume) }
 
-  cavities = Sequence.of(shape, wall, pump)
+  cavities = Sequence.of(shape, wall, pump, keeps_base)
   position = search.first(0, cavities.last(), tried => cavities.shortfall_at(tried, volume) is none)
 
   shape.cavity = cavities.at(position)
@@ -97,8 +114,14 @@ pub fn fit(edit shape: Bottle, wall: MinWall, volume: Volume, pump: Pump = Pump 
     wall_encloses(shape.outside, shape.cavity.points, wall)
     stays_open(cavities, cavities.plan(position), shape.cavity.points)
     pump_goes_in(cavities, cavities.plan(position), wall, shape)
-    if position == cavities.last() { last_fills_body(cavities, wall, shape.cavity.points) }
-    if position == 0 { first_is_smallest(cavities, wall, shape.cavity.points) }
+    if position == cavities.last() {
+      last_fills_body(cavities, wall, keeps_base, shape.cavity.points)
+    }
+
+    if position == 0 {
+      first_is_smallest(cavities, wall, keeps_base, shape.cavity.points)
+    }
+
     if position > 0 {
       smaller = cavities.at(position - 1)
       steps_are_small(cavities, position, shape.cavity.points, smaller.points)
@@ -110,27 +133,35 @@ pub fn fit(edit shape: Bottle, wall: MinWall, volume: Volume, pump: Pump = Pump 
   if space > volume and position == 0 { :oversized(space - volume) } else { :fitted }
 }
 
-// The most that a fit can make this bottle hold around the pump.
-pub fn largest_space(shape: Bottle, wall: MinWall, pump: Pump) -> Volume {
-  claim result == Sequence.of(shape, wall, pump).space_at(Sequence.of(shape, wall, pump).last())
+// Whether the cavity's floor is low enough for the pump, and for some cavity below the body's top.
+pub fn can_keep_base(shape: Bottle, pump: Pump) -> Bool {
+  pump.allows_floor(shape.outside, shape.base())
+    and shape.base() + 1 < shape.outside.outline.top().height
+}
 
-  cavities = Sequence.of(shape, wall, pump)
+// The most that a fit can make this bottle hold around the pump.
+pub fn largest_space(shape: Bottle, wall: MinWall, pump: Pump, keeps_base: Bool) -> Volume {
+  claim result == Sequence.of(shape, wall, pump, keeps_base)
+    .space_at(Sequence.of(shape, wall, pump, keeps_base).last())
+
+  cavities = Sequence.of(shape, wall, pump, keeps_base)
   cavities.space_at(cavities.last())
 }
 
-fn Sequence.of(drawn: Bottle, wall: MinWall, pump: Pump) -> Sequence {
+fn Sequence.of(drawn: Bottle, wall: MinWall, pump: Pump, keeps_base: Bool) -> Sequence {
   require outside_flaw(drawn.outside, wall) is none, pump.allows_floor(drawn.outside, wall)
   claim never panics
   claim terminates
 
-  (lowest, highest) = (wall, drawn.outside.outline.top().height - wall)
-  highest_floor = if pump.is_on {
+  highest = drawn.outside.outline.top().height - wall
+  allowed = if pump.is_on {
     min(pump.highest_floor(drawn.outside), highest - 1)
   } else {
     highest - 1
   }
 
-  floor = drawn.cavity.bottom().height.clamp(lowest, highest_floor)
+  floor = drawn.base().clamp(wall, allowed)
+  (lowest, highest_floor) = if keeps_base { (floor, floor) } else { (wall, allowed) }
   ceiling = drawn.cavity.top().height.clamp(floor + 1, highest)
   room = clearance.room(drawn.outside, wall)
   Sequence { drawn, pump, room, lowest, highest, highest_floor, floor, ceiling }

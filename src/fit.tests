@@ -82,7 +82,7 @@ test "a volume that a very wide bore holds alone is met to within one step" {
 fn expect_a_sound_fit(drawn: Design) {
   var shape = drawn.bottle
   (volume, pump) = (drawn.needed_space(), drawn.pump)
-  outcome = fit(edit shape, drawn.min_wall, volume, pump)
+  outcome = fit(edit shape, drawn.min_wall, volume, pump, drawn.keeps_base)
   expect shape.outside == drawn.bottle.outside
   expect not wall.thinnest(shape).is_under(drawn.min_wall)
   expect Design { ..drawn, bottle: shape }.flaw() is none
@@ -111,6 +111,23 @@ test "any fit makes room for a pump, wherever the cavity was" (sketch: Sketch, s
 test "so does one at the limits" (extreme: Extreme, sprayer: Sprayer) {
   set_time_limit(120s)
   expect_a_sound_fit(sprayer.put_in(extreme.design()))
+}
+
+// 46² mm² over 48 mm, and 12 mm of bore, hold 102,171 mm³.
+test "with the base kept, the cavity widens, then its ceiling rises, and then it falls short" {
+  var shape = straight(:square)
+  expect fit(edit shape, 200, 95 * ml, keeps_base: true) == :fitted
+  expect heights(shape) == [1000, 5500]
+  expect fit(edit shape, 200, 100 * ml, keeps_base: true) == :fitted
+  expect heights(shape) == [1000, 5695]
+  expect fit(edit shape, 200, 110 * ml, keeps_base: true) == :short(7829)
+  expect shape.cavity == Outline.in_mm([(23, 10), (23, 58)])
+}
+
+test "a kept base is only thickened if it's under the minimum wall, and just to that" {
+  var shape = bottle_of(:round, [(25, 0), (25, 60)], [(20, 1), (20, 55)])
+  _ = fit(edit shape, 200, each(1, 50, 500) * ml, keeps_base: true)
+  expect shape.base() == 200
 }
 
 // With its upper point narrowed to the bore, this line would be 5.2 mm across where the pump ends.

@@ -7,14 +7,14 @@ import ./pump { Pump }
 import ./pump_rule { end_of }
 import ./wall_rule { depth_of, is_clear }
 
-// The cavity is as tall as the minimum wall allows, and at no height could it reach over 0.08 mm
-// further out.
-pub spec fn fills_body(outside: Outside, cavity: [Point], wall: Int) -> Bool {
+// The cavity is as tall as the minimum wall and a kept base allow, and at no height could it reach
+// over 0.08 mm further out.
+pub spec fn fills_body(outside: Outside, cavity: [Point], wall: Int, keeps_base: Bool) -> Bool {
   outer = outside.outline.points
   cavity.size >= 2
-    and cavity[0].height == wall
+    and (keeps_base or cavity[0].height == wall)
     and cavity[cavity.size - 1].height == outer[outer.size - 1].height - wall
-    and every height in wall..=cavity[cavity.size - 1].height {
+    and every height in cavity[0].height..=cavity[cavity.size - 1].height {
       every half_width: Int {
         if half_width > width_at(cavity, height) + 8 {
           not is_clear(outside, half_width, height, wall)
@@ -45,13 +45,20 @@ pub spec fn is_barely_larger(cavity: [Point], other: [Point]) -> Bool {
 }
 
 // The cavity reaches at most 0.03 mm further out than it takes to hold the bore, and its floor can
-// go no higher. Either that's just 1 mm below the pump, or else the cavity is 0.01 mm tall and just
-// one minimum wall below the top, so that the bore is as short as a fit can make it.
-pub spec fn is_smallest(outside: Outside, cavity: [Point], wall: Int, pump: Pump) -> Bool {
+// go no higher. Either it's kept, or it's just 1 mm below the pump, or else the cavity is 0.01 mm
+// tall and just one minimum wall below the top, so that the bore is as short as a fit can make it.
+pub spec fn is_smallest(
+  outside: Outside,
+  cavity: [Point],
+  wall: Int,
+  pump: Pump,
+  keeps_base: Bool,
+) -> Bool {
   if cavity.size < 2 { return false }
   outer = outside.outline.points
   (floor, ceiling) = (cavity[0].height, cavity[cavity.size - 1].height)
-  ((pump.is_on and floor == end_of(pump, outside) - 100)
+  (keeps_base
+      or (pump.is_on and floor == end_of(pump, outside) - 100)
       or (ceiling == outer[outer.size - 1].height - wall and ceiling == floor + 1))
     and every height in floor..=ceiling {
       (width_at(cavity, height) - 3) * depth_of(outside) < max(outside.neck.bore_radius, 100) * 100

@@ -15,8 +15,17 @@ import ./wall { Wall }
 pub spec fn is_answered(after: Design, notice: Notice, drawn: Design, thinnest: Wall) -> Bool {
   has_no_thin_wall(after.bottle, drawn.min_wall)
     and loses_nothing(after, drawn, thinnest)
+    and (if drawn.keeps_base { is_base_kept(after, notice, drawn) })
     and ((is_refitted(after, drawn) and is_told_truly(after, notice))
       or (after == drawn and is_rightly_left(drawn, notice, thinnest)))
+}
+
+// The base is no thinner than it was, and only thicker if the minimum wall needs that. A warning,
+// which is what states a shortfall or an excess, ends by saying that it's kept.
+spec fn is_base_kept(after: Design, notice: Notice, drawn: Design) -> Bool {
+  (was, now) = (drawn.bottle.cavity.points[0].height, after.bottle.cavity.points[0].height)
+  now == max(was, drawn.min_wall)
+    and if notice.is_warning { notice.text.ends_with(" The base is kept.") }
 }
 
 // Nothing but the cavity has changed, and it keeps the design's own minimum wall.
@@ -48,11 +57,13 @@ spec fn is_told_truly(fitted: Design, notice: Notice) -> Bool {
   if missing > 0 {
     notice.is_warning
       and notice.text.starts_with("{shortfall_text(missing)} ml short of ")
-      and fills_body(shape.outside, shape.cavity.points, fitted.min_wall)
+      and fills_body(shape.outside, shape.cavity.points, fitted.min_wall, fitted.keeps_base)
   } else if notice.is_warning {
     missing < 0
       and notice.text.starts_with("{shortfall_text(-missing)} ml over ")
-      and is_smallest(shape.outside, shape.cavity.points, fitted.min_wall, fitted.pump)
+      and is_smallest(
+        shape.outside, shape.cavity.points, fitted.min_wall, fitted.pump, fitted.keeps_base,
+      )
   } else {
     notice.text.starts_with("The cavity is fitted")
       and (missing == 0 or is_snug(shape, fitted.pump, needed))
@@ -66,7 +77,10 @@ spec fn is_rightly_left(drawn: Design, notice: Notice, thinnest: Wall) -> Bool {
   needed = (drawn.label * (100 + drawn.headspace)).ceil_div(100)
   not thinnest.is_under(drawn.min_wall)
     and (any largest: Outline {
-      fills_body(outside, largest.points, drawn.min_wall)
+      fills_body(outside, largest.points, drawn.min_wall, drawn.keeps_base)
+        and (if drawn.keeps_base {
+          largest.points[0].height == drawn.bottle.cavity.points[0].height
+        })
         and space_of(Bottle { outside, cavity: largest }, drawn) < min(space, needed)
     })
     and if space < needed {

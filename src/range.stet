@@ -60,9 +60,10 @@ spec fn is_derived(member: Member, drawn: Design) -> Bool {
     and has_wall_all_round(shape, drawn.min_wall)
     and (space >= needed
       or (is_at_limit(outside.outline.points)
-        and fills_body(outside, shape.cavity.points, drawn.min_wall)))
+        and fills_body(outside, shape.cavity.points, drawn.min_wall, false)))
     and if member.is_oversized {
-      space > needed and is_smallest(outside, shape.cavity.points, drawn.min_wall, drawn.pump)
+      space > needed
+        and is_smallest(outside, shape.cavity.points, drawn.min_wall, drawn.pump, false)
     } else {
       space <= needed or is_snug(shape, drawn.pump, needed)
     }
@@ -120,7 +121,7 @@ fn largest_scale(outside: Outside) -> Int {
 fn has_room(drawn: Design, scale: Int, derived: Design) -> Bool {
   (shape, pump, wall) = (scaled(drawn, scale), drawn.pump, drawn.min_wall)
   pump.allows_floor(shape.outside, wall)
-    and fit.largest_space(shape, wall, pump) >= derived.needed_space()
+    and fit.largest_space(shape, wall, pump, false) >= derived.needed_space()
 }
 
 // The body stays wide enough for the neck, and tall enough for its walls.

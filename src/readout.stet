@@ -125,14 +125,18 @@ pub fn outcome_text(fitted: Design, outcome: Outcome) -> Text {
     :oversized(spare) => result.starts_with("{shortfall_text(spare)} ml over ")
   }
 
+  claim if fitted.keeps_base and outcome is not :fitted { result.ends_with(" The base is kept.") }
+
   needed = needs_text(fitted)
   capacity = fitted.bottle.capacity()
   match outcome {
     :fitted => "The cavity is fitted to {needed}."
-    :short(missing) => "{short_text(fitted, missing)} {reach_text(fitted, capacity)}"
+    :short(missing) =>
+      "{short_text(fitted, missing)} {reach_text(fitted, capacity)}{kept_text(fitted)}"
     :oversized(spare) => {
-      least = if fitted.pump.is_on { "The smallest fit" } else { "The bore alone" }
-      "{shortfall_text(spare)} ml over {needed}. {least} holds {volume_text(capacity)} ml."
+      least = if shrinks_to_bore(fitted) { "The bore alone" } else { "The smallest fit" }
+      holds = "{least} holds {volume_text(capacity)} ml."
+      "{shortfall_text(spare)} ml over {needed}. {holds}{kept_text(fitted)}"
     }
   }
 }
@@ -146,9 +150,11 @@ pub fn left_text(drawn: Design, reached: Volume) -> Text {
     result.starts_with("The cavity is left")
   }
 
+  claim if drawn.keeps_base and lack > 0 { result.ends_with(" The base is kept.") }
+
   missing = drawn.needed_capacity() - drawn.bottle.capacity()
   left = "The cavity is left as it is. {reach_text(drawn, reached)}"
-  if missing > 0 { "{short_text(drawn, missing)} {left}" } else { left }
+  if missing > 0 { "{short_text(drawn, missing)} {left}{kept_text(drawn)}" } else { left }
 }
 
 fn short_text(drawn: Design, missing: Volume) -> Text {
@@ -158,6 +164,13 @@ fn short_text(drawn: Design, missing: Volume) -> Text {
 fn reach_text(drawn: Design, reached: Volume) -> Text {
   "A fit with {length_text(drawn.min_wall)} mm walls reaches {volume_text(reached)} ml."
 }
+
+fn kept_text(drawn: Design) -> Str {
+  if drawn.keeps_base { " The base is kept." } else { "" }
+}
+
+// Whether nothing stops a fit from raising the floor until only the bore is left.
+fn shrinks_to_bore(drawn: Design) -> Bool { not drawn.pump.is_on and not drawn.keeps_base }
 
 // The columns of a table of the range.
 pub table Column | title: Str {

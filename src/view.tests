@@ -335,6 +335,78 @@ test "Base and the chosen setting both show beside the pump's figures" {
   expect screen.contains("Base 10.00 mm") and screen.contains("Keep base ◂ on ▸")
 }
 
+// Returns the notice that's under the two panels, which may take more than one line.
+fn notice_after(keys: Str, opened: Design) -> Text {
+  lines = frame_after(keys, opened).text().lines()
+  panels_end = lines.find_last_where(line => line.starts_with("╰")) else panic("there's no panel")
+  hints_start = lines.find_where(line => line.contains("Tab ")) else panic("there are no hints")
+  single_spaced(lines[panels_end + 1..hints_start].join(" "))
+}
+
+test "with Keep base on, c f c f leaves the first design's base at 10 mm" {
+  (drawn, on) = (Design.starter(), "\t\t{up}{right}")
+  for keys in ["", "c", "cf", "cfc", "cfcf"] {
+    expect screen_after("{on}{keys}").contains("Base 10.00 mm")
+  }
+
+  short = notice_after("{on}cf", drawn)
+  (missing, some(rest)) = short.cut(' ') else panic("it's one word")
+  expect missing.to_float() is some(amount) and 14.4 <= amount <= 14.7
+  expect rest.starts_with("ml short of 50 ml") and rest.ends_with("The base is kept.")
+  expect notice_after("{on}cfcf", drawn) == "The cavity is fitted to 50 ml and 8% of headspace."
+  expect screen_after("cfcf\tz").contains("2.00 mm up")
+}
+
+fn kept_vial(label: Int) -> Design { samples.kept(Design { ..samples.vial(), label }) }
+
+test "a shortfall says that the base is kept, and with the setting off f spends it" {
+  drawn = kept_vial(15_000)
+  screen = screen_after("f", drawn)
+  expect screen.contains("Capacity 12.09 ml") and screen.contains("Base 4.00 mm")
+  expect notice_after("f", drawn)
+    == "4.11 ml short of 15 ml and 8% of headspace. "
+      + "A fit with 2.00 mm walls reaches 12.09 ml. The base is kept."
+
+  again = "f\t\t{up}{left}f"
+  spent = screen_after("{again}\t\t", drawn)
+  expect spent.contains("Capacity 12.40 ml") and not spent.contains("Base")
+  expect screen_after("{again}\t\tz", drawn).contains("from the axis, 2.00 mm up")
+  expect notice_after(again, drawn)
+    == "3.80 ml short of 15 ml and 8% of headspace. A fit with 2.00 mm walls reaches 12.40 ml."
+}
+
+test "the tube ends above the kept floor, and the shortfall counts it" {
+  drawn = samples.pumped(kept_vial(15_000))
+  expect screen_after("f", drawn).contains("Dip tube 67.00 mm")
+  notice = notice_after("f", drawn)
+  expect notice.starts_with("4.79 ml short") and notice.ends_with("The base is kept.")
+}
+
+test "a kept floor isn't raised to cut an excess" {
+  drawn = kept_vial(1000)
+  expect screen_after("f", drawn).contains("Base 4.00 mm")
+  expect notice_after("f", drawn)
+    == "3.35 ml over 1 ml and 8% of headspace. The smallest fit holds 4.42 ml. The base is kept."
+  expect screen_after("f\tz", drawn).contains("Point 1 of 2: 4.00 mm from the axis, 4.00 mm up")
+  expect screen_after("f\t ", drawn).contains("Point 2 of 2: 4.00 mm from the axis")
+  expect screen_after("f\tz", Design { ..drawn, keeps_base: false }).contains("70.51 mm up")
+}
+
+test "a cavity that's left as it is only speaks of the base if it's short" {
+  short = notice_after("f", samples.kept(drawn_into_the_neck(95_000)))
+  expect short.starts_with("0.38 ml short") and short.contains("The cavity is left as it is.")
+  expect short.ends_with("The base is kept.")
+  expect notice_after("f", samples.kept(drawn_into_the_neck(94_500)))
+    == notice_after("f", drawn_into_the_neck(94_500))
+}
+
+test "the kept floor can be moved by hand, and f keeps it there" {
+  (key, base) = each((up, "Base 11.00 mm"), (down, "Base 9.00 mm"))
+  for keys in ["", "f", "cf"] {
+    expect screen_after("\t{key}{keys}", samples.kept(Design.starter())).contains(base)
+  }
+}
+
 test "r shows the range, and goes back" {
   screen = screen_after("r")
   expect screen.contains("Necks: 15.00 across, 8.00 in the bore and 12.00 tall")

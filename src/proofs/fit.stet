@@ -97,9 +97,9 @@ proof fn room_keeps_wall(cavities: Sequence, wall: MinWall, cavity: [Point]) {
   claim keeps_wall(cavities.drawn.outside, cavity, wall)
 }
 
-proof fn last_fills_body(cavities: Sequence, wall: MinWall, cavity: [Point]) {
+proof fn last_fills_body(cavities: Sequence, wall: MinWall, keeps_base: Bool, cavity: [Point]) {
   require cavities.follows(cavities.plan(cavities.last()), cavity)
-  require cavities.lowest == wall,
+  require keeps_base or cavities.lowest == wall,
     cavities.highest == cavities.drawn.outside.outline.top().height - wall
   require every height, widest in cavities.room {
     widest <= max_length and every half_width: Int {
@@ -109,23 +109,24 @@ proof fn last_fills_body(cavities: Sequence, wall: MinWall, cavity: [Point]) {
     }
   }
 
-  claim fills_body(cavities.drawn.outside, cavity, wall)
+  claim fills_body(cavities.drawn.outside, cavity, wall, keeps_base)
 
-  prove every height in wall..=cavities.highest {
+  prove every height in cavities.lowest..=cavities.highest {
     width_at(cavity, height) + 8 >= cavities.room[height]
   } by {
     wanted_between(cavities, max_scale, max_length, max_length, height)
   }
 }
 
-proof fn first_is_smallest(cavities: Sequence, wall: MinWall, cavity: [Point]) {
+proof fn first_is_smallest(cavities: Sequence, wall: MinWall, keeps_base: Bool, cavity: [Point]) {
   require cavities.follows(cavities.plan(0), cavity)
   require cavities.highest == cavities.drawn.outside.outline.top().height - wall
   require suits(cavities.pump, cavities.drawn.outside, wall)
-  require cavities.highest_floor == cavities.highest - 1
+  require keeps_base
+    or cavities.highest_floor == cavities.highest - 1
     or (cavities.pump.is_on
       and cavities.highest_floor == end_of(cavities.pump, cavities.drawn.outside) - 100)
-  claim is_smallest(cavities.drawn.outside, cavity, wall, cavities.pump)
+  claim is_smallest(cavities.drawn.outside, cavity, wall, cavities.pump, keeps_base)
 
   outside = cavities.drawn.outside
   around = max(outside.half_width_around(outside.neck.bore_radius), 100)
