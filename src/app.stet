@@ -168,7 +168,6 @@ pub fn App.fit_cavity(edit self) {
     return
   }
 
-  proof thickness_rule.fitted_walls_are_thick(fitted.bottle, fitted.min_wall)
   @change_to(fitted)
   @notice = Notice {
     text: readout.outcome_text(@design, outcome),

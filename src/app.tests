@@ -1,4 +1,4 @@
-import ./extremes { Extreme }
+import ./extremes { Extreme, Sprayer }
 import ./samples
 
 fn is_refused(app: App, flaw: Flaw) -> Bool { app.notice?.text == flaw.message }
@@ -169,6 +169,20 @@ test "a cavity that can't widen grows at both ends, or only upward with Keep bas
   expect ends_after_fit(drawn) == (419, 6581)
   (floor, ceiling) = ends_after_fit(samples.kept(drawn))
   expect floor == 1000 and 7440 <= ceiling <= 7445
+}
+
+test "with Keep base on, f never thins the base, and leaves no wall under the minimum" (
+  extreme: Extreme,
+  sprayer: Sprayer?,
+) {
+  set_time_limit(120s)
+  drawn = samples.kept(extreme.design_with(sprayer))
+  var app = App.new(drawn)
+  app.fit_cavity()
+  expect app.design.bottle.base() >= drawn.bottle.base()
+  expect not app.measured.thinnest.is_under(drawn.min_wall)
+  expect app.notice is some(notice)
+    and notice.is_warning == notice.text.ends_with("The base is kept.")
 }
 
 test "a flatter oval widens the shoulder that the neck stands on, and says so" {

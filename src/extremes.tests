@@ -109,6 +109,14 @@ pub fn Sprayer.put_in(self, take drawn: Design) -> Design {
   drawn
 }
 
+// The design has no flaw, since a pump that doesn't go in is left off.
+pub fn Extreme.design_with(self, sprayer: Sprayer?) -> Design {
+  chosen = sprayer else return @design()
+  var drawn = chosen.put_in(@design())
+  if drawn.flaw() is not none { drawn.pump.is_on = false }
+  drawn
+}
+
 // Runs the test on every combination of the least and the most of six things, since generated
 // values seldom reach several limits at once. The body and the cavity are both widest halfway up.
 pub fn each_limit() -> Design {

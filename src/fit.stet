@@ -15,13 +15,14 @@ import ./bottle { Bottle, Outside }
 import ./bottle_rule { exact_edge, is_clearly_enclosed, is_open, is_sound }
 import ./clearance
 import ./design { MinWall, min_bore_radius, outside_flaw }
-import ./fit_rule { fills_body, is_barely_larger, is_smallest, is_snug }
+import ./fit_rule { fills_body, is_barely_larger, is_bore_alone, is_smallest, is_snug }
 import ./glass_rule { has_wall_all_round }
 import ./lines { have_same_heights, rises, width_at }
 import ./outline { Outline, Point, half_width_between }
 import ./pump { Pump }
 import ./pump_rule { end_of, goes_in, is_around, suits }
 import ./search
+import ./thickness_rule { has_no_thin_wall }
 import ./units { Volume, max_length }
 import ./wall_rule { depth_of, inner_edge, is_clear, keeps_wall, outer_edge }
 
@@ -73,8 +74,9 @@ pub fn fit(
   claim terminates
   claim shape.outside == old shape.outside
   claim if keeps_base { shape.base() == max(old shape.base(), wall) }
-  claim keeps_wall(shape.outside, shape.cavity.points, wall)
-  claim has_wall_all_round(shape, wall)
+  claim has_no_thin_wall(shape, wall)
+  claim (keeps_wall(shape.outside, shape.cavity.points, wall) and has_wall_all_round(shape, wall))
+    or (keeps_base and is_bore_alone(shape.outside, shape.cavity.points, wall))
 
   // The cavity is neither pinched shut nor through the glass, so the design has no flaw.
   claim is_open(shape.cavity.points)
@@ -102,6 +104,11 @@ pub fn fit(
   // A bottle holds more than was asked only if one that's barely smaller would hold too little.
   claim if result is :fitted and pump.space_in(shape) > volume { is_snug(shape, pump, volume) }
 
+  if keeps_base and has_base_in_top_wall(shape, wall) {
+    shape = bore_alone(shape)
+    return outcome_of(pump.space_in(shape), volume, is_least: true)
+  }
+
   cavities = Sequence.of(shape, wall, pump, keeps_base)
   position = search.first(0, cavities.last(), tried => cavities.shortfall_at(tried, volume) is none)
 
@@ -111,6 +118,7 @@ pub fn fit(
     // Every cavity of the sequence stays within the room, and the other rules follow from that.
     room_keeps_wall(cavities, wall, shape.cavity.points)
     glass_rule.wall_goes_all_round(shape, wall)
+    thickness_rule.fitted_walls_are_thick(shape, wall)
     wall_encloses(shape.outside, shape.cavity.points, wall)
     stays_open(cavities, cavities.plan(position), shape.cavity.points)
     pump_goes_in(cavities, cavities.plan(position), wall, shape)
@@ -128,9 +136,13 @@ pub fn fit(
     }
   }
 
-  space = pump.space_in(shape)
+  outcome_of(pump.space_in(shape), volume, is_least: position == 0)
+}
+
+// `is_least` is whether a fit has no smaller cavity to give.
+fn outcome_of(space: Volume, volume: Volume, is_least: Bool) -> Outcome {
   if space < volume { return :short(volume - space) }
-  if space > volume and position == 0 { :oversized(space - volume) } else { :fitted }
+  if space > volume and is_least { :oversized(space - volume) } else { :fitted }
 }
 
 // Whether the cavity's floor is low enough for the pump, and for some cavity below the body's top.
@@ -139,11 +151,33 @@ pub fn can_keep_base(shape: Bottle, pump: Pump) -> Bool {
     and shape.base() + 1 < shape.outside.outline.top().height
 }
 
+// Every cavity of the sequence stays a minimum wall below the top, so none has a floor this high.
+fn has_base_in_top_wall(shape: Bottle, wall: MinWall) -> Bool {
+  shape.base() >= shape.outside.outline.top().height - wall
+}
+
+// The bore has the minimum wall at any height, so it can end on any floor. The cavity lies within
+// its circle, even at a square's corners.
+fn bore_alone(take shape: Bottle) -> Bottle {
+  bore = shape.outside.neck.bore_radius
+  half_width = if shape.outside.section is :square { bore * 7 / 10 } else { bore }
+  floor = Point { half_width, height: shape.base() }
+  shape.cavity =
+    Outline.through([floor, Point { ..floor, height: floor.height + 1 }]) else panic("it rises")
+  shape
+}
+
 // The most that a fit can make this bottle hold around the pump.
 pub fn largest_space(shape: Bottle, wall: MinWall, pump: Pump, keeps_base: Bool) -> Volume {
-  claim result == Sequence.of(shape, wall, pump, keeps_base)
-    .space_at(Sequence.of(shape, wall, pump, keeps_base).last())
+  claim result
+    == if keeps_base and has_base_in_top_wall(shape, wall) {
+      pump.space_in(bore_alone(shape))
+    } else {
+      Sequence.of(shape, wall, pump, keeps_base)
+        .space_at(Sequence.of(shape, wall, pump, keeps_base).last())
+    }
 
+  if keeps_base and has_base_in_top_wall(shape, wall) { return pump.space_in(bore_alone(shape)) }
   cavities = Sequence.of(shape, wall, pump, keeps_base)
   cavities.space_at(cavities.last())
 }

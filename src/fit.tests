@@ -1,7 +1,7 @@
 import ./design { Design }
 import ./extremes { Extreme, Sprayer, each_limit }
 import ./model
-import ./samples { Sketch, bottle_of, straight }
+import ./samples { Sketch, bottle_of, exactly, kept, straight }
 import ./units { ml }
 import ./wall
 
@@ -84,6 +84,7 @@ fn expect_a_sound_fit(drawn: Design) {
   (volume, pump) = (drawn.needed_space(), drawn.pump)
   outcome = fit(edit shape, drawn.min_wall, volume, pump, drawn.keeps_base)
   expect shape.outside == drawn.bottle.outside
+  expect not drawn.keeps_base or shape.base() == max(drawn.bottle.base(), drawn.min_wall)
   expect not wall.thinnest(shape).is_under(drawn.min_wall)
   expect Design { ..drawn, bottle: shape }.flaw() is none
   expect model.takes(shape, pump, drawn.min_wall)
@@ -113,6 +114,14 @@ test "so does one at the limits" (extreme: Extreme, sprayer: Sprayer) {
   expect_a_sound_fit(sprayer.put_in(extreme.design()))
 }
 
+test "a fit that keeps the base is as sound, with any pump that goes in" (
+  extreme: Extreme,
+  sprayer: Sprayer?,
+) {
+  set_time_limit(120s)
+  expect_a_sound_fit(kept(extreme.design_with(sprayer)))
+}
+
 // 46² mm² over 48 mm, and 12 mm of bore, hold 102,171 mm³.
 test "with the base kept, the cavity widens, then its ceiling rises, and then it falls short" {
   var shape = straight(:square)
@@ -128,6 +137,17 @@ test "a kept base is only thickened if it's under the minimum wall, and just to 
   var shape = bottle_of(:round, [(25, 0), (25, 60)], [(20, 1), (20, 55)])
   _ = fit(edit shape, 200, each(1, 50, 500) * ml, keeps_base: true)
   expect shape.base() == 200
+}
+
+// The sequence's highest floor is 57.99 mm up. From 58 mm, the bore holds 603 mm³.
+test "a kept floor that's within a wall of the top gets the bore alone" {
+  (section, half_width, held) =
+    each((bottle.Section.round, 400, 603), (:oval, 400, 602), (:square, 280, 602))
+  (volume, outcome) = each((1 * ml, Outcome.short(1 * ml - held)), (500, :oversized(held - 500)))
+  var shape = Bottle { ..straight(section), cavity: exactly([(2000, 5800), (2000, 5990)]) }
+  expect fit(edit shape, 200, volume, keeps_base: true) == outcome
+  expect shape.cavity == exactly([(half_width, 5800), (half_width, 5801)])
+  expect not wall.thinnest(shape).is_under(200)
 }
 
 // With its upper point narrowed to the bore, this line would be 5.2 mm across where the pump ends.

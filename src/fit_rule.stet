@@ -1,6 +1,8 @@
 // What it means for a fit to waste nothing. Only claims use this, and it knows nothing of how a fit
 // finds its cavity. Lengths are in hundredths of a millimetre.
 import ./bottle { Bottle, Outside }
+import ./gauge_rule { squared_reach }
+import ./glass_rule { square }
 import ./lines { width_at }
 import ./outline { Outline, Point }
 import ./pump { Pump }
@@ -10,6 +12,7 @@ import ./wall_rule { depth_of, is_clear }
 // The cavity is as tall as the minimum wall and a kept base allow, and at no height could it reach
 // over 0.08 mm further out.
 pub spec fn fills_body(outside: Outside, cavity: [Point], wall: Int, keeps_base: Bool) -> Bool {
+  if keeps_base and is_bore_alone(outside, cavity, wall) { return true }
   outer = outside.outline.points
   cavity.size >= 2
     and (keeps_base or cavity[0].height == wall)
@@ -21,6 +24,17 @@ pub spec fn fills_body(outside: Outside, cavity: [Point], wall: Int, keeps_base:
         }
       }
     }
+}
+
+// The floor is within one minimum wall of the top, where a fit hollows nothing. The cavity is
+// 0.01 mm tall, and within the bore's circle.
+pub spec fn is_bore_alone(outside: Outside, cavity: [Point], wall: Int) -> Bool {
+  outer = outside.outline.points
+  cavity.size == 2
+    and cavity[0].height >= outer[outer.size - 1].height - wall
+    and cavity[1].half_width == cavity[0].half_width
+    and cavity[1].height == cavity[0].height + 1
+    and squared_reach(outside, cavity[0].half_width) <= square(outside.neck.bore_radius)
 }
 
 // There's a cavity that's barely smaller than this bottle's, with which it would hold too little

@@ -2,7 +2,7 @@
 import ./app { Notice }
 import ./bottle { Bottle }
 import ./design { Design }
-import ./fit_rule { fills_body, is_smallest, is_snug }
+import ./fit_rule { fills_body, is_bore_alone, is_smallest, is_snug }
 import ./gauge_rule { has_good_walls }
 import ./glass_rule { has_wall_all_round }
 import ./outline { Outline }
@@ -31,7 +31,9 @@ spec fn is_base_kept(after: Design, notice: Notice, drawn: Design) -> Bool {
 // Nothing but the cavity has changed, and it keeps the design's own minimum wall.
 spec fn is_refitted(fitted: Design, drawn: Design) -> Bool {
   fitted == Design { ..drawn, bottle: Bottle { ..drawn.bottle, cavity: fitted.bottle.cavity } }
-    and has_wall_all_round(fitted.bottle, drawn.min_wall)
+    and (has_wall_all_round(fitted.bottle, drawn.min_wall)
+      or (drawn.keeps_base
+        and is_bore_alone(fitted.bottle.outside, fitted.bottle.cavity.points, drawn.min_wall)))
 }
 
 // A bottle with good walls, none of them shown under the minimum, is left no shorter of its volume

@@ -71,6 +71,17 @@ test "a pump that's switched on and fitted is saved, and prints the same figures
   expect not Stdout.out.contains("WARNING")
 }
 
+test "Keep base is saved, and each size is printed with its own base" {
+  run_as_written()
+  expect file.save("bottle.json", samples.thick_square(), :anything) is :saved(_)
+  Stdin.after(1s, "\t\tklqs")
+  expect main() == 0
+  Env.arguments = ["--print"]
+  expect main() == 0 and Stdout.out.ends_with(sheet.text(samples.kept(samples.thick_square())))
+  expect Stdout.out.lines().filter_map(line => line.strip_prefix("Base: "))
+    == ["6.56 mm", "8.10 mm", "9.52 mm", "12.00 mm", "15.11 mm"]
+}
+
 test "--print prints the named file's design with no terminal" {
   run_as_written()
   Terminal.attached = false

@@ -3,13 +3,14 @@ import ./bottle { Bottle, Outside }
 import ./bottle_rule { is_sound }
 import ./design { Design, Label }
 import ./fit
-import ./fit_rule { fills_body, is_smallest, is_snug }
+import ./fit_rule { fills_body, is_bore_alone, is_smallest, is_snug }
 import ./glass_rule { has_wall_all_round }
 import ./key_rule { space_of }
 import ./measure { Measurements }
 import ./outline { Outline, Point }
 import ./pump_rule { goes_in, suits }
 import ./search
+import ./thickness_rule { has_no_thin_wall }
 import ./units { max_length }
 import ./wall_rule { keeps_wall }
 
@@ -56,14 +57,16 @@ spec fn is_derived(member: Member, drawn: Design) -> Bool {
   space = space_of(shape, drawn)
   size == Design { ..drawn, label: size.label, bottle: shape }
     and outside == Outside { ..drawn.bottle.outside, outline: outside.outline }
-    and keeps_wall(outside, shape.cavity.points, drawn.min_wall)
-    and has_wall_all_round(shape, drawn.min_wall)
+    and has_no_thin_wall(shape, drawn.min_wall)
+    and ((keeps_wall(outside, shape.cavity.points, drawn.min_wall)
+        and has_wall_all_round(shape, drawn.min_wall))
+      or (drawn.keeps_base and is_bore_alone(outside, shape.cavity.points, drawn.min_wall)))
     and (space >= needed
       or (is_at_limit(outside.outline.points)
-        and fills_body(outside, shape.cavity.points, drawn.min_wall, false)))
+        and fills_body(outside, shape.cavity.points, drawn.min_wall, drawn.keeps_base)))
     and if member.is_oversized {
       space > needed
-        and is_smallest(outside, shape.cavity.points, drawn.min_wall, drawn.pump, false)
+        and is_smallest(outside, shape.cavity.points, drawn.min_wall, drawn.pump, drawn.keeps_base)
     } else {
       space <= needed or is_snug(shape, drawn.pump, needed)
     }
@@ -81,7 +84,13 @@ fn derive(drawn: Design, label: Label) -> Member {
 
   var derived = Design { ..drawn, label }
   derived.bottle = scaled(drawn, body_scale(drawn, derived))
-  outcome = fit.fit(edit derived.bottle, derived.min_wall, derived.needed_space(), derived.pump)
+  outcome = fit.fit(
+    edit derived.bottle,
+    derived.min_wall,
+    derived.needed_space(),
+    derived.pump,
+    derived.keeps_base,
+  )
   Member {
     design: derived,
     measured: Measurements.of(derived),
@@ -90,7 +99,7 @@ fn derive(drawn: Design, label: Label) -> Member {
 }
 
 // The body's volume goes with the label's. But the minimum wall and the pump don't shrink with it,
-// so a body that's then too tight or too low is made just large enough.
+// so a body that's then too tight or too low is made just large enough. A kept base is scaled too.
 fn body_scale(drawn: Design, derived: Design) -> Int {
   proved require drawn.flaw() is none
   claim if scaled(drawn, result) returns shape { suits(drawn.pump, shape.outside, drawn.min_wall) }
@@ -121,7 +130,8 @@ fn largest_scale(outside: Outside) -> Int {
 fn has_room(drawn: Design, scale: Int, derived: Design) -> Bool {
   (shape, pump, wall) = (scaled(drawn, scale), drawn.pump, drawn.min_wall)
   pump.allows_floor(shape.outside, wall)
-    and fit.largest_space(shape, wall, pump, false) >= derived.needed_space()
+    and (not drawn.keeps_base or fit.can_keep_base(shape, pump))
+    and fit.largest_space(shape, wall, pump, drawn.keeps_base) >= derived.needed_space()
 }
 
 // The body stays wide enough for the neck, and tall enough for its walls.

@@ -1,6 +1,6 @@
 import ./extremes { Extreme, Sprayer }
 import ./model
-import ./samples { Sketch, bottle_of, design_of, pumped, straight }
+import ./samples { Sketch, bottle_of, design_of, exactly, kept, pumped, straight, thick_square }
 import ./units { ml }
 import ./wall
 
@@ -70,12 +70,57 @@ test "a scaled cavity is widened as far as the pump needs" {
   expect 300 < small.bottle.cavity.half_width_at(2000) <= 311
 }
 
+test "with Keep base on, each size's base is scaled as its body is" {
+  (label, base, width) = each((15, 656, 2408), (30, 810, 2972), (50, 952, 3492), (200, 1511, 5542))
+  member = derive(kept(thick_square()), label * ml)
+  shape = member.design.bottle
+  expect (shape.base() - base).abs() <= 5 and (2 * shape.outside.widest() - width).abs() <= 5
+  expect has_its_headspace(member) and not member.is_oversized
+}
+
+test "a scaled base that would be under the minimum wall is just that thick" {
+  var drawn = kept(design_of(straight(:square)))
+  drawn.bottle.cavity = Outline.in_mm([(20, 3), (20, 55)])
+  small = derive(Design { ..drawn, label: 40 * ml }, 5 * ml).design.bottle
+  expect small.outside.widest() == 1250 and small.base() == 200
+}
+
+// The pump has to end 1 mm above the floor, so 44 mm of the body have to be above that, out of 50.
+test "a long pump doesn't lower a kept floor, so the body grows" {
+  member = derive(kept(pumped(Design.starter(), 5500)), each(15, 30) * ml)
+  shape = member.design.bottle
+  expect shape.outside.outline.top().height == 5279 and shape.base() == 879
+  expect tube_of(member.design) == 0 and has_its_headspace(member)
+}
+
+test "a size whose kept floor stays within a wall of the top stops at the limit, and falls short" {
+  var drawn = kept(design_of(straight(:round)))
+  drawn.bottle.cavity = exactly([(2000, 5998), (2000, 5999)])
+  size = derive(drawn, 15 * ml).design
+  expect size.bottle.outside.outline.top().height == 49_999 and size.bottle.base() == 49_983
+  expect size.flaw() is none and not wall.thinnest(size.bottle).is_under(200)
+  expect size.bottle.capacity() < size.needed_capacity()
+}
+
+// The body's width gives the scale to within a unit, unless the neck has kept it from shrinking.
+fn expect_a_scaled_base(size: Design, drawn: Design) {
+  (outside, base) = (size.bottle.outside, size.bottle.base())
+  (width, drawn_width) = (outside.widest(), drawn.bottle.outside.widest())
+  expect drawn.min_wall
+    <= base
+    <= max(drawn.bottle.base() * (width + 1) / drawn_width, drawn.min_wall)
+  if width > outside.half_width_around(outside.neck.radius) {
+    expect base >= drawn.bottle.base() * width / drawn_width
+  }
+}
+
 fn expect_a_sound_size(drawn: Design, label: Label) {
   size = derive(drawn, label).design
   outside = size.bottle.outside
   expect outside.neck == drawn.bottle.outside.neck and size.flaw() is none
   expect not wall.thinnest(size.bottle).is_under(drawn.min_wall)
   expect size.pump == drawn.pump and model.takes(size.bottle, drawn.pump, drawn.min_wall)
+  if drawn.keeps_base { expect_a_scaled_base(size, drawn) }
   is_at_limit = max(outside.widest(), outside.outline.top().height) > max_length - 10
   expect size.bottle.capacity() >= size.needed_capacity() or is_at_limit
 }
@@ -103,4 +148,13 @@ test "any pump that goes into a design goes into each size" (
   var drawn = sprayer.put_in(extreme.design())
   _ = fit.fit(edit drawn.bottle, drawn.min_wall, drawn.needed_space(), drawn.pump)
   expect_a_sound_size(drawn, label)
+}
+
+test "any size that keeps its base is as sound, with any pump that goes in" (
+  extreme: Extreme,
+  sprayer: Sprayer?,
+  label: Label,
+) {
+  set_time_limit(120s)
+  expect_a_sound_size(kept(extreme.design_with(sprayer)), label)
 }

@@ -101,7 +101,7 @@ pub fn cautions(member: Member) -> List<Text> {
   if missing > 0 {
     found.push("It's {shortfall_text(missing)} ml short of {needs_text(drawn)}.")
   } else if member.is_oversized {
-    least = if drawn.pump.is_on { "at its smallest" } else { "in the bore alone" }
+    least = if shrinks_to_bore(drawn) { "in the bore alone" } else { "at its smallest" }
     found.push("It's {shortfall_text(-missing)} ml over {needs_text(drawn)}, {least}.")
   }
 

@@ -400,6 +400,17 @@ test "a cavity that's left as it is only speaks of the base if it's short" {
     == notice_after("f", drawn_into_the_neck(94_500))
 }
 
+// The first f leaves the floor as high as a fit puts it, and a thicker minimum then takes that in.
+test "f doesn't thin a base to make room for a thicker top" {
+  var drawn = Design { ..samples.design_of(samples.straight(:round)), label: 1000, headspace: 0 }
+  drawn.bottle.outside.neck.height = 1800
+  keys = "f{choosing(:min_wall)}{right}{up.repeat(5)}{right}f"
+  screen = screen_after(keys, drawn)
+  expect screen.contains("Base 57.99 mm") and screen.contains("Thinnest wall 4.00 mm")
+  expect notice_after(keys, drawn)
+    == "0.01 ml over 1 ml and 0% of headspace. The smallest fit holds 1.00 ml. The base is kept."
+}
+
 test "the kept floor can be moved by hand, and f keeps it there" {
   (key, base) = each((up, "Base 11.00 mm"), (down, "Base 9.00 mm"))
   for keys in ["", "f", "cf"] {
@@ -430,6 +441,14 @@ test "the range has a Tube column while the pump is on, and cuts no figure short
   expect not screen_after("fr").contains("Tube")
   large = Design { ..Design.starter(), label: 100_500, headspace: 100, sizes: [5_000_000] }
   expect not screen_after("r", samples.pumped(large)).contains("…")
+}
+
+test "the range follows Keep base, with no new column" {
+  (drawn, on) = (samples.thick_square(), "\t\t{up}{right}r")
+  expect screen_after(on, drawn).contains("15 24.08 24.08")
+  expect screen_after(on, drawn)
+    .contains("Label Width Depth Height Holds Fill Wall Glass g Tips at │")
+  expect screen_after("{on}u", drawn).contains("15 23.36 23.36")
 }
 
 test "the range counts the pump in a shortfall" {
