@@ -16,7 +16,8 @@ import ./bottle_rule { exact_edge, is_clearly_enclosed, is_open, is_sound }
 import ./clearance
 import ./design { MinWall, min_bore_radius, outside_flaw }
 import ./fit_rule { fills_body, is_barely_larger, is_bore_alone, is_smallest, is_snug }
-import ./glass_rule { has_wall_all_round }
+import ./gauge_rule { squared_reach }
+import ./glass_rule { has_wall_all_round, square }
 import ./lines { have_same_heights, rises, width_at }
 import ./outline { Outline, Point, half_width_between }
 import ./pump { Pump }
@@ -106,6 +107,7 @@ pub fn fit(
 
   if keeps_base and has_base_in_top_wall(shape, wall) {
     shape = bore_alone(shape)
+    proof bore_alone_is_sound(shape, wall)
     return outcome_of(pump.space_in(shape), volume, is_least: true)
   }
 
@@ -159,6 +161,9 @@ fn has_base_in_top_wall(shape: Bottle, wall: MinWall) -> Bool {
 // The bore has the minimum wall at any height, so it can end on any floor. The cavity lies within
 // its circle, even at a square's corners.
 fn bore_alone(take shape: Bottle) -> Bottle {
+  claim squared_reach(result.outside, result.cavity.bottom().half_width)
+    <= square(result.outside.neck.bore_radius)
+
   bore = shape.outside.neck.bore_radius
   half_width = if shape.outside.section is :square { bore * 7 / 10 } else { bore }
   floor = Point { half_width, height: shape.base() }
@@ -169,6 +174,10 @@ fn bore_alone(take shape: Bottle) -> Bottle {
 
 // The most that a fit can make this bottle hold around the pump.
 pub fn largest_space(shape: Bottle, wall: MinWall, pump: Pump, keeps_base: Bool) -> Volume {
+  require outside_flaw(shape.outside, wall) is none, pump.allows_floor(shape.outside, wall)
+  require not keeps_base or can_keep_base(shape, pump)
+  claim never panics
+  claim terminates
   claim result
     == if keeps_base and has_base_in_top_wall(shape, wall) {
       pump.space_in(bore_alone(shape))

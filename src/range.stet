@@ -12,7 +12,7 @@ import ./pump_rule { goes_in, suits }
 import ./search
 import ./thickness_rule { has_no_thin_wall }
 import ./units { max_length }
-import ./wall_rule { keeps_wall }
+import ./wall_rule { depth_of, keeps_wall }
 
 // A scale of this much leaves the body as it is.
 const full_scale = 10_000
@@ -57,6 +57,7 @@ spec fn is_derived(member: Member, drawn: Design) -> Bool {
   space = space_of(shape, drawn)
   size == Design { ..drawn, label: size.label, bottle: shape }
     and outside == Outside { ..drawn.bottle.outside, outline: outside.outline }
+    and (if drawn.keeps_base { has_scaled_base(shape, drawn) })
     and has_no_thin_wall(shape, drawn.min_wall)
     and ((keeps_wall(outside, shape.cavity.points, drawn.min_wall)
         and has_wall_all_round(shape, drawn.min_wall))
@@ -72,6 +73,26 @@ spec fn is_derived(member: Member, drawn: Design) -> Bool {
     }
 }
 
+// One scale gives the body's widths and the base, unless the neck or the minimum wall needs more.
+spec fn has_scaled_base(shape: Bottle, drawn: Design) -> Bool {
+  any scale: Int { is_at_scale(shape, drawn, scale) }
+}
+
+spec fn is_at_scale(shape: Bottle, drawn: Design, scale: Int) -> Bool {
+  base = drawn.bottle.cavity.points[0].height * scale / full_scale
+  shape.cavity.points[0].height == max(base, drawn.min_wall)
+    and has_scaled_widths(shape.outside, drawn.bottle.outside, scale)
+}
+
+spec fn has_scaled_widths(outside: Outside, drawn: Outside, scale: Int) -> Bool {
+  around_neck = (drawn.neck.radius * 100).ceil_div(depth_of(drawn))
+  outside.outline.points.size == drawn.outline.points.size
+    and every i, point in drawn.outline.points {
+      outside.outline.points[i].half_width
+        == max(point.half_width * scale / full_scale, around_neck)
+    }
+}
+
 spec fn is_at_limit(points: [Point]) -> Bool {
   any point in points { max(point.half_width, point.height) >= max_length - 5 }
 }
@@ -83,7 +104,8 @@ fn derive(drawn: Design, label: Label) -> Member {
   claim identical(result.measured, Measurements.of(result.design))
 
   var derived = Design { ..drawn, label }
-  derived.bottle = scaled(drawn, body_scale(drawn, derived))
+  scale = body_scale(drawn, derived)
+  derived.bottle = scaled(drawn, scale)
   outcome = fit.fit(
     edit derived.bottle,
     derived.min_wall,
@@ -91,6 +113,7 @@ fn derive(drawn: Design, label: Label) -> Member {
     derived.pump,
     derived.keeps_base,
   )
+  prove if drawn.keeps_base { is_at_scale(derived.bottle, drawn, scale) }
   Member {
     design: derived,
     measured: Measurements.of(derived),
@@ -103,6 +126,10 @@ fn derive(drawn: Design, label: Label) -> Member {
 fn body_scale(drawn: Design, derived: Design) -> Int {
   proved require drawn.flaw() is none
   claim if scaled(drawn, result) returns shape { suits(drawn.pump, shape.outside, drawn.min_wall) }
+  claim if drawn.keeps_base and scaled(drawn, result) returns shape {
+    fit.can_keep_base(shape, drawn.pump)
+  }
+
   claim has_room(drawn, result, derived) or result == largest_scale(drawn.bottle.outside)
 
   largest = largest_scale(drawn.bottle.outside)
@@ -144,6 +171,13 @@ fn scaled(drawn: Design, scale: Int) -> Bottle {
   // A body that's no smaller than the design's takes its pump.
   claim if scale >= full_scale { result.outside.height() >= drawn.bottle.outside.height() }
   claim is_scaled_up(result.outside.outline.points, drawn.bottle.outside.outline.points, scale)
+  claim has_scaled_widths(result.outside, drawn.bottle.outside, scale)
+  claim result.base() == max(drawn.bottle.base() * scale / full_scale, 0)
+
+  // Such a body also has no less room above its floor.
+  claim if scale >= full_scale and drawn.flaw() is none {
+    result.outside.height() - result.base() >= drawn.bottle.outside.height() - drawn.bottle.base()
+  }
 
   outside = drawn.bottle.outside
   around_neck = outside.half_width_around(outside.neck.radius)
@@ -168,8 +202,12 @@ spec fn is_scaled_up(points: [Point], drawn: [Point], scale: Int) -> Bool {
 // Points that would round to the same height are kept a unit apart.
 fn scaled_points(profile: Outline, scale: Int, narrowest: fn(Point) -> Int) -> List<Point> {
   claim is_scaled_up(result, profile.points, scale)
-  claim every i, point in result { point.half_width >= narrowest(profile.points[i]) }
-  claim if profile.points[0].height == 0 { result[0].height == 0 }
+  claim every i, point in result {
+    point.half_width
+      == max(profile.points[i].half_width * scale / full_scale, narrowest(profile.points[i]))
+  }
+
+  claim result[0].height == max(profile.points[0].height * scale / full_scale, 0)
 
   var points = List<Point>(), lowest = 0
   for point in profile.points {

@@ -5,7 +5,8 @@
 part proofs/thickness
 
 import ./bottle { Bottle, Outside }
-import ./bottle_rule { could_exist, exact_edge }
+import ./bottle_rule { could_exist, exact_edge, is_sound }
+import ./fit_rule { is_bore_alone }
 import ./gauge_rule { clears_side, clears_top, has_good_walls, roots_fit, squared_reach }
 import ./glass_rule {
   Place, are_apart, has_wall_all_round, is_in_bore, past_circle, past_section, square,

@@ -34,7 +34,21 @@ proof fn places_are_apart(shape: Bottle, wall: Int, inside: Place, beyond: Place
       top_is_apart(outside, c, d, inside, beyond, wall)
     }
   } else {
-    if is_beside {
+    bore_is_apart(outside, inside, beyond, wall)
+  }
+}
+
+// What's within the bore's circle has the minimum wall, so long as it's that far above the table.
+proof fn bore_is_apart(outside: Outside, inside: Place, beyond: Place, wall: Int) {
+  require wall > 0, is_sound(outside, wall), is_outside(outside, beyond)
+  require inside.up >= wall, past_circle(outside.neck.bore_radius, inside) <= 0
+  claim are_apart(inside, beyond, wall)
+
+  outer = outside.outline.points
+  if beyond.up <= 0 {
+    glass_rule.squares_grow(wall, beyond.up - inside.up)
+  } else {
+    if spans(outer, beyond.up) and past_outline(outside, outer, beyond) >= 0 {
       j = line_at(outer, beyond.up)
       (a, b) = (outer[j - 1], outer[j])
       rounding_takes_in_more(outside, a, b, beyond)
@@ -42,6 +56,27 @@ proof fn places_are_apart(shape: Bottle, wall: Int, inside: Place, beyond: Place
     }
 
     glass_rule.bore_is_apart(outside.neck.bore_radius, outside.neck.radius, inside, beyond, wall)
+  }
+}
+
+pub proof fn bore_walls_are_thick(shape: Bottle, wall: Int) {
+  require wall > 0,
+    is_sound(shape.outside, wall),
+    is_bore_alone(shape.outside, shape.cavity.points, wall)
+  claim has_no_thin_wall(shape, wall)
+
+  (outside, cavity) = (shape.outside, shape.cavity.points)
+  prove every inside: Place {
+    every beyond: Place {
+      if needs_a_wall(shape, inside, beyond) { are_apart(inside, beyond, wall) }
+    }
+  } by {
+    if is_in_cavity(shape, inside) {
+      prove exact_edge(cavity[0], cavity[1], inside.up) == cavity[0].half_width
+      section_is_within_reach(outside, cavity[0].half_width, inside)
+    }
+
+    if needs_a_wall(shape, inside, beyond) { bore_is_apart(outside, inside, beyond, wall) }
   }
 }
 
