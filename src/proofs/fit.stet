@@ -251,18 +251,10 @@ proof fn bore_alone_is_sound(shape: Bottle, wall: MinWall) {
   }
 
   thickness_rule.bore_walls_are_thick(shape, wall)
-  (outer, cavity) = (shape.outside.outline.points, shape.cavity.points)
-  prove every height in cavity[0].height..=cavity[1].height {
-    width_at(cavity, height) == cavity[0].half_width
-  } by {
-    lines.width_on_line(cavity, 1, height)
-  }
-
+  outer = shape.outside.outline.points
   prove every j in 1..outer.size {
     every height in outer[j - 1].height..=outer[j].height {
       outer_edge(outer[j - 1], outer[j], height) >= shape.outside.neck.radius
     }
-  } by {
-    lines.edge_bounds(outer[j - 1], outer[j], height)
   }
 }

@@ -45,16 +45,14 @@ proof fn bore_is_apart(outside: Outside, inside: Place, beyond: Place, wall: Int
   claim are_apart(inside, beyond, wall)
 
   outer = outside.outline.points
-  if beyond.up <= 0 {
-    glass_rule.squares_grow(wall, beyond.up - inside.up)
-  } else {
-    if spans(outer, beyond.up) and past_outline(outside, outer, beyond) >= 0 {
-      j = line_at(outer, beyond.up)
-      (a, b) = (outer[j - 1], outer[j])
-      rounding_takes_in_more(outside, a, b, beyond)
-      glass_rule.section_holds_neck(outside, outer_edge(a, b, beyond.up), beyond)
-    }
+  if spans(outer, beyond.up) and past_outline(outside, outer, beyond) >= 0 {
+    j = line_at(outer, beyond.up)
+    (a, b) = (outer[j - 1], outer[j])
+    rounding_takes_in_more(outside, a, b, beyond)
+    glass_rule.section_holds_neck(outside, outer_edge(a, b, beyond.up), beyond)
+  }
 
+  if beyond.up > 0 {
     glass_rule.bore_is_apart(outside.neck.bore_radius, outside.neck.radius, inside, beyond, wall)
   }
 }
@@ -72,7 +70,6 @@ pub proof fn bore_walls_are_thick(shape: Bottle, wall: Int) {
     }
   } by {
     if is_in_cavity(shape, inside) {
-      prove exact_edge(cavity[0], cavity[1], inside.up) == cavity[0].half_width
       section_is_within_reach(outside, cavity[0].half_width, inside)
     }
 
