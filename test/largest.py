@@ -1,6 +1,7 @@
 #!/usr/bin/env python3
 """Prints the range of the largest bottle there can be, with a thousand points on each outline, and
-checks each derived size from its printed dimensions alone. Then does so with the longest pump."""
+checks each derived size from its printed dimensions alone. Then does so with the longest pump,
+and with a thick base that's kept."""
 import json
 import math
 import os
@@ -64,6 +65,12 @@ def check(drawn, neck_height, pump_length=0):
             assert all(0.2 * width > ROD for _, width in cavity)
             space -= math.pi * ROD**2 / 4 * (pump_length + tube)
 
+        if drawn.get("keeps_base"):
+            share = drawn["bottle"]["cavity"]["points"][0]["height"] / outer[-1]["height"]
+            base = cavity[0][0]
+            assert abs(base - max(share * (lip - neck_height), 10)) <= 0.01, base
+            assert f"Base: {base:.2f} mm" in lines
+
         needed = 2000 * float(lines[0].split()[0])
         assert needed <= space <= needed * 1.001, (needed, space)
 
@@ -74,4 +81,11 @@ check(design, NECK_HEIGHT)
 neck["height"] = 1000
 design["pump"] = {"is_on": True, "width": 750, "length": 20_000, "tube_width": 750}
 design["cap"] = {"weight": 500_000, "height": 20_000}
+check(design, 10, pump_length=200)
+
+# The smallest size has to grow until that pump ends above its base.
+design["bottle"]["cavity"]["points"] = [
+    dict(point, height=5000 + point["height"] * 9 // 10) for point in inner
+]
+design["keeps_base"] = True
 check(design, 10, pump_length=200)
