@@ -5,7 +5,8 @@ outlines, choose a round, oval or square cross section, and watch its capacity, 
 space, glass weight and tipping angle change. It fits the cavity to the label, derives smaller and
 larger bottles with the same neck, and prints their dimensions. In the settings, switch on a spray pump
 to have the figures, the fit and the range make room for it and its dip tube, and give the cap a weight to
-have the tipping angles count it.
+have the tipping angles count it. Switch on Keep base to have a fit leave the cavity's floor where you drew
+it, and each size keep that base in proportion.
 
     stet release -o out/bottle      # builds it
     out/bottle                      # opens bottle.json, or starts a new design
@@ -40,6 +41,9 @@ true volumes is only tested.
 **The f key** (src/key_rule.stet)
 - It changes nothing in the design but the cavity, and fits with the design's own minimum wall, label,
   headspace and pump.
+- With Keep base on, the base is afterward exactly as thick as it was, or the minimum wall if that's more,
+  so it's never thinner. A warning then ends "The base is kept." The figure that's shown as Base is only
+  tested.
 - Afterward the bottle holds at least the label and its headspace, or else the notice is a warning that
   begins with exactly what's missing. Rounding that figure and drawing it are only tested.
 - Afterward no wall is under the minimum, whether the cavity was fitted or left. That is, no empty place
@@ -51,16 +55,18 @@ true volumes is only tested.
   such a cavity is left as it is when a fit would fall shorter. Its walls are good if the outlines keep
   the minimum with no rounding (src/gauge_rule.stet), and none was shown under it. That a good wall isn't
   shown as too thin is only tested. The next three rules are about a cavity that was fitted.
+  They leave out the bore alone, which is what a kept floor gets if it's within one minimum wall of the
+  top. That cavity is proved to be 0.01 mm tall and within the bore's circle.
 - A fitted cavity keeps the minimum wall even with each surface rounded toward the other, and all of it
   stays that far below the lip (src/glass_rule.stet).
-- A fit only falls short with a cavity that runs from one minimum wall above the base to one below the
-  top, and that's within 0.08 mm of the widest that the wall rule allows at every height
-  (src/fit_rule.stet). That rule doesn't count 0.02 mm of any distance up or down. The proof leaves
+- A fit only falls short with a cavity that runs from one minimum wall above the table, or from a kept
+  floor, to one below the top, and that's within 0.08 mm of the widest that the wall rule allows at every
+  height (src/fit_rule.stet). That rule doesn't count 0.02 mm of any distance up or down. The proof leaves
   out the room in the neck's root, which a fit doesn't use (see NOTES.md).
 - A fit only gives more than was asked if there's a cavity that holds too little and is at most
   0.11 mm less far out, and within 0.01 mm of it at each end. Or else a warning begins with the excess.
   The cavity has then shrunk to the bore alone, which ends one minimum wall below the top, or is as narrow
-  as the bore, with its floor 1 mm below the pump.
+  as the bore, with its floor kept or 1 mm below the pump.
 - The search for the cavity always finishes, with no panic, and leaves a possible bottle that the pump
   goes into.
 
@@ -77,6 +83,8 @@ true volumes is only tested.
 - Each other size keeps the minimum wall as a fit does, and holds no more than a fit has to. It holds its
   label and headspace, unless its body has come within 0.05 mm of the 500 mm limit, and its cavity
   fills that body as above.
+- With Keep base on, each other size's base is the drawn one at the same scale as the body's widths, rounded
+  down, or the minimum wall if that's more. That it's the least scale that will do is only tested.
 - The first warning of a size that's short begins with exactly what's missing, and that of a derived
   size whose smallest cavity holds too much with the excess (src/range_rule.stet). Showing them is only tested.
 
@@ -109,7 +117,7 @@ scaling and drawing finish without a panic is only tested.
 ## What's only tested
 The generated designs are both of a hand's size and out to every limit in NOTES.md, with up to ten
 points on an outline as drawn. One script prints the largest bottle, with 1,000, and again with the longest
-pump.
+pump, and with a kept base.
 
 - The capacity, what the pump takes, the fill line, the weight and the tipping angles, against worked
   examples, and on generated designs, pumps and caps against separate arithmetic (src/model.tests). The
@@ -127,4 +135,4 @@ pump.
 - Two programs on one file, with generated keys, while it's rewritten and deleted from elsewhere
   (src/saving.tests).
 - The screen, what the other keys do, the other messages, the printed sheet, that a saved design
-  comes back unchanged, and that a file with no pump or cap still opens.
+  comes back unchanged, and that a file with no pump, cap or Keep base still opens.
