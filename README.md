@@ -41,9 +41,9 @@ true volumes is only tested.
 **The f key** (src/key_rule.stet)
 - It changes nothing in the design but the cavity, and fits with the design's own minimum wall, label,
   headspace and pump.
-- With Keep base on, the base is afterward exactly as thick as it was, or the minimum wall if that's more,
-  so it's never thinner. A warning then ends "The base is kept." The figure that's shown as Base is only
-  tested.
+- With Keep base on, it never makes the base thinner. The base stays exactly as it was, unless it was under
+  the minimum wall, and then it's thickened to just that. Either way, a warning from f ends "The base is
+  kept." The figure that's shown as Base is only tested.
 - Afterward the bottle holds at least the label and its headspace, or else the notice is a warning that
   begins with exactly what's missing. Rounding that figure and drawing it are only tested.
 - Afterward no wall is under the minimum, whether the cavity was fitted or left. That is, no empty place
@@ -54,19 +54,25 @@ true volumes is only tested.
 - If the cavity had good walls, no more of the volume is missing afterward than before. To that end,
   such a cavity is left as it is when a fit would fall shorter. Its walls are good if the outlines keep
   the minimum with no rounding (src/gauge_rule.stet), and none was shown under it. That a good wall isn't
-  shown as too thin is only tested. The next three rules are about a cavity that was fitted.
-  They leave out the bore alone, which is what a kept floor gets if it's within one minimum wall of the
-  top. That cavity is proved to be 0.01 mm tall and within the bore's circle.
-- A fitted cavity keeps the minimum wall even with each surface rounded toward the other, and all of it
-  stays that far below the lip (src/glass_rule.stet).
-- A fit only falls short with a cavity that runs from one minimum wall above the table, or from a kept
-  floor, to one below the top, and that's within 0.08 mm of the widest that the wall rule allows at every
-  height (src/fit_rule.stet). That rule doesn't count 0.02 mm of any distance up or down. The proof leaves
-  out the room in the neck's root, which a fit doesn't use (see NOTES.md).
-- A fit only gives more than was asked if there's a cavity that holds too little and is at most
-  0.11 mm less far out, and within 0.01 mm of it at each end. Or else a warning begins with the excess.
-  The cavity has then shrunk to the bore alone, which ends one minimum wall below the top, or is as narrow
-  as the bore, with its floor kept or 1 mm below the pump.
+  shown as too thin is only tested.
+
+**A cavity that f has fitted** (src/fit_rule.stet)
+- It keeps the minimum wall even with each surface rounded toward the other, and all of it stays that far
+  below the lip (src/glass_rule.stet).
+- It only falls short if it fills the body. It then runs from one minimum wall above the table, or from a
+  kept floor, to one minimum wall below the top. At every height it's within 0.08 mm of the widest that
+  the wall allows, where the wall is taken to need 0.02 mm more up and down. A fit doesn't use the room in
+  the neck's root, so a cavity that you draw can still hold a little more (see NOTES.md).
+- Those two rules leave out a kept floor that's within one minimum wall of the top. There the bore runs
+  down to that floor, and ends in a cavity that's 0.01 mm tall and within the bore's circle. No wall is
+  under the minimum there either.
+- Unless f warns of an excess, the cavity is barely larger than it has to be. Either it holds just what was
+  asked, or there's one that holds too little, and is at most 0.11 mm further in and within 0.01 mm of it
+  at each end.
+- A warning of an excess begins with exactly how much. The cavity's narrow side is then no wider than the
+  bore, to within 0.1 mm. Its floor is kept, or else as high as a fit takes it: 1 mm below the pump, or
+  just over one minimum wall below the top. That doesn't prove that the excess can't be avoided. A fit
+  doesn't lower the ceiling to cut one, and in an oval or a square, doing that by hand can be enough.
 - The search for the cavity always finishes, with no panic, and leaves a possible bottle that the pump
   goes into.
 
@@ -80,13 +86,14 @@ true volumes is only tested.
 - It has one bottle for each of its labels. Each is a possible bottle, with exactly the design's neck,
   cross section, pump and cap, and a pump that's on goes into each. The design's own size is exactly as
   it was drawn.
-- Each other size keeps the minimum wall as a fit does, and holds no more than a fit has to. It holds its
-  label and headspace, unless its body has come within 0.05 mm of the 500 mm limit, and its cavity
-  fills that body as above.
-- With Keep base on, each other size's base is the drawn one at the same scale as the body's widths, rounded
-  down, or the minimum wall if that's more. That it's the least scale that will do is only tested.
+- Each other size's cavity meets the rules above for a fitted one. It holds its label and headspace,
+  unless its body has come within 0.05 mm of the 500 mm limit.
+- With Keep base on, each other size's base is yours, scaled as the body's widths are and rounded down, or
+  the minimum wall if that's more. In a slim size that's as narrow as the neck all the way up, the widths
+  show no scale, so the base is only proved to be at least the minimum wall. That a body is in proportion,
+  and no larger than it has to be, is only tested.
 - The first warning of a size that's short begins with exactly what's missing, and that of a derived
-  size whose smallest cavity holds too much with the excess (src/range_rule.stet). Showing them is only tested.
+  size that holds too much with the excess (src/range_rule.stet). Showing them is only tested.
 
 **Saving** (src/file.stet, src/keys.stet)
 - Only a save writes a file, and only just after reading it. Unless it's told to overwrite, it only writes
@@ -108,8 +115,8 @@ true volumes is only tested.
 - That check doesn't refuse a possible bottle whose glass is everywhere 0.02 mm or more across, so long
   as its tube is no wider than its pump, and that is off or goes in.
 - The measurements and the range that the screen is given are never those of an earlier design.
-- q and p only leave changes unsaved after a d in answer to the question (src/keys.stet). That a save
-  really writes the design is only tested, and Ctrl-C doesn't ask.
+- q and p only leave changes unsaved after a d in answer to the question (src/keys.stet). Noticing that
+  there are changes is only tested, and so is that a save really writes the design. Ctrl-C doesn't ask.
 
 Apart from the search for a cavity, these are about calls that finish. That measuring, checking walls,
 scaling and drawing finish without a panic is only tested.
