@@ -35,3 +35,35 @@ the axis, height) in mm, and settings are a new design's unless given.
 5. **Work can be lost with no question.** Ctrl-C drops unsaved changes. q doesn't ask if the file was
    deleted or overwritten after my last save. And two terminals that were sent s together both said
    "Saved.", 28 times out of 28, though none of 8 pairs did when they were 20 ms apart.
+
+## 2027-01-09, at 7109c40
+No bug found. I looked where the review above didn't, and its five points are still open.
+
+### What I tried
+- Both tipping angles of 10,165 drawn and derived bottles, in each cross section, with heels, caps and pumps,
+  against a separate program that treats the liquid as a cloud of points. All agreed, to 0.2° filled and
+  0.1° empty. For 23 of them I first had to lean the bottle in finer steps.
+- The sheets of 1,880 random designs with Keep base off, against a build from before that setting (042eda8).
+  Each was the same byte for byte, whether or not its file named the setting.
+- The derived size of 2,783 random designs. Of the 718 whose body had grown, none would have held its label,
+  headspace and pump if it were 1% smaller.
+- Random keys on 466 random designs. Undoing them all gave back the design that was opened, and redoing them
+  gave back the last one. After one f, ten more moved neither end of the cavity by over 0.02 mm, nor its side
+  by over 0.3 mm. 150 rounds of c and f added no points.
+- Keys typed after leaving, pasted text, keys with modifiers, Ctrl-Z, a failed save on the way out, a full
+  disk for the sheet, odd file names, and a design from a pipe. With 14 sizes and 41 outer points, a change
+  on the range's screen takes about 0.4 s.
+
+### For the owner to decide
+1. **p and then d prints the changes that it offers to discard.** Save a new design, and press Right five
+   times, p, and d for "discard them". The sheet gives the 50 ml a foot 48.00 mm wide, and doesn't say that
+   it's unsaved. The file, and `--print`, still have 38.00 mm. A test asks for this, but a sheet can go to a
+   glassmaker with no design behind it. Should the question say "print without saving"?
+2. **A field that the program doesn't know is ignored, and a save drops it.** Add `"keep_base": true` by hand
+   to a new design's file, in place of `"keeps_base"`. It opens with Keep base off and no notice, so c and f
+   take the base from 10.00 to 2.00 mm. A `"note"` of your own is gone after s. Should such a file be refused?
+
+### Blemishes
+- The help's line for z ends "50 ml or…", even on a terminal that's 200 columns wide.
+- At 80 columns with no pump, the range's table shows the design's own 1000.5 ml as "* 1000…".
+- If a folder has taken the file's place, s rightly saves nothing, but calls it "a pipe, a socket or a device".
