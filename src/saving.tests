@@ -3,7 +3,9 @@ import file_details
 import json
 import tasks
 import extra/tui
-import server/scenarios { HostProcess, main_host, read_file, start_command, write_file }
+import server/scenarios {
+  HostProcess, main_host, read_file, run_command, start_command, write_file,
+}
 import ./bottle { Section }
 import ./design { Design }
 import ./main
@@ -13,6 +15,7 @@ with scenarios
 
 const design_file = "bottle.json"
 const question = "Overwrite it?"
+const leaving_question = "Save your changes"
 
 fn open_terminal() -> HostProcess {
   program = start_command("", has_terminal: true)
@@ -71,7 +74,7 @@ test "any key but o only closes that question, even on the way out" {
     expect press(second, "ps").contains(question)
     expect press(second, key) == changed and second.exit_code() is none
     expect not second.terminal_output().contains("Perfume bottle range")
-    expect press(second, "q").contains("Save your changes") and saved_design() == moved_design()
+    expect press(second, "q").contains(leaving_question) and saved_design() == moved_design()
   })
 }
 
@@ -212,5 +215,90 @@ test "a save doesn't wait on a named pipe that has appeared" {
     program = open_terminal()
     main_host().run_function(() => file_details.make_pipe(design_file, 0o600))
     expect press(program, "s").contains("Not saved: can't read the file")
+  })
+}
+
+const right = "\x1b[C"
+const left = "\x1b[D"
+
+fn open_and_save() -> HostProcess {
+  program = open_terminal()
+  expect press(program, "s").contains("Saved.")
+  program
+}
+
+fn expect_exit(program: HostProcess, keys: Str) {
+  program.type_text(keys)
+  expect program.wait_for_exit(1s) == 0
+}
+
+// Returns the width of the 50 ml's foot, as a sheet gives it.
+fn foot_on(sheet: Str) -> Text? {
+  (_, size) = sheet.cut_text("50 ml, as drawn")
+  row = try (try size).lines().first_where(line => line.starts_with("Outer 1 "))
+  try row.words().get(3)
+}
+
+test "q asks if another terminal has overwritten my save" {
+  run_as_written()
+  (answer, foot) = each(("so", "42.00"), ("d", "36.00"))
+  scenarios.run(main.main, autostart: false, () => {
+    (first, second) = (open_and_save(), open_terminal())
+    expect press(first, "{right}{right}s").contains("Saved.")
+    expect press(second, "{left}so").contains("Saved.")
+    expect press(first, "q").contains(leaving_question)
+    expect not press(first, "\x1b").contains(leaving_question) and first.exit_code() is none
+    expect_exit(first, "q{answer}")
+    expect foot_on(run_command("--print").stdout) == foot
+  })
+}
+
+test "q and p ask if the file has gone, and s writes it again and leaves" {
+  run_as_written()
+  key = each("q", "p")
+  scenarios.run(main.main, autostart: false, () => {
+    program = open_and_save()
+    delete_design()
+    expect press(program, key).contains(leaving_question)
+    expect_exit(program, "s")
+    expect saved_design() == Design.starter()
+  })
+}
+
+test "they ask if it can't be read, and don't wait on a named pipe" {
+  run_as_written()
+  (key, is_pipe) = (each("q", "p"), each(false, true))
+  scenarios.run(main.main, autostart: false, () => {
+    program = open_and_save()
+    if is_pipe {
+      delete_design()
+      main_host().run_function(() => file_details.make_pipe(design_file, 0o600))
+    } else {
+      main_host().run_function(() => file_details.chmod(design_file, 0o200))
+    }
+
+    expect press(program, key).contains(leaving_question)
+    expect press(program, "s").contains("Not saved: can't read the file")
+    expect_exit(program, "{key}d")
+  })
+}
+
+test "q leaves unasked if the file was rewritten with the same bytes" {
+  run_as_written()
+  scenarios.run(main.main, autostart: false, () => {
+    program = open_and_save()
+    write_file(design_file, read_file(design_file) else panic("it was saved"))
+    expect_exit(program, "q")
+  })
+}
+
+test "so it does on an untouched new design, whatever has appeared, and writes nothing" {
+  run_as_written()
+  contents = each<Text?>(none, "my notes")
+  scenarios.run(main.main, autostart: false, () => {
+    program = open_terminal()
+    if contents is some(notes) { write_file(design_file, notes) }
+    expect_exit(program, "q")
+    expect read_file(design_file) == contents
   })
 }
