@@ -152,8 +152,21 @@ fn Contents.text(self) -> Text {
   }
 }
 
-// What a terminal should know. `seen` is what it last read from the file or wrote to it.
-data Sitting { program: HostProcess, seen: Text?, changes: Int = 0, is_asked: Bool = false }
+// What a terminal should know. `seen` is what it last read from the file or wrote to it, and `kept`
+// is the design that it had then.
+data Sitting {
+  program: HostProcess,
+  seen: Text?,
+  kept: Design = Design.starter(),
+  changes: Int = 0,
+  is_asked: Bool = false,
+}
+
+fn Sitting.design(self) -> Design {
+  var drawn = Design.starter()
+  drawn.bottle.outside.section = Section.all[@changes % 3]
+  drawn
+}
 
 fn Sitting.expect_key(edit self, key: Str) {
   before = read_file(design_file)
@@ -165,11 +178,30 @@ fn Sitting.expect_key(edit self, key: Str) {
   screen = press(@program, key)
   expect screen.contains("Saved.") == should_write and screen.contains(question) == @is_asked
   if should_write {
-    expect saved_design()?.bottle.outside.section == Section.all[@changes % 3]
-    @seen = read_file(design_file)
+    expect saved_design() == @design()
+    (@seen, @kept) = (read_file(design_file), @design())
   } else {
     expect read_file(design_file) == before
   }
+}
+
+// Opens both terminals, and returns them once these have been done.
+fn sittings_after(starts_with_file: Bool, deeds: [Deed]) -> List<Sitting> {
+  if starts_with_file { write_file(design_file, Contents.opened.text()) }
+  var sittings = List<Sitting>()
+  for _ in Seat.all {
+    sittings.push(Sitting { program: open_terminal(), seen: read_file(design_file) })
+  }
+
+  for deed in deeds {
+    match deed {
+      :key(seat, pressed) => sittings[Int(seat)].expect_key(pressed.key)
+      :write(contents) => write_file(design_file, contents.text())
+      :delete => delete_design()
+    }
+  }
+
+  sittings
 }
 
 test "whatever is done to the file, only o replaces what a terminal hasn't seen" (
@@ -178,20 +210,46 @@ test "whatever is done to the file, only o replaces what a terminal hasn't seen"
 ) {
   set_time_limit(120s)
   run_as_written()
-  scenarios.run(main.main, autostart: false, () => {
-    if starts_with_file { write_file(design_file, Contents.opened.text()) }
-    var sittings = List<Sitting>()
-    for _ in Seat.all {
-      sittings.push(Sitting { program: open_terminal(), seen: read_file(design_file) })
-    }
+  scenarios.run(main.main, autostart: false, () => { _ = sittings_after(starts_with_file, deeds) })
+}
 
-    for deed in deeds {
-      match deed {
-        :key(seat, pressed) => sittings[Int(seat)].expect_key(pressed.key)
-        :write(contents) => write_file(design_file, contents.text())
-        :delete => delete_design()
-      }
-    }
+// A long run seldom leaves a design as it was opened or saved.
+type FewDeeds = List<Deed> where it.size <= 8
+
+// How a terminal is left: by p or q, and then by s or d if that asks.
+data Parting { prints: Bool, saves: Bool }
+
+fn Sitting.expect_parting(edit self, parting: Parting) {
+  if @is_asked { @expect_key("\x1b") }
+  before = read_file(design_file)
+  is_untouched = @seen is none and @design() == @kept
+  is_in_file = @seen is not none and @design() == @kept and before == @seen
+  is_asked = press(@program, if parting.prints { "p" } else { "q" }).contains(leaving_question)
+  expect is_asked == not (is_untouched or is_in_file)
+
+  if is_asked and parting.saves {
+    asks_again = press(@program, "s").contains(question)
+    expect asks_again == (before is not none and before != @seen)
+    if asks_again { @program.type_text("o") }
+  } else {
+    if is_asked { _ = press(@program, "d") }
+    expect read_file(design_file) == before
+  }
+
+  expect @program.wait_for_exit(1s) == 0
+  expect saved_design() == @design() or is_untouched or (is_asked and not parting.saves)
+}
+
+test "whatever is done to the file, only d leaves behind a design that isn't in it" (
+  starts_with_file: Bool,
+  deeds: FewDeeds,
+  partings: [Parting; 2],
+) {
+  set_time_limit(120s)
+  run_as_written()
+  scenarios.run(main.main, autostart: false, () => {
+    var sittings = sittings_after(starts_with_file, deeds)
+    for i, parting in partings { sittings[i].expect_parting(parting) }
   })
 }
 
