@@ -18,6 +18,8 @@ None.
 9. With the pump on, it goes into my bottle after every key, and into every size in the range.
 10. Making room for a pump never changes my neck or leaves a wall under my minimum.
 11. With Keep base on, f never makes my base thinner.
+12. Unless I answer d, q and p only leave when the file holds my design, or it's a new one that I've
+    neither changed nor saved.
 
 ## Other rules
 - Points are joined by straight lines, and each is higher than the one before. The base and the top
@@ -99,5 +101,8 @@ None.
   and then leaves if q or p had asked to. Any other key closes the question, and the program stays open.
 - A file that has gone is written again unasked. One that can't be read isn't replaced, even by o, and
   the notice says why.
-- A design is only saved on request. q and p ask about unsaved changes. Ctrl-C and a closed terminal
-  leave at once without saving, and Ctrl-C exits with 130.
+- A design is only saved on request. q and p ask about unsaved changes. They ask the same if the file has
+  gone, can't be read, or holds other bytes than the program last read or wrote, and s is then an ordinary
+  save. A new design that's never been saved, and is as it started, leaves unasked even if a file has
+  appeared.
+- Ctrl-C and a closed terminal leave at once without saving, and Ctrl-C exits with 130.

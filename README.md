@@ -28,7 +28,8 @@ It needs a UTF-8 terminal, and looks best at 80 by 24 or larger.
 | u, U | Undo, redo |
 | s | Saves. If the file was changed from elsewhere it asks first, and only o overwrites |
 | p | Leaves the screen, and prints every size's dimensions |
-| ?, q | List the keys, quit |
+| q | Quits. Like p, it asks first if you have unsaved changes, or your file has changed or gone |
+| ? | Lists the keys |
 
 A save looks at the file and then writes it, so two saves in the same instant aren't told apart, and the
 later one wins unasked.
@@ -115,8 +116,11 @@ true volumes is only tested.
 - That check doesn't refuse a possible bottle whose glass is everywhere 0.02 mm or more across, so long
   as its tube is no wider than its pump, and that is off or goes in.
 - The measurements and the range that the screen is given are never those of an earlier design.
-- q and p only leave changes unsaved after a d in answer to the question (src/keys.stet). Noticing that
-  there are changes is only tested, and so is that a save really writes the design. Ctrl-C doesn't ask.
+- A key only leaves if it's a d in answer to the question, or there are no unsaved changes (src/keys.stet).
+  In that case, either the key was a save, or the program remembers no file, or the file was found to
+  hold the bytes that it remembers. Noticing that there are changes is only tested, and so are
+  that what was found comes from a fresh look at the file, and that a save on the way out really writes the
+  design. Ctrl-C doesn't ask.
 
 Apart from the search for a cavity, these are about calls that finish. That measuring, checking walls,
 scaling and drawing finish without a panic is only tested.
@@ -139,7 +143,7 @@ pump, and with a kept base.
 - That a fitted cavity follows the drawn one, and that a derived body is in proportion and no larger
   than it has to be, against worked examples. So too that a cavity is widened, its floor lowered and a
   body enlarged no further than the pump needs, and the tube's length that's shown.
-- Two programs on one file, with generated keys, while it's rewritten and deleted from elsewhere
-  (src/saving.tests).
+- Two programs on one file, with generated keys, while it's rewritten and deleted from elsewhere,
+  and then leaving each of them (src/saving.tests).
 - The screen, what the other keys do, the other messages, the printed sheet, that a saved design
   comes back unchanged, and that a file with no pump, cap or Keep base still opens.

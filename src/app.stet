@@ -246,8 +246,11 @@ pub fn App.save(edit self, replaces: Replaces, write: fn(Design, Replaces) -> Sa
   }
 }
 
-pub fn App.leave(edit self, exit: Exit) {
-  if @has_unsaved_changes() { @asked_exit = exit } else { @exit = exit }
+// `found` is what's in the file now, or none if that can't be read. A new design that has never
+// been saved has nothing there to lose.
+pub fn App.leave(edit self, exit: Exit, found: Seen?) {
+  is_file_lost = @seen != Seen.nothing() and found != @seen
+  if @has_unsaved_changes() or is_file_lost { @asked_exit = exit } else { @exit = exit }
 }
 
 // Leaves, if the designer has asked to.

@@ -6,7 +6,7 @@ import ./design { Design }
 
 pub data LoadError { message: LogLine }
 
-// What the program last read from the file or wrote to it, or none if there has been no file.
+// What the program read from the file or wrote to it, or none if there was no file.
 pub type Seen { contents: List<u8>? }
 
 pub fn Seen.nothing() -> Seen { Seen { contents: none } }
@@ -41,6 +41,15 @@ pub fn load(path: Path) -> (Design?, Seen) {
   (loaded, Seen { contents })
 }
 
+// Returns what's there now, or none if that can't be read.
+pub fn look(path: Path) -> Seen? {
+  claim if result is some(found) {
+    last read_if_there(from) returned held and from == path and found.contents == held
+  }
+
+  Seen { contents: read_again(path) catch _ { return none } }
+}
+
 // A file that has gone is written again, and one that can't be read is always left alone.
 pub fn save(path: Path, drawn: Design, replaces: Replaces) -> SaveOutcome {
   claim never uses files except [files.read, io.save]
@@ -58,14 +67,7 @@ pub fn save(path: Path, drawn: Design, replaces: Replaces) -> SaveOutcome {
     any io.save(_, written, _) returned _ { seen.contents is some(kept) and kept == written }
   }
 
-  held = {
-    // Reading a named pipe would wait forever.
-    if io.stat(path) is some(found) and found.kind is not :file { fail io.error(path, :not_file) }
-    read_if_there(path)
-  } catch e {
-    return :failed("can't read the file: {e}")
-  }
-
+  held = read_again(path) catch e { return :failed("can't read the file: {e}") }
   if replaces is :only(seen) and held is not none and held != seen.contents {
     return :changed_elsewhere
   }
@@ -73,6 +75,12 @@ pub fn save(path: Path, drawn: Design, replaces: Replaces) -> SaveOutcome {
   contents = json.pretty(json.encode(drawn)).into_bytes()
   io.save(path, contents) catch e { return :failed("{e}") }
   :saved(Seen { contents })
+}
+
+// This is for once the screen is open, when reading a named pipe would wait forever.
+fn read_again(path: Path) -> List<u8>? {
+  if io.stat(path) is some(found) and found.kind is not :file { fail io.error(path, :not_file) }
+  read_if_there(path)
 }
 
 fn read_if_there(path: Path) -> List<u8>? {

@@ -2,7 +2,7 @@
 import extra/tui { Key }
 import ./app { App }
 import ./design { Design }
-import ./file { Replaces, SaveOutcome }
+import ./file { Replaces, SaveOutcome, Seen }
 import ./key_rule { is_answered }
 import ./section_rule { is_next_section }
 
@@ -21,7 +21,12 @@ pub const help: List<(Text, Text)> = [
   ("q", "quit"),
 ]
 
-pub fn press(edit app: App, key: Key, save: fn(Design, Replaces) -> SaveOutcome) {
+pub fn press(
+  edit app: App,
+  key: Key,
+  save: fn(Design, Replaces) -> SaveOutcome,
+  look: fn() -> Seen?,
+) {
   // f fits the cavity on every screen, unless it's closing the help or a question.
   claim if key is :char('f') and not has_dialog(old app) {
     app.notice is some(notice)
@@ -34,9 +39,14 @@ pub fn press(edit app: App, key: Key, save: fn(Design, Replaces) -> SaveOutcome)
     is_next_section(app.design, app.notice, old app.design, steps)
   }
 
-  // Changes that aren't saved are only left behind by a d in answer to the question.
-  claim if old app.exit is none and app.exit is not none and app.has_unsaved_changes() {
-    key is :char('d') and old app.asked_exit is not none and not old app.asks_to_overwrite
+  // Only a d in answer to the question leaves behind a design that isn't in its file, unless it's a
+  // new one that's neither changed nor saved.
+  claim if old app.exit is none and app.exit is not none {
+    (key is :char('d') and old app.asked_exit is not none and not old app.asks_to_overwrite)
+      or (not app.has_unsaved_changes()
+        and (app.seen == Seen.nothing()
+          or App.save called
+          or any App.leave(_, _, found) returned _ { found == app.seen }))
   }
 
   // A save only replaces what the program has seen, unless o answers the question about that.
@@ -61,8 +71,8 @@ pub fn press(edit app: App, key: Key, save: fn(Design, Replaces) -> SaveOutcome)
     :char('u') => app.undo()
     :char('U') => app.redo()
     :char('?') => app.shows_help = true
-    :char('p') => app.leave(:print)
-    :char('q') => app.leave(:quit)
+    :char('p') => app.leave(:print, look())
+    :char('q') => app.leave(:quit, look())
     _ if app.range is not none => plan_range(edit app, key)
     :char('r') => app.open_range()
     :tab => app.next_focus()

@@ -31,7 +31,11 @@ fn run_on_screen(edit app: App, path: Path) -> ui.Ending {
   options = ui.Options { uses_mouse: false }
   (ending, received) = terminal.full_screen(time_to_stop, screen => with ScreenIo = screen.io() {
     ui.run(edit app, options, (edit draft, edit provider) => with ui.View = edit provider {
-      view.show(edit draft, (drawn, replaces) => file.save(path, drawn, replaces))
+      view.show(
+        edit draft,
+        (drawn, replaces) => file.save(path, drawn, replaces),
+        () => file.look(path),
+      )
     })
   })
 

@@ -4,7 +4,7 @@ import extra/tui { Run, Style }
 import ./app { App, Focus }
 import ./design { Design }
 import ./drawing
-import ./file { Replaces, SaveOutcome }
+import ./file { Replaces, SaveOutcome, Seen }
 import ./keys
 import ./range { Member }
 import ./range_view
@@ -18,7 +18,7 @@ const warning = Style { color: :red, bold: true }
 const success = Style { color: :green }
 
 // This runs again after every key, so the state is only changed inside a handler.
-pub fn show(edit app: App, save: fn(Design, Replaces) -> SaveOutcome) {
+pub fn show(edit app: App, save: fn(Design, Replaces) -> SaveOutcome, look: fn() -> Seen?) {
   if app.range is some(screen) { range_view.show(screen, app.design.label) } else { workbench(app) }
   status_line(app)
   hints(match app.focus {
@@ -48,7 +48,7 @@ pub fn show(edit app: App, save: fn(Design, Replaces) -> SaveOutcome) {
       return false
     }
 
-    keys.press(edit app, key, save)
+    keys.press(edit app, key, save, look)
     if app.exit is not none { ui.quit() }
     true
   })

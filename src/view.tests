@@ -16,11 +16,13 @@ fn pretend_to_save(_drawn: Design, _replaces: Replaces) -> SaveOutcome {
   :saved(file.Seen.nothing())
 }
 
+fn pretend_to_look() -> Seen? { Seen.nothing() }
+
 fn frame_after(keys: Str, opened: Design, rows: Int = 24) -> Frame {
   var app = App.new(opened), session = ui.Session.new((80, rows))
   session.send_keys(keys)
   session.render((edit provider) => with ui.View = edit provider {
-    show(edit app, pretend_to_save)
+    show(edit app, pretend_to_save, pretend_to_look)
   })
 }
 
@@ -499,7 +501,7 @@ fn expect_sound_keys(opened: Design, bursts: [Burst], size: (Int, Int)) {
   for burst in bursts {
     session.send_keys(every_key[burst.key % every_key.size].repeat(burst.repeats + 1))
     _ = session.render((edit provider) => with ui.View = edit provider {
-      show(edit app, pretend_to_save)
+      show(edit app, pretend_to_save, pretend_to_look)
     })
 
     expect app.design.flaw() is none and app.measured == measure.Measurements.of(app.design)
@@ -535,7 +537,7 @@ test "each screen can be drawn however small the terminal is" {
   var app = App.new(), session = ui.Session.new(size)
   session.send_keys(each("", "c", "r", "?"))
   frame = session.render((edit provider) => with ui.View = edit provider {
-    show(edit app, pretend_to_save)
+    show(edit app, pretend_to_save, pretend_to_look)
   })
 
   expect (frame.columns, frame.rows) == size
