@@ -10,6 +10,7 @@ import ./bottle { Section }
 import ./design { Design }
 import ./main
 import ./shaping
+import ./sheet
 
 with scenarios
 
@@ -291,8 +292,8 @@ fn expect_exit(program: HostProcess, keys: Str) {
 }
 
 // Returns the width of the 50 ml's foot, as a sheet gives it.
-fn foot_on(sheet: Str) -> Text? {
-  (_, size) = sheet.cut_text("50 ml, as drawn")
+fn foot_on(printed: Str) -> Text? {
+  (_, size) = printed.cut_text("50 ml, as drawn")
   row = try (try size).lines().first_where(line => line.starts_with("Outer 1 "))
   try row.words().get(3)
 }
@@ -358,5 +359,70 @@ test "so it does on an untouched new design, whatever has appeared, and writes n
     if contents is some(notes) { write_file(design_file, notes) }
     expect_exit(program, "q")
     expect read_file(design_file) == contents
+  })
+}
+
+const sheet_title = "Perfume bottle range\n"
+const unsaved = "WARNING: This design isn't saved.\n"
+
+// Returns what a program printed once it had left the screen.
+fn sheet_of(program: HostProcess) -> Text? {
+  output = program.terminal_output().replace("\r\n", "\n")
+  "{sheet_title}{try output.cut_text(sheet_title).1}"
+}
+
+fn with_warning(printed: Str) -> Text { printed.replace(sheet_title, "{sheet_title}{unsaved}") }
+
+test "after p, d prints without saving, and the sheet says so" {
+  run_as_written()
+  scenarios.run(main.main, autostart: false, () => {
+    program = open_and_save()
+    asked = press(program, "{right.repeat(5)}p")
+    expect_exit(program, "d")
+    trial = sheet_of(program) else panic("it printed no sheet")
+    expect trial.starts_with("{sheet_title}{unsaved}Lengths") and foot_on(trial) == "48.00"
+    expect asked.contains("d print without saving") and not asked.contains("discard")
+    saved = run_command("--print").stdout
+    expect foot_on(saved) == "38.00" and not saved.contains(unsaved)
+  })
+}
+
+test "after q, d still discards" {
+  run_as_written()
+  scenarios.run(main.main, autostart: false, () => {
+    asked = press(open_and_save(), "{right}q")
+    expect asked.contains("d discard them") and not asked.contains("print without saving")
+  })
+}
+
+test "after p and s, the sheet is the one that --print gives" {
+  run_as_written()
+  scenarios.run(main.main, autostart: false, () => {
+    program = open_and_save()
+    expect_exit(program, "{right.repeat(5)}ps")
+    saved = run_command("--print").stdout
+    expect sheet_of(program) == saved and foot_on(saved) == "48.00" and not saved.contains(unsaved)
+  })
+}
+
+test "p on an untouched new design asks nothing, writes nothing, and says that it isn't saved" {
+  run_as_written()
+  scenarios.run(main.main, autostart: false, () => {
+    program = open_terminal()
+    expect_exit(program, "p")
+    expect sheet_of(program) == with_warning(sheet.text(Design.starter()))
+    expect read_file(design_file) is none
+  })
+}
+
+test "p on an untouched design whose file gives no pump, cap or Keep base prints as --print does" {
+  run_as_written()
+  scenarios.run(main.main, autostart: false, () => {
+    (older, some(_)) = json.encode(Design.starter()).cut_text(`,"pump"`) else panic("it has a pump")
+    write_file(design_file, older + "}")
+    program = open_terminal()
+    expect_exit(program, "p")
+    saved = run_command("--print").stdout
+    expect sheet_of(program) == saved and not saved.contains(unsaved)
   })
 }
