@@ -239,9 +239,17 @@ fn Sitting.expect_parting(edit self, parting: Parting) {
 
   expect @program.wait_for_exit(1s) == 0
   expect saved_design() == @design() or is_untouched or (is_asked and not parting.saves)
+  if parting.prints { @expect_true_sheet() } else { expect sheet_of(@program) is none }
 }
 
-test "whatever is done to the file, only d leaves behind a design that isn't in it" (
+// The sheet gives this terminal's design, and warns just when that isn't the one in the file.
+fn Sitting.expect_true_sheet(self) {
+  printed = sheet_of(@program) else panic("it printed no sheet")
+  expect printed.contains("Cross section: {@design().bottle.outside.section.name}")
+  expect printed.starts_with("{sheet_title}{unsaved}") == (saved_design() != @design())
+}
+
+test "whatever is done to the file, only d leaves my design behind, and a sheet says if it isn't saved" (
   starts_with_file: Bool,
   deeds: FewDeeds,
   partings: [Parting; 2],
