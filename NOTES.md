@@ -20,6 +20,7 @@ None.
 11. With Keep base on, f never makes my base thinner.
 12. Unless I answer d, q and p only leave when the file holds my design, or it's a new one that I've
     neither changed nor saved.
+13. A sheet either gives the saved design or says that it doesn't.
 
 ## Other rules
 - Points are joined by straight lines, and each is higher than the one before. The base and the top
@@ -105,4 +106,8 @@ None.
   gone, can't be read, or holds other bytes than the program last read or wrote, and s is then an ordinary
   save. A new design that's never been saved, and is as it started, leaves unasked even if a file has
   appeared.
+- The question offers d as "print without saving" after p, and as "discard them" after q.
+- A sheet's second line is "WARNING: This design isn't saved." just when the file, as the sheet is printed,
+  wouldn't open as that design. So a new design with no file has it, `--print` never does, and nor does a
+  design whose file was only laid out differently from elsewhere.
 - Ctrl-C and a closed terminal leave at once without saving, and Ctrl-C exits with 130.

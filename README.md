@@ -27,7 +27,7 @@ It needs a UTF-8 terminal, and looks best at 80 by 24 or larger.
 | r | Shows the range, or goes back. The size that you drew has a `*` |
 | u, U | Undo, redo |
 | s | Saves. If the file was changed from elsewhere it asks first, and only o overwrites |
-| p | Leaves the screen, and prints every size's dimensions |
+| p | Leaves the screen, and prints every size's dimensions, with a warning if the design isn't saved |
 | q | Quits. Like p, it asks first if you have unsaved changes, or your file has changed or gone |
 | ? | Lists the keys |
 
@@ -105,6 +105,11 @@ true volumes is only tested.
 - What joins those two is only tested: that the request reaches the file as it was made, that the
   program remembers the bytes that were reported, and that the question is shown.
 
+**A sheet** (src/main.stet, src/sheet.stet)
+- Its second line is the warning that it isn't saved, unless it's made from the design that `--print` has
+  just opened, or one that was read back from the file after the screen closed. That other sheets have no
+  such line, and that the sheet is printed as it was made, are only tested.
+
 **Every key and every file** (src/app.stet, src/bottle_rule.stet)
 - The design that's being edited or printed is always a possible bottle, after undo and redo too: its
   cavity is open and touches the outside nowhere, and its body carries a neck that has the minimum
@@ -144,6 +149,6 @@ pump, and with a kept base.
   than it has to be, against worked examples. So too that a cavity is widened, its floor lowered and a
   body enlarged no further than the pump needs, and the tube's length that's shown.
 - Two programs on one file, with generated keys, while it's rewritten and deleted from elsewhere,
-  and then leaving each of them (src/saving.tests).
+  and then leaving each of them and checking its sheet (src/saving.tests).
 - The screen, what the other keys do, the other messages, the printed sheet, that a saved design
   comes back unchanged, and that a file with no pump, cap or Keep base still opens.

@@ -29,7 +29,7 @@ pub fn load(path: Path) -> (Design?, Seen) {
   }
 
   bytes = contents else return (none, Seen.nothing())
-  loaded = json.decode<Design>(bytes) catch e {
+  loaded = decode(bytes) catch e {
     fail LoadError { message: "that file doesn't hold a design: {e}" }
   }
 
@@ -48,6 +48,21 @@ pub fn look(path: Path) -> Seen? {
   }
 
   Seen { contents: read_again(path) catch _ { return none } }
+}
+
+// Whether the file would open as this design now, however its bytes are laid out.
+pub fn holds(path: Path, drawn: Design) -> Bool {
+  claim if result {
+    last read_if_there(from) returned some(held)
+      and from == path
+      and last decode(bytes) returned found
+      and bytes == held
+      and found == drawn
+  }
+
+  bytes = look(path)?.contents else return false
+  found = decode(bytes) catch _ { return false }
+  found == drawn
 }
 
 // A file that has gone is written again, and one that can't be read is always left alone.
@@ -76,6 +91,8 @@ pub fn save(path: Path, drawn: Design, replaces: Replaces) -> SaveOutcome {
   io.save(path, contents) catch e { return :failed("{e}") }
   :saved(Seen { contents })
 }
+
+fn decode(bytes: [u8]) -> Design { json.decode<Design>(bytes) }
 
 // This is for once the screen is open, when reading a named pipe would wait forever.
 fn read_again(path: Path) -> List<u8>? {

@@ -23,6 +23,19 @@ Options is cli.Cli { file as "FILE" }
 // The only way to change a file is the one that looks first at what it holds.
 claim never uses files except [files.read, file.save]
 
+// A sheet only counts as saved if its design was read from the file, and not before the screen
+// closed.
+claim before sheet.text(drawn, is_saved) {
+  if run_on_screen called {
+    last file.holds(from, checked) returned is_held
+      and checked == drawn
+      and is_saved == is_held
+      and after run_on_screen(_, path) returned _ { file.holds called and from == path }
+  } else {
+    is_saved and last file.load(_) returned loaded and loaded.0 == drawn
+  }
+}
+
 // How long the program has to finish after a signal such as SIGTERM.
 const time_to_stop = 5s
 
@@ -44,10 +57,13 @@ fn run_on_screen(edit app: App, path: Path) -> ui.Ending {
   ending
 }
 
-fn print_sheet(drawn: Design) -> u8 {
+fn print_sheet(drawn: Design, is_saved: Bool) -> u8 {
   proved require drawn.flaw() is none
 
-  io.write_stdout(sheet.text(drawn)) catch e { return io.report(1, "bottle: can't print: {e}") }
+  io.write_stdout(sheet.text(drawn, is_saved)) catch e {
+    return io.report(1, "bottle: can't print: {e}")
+  }
+
   0
 }
 
@@ -56,7 +72,8 @@ fn main() -> u8 {
   path: Path = if options.file is some(named) { named.path() } else { "bottle.json" }
   (saved, seen) = file.load(path) catch e { return io.report(1, "bottle: {e.message}") }
   if options.print {
-    return print_sheet(saved else return io.report(1, "bottle: there's no design in {path}"))
+    drawn = saved else return io.report(1, "bottle: there's no design in {path}")
+    return print_sheet(drawn, is_saved: true)
   }
 
   var app = App.new(saved else Design.starter(), seen)
@@ -65,5 +82,5 @@ fn main() -> u8 {
   }
 
   if ending is :interrupted { return 130 }  // As a shell reports Ctrl-C.
-  if app.exit == :print { print_sheet(app.design) } else { 0 }
+  if app.exit == :print { print_sheet(app.design, file.holds(path, app.design)) } else { 0 }
 }

@@ -395,6 +395,21 @@ test "after p, d prints without saving, and the sheet says so" {
   })
 }
 
+test "the warning goes by what the file holds when the sheet is printed" {
+  run_as_written()
+  contents = each(Contents.all)
+  scenarios.run(main.main, autostart: false, () => {
+    program = open_and_save()
+    delete_design()
+    expect press(program, "p").contains(leaving_question)
+    write_file(design_file, contents.text())
+    expect_exit(program, "d")
+    saved = sheet.text(Design.starter())
+    is_saved = contents is :opened | :respaced
+    expect sheet_of(program) == if is_saved { saved } else { with_warning(saved) }
+  })
+}
+
 test "after q, d still discards" {
   run_as_written()
   scenarios.run(main.main, autostart: false, () => {

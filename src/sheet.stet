@@ -7,13 +7,15 @@ import ./range { Member }
 import ./readout { Column }
 import ./units { label_text, length_text }
 
-pub fn text(drawn: Design) -> Text {
+pub fn text(drawn: Design, is_saved: Bool = true) -> Text {
   proved require drawn.flaw() is none
+  claim is_saved or result.starts_with("Perfume bottle range\nWARNING: This design isn't saved.\n")
 
   members = range.members(drawn)
   parts = [heading(drawn), summary(members, readout.columns(drawn))]
     + members.map(member => details(member, drawn))
-  parts.join("\n")
+  warning = if is_saved { "" } else { "WARNING: This design isn't saved.\n" }
+  "Perfume bottle range\n{warning}{parts.join("\n")}"
 }
 
 fn heading(drawn: Design) -> Text {
@@ -24,7 +26,6 @@ fn heading(drawn: Design) -> Text {
   }
 
   var lines = """
-    Perfume bottle range
     Lengths are in mm and volumes in ml. Heights are from the base.
     Cross section: {section}
     Minimum wall: {length_text(drawn.min_wall)}

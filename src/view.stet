@@ -34,9 +34,10 @@ pub fn show(edit app: App, save: fn(Design, Replaces) -> SaveOutcome, look: fn()
       ui.text("Something else has written to it. Your design isn't saved yet.")
       hints("o overwrite|Esc or any other key leaves it")
     })
-  } else if app.asked_exit is not none {
+  } else if app.asked_exit is some(exit) {
     ui.dialog("unsaved", "Save your changes before leaving?", () => {
-      hints("s save|d discard them|Esc stay")
+      unsaved = if exit is :print { "print without saving" } else { "discard them" }
+      hints("s save|d {unsaved}|Esc stay")
     })
   }
 
