@@ -97,6 +97,8 @@ None.
   milligrams. One that isn't a possible design is refused and left alone. One that gives no pump or cap
   opens with a new design's: a pump that's off, 6 mm wide and 20 mm long, a 1.5 mm tube, and a cap that's
   20 mm tall and weighs nothing. One that doesn't mention Keep base opens with it off.
+- A file with a field that the program doesn't know, at any depth, is refused and left alone too. The
+  message names such a field.
 - If the file holds other bytes than the program last read from it or wrote to it, a save writes nothing
   and asks whether to overwrite. So it does if a file has appeared, design or not. Only o overwrites,
   and then leaves if q or p had asked to. Any other key closes the question, and the program stays open.

@@ -151,4 +151,5 @@ pump, and with a kept base.
 - Two programs on one file, with generated keys, while it's rewritten and deleted from elsewhere,
   and then leaving each of them and checking its sheet (src/saving.tests).
 - The screen, what the other keys do, the other messages, the printed sheet, that a saved design
-  comes back unchanged, and that a file with no pump, cap or Keep base still opens.
+  comes back unchanged, that a file with no pump, cap or Keep base still opens, and that one with an
+  unknown field is refused.

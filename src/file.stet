@@ -30,7 +30,9 @@ pub fn load(path: Path) -> (Design?, Seen) {
 
   bytes = contents else return (none, Seen.nothing())
   loaded = decode(bytes) catch e {
-    fail LoadError { message: "that file doesn't hold a design: {e}" }
+    // Unlike the error's own text, this names an unknown field.
+    reason = system.unquoted_line(e.public_message())
+    fail LoadError { message: "that file doesn't hold a design: {reason}" }
   }
 
   if loaded.flaw() is some(flaw) {
@@ -92,7 +94,8 @@ pub fn save(path: Path, drawn: Design, replaces: Replaces) -> SaveOutcome {
   :saved(Seen { contents })
 }
 
-fn decode(bytes: [u8]) -> Design { json.decode<Design>(bytes) }
+// This refuses a field that it doesn't know, since a save would erase it.
+fn decode(bytes: [u8]) -> Design { json.decode_saved<Design>(bytes) }
 
 // This is for once the screen is open, when reading a named pipe would wait forever.
 fn read_again(path: Path) -> List<u8>? {
