@@ -43,6 +43,15 @@ pub fn vial() -> Design {
   drawn
 }
 
+// An oval 5 ml bottle, 30 mm wide, whose 10 mm base is kept.
+pub fn slim_oval() -> Design {
+  var drawn = Design { ..Design.starter(), label: 5000, keeps_base: true }
+  drawn.bottle.outside.section = :oval
+  drawn.bottle.outside.outline = Outline.in_mm([(15, 0), (15, 80)])
+  drawn.bottle.cavity = Outline.in_mm([(10, 10), (10, 77)])
+  drawn
+}
+
 // A square 100 ml bottle with a 12 mm base.
 pub fn thick_square() -> Design {
   var drawn = Design {

@@ -110,5 +110,14 @@ test "so is one that holds too much with its floor as high as the pump allows" {
 // mm³.
 test "so is one that holds too much over its kept base" {
   printed = text(kept(Design { ..samples.vial(), sizes: [1 * ml] }))
-  expect printed.contains("WARNING: It's 1.29 ml over 1 ml and 8% of headspace, at its smallest.")
+  expect printed.contains("WARNING: It's 1.29 ml over 1 ml and 8% of headspace, at its narrowest.")
+}
+
+test "an oval that holds too much is at its narrowest, which may not be its smallest" {
+  var drawn = Design { ..samples.slim_oval(), label: 50 * ml, sizes: [5 * ml] }
+  drawn.bottle.outside.outline = samples.exactly([(1600, 0), (1600, 12_000)])
+  drawn.bottle.outside.neck.bore_radius = 500
+  drawn.bottle.cavity = samples.exactly([(1300, 1200), (1300, 11_600)])
+  expect text(drawn)
+    .contains("\nWARNING: It's 2.01 ml over 5 ml and 8% of headspace, at its narrowest.\n")
 }

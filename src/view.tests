@@ -388,10 +388,31 @@ test "a kept floor isn't raised to cut an excess" {
   drawn = kept_vial(1000)
   expect screen_after("f", drawn).contains("Base 4.00 mm")
   expect notice_after("f", drawn)
-    == "3.35 ml over 1 ml and 8% of headspace. The smallest fit holds 4.42 ml. The base is kept."
+    == "3.35 ml over 1 ml and 8% of headspace. The narrowest fit holds 4.42 ml. The base is kept."
   expect screen_after("f\tz", drawn).contains("Point 1 of 2: 4.00 mm from the axis, 4.00 mm up")
   expect screen_after("f\t ", drawn).contains("Point 2 of 2: 4.00 mm from the axis")
   expect screen_after("f\tz", Design { ..drawn, keeps_base: false }).contains("70.51 mm up")
+}
+
+test "an oval's excess says that a lower ceiling may hold less, and one does" {
+  var drawn = samples.slim_oval()
+  expect notice_after("f", drawn)
+    == "0.98 ml over 5 ml and 8% of headspace. The narrowest fit holds 6.37 ml. "
+      + "A lower ceiling may hold less. The base is kept."
+  drawn.bottle.cavity = samples.exactly([(1000, 1000), (1000, 4000)])
+  expect notice_after("f", drawn) == "The cavity is fitted to 5 ml and 8% of headspace."
+}
+
+test "so does a square's, with a kept base or a pump, but not the bore alone" {
+  var drawn = Design { ..samples.slim_oval(), label: 1000, keeps_base: false }
+  drawn.bottle.outside.section = each(bottle.Section.oval, :square)
+  drawn.bottle.outside.neck.height = 3000
+  expect notice_after("f", samples.kept(drawn))
+    .ends_with(" ml. A lower ceiling may hold less. The base is kept.")
+  expect notice_after("f", samples.pumped(drawn, 6000))
+    .ends_with(" ml. A lower ceiling may hold less.")
+  expect notice_after("f", drawn)
+    == "0.53 ml over 1 ml and 8% of headspace. The bore alone holds 1.60 ml."
 }
 
 test "a cavity that's left as it is only speaks of the base if it's short" {
@@ -410,7 +431,7 @@ test "f doesn't thin a base to make room for a thicker top" {
   screen = screen_after(keys, drawn)
   expect screen.contains("Base 57.99 mm") and screen.contains("Thinnest wall 4.00 mm")
   expect notice_after(keys, drawn)
-    == "0.01 ml over 1 ml and 0% of headspace. The smallest fit holds 1.00 ml. The base is kept."
+    == "0.01 ml over 1 ml and 0% of headspace. The narrowest fit holds 1.00 ml. The base is kept."
 }
 
 test "the kept floor can be moved by hand, and f keeps it there" {
