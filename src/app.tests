@@ -185,6 +185,37 @@ test "with Keep base on, f never thins the base, and leaves no wall under the mi
     and notice.is_warning == notice.text.ends_with("The base is kept.")
 }
 
+// Returns the design after f, and the notice.
+fn after_fit(drawn: Design) -> (Design, Notice) {
+  var app = App.new(drawn)
+  app.fit_cavity()
+  (app.design, app.notice else panic("f always says how it went"))
+}
+
+// The label is the least there is, so that most fits hold too much.
+test "if a lower ceiling would cut an excess over the same floor, f says that it may" (
+  extreme: Extreme,
+  sprayer: Sprayer?,
+  keeps_base: Bool,
+) {
+  set_time_limit(120s)
+  (fitted, notice) =
+    after_fit(Design { ..extreme.design_with(sprayer), label: design.min_label, keeps_base })
+  if not notice.text.contains(" ml over ") { return }
+  suggests = notice.text.contains("A lower ceiling may hold less.")
+
+  var lowered = copy fitted
+  floor = fitted.bottle.cavity.bottom()
+  lowered.bottle.cavity =
+    samples.exactly([(floor.half_width, floor.height), (floor.half_width, floor.height + 1)])
+  if lowered.flaw() is none and not suggests {
+    expect lowered.bottle.capacity() >= fitted.bottle.capacity()
+  }
+
+  is_round = fitted.bottle.outside.section is :round
+  expect suggests == not (is_round or notice.text.contains("The bore alone"))
+}
+
 test "a flatter oval widens the shoulder that the neck stands on, and says so" {
   var app = App.new()
   app.adjust(:section, 1)
