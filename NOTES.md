@@ -65,9 +65,11 @@ None.
 - The base is the glass between the table and the cavity's floor. Keep base is the last setting, and
   starts off. Left and right both switch it, and that moves no point. While it's on, the measurements and
   each size's figures on the sheet end with "Base", which is in neither table.
-- With Keep base on, a fit neither lowers nor raises the floor, so the smallest and the largest cavity
+- With Keep base on, a fit neither lowers nor raises the floor, so the narrowest and the largest cavity
   are those on that floor. A notice of a shortfall or an excess then ends "The base is kept." A base
   that's under the minimum wall is still thickened to just that, with the same notice.
+- With the pump or Keep base on, an excess is that of "The narrowest fit", and a size is "at its narrowest".
+  For an oval or a square, f follows that sentence with "A lower ceiling may hold less."
 - A kept floor that's within one minimum wall of the body's top leaves a fit nothing to hollow. It then
   gives the bore alone, which ends on a cavity 0.01 mm tall at that floor.
 - A fit that falls short leaves the largest cavity, and can be undone. But a drawn cavity that holds

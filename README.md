@@ -74,6 +74,7 @@ true volumes is only tested.
   bore, to within 0.1 mm. Its floor is kept, or else as high as a fit takes it: 1 mm below the pump, or
   just over one minimum wall below the top. That doesn't prove that the excess can't be avoided. A fit
   doesn't lower the ceiling to cut one, and in an oval or a square, doing that by hand can be enough.
+  That f then says so is only tested.
 - The search for the cavity always finishes, with no panic, and leaves a possible bottle that the pump
   goes into.
 

@@ -206,8 +206,8 @@ test "if a lower ceiling would cut an excess over the same floor, f says that it
 
   var lowered = copy fitted
   floor = fitted.bottle.cavity.bottom()
-  lowered.bottle.cavity =
-    samples.exactly([(floor.half_width, floor.height), (floor.half_width, floor.height + 1)])
+  ceiling = (fitted.bottle.cavity.half_width_at(floor.height + 1), floor.height + 1)
+  lowered.bottle.cavity = samples.exactly([(floor.half_width, floor.height), ceiling])
   if lowered.flaw() is none and not suggests {
     expect lowered.bottle.capacity() >= fitted.bottle.capacity()
   }

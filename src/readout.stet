@@ -101,7 +101,7 @@ pub fn cautions(member: Member) -> List<Text> {
   if missing > 0 {
     found.push("It's {shortfall_text(missing)} ml short of {needs_text(drawn)}.")
   } else if member.is_oversized {
-    least = if shrinks_to_bore(drawn) { "in the bore alone" } else { "at its smallest" }
+    least = if shrinks_to_bore(drawn) { "in the bore alone" } else { "at its narrowest" }
     found.push("It's {shortfall_text(-missing)} ml over {needs_text(drawn)}, {least}.")
   }
 
@@ -133,11 +133,8 @@ pub fn outcome_text(fitted: Design, outcome: Outcome) -> Text {
     :fitted => "The cavity is fitted to {needed}."
     :short(missing) =>
       "{short_text(fitted, missing)} {reach_text(fitted, capacity)}{kept_text(fitted)}"
-    :oversized(spare) => {
-      least = if shrinks_to_bore(fitted) { "The bore alone" } else { "The smallest fit" }
-      holds = "{least} holds {volume_text(capacity)} ml."
-      "{shortfall_text(spare)} ml over {needed}. {holds}{kept_text(fitted)}"
-    }
+    :oversized(spare) =>
+      "{shortfall_text(spare)} ml over {needed}. {least_text(fitted, capacity)}{kept_text(fitted)}"
   }
 }
 
@@ -163,6 +160,15 @@ fn short_text(drawn: Design, missing: Volume) -> Text {
 
 fn reach_text(drawn: Design, reached: Volume) -> Text {
   "A fit with {length_text(drawn.min_wall)} mm walls reaches {volume_text(reached)} ml."
+}
+
+// Under a lower ceiling, the round bore takes the place of a cavity that may be larger around it.
+fn least_text(fitted: Design, capacity: Volume) -> Text {
+  holds = "holds {volume_text(capacity)} ml."
+  if shrinks_to_bore(fitted) { return "The bore alone {holds}" }
+  is_round = fitted.bottle.outside.section is :round
+  advice = if is_round { "" } else { " A lower ceiling may hold less." }
+  "The narrowest fit {holds}{advice}"
 }
 
 fn kept_text(drawn: Design) -> Str {
