@@ -415,6 +415,44 @@ test "so does a square's, with a kept base or a pump, but not the bore alone" {
     == "0.53 ml over 1 ml and 8% of headspace. The bore alone holds 1.60 ml."
 }
 
+// Its base is 1 mm, which is under the minimum wall.
+fn thin_based_vial(label: Int) -> Design {
+  var drawn = kept_vial(label)
+  drawn.bottle.cavity = samples.exactly([(650, 100), (650, 7700)])
+  drawn
+}
+
+const thickened = "The base is thickened to 2.00 mm."
+
+test "a shortfall says that the base is thickened, and after another f that it's kept" {
+  drawn = thin_based_vial(15_000)
+  short = "3.80 ml short of 15 ml and 8% of headspace. A fit with 2.00 mm walls reaches 12.40 ml."
+  expect notice_after("f", drawn) == "{short} {thickened}"
+  expect notice_after("ff", drawn) == "{short} The base is kept."
+  expect notice_after(each("f", "ff"), Design { ..drawn, keeps_base: false }) == short
+}
+
+test "a good fit says so too, and isn't a warning" {
+  drawn = thin_based_vial(10_000)
+  fitted = "The cavity is fitted to 10 ml and 8% of headspace."
+  expect notice_after("f", drawn) == "{fitted} {thickened}"
+  expect notice_after("ff", drawn) == fitted
+  expect notice_after(each("f", "ff"), Design { ..drawn, keeps_base: false }) == fitted
+  var app = App.new(Design { ..drawn, min_wall: 150 })
+  app.fit_cavity()
+  expect app.notice?.text == "{fitted} The base is thickened to 1.50 mm."
+  expect app.notice?.is_warning == false
+}
+
+test "so does an excess, whose notice shows whole on each screen" {
+  var drawn = samples.pumped(Design { ..samples.slim_oval(), label: 2000 })
+  drawn.bottle.cavity = samples.exactly([(1000, 100), (1000, 7700)])
+  expect screen_after(each("f", "\t\tf", "rf"), drawn).contains(
+    "╯ 4.20 ml over 2 ml and 8% of headspace with the pump in. The narrowest fit holds 7.04 ml. "
+      + "A lower ceiling may hold less. {thickened} "
+  )
+}
+
 test "a cavity that's left as it is only speaks of the base if it's short" {
   short = notice_after("f", samples.kept(drawn_into_the_neck(95_000)))
   expect short.starts_with("0.38 ml short") and short.contains("The cavity is left as it is.")
