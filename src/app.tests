@@ -171,7 +171,7 @@ test "a cavity that can't widen grows at both ends, or only upward with Keep bas
   expect floor == 1000 and 7440 <= ceiling <= 7445
 }
 
-test "with Keep base on, f never thins the base, and leaves no wall under the minimum" (
+test "with Keep base on, f never thins the base, says what it did, and leaves no thin wall" (
   extreme: Extreme,
   sprayer: Sprayer?,
 ) {
@@ -181,8 +181,15 @@ test "with Keep base on, f never thins the base, and leaves no wall under the mi
   app.fit_cavity()
   expect app.design.bottle.base() >= drawn.bottle.base()
   expect not app.measured.thinnest.is_under(drawn.min_wall)
-  expect app.notice is some(notice)
-    and notice.is_warning == notice.text.ends_with("The base is kept.")
+
+  notice = app.notice else panic("f always says how it went")
+  (was, now) = (drawn.bottle.base(), app.design.bottle.base())
+  ending = notice.text.cut_text(" The base ").1
+  if now != was {
+    expect ending == "is thickened to {now / 100}.{(now % 100).zero_pad(2)} mm."
+  } else {
+    expect ending == if notice.is_warning { "is kept." } else { none }
+  }
 }
 
 // Returns the design after f, and the notice.

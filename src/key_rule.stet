@@ -7,7 +7,7 @@ import ./gauge_rule { has_good_walls }
 import ./glass_rule { has_wall_all_round }
 import ./outline { Outline }
 import ./thickness_rule { has_no_thin_wall }
-import ./units { shortfall_text }
+import ./units { length_text, shortfall_text }
 import ./wall { Wall }
 
 // Either the cavity is fitted, or nothing has changed because it was better than a fit. Neither
@@ -16,16 +16,24 @@ pub spec fn is_answered(after: Design, notice: Notice, drawn: Design, thinnest: 
   has_no_thin_wall(after.bottle, drawn.min_wall)
     and loses_nothing(after, drawn, thinnest)
     and (if drawn.keeps_base { is_base_kept(after, notice, drawn) })
+    and (if notice.text.ends_with(" The base is kept.") { floor_of(after) == floor_of(drawn) })
     and ((is_refitted(after, drawn) and is_told_truly(after, notice))
       or (after == drawn and is_rightly_left(drawn, notice, thinnest)))
 }
 
-// The base is no thinner than it was, and only thicker if the minimum wall needs that. A warning,
-// which is what states a shortfall or an excess, ends by saying that it's kept.
+spec fn floor_of(drawn: Design) -> Int { drawn.bottle.cavity.points[0].height }
+
+// The base is no thinner than it was, and only thicker if the minimum wall needs that. The notice
+// then ends with its new figure. Otherwise a warning, which is what states a shortfall or an excess,
+// ends by saying that it's kept.
 spec fn is_base_kept(after: Design, notice: Notice, drawn: Design) -> Bool {
-  (was, now) = (drawn.bottle.cavity.points[0].height, after.bottle.cavity.points[0].height)
+  (was, now) = (floor_of(drawn), floor_of(after))
   now == max(was, drawn.min_wall)
-    and if notice.is_warning { notice.text.ends_with(" The base is kept.") }
+    and if now > was {
+      notice.text.ends_with(" The base is thickened to {length_text(now)} mm.")
+    } else {
+      if notice.is_warning { notice.text.ends_with(" The base is kept.") }
+    }
 }
 
 // Nothing but the cavity has changed, and it keeps the design's own minimum wall.
