@@ -21,6 +21,7 @@ None.
 12. Unless I answer d, q and p only leave when the file holds my design, or it's a new one that I've
     neither changed nor saved.
 13. A sheet either gives the saved design or says that it doesn't.
+14. f only says that the base is kept when it's exactly as it was.
 
 ## Other rules
 - Points are joined by straight lines, and each is higher than the one before. The base and the top
@@ -67,7 +68,8 @@ None.
   each size's figures on the sheet end with "Base", which is in neither table.
 - With Keep base on, a fit neither lowers nor raises the floor, so the narrowest and the largest cavity
   are those on that floor. A notice of a shortfall or an excess then ends "The base is kept." A base
-  that's under the minimum wall is still thickened to just that, with the same notice.
+  that's under the minimum wall is still thickened to just that, and the notice ends "The base is thickened
+  to 2.00 mm." instead, with the new figure. So does that of a good fit, which still isn't a warning.
 - With the pump or Keep base on, an excess is that of "The narrowest fit", and a size is "at its narrowest".
   For an oval or a square, f follows that sentence with "A lower ceiling may hold less."
 - A kept floor that's within one minimum wall of the body's top leaves a fit nothing to hollow. It then

@@ -43,8 +43,10 @@ true volumes is only tested.
 - It changes nothing in the design but the cavity, and fits with the design's own minimum wall, label,
   headspace and pump.
 - With Keep base on, it never makes the base thinner. The base stays exactly as it was, unless it was under
-  the minimum wall, and then it's thickened to just that. Either way, a warning from f ends "The base is
-  kept." The figure that's shown as Base is only tested.
+  the minimum wall, and then it's thickened to just that. If it's thickened, f's notice ends by saying so,
+  with the new figure, and otherwise a warning ends "The base is kept." No notice from f ends that way
+  unless the base is exactly as it was. That those words come nowhere else in a notice is only tested, and
+  so are the figure that's shown as Base and writing a length in mm.
 - Afterward the bottle holds at least the label and its headspace, or else the notice is a warning that
   begins with exactly what's missing. Rounding that figure and drawing it are only tested.
 - Afterward no wall is under the minimum, whether the cavity was fitted or left. That is, no empty place

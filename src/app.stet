@@ -168,9 +168,10 @@ pub fn App.fit_cavity(edit self) {
     return
   }
 
+  drawn_base = @design.bottle.base()
   @change_to(fitted)
   @notice = Notice {
-    text: readout.outcome_text(@design, outcome),
+    text: readout.outcome_text(@design, outcome, drawn_base),
     is_warning: outcome is not :fitted,
   }
 }

@@ -24,8 +24,8 @@ pub spec fn is_answered(after: Design, notice: Notice, drawn: Design, thinnest: 
 spec fn floor_of(drawn: Design) -> Int { drawn.bottle.cavity.points[0].height }
 
 // The base is no thinner than it was, and only thicker if the minimum wall needs that. The notice
-// then ends with its new figure. Otherwise a warning, which is what states a shortfall or an excess,
-// ends by saying that it's kept.
+// then ends with its new figure. Otherwise a warning, which is what states a shortfall or an
+// excess, ends by saying that it's kept.
 spec fn is_base_kept(after: Design, notice: Notice, drawn: Design) -> Bool {
   (was, now) = (floor_of(drawn), floor_of(after))
   now == max(was, drawn.min_wall)

@@ -4,7 +4,7 @@ import ./design { Design }
 import ./fit { Outcome }
 import ./measure { Measurements }
 import ./range { Member }
-import ./units { Volume, label_text, length_text, shortfall_text, volume_text }
+import ./units { Length, Volume, label_text, length_text, shortfall_text, volume_text }
 
 // A warning is a figure that the designer has to do something about.
 pub data Reading { title: Text, value: Text, is_warning: Bool = false }
@@ -117,25 +117,33 @@ fn needs_text(drawn: Design) -> Text {
   "{label_text(drawn.label)} ml and {drawn.headspace}% of headspace{pump}"
 }
 
-// Says how the fit that led to this design went.
-pub fn outcome_text(fitted: Design, outcome: Outcome) -> Text {
+// Says how the fit that led to this design went. `drawn_base` is the base that it had before.
+pub fn outcome_text(fitted: Design, outcome: Outcome, drawn_base: Length) -> Text {
   claim match outcome {
     :fitted => result.starts_with("The cavity is fitted")
     :short(missing) => result.starts_with("{shortfall_text(missing)} ml short of ")
     :oversized(spare) => result.starts_with("{shortfall_text(spare)} ml over ")
   }
 
-  claim if fitted.keeps_base and outcome is not :fitted { result.ends_with(" The base is kept.") }
+  spec is_thickened = fitted.keeps_base and fitted.bottle.base() > drawn_base
+  claim if is_thickened {
+    result.ends_with(" The base is thickened to {length_text(fitted.bottle.base())} mm.")
+  }
+
+  claim result.ends_with(" The base is kept.")
+    == (fitted.keeps_base and not is_thickened and outcome is not :fitted)
 
   needed = needs_text(fitted)
   capacity = fitted.bottle.capacity()
-  match outcome {
+  told: Text = match outcome {
     :fitted => "The cavity is fitted to {needed}."
-    :short(missing) =>
-      "{short_text(fitted, missing)} {reach_text(fitted, capacity)}{kept_text(fitted)}"
-    :oversized(spare) =>
-      "{shortfall_text(spare)} ml over {needed}. {least_text(fitted, capacity)}{kept_text(fitted)}"
+    :short(missing) => "{short_text(fitted, missing)} {reach_text(fitted, capacity)}"
+    :oversized(spare) => "{shortfall_text(spare)} ml over {needed}. {least_text(fitted, capacity)}"
   }
+
+  // None of those ends as "kept." does.
+  prove told.size >= 2 and told[told.size - 2] != 't'
+  "{told}{base_text(fitted, drawn_base, is_warning: outcome is not :fitted)}"
 }
 
 // Says that this design's cavity wasn't replaced by a fitted one, which would hold only `reached`.
@@ -151,7 +159,8 @@ pub fn left_text(drawn: Design, reached: Volume) -> Text {
 
   missing = drawn.needed_capacity() - drawn.bottle.capacity()
   left = "The cavity is left as it is. {reach_text(drawn, reached)}"
-  if missing > 0 { "{short_text(drawn, missing)} {left}{kept_text(drawn)}" } else { left }
+  if missing <= 0 { return left }
+  "{short_text(drawn, missing)} {left}{base_text(drawn, drawn.bottle.base(), is_warning: true)}"
 }
 
 fn short_text(drawn: Design, missing: Volume) -> Text {
@@ -171,8 +180,12 @@ fn least_text(fitted: Design, capacity: Volume) -> Text {
   "The narrowest fit {holds}{advice}"
 }
 
-fn kept_text(drawn: Design) -> Str {
-  if drawn.keeps_base { " The base is kept." } else { "" }
+// What a notice ends with. A base that's as it was drawn is only mentioned in a warning.
+fn base_text(fitted: Design, drawn_base: Length, is_warning: Bool) -> Text {
+  if not fitted.keeps_base { return "" }
+  base = fitted.bottle.base()
+  if base > drawn_base { return " The base is thickened to {length_text(base)} mm." }
+  if is_warning { " The base is kept." } else { "" }
 }
 
 // Whether nothing stops a fit from raising the floor until only the bore is left.
