@@ -248,6 +248,7 @@ pub fn pull_in(proposed: Outline, widest: [Int]) -> Outline {
       lines.shifted_edge(points[i - 1], points[i], first[i - 1], first[i], 0, height)
     }
 
+    // So neither end has to come in by more than 0.03 mm.
     prove is_within(points[i - 1], points[i], widest, 3)
     excess = excess_between(points[i - 1], points[i], widest)
     points[i - 1].half_width -= excess

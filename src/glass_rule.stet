@@ -199,6 +199,8 @@ pub proof fn narrow_side_is_nearest(
       inner * depth,
       (outer - inner) * depth,
     )
+
+    // The section was flattened into a circle, which made no step longer.
     flattening_shortens(across, depth)
   }
 }

@@ -106,8 +106,10 @@ proof fn side_is_apart(
   prove 10_000 * (square(far.across - near.across) + square(far.forward - near.forward))
     == level * unit
 
-  // The scale is above 0, so it can be divided out again.
+  // The scale is above 0.
   glass_rule.squares_grow(1, 100 * inner_rise * outer_rise)
+
+  // So it can be divided out again.
   factor_cancels(square(wall) - square(beyond.up - inside.up), level, unit)
 }
 
