@@ -67,3 +67,8 @@ No bug found. I looked where the review above didn't, and its five points are st
 - The help's line for z ends "50 ml or…", even on a terminal that's 200 columns wide.
 - At 80 columns with no pump, the range's table shows the design's own 1000.5 ml as "* 1000…".
 - If a folder has taken the file's place, s rightly saves nothing, but calls it "a pipe, a socket or a device".
+
+## The owner's answers
+The first review's points 1 and 3, the part of its point 5 about q, and both of the second's points have been
+mended, and NOTES.md has the rules. The owner accepts the other points as they are: sizes that share a body for
+a long pump, the unused room in the neck's root, Ctrl-C, and two saves in the same instant.
