@@ -156,19 +156,20 @@ test "switching Keep base moves no point, and can be undone" (extreme: Extreme, 
   expect app.design == drawn
 }
 
-fn ends_after_fit(drawn: Design) -> (Int, Int) {
+// Returns the design after f, and the notice.
+fn after_fit(drawn: Design) -> (Design, Notice) {
   var app = App.new(drawn)
   app.fit_cavity()
-  expect app.notice?.text == "The cavity is fitted to 10 ml and 8% of headspace."
-  (app.design.bottle.base(), app.design.bottle.cavity.top().height)
+  (app.design, app.notice else panic("f always says how it went"))
 }
 
 test "a cavity that can't widen grows at both ends, or only upward with Keep base on" {
   var drawn = samples.vial()
   drawn.bottle.cavity = samples.exactly([(650, 1000), (650, 6000)])
-  expect ends_after_fit(drawn) == (419, 6581)
-  (floor, ceiling) = ends_after_fit(samples.kept(drawn))
-  expect floor == 1000 and 7440 <= ceiling <= 7445
+  (keeps_base, floor, lowest, highest) = each((false, 419, 6581, 6581), (true, 1000, 7440, 7445))
+  (fitted, notice) = after_fit(Design { ..drawn, keeps_base })
+  expect notice.text == "The cavity is fitted to 10 ml and 8% of headspace."
+  expect fitted.bottle.base() == floor and lowest <= fitted.bottle.cavity.top().height <= highest
 }
 
 test "with Keep base on, f never thins the base, says what it did, and leaves no thin wall" (
@@ -190,13 +191,6 @@ test "with Keep base on, f never thins the base, says what it did, and leaves no
   } else {
     expect ending == if notice.is_warning { "is kept." } else { none }
   }
-}
-
-// Returns the design after f, and the notice.
-fn after_fit(drawn: Design) -> (Design, Notice) {
-  var app = App.new(drawn)
-  app.fit_cavity()
-  (app.design, app.notice else panic("f always says how it went"))
 }
 
 // The label is the least there is, so that most fits hold too much.

@@ -1,13 +1,11 @@
 import ./bottle { Neck, Section }
 import ./extremes { Extreme }
-import ./samples { bottle_of, exactly, straight }
+import ./samples { bottle_of, exactly, straight, tall_body }
 import ./wall
 
 fn passes_at_most(shape: Bottle, minimum: Int) -> Bool {
   passes(shape, minimum) and not passes(shape, minimum + 1)
 }
-
-const tall_body = [(25, 0), (25, 60)]
 
 test "a side, a base or a top with exactly the minimum passes, and no thinner one does" {
   expect passes_at_most(bottle_of(:round, tall_body, [(20, 10), (23, 30), (20, 55)]), 200)

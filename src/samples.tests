@@ -27,43 +27,44 @@ pub fn bottle_of(section: Section, outer: [(Int, Int)], inner: [(Int, Int)]) -> 
   }
 }
 
-// A body 50 mm wide and 60 mm tall, around a cavity 40 mm wide that runs from 10 mm up to 55 mm.
-pub fn straight(section: Section) -> Bottle {
-  bottle_of(section, [(25, 0), (25, 60)], [(20, 10), (20, 55)])
-}
+// It's 50 mm wide and 60 mm tall.
+pub const tall_body = [(25, 0), (25, 60)]
+
+// That body, around a cavity 40 mm wide that runs from 10 mm up to 55 mm.
+pub fn straight(section: Section) -> Bottle { bottle_of(section, tall_body, [(20, 10), (20, 55)]) }
 
 // It's labelled 50 ml, and asks for 8% of headspace and walls of 2 mm.
 pub fn design_of(shape: Bottle) -> Design { Design { ..Design.starter(), bottle: shape } }
 
+// A new design with another shape and label. The points are in hundredths of a millimetre.
+pub fn redrawn(section: Section, label: Int, outer: [(Int, Int)], inner: [(Int, Int)]) -> Design {
+  var drawn = Design { ..Design.starter(), label }
+  drawn.bottle.outside.section = section
+  drawn.bottle.outside.outline = exactly(outer)
+  drawn.bottle.cavity = exactly(inner)
+  drawn
+}
+
 // A round travel vial, 18 mm wide under the first design's 15 mm neck.
 pub fn vial() -> Design {
-  var drawn = Design { ..Design.starter(), label: 10_000 }
-  drawn.bottle.outside.outline = Outline.in_mm([(9, 0), (9, 80)])
-  drawn.bottle.cavity = exactly([(650, 400), (650, 7700)])
-  drawn
+  redrawn(:round, 10_000, [(900, 0), (900, 8000)], [(650, 400), (650, 7700)])
 }
 
 // An oval 5 ml bottle, 30 mm wide, whose 10 mm base is kept.
 pub fn slim_oval() -> Design {
-  var drawn = Design { ..Design.starter(), label: 5000, keeps_base: true }
-  drawn.bottle.outside.section = :oval
-  drawn.bottle.outside.outline = Outline.in_mm([(15, 0), (15, 80)])
-  drawn.bottle.cavity = Outline.in_mm([(10, 10), (10, 77)])
-  drawn
+  kept(redrawn(:oval, 5000, [(1500, 0), (1500, 8000)], [(1000, 1000), (1000, 7700)]))
 }
 
 // A square 100 ml bottle with a 12 mm base.
 pub fn thick_square() -> Design {
-  var drawn = Design {
-    ..Design.starter(),
-    label: 100_000,
-    sizes: [15_000, 30_000, 50_000, 200_000],
-  }
+  drawn = redrawn(:square, 100_000, [(2200, 0), (2200, 8600)], [(1950, 1200), (1950, 8350)])
+  Design { ..drawn, sizes: [15_000, 30_000, 50_000, 200_000] }
+}
 
-  drawn.bottle.outside.section = :square
-  drawn.bottle.outside.outline = Outline.in_mm([(22, 0), (22, 86)])
-  drawn.bottle.cavity = exactly([(1950, 1200), (1950, 8350)])
-  drawn
+// A round 30 ml bottle whose cavity ends in a throat 9 mm across.
+pub fn throated() -> Design {
+  inner = [(1600, 500), (1600, 4000), (450, 5000), (450, 5600)]
+  redrawn(:round, 30_000, [(2000, 0), (2000, 6000)], inner)
 }
 
 // The same design with its pump switched on, and this long.

@@ -112,34 +112,26 @@ test "an oval that's just deep enough is chosen, and flattening it then widens t
   expect flatter.contains("18.08 wide") and flatter.contains("The body was widened")
 }
 
-// A round 30 ml bottle whose cavity ends in a throat 9 mm across.
-fn throated() -> Design {
-  var drawn = Design { ..Design.starter(), label: 30_000 }
-  drawn.bottle.outside.outline = samples.exactly([(2000, 0), (2000, 6000)])
-  drawn.bottle.cavity = samples.exactly([(1600, 500), (1600, 4000), (450, 5000), (450, 5600)])
-  drawn
-}
-
 const clear_the_pump = "Oval passed over: it needs a depth of 67% or more to clear the pump."
 
 test "an oval that would touch the pump is passed over, but not with the pump off" {
-  drawn = samples.pumped(throated())
+  drawn = samples.pumped(samples.throated())
   screen = screen_after("c", drawn)
   expect screen.contains("Cross section square") and screen.contains(clear_the_pump)
   expect screen_after("cc", drawn) == screen_after("", drawn)
   expect screen_after("c\t\t{left}", drawn).contains(clear_the_pump)
-  expect screen_after("c", throated()).contains("Cross section oval")
+  expect screen_after("c", samples.throated()).contains("Cross section oval")
 }
 
 test "an oval that just clears the pump is chosen, and flattening it then is refused" {
   keys = "{choosing(:oval_depth)}{right.repeat(7)}c"
-  expect screen_after(keys, samples.pumped(throated())).contains("Cross section oval")
-  flatter = screen_after("{keys}{left}", samples.pumped(throated()))
+  expect screen_after(keys, samples.pumped(samples.throated())).contains("Cross section oval")
+  flatter = screen_after("{keys}{left}", samples.pumped(samples.throated()))
   expect flatter.contains("◂ 67% ▸") and flatter.contains("The pump would touch the glass.")
 }
 
 test "the pump is only named if it needs more depth than the neck does" {
-  var drawn = samples.pumped(throated())
+  var drawn = samples.pumped(samples.throated())
   (neck_radius, told) =
     each((1320, Text(clear_the_pump)), (1340, passed_over(67)), (1360, passed_over(68)))
   drawn.bottle.outside.neck.radius = neck_radius
@@ -244,10 +236,8 @@ test "f still mends a thin wall, and still narrows such a cavity to a volume tha
 }
 
 test "f mends the wall of an oval whose waist comes in between the cavity's points" {
-  var drawn = Design.starter()
-  drawn.bottle.outside.section = :oval
-  drawn.bottle.outside.outline = samples.exactly([(2500, 0), (2300, 3000), (2500, 6000)])
-  drawn.bottle.cavity = samples.exactly([(2100, 200), (2100, 5800)])
+  outer = [(2500, 0), (2300, 3000), (2500, 6000)]
+  drawn = samples.redrawn(:oval, 50_000, outer, [(2100, 200), (2100, 5800)])
   (before, after) = (screen_after("", drawn), screen_after("f", drawn))
   expect after.contains("Capacity 45.40 ml") and after.contains("Thinnest wall 2.00 mm")
   expect after.contains("╯ 8.60 ml short of 50 ml")

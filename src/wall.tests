@@ -1,9 +1,7 @@
 import ./bottle { Neck, Section }
 import ./extremes { Extreme }
 import ./model
-import ./samples { bottle_of, is_near, straight }
-
-const tall_body = [(25, 0), (25, 60)]
+import ./samples { bottle_of, is_near, straight, tall_body }
 
 fn is_thinnest(shape: Bottle, thickness: F64, height: F64) -> Bool {
   found = thinnest(shape)
