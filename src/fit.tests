@@ -100,7 +100,7 @@ test "any fit keeps the outside and the wall, and leaves a bottle with no flaw" 
   expect_a_sound_fit(sketch.design())
 }
 
-test "a fit is as sound at the limits" (extreme: Extreme) {
+test "a fit at the limits keeps the outside and the wall, and leaves no flaw" (extreme: Extreme) {
   set_time_limit(120s)
   expect_a_sound_fit(extreme.design())
 }
@@ -109,12 +109,12 @@ test "any fit makes room for a pump, wherever the cavity was" (sketch: Sketch, s
   expect_a_sound_fit(sprayer.put_in(sketch.design()))
 }
 
-test "so does one at the limits" (extreme: Extreme, sprayer: Sprayer) {
+test "a fit at the limits makes room for any pump" (extreme: Extreme, sprayer: Sprayer) {
   set_time_limit(120s)
   expect_a_sound_fit(sprayer.put_in(extreme.design()))
 }
 
-test "a fit that keeps the base is as sound, with any pump that goes in" (
+test "a fit with Keep base on keeps the base, the outside and the wall, around any pump" (
   extreme: Extreme,
   sprayer: Sprayer?,
 ) {
@@ -222,7 +222,7 @@ test "a shortfall is real, since the cavity is everywhere within 0.13 mm of the 
   expect_a_real_shortfall(sketch.design())
 }
 
-test "a shortfall is as real at the limits" (extreme: Extreme) {
+test "a shortfall at the limits leaves a cavity within 0.13 mm of the wall" (extreme: Extreme) {
   set_time_limit(120s)
   expect_a_real_shortfall(extreme.design())
 }

@@ -15,11 +15,11 @@ test "a side, a base or a top with exactly the minimum passes, and no thinner on
 }
 
 // It's 5 mm from side to side, on a slope of three in four.
-test "so does a sloping wall, where a rounded outline would be too near" {
+test "a sloping wall of exactly the minimum passes, where a rounded outline would be too near" {
   expect passes_at_most(bottle_of(:round, [(50, 0), (10, 30)], [(37, 6), (21, 18)]), 300)
 }
 
-test "so does the glass under the neck's corner" {
+test "glass of exactly the minimum under the neck's corner passes, and no thinner glass does" {
   (section, ceiling, minimum) = each((Section.round, 11, 320), (:oval, 11, 320), (:square, 9, 194))
   var shape = bottle_of(section, [(50, 0), (50, 60)], [(20, 10), (ceiling + 16, 47), (ceiling, 59)])
   shape.outside.neck.radius = 1500
@@ -71,7 +71,7 @@ fn Waisted.bottle(self, section: Section, depth: DepthPercent) -> Bottle {
   shape
 }
 
-test "it agrees where the outside comes in between the cavity's points, in any section" (
+test "the gauge agrees with the thinnest wall at a waist between the cavity's points" (
   waisted: Waisted,
   depth: DepthPercent,
 ) {

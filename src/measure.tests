@@ -121,7 +121,11 @@ test "any fitted bottle agrees with the model" (sketch: Sketch) {
   expect_true_measurements(drawn)
 }
 
-test "so does one that's fitted around any pump" (sketch: Sketch, sprayer: Sprayer, cap: Cap) {
+test "a bottle that's fitted around any pump agrees with the model" (
+  sketch: Sketch,
+  sprayer: Sprayer,
+  cap: Cap,
+) {
   set_time_limit(120s)
   var drawn = sprayer.put_in(Design { ..sketch.design(), cap })
   _ = fit.fit(edit drawn.bottle, drawn.min_wall, drawn.needed_space(), drawn.pump)
@@ -139,7 +143,7 @@ test "a bottle at the limits agrees with the model" (extreme: Extreme, share: u8
   }
 }
 
-test "so does one under any cap" (extreme: Extreme, cap: Cap) {
+test "a bottle at the limits agrees with the model under any cap" (extreme: Extreme, cap: Cap) {
   set_time_limit(120s)
   expect_true_measurements(Design { ..extreme.design(), cap })
 }

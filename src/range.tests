@@ -134,7 +134,10 @@ test "any size has the same neck and no flaw, and holds its volume unless it's a
   expect_a_sound_size(drawn, label)
 }
 
-test "a size of a design at the limits is as sound" (extreme: Extreme, label: Label) {
+test "a size of a design at the limits has its neck, its wall and its volume" (
+  extreme: Extreme,
+  label: Label,
+) {
   set_time_limit(120s)
   expect_a_sound_size(extreme.design(), label)
 }
@@ -150,7 +153,7 @@ test "any pump that goes into a design goes into each size" (
   expect_a_sound_size(drawn, label)
 }
 
-test "any size that keeps its base is as sound, with any pump that goes in" (
+test "with Keep base on, any size has a scaled base, its neck, its wall and its volume" (
   extreme: Extreme,
   sprayer: Sprayer?,
   label: Label,

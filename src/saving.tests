@@ -64,7 +64,7 @@ test "a save asks before it replaces another terminal's save" {
   })
 }
 
-test "any key but o only closes that question, even on the way out" {
+test "any key but o only closes the question on overwriting, even on the way out" {
   run_as_written()
 
   // The last three are Alt-o, Ctrl-O and Shift-Tab.
@@ -79,7 +79,7 @@ test "any key but o only closes that question, even on the way out" {
   })
 }
 
-test "o then saves, and leaves as I'd asked" {
+test "o overwrites a changed file, and leaves as q or p had asked" {
   run_as_written()
   key = each("p", "q")
   scenarios.run(main.main, autostart: false, () => {
@@ -91,7 +91,7 @@ test "o then saves, and leaves as I'd asked" {
   })
 }
 
-test "Ctrl-C leaves at that question without saving" {
+test "Ctrl-C leaves at the question on overwriting, without saving" {
   run_as_written()
   scenarios.run(main.main, autostart: false, () => {
     second = open_and_get_overtaken()
@@ -332,7 +332,7 @@ test "q and p ask if the file has gone, and s writes it again and leaves" {
   })
 }
 
-test "they ask if it can't be read, and don't wait on a named pipe" {
+test "q and p ask if the file can't be read, and don't wait on a named pipe" {
   run_as_written()
   (key, is_pipe) = (each("q", "p"), each(false, true))
   scenarios.run(main.main, autostart: false, () => {
@@ -359,7 +359,7 @@ test "q leaves unasked if the file was rewritten with the same bytes" {
   })
 }
 
-test "so it does on an untouched new design, whatever has appeared, and writes nothing" {
+test "q leaves an untouched new design unasked, whatever has appeared, and writes nothing" {
   run_as_written()
   contents = each<Text?>(none, "my notes")
   scenarios.run(main.main, autostart: false, () => {
@@ -395,7 +395,7 @@ test "after p, d prints without saving, and the sheet says so" {
   })
 }
 
-test "the warning goes by what the file holds when the sheet is printed" {
+test "a sheet's warning goes by what the file holds when it's printed" {
   run_as_written()
   contents = each(Contents.all)
   scenarios.run(main.main, autostart: false, () => {
@@ -410,7 +410,7 @@ test "the warning goes by what the file holds when the sheet is printed" {
   })
 }
 
-test "after q, d still discards" {
+test "after q, d is offered as discarding the changes" {
   run_as_written()
   scenarios.run(main.main, autostart: false, () => {
     asked = press(open_and_save(), "{right}q")
@@ -476,7 +476,7 @@ test "a file with a mistyped or added field is refused, and the field is named" 
   })
 }
 
-test "so it is in each of a design's objects, at any depth" {
+test "an unknown field is refused in each of a design's objects, at any depth" {
   run_as_written()
   good = json.encode(Design.starter())
   scenarios.run(main.main, autostart: false, () => {

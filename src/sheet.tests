@@ -101,14 +101,14 @@ test "a derived size whose bore alone holds too much is printed with its excess"
 }
 
 // The lip is 58 mm up, and 56 mm of bore holds 2,814 mm³. The pump takes 1,556.
-test "so is one that holds too much with its floor as high as the pump allows" {
+test "a size whose floor is as high as the pump allows is printed with its excess" {
   printed = text(pumped(Design { ..Design.starter(), headspace: 0, sizes: [1 * ml] }, 5500))
   expect printed.contains("WARNING: It's 0.26 ml over 1 ml and 0% of headspace with the pump in,")
 }
 
 // The floor is 1.85 mm up when scaled, so it's at the minimum wall. 47.14 mm of bore holds 2,369
 // mm³.
-test "so is one that holds too much over its kept base" {
+test "a size that holds too much over its kept base is printed with its excess" {
   printed = text(kept(Design { ..samples.vial(), sizes: [1 * ml] }))
   expect printed.contains("WARNING: It's 1.29 ml over 1 ml and 8% of headspace, at its narrowest.")
 }

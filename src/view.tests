@@ -87,7 +87,7 @@ test "an oval that's too narrow for the neck is passed over" {
   expect screen.contains(passed_over(84))
 }
 
-test "it's passed over on the way back too, and on the range's screen" {
+test "a narrow oval is passed over on the way back, and on the range's screen" {
   screen = screen_after("c\t\t{left}", samples.vial())
   expect screen.contains("◂ round ▸") and screen.contains("18.00 wide × 18.00 deep")
   expect screen.contains(passed_over(84))
@@ -95,7 +95,7 @@ test "it's passed over on the way back too, and on the range's screen" {
   expect not screen_after("\t\t{left}", samples.vial()).contains("passed over")
 }
 
-test "one u, or one more c, gives the vial as it was opened" {
+test "after an oval is passed over, one u or one more c gives the vial as it was opened" {
   opened = screen_after("", samples.vial())
   expect opened.contains("Capacity 10.44 ml") and opened.contains("Glass weight 30.1 g")
   keys = each("cu", "cc")
@@ -153,7 +153,7 @@ test "the chosen setting stays in view" {
     == "{setting.title} ◂ {setting.value_text(drawn)} ▸"
 }
 
-test "it does under a notice of two lines too" {
+test "the chosen setting stays in view above a notice of two lines" {
   frame = frame_after("{choosing(:cap_height)}cf", samples.pumped(Design.starter()))
   expect frame.text().lines()[19].starts_with("╰")
   expect single_spaced(ui.highlighted_text(frame)) == "Cap height ◂ 20.00 mm ▸"
@@ -220,7 +220,7 @@ test "f doesn't add to the shortfall of a cavity that keeps the minimum wall" {
 }
 
 // A fit gives up a little on a slope. This one is three in four, and its wall is exactly 3 mm.
-test "nor of one whose sloping wall is exactly the minimum" {
+test "f doesn't add to the shortfall of a cavity whose sloping wall is exactly the minimum" {
   shape =
     samples.bottle_of(each(bottle.Section.round, :square), [(50, 0), (10, 30)], [(41, 3), (9, 27)])
   drawn = Design { ..samples.design_of(shape), label: 200_000, min_wall: 300 }
@@ -229,7 +229,7 @@ test "nor of one whose sloping wall is exactly the minimum" {
     and screen.contains("The cavity is left as it is.")
 }
 
-test "f still mends a thin wall, and still narrows such a cavity to a volume that fits" {
+test "f replaces a cavity in the neck's root if its wall is thin, or if a fit holds the label" {
   thin = screen_after("f", Design { ..drawn_into_the_neck(94_500), min_wall: 201 })
   expect thin.contains("ml short of 94.5 ml") and thin.contains("Thinnest wall 2.01 mm")
   expect screen_after("f", drawn_into_the_neck(90_000)).contains("The cavity is fitted to 90 ml")
@@ -393,7 +393,7 @@ test "an oval's excess says that a lower ceiling may hold less, and one does" {
   expect notice_after("f", drawn) == "The cavity is fitted to 5 ml and 8% of headspace."
 }
 
-test "so does a square's, with a kept base or a pump, but not the bore alone" {
+test "an oval's or a square's excess suggests a lower ceiling, unless it's the bore alone" {
   var drawn = Design { ..samples.slim_oval(), label: 1000, keeps_base: false }
   drawn.bottle.outside.section = each(bottle.Section.oval, :square)
   drawn.bottle.outside.neck.height = 3000
@@ -422,7 +422,7 @@ test "a shortfall says that the base is thickened, and after another f that it's
   expect notice_after(each("f", "ff"), Design { ..drawn, keeps_base: false }) == short
 }
 
-test "a good fit says so too, and isn't a warning" {
+test "a good fit says that the base is thickened, and isn't a warning" {
   drawn = thin_based_vial(10_000)
   fitted = "The cavity is fitted to 10 ml and 8% of headspace."
   expect notice_after("f", drawn) == "{fitted} {thickened}"
@@ -434,7 +434,7 @@ test "a good fit says so too, and isn't a warning" {
   expect app.notice?.is_warning == false
 }
 
-test "so does an excess, whose notice shows whole on each screen" {
+test "an excess says that the base is thickened, and its notice shows whole on each screen" {
   var drawn = samples.pumped(Design { ..samples.slim_oval(), label: 2000 })
   drawn.bottle.cavity = samples.exactly([(1000, 100), (1000, 7700)])
   expect screen_after(each("f", "\t\tf", "rf"), drawn).contains(
@@ -569,12 +569,18 @@ test "no keys make an impossible bottle or a stale figure, on a screen of any si
   expect_sound_keys(Design.starter(), bursts, (columns, rows / 4))
 }
 
-test "nor do they from a design at the limits" (extreme: Extreme, bursts: FewBursts) {
+test "no keys make an impossible bottle or a stale figure from a design at the limits" (
+  extreme: Extreme,
+  bursts: FewBursts,
+) {
   set_time_limit(120s)
   expect_sound_keys(extreme.design(), bursts, (80, 24))
 }
 
-test "nor do they with any pump on" (sprayer: Sprayer, bursts: FewBursts) {
+test "no keys make an impossible bottle or a stale figure with any pump on" (
+  sprayer: Sprayer,
+  bursts: FewBursts,
+) {
   set_time_limit(120s)
   var drawn = sprayer.put_in(Design.starter())
   _ = fit.fit(edit drawn.bottle, drawn.min_wall, drawn.needed_space(), drawn.pump)

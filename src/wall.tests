@@ -33,7 +33,7 @@ test "a notch in the outside is noticed between the cavity's points, in any sect
 
 // The neck is 30 mm across, and the cavity passes under its edge on a slope of three in four. A
 // square's corner is further out, so its slope is gentler.
-test "so is the corner where the neck meets the body" {
+test "the corner where the neck meets the body is noticed between the cavity's points" {
   (section, ceiling, thickness, height) =
     each((Section.round, 11, 3.2, 57.44), (:oval, 11, 3.2, 57.44), (:square, 9, 1.948, 58.279))
   var shape = bottle_of(section, [(50, 0), (50, 60)], [(20, 10), (ceiling + 16, 47), (ceiling, 59)])
@@ -81,7 +81,7 @@ test "no way through the glass is shorter than the thinnest wall" (extreme: Extr
 }
 
 // Most generated bottles have a side or a base that's so thin that it hides the other walls.
-test "nor is one where the cavity, the shoulder and the neck meet" {
+test "no way out is shorter than the thinnest wall where the cavity, shoulder and neck meet" {
   var shape = bottle_of(
     each(Section.all),
     [(50, 0), (50, 40), (each(32, 50), 60)],
