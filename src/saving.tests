@@ -9,6 +9,7 @@ import server/scenarios {
 import ./bottle { Section }
 import ./design { Design }
 import ./main
+import ./screens { left, right }
 import ./shaping
 import ./sheet
 
@@ -284,9 +285,6 @@ test "a save doesn't wait on a named pipe that has appeared" {
     expect press(program, "s").contains("Not saved: can't read the file")
   })
 }
-
-const right = "\x1b[C"
-const left = "\x1b[D"
 
 fn open_and_save() -> HostProcess {
   program = open_terminal()

@@ -1,40 +1,12 @@
-// A Session runs the view with no terminal.
-import extra/tui { Frame }
 import ./bottle
 import ./extremes { Extreme, Sprayer }
 import ./fit
 import ./measure
 import ./model
 import ./samples
-
-const up = "\x1b[A"
-const down = "\x1b[B"
-const right = "\x1b[C"
-const left = "\x1b[D"
-
-fn pretend_to_save(_drawn: Design, _replaces: Replaces) -> SaveOutcome {
-  :saved(file.Seen.nothing())
+import ./screens {
+  choosing, down, frame_after, left, notice_after, play, right, screen_after, single_spaced, up,
 }
-
-fn pretend_to_look() -> Seen? { Seen.nothing() }
-
-fn frame_after(keys: Str, opened: Design, rows: Int = 24) -> Frame {
-  var app = App.new(opened), session = ui.Session.new((80, rows))
-  session.send_keys(keys)
-  session.render((edit provider) => with ui.View = edit provider {
-    show(edit app, pretend_to_save, pretend_to_look)
-  })
-}
-
-fn single_spaced(text: Str) -> Text { text.words().list().join(" ") }
-
-// Returns the text on an 80 by 24 screen after these keys, with each run of spaces made into one.
-fn screen_after(keys: Str, opened: Design = Design.starter()) -> Text {
-  single_spaced(frame_after(keys, opened).text())
-}
-
-// The keys that go from the outer outline and the first setting to this one.
-fn choosing(setting: Setting) -> Text { "\t\t{down.repeat(Int(setting))}" }
 
 test "the screen shows the measurements" {
   screen = screen_after("")
@@ -327,14 +299,6 @@ test "Base and the chosen setting both show beside the pump's figures" {
   expect screen.contains("Base 10.00 mm") and screen.contains("Keep base ◂ on ▸")
 }
 
-// Returns the notice that's under the two panels, which may take more than one line.
-fn notice_after(keys: Str, opened: Design) -> Text {
-  lines = frame_after(keys, opened).text().lines()
-  panels_end = lines.find_last_where(line => line.starts_with("╰")) else panic("there's no panel")
-  hints_start = lines.find_where(line => line.contains("Tab ")) else panic("there are no hints")
-  single_spaced(lines[panels_end + 1..hints_start].join(" "))
-}
-
 test "with Keep base on, c f c f leaves the first design's base at 10 mm" {
   (drawn, on) = (Design.starter(), "\t\t{up}{right}")
   for keys in ["", "c", "cf", "cfc", "cfcf"] {
@@ -548,11 +512,8 @@ type FewBursts = List<Burst> where it.size <= 4
 fn expect_sound_keys(opened: Design, bursts: [Burst], size: (Int, Int)) {
   var app = App.new(opened), session = ui.Session.new(size)
   for burst in bursts {
-    session.send_keys(every_key[burst.key % every_key.size].repeat(burst.repeats + 1))
-    _ = session.render((edit provider) => with ui.View = edit provider {
-      show(edit app, pretend_to_save, pretend_to_look)
-    })
-
+    key = every_key[burst.key % every_key.size]
+    _ = play(edit app, edit session, key.repeat(burst.repeats + 1))
     expect app.design.flaw() is none and app.measured == measure.Measurements.of(app.design)
     expect model.takes(app.design.bottle, app.design.pump, app.design.min_wall)
   }
@@ -588,12 +549,7 @@ test "no keys make an impossible bottle or a stale figure with any pump on" (
 }
 
 test "each screen can be drawn however small the terminal is" {
-  size = (each(1, 20, 37, 52), each(1, 6, 9, 14))
-  var app = App.new(), session = ui.Session.new(size)
-  session.send_keys(each("", "c", "r", "?"))
-  frame = session.render((edit provider) => with ui.View = edit provider {
-    show(edit app, pretend_to_save, pretend_to_look)
-  })
-
-  expect (frame.columns, frame.rows) == size
+  (columns, rows) = (each(1, 20, 37, 52), each(1, 6, 9, 14))
+  frame = frame_after(each("", "c", "r", "?"), Design.starter(), columns, rows)
+  expect (frame.columns, frame.rows) == (columns, rows)
 }
