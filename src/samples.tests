@@ -67,6 +67,15 @@ pub fn throated() -> Design {
   redrawn(:round, 30_000, [(2000, 0), (2000, 6000)], inner)
 }
 
+// The cavity is drawn up into the root of a 30 mm neck, with 2 mm walls, and holds 94.62 ml. A fit
+// stays below that root, and reaches 93.77 ml.
+pub fn drawn_into_the_neck(label: Int) -> Design {
+  var shape = straight(:round)
+  shape.outside.neck = Neck { radius: 1500, bore_radius: 400, height: 1200 }
+  shape.cavity = exactly([(2300, 200), (2300, 5790), (1300, 5800), (1300, 5990)])
+  Design { ..design_of(shape), label, headspace: 0 }
+}
+
 // The same design with its pump switched on, and this long.
 pub fn pumped(take drawn: Design, length: Int = 2000) -> Design {
   (drawn.pump.is_on, drawn.pump.length) = (true, length)
