@@ -1,0 +1,68 @@
+import extra/term_ui as ui
+import ./extremes { Extreme, Sprayer }
+import ./fit
+import ./measure
+import ./model
+import ./range
+import ./screens { play, screen_after }
+
+test "leaving asks about changes that aren't saved" {
+  expect screen_after("cq").contains("Save your changes")
+  expect screen_after("cq\x1b") == screen_after("c")
+  expect not screen_after("csq").contains("Save your changes")
+  expect not screen_after("cuq").contains("Save your changes")
+}
+
+test "? lists the keys, and the next key only closes the list" {
+  expect screen_after("?").contains("u U undo, redo")
+  expect screen_after("?c") == screen_after("")
+}
+
+const every_key = [
+  "\t", "h", "j", "k", "l", " ", "[", "a", "x", "z", "c", "f", "r", "u", "U", "s", "?",
+]
+
+// A key, and how many more times it's pressed.
+data Burst { key: u8, repeats: Repeats }
+type Repeats = Int where 0 <= it <= 8
+type Bursts = List<Burst> where it.size <= 24
+type FewBursts = List<Burst> where it.size <= 4
+
+fn expect_sound_keys(opened: Design, bursts: [Burst], size: (Int, Int)) {
+  var app = App.new(opened), session = ui.Session.new(size)
+  for burst in bursts {
+    key = every_key[burst.key % every_key.size]
+    _ = play(edit app, edit session, key.repeat(burst.repeats + 1))
+    expect app.design.flaw() is none and app.measured == measure.Measurements.of(app.design)
+    expect model.takes(app.design.bottle, app.design.pump, app.design.min_wall)
+  }
+
+  if app.range is some(screen) { expect screen.members == range.members(app.design) }
+}
+
+test "no keys make an impossible bottle or a stale figure, on a screen of any size" (
+  bursts: Bursts,
+  columns: u8,
+  rows: u8,
+) {
+  set_time_limit(120s)
+  expect_sound_keys(Design.starter(), bursts, (columns, rows / 4))
+}
+
+test "no keys make an impossible bottle or a stale figure from a design at the limits" (
+  extreme: Extreme,
+  bursts: FewBursts,
+) {
+  set_time_limit(120s)
+  expect_sound_keys(extreme.design(), bursts, (80, 24))
+}
+
+test "no keys make an impossible bottle or a stale figure with any pump on" (
+  sprayer: Sprayer,
+  bursts: FewBursts,
+) {
+  set_time_limit(120s)
+  var drawn = sprayer.put_in(Design.starter())
+  _ = fit.fit(edit drawn.bottle, drawn.min_wall, drawn.needed_space(), drawn.pump)
+  expect_sound_keys(drawn, bursts, (80, 24))
+}
