@@ -1,8 +1,7 @@
-// These tests run main as separate programs, each on a terminal of its own, that share a disk.
+// Saving and leaving, when the file may have been changed from elsewhere.
 import file_details
 import json
 import tasks
-import extra/tui
 import server/scenarios {
   HostProcess, main_host, read_file, run_command, start_command, write_file,
 }
@@ -11,30 +10,12 @@ import ./design { Design }
 import ./main
 import ./screens { left, right }
 import ./shaping
-import ./sheet
+import ./terminals {
+  Contents, delete_design, design_file, expect_exit, foot_on, leaving_question, open_and_save,
+  open_terminal, press, question, saved_design, sheet_of, sheet_title, unsaved,
+}
 
 with scenarios
-
-const design_file = "bottle.json"
-const question = "Overwrite it?"
-const leaving_question = "Save your changes"
-
-fn open_terminal() -> HostProcess {
-  program = start_command("", has_terminal: true)
-  expect press(program, "").contains("Capacity")
-  program
-}
-
-// Returns what's on the screen once the keys have been dealt with.
-fn press(program: HostProcess, keys: Str) -> Text {
-  program.type_text(keys)
-  _ = tasks.sleep(1s)
-  var pane = tui.Pane.new(80, 24, 0)
-  _ = pane.push(program.terminal_output().bytes)
-  pane.frame(0).text()
-}
-
-fn saved_design() -> Design? { json.try_decode<Design>(try read_file(design_file)) }
 
 // The first design after an l, and after a c.
 fn moved_design() -> Design { shaping.move_point(Design.starter(), :outer, 0, 100, 0) }
@@ -123,10 +104,6 @@ test "a file that has gone, or holds the same again, is saved unasked" {
   })
 }
 
-fn delete_design() {
-  main_host().edit_disk(disk => { _ = disk.files.swap_remove(design_file) })
-}
-
 // Something that's done in one of two terminals, or to the file from elsewhere.
 type Deed = key(Seat, SavingKey) | write(Contents) | delete
 type Seat = left | right
@@ -140,18 +117,6 @@ table SavingKey | key: Str {
   save          | "s"
   save_again    | "s"
   overwrite     | "o"
-}
-
-// `respaced` is the design that was opened, in other bytes.
-type Contents = opened | respaced | notes | empty
-
-fn Contents.text(self) -> Text {
-  match self {
-    :opened => json.encode(Design.starter())
-    :respaced => json.encode(Design.starter()) + " "
-    :notes => "my notes"
-    :empty => ""
-  }
 }
 
 // What a terminal should know. `seen` is what it last read from the file or wrote to it, and `kept`
@@ -286,24 +251,6 @@ test "a save doesn't wait on a named pipe that has appeared" {
   })
 }
 
-fn open_and_save() -> HostProcess {
-  program = open_terminal()
-  expect press(program, "s").contains("Saved.")
-  program
-}
-
-fn expect_exit(program: HostProcess, keys: Str) {
-  program.type_text(keys)
-  expect program.wait_for_exit(1s) == 0
-}
-
-// Returns the width of the 50 ml's foot, as a sheet gives it.
-fn foot_on(printed: Str) -> Text? {
-  (_, size) = printed.cut_text("50 ml, as drawn")
-  row = try (try size).lines().first_where(line => line.starts_with("Outer 1 "))
-  try row.words().get(3)
-}
-
 test "q asks if another terminal has overwritten my save" {
   run_as_written()
   (answer, foot) = each(("so", "42.00"), ("d", "36.00"))
@@ -368,120 +315,10 @@ test "q leaves an untouched new design unasked, whatever has appeared, and write
   })
 }
 
-const sheet_title = "Perfume bottle range\n"
-const unsaved = "WARNING: This design isn't saved.\n"
-
-// Returns what a program printed once it had left the screen.
-fn sheet_of(program: HostProcess) -> Text? {
-  output = program.terminal_output().replace("\r\n", "\n")
-  "{sheet_title}{try output.cut_text(sheet_title).1}"
-}
-
-fn with_warning(printed: Str) -> Text { printed.replace(sheet_title, "{sheet_title}{unsaved}") }
-
-test "after p, d prints without saving, and the sheet says so" {
-  run_as_written()
-  scenarios.run(main.main, autostart: false, () => {
-    program = open_and_save()
-    asked = press(program, "{right.repeat(5)}p")
-    expect_exit(program, "d")
-    trial = sheet_of(program) else panic("it printed no sheet")
-    expect trial.starts_with("{sheet_title}{unsaved}Lengths") and foot_on(trial) == "48.00"
-    expect asked.contains("d print without saving") and not asked.contains("discard")
-    saved = run_command("--print").stdout
-    expect foot_on(saved) == "38.00" and not saved.contains(unsaved)
-  })
-}
-
-test "a sheet's warning goes by what the file holds when it's printed" {
-  run_as_written()
-  contents = each(Contents.all)
-  scenarios.run(main.main, autostart: false, () => {
-    program = open_and_save()
-    delete_design()
-    expect press(program, "p").contains(leaving_question)
-    write_file(design_file, contents.text())
-    expect_exit(program, "d")
-    saved = sheet.text(Design.starter())
-    is_saved = contents is :opened | :respaced
-    expect sheet_of(program) == if is_saved { saved } else { with_warning(saved) }
-  })
-}
-
 test "after q, d is offered as discarding the changes" {
   run_as_written()
   scenarios.run(main.main, autostart: false, () => {
     asked = press(open_and_save(), "{right}q")
     expect asked.contains("d discard them") and not asked.contains("print without saving")
-  })
-}
-
-test "after p and s, the sheet is the one that --print gives" {
-  run_as_written()
-  scenarios.run(main.main, autostart: false, () => {
-    program = open_and_save()
-    expect_exit(program, "{right.repeat(5)}ps")
-    saved = run_command("--print").stdout
-    expect sheet_of(program) == saved and foot_on(saved) == "48.00" and not saved.contains(unsaved)
-  })
-}
-
-test "p on an untouched new design asks nothing, writes nothing, and says that it isn't saved" {
-  run_as_written()
-  scenarios.run(main.main, autostart: false, () => {
-    program = open_terminal()
-    expect_exit(program, "p")
-    expect sheet_of(program) == with_warning(sheet.text(Design.starter()))
-    expect read_file(design_file) is none
-  })
-}
-
-test "p on an untouched design whose file gives no pump, cap or Keep base prints as --print does" {
-  run_as_written()
-  scenarios.run(main.main, autostart: false, () => {
-    (older, some(_)) = json.encode(Design.starter()).cut_text(`,"pump"`) else panic("it has a pump")
-    write_file(design_file, older + "}")
-    program = open_terminal()
-    expect_exit(program, "p")
-    saved = run_command("--print").stdout
-    expect sheet_of(program) == saved and not saved.contains(unsaved)
-  })
-}
-
-// Opening this file and printing it both fail, name the field and leave the file alone.
-fn expect_refused(contents: Str, field: Str) {
-  write_file(design_file, contents)
-  for arguments in ["", "--print"] {
-    program = start_command(arguments, has_terminal: true)
-    expect program.wait_for_exit(1s) == 1 and program.stderr().contains(field)
-    expect sheet_of(program) is none and read_file(design_file) == contents
-  }
-}
-
-test "a file with a mistyped or added field is refused, and the field is named" {
-  run_as_written()
-  (written, mistyped, field) = each(
-    (`"keeps_base"`, `"keep_base"`, "keep_base"),
-    (`"label"`, `"note": "Rose", "label"`, "note"),
-    (`"bore_radius"`, `"finish": "crimp", "bore_radius"`, "finish"),
-    (`"label"`, `"lable"`, "lable"),
-    (`"label"`, `"rosé's note": null, "label"`, "rosé's note"),
-  )
-  scenarios.run(main.main, autostart: false, () => {
-    expect_exit(open_and_save(), "q")
-    saved = read_file(design_file) else panic("it was saved")
-    expect_refused(saved.replace(written, mistyped), field)
-  })
-}
-
-test "an unknown field is refused in each of a design's objects, at any depth" {
-  run_as_written()
-  good = json.encode(Design.starter())
-  scenarios.run(main.main, autostart: false, () => {
-    for at, byte in good.bytes {
-      if byte == '{' {
-        expect_refused(good[..=at] + `"finish":{},` + good[at + 1..], "finish")
-      }
-    }
   })
 }
