@@ -1,4 +1,4 @@
-import ./bottle { Neck, Outside, Section }
+import ./bottle { Neck, Section }
 import ./extremes { Extreme, Sprayer }
 import ./model
 import ./samples { bottle_of, design_of, exactly, straight }

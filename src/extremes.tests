@@ -1,9 +1,9 @@
 // Generated designs that reach every limit in NOTES.md, which a Sketch stays far from.
 import ./bottle { Bottle, DepthPercent, Neck, Outside, Section }
-import ./design { Design, Headspace, Label, MinWall }
+import ./design { Design, Headspace }
 import ./outline { Outline, Point }
 import ./pump { Pump }
-import ./units { Length, max_length }
+import ./units { max_length }
 
 // A number by where it lies between two limits, so that both ends are common, and so is every
 // order of magnitude.

@@ -7,7 +7,7 @@ import ./screens { right }
 import ./sheet
 import ./terminals {
   Contents, delete_design, design_file, expect_exit, foot_on, leaving_question, open_and_save,
-  open_terminal, press, question, saved_design, sheet_of, sheet_title, unsaved,
+  open_terminal, press, sheet_of, sheet_title, unsaved,
 }
 
 with scenarios

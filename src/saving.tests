@@ -1,17 +1,14 @@
 // Saving and leaving, when the file may have been changed from elsewhere.
 import file_details
 import json
-import tasks
-import server/scenarios {
-  HostProcess, main_host, read_file, run_command, start_command, write_file,
-}
+import server/scenarios { HostProcess, main_host, read_file, run_command, write_file }
 import ./design { Design }
 import ./main
 import ./screens { left, right }
 import ./shaping
 import ./terminals {
-  Contents, delete_design, design_file, expect_exit, foot_on, leaving_question, open_and_save,
-  open_terminal, press, question, saved_design, sheet_of, sheet_title, unsaved,
+  delete_design, design_file, expect_exit, foot_on, leaving_question, open_and_save, open_terminal,
+  press, question, saved_design,
 }
 
 with scenarios

@@ -1,8 +1,6 @@
 import ./measure
 import ./samples
-import ./screens {
-  choosing, down, frame_after, left, notice_after, play, right, screen_after, single_spaced, up,
-}
+import ./screens { choosing, down, frame_after, left, right, screen_after, single_spaced, up }
 
 test "the screen shows the measurements" {
   screen = screen_after("")
