@@ -153,3 +153,15 @@ test "the kept floor can be moved by hand, and f keeps it there" {
     expect screen_after("\t{key}{keys}", samples.kept(Design.starter())).contains(base)
   }
 }
+
+test "a kept floor within a wall of the top gets the bore alone, and its shortfall counts the pump" {
+  (section, half_width) = each((bottle.Section.round, "4.00"), (:square, "2.80"))
+  shallow = samples.redrawn(section, 1000, [(2500, 0), (2500, 6000)], [(2000, 5850), (2000, 5950)])
+  drawn = samples.kept(samples.pumped(shallow, 500))
+  expect notice_after("f", drawn)
+    == "0.56 ml short of 1 ml and 8% of headspace with the pump in. "
+      + "A fit with 2.00 mm walls reaches 0.67 ml. The base is kept."
+  expect screen_after("f", drawn).contains("Dip tube 7.50 mm")
+  expect screen_after("f\t", drawn).contains("1 of 2: {half_width} mm from the axis, 58.50 mm up.")
+  expect screen_after("f\t ", drawn).contains("2 of 2: {half_width} mm from the axis, 58.51 mm up.")
+}

@@ -4,7 +4,26 @@ import ./fit
 import ./measure
 import ./model
 import ./range
-import ./screens { play, screen_after }
+import ./screens { delete, page_down, page_up, play, screen_after }
+
+test "Page Up, ] and Page Down select a point, Delete removes it, and one u brings it back" {
+  expect screen_after("{page_up}]").contains("Point 3 of 5: 26.00 mm from the axis, 34.00 mm up.")
+  second = "{page_up}]{page_down}"
+  expect screen_after(second).contains("Point 2 of 5: 23.00 mm from the axis, 6.00 mm up.")
+  removed = "{second}{delete}"
+  expect screen_after(removed).contains("Point 2 of 4: 26.00 mm from the axis, 34.00 mm up.")
+  expect screen_after("{removed}u") == screen_after(second)
+  expect screen_after("{removed}uu").contains("There's nothing to undo.")
+}
+
+test "Tab selects the other outline's point that's nearest in height" {
+  inner = screen_after("   \t")
+  expect inner.contains("Inner outline")
+  expect inner.contains("Point 4 of 5: 20.00 mm from the axis, 48.00 mm up.")
+  outer = screen_after("   \t[[\t\t")
+  expect outer.contains("Outer outline")
+  expect outer.contains("Point 2 of 5: 23.00 mm from the axis, 6.00 mm up.")
+}
 
 test "leaving asks about changes that aren't saved" {
   expect screen_after("cq").contains("Save your changes")

@@ -1,6 +1,6 @@
 import ./design { Design }
 import ./samples
-import ./screens { right, screen_after, up }
+import ./screens { delete, left, right, screen_after, up }
 
 test "r shows the range, and goes back" {
   screen = screen_after("r")
@@ -9,6 +9,17 @@ test "r shows the range, and goes back" {
   expect screen.contains("* 50 52.00 52.00 72.00 53.61 50.9 3.50 131.9 34.0°")
   expect screen.contains("50 ml, as drawn. It's 0.39 ml short of 50 ml and 8% of headspace.")
   expect screen_after("rr") == screen_after("")
+}
+
+test "Left takes a size down as far as a label can go, Delete removes it, and Esc goes back" {
+  least = "r{up}{up}{left}{left}"
+  expect screen_after(least).contains("╯ 5 ml, scaled and fitted.")
+  expect screen_after("{least}{left}").contains("A label has to say 1 to 5000 ml.")
+  removed = "{least}{left}{delete}"
+  expect screen_after(removed).contains("│ 30 ml 50 ml 100 ml 200 ml │")
+  expect screen_after(removed).contains("╯ 30 ml, scaled and fitted.")
+  back = screen_after("{removed}\x1b")
+  expect back.contains("Outer outline") and back == screen_after("")
 }
 
 test "the range follows a change to the design" {

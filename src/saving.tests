@@ -4,7 +4,8 @@ import json
 import server/scenarios { HostProcess, main_host, read_file, run_command, write_file }
 import ./design { Design }
 import ./main
-import ./screens { left, right }
+import ./samples
+import ./screens { left, right, single_spaced }
 import ./shaping
 import ./terminals {
   delete_design, design_file, expect_exit, foot_on, leaving_question, open_and_save, open_terminal,
@@ -192,5 +193,21 @@ test "after q, d is offered as discarding the changes" {
   scenarios.run(main.main, autostart: false, () => {
     asked = press(open_and_save(), "{right}q")
     expect asked.contains("d discard them") and not asked.contains("print without saving")
+  })
+}
+
+test "after f leaves a saved cavity as it is, there's nothing to undo and q leaves unasked" {
+  run_as_written()
+  drawn = samples.kept(samples.pumped(samples.drawn_into_the_neck(94_500)))
+  scenarios.run(main.main, autostart: false, () => {
+    write_file(design_file, json.encode(drawn))
+    program = open_terminal()
+    expect single_spaced(press(program, "f")).contains(
+      "╯ 0.54 ml short of 94.5 ml and 0% of headspace with the pump in. "
+        + "The cavity is left as it is. A fit with 2.00 mm walls reaches 93.77 ml. "
+        + "The base is kept. ←"
+    )
+    expect press(program, "u").contains("There's nothing to undo.")
+    expect_exit(program, "q")
   })
 }

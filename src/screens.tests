@@ -11,6 +11,10 @@ pub const up = "\x1b[A"
 pub const down = "\x1b[B"
 pub const right = "\x1b[C"
 pub const left = "\x1b[D"
+pub const page_up = "\x1b[5~"
+pub const page_down = "\x1b[6~"
+pub const delete = "\x1b[3~"
+pub const shift_tab = "\x1b[Z"
 
 // The keys that go from the outer outline and the first setting to this one.
 pub fn choosing(setting: Setting) -> Text { "\t\t{down.repeat(Int(setting))}" }
