@@ -11,6 +11,12 @@ import ./wall_rule { depth_of, inner_edge, is_apart, is_clear, outer_edge }
 // to the other, so this much of the distance up or down is never counted as wall.
 const slack = 2
 
+// How far outside its room a line may be when it's given to `pull_in`.
+pub const most_excess = 3
+
+// `pull_in` narrows a point once for each of its two lines.
+pub const most_pulled_in = 2 * most_excess
+
 // Returns the largest half width that a cavity can have at each height of the body's side.
 pub fn room(outside: Outside, wall: MinWall) -> List<Int> {
   require outside.outline.bottom().height == 0
@@ -210,14 +216,14 @@ pub spec fn is_within(low: Point, high: Point, widest: [Int], excess: Int) -> Bo
 }
 
 pub spec fn is_nearly_within(points: [Point], widest: [Int]) -> Bool {
-  every i in 1..points.size { is_within(points[i - 1], points[i], widest, 3) }
+  every i in 1..points.size { is_within(points[i - 1], points[i], widest, most_excess) }
 }
 
 // Narrows each line of a proposed cavity by as much as it strays outside the room that it has. This
 // is only for small errors.
 pub fn pull_in(proposed: Outline, widest: [Int]) -> Outline {
   proved require is_nearly_within(proposed.points, widest),
-    every point in proposed.points { point.half_width >= 6 }
+    every point in proposed.points { point.half_width >= most_pulled_in }
   proved require every each in widest { 0 <= each <= units.max_length }
   claim never panics
   claim terminates
@@ -228,15 +234,15 @@ pub fn pull_in(proposed: Outline, widest: [Int]) -> Outline {
   claim result.points.size == proposed.points.size
   claim every i, point in result.points { point.height == proposed.points[i].height }
 
-  // A small error costs little, since a point is narrowed once for each of its two lines.
+  // A small error costs little.
   claim every i, point in result.points {
-    0 <= proposed.points[i].half_width - point.half_width <= 6
+    0 <= proposed.points[i].half_width - point.half_width <= most_pulled_in
   }
 
   var points = proposed.points
   for i in 1..points.size {
     invariant every k in 0..points.size {
-      most = if k >= i { 0 } else if k == i - 1 { 3 } else { 6 }
+      most = if k >= i { 0 } else if k == i - 1 { most_excess } else { most_pulled_in }
       0 <= proposed.points[k].half_width - points[k].half_width <= most
     }
 
@@ -248,8 +254,8 @@ pub fn pull_in(proposed: Outline, widest: [Int]) -> Outline {
       lines.shifted_edge(points[i - 1], points[i], first[i - 1], first[i], 0, height)
     }
 
-    // So neither end has to come in by more than 0.03 mm.
-    prove is_within(points[i - 1], points[i], widest, 3)
+    // So neither end has to come in by more than that.
+    prove is_within(points[i - 1], points[i], widest, most_excess)
     excess = excess_between(points[i - 1], points[i], widest)
     points[i - 1].half_width -= excess
     points[i].half_width -= excess
@@ -261,7 +267,7 @@ pub fn pull_in(proposed: Outline, widest: [Int]) -> Outline {
 fn excess_between(low: Point, high: Point, widest: [Int]) -> Int {
   require low.height < high.height
   claim result >= 0 and is_within(low, high, widest, result)
-  claim if is_within(low, high, widest, 3) { result <= 3 }
+  claim if is_within(low, high, widest, most_excess) { result <= most_excess }
 
   var excess = 0
   for height in low.height..high.height + 1 {

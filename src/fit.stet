@@ -1,7 +1,7 @@
 // Fits a cavity to a volume.
 //
 // The cavities that are tried form one sequence, from the smallest to the largest. First the bore
-// grows down to the drawn ceiling, and a tube as narrow goes on to the drawn floor. Then the drawn
+// grows down to the drawn ceiling, and a shaft as narrow goes on to the drawn floor. Then the drawn
 // outline widens in proportion, and stops wherever it meets the minimum wall. Only when it can't
 // widen does it grow down and up, so a thick base is the last thing to go.
 //
@@ -13,7 +13,7 @@ part proofs/fit
 
 import ./bottle { Bottle, Outside }
 import ./bottle_rule { exact_edge, is_clearly_enclosed, is_open, is_sound }
-import ./clearance
+import ./clearance { most_excess, most_pulled_in }
 import ./design { MinWall, min_bore_radius, outside_flaw }
 import ./fit_rule { fills_body, is_barely_larger, is_bore_alone, is_smallest, is_snug }
 import ./gauge_rule { squared_reach }
@@ -30,16 +30,17 @@ import ./wall_rule { depth_of, inner_edge, is_clear, keeps_wall, outer_edge }
 // `short` holds what the largest cavity lacks, and `oversized` what the smallest has to spare.
 pub type Outcome = fitted | short(Volume) | oversized(Volume)
 
-// A scale of this much leaves the drawn outline as it is. The largest takes any half width to the
+// A scale of this much leaves the drawn cavity as it is. The largest takes any half width to the
 // greatest that there can be.
-const full_scale = 100_000
-const max_scale = max_length / min_bore_radius * full_scale
+const full_cavity_scale = 100_000
+const max_scale = max_length / min_bore_radius * full_cavity_scale
 
-// A fitted outline gets another point where a straight line would stray by more than this.
-const tolerance = 2
+// A fitted outline gets another point where a straight line would stray by more than this. The line
+// is rounded down here and up in `pull_in`, which can then find it a unit further out.
+const tolerance = most_excess - 1
 
 // With what `pull_in` takes off, a fitted outline can be this much narrower than was wanted.
-const most_lost = 8
+const most_lost = tolerance + most_pulled_in
 
 // One cavity of the sequence.
 data Plan { scale: Int, floor: Int, ceiling: Int }
@@ -210,12 +211,13 @@ fn Sequence.of(drawn: Bottle, wall: MinWall, pump: Pump, keeps_base: Bool) -> Se
   Sequence { drawn, pump, room, lowest, highest, highest_floor, floor, ceiling }
 }
 
-fn Sequence.tube_steps(self) -> Int { @highest_floor - @floor }
+// How many cavities come before the first that has the drawn floor.
+fn Sequence.shaft_steps(self) -> Int { @highest_floor - @floor }
 
-fn Sequence.last(self) -> Int { @tube_steps() + max_scale + (@highest - @lowest) }
+fn Sequence.last(self) -> Int { @shaft_steps() + max_scale + (@highest - @lowest) }
 
 fn Sequence.plan(self, position: Int) -> Plan {
-  scale = position - @tube_steps()
+  scale = position - @shaft_steps()
   if scale < 0 {
     floor = @floor - scale
     return Plan { scale: 0, floor, ceiling: max(@ceiling, floor + 1) }
@@ -243,17 +245,18 @@ fn Sequence.at(self, position: Int) -> Outline {
 
   plan = @plan(position)
   proposed = @proposal(plan)
-  prove every i in 0..proposed.points.size { proposed.points[i].half_width >= 6 } by {
+  prove every i in 0..proposed.points.size { proposed.points[i].half_width >= most_pulled_in } by {
     lines.width_at_point(proposed.points, i)
     wanted_between(self, plan.scale, min_bore_radius, max_length, proposed.points[i].height)
   }
 
   prove every i in 1..proposed.points.size {
-    clearance.is_within(proposed.points[i - 1], proposed.points[i], @room, 3)
+    clearance.is_within(proposed.points[i - 1], proposed.points[i], @room, most_excess)
   } by {
     prove every height in proposed.points[i - 1].height..=proposed.points[i].height {
       height < @room.size
-        and inner_edge(proposed.points[i - 1], proposed.points[i], height) <= @room[height] + 3
+        and inner_edge(proposed.points[i - 1], proposed.points[i], height)
+          <= @room[height] + most_excess
     } by {
       lines.width_on_line(proposed.points, i, height)
     }
@@ -261,10 +264,10 @@ fn Sequence.at(self, position: Int) -> Outline {
 
   cavity = clearance.pull_in(proposed, @room)
   prove every height in plan.floor..=plan.ceiling {
-    -8 <= width_at(cavity.points, height) - @wanted(plan.scale, height) <= 2
+    -most_lost <= width_at(cavity.points, height) - @wanted(plan.scale, height) <= tolerance
   } by {
     lines.shifted_width(cavity.points, proposed.points, 0, height)
-    lines.shifted_width(proposed.points, cavity.points, 6, height)
+    lines.shifted_width(proposed.points, cavity.points, most_pulled_in, height)
   }
 
   cavity
@@ -356,14 +359,14 @@ fn scaled_cavity(drawn: Bottle, scale: Int) -> Outline {
   claim result.points == scaled_points(drawn, scale)
 
   points = drawn.cavity.points.map(point => {
-    scaled = max(point.half_width, min_bore_radius) * scale / full_scale
+    scaled = max(point.half_width, min_bore_radius) * scale / full_cavity_scale
     Point { ..point, half_width: min(max(scaled, narrowest(drawn.outside, point)), max_length) }
   })
 
   Outline.through(points) else panic("no height has changed")
 }
 
-// A pump's tube has to pass, so a point isn't narrowed below the bore, unless it was drawn that
+// A dip tube has to pass, so a point isn't narrowed below the bore, unless it was drawn that
 // way.
 pub fn narrowest(outside: Outside, point: Point) -> Int {
   max(min(point.half_width, outside.half_width_around(outside.neck.bore_radius)), min_bore_radius)

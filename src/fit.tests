@@ -31,7 +31,7 @@ test "a volume that can't fit leaves the largest cavity, and the shortfall" {
   expect fit(edit shape, 200, 119_100) == :short(1)
 }
 
-test "a tiny volume gets a tube as wide as the bore, and the bore itself may be too much" {
+test "a tiny volume gets a shaft as wide as the bore, and the bore itself may be too much" {
   var shape = straight(:round)
   expect fit(edit shape, 200, 2 * ml) == :fitted
   expect shape.cavity.points.map(point => point.half_width) == [400, 400]

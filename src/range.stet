@@ -15,7 +15,7 @@ import ./units { max_length }
 import ./wall_rule { depth_of, keeps_wall }
 
 // A scale of this much leaves the body as it is.
-const full_scale = 10_000
+const full_body_scale = 10_000
 
 // `is_oversized` is for a derived size whose smallest cavity holds more than it needs.
 pub data Member { design: Design, measured: Measurements, is_oversized: Bool = false }
@@ -79,7 +79,7 @@ spec fn has_scaled_base(shape: Bottle, drawn: Design) -> Bool {
 }
 
 spec fn is_at_scale(shape: Bottle, drawn: Design, scale: Int) -> Bool {
-  base = drawn.bottle.cavity.points[0].height * scale / full_scale
+  base = drawn.bottle.cavity.points[0].height * scale / full_body_scale
   shape.cavity.points[0].height == max(base, drawn.min_wall)
     and has_scaled_widths(shape.outside, drawn.bottle.outside, scale)
 }
@@ -89,7 +89,7 @@ spec fn has_scaled_widths(outside: Outside, drawn: Outside, scale: Int) -> Bool 
   outside.outline.points.size == drawn.outline.points.size
     and every i, point in drawn.outline.points {
       outside.outline.points[i].half_width
-        == max(point.half_width * scale / full_scale, around_neck)
+        == max(point.half_width * scale / full_body_scale, around_neck)
     }
 }
 
@@ -134,7 +134,7 @@ fn body_scale(drawn: Design, derived: Design) -> Int {
 
   largest = largest_scale(drawn.bottle.outside)
   ratio = (F64(derived.label) / F64(drawn.label)).cbrt()
-  in_proportion = (ratio * F64(full_scale)).round().to_int() else panic("labels are limited")
+  in_proportion = (ratio * F64(full_body_scale)).round().to_int() else panic("labels are limited")
   least = min(in_proportion, largest)
 
   var enough = least
@@ -146,12 +146,12 @@ fn body_scale(drawn: Design, derived: Design) -> Int {
 }
 
 fn largest_scale(outside: Outside) -> Int {
-  claim result >= full_scale
+  claim result >= full_body_scale
   claim any point in outside.outline.points {
-    max(point.half_width, point.height) * result / full_scale >= max_length - 5
+    max(point.half_width, point.height) * result / full_body_scale >= max_length - 5
   }
 
-  max_length * full_scale / max(outside.widest(), outside.outline.top().height)
+  max_length * full_body_scale / max(outside.widest(), outside.outline.top().height)
 }
 
 fn has_room(drawn: Design, scale: Int, derived: Design) -> Bool {
@@ -169,13 +169,13 @@ fn scaled(drawn: Design, scale: Int) -> Bottle {
   }
 
   // A body that's no smaller than the design's takes its pump.
-  claim if scale >= full_scale { result.outside.height() >= drawn.bottle.outside.height() }
+  claim if scale >= full_body_scale { result.outside.height() >= drawn.bottle.outside.height() }
   claim is_scaled_up(result.outside.outline.points, drawn.bottle.outside.outline.points, scale)
   claim has_scaled_widths(result.outside, drawn.bottle.outside, scale)
-  claim result.base() == max(drawn.bottle.base() * scale / full_scale, 0)
+  claim result.base() == max(drawn.bottle.base() * scale / full_body_scale, 0)
 
   // Such a body also has no less room above its floor.
-  claim if scale >= full_scale and drawn.flaw() is none {
+  claim if scale >= full_body_scale and drawn.flaw() is none {
     result.outside.height() - result.base() >= drawn.bottle.outside.height() - drawn.bottle.base()
   }
 
@@ -194,8 +194,8 @@ fn scaled(drawn: Design, scale: Int) -> Bottle {
 
 spec fn is_scaled_up(points: [Point], drawn: [Point], scale: Int) -> Bool {
   points.size == drawn.size and every i in 0..points.size {
-    points[i].half_width >= drawn[i].half_width * scale / full_scale
-      and points[i].height >= drawn[i].height * scale / full_scale
+    points[i].half_width >= drawn[i].half_width * scale / full_body_scale
+      and points[i].height >= drawn[i].height * scale / full_body_scale
   }
 }
 
@@ -204,15 +204,15 @@ fn scaled_points(profile: Outline, scale: Int, narrowest: fn(Point) -> Int) -> L
   claim is_scaled_up(result, profile.points, scale)
   claim every i, point in result {
     point.half_width
-      == max(profile.points[i].half_width * scale / full_scale, narrowest(profile.points[i]))
+      == max(profile.points[i].half_width * scale / full_body_scale, narrowest(profile.points[i]))
   }
 
-  claim result[0].height == max(profile.points[0].height * scale / full_scale, 0)
+  claim result[0].height == max(profile.points[0].height * scale / full_body_scale, 0)
 
   var points = List<Point>(), lowest = 0
   for point in profile.points {
-    height = max(point.height * scale / full_scale, lowest)
-    half_width = max(point.half_width * scale / full_scale, narrowest(point))
+    height = max(point.height * scale / full_body_scale, lowest)
+    half_width = max(point.half_width * scale / full_body_scale, narrowest(point))
     points.push(Point { half_width, height })
     lowest = height + 1
   }

@@ -23,17 +23,17 @@ spec fn scaled_points(drawn: Bottle, scale: Int) -> [Point] {
 spec fn scaled_width(outside: Outside, point: Point, scale: Int) -> Int {
   claim 100 <= result <= max_length
 
-  scaled = max(point.half_width, min_bore_radius) * scale / full_scale
+  scaled = max(point.half_width, min_bore_radius) * scale / full_cavity_scale
   min(max(scaled, narrowest(outside, point)), max_length)
 }
 
-// A cavity is at most 0.08 mm inside what its plan asks for, and at most 0.02 mm outside.
+// A cavity has its plan's floor and ceiling, and stays near the half widths that it asks for.
 spec fn Sequence.follows(self, plan: Plan, cavity: [Point]) -> Bool {
   rises(cavity)
     and cavity[0].height == plan.floor
     and cavity[cavity.size - 1].height == plan.ceiling
     and every height in plan.floor..=plan.ceiling {
-      -8 <= width_at(cavity, height) - @wanted(plan.scale, height) <= 2
+      -most_lost <= width_at(cavity, height) - @wanted(plan.scale, height) <= tolerance
     }
 }
 
@@ -112,7 +112,7 @@ proof fn last_fills_body(cavities: Sequence, wall: MinWall, keeps_base: Bool, ca
   claim fills_body(cavities.drawn.outside, cavity, wall, keeps_base)
 
   prove every height in cavities.lowest..=cavities.highest {
-    width_at(cavity, height) + 8 >= cavities.room[height]
+    width_at(cavity, height) + most_lost >= cavities.room[height]
   } by {
     wanted_between(cavities, max_scale, max_length, max_length, height)
   }
