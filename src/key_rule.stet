@@ -2,6 +2,7 @@
 import ./app { Notice }
 import ./bottle { Bottle }
 import ./design { Design }
+import ./design_rule { space_of, with_headspace }
 import ./fit_rule { fills_body, is_bore_alone, is_smallest, is_snug }
 import ./gauge_rule { has_good_walls }
 import ./glass_rule { has_wall_all_round }
@@ -47,22 +48,17 @@ spec fn is_refitted(fitted: Design, drawn: Design) -> Bool {
 // A bottle with good walls, none of them shown under the minimum, is left no shorter of its volume
 // than it was.
 spec fn loses_nothing(fitted: Design, drawn: Design, thinnest: Wall) -> Bool {
-  needed = (drawn.label * (100 + drawn.headspace)).ceil_div(100)
+  needed = with_headspace(drawn.label, drawn)
   thinnest.is_under(drawn.min_wall)
     or not has_good_walls(drawn.bottle, drawn.min_wall)
     or space_of(fitted.bottle, drawn) >= min(space_of(drawn.bottle, drawn), needed)
-}
-
-// The capacity, less what the design's pump takes in this bottle if it's on.
-pub spec fn space_of(shape: Bottle, drawn: Design) -> Int {
-  shape.capacity() - if drawn.pump.is_on { drawn.pump.volume_in(shape) } else { 0 }
 }
 
 // The bottle holds the label's volume and the headspace with nothing wasted, or else a warning
 // begins with how far short or over it is.
 spec fn is_told_truly(fitted: Design, notice: Notice) -> Bool {
   shape = fitted.bottle
-  needed = (fitted.label * (100 + fitted.headspace)).ceil_div(100)
+  needed = with_headspace(fitted.label, fitted)
   missing = needed - space_of(shape, fitted)
   if missing > 0 {
     notice.is_warning
@@ -84,7 +80,7 @@ spec fn is_told_truly(fitted: Design, notice: Notice) -> Bool {
 // one. The notice says that it's left, or else is a warning that begins with how far short it is.
 spec fn is_rightly_left(drawn: Design, notice: Notice, thinnest: Wall) -> Bool {
   (outside, space) = (drawn.bottle.outside, space_of(drawn.bottle, drawn))
-  needed = (drawn.label * (100 + drawn.headspace)).ceil_div(100)
+  needed = with_headspace(drawn.label, drawn)
   not thinnest.is_under(drawn.min_wall)
     and (any largest: Outline {
       fills_body(outside, largest.points, drawn.min_wall, drawn.keeps_base)

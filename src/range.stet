@@ -3,19 +3,15 @@ import ./bottle { Bottle, Outside }
 import ./bottle_rule { is_sound }
 import ./design { Design, Label }
 import ./fit
-import ./fit_rule { fills_body, is_bore_alone, is_smallest, is_snug }
-import ./glass_rule { has_wall_all_round }
-import ./key_rule { space_of }
 import ./measure { Measurements }
 import ./outline { Outline, Point }
 import ./pump_rule { goes_in, suits }
+import ./range_rule { has_scaled_widths, is_at_scale, is_derived }
 import ./search
-import ./thickness_rule { has_no_thin_wall }
 import ./units { max_length }
-import ./wall_rule { depth_of, keeps_wall }
 
 // A scale of this much leaves the body as it is.
-const full_body_scale = 10_000
+pub const full_body_scale = 10_000
 
 // `is_oversized` is for a derived size whose smallest cavity holds more than it needs.
 pub data Member { design: Design, measured: Measurements, is_oversized: Bool = false }
@@ -45,56 +41,6 @@ pub fn members(drawn: Design) -> List<Member> {
   } else {
     derive(drawn, label)
   })
-}
-
-// A size differs from the design only in its label and its two outlines. It keeps the minimum wall,
-// and holds its label and headspace around the pump unless its cavity fills a body that's within
-// 0.05 mm of the limit. It holds no more than a fit has to.
-spec fn is_derived(member: Member, drawn: Design) -> Bool {
-  size = member.design
-  (shape, outside) = (size.bottle, size.bottle.outside)
-  needed = (size.label * (100 + drawn.headspace)).ceil_div(100)
-  space = space_of(shape, drawn)
-  size == Design { ..drawn, label: size.label, bottle: shape }
-    and outside == Outside { ..drawn.bottle.outside, outline: outside.outline }
-    and (if drawn.keeps_base { has_scaled_base(shape, drawn) })
-    and has_no_thin_wall(shape, drawn.min_wall)
-    and ((keeps_wall(outside, shape.cavity.points, drawn.min_wall)
-        and has_wall_all_round(shape, drawn.min_wall))
-      or (drawn.keeps_base and is_bore_alone(outside, shape.cavity.points, drawn.min_wall)))
-    and (space >= needed
-      or (is_at_limit(outside.outline.points)
-        and fills_body(outside, shape.cavity.points, drawn.min_wall, drawn.keeps_base)))
-    and if member.is_oversized {
-      space > needed
-        and is_smallest(outside, shape.cavity.points, drawn.min_wall, drawn.pump, drawn.keeps_base)
-    } else {
-      space <= needed or is_snug(shape, drawn.pump, needed)
-    }
-}
-
-// One scale gives the body's widths and the base, unless the neck or the minimum wall needs more.
-spec fn has_scaled_base(shape: Bottle, drawn: Design) -> Bool {
-  any scale: Int { is_at_scale(shape, drawn, scale) }
-}
-
-spec fn is_at_scale(shape: Bottle, drawn: Design, scale: Int) -> Bool {
-  base = drawn.bottle.cavity.points[0].height * scale / full_body_scale
-  shape.cavity.points[0].height == max(base, drawn.min_wall)
-    and has_scaled_widths(shape.outside, drawn.bottle.outside, scale)
-}
-
-spec fn has_scaled_widths(outside: Outside, drawn: Outside, scale: Int) -> Bool {
-  around_neck = (drawn.neck.radius * 100).ceil_div(depth_of(drawn))
-  outside.outline.points.size == drawn.outline.points.size
-    and every i, point in drawn.outline.points {
-      outside.outline.points[i].half_width
-        == max(point.half_width * scale / full_body_scale, around_neck)
-    }
-}
-
-spec fn is_at_limit(points: [Point]) -> Bool {
-  any point in points { max(point.half_width, point.height) >= max_length - 5 }
 }
 
 // Scales the body, and fits its cavity to this label.

@@ -1,10 +1,65 @@
 // What the range owes the designer, on the screen and on the sheet. Only claims use this.
+import ./bottle { Bottle, Outside }
 import ./design { Design }
-import ./fit_rule { is_snug }
-import ./key_rule { space_of }
-import ./range { Member }
+import ./design_rule { space_of, with_headspace }
+import ./fit_rule { fills_body, is_bore_alone, is_smallest, is_snug }
+import ./glass_rule { has_wall_all_round }
+import ./outline { Point }
+import ./range { Member, full_body_scale }
 import ./readout
-import ./units { shortfall_text }
+import ./thickness_rule { has_no_thin_wall }
+import ./units { max_length, shortfall_text }
+import ./wall_rule { depth_of, keeps_wall }
+
+// A size differs from the design only in its label and its two outlines. It keeps the minimum wall,
+// and holds its label and headspace around the pump unless its cavity fills a body that's within
+// 0.05 mm of the limit. It holds no more than a fit has to.
+pub spec fn is_derived(member: Member, drawn: Design) -> Bool {
+  size = member.design
+  (shape, outside) = (size.bottle, size.bottle.outside)
+  needed = with_headspace(size.label, drawn)
+  space = space_of(shape, drawn)
+  size == Design { ..drawn, label: size.label, bottle: shape }
+    and outside == Outside { ..drawn.bottle.outside, outline: outside.outline }
+    and (if drawn.keeps_base { has_scaled_base(shape, drawn) })
+    and has_no_thin_wall(shape, drawn.min_wall)
+    and ((keeps_wall(outside, shape.cavity.points, drawn.min_wall)
+        and has_wall_all_round(shape, drawn.min_wall))
+      or (drawn.keeps_base and is_bore_alone(outside, shape.cavity.points, drawn.min_wall)))
+    and (space >= needed
+      or (is_at_limit(outside.outline.points)
+        and fills_body(outside, shape.cavity.points, drawn.min_wall, drawn.keeps_base)))
+    and if member.is_oversized {
+      space > needed
+        and is_smallest(outside, shape.cavity.points, drawn.min_wall, drawn.pump, drawn.keeps_base)
+    } else {
+      space <= needed or is_snug(shape, drawn.pump, needed)
+    }
+}
+
+// One scale gives the body's widths and the base, unless the neck or the minimum wall needs more.
+spec fn has_scaled_base(shape: Bottle, drawn: Design) -> Bool {
+  any scale: Int { is_at_scale(shape, drawn, scale) }
+}
+
+pub spec fn is_at_scale(shape: Bottle, drawn: Design, scale: Int) -> Bool {
+  base = drawn.bottle.cavity.points[0].height * scale / full_body_scale
+  shape.cavity.points[0].height == max(base, drawn.min_wall)
+    and has_scaled_widths(shape.outside, drawn.bottle.outside, scale)
+}
+
+pub spec fn has_scaled_widths(outside: Outside, drawn: Outside, scale: Int) -> Bool {
+  around_neck = (drawn.neck.radius * 100).ceil_div(depth_of(drawn))
+  outside.outline.points.size == drawn.outline.points.size
+    and every i, point in drawn.outline.points {
+      outside.outline.points[i].half_width
+        == max(point.half_width * scale / full_body_scale, around_neck)
+    }
+}
+
+spec fn is_at_limit(points: [Point]) -> Bool {
+  any point in points { max(point.half_width, point.height) >= max_length - 5 }
+}
 
 // A size that's short says first by how much. A derived one that holds more than it needs is either
 // snug, or says first how far over it is.
@@ -18,7 +73,7 @@ pub proof fn every_size_is_told_truly(drawn: Design, member: Member) {
 }
 
 spec fn is_cautioned_truly(size: Design, cautions: [Text], drawn: Design) -> Bool {
-  needed = (size.label * (100 + drawn.headspace)).ceil_div(100)
+  needed = with_headspace(size.label, drawn)
   missing = needed - space_of(size.bottle, drawn)
   if missing > 0 {
     begins_with(cautions, "It's {shortfall_text(missing)} ml short of ")
