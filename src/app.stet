@@ -145,13 +145,7 @@ pub fn App.fit_cavity(edit self) {
     and is_answered(@design, notice, old @design, old @measured.thinnest)
 
   var fitted = @design
-  outcome = fit.fit(
-    edit fitted.bottle,
-    fitted.min_wall,
-    fitted.needed_space(),
-    fitted.pump,
-    fitted.keeps_base,
-  )
+  outcome = fit.fit(edit fitted.bottle, fitted.needed_space(), fitted.constraints())
 
   // A cavity that's drawn by hand can hold more than a fit's largest, as by using the neck's root.
   had = @design.pump.space_in(@design.bottle)

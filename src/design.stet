@@ -36,6 +36,9 @@ pub data Design {
 
 pub Design is Json { is_saved = true }
 
+// What a fit has to respect, whatever volume it's asked for.
+pub data Constraints { wall: MinWall, pump: Pump, keeps_base: Bool }
+
 pub table Flaw       | message: Str {
   out_of_range       | "A point has to be 0 to 500 mm from the table and from the axis."
   out_of_order       | "Each point has to be higher than the one before it."
@@ -78,6 +81,10 @@ pub fn Design.labels(self) -> List<Label> {
   labels.sort()
   labels.dedup()
   labels
+}
+
+pub fn Design.constraints(self) -> Constraints {
+  Constraints { wall: @min_wall, pump: @pump, keeps_base: @keeps_base }
 }
 
 // The label's volume and the headspace.

@@ -14,7 +14,7 @@ part proofs/fit
 import ./bottle { Bottle, Outside }
 import ./bottle_rule { exact_edge, is_clearly_enclosed, is_open, is_sound }
 import ./clearance { most_excess, most_pulled_in }
-import ./design { MinWall, min_bore_radius, outside_flaw }
+import ./design { Constraints, MinWall, min_bore_radius, outside_flaw }
 import ./fit_rule { fills_body, is_barely_larger, is_bore_alone, is_smallest, is_snug }
 import ./gauge_rule { squared_reach }
 import ./glass_rule { has_wall_all_round, square }
@@ -62,13 +62,10 @@ type Sequence {
 
 // Gives the bottle a cavity with which it holds `volume` around the pump, or as near to that as it
 // can. The old cavity is only a guide, and may be anywhere unless its base is to be kept.
-pub fn fit(
-  edit shape: Bottle,
-  wall: MinWall,
-  volume: Volume,
-  pump: Pump = Pump {},
-  keeps_base: Bool = false,
-) -> Outcome {
+pub fn fit(edit shape: Bottle, volume: Volume, constraints: Constraints) -> Outcome {
+  spec wall = constraints.wall
+  spec pump = constraints.pump
+  spec keeps_base = constraints.keeps_base
   require 0 <= volume <= 1 << 60
   proved require is_sound(shape.outside, wall), suits(pump, shape.outside, wall)
   proved require if keeps_base { can_keep_base(shape, pump) }
@@ -91,28 +88,24 @@ pub fn fit(
   }
 
   claim if result is :short(_) {
-    pump.space_in(shape) == largest_space(old shape, wall, pump, keeps_base)
+    pump.space_in(shape) == largest_space(old shape, constraints)
   }
 
   // A shortfall is real, and so is an excess.
-  claim if result is :short(_) {
-    fills_body(shape.outside, shape.cavity.points, wall, keeps_base)
-  }
+  claim if result is :short(_) { fills_body(shape.outside, shape.cavity.points, constraints) }
 
-  claim if result is :oversized(_) {
-    is_smallest(shape.outside, shape.cavity.points, wall, pump, keeps_base)
-  }
+  claim if result is :oversized(_) { is_smallest(shape.outside, shape.cavity.points, constraints) }
 
   // A bottle holds more than was asked only if one that's barely smaller would hold too little.
   claim if result is :fitted and pump.space_in(shape) > volume { is_snug(shape, pump, volume) }
 
-  if keeps_base and has_base_in_top_wall(shape, wall) {
+  if constraints.keeps_base and has_base_in_top_wall(shape, constraints.wall) {
     shape = bore_alone(shape)
     proof bore_alone_is_sound(shape, wall)
-    return outcome_of(pump.space_in(shape), volume, is_least: true)
+    return outcome_of(constraints.pump.space_in(shape), volume, is_least: true)
   }
 
-  cavities = Sequence.of(shape, wall, pump, keeps_base)
+  cavities = Sequence.of(shape, constraints)
   position = search.first(0, cavities.last(), tried => cavities.shortfall_at(tried, volume) is none)
 
   shape.cavity = cavities.at(position)
@@ -125,12 +118,10 @@ pub fn fit(
     wall_encloses(shape.outside, shape.cavity.points, wall)
     stays_open(cavities, cavities.plan(position), shape.cavity.points)
     pump_goes_in(cavities, cavities.plan(position), wall, shape)
-    if position == cavities.last() {
-      last_fills_body(cavities, wall, keeps_base, shape.cavity.points)
-    }
+    if position == cavities.last() { last_fills_body(cavities, constraints, shape.cavity.points) }
 
     if position == 0 {
-      first_is_smallest(cavities, wall, keeps_base, shape.cavity.points)
+      first_is_smallest(cavities, constraints, shape.cavity.points)
     }
 
     if position > 0 {
@@ -139,7 +130,7 @@ pub fn fit(
     }
   }
 
-  outcome_of(pump.space_in(shape), volume, is_least: position == 0)
+  outcome_of(constraints.pump.space_in(shape), volume, is_least: position == 0)
 }
 
 // `is_least` is whether a fit has no smaller cavity to give.
@@ -174,29 +165,34 @@ fn bore_alone(take shape: Bottle) -> Bottle {
 }
 
 // The most that a fit can make this bottle hold around the pump.
-pub fn largest_space(shape: Bottle, wall: MinWall, pump: Pump, keeps_base: Bool) -> Volume {
-  require outside_flaw(shape.outside, wall) is none, pump.allows_floor(shape.outside, wall)
-  require not keeps_base or can_keep_base(shape, pump)
+pub fn largest_space(shape: Bottle, constraints: Constraints) -> Volume {
+  require outside_flaw(shape.outside, constraints.wall) is none
+  require constraints.pump.allows_floor(shape.outside, constraints.wall)
+  require not constraints.keeps_base or can_keep_base(shape, constraints.pump)
   claim never panics
   claim terminates
   claim result
-    == if keeps_base and has_base_in_top_wall(shape, wall) {
-      pump.space_in(bore_alone(shape))
+    == if constraints.keeps_base and has_base_in_top_wall(shape, constraints.wall) {
+      constraints.pump.space_in(bore_alone(shape))
     } else {
-      Sequence.of(shape, wall, pump, keeps_base)
-        .space_at(Sequence.of(shape, wall, pump, keeps_base).last())
+      Sequence.of(shape, constraints).space_at(Sequence.of(shape, constraints).last())
     }
 
-  if keeps_base and has_base_in_top_wall(shape, wall) { return pump.space_in(bore_alone(shape)) }
-  cavities = Sequence.of(shape, wall, pump, keeps_base)
+  if constraints.keeps_base and has_base_in_top_wall(shape, constraints.wall) {
+    return constraints.pump.space_in(bore_alone(shape))
+  }
+
+  cavities = Sequence.of(shape, constraints)
   cavities.space_at(cavities.last())
 }
 
-fn Sequence.of(drawn: Bottle, wall: MinWall, pump: Pump, keeps_base: Bool) -> Sequence {
-  require outside_flaw(drawn.outside, wall) is none, pump.allows_floor(drawn.outside, wall)
+fn Sequence.of(drawn: Bottle, constraints: Constraints) -> Sequence {
+  require outside_flaw(drawn.outside, constraints.wall) is none
+  require constraints.pump.allows_floor(drawn.outside, constraints.wall)
   claim never panics
   claim terminates
 
+  Constraints { wall, pump, keeps_base } = constraints
   highest = drawn.outside.outline.top().height - wall
   allowed = if pump.is_on {
     min(pump.highest_floor(drawn.outside), highest - 1)

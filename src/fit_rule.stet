@@ -1,6 +1,7 @@
 // What it means for a fit to waste nothing. Only claims use this, and it knows nothing of how a fit
 // finds its cavity. Lengths are in hundredths of a millimetre.
 import ./bottle { Bottle, Outside }
+import ./design { Constraints }
 import ./gauge_rule { squared_reach }
 import ./glass_rule { square }
 import ./lines { width_at }
@@ -11,7 +12,8 @@ import ./wall_rule { depth_of, is_clear }
 
 // The cavity is as tall as the minimum wall and a kept base allow, and at no height could it reach
 // over 0.08 mm further out.
-pub spec fn fills_body(outside: Outside, cavity: [Point], wall: Int, keeps_base: Bool) -> Bool {
+pub spec fn fills_body(outside: Outside, cavity: [Point], constraints: Constraints) -> Bool {
+  (wall, keeps_base) = (constraints.wall, constraints.keeps_base)
   if keeps_base and is_bore_alone(outside, cavity, wall) { return true }
   outer = outside.outline.points
   cavity.size >= 2
@@ -61,14 +63,9 @@ pub spec fn is_barely_larger(cavity: [Point], other: [Point]) -> Bool {
 // The cavity reaches at most 0.03 mm further out than it takes to hold the bore, and its floor can
 // go no higher. Either it's kept, or it's just 1 mm below the pump, or else the cavity is 0.01 mm
 // tall and just one minimum wall below the top, so that the bore is as short as a fit can make it.
-pub spec fn is_smallest(
-  outside: Outside,
-  cavity: [Point],
-  wall: Int,
-  pump: Pump,
-  keeps_base: Bool,
-) -> Bool {
+pub spec fn is_smallest(outside: Outside, cavity: [Point], constraints: Constraints) -> Bool {
   if cavity.size < 2 { return false }
+  Constraints { wall, pump, keeps_base } = constraints
   outer = outside.outline.points
   (floor, ceiling) = (cavity[0].height, cavity[cavity.size - 1].height)
   (keeps_base

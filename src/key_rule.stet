@@ -2,7 +2,7 @@
 import ./app { Notice }
 import ./bottle { Bottle }
 import ./design { Design }
-import ./design_rule { space_of, with_headspace }
+import ./design_rule { constraints_of, space_of, with_headspace }
 import ./fit_rule { fills_body, is_bore_alone, is_smallest, is_snug }
 import ./gauge_rule { has_good_walls }
 import ./glass_rule { has_wall_all_round }
@@ -63,13 +63,11 @@ spec fn is_told_truly(fitted: Design, notice: Notice) -> Bool {
   if missing > 0 {
     notice.is_warning
       and notice.text.starts_with("{shortfall_text(missing)} ml short of ")
-      and fills_body(shape.outside, shape.cavity.points, fitted.min_wall, fitted.keeps_base)
+      and fills_body(shape.outside, shape.cavity.points, constraints_of(fitted))
   } else if notice.is_warning {
     missing < 0
       and notice.text.starts_with("{shortfall_text(-missing)} ml over ")
-      and is_smallest(
-        shape.outside, shape.cavity.points, fitted.min_wall, fitted.pump, fitted.keeps_base,
-      )
+      and is_smallest(shape.outside, shape.cavity.points, constraints_of(fitted))
   } else {
     notice.text.starts_with("The cavity is fitted")
       and (missing == 0 or is_snug(shape, fitted.pump, needed))
@@ -83,7 +81,7 @@ spec fn is_rightly_left(drawn: Design, notice: Notice, thinnest: Wall) -> Bool {
   needed = with_headspace(drawn.label, drawn)
   not thinnest.is_under(drawn.min_wall)
     and (any largest: Outline {
-      fills_body(outside, largest.points, drawn.min_wall, drawn.keeps_base)
+      fills_body(outside, largest.points, constraints_of(drawn))
         and (if drawn.keeps_base {
           largest.points[0].height == drawn.bottle.cavity.points[0].height
         })

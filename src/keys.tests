@@ -1,9 +1,9 @@
 import extra/term_ui as ui
 import ./extremes { Extreme, Sprayer }
-import ./fit
 import ./measure
 import ./model
 import ./range
+import ./samples
 import ./screens { delete, page_down, page_up, play, screen_after }
 
 test "Page Up, ] and Page Down select a point, Delete removes it, and one u brings it back" {
@@ -81,7 +81,6 @@ test "no keys make an impossible bottle or a stale figure with any pump on" (
   bursts: FewBursts,
 ) {
   set_time_limit(120s)
-  var drawn = sprayer.put_in(Design.starter())
-  _ = fit.fit(edit drawn.bottle, drawn.min_wall, drawn.needed_space(), drawn.pump)
+  drawn = samples.fitted(sprayer.put_in(Design.starter()))
   expect_sound_keys(drawn, bursts, (80, 24))
 }

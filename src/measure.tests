@@ -1,10 +1,9 @@
 import ./bottle { Neck, Outside, Section }
 import ./cap { Cap }
 import ./extremes { Extreme, Sprayer, each_limit }
-import ./fit
 import ./model { Lean }
 import ./pump { Pump }
-import ./samples { Sketch, bottle_of, design_of, exactly, is_near, straight }
+import ./samples { Sketch, bottle_of, design_of, exactly, fitted, is_near, straight }
 import ./units { ml }
 
 fn fill_line(bottle: Bottle, label: Volume, pump: Pump = Pump {}) -> FillLine {
@@ -116,8 +115,7 @@ test "a part-filled bottle of each cross section agrees with the model" {
 
 test "any fitted bottle agrees with the model" (sketch: Sketch) {
   set_time_limit(120s)
-  var drawn = sketch.design()
-  _ = fit.fit(edit drawn.bottle, drawn.min_wall, drawn.needed_capacity())
+  drawn = fitted(sketch.design())
   expect_true_measurements(drawn)
 }
 
@@ -127,8 +125,7 @@ test "a bottle that's fitted around any pump agrees with the model" (
   cap: Cap,
 ) {
   set_time_limit(120s)
-  var drawn = sprayer.put_in(Design { ..sketch.design(), cap })
-  _ = fit.fit(edit drawn.bottle, drawn.min_wall, drawn.needed_space(), drawn.pump)
+  drawn = fitted(sprayer.put_in(Design { ..sketch.design(), cap }))
   expect_true_measurements(drawn)
 }
 

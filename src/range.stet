@@ -52,13 +52,7 @@ fn derive(drawn: Design, label: Label) -> Member {
   var derived = Design { ..drawn, label }
   scale = body_scale(drawn, derived)
   derived.bottle = scaled(drawn, scale)
-  outcome = fit.fit(
-    edit derived.bottle,
-    derived.min_wall,
-    derived.needed_space(),
-    derived.pump,
-    derived.keeps_base,
-  )
+  outcome = fit.fit(edit derived.bottle, derived.needed_space(), derived.constraints())
   prove if drawn.keeps_base { is_at_scale(derived.bottle, drawn, scale) }
   Member {
     design: derived,
@@ -101,10 +95,10 @@ fn largest_scale(outside: Outside) -> Int {
 }
 
 fn has_room(drawn: Design, scale: Int, derived: Design) -> Bool {
-  (shape, pump, wall) = (scaled(drawn, scale), drawn.pump, drawn.min_wall)
-  pump.allows_floor(shape.outside, wall)
+  (shape, pump) = (scaled(drawn, scale), drawn.pump)
+  pump.allows_floor(shape.outside, drawn.min_wall)
     and (not drawn.keeps_base or fit.can_keep_base(shape, pump))
-    and fit.largest_space(shape, wall, pump, drawn.keeps_base) >= derived.needed_space()
+    and fit.largest_space(shape, drawn.constraints()) >= derived.needed_space()
 }
 
 // The body stays wide enough for the neck, and tall enough for its walls.

@@ -1,6 +1,8 @@
 import ./extremes { Extreme, Sprayer }
 import ./model
-import ./samples { Sketch, bottle_of, design_of, exactly, kept, pumped, straight, thick_square }
+import ./samples {
+  Sketch, bottle_of, design_of, exactly, fitted, kept, pumped, straight, thick_square,
+}
 import ./units { ml }
 import ./wall
 
@@ -45,8 +47,7 @@ fn has_its_headspace(member: Member) -> Bool {
 }
 
 test "each size has the same pump, its own tube, and its headspace around them" {
-  var drawn = pumped(Design.starter())
-  _ = fit.fit(edit drawn.bottle, drawn.min_wall, drawn.needed_space(), drawn.pump)
+  drawn = fitted(pumped(Design.starter()))
   sizes = members(drawn)
   expect sizes.map(member => tube_of(member.design)) == [2447, 3317, 4100, 5400, 7037]
   expect sizes.all(member => member.design.pump == drawn.pump and has_its_headspace(member))
@@ -129,8 +130,7 @@ test "any size has the same neck and no flaw, and holds its volume unless it's a
   sketch: Sketch,
   label: Label,
 ) {
-  var drawn = sketch.design()
-  _ = fit.fit(edit drawn.bottle, drawn.min_wall, drawn.needed_capacity())
+  drawn = fitted(sketch.design())
   expect_a_sound_size(drawn, label)
 }
 
@@ -148,8 +148,7 @@ test "any pump that goes into a design goes into each size" (
   label: Label,
 ) {
   set_time_limit(120s)
-  var drawn = sprayer.put_in(extreme.design())
-  _ = fit.fit(edit drawn.bottle, drawn.min_wall, drawn.needed_space(), drawn.pump)
+  drawn = fitted(sprayer.put_in(extreme.design()))
   expect_a_sound_size(drawn, label)
 }
 

@@ -1,7 +1,7 @@
 // What the range owes the designer, on the screen and on the sheet. Only claims use this.
 import ./bottle { Bottle, Outside }
 import ./design { Design }
-import ./design_rule { space_of, with_headspace }
+import ./design_rule { constraints_of, space_of, with_headspace }
 import ./fit_rule { fills_body, is_bore_alone, is_smallest, is_snug }
 import ./glass_rule { has_wall_all_round }
 import ./outline { Point }
@@ -28,10 +28,9 @@ pub spec fn is_derived(member: Member, drawn: Design) -> Bool {
       or (drawn.keeps_base and is_bore_alone(outside, shape.cavity.points, drawn.min_wall)))
     and (space >= needed
       or (is_at_limit(outside.outline.points)
-        and fills_body(outside, shape.cavity.points, drawn.min_wall, drawn.keeps_base)))
+        and fills_body(outside, shape.cavity.points, constraints_of(drawn))))
     and if member.is_oversized {
-      space > needed
-        and is_smallest(outside, shape.cavity.points, drawn.min_wall, drawn.pump, drawn.keeps_base)
+      space > needed and is_smallest(outside, shape.cavity.points, constraints_of(drawn))
     } else {
       space <= needed or is_snug(shape, drawn.pump, needed)
     }

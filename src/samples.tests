@@ -1,6 +1,7 @@
 // Bottles and comparisons that the tests share.
 import ./bottle { Bottle, DepthPercent, Neck, Outside, Section }
 import ./design { Design, Headspace }
+import ./fit
 import ./outline { Outline, Point }
 
 pub fn is_near(actual: F64, expected: F64, tolerance: F64 = 0.001) -> Bool {
@@ -84,6 +85,12 @@ pub fn pumped(take drawn: Design, length: Int = 2000) -> Design {
 
 // The same design with Keep base on.
 pub fn kept(drawn: Design) -> Design { Design { ..drawn, keeps_base: true } }
+
+// The same design with its cavity fitted, or as near to that as it can be.
+pub fn fitted(take drawn: Design) -> Design {
+  _ = fit.fit(edit drawn.bottle, drawn.needed_space(), drawn.constraints())
+  drawn
+}
 
 // Parts from which a test builds a design. The lengths are in hundredths of a millimetre, and are
 // kept to a hand's size so that many designs can be tried.

@@ -97,9 +97,11 @@ proof fn room_keeps_wall(cavities: Sequence, wall: MinWall, cavity: [Point]) {
   claim keeps_wall(cavities.drawn.outside, cavity, wall)
 }
 
-proof fn last_fills_body(cavities: Sequence, wall: MinWall, keeps_base: Bool, cavity: [Point]) {
+proof fn last_fills_body(cavities: Sequence, constraints: Constraints, cavity: [Point]) {
+  spec wall = constraints.wall
+
   require cavities.follows(cavities.plan(cavities.last()), cavity)
-  require keeps_base or cavities.lowest == wall,
+  require constraints.keeps_base or cavities.lowest == wall,
     cavities.highest == cavities.drawn.outside.outline.top().height - wall
   require every height, widest in cavities.room {
     widest <= max_length and every half_width: Int {
@@ -109,7 +111,7 @@ proof fn last_fills_body(cavities: Sequence, wall: MinWall, keeps_base: Bool, ca
     }
   }
 
-  claim fills_body(cavities.drawn.outside, cavity, wall, keeps_base)
+  claim fills_body(cavities.drawn.outside, cavity, constraints)
 
   prove every height in cavities.lowest..=cavities.highest {
     width_at(cavity, height) + most_lost >= cavities.room[height]
@@ -118,15 +120,18 @@ proof fn last_fills_body(cavities: Sequence, wall: MinWall, keeps_base: Bool, ca
   }
 }
 
-proof fn first_is_smallest(cavities: Sequence, wall: MinWall, keeps_base: Bool, cavity: [Point]) {
-  require cavities.follows(cavities.plan(0), cavity)
+proof fn first_is_smallest(cavities: Sequence, constraints: Constraints, cavity: [Point]) {
+  spec wall = constraints.wall
+
+  require cavities.follows(cavities.plan(0), cavity), cavities.pump == constraints.pump
   require cavities.highest == cavities.drawn.outside.outline.top().height - wall
   require suits(cavities.pump, cavities.drawn.outside, wall)
-  require keeps_base
+  require constraints.keeps_base
     or cavities.highest_floor == cavities.highest - 1
     or (cavities.pump.is_on
       and cavities.highest_floor == end_of(cavities.pump, cavities.drawn.outside) - 100)
-  claim is_smallest(cavities.drawn.outside, cavity, wall, cavities.pump, keeps_base)
+
+  claim is_smallest(cavities.drawn.outside, cavity, constraints)
 
   outside = cavities.drawn.outside
   around = max(outside.half_width_around(outside.neck.bore_radius), 100)
