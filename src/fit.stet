@@ -9,15 +9,18 @@
 // that the pump allows, and each cavity is widened wherever it would touch a rod.
 //
 // If the base is kept, they all have the same floor, so the sequence only widens and then grows up.
+// A floor that's too high for any of them gets the bore alone, in place of the sequence.
 part proofs/fit
 
 import ./bottle { Bottle, Outside }
 import ./bottle_rule { exact_edge, is_clearly_enclosed, is_open, is_sound }
 import ./clearance { most_excess, most_pulled_in }
 import ./design { Constraints, MinWall, min_bore_radius, outside_flaw }
-import ./fit_rule { fills_body, is_barely_larger, is_bore_alone, is_smallest, is_snug }
+import ./fit_rule {
+  fills_body, has_fitted_walls, is_barely_larger, is_bore_alone, is_largest, is_smallest, is_snug,
+}
 import ./gauge_rule { squared_reach }
-import ./glass_rule { has_wall_all_round, square }
+import ./glass_rule { square }
 import ./lines { have_same_heights, rises, width_at }
 import ./outline { Outline, Point, half_width_between }
 import ./pump { Pump }
@@ -60,6 +63,9 @@ type Sequence {
   claim @floor <= @highest_floor < @highest
   claim every widest in @room { min_bore_radius <= widest <= max_length }
 
+// What a fit has to choose from.
+type Candidates = sequence(Sequence) | only(Bottle)
+
 // Gives the bottle a cavity with which it holds `volume` around the pump, or as near to that as it
 // can. The old cavity is only a guide, and may be anywhere unless its base is to be kept.
 pub fn fit(edit shape: Bottle, volume: Volume, constraints: Constraints) -> Outcome {
@@ -74,8 +80,7 @@ pub fn fit(edit shape: Bottle, volume: Volume, constraints: Constraints) -> Outc
   claim shape.outside == old shape.outside
   claim if keeps_base { shape.base() == max(old shape.base(), wall) }
   claim has_no_thin_wall(shape, wall)
-  claim (keeps_wall(shape.outside, shape.cavity.points, wall) and has_wall_all_round(shape, wall))
-    or (keeps_base and is_bore_alone(shape.outside, shape.cavity.points, wall))
+  claim has_fitted_walls(shape.outside, shape.cavity.points, constraints)
 
   // The cavity is neither pinched shut nor through the glass, so the design has no flaw.
   claim is_open(shape.cavity.points)
@@ -92,20 +97,22 @@ pub fn fit(edit shape: Bottle, volume: Volume, constraints: Constraints) -> Outc
   }
 
   // A shortfall is real, and so is an excess.
-  claim if result is :short(_) { fills_body(shape.outside, shape.cavity.points, constraints) }
+  claim if result is :short(_) { is_largest(shape.outside, shape.cavity.points, constraints) }
 
   claim if result is :oversized(_) { is_smallest(shape.outside, shape.cavity.points, constraints) }
 
   // A bottle holds more than was asked only if one that's barely smaller would hold too little.
   claim if result is :fitted and pump.space_in(shape) > volume { is_snug(shape, pump, volume) }
 
-  if constraints.keeps_base and has_base_in_top_wall(shape, constraints.wall) {
-    shape = bore_alone(shape)
-    proof bore_alone_is_sound(shape, wall)
-    return outcome_of(constraints.pump.space_in(shape), volume, is_least: true)
+  cavities = match Candidates.of(shape, constraints) {
+    :sequence(cavities) => cavities
+    :only(bore) => {
+      shape = bore
+      proof bore_alone_is_sound(shape, constraints)
+      return outcome_of(constraints.pump.space_in(shape), volume, is_least: true)
+    }
   }
 
-  cavities = Sequence.of(shape, constraints)
   position = search.first(0, cavities.last(), tried => cavities.shortfall_at(tried, volume) is none)
 
   shape.cavity = cavities.at(position)
@@ -145,9 +152,25 @@ pub fn can_keep_base(shape: Bottle, pump: Pump) -> Bool {
     and shape.base() + 1 < shape.outside.outline.top().height
 }
 
-// Every cavity of the sequence stays a minimum wall below the top, so none has a floor this high.
-fn has_base_in_top_wall(shape: Bottle, wall: MinWall) -> Bool {
-  shape.base() >= shape.outside.outline.top().height - wall
+// The most that a fit can make this bottle hold around the pump.
+pub fn largest_space(shape: Bottle, constraints: Constraints) -> Volume {
+  require outside_flaw(shape.outside, constraints.wall) is none
+  require constraints.pump.allows_floor(shape.outside, constraints.wall)
+  require not constraints.keeps_base or can_keep_base(shape, constraints.pump)
+  claim never panics
+  claim terminates
+
+  match Candidates.of(shape, constraints) {
+    :sequence(cavities) => cavities.space_at(cavities.last())
+    :only(bore) => constraints.pump.space_in(bore)
+  }
+}
+
+fn Candidates.of(drawn: Bottle, constraints: Constraints) -> Candidates {
+  // Every cavity of the sequence stays a minimum wall below the top, so none has a floor this high.
+  is_in_top_wall = drawn.base() >= drawn.outside.outline.top().height - constraints.wall
+  if constraints.keeps_base and is_in_top_wall { return :only(bore_alone(drawn)) }
+  :sequence(Sequence.of(drawn, constraints))
 }
 
 // The bore has the minimum wall at any height, so it can end on any floor. The cavity lies within
@@ -162,28 +185,6 @@ fn bore_alone(take shape: Bottle) -> Bottle {
   shape.cavity =
     Outline.through([floor, Point { ..floor, height: floor.height + 1 }]) else panic("it rises")
   shape
-}
-
-// The most that a fit can make this bottle hold around the pump.
-pub fn largest_space(shape: Bottle, constraints: Constraints) -> Volume {
-  require outside_flaw(shape.outside, constraints.wall) is none
-  require constraints.pump.allows_floor(shape.outside, constraints.wall)
-  require not constraints.keeps_base or can_keep_base(shape, constraints.pump)
-  claim never panics
-  claim terminates
-  claim result
-    == if constraints.keeps_base and has_base_in_top_wall(shape, constraints.wall) {
-      constraints.pump.space_in(bore_alone(shape))
-    } else {
-      Sequence.of(shape, constraints).space_at(Sequence.of(shape, constraints).last())
-    }
-
-  if constraints.keeps_base and has_base_in_top_wall(shape, constraints.wall) {
-    return constraints.pump.space_in(bore_alone(shape))
-  }
-
-  cavities = Sequence.of(shape, constraints)
-  cavities.space_at(cavities.last())
 }
 
 fn Sequence.of(drawn: Bottle, constraints: Constraints) -> Sequence {

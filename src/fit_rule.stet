@@ -1,5 +1,5 @@
-// What it means for a fit to waste nothing. Only claims use this, and it knows nothing of how a fit
-// finds its cavity. Lengths are in hundredths of a millimetre.
+// What it means for a fit to keep its walls and waste nothing. Only claims use this, and it knows
+// nothing of how a fit finds its cavity. Lengths are in hundredths of a millimetre.
 import ./bottle { Bottle, Outside }
 import ./design { Constraints }
 import ./gauge_rule { squared_reach }
@@ -8,16 +8,25 @@ import ./lines { width_at }
 import ./outline { Outline, Point }
 import ./pump { Pump }
 import ./pump_rule { end_of }
-import ./wall_rule { depth_of, is_clear }
+import ./wall_rule { depth_of, is_clear, keeps_wall }
+
+// A fit has more to spare than the minimum wall asks for, unless it has nothing to hollow.
+// `wall_goes_all_round` proves what that comes to in three dimensions.
+pub spec fn has_fitted_walls(outside: Outside, cavity: [Point], constraints: Constraints) -> Bool {
+  keeps_wall(outside, cavity, constraints.wall) or is_bore_alone(outside, cavity, constraints)
+}
+
+// A fit has no larger cavity to give.
+pub spec fn is_largest(outside: Outside, cavity: [Point], constraints: Constraints) -> Bool {
+  fills_body(outside, cavity, constraints) or is_bore_alone(outside, cavity, constraints)
+}
 
 // The cavity is as tall as the minimum wall and a kept base allow, and at no height could it reach
 // over 0.08 mm further out.
 pub spec fn fills_body(outside: Outside, cavity: [Point], constraints: Constraints) -> Bool {
-  (wall, keeps_base) = (constraints.wall, constraints.keeps_base)
-  if keeps_base and is_bore_alone(outside, cavity, wall) { return true }
-  outer = outside.outline.points
+  (outer, wall) = (outside.outline.points, constraints.wall)
   cavity.size >= 2
-    and (keeps_base or cavity[0].height == wall)
+    and (constraints.keeps_base or cavity[0].height == wall)
     and cavity[cavity.size - 1].height == outer[outer.size - 1].height - wall
     and every height in cavity[0].height..=cavity[cavity.size - 1].height {
       every half_width: Int {
@@ -28,12 +37,13 @@ pub spec fn fills_body(outside: Outside, cavity: [Point], constraints: Constrain
     }
 }
 
-// The floor is within one minimum wall of the top, where a fit hollows nothing. The cavity is
-// 0.01 mm tall, and within the bore's circle.
-pub spec fn is_bore_alone(outside: Outside, cavity: [Point], wall: Int) -> Bool {
+// The floor is kept, and is within one minimum wall of the top, where a fit hollows nothing. The
+// cavity is 0.01 mm tall, and within the bore's circle.
+pub spec fn is_bore_alone(outside: Outside, cavity: [Point], constraints: Constraints) -> Bool {
   outer = outside.outline.points
-  cavity.size == 2
-    and cavity[0].height >= outer[outer.size - 1].height - wall
+  constraints.keeps_base
+    and cavity.size == 2
+    and cavity[0].height >= outer[outer.size - 1].height - constraints.wall
     and cavity[1].half_width == cavity[0].half_width
     and cavity[1].height == cavity[0].height + 1
     and squared_reach(outside, cavity[0].half_width) <= square(outside.neck.bore_radius)

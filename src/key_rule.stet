@@ -3,9 +3,8 @@ import ./app { Notice }
 import ./bottle { Bottle }
 import ./design { Design }
 import ./design_rule { constraints_of, space_of, with_headspace }
-import ./fit_rule { fills_body, is_bore_alone, is_smallest, is_snug }
+import ./fit_rule { has_fitted_walls, is_largest, is_smallest, is_snug }
 import ./gauge_rule { has_good_walls }
-import ./glass_rule { has_wall_all_round }
 import ./outline { Outline }
 import ./thickness_rule { has_no_thin_wall }
 import ./units { length_text, shortfall_text }
@@ -40,9 +39,7 @@ spec fn is_base_kept(after: Design, notice: Notice, drawn: Design) -> Bool {
 // Nothing but the cavity has changed, and it keeps the design's own minimum wall.
 spec fn is_refitted(fitted: Design, drawn: Design) -> Bool {
   fitted == Design { ..drawn, bottle: Bottle { ..drawn.bottle, cavity: fitted.bottle.cavity } }
-    and (has_wall_all_round(fitted.bottle, drawn.min_wall)
-      or (drawn.keeps_base
-        and is_bore_alone(fitted.bottle.outside, fitted.bottle.cavity.points, drawn.min_wall)))
+    and has_fitted_walls(fitted.bottle.outside, fitted.bottle.cavity.points, constraints_of(drawn))
 }
 
 // A bottle with good walls, none of them shown under the minimum, is left no shorter of its volume
@@ -63,7 +60,7 @@ spec fn is_told_truly(fitted: Design, notice: Notice) -> Bool {
   if missing > 0 {
     notice.is_warning
       and notice.text.starts_with("{shortfall_text(missing)} ml short of ")
-      and fills_body(shape.outside, shape.cavity.points, constraints_of(fitted))
+      and is_largest(shape.outside, shape.cavity.points, constraints_of(fitted))
   } else if notice.is_warning {
     missing < 0
       and notice.text.starts_with("{shortfall_text(-missing)} ml over ")
@@ -74,14 +71,14 @@ spec fn is_told_truly(fitted: Design, notice: Notice) -> Bool {
   }
 }
 
-// No wall is shown under the minimum, and a cavity that fills the body would fall shorter than this
+// No wall is shown under the minimum, and a fit's largest cavity would fall shorter than this
 // one. The notice says that it's left, or else is a warning that begins with how far short it is.
 spec fn is_rightly_left(drawn: Design, notice: Notice, thinnest: Wall) -> Bool {
   (outside, space) = (drawn.bottle.outside, space_of(drawn.bottle, drawn))
   needed = with_headspace(drawn.label, drawn)
   not thinnest.is_under(drawn.min_wall)
     and (any largest: Outline {
-      fills_body(outside, largest.points, constraints_of(drawn))
+      is_largest(outside, largest.points, constraints_of(drawn))
         and (if drawn.keeps_base {
           largest.points[0].height == drawn.bottle.cavity.points[0].height
         })

@@ -2,35 +2,32 @@
 import ./bottle { Bottle, Outside }
 import ./design { Design }
 import ./design_rule { constraints_of, space_of, with_headspace }
-import ./fit_rule { fills_body, is_bore_alone, is_smallest, is_snug }
-import ./glass_rule { has_wall_all_round }
+import ./fit_rule { has_fitted_walls, is_largest, is_smallest, is_snug }
 import ./outline { Point }
 import ./range { Member, full_body_scale }
 import ./readout
 import ./thickness_rule { has_no_thin_wall }
 import ./units { max_length, shortfall_text }
-import ./wall_rule { depth_of, keeps_wall }
+import ./wall_rule { depth_of }
 
 // A size differs from the design only in its label and its two outlines. It keeps the minimum wall,
-// and holds its label and headspace around the pump unless its cavity fills a body that's within
-// 0.05 mm of the limit. It holds no more than a fit has to.
+// and holds its label and headspace around the pump unless it has a fit's largest cavity in a body
+// that's within 0.05 mm of the limit. It holds no more than a fit has to.
 pub spec fn is_derived(member: Member, drawn: Design) -> Bool {
   size = member.design
-  (shape, outside) = (size.bottle, size.bottle.outside)
+  (shape, constraints) = (size.bottle, constraints_of(drawn))
+  (outside, cavity) = (shape.outside, shape.cavity.points)
   needed = with_headspace(size.label, drawn)
   space = space_of(shape, drawn)
   size == Design { ..drawn, label: size.label, bottle: shape }
     and outside == Outside { ..drawn.bottle.outside, outline: outside.outline }
     and (if drawn.keeps_base { has_scaled_base(shape, drawn) })
     and has_no_thin_wall(shape, drawn.min_wall)
-    and ((keeps_wall(outside, shape.cavity.points, drawn.min_wall)
-        and has_wall_all_round(shape, drawn.min_wall))
-      or (drawn.keeps_base and is_bore_alone(outside, shape.cavity.points, drawn.min_wall)))
+    and has_fitted_walls(outside, cavity, constraints)
     and (space >= needed
-      or (is_at_limit(outside.outline.points)
-        and fills_body(outside, shape.cavity.points, constraints_of(drawn))))
+      or (is_at_limit(outside.outline.points) and is_largest(outside, cavity, constraints)))
     and if member.is_oversized {
-      space > needed and is_smallest(outside, shape.cavity.points, constraints_of(drawn))
+      space > needed and is_smallest(outside, cavity, constraints)
     } else {
       space <= needed or is_snug(shape, drawn.pump, needed)
     }

@@ -6,6 +6,7 @@ part proofs/thickness
 
 import ./bottle { Bottle, Outside }
 import ./bottle_rule { could_exist, exact_edge, is_sound }
+import ./design { Constraints }
 import ./fit_rule { is_bore_alone }
 import ./gauge_rule { clears_side, clears_top, has_good_walls, roots_fit, squared_reach }
 import ./glass_rule {

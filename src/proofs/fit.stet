@@ -245,17 +245,21 @@ proof fn steps_are_small(cavities: Sequence, position: Int, cavity: [Point], bef
   }
 }
 
-proof fn bore_alone_is_sound(shape: Bottle, wall: MinWall) {
-  require is_sound(shape.outside, wall), is_bore_alone(shape.outside, shape.cavity.points, wall)
+proof fn bore_alone_is_sound(shape: Bottle, constraints: Constraints) {
+  spec wall = constraints.wall
+
+  require is_sound(shape.outside, wall)
+  require is_bore_alone(shape.outside, shape.cavity.points, constraints)
   require shape.cavity.top().height < shape.outside.outline.top().height
   require shape.cavity.bottom().half_width <= shape.outside.neck.bore_radius
+
   claim has_no_thin_wall(shape, wall)
   claim is_clearly_enclosed(shape.outside.outline.points, shape.cavity.points)
   claim every height in shape.cavity.bottom().height..=shape.cavity.top().height {
     width_at(shape.cavity.points, height) == shape.cavity.bottom().half_width
   }
 
-  thickness_rule.bore_walls_are_thick(shape, wall)
+  thickness_rule.bore_walls_are_thick(shape, constraints)
   outer = shape.outside.outline.points
   prove every j in 1..outer.size {
     every height in outer[j - 1].height..=outer[j].height {

@@ -57,10 +57,12 @@ proof fn bore_is_apart(outside: Outside, inside: Place, beyond: Place, wall: Int
   }
 }
 
-pub proof fn bore_walls_are_thick(shape: Bottle, wall: Int) {
-  require wall > 0,
-    is_sound(shape.outside, wall),
-    is_bore_alone(shape.outside, shape.cavity.points, wall)
+pub proof fn bore_walls_are_thick(shape: Bottle, constraints: Constraints) {
+  spec wall = constraints.wall
+
+  require is_sound(shape.outside, wall)
+  require is_bore_alone(shape.outside, shape.cavity.points, constraints)
+
   claim has_no_thin_wall(shape, wall)
 
   (outside, cavity) = (shape.outside, shape.cavity.points)
