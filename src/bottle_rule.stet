@@ -1,8 +1,8 @@
 // What it means for a bottle to be one that could exist. Only claims use this, and it calls none of
 // the code that they're about. Its numbers are those in NOTES.md.
 import ./bottle { Bottle, Outside }
+import ./geometry { depth_of, exact_edge, inner_edge, outer_edge }
 import ./outline { Point }
-import ./wall_rule { depth_of, inner_edge, outer_edge }
 
 pub spec fn could_exist(shape: Bottle, wall: Int) -> Bool {
   is_sound(shape.outside, wall)
@@ -62,9 +62,4 @@ pub spec fn is_between_ends(outer: [Point], inner: [Point]) -> Bool {
 pub spec fn gap(a: Point, b: Point, c: Point, d: Point, height: Int) -> Int {
   exact_edge(a, b, height) * (d.height - c.height)
     - exact_edge(c, d, height) * (b.height - a.height)
-}
-
-// A line's half width at a height, times the line's own height.
-pub spec fn exact_edge(low: Point, high: Point, height: Int) -> Int {
-  low.half_width * (high.height - height) + high.half_width * (height - low.height)
 }

@@ -13,14 +13,14 @@
 part proofs/fit
 
 import ./bottle { Bottle, Outside }
-import ./bottle_rule { exact_edge, is_clearly_enclosed, is_open, is_sound }
+import ./bottle_rule { is_clearly_enclosed, is_open, is_sound }
 import ./clearance { most_excess, most_pulled_in }
 import ./design { Constraints, MinWall, min_bore_radius, outside_flaw }
 import ./fit_rule {
   fills_body, has_fitted_walls, is_barely_larger, is_bore_alone, is_largest, is_smallest, is_snug,
 }
-import ./gauge_rule { squared_reach }
-import ./glass_rule { square }
+import ./geometry { depth_of, exact_edge, inner_edge, outer_edge, square, squared_reach }
+import ./glass_rule
 import ./lines { have_same_heights, rises, width_at }
 import ./outline { Outline, Point, half_width_between }
 import ./pump { Pump }
@@ -28,7 +28,7 @@ import ./pump_rule { end_of, goes_in, is_around, suits }
 import ./search
 import ./thickness_rule { has_no_thin_wall }
 import ./units { Volume, max_length }
-import ./wall_rule { depth_of, inner_edge, is_clear, keeps_wall, outer_edge }
+import ./wall_rule { is_clear, keeps_wall }
 
 // `short` holds what the largest cavity lacks, and `oversized` what the smallest has to spare.
 pub type Outcome = fitted | short(Volume) | oversized(Volume)

@@ -2,13 +2,12 @@
 // nothing of how a fit finds its cavity. Lengths are in hundredths of a millimetre.
 import ./bottle { Bottle, Outside }
 import ./design { Constraints }
-import ./gauge_rule { squared_reach }
-import ./glass_rule { square }
+import ./geometry { depth_of, square, squared_reach }
 import ./lines { width_at }
 import ./outline { Outline, Point }
 import ./pump { Pump }
 import ./pump_rule { end_of }
-import ./wall_rule { depth_of, is_clear, keeps_wall }
+import ./wall_rule { is_clear, keeps_wall }
 
 // A fit has more to spare than the minimum wall asks for, unless it has nothing to hollow.
 // `wall_goes_all_round` proves what that comes to in three dimensions.

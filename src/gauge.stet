@@ -1,10 +1,9 @@
 // Whether a cavity keeps the minimum wall, in whole numbers and with no rounding. wall.stet
 // measures how thick a wall is, in floats, and no proof can rest on that.
 import ./bottle { Bottle, DepthPercent, Outside }
-import ./bottle_rule { exact_edge }
 import ./design { MinWall }
 import ./gauge_rule { clears_side, clears_top, has_good_walls }
-import ./glass_rule { square }
+import ./geometry { exact_edge, square }
 import ./outline { Point }
 
 pub fn passes(shape: Bottle, wall: MinWall) -> Bool {

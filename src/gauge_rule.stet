@@ -4,10 +4,8 @@
 // allows no slack. So a bottle that breaks this rule really has two places that are too near each
 // other.
 import ./bottle { Bottle, Outside }
-import ./bottle_rule { exact_edge }
-import ./glass_rule { square }
+import ./geometry { depth_of, exact_edge, roots_fit, square, squared_reach }
 import ./outline { Point }
-import ./wall_rule { depth_of }
 
 pub spec fn has_good_walls(shape: Bottle, wall: Int) -> Bool {
   opaque
@@ -70,13 +68,4 @@ pub spec fn clears_top(outside: Outside, low: Point, high: Point, height: Int, w
         square(neck.radius * rise),
       ))
     and (below + neck.height >= wall or reach <= square(neck.bore_radius * rise))
-}
-
-pub spec fn squared_reach(outside: Outside, half_width: Int) -> Int {
-  square(half_width) * if outside.section is :square { 2 } else { 1 }
-}
-
-// Whether √a + √b is at most √c.
-pub spec fn roots_fit(a: Int, b: Int, c: Int) -> Bool {
-  a + b <= c and 4 * a * b <= square(c - a - b)
 }

@@ -5,11 +5,11 @@
 // of that for granted. It asks how near any empty place inside is to any place outside.
 import ./bottle { Bottle, Outside }
 import ./bottle_rule { is_sound }
+import ./geometry {
+  Place, are_apart, depth_of, inner_edge, outer_edge, past_circle, past_section, square,
+}
 import ./lines { line_at, spans }
-import ./wall_rule { depth_of, inner_edge, is_apart, keeps_wall, outer_edge }
-
-// In hundredths of a millimetre from the centre of the base.
-pub spec data Place { across: Int, forward: Int, up: Int }
+import ./wall_rule { is_apart, keeps_wall }
 
 pub spec fn has_wall_all_round(shape: Bottle, wall: Int) -> Bool {
   opaque
@@ -28,12 +28,6 @@ pub spec fn needs_a_wall(shape: Bottle, inside: Place, beyond: Place) -> Bool {
   (is_hollow(shape, inside) and is_outside(shape.outside, beyond))
     or (is_in_cavity(shape, inside) and beyond.up >= lip)
 }
-
-pub spec fn are_apart(a: Place, b: Place, wall: Int) -> Bool {
-  square(b.across - a.across) + square(b.forward - a.forward) + square(b.up - a.up) >= square(wall)
-}
-
-pub spec fn square(n: Int) -> Int { n * n }
 
 // The inner surface counts as hollow, and the outer one as outside.
 spec fn is_hollow(shape: Bottle, place: Place) -> Bool {
@@ -66,20 +60,6 @@ spec fn is_beside_body(outside: Outside, place: Place) -> Bool {
   if not spans(outer, place.up) { return false }
   j = line_at(outer, place.up)
   past_section(outside, outer_edge(outer[j - 1], outer[j], place.up), place) >= 0
-}
-
-// These two are below 0 inside the shape, 0 on it and above 0 outside it.
-pub spec fn past_circle(radius: Int, place: Place) -> Int {
-  square(place.across) + square(place.forward) - square(radius)
-}
-
-pub spec fn past_section(outside: Outside, half_width: Int, place: Place) -> Int {
-  if outside.section is :square {
-    return max(place.across.abs(), place.forward.abs()) - half_width
-  }
-
-  depth = depth_of(outside)
-  square(place.across * depth) + square(place.forward * 100) - square(half_width * depth)
 }
 
 pub proof fn wall_goes_all_round(shape: Bottle, wall: Int) {

@@ -1,7 +1,8 @@
 // Facts about outlines and their straight lines, which several proofs use.
-import ./bottle_rule { exact_edge, gap, is_between_ends, is_clearly_enclosed, is_enclosed }
+import ./bottle { Outside }
+import ./bottle_rule { gap, is_between_ends, is_clearly_enclosed, is_enclosed }
+import ./geometry { Place, exact_edge, inner_edge, outer_edge, past_line }
 import ./outline { Point }
-import ./wall_rule { inner_edge, outer_edge }
 
 pub spec fn rises(points: [Point]) -> Bool {
   points.size >= 2 and every i in 1..points.size { points[i - 1].height < points[i].height }
@@ -32,6 +33,13 @@ pub spec fn width_at(points: [Point], height: Int) -> Int {
   if not spans(points, height) { return 0 }
   i = line_at(points, height)
   outer_edge(points[i - 1], points[i], height)
+}
+
+// Below 0 inside the outline, 0 on it and above 0 outside it.
+pub spec fn past_outline(outside: Outside, points: [Point], place: Place) -> Int {
+  if not spans(points, place.up) { return 0 }
+  i = line_at(points, place.up)
+  past_line(outside, points[i - 1], points[i], place)
 }
 
 pub proof fn later_is_higher(points: [Point], i: Int, j: Int) {

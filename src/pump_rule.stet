@@ -1,13 +1,11 @@
 // What it means for a pump to go into a bottle. Only claims use this, and it calls none of the code
 // that they're about. Its numbers are those in NOTES.md, in hundredths of a millimetre.
 import ./bottle { Bottle, Outside }
-import ./bottle_rule { exact_edge }
-import ./glass_rule { Place, past_circle, square }
-import ./lines { line_at, spans }
+import ./geometry { Place, depth_of, exact_edge, past_circle, past_line, square }
+import ./glass_rule
+import ./lines { line_at, past_outline, spans }
 import ./outline { Point }
 import ./pump { Pump }
-import ./thickness_rule { past_line, past_outline }
-import ./wall_rule { depth_of }
 
 // Each of these rules holds of a pump that's off.
 pub spec fn goes_in(pump: Pump, shape: Bottle, wall: Int) -> Bool {

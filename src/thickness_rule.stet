@@ -5,16 +5,17 @@
 part proofs/thickness
 
 import ./bottle { Bottle, Outside }
-import ./bottle_rule { could_exist, exact_edge, is_sound }
+import ./bottle_rule { could_exist, is_sound }
 import ./design { Constraints }
 import ./fit_rule { is_bore_alone }
-import ./gauge_rule { clears_side, clears_top, has_good_walls, roots_fit, squared_reach }
-import ./glass_rule {
-  Place, are_apart, has_wall_all_round, is_in_bore, past_circle, past_section, square,
+import ./gauge_rule { clears_side, clears_top, has_good_walls }
+import ./geometry {
+  Place, are_apart, depth_of, exact_edge, inner_edge, outer_edge, past_circle, past_line,
+  past_section, roots_fit, square, squared_reach, times,
 }
-import ./lines { line_at, spans }
+import ./glass_rule { has_wall_all_round, is_in_bore }
+import ./lines { line_at, past_outline, spans }
 import ./outline { Point }
-import ./wall_rule { depth_of, inner_edge, outer_edge }
 
 pub spec fn has_no_thin_wall(shape: Bottle, wall: Int) -> Bool {
   opaque
@@ -46,20 +47,4 @@ spec fn is_outside(outside: Outside, place: Place) -> Bool {
   place.up <= 0
     or (spans(outer, place.up) and past_outline(outside, outer, place) >= 0)
     or (place.up >= outer[outer.size - 1].height and past_circle(outside.neck.radius, place) >= 0)
-}
-
-// Below 0 inside the outline, 0 on it and above 0 outside it.
-pub spec fn past_outline(outside: Outside, points: [Point], place: Place) -> Int {
-  if not spans(points, place.up) { return 0 }
-  i = line_at(points, place.up)
-  past_line(outside, points[i - 1], points[i], place)
-}
-
-// Everything is multiplied by the line's height, so that nothing is rounded.
-pub spec fn past_line(outside: Outside, low: Point, high: Point, place: Place) -> Int {
-  past_section(outside, exact_edge(low, high, place.up), times(place, high.height - low.height))
-}
-
-spec fn times(place: Place, factor: Int) -> Place {
-  Place { across: place.across * factor, forward: place.forward * factor, up: place.up * factor }
 }

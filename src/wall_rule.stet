@@ -4,6 +4,7 @@
 // The cavity and the outside have the same cross section, so they're nearest each other on the
 // body's narrow side. There a width counts for only `depth` percent of itself.
 import ./bottle { Outside }
+import ./geometry { depth_of, inner_edge, outer_edge }
 import ./outline { Point }
 
 // Whether no part of the cavity is nearer than `wall` to the base, the top or the side of the body.
@@ -35,27 +36,12 @@ pub spec fn is_clear(outside: Outside, half_width: Int, height: Int, wall: Int) 
   }
 }
 
-pub spec fn depth_of(outside: Outside) -> Int {
-  if outside.section is :oval { outside.oval_depth } else { 100 }
-}
-
 // Pythagoras, with everything multiplied by 100 to keep the percentage whole. Outlines are compared
 // at whole heights, and two places between those may each be a unit nearer to the other, so 2 units
 // of `up` aren't counted.
 pub spec fn is_apart(across: Int, up: Int, wall: Int, depth: Int) -> Bool {
   (deep, tall, least) = (across * depth, max(up - 2, 0) * 100, wall * 100)
   tall >= least or (deep >= 0 and deep * deep + tall * tall >= least * least)
-}
-
-// The half width of a straight line at a height. Each surface is rounded toward the other.
-pub spec fn inner_edge(low: Point, high: Point, height: Int) -> Int {
-  widening = (high.half_width - low.half_width) * (height - low.height)
-  low.half_width + widening.ceil_div(max(high.height - low.height, 1))
-}
-
-pub spec fn outer_edge(low: Point, high: Point, height: Int) -> Int {
-  widening = (high.half_width - low.half_width) * (height - low.height)
-  low.half_width + widening.floor_div(max(high.height - low.height, 1))
 }
 
 // Whatever the rule says of slopes and ovals, a caliper held level must find the minimum of glass
