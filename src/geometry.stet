@@ -1,5 +1,7 @@
 // The plain geometry that the rules are worded in. Only claims use this, and it calls none of the
 // code that they're about.
+part proofs/geometry
+
 import ./bottle { Outside }
 import ./outline { Point }
 

@@ -2,7 +2,6 @@
 // that they're about. Its numbers are those in NOTES.md, in hundredths of a millimetre.
 import ./bottle { Bottle, Outside }
 import ./geometry { Place, depth_of, exact_edge, past_circle, past_line, square }
-import ./glass_rule
 import ./lines { line_at, past_outline, spans }
 import ./outline { Point }
 import ./pump { Pump }
@@ -70,7 +69,7 @@ pub proof fn no_rod_meets_glass(pump: Pump, shape: Bottle, wall: Int, place: Pla
 
   cavity = shape.cavity.points
   width = if place.up >= end_of(pump, shape.outside) { pump.width } else { pump.tube_width }
-  glass_rule.squares_grow(width + 1, 2 * shape.outside.neck.bore_radius)
+  geometry.squares_grow(width + 1, 2 * shape.outside.neck.bore_radius)
   if spans(cavity, place.up) {
     i = line_at(cavity, place.up)
     circle_is_inside(shape.outside, cavity[i - 1], cavity[i], width, place)
@@ -104,11 +103,11 @@ proof fn circle_is_inside(outside: Outside, low: Point, high: Point, width: Int,
   (across, forward) = (place.across * rise, place.forward * rise)
   mul_monotonic(4 * past_circle(0, place), square(width), square(rise))
   prove 4 * (square(across) + square(forward)) <= square(width * rise)
-  glass_rule.squares_grow(50 * width * rise + 1, edge * depth)
+  geometry.squares_grow(50 * width * rise + 1, edge * depth)
   prove 10_000 * (square(across) + square(forward)) < square(edge * depth)
-  glass_rule.flattening_shortens(across, depth)
+  geometry.flattening_shortens(across, depth)
   if outside.section is :square {
-    if across.abs() >= edge { glass_rule.squares_grow(edge, across) }
-    if forward.abs() >= edge { glass_rule.squares_grow(edge, forward) }
+    if across.abs() >= edge { geometry.squares_grow(edge, across) }
+    if forward.abs() >= edge { geometry.squares_grow(edge, forward) }
   }
 }

@@ -10,8 +10,8 @@ import ./design { Constraints }
 import ./fit_rule { is_bore_alone }
 import ./gauge_rule { clears_side, clears_top, has_good_walls }
 import ./geometry {
-  Place, are_apart, depth_of, exact_edge, inner_edge, outer_edge, past_circle, past_line,
-  past_section, roots_fit, square, squared_reach, times,
+  Place, are_apart, depth_of, exact_edge, outer_edge, past_circle, past_line, square, squared_reach,
+  times,
 }
 import ./glass_rule { has_wall_all_round, is_in_bore }
 import ./lines { line_at, past_outline, spans }

@@ -23,7 +23,7 @@ proof fn places_are_apart(shape: Bottle, wall: Int, inside: Place, beyond: Place
   is_beside = spans(outer, beyond.up) and past_outline(outside, outer, beyond) >= 0
   if (beyond.up - inside.up).abs() >= wall {
     // This covers the base.
-    glass_rule.squares_grow(wall, beyond.up - inside.up)
+    geometry.squares_grow(wall, beyond.up - inside.up)
   } else if is_in_cavity(shape, inside) {
     i = line_at(cavity, inside.up)
     (c, d) = (cavity[i - 1], cavity[i])
@@ -48,12 +48,14 @@ proof fn bore_is_apart(outside: Outside, inside: Place, beyond: Place, wall: Int
   if spans(outer, beyond.up) and past_outline(outside, outer, beyond) >= 0 {
     j = line_at(outer, beyond.up)
     (a, b) = (outer[j - 1], outer[j])
-    rounding_takes_in_more(outside, a, b, beyond)
-    glass_rule.section_holds_neck(outside, outer_edge(a, b, beyond.up), beyond)
+    geometry.rounding_takes_in_more(outside, a, b, beyond)
+    geometry.section_holds_neck(outside, outer_edge(a, b, beyond.up), beyond)
   }
 
   if beyond.up > 0 {
-    glass_rule.bore_is_apart(outside.neck.bore_radius, outside.neck.radius, inside, beyond, wall)
+    geometry.neck_is_apart_from_bore(
+      outside.neck.bore_radius, outside.neck.radius, inside, beyond, wall,
+    )
   }
 }
 
@@ -72,7 +74,7 @@ pub proof fn bore_walls_are_thick(shape: Bottle, constraints: Constraints) {
     }
   } by {
     if is_in_cavity(shape, inside) {
-      section_is_within_reach(outside, cavity[0].half_width, inside)
+      geometry.section_is_within_reach(outside, cavity[0].half_width, inside)
     }
 
     if needs_a_wall(shape, inside, beyond) { bore_is_apart(outside, inside, beyond, wall) }
@@ -100,19 +102,19 @@ proof fn side_is_apart(
   (inner, outer) = (exact_edge(c, d, inside.up), exact_edge(a, b, beyond.up))
   (near, far) =
     (times(times(inside, inner_rise), outer_rise), times(times(beyond, outer_rise), inner_rise))
-  scaling_keeps_side(outside, inner, times(inside, inner_rise), outer_rise)
-  scaling_keeps_side(outside, outer, times(beyond, outer_rise), inner_rise)
-  glass_rule.narrow_side_is_nearest(outside, inner * outer_rise, outer * inner_rise, near, far)
+  geometry.scaling_keeps_side(outside, inner, times(inside, inner_rise), outer_rise)
+  geometry.scaling_keeps_side(outside, outer, times(beyond, outer_rise), inner_rise)
+  geometry.narrow_side_is_nearest(outside, inner * outer_rise, outer * inner_rise, near, far)
   level = square(beyond.across - inside.across) + square(beyond.forward - inside.forward)
   unit = square(100 * inner_rise * outer_rise)
   prove 10_000 * (square(far.across - near.across) + square(far.forward - near.forward))
     == level * unit
 
   // The scale is above 0.
-  glass_rule.squares_grow(1, 100 * inner_rise * outer_rise)
+  geometry.squares_grow(1, 100 * inner_rise * outer_rise)
 
   // So it can be divided out again.
-  factor_cancels(square(wall) - square(beyond.up - inside.up), level, unit)
+  geometry.factor_cancels(square(wall) - square(beyond.up - inside.up), level, unit)
 }
 
 proof fn top_is_apart(
@@ -134,15 +136,15 @@ proof fn top_is_apart(
   (rise, below) = (high.height - low.height, outside.outline.top().height - inside.up)
   (near, far) = (times(inside, rise), times(beyond, rise))
   reach = squared_reach(outside, exact_edge(low, high, inside.up))
-  section_is_within_reach(outside, exact_edge(low, high, inside.up), near)
-  scaling_keeps_circle(outside.neck.bore_radius, inside, rise)
-  scaling_keeps_circle(outside.neck.radius, beyond, rise)
+  geometry.section_is_within_reach(outside, exact_edge(low, high, inside.up), near)
+  geometry.scaling_keeps_circle(outside.neck.bore_radius, inside, rise)
+  geometry.scaling_keeps_circle(outside.neck.radius, beyond, rise)
 
   // Only what's outside the bore has to clear the lip, and it does. So this place is over the
   // ledge.
   prove past_circle(outside.neck.radius, beyond) >= 0
   margin = square(wall) - square(below)
-  step_is_long(
+  geometry.step_is_long(
     near.across,
     near.forward,
     far.across - near.across,
@@ -154,82 +156,7 @@ proof fn top_is_apart(
   level = square(beyond.across - inside.across) + square(beyond.forward - inside.forward)
   prove square(far.across - near.across) + square(far.forward - near.forward)
     == level * square(rise)
-  factor_cancels(margin, level, square(rise))
-}
-
-proof fn section_is_within_reach(outside: Outside, half_width: Int, place: Place) {
-  require past_section(outside, half_width, place) <= 0
-  claim square(place.across) + square(place.forward) <= squared_reach(outside, half_width)
-
-  if outside.section is :square {
-    glass_rule.squares_grow(place.across.abs(), half_width)
-    glass_rule.squares_grow(place.forward.abs(), half_width)
-  } else {
-    depth = depth_of(outside)
-    glass_rule.flattening_shortens(place.forward, depth)
-    factor_cancels(square(place.across) + square(place.forward), square(half_width), square(depth))
-  }
-}
-
-// A step of (u, v) from within √a of the axis to beyond √c is at least √b long.
-proof fn step_is_long(x: Int, y: Int, u: Int, v: Int, a: Int, b: Int, c: Int) {
-  require roots_fit(a, b, c), square(x) + square(y) <= a, square(x + u) + square(y + v) >= c
-  claim square(u) + square(v) >= b
-
-  (start, step, dot) = (square(x) + square(y), square(u) + square(v), x * u + y * v)
-  if step < b {
-    // The inequality of Cauchy and Schwarz.
-    prove square(dot) + square(x * v - y * u) == start * step
-    mul_monotonic(start, a, step)
-    mul_monotonic(step, b, a)
-    prove 2 * dot >= c - a - b + 1
-    glass_rule.squares_grow(c - a - b + 1, 2 * dot)
-  }
-}
-
-proof fn scaling_keeps_side(outside: Outside, half_width: Int, place: Place, factor: Int) {
-  require factor > 0
-  claim past_section(outside, half_width * factor, times(place, factor)).sign()
-    == past_section(outside, half_width, place).sign()
-
-  past = past_section(outside, half_width, place)
-  scaled = past_section(outside, half_width * factor, times(place, factor))
-  if outside.section is not :square { prove scaled == past * square(factor) }
-}
-
-proof fn scaling_keeps_circle(radius: Int, place: Place, factor: Int) {
-  require factor > 0
-  claim past_circle(radius * factor, times(place, factor)).sign()
-    == past_circle(radius, place).sign()
-}
-
-proof fn factor_cancels(small: Int, large: Int, factor: Int) {
-  require factor > 0, small * factor <= large * factor
-  claim small <= large
-}
-
-// What's inside a line is inside it when it's rounded out, and likewise for what's outside it.
-proof fn rounding_takes_in_more(outside: Outside, low: Point, high: Point, place: Place) {
-  require low.height <= place.up <= high.height, low.height < high.height
-  claim if past_line(outside, low, high, place) <= 0 {
-    past_section(outside, inner_edge(low, high, place.up), place) <= 0
-  }
-
-  claim if past_line(outside, low, high, place) >= 0 {
-    past_section(outside, outer_edge(low, high, place.up), place) >= 0
-  }
-
-  (rise, exact) = (high.height - low.height, exact_edge(low, high, place.up))
-  (least, most) = (outer_edge(low, high, place.up), inner_edge(low, high, place.up))
-  scaling_keeps_side(outside, least, place, rise)
-  scaling_keeps_side(outside, most, place, rise)
-  wider_holds_more(outside, least * rise, exact, times(place, rise))
-  wider_holds_more(outside, exact, most * rise, times(place, rise))
-}
-
-proof fn wider_holds_more(outside: Outside, narrow: Int, wide: Int, place: Place) {
-  require 0 <= narrow <= wide
-  claim past_section(outside, wide, place) <= past_section(outside, narrow, place)
+  geometry.factor_cancels(margin, level, square(rise))
 }
 
 pub proof fn fitted_walls_are_thick(shape: Bottle, wall: Int) {
@@ -244,12 +171,12 @@ pub proof fn fitted_walls_are_thick(shape: Bottle, wall: Int) {
   } by {
     if spans(cavity, inside.up) {
       i = line_at(cavity, inside.up)
-      rounding_takes_in_more(outside, cavity[i - 1], cavity[i], inside)
+      geometry.rounding_takes_in_more(outside, cavity[i - 1], cavity[i], inside)
     }
 
     if spans(outer, beyond.up) {
       j = line_at(outer, beyond.up)
-      rounding_takes_in_more(outside, outer[j - 1], outer[j], beyond)
+      geometry.rounding_takes_in_more(outside, outer[j - 1], outer[j], beyond)
     }
 
     prove glass_rule.needs_a_wall(shape, inside, beyond)
