@@ -53,15 +53,15 @@ true volumes is only tested.
   in the cavity or the bore is nearer than the minimum to any place outside the bottle, in any direction
   and for each cross section. That covers the base, the sides, the top, the neck, its root and the lip,
   except that within the bore's circle the way up is open. The places are those on a grid of 0.01 mm
-  (src/thickness_rule.stet). None of this rests on the thinnest wall that's shown.
+  (src/min_wall_rule.stet). None of this rests on the thinnest wall that's shown.
 - If the cavity had good walls, no more of the volume is missing afterward than before. To that end,
   such a cavity is left as it is when a fit would fall shorter. Its walls are good if the outlines keep
-  the minimum with no rounding (src/gauge_rule.stet), and none was shown under it. That a good wall isn't
+  the minimum with no rounding (src/wall_steps/exact_outlines.stet), and none was shown under it. That a good wall isn't
   shown as too thin is only tested.
 
 **A cavity that f has fitted** (src/fit_rule.stet)
 - It keeps the minimum wall even with each surface rounded toward the other, and all of it stays that far
-  below the lip (src/glass_rule.stet).
+  below the lip (src/wall_steps/rounded_solids.stet).
 - It only falls short if it fills the body. It then runs from one minimum wall above the table, or from a
   kept floor, to one minimum wall below the top. At every height it's within 0.08 mm of the widest that
   the wall allows, where the wall is taken to need 0.02 mm more up and down. A fit doesn't use the room in

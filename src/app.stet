@@ -3,15 +3,15 @@ import ./design { Design, Flaw, Label }
 import ./file { Replaces, SaveOutcome, Seen }
 import ./fit
 import ./gauge
-import ./measure { Measurements }
 import ./key_rule { is_answered }
+import ./measure { Measurements }
+import ./min_wall_rule
 import ./outline { Point }
 import ./range { Member }
 import ./readout
 import ./section_rule { is_next_section }
 import ./settings { Setting }
 import ./shaping { Surface, outline_of }
-import ./thickness_rule
 import ./units { Step }
 
 const own_size_is_fixed = "That's the design's own size. Its label is in the settings."
@@ -153,7 +153,7 @@ pub fn App.fit_cavity(edit self) {
       and had > fitted.pump.space_in(fitted.bottle)
       and not @measured.thinnest.is_under(@design.min_wall)
       and gauge.passes(@design.bottle, @design.min_wall) {
-    proof thickness_rule.good_walls_are_thick(@design.bottle, @design.min_wall)
+    proof min_wall_rule.exact_outlines_leave_no_thin_wall(@design.bottle, @design.min_wall)
     @notice = Notice {
       text: readout.left_text(@design, fitted.bottle.capacity()),
       is_warning: had < @design.needed_space(),

@@ -6,7 +6,7 @@ import ./geometry { depth_of, inner_edge, outer_edge }
 import ./lines { line_at }
 import ./outline { Outline, Point, half_width_between }
 import ./units
-import ./wall_rule { is_apart, is_clear }
+import ./wall_steps/rounded_outlines { is_apart, is_clear }
 
 // Outlines are compared at whole heights. Two places between those may each be up to a unit nearer
 // to the other, so this much of the distance up or down is never counted as wall.

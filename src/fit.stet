@@ -20,15 +20,15 @@ import ./fit_rule {
   fills_body, has_fitted_walls, is_barely_larger, is_bore_alone, is_largest, is_smallest, is_snug,
 }
 import ./geometry { depth_of, exact_edge, inner_edge, outer_edge, square, squared_reach }
-import ./glass_rule
 import ./lines { have_same_heights, rises, width_at }
+import ./min_wall_rule { has_no_thin_wall }
 import ./outline { Outline, Point, half_width_between }
 import ./pump { Pump }
 import ./pump_rule { end_of, goes_in, is_around, suits }
 import ./search
-import ./thickness_rule { has_no_thin_wall }
 import ./units { Volume, max_length }
-import ./wall_rule { is_clear, keeps_wall }
+import ./wall_steps/rounded_outlines { is_clear, rounded_outlines_are_apart }
+import ./wall_steps/rounded_solids
 
 // `short` holds what the largest cavity lacks, and `oversized` what the smallest has to spare.
 pub type Outcome = fitted | short(Volume) | oversized(Volume)
@@ -119,9 +119,9 @@ pub fn fit(edit shape: Bottle, volume: Volume, constraints: Constraints) -> Outc
 
   proof {
     // Every cavity of the sequence stays within the room, and the other rules follow from that.
-    room_keeps_wall(cavities, wall, shape.cavity.points)
-    glass_rule.wall_goes_all_round(shape, wall)
-    thickness_rule.fitted_walls_are_thick(shape, wall)
+    room_keeps_outlines_apart(cavities, wall, shape.cavity.points)
+    rounded_solids.outlines_keep_solids_apart(shape, wall)
+    min_wall_rule.rounded_solids_leave_no_thin_wall(shape, wall)
     wall_encloses(shape.outside, shape.cavity.points, wall)
     stays_open(cavities, cavities.plan(position), shape.cavity.points)
     pump_goes_in(cavities, cavities.plan(position), wall, shape)

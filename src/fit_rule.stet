@@ -7,12 +7,13 @@ import ./lines { width_at }
 import ./outline { Outline, Point }
 import ./pump { Pump }
 import ./pump_rule { end_of }
-import ./wall_rule { is_clear, keeps_wall }
+import ./wall_steps/rounded_outlines { is_clear, rounded_outlines_are_apart }
 
 // A fit has more to spare than the minimum wall asks for, unless it has nothing to hollow.
-// `wall_goes_all_round` proves what that comes to in three dimensions.
+// wall_steps/rounded_solids.stet proves what that comes to in three dimensions.
 pub spec fn has_fitted_walls(outside: Outside, cavity: [Point], constraints: Constraints) -> Bool {
-  keeps_wall(outside, cavity, constraints.wall) or is_bore_alone(outside, cavity, constraints)
+  rounded_outlines_are_apart(outside, cavity, constraints.wall)
+    or is_bore_alone(outside, cavity, constraints)
 }
 
 // A fit has no larger cavity to give.

@@ -2,12 +2,12 @@
 // measures how thick a wall is, in floats, and no proof can rest on that.
 import ./bottle { Bottle, DepthPercent, Outside }
 import ./design { MinWall }
-import ./gauge_rule { clears_side, clears_top, has_good_walls }
 import ./geometry { exact_edge, square }
 import ./outline { Point }
+import ./wall_steps/exact_outlines { clears_side, clears_top, exact_outlines_are_apart }
 
 pub fn passes(shape: Bottle, wall: MinWall) -> Bool {
-  claim result == has_good_walls(shape, wall)
+  claim result == exact_outlines_are_apart(shape, wall)
 
   (outside, outer, cavity) = (shape.outside, shape.outside.outline.points, shape.cavity.points)
   depth = outside.depth_percent()

@@ -4,11 +4,11 @@ import ./bottle { Bottle }
 import ./design { Design }
 import ./design_rule { constraints_of, space_of, with_headspace }
 import ./fit_rule { has_fitted_walls, is_largest, is_smallest, is_snug }
-import ./gauge_rule { has_good_walls }
+import ./min_wall_rule { has_no_thin_wall }
 import ./outline { Outline }
-import ./thickness_rule { has_no_thin_wall }
 import ./units { length_text, shortfall_text }
 import ./wall { Wall }
+import ./wall_steps/exact_outlines { exact_outlines_are_apart }
 
 // Either the cavity is fitted, or nothing has changed because it was better than a fit. Neither
 // leaves a wall under the minimum. `thinnest` is the wall that was shown before.
@@ -47,7 +47,7 @@ spec fn is_refitted(fitted: Design, drawn: Design) -> Bool {
 spec fn loses_nothing(fitted: Design, drawn: Design, thinnest: Wall) -> Bool {
   needed = with_headspace(drawn.label, drawn)
   thinnest.is_under(drawn.min_wall)
-    or not has_good_walls(drawn.bottle, drawn.min_wall)
+    or not exact_outlines_are_apart(drawn.bottle, drawn.min_wall)
     or space_of(fitted.bottle, drawn) >= min(space_of(drawn.bottle, drawn), needed)
 }
 

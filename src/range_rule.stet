@@ -4,10 +4,10 @@ import ./design { Design }
 import ./design_rule { constraints_of, space_of, with_headspace }
 import ./fit_rule { has_fitted_walls, is_largest, is_smallest, is_snug }
 import ./geometry { depth_of }
+import ./min_wall_rule { has_no_thin_wall }
 import ./outline { Point }
 import ./range { Member, full_body_scale }
 import ./readout
-import ./thickness_rule { has_no_thin_wall }
 import ./units { max_length, shortfall_text }
 
 // A size differs from the design only in its label and its two outlines. It keeps the minimum wall,

@@ -80,7 +80,7 @@ proof fn wanted_between(cavities: Sequence, scale: Int, least: Int, most: Int, h
   )
 }
 
-proof fn room_keeps_wall(cavities: Sequence, wall: MinWall, cavity: [Point]) {
+proof fn room_keeps_outlines_apart(cavities: Sequence, wall: MinWall, cavity: [Point]) {
   require cavity.size >= 2,
     cavity[0].height >= wall,
     cavity[cavity.size - 1].height <= cavities.drawn.outside.outline.top().height - wall
@@ -94,7 +94,7 @@ proof fn room_keeps_wall(cavities: Sequence, wall: MinWall, cavity: [Point]) {
     }
   }
 
-  claim keeps_wall(cavities.drawn.outside, cavity, wall)
+  claim rounded_outlines_are_apart(cavities.drawn.outside, cavity, wall)
 }
 
 proof fn last_fills_body(cavities: Sequence, constraints: Constraints, cavity: [Point]) {
@@ -206,7 +206,7 @@ proof fn stays_open(cavities: Sequence, plan: Plan, cavity: [Point]) {
 }
 
 proof fn wall_encloses(outside: Outside, cavity: [Point], wall: MinWall) {
-  require keeps_wall(outside, cavity, wall), outside.outline.points[0].height == 0
+  require rounded_outlines_are_apart(outside, cavity, wall), outside.outline.points[0].height == 0
   claim is_clearly_enclosed(outside.outline.points, cavity)
 
   outer = outside.outline.points
@@ -219,7 +219,7 @@ proof fn wall_encloses(outside: Outside, cavity: [Point], wall: MinWall) {
       }
     }
   } by {
-    wall_rule.level_wall_is_kept(outside, cavity, wall, i, j, height)
+    rounded_outlines.level_wall_is_kept(outside, cavity, wall, i, j, height)
   }
 }
 
@@ -259,7 +259,7 @@ proof fn bore_alone_is_sound(shape: Bottle, constraints: Constraints) {
     width_at(shape.cavity.points, height) == shape.cavity.bottom().half_width
   }
 
-  thickness_rule.bore_walls_are_thick(shape, constraints)
+  min_wall_rule.bore_alone_leaves_no_thin_wall(shape, constraints)
   outer = shape.outside.outline.points
   prove every j in 1..outer.size {
     every height in outer[j - 1].height..=outer[j].height {

@@ -1,14 +1,14 @@
-// What it means for a cavity to keep the minimum wall. Only claims use this, and it calls none of
-// the code that they're about.
+// A fit's first step toward min_wall_rule.stet: its two outlines are a wall apart, even with each
+// rounded toward the other. Only claims use this, and it calls none of the code that they're about.
 //
 // The cavity and the outside have the same cross section, so they're nearest each other on the
 // body's narrow side. There a width counts for only `depth` percent of itself.
-import ./bottle { Outside }
-import ./geometry { depth_of, inner_edge, outer_edge }
-import ./outline { Point }
+import ../bottle { Outside }
+import ../geometry { depth_of, inner_edge, outer_edge }
+import ../outline { Point }
 
 // Whether no part of the cavity is nearer than `wall` to the base, the top or the side of the body.
-pub spec fn keeps_wall(outside: Outside, cavity: [Point], wall: Int) -> Bool {
+pub spec fn rounded_outlines_are_apart(outside: Outside, cavity: [Point], wall: Int) -> Bool {
   outer = outside.outline.points
   cavity.size >= 2
     and cavity[0].height >= wall
@@ -54,7 +54,7 @@ pub proof fn level_wall_is_kept(
   j: Int,
   height: Int,
 ) {
-  require keeps_wall(outside, cavity, wall), wall > 0
+  require rounded_outlines_are_apart(outside, cavity, wall), wall > 0
   require 1 <= i < cavity.size, cavity[i - 1].height <= height <= cavity[i].height
   require 1 <= j < outside.outline.points.size
   require outside.outline.points[j - 1].height <= height <= outside.outline.points[j].height

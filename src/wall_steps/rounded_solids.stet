@@ -1,92 +1,85 @@
-// The minimum wall in three dimensions, for the whole bottle: its base, side and top, the glass
-// around the bore, the neck, its root and its lip. Only claims use this.
+// A fit's second step toward min_wall_rule.stet. It asks how near any empty place inside is to any
+// place outside, and so takes it for granted neither that the narrow side is the nearest nor that
+// only the body needs looking at, as rounded_outlines.stet does. Only claims use this.
 //
-// wall_rule.stet argues that only the narrow side and the body need looking at. This takes nothing
-// of that for granted. It asks how near any empty place inside is to any place outside.
-import ./bottle { Bottle, Outside }
-import ./bottle_rule { is_sound }
-import ./geometry { Place, are_apart, depth_of, inner_edge, outer_edge, past_circle, past_section }
-import ./lines { line_at, spans }
-import ./wall_rule { is_apart, keeps_wall }
+// It asks for more than the promise does. Each surface is rounded toward the other, and the whole
+// cavity stays away from the lip. A fit has that much to spare, but a drawn cavity needn't.
+import ../bottle { Bottle, Outside }
+import ../bottle_rule { is_sound }
+import ../geometry { Place, are_apart, depth_of, inner_edge, outer_edge, past_circle, past_section }
+import ../lines { line_at, spans }
+import ../min_wall_rule { is_in_bore }
+import ./rounded_outlines { is_apart, rounded_outlines_are_apart }
 
-pub spec fn has_wall_all_round(shape: Bottle, wall: Int) -> Bool {
+pub spec fn rounded_solids_are_apart(shape: Bottle, wall: Int) -> Bool {
   opaque
 
   every inside: Place {
     every beyond: Place {
-      if needs_a_wall(shape, inside, beyond) { are_apart(inside, beyond, wall) }
+      if needs_a_rounded_wall(shape, inside, beyond) { are_apart(inside, beyond, wall) }
     }
   }
 }
 
 // The bore opens at the lip, so it's only the cavity that has to stay clear of what's above that.
-pub spec fn needs_a_wall(shape: Bottle, inside: Place, beyond: Place) -> Bool {
+pub spec fn needs_a_rounded_wall(shape: Bottle, inside: Place, beyond: Place) -> Bool {
   outer = shape.outside.outline.points
   lip = outer[outer.size - 1].height + shape.outside.neck.height
-  (is_hollow(shape, inside) and is_outside(shape.outside, beyond))
-    or (is_in_cavity(shape, inside) and beyond.up >= lip)
+  is_hollow = is_in_rounded_cavity(shape, inside) or is_in_bore(shape, inside)
+  (is_hollow and is_outside_rounded_body(shape.outside, beyond))
+    or (is_in_rounded_cavity(shape, inside) and beyond.up >= lip)
 }
 
 // The inner surface counts as hollow, and the outer one as outside.
-spec fn is_hollow(shape: Bottle, place: Place) -> Bool {
-  is_in_cavity(shape, place) or is_in_bore(shape, place)
-}
-
-spec fn is_in_cavity(shape: Bottle, place: Place) -> Bool {
+spec fn is_in_rounded_cavity(shape: Bottle, place: Place) -> Bool {
   cavity = shape.cavity.points
   if not spans(cavity, place.up) { return false }
   i = line_at(cavity, place.up)
   past_section(shape.outside, inner_edge(cavity[i - 1], cavity[i], place.up), place) <= 0
 }
 
-pub spec fn is_in_bore(shape: Bottle, place: Place) -> Bool {
-  cavity = shape.cavity.points
-  place.up >= cavity[cavity.size - 1].height
-    and past_circle(shape.outside.neck.bore_radius, place) <= 0
-}
-
 // Apart from what's straight above the neck.
-spec fn is_outside(outside: Outside, place: Place) -> Bool {
+spec fn is_outside_rounded_body(outside: Outside, place: Place) -> Bool {
   outer = outside.outline.points
   place.up <= 0
-    or is_beside_body(outside, place)
+    or is_beside_rounded_body(outside, place)
     or (place.up >= outer[outer.size - 1].height and past_circle(outside.neck.radius, place) >= 0)
 }
 
-spec fn is_beside_body(outside: Outside, place: Place) -> Bool {
+spec fn is_beside_rounded_body(outside: Outside, place: Place) -> Bool {
   outer = outside.outline.points
   if not spans(outer, place.up) { return false }
   j = line_at(outer, place.up)
   past_section(outside, outer_edge(outer[j - 1], outer[j], place.up), place) >= 0
 }
 
-pub proof fn wall_goes_all_round(shape: Bottle, wall: Int) {
+pub proof fn outlines_keep_solids_apart(shape: Bottle, wall: Int) {
   require wall > 0,
     is_sound(shape.outside, wall),
-    keeps_wall(shape.outside, shape.cavity.points, wall)
-  claim has_wall_all_round(shape, wall)
+    rounded_outlines_are_apart(shape.outside, shape.cavity.points, wall)
+  claim rounded_solids_are_apart(shape, wall)
 
   prove every inside: Place {
     every beyond: Place {
-      if needs_a_wall(shape, inside, beyond) { are_apart(inside, beyond, wall) }
+      if needs_a_rounded_wall(shape, inside, beyond) { are_apart(inside, beyond, wall) }
     }
   } by {
-    places_are_apart(shape, wall, inside, beyond)
+    rounded_places_are_apart(shape, wall, inside, beyond)
   }
 }
 
-proof fn places_are_apart(shape: Bottle, wall: Int, inside: Place, beyond: Place) {
+proof fn rounded_places_are_apart(shape: Bottle, wall: Int, inside: Place, beyond: Place) {
   require wall > 0,
     is_sound(shape.outside, wall),
-    keeps_wall(shape.outside, shape.cavity.points, wall)
-  require needs_a_wall(shape, inside, beyond)
+    rounded_outlines_are_apart(shape.outside, shape.cavity.points, wall)
+  require needs_a_rounded_wall(shape, inside, beyond)
   claim are_apart(inside, beyond, wall)
 
   (outside, outer, cavity) = (shape.outside, shape.outside.outline.points, shape.cavity.points)
   if (beyond.up - inside.up).abs() >= wall {
     // This covers the base, and the top, the neck and the lip as seen from the cavity.
     geometry.squares_grow(wall, beyond.up - inside.up)
-  } else if is_in_cavity(shape, inside) {
+  } else if is_in_rounded_cavity(shape, inside) {
     (i, j) = (line_at(cavity, inside.up), line_at(outer, beyond.up))
     sections_are_apart(
       outside,
@@ -97,7 +90,7 @@ proof fn places_are_apart(shape: Bottle, wall: Int, inside: Place, beyond: Place
       wall,
     )
   } else {
-    if is_beside_body(outside, beyond) {
+    if is_beside_rounded_body(outside, beyond) {
       j = line_at(outer, beyond.up)
       edge = outer_edge(outer[j - 1], outer[j], beyond.up)
       geometry.section_holds_neck(outside, edge, beyond)

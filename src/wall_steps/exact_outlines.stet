@@ -1,13 +1,13 @@
-// What it means for a drawn cavity to have good walls. Only claims use this.
+// A drawn cavity's step toward min_wall_rule.stet, which gauge.stet checks. Only claims use this.
 //
-// It compares the outlines at whole heights, as wall_rule.stet does, but it rounds nothing and
-// allows no slack. So a bottle that breaks this rule really has two places that are too near each
-// other.
-import ./bottle { Bottle, Outside }
-import ./geometry { depth_of, exact_edge, roots_fit, square, squared_reach }
-import ./outline { Point }
+// It compares the outlines at whole heights, as rounded_outlines.stet does, but it rounds nothing
+// and allows no slack. So a bottle that breaks this rule really has two places that are too near
+// each other.
+import ../bottle { Bottle, Outside }
+import ../geometry { depth_of, exact_edge, roots_fit, square, squared_reach }
+import ../outline { Point }
 
-pub spec fn has_good_walls(shape: Bottle, wall: Int) -> Bool {
+pub spec fn exact_outlines_are_apart(shape: Bottle, wall: Int) -> Bool {
   opaque
 
   (outside, outer, cavity) = (shape.outside, shape.outside.outline.points, shape.cavity.points)

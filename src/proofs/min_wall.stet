@@ -1,8 +1,8 @@
-// Why a cavity with good walls has no thin one in three dimensions, and nor has a fitted cavity.
-part of thickness_rule
+// Why each way of coming by a cavity leaves no thin wall.
+part of min_wall_rule
 
-pub proof fn good_walls_are_thick(shape: Bottle, wall: Int) {
-  require wall > 0, could_exist(shape, wall), has_good_walls(shape, wall)
+pub proof fn exact_outlines_leave_no_thin_wall(shape: Bottle, wall: Int) {
+  require wall > 0, could_exist(shape, wall), exact_outlines_are_apart(shape, wall)
   claim has_no_thin_wall(shape, wall)
 
   prove every inside: Place {
@@ -15,7 +15,7 @@ pub proof fn good_walls_are_thick(shape: Bottle, wall: Int) {
 }
 
 proof fn places_are_apart(shape: Bottle, wall: Int, inside: Place, beyond: Place) {
-  require wall > 0, could_exist(shape, wall), has_good_walls(shape, wall)
+  require wall > 0, could_exist(shape, wall), exact_outlines_are_apart(shape, wall)
   require needs_a_wall(shape, inside, beyond)
   claim are_apart(inside, beyond, wall)
 
@@ -59,7 +59,7 @@ proof fn bore_is_apart(outside: Outside, inside: Place, beyond: Place, wall: Int
   }
 }
 
-pub proof fn bore_walls_are_thick(shape: Bottle, constraints: Constraints) {
+pub proof fn bore_alone_leaves_no_thin_wall(shape: Bottle, constraints: Constraints) {
   spec wall = constraints.wall
 
   require is_sound(shape.outside, wall)
@@ -159,8 +159,8 @@ proof fn top_is_apart(
   geometry.factor_cancels(margin, level, square(rise))
 }
 
-pub proof fn fitted_walls_are_thick(shape: Bottle, wall: Int) {
-  require has_wall_all_round(shape, wall)
+pub proof fn rounded_solids_leave_no_thin_wall(shape: Bottle, wall: Int) {
+  require rounded_solids_are_apart(shape, wall)
   claim has_no_thin_wall(shape, wall)
 
   (outside, outer, cavity) = (shape.outside, shape.outside.outline.points, shape.cavity.points)
@@ -179,6 +179,6 @@ pub proof fn fitted_walls_are_thick(shape: Bottle, wall: Int) {
       geometry.rounding_takes_in_more(outside, outer[j - 1], outer[j], beyond)
     }
 
-    prove glass_rule.needs_a_wall(shape, inside, beyond)
+    prove rounded_solids.needs_a_rounded_wall(shape, inside, beyond)
   }
 }
