@@ -22,6 +22,15 @@ pub type Focus = points | settings
 // How the designer has asked to leave.
 pub type Exit = quit | print
 
+// What can be open over the screen, and then gets the next key.
+pub type Dialog =
+  | help
+  // Asks whether to save before leaving this way.
+  | unsaved(Exit)
+  // A save has found the file changed. It holds the way of leaving that waits for that save, if
+  // any.
+  | overwrite(Exit?)
+
 // What the last key did, or why it did nothing.
 pub data Notice { text: Text, is_warning: Bool = false }
 
@@ -38,12 +47,8 @@ pub type App {
   pub readonly index: Size = 0,
   pub readonly step: Step = :normal,
   pub readonly range: RangeScreen? = none,
-  // A way of leaving that waits for the designer to say whether to save first.
-  pub readonly asked_exit: Exit? = none,
-  // A save has found the file changed, and waits for an answer. `asked_exit` then waits too.
-  pub readonly asks_to_overwrite: Bool = false,
+  pub readonly dialog: Dialog? = none,
   pub readonly exit: Exit? = none,
-  pub shows_help: Bool = false,
   pub notice: Notice? = none,
   // The design as it was opened or last saved.
   saved: Design,
@@ -225,19 +230,21 @@ fn App.show_range(edit self, label: Label) {
   @range = RangeScreen { members, selected }
 }
 
-pub fn App.save(edit self, replaces: Replaces, write: fn(Design, Replaces) -> SaveOutcome) {
-  @asks_to_overwrite = false
+// Leaves by `exit`, if there is one, once the design is saved.
+pub fn App.save(
+  edit self,
+  replaces: Replaces,
+  exit: Exit?,
+  write: fn(Design, Replaces) -> SaveOutcome,
+) {
+  @close_dialog()
   match write(@design, replaces) {
     :saved(seen) => {
-      (@saved, @seen) = (@design, seen)
+      (@saved, @seen, @exit) = (@design, seen, exit)
       @notice = Notice { text: "Saved." }
-      @confirm_exit()
     }
-    :changed_elsewhere => @asks_to_overwrite = true
-    :failed(reason) => {
-      @stay()
-      @warn("Not saved: {reason}")
-    }
+    :changed_elsewhere => @dialog = :overwrite(exit)
+    :failed(reason) => @warn("Not saved: {reason}")
   }
 }
 
@@ -245,14 +252,14 @@ pub fn App.save(edit self, replaces: Replaces, write: fn(Design, Replaces) -> Sa
 // been saved has nothing there to lose.
 pub fn App.leave(edit self, exit: Exit, found: Seen?) {
   is_file_lost = @seen != Seen.nothing() and found != @seen
-  if @has_unsaved_changes() or is_file_lost { @asked_exit = exit } else { @exit = exit }
+  if @has_unsaved_changes() or is_file_lost { @dialog = :unsaved(exit) } else { @exit = exit }
 }
 
-// Leaves, if the designer has asked to.
-pub fn App.confirm_exit(edit self) { @exit = @asked_exit.take() }
+pub fn App.leave_unsaved(edit self, exit: Exit) { (@dialog, @exit) = (none, exit) }
 
-// Closes whichever question is open.
-pub fn App.stay(edit self) { (@asked_exit, @asks_to_overwrite) = (none, false) }
+pub fn App.open_help(edit self) { @dialog = :help }
+
+pub fn App.close_dialog(edit self) { @dialog = none }
 
 pub fn App.undo(edit self) {
   earlier = @past.pop() else return @warn("There's nothing to undo.")

@@ -1,6 +1,6 @@
 // What each key does.
 import extra/tui { Key }
-import ./app { App }
+import ./app { App, Dialog }
 import ./design { Design }
 import ./file { Replaces, SaveOutcome, Seen }
 import ./key_rule { is_answered }
@@ -28,7 +28,7 @@ pub fn press(
   look: fn() -> Seen?,
 ) {
   // f fits the cavity on every screen, unless it's closing the help or a question.
-  claim if key is :char('f') and not has_dialog(old app) {
+  claim if key is :char('f') and old app.dialog is none {
     app.notice is some(notice)
       and is_answered(app.design, notice, old app.design, old app.measured.thinnest)
   }
@@ -42,7 +42,7 @@ pub fn press(
   // Only a d in answer to the question leaves behind a design that isn't in its file, unless it's a
   // new one that's neither changed nor saved.
   claim if old app.exit is none and app.exit is not none {
-    (key is :char('d') and old app.asked_exit is not none and not old app.asks_to_overwrite)
+    (key is :char('d') and old app.dialog is some(:unsaved(_)))
       or (not app.has_unsaved_changes()
         and (app.seen == Seen.nothing()
           or App.save called
@@ -50,27 +50,23 @@ pub fn press(
   }
 
   // A save only replaces what the program has seen, unless o answers the question about that.
-  claim before App.save(_, replaces, _) {
+  claim before App.save(_, replaces, _, _) {
     match replaces {
       :only(seen) => seen == old app.seen
-      :anything => key is :char('o') and old app.asks_to_overwrite
+      :anything => key is :char('o') and old app.dialog is some(:overwrite(_))
     }
   }
 
   app.notice = none
+  if app.dialog is some(dialog) { return answer(edit app, dialog, key, save) }
   match key {
-    _ if app.shows_help => app.shows_help = false
-    :char('o') if app.asks_to_overwrite => app.save(:anything, save)
-    _ if app.asks_to_overwrite => app.stay()
-    :char('s') => app.save(:only(app.seen), save)
-    :char('d') if app.asked_exit is not none => app.confirm_exit()
-    _ if app.asked_exit is not none => app.stay()
+    :char('s') => app.save(:only(app.seen), none, save)
     :char('c') => app.adjust(:section, 1)
     :char('f') => app.fit_cavity()
     :char('z') => app.next_step()
     :char('u') => app.undo()
     :char('U') => app.redo()
-    :char('?') => app.shows_help = true
+    :char('?') => app.open_help()
     :char('p') => app.leave(:print, look())
     :char('q') => app.leave(:quit, look())
     _ if app.range is not none => plan_range(edit app, key)
@@ -83,19 +79,25 @@ pub fn press(
   }
 }
 
-spec fn has_dialog(app: App) -> Bool {
-  app.shows_help or app.asked_exit is not none or app.asks_to_overwrite
-}
-
 // Which way this key goes round the cross sections, or 0 if it doesn't.
 spec fn section_steps(app: App, key: Key) -> Int {
   is_on_row = app.range is none and app.focus is :settings and app.setting is :section
   match key {
-    _ if has_dialog(app) => 0
+    _ if app.dialog is not none => 0
     :char('c') => 1
     :right | :char('l') if is_on_row => 1
     :left | :char('h') if is_on_row => -1
     else => 0
+  }
+}
+
+// A key that isn't one of the dialog's answers only closes it.
+fn answer(edit app: App, dialog: Dialog, key: Key, save: fn(Design, Replaces) -> SaveOutcome) {
+  match (dialog, key) {
+    (:unsaved(exit), :char('s')) => app.save(:only(app.seen), exit, save)
+    (:unsaved(exit), :char('d')) => app.leave_unsaved(exit)
+    (:overwrite(exit), :char('o')) => app.save(:anything, exit, save)
+    else => app.close_dialog()
   }
 }
 

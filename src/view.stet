@@ -1,7 +1,7 @@
 // What the screen shows.
 import extra/term_ui as ui
 import extra/tui { Run, Style }
-import ./app { App, Focus }
+import ./app { App, Dialog, Focus }
 import ./design { Design }
 import ./drawing
 import ./file { Replaces, SaveOutcome, Seen }
@@ -28,24 +28,14 @@ pub fn show(edit app: App, save: fn(Design, Replaces) -> SaveOutcome, look: fn()
   })
 
   hints("f fit|c section|r range|z step|u undo|s save|p print|? help|q quit")
-  if app.shows_help { help() }
-  if app.asks_to_overwrite {
-    ui.dialog("changed", "The file has changed. Overwrite it?", () => {
-      ui.text("Something else has written to it. Your design isn't saved yet.")
-      hints("o overwrite|Esc or any other key leaves it")
-    })
-  } else if app.asked_exit is some(exit) {
-    ui.dialog("unsaved", "Save your changes before leaving?", () => {
-      unsaved = if exit is :print { "print without saving" } else { "discard them" }
-      hints("s save|d {unsaved}|Esc stay")
-    })
-  }
+  if app.dialog is some(open) { dialog(open) }
 
   ui.intercept_keys(event => {
     :key(key, mods) = event else return false
     if mods is not :plain {
-      // This is "any other key" too. It's passed on, so that Ctrl-C still leaves.
-      if app.asks_to_overwrite { app.stay() }
+      // This is the "any other key" that closes the question on overwriting, though it closes no
+      // other dialog. It's passed on, so that Ctrl-C still leaves.
+      if app.dialog is some(:overwrite(_)) { app.close_dialog() }
       return false
     }
 
@@ -53,6 +43,20 @@ pub fn show(edit app: App, save: fn(Design, Replaces) -> SaveOutcome, look: fn()
     if app.exit is not none { ui.quit() }
     true
   })
+}
+
+fn dialog(open: Dialog) {
+  match open {
+    :help => help()
+    :unsaved(exit) => ui.dialog("unsaved", "Save your changes before leaving?", () => {
+      unsaved = if exit is :print { "print without saving" } else { "discard them" }
+      hints("s save|d {unsaved}|Esc stay")
+    })
+    :overwrite(_) => ui.dialog("changed", "The file has changed. Overwrite it?", () => {
+      ui.text("Something else has written to it. Your design isn't saved yet.")
+      hints("o overwrite|Esc or any other key leaves it")
+    })
+  }
 }
 
 fn help() {
