@@ -1,6 +1,6 @@
 // The state of the interface, and what the designer can do to it. It doesn't know about the screen.
 import ./design { Design, Flaw, Label }
-import ./file { Replaces, SaveOutcome, Seen }
+import ./file { Found, Replaces, SaveOutcome, Seen }
 import ./fit
 import ./gauge
 import ./key_rule { is_answered }
@@ -65,7 +65,7 @@ pub type App {
   claim identical(@measured, Measurements.of(@design))
   claim if @range is some(screen) { identical(screen.members, range.members(@design)) }
 
-pub fn App.new(opened: Design = Design.starter(), seen: Seen = Seen.nothing()) -> App {
+pub fn App.new(opened: Design = Design.starter(), seen: Seen = :missing) -> App {
   proved require opened.flaw() is none
 
   App { design: opened, measured: Measurements.of(opened), saved: opened, seen }
@@ -248,10 +248,10 @@ pub fn App.save(
   }
 }
 
-// `found` is what's in the file now, or none if that can't be read. A new design that has never
-// been saved has nothing there to lose.
-pub fn App.leave(edit self, exit: Exit, found: Seen?) {
-  is_file_lost = @seen != Seen.nothing() and found != @seen
+// `found` is what's in the file now. A new design that has never been saved has nothing there to
+// lose.
+pub fn App.leave(edit self, exit: Exit, found: Found) {
+  is_file_lost = @seen is not :missing and found != :seen(@seen)
   if @has_unsaved_changes() or is_file_lost { @dialog = :unsaved(exit) } else { @exit = exit }
 }
 

@@ -6,10 +6,14 @@ import ./design { Design }
 
 pub data LoadError { message: LogLine }
 
-// What the program read from the file or wrote to it, or none if there was no file.
-pub type Seen { contents: List<u8>? }
+// Only this module makes these, so they're always bytes that were read or written.
+pub type Contents { bytes: List<u8> }
 
-pub fn Seen.nothing() -> Seen { Seen { contents: none } }
+// What the program found in the file or wrote to it.
+pub type Seen = missing | holding(Contents)
+
+// What a look at the file finds.
+pub type Found = seen(Seen) | unreadable
 
 // What a save may take the place of.
 pub type Replaces = only(Seen) | anything
@@ -21,15 +25,13 @@ pub type SaveOutcome = saved(Seen) | changed_elsewhere | failed(Text)
 pub fn load(path: Path) -> (Design?, Seen) {
   claim if succeeds and result.0 is some(opened) { opened.flaw() is none }
   claim if succeeds {
-    last read_if_there(from) returned held and from == path and result.1.contents == held
+    last read_if_there(from) returned held and from == path and result.1 == held
   }
 
-  contents = read_if_there(path) catch e {
-    fail LoadError { message: "can't read the design: {e}" }
-  }
+  seen = read_if_there(path) catch e { fail LoadError { message: "can't read the design: {e}" } }
 
-  bytes = contents else return (none, Seen.nothing())
-  loaded = decode(bytes) catch e {
+  :holding(contents) = seen else return (none, seen)
+  loaded = decode(contents.bytes) catch e {
     // Unlike the error's own text, this names an unknown field.
     reason = system.unquoted_line(e.public_message())
     fail LoadError { message: "that file doesn't hold a design: {reason}" }
@@ -40,30 +42,30 @@ pub fn load(path: Path) -> (Design?, Seen) {
     fail LoadError { message: "that file's bottle is impossible. {reason}" }
   }
 
-  (loaded, Seen { contents })
+  (loaded, seen)
 }
 
-// Returns what's there now, or none if that can't be read.
-pub fn look(path: Path) -> Seen? {
-  claim if result is some(found) {
-    last read_if_there(from) returned held and from == path and found.contents == held
+// Returns what's there now.
+pub fn look(path: Path) -> Found {
+  claim if result is :seen(found) {
+    last read_if_there(from) returned held and from == path and found == held
   }
 
-  Seen { contents: read_again(path) catch _ { return none } }
+  :seen(read_again(path) catch _ { return :unreadable })
 }
 
 // Whether the file would open as this design now, however its bytes are laid out.
 pub fn holds(path: Path, drawn: Design) -> Bool {
   claim if result {
-    last read_if_there(from) returned some(held)
+    last read_if_there(from) returned :holding(held)
       and from == path
       and last decode(bytes) returned found
-      and bytes == held
+      and bytes == held.bytes
       and found == drawn
   }
 
-  bytes = look(path)?.contents else return false
-  found = decode(bytes) catch _ { return false }
+  :seen(:holding(contents)) = look(path) else return false
+  found = decode(contents.bytes) catch _ { return false }
   found == drawn
 }
 
@@ -75,41 +77,39 @@ pub fn save(path: Path, drawn: Design, replaces: Replaces) -> SaveOutcome {
     to == path
       and last read_if_there(from) returned held
       and from == path
-      and (held is none
-        or replaces is :anything
-        or (replaces is :only(seen) and held == seen.contents))
+      and (held is :missing or replaces is :anything or (replaces is :only(seen) and held == seen))
   }
 
   claim if result is :saved(seen) {
-    any io.save(_, written, _) returned _ { seen.contents is some(kept) and kept == written }
+    any io.save(_, written, _) returned _ { seen is :holding(kept) and kept.bytes == written }
   }
 
   held = read_again(path) catch e { return :failed("can't read the file: {e}") }
-  if replaces is :only(seen) and held is not none and held != seen.contents {
-    return :changed_elsewhere
-  }
+  if replaces is :only(seen) and held is not :missing and held != seen { return :changed_elsewhere }
 
-  contents = json.pretty(json.encode(drawn)).into_bytes()
-  io.save(path, contents) catch e { return :failed("{e}") }
-  :saved(Seen { contents })
+  bytes = json.pretty(json.encode(drawn)).into_bytes()
+  io.save(path, bytes) catch e { return :failed("{e}") }
+  :saved(:holding(Contents { bytes }))
 }
 
 // This refuses a field that it doesn't know, since a save would erase it.
 fn decode(bytes: [u8]) -> Design { json.decode_saved<Design>(bytes) }
 
 // This is for once the screen is open, when reading a named pipe would wait forever.
-fn read_again(path: Path) -> List<u8>? {
+fn read_again(path: Path) -> Seen {
   if io.stat(path) is some(found) and found.kind is not :file { fail io.error(path, :not_file) }
   read_if_there(path)
 }
 
-fn read_if_there(path: Path) -> List<u8>? {
+fn read_if_there(path: Path) -> Seen {
   claim if succeeds {
     match result {
-      some(held) => last io.read(from, _) returned contents and from == path and contents == held
-      none => io.read failed io.Error { reason: :missing, .. }
+      :holding(held) =>
+        last io.read(from, _) returned bytes and from == path and bytes == held.bytes
+      :missing => io.read failed io.Error { reason: :missing, .. }
     }
   }
 
-  io.read(path) catch io.Error { reason: :missing, .. } { return none }
+  bytes = io.read(path) catch io.Error { reason: :missing, .. } { return :missing }
+  :holding(Contents { bytes })
 }

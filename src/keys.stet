@@ -2,7 +2,7 @@
 import extra/tui { Key }
 import ./app { App, Dialog }
 import ./design { Design }
-import ./file { Replaces, SaveOutcome, Seen }
+import ./file { Found, Replaces, SaveOutcome }
 import ./key_rule { is_answered }
 import ./section_rule { is_next_section }
 
@@ -25,7 +25,7 @@ pub fn press(
   edit app: App,
   key: Key,
   save: fn(Design, Replaces) -> SaveOutcome,
-  look: fn() -> Seen?,
+  look: fn() -> Found,
 ) {
   // f fits the cavity on every screen, unless it's closing the help or a question.
   claim if key is :char('f') and old app.dialog is none {
@@ -44,9 +44,9 @@ pub fn press(
   claim if old app.exit is none and app.exit is not none {
     (key is :char('d') and old app.dialog is some(:unsaved(_)))
       or (not app.has_unsaved_changes()
-        and (app.seen == Seen.nothing()
+        and (app.seen is :missing
           or App.save called
-          or any App.leave(_, _, found) returned _ { found == app.seen }))
+          or any App.leave(_, _, found) returned _ { found == :seen(app.seen) }))
   }
 
   // A save only replaces what the program has seen, unless o answers the question about that.

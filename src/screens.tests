@@ -3,7 +3,7 @@ import extra/term_ui as ui
 import extra/tui { Frame }
 import ./app { App }
 import ./design { Design }
-import ./file { Replaces, SaveOutcome, Seen }
+import ./file { Found, Replaces, SaveOutcome }
 import ./settings { Setting }
 import ./view
 
@@ -19,9 +19,9 @@ pub const shift_tab = "\x1b[Z"
 // The keys that go from the outer outline and the first setting to this one.
 pub fn choosing(setting: Setting) -> Text { "\t\t{down.repeat(Int(setting))}" }
 
-fn pretend_to_save(_drawn: Design, _replaces: Replaces) -> SaveOutcome { :saved(Seen.nothing()) }
+fn pretend_to_save(_drawn: Design, _replaces: Replaces) -> SaveOutcome { :saved(:missing) }
 
-fn pretend_to_look() -> Seen? { Seen.nothing() }
+fn pretend_to_look() -> Found { :seen(:missing) }
 
 // Presses these keys, and returns what's then on the screen.
 pub fn play(edit app: App, edit session: ui.Session, keys: Str) -> Frame {

@@ -4,7 +4,7 @@ import extra/tui { Run, Style }
 import ./app { App, Dialog, Focus }
 import ./design { Design }
 import ./drawing
-import ./file { Replaces, SaveOutcome, Seen }
+import ./file { Found, Replaces, SaveOutcome }
 import ./keys
 import ./range { Member }
 import ./range_view
@@ -18,7 +18,7 @@ const warning = Style { color: :red, bold: true }
 const success = Style { color: :green }
 
 // This runs again after every key, so the state is only changed inside a handler.
-pub fn show(edit app: App, save: fn(Design, Replaces) -> SaveOutcome, look: fn() -> Seen?) {
+pub fn show(edit app: App, save: fn(Design, Replaces) -> SaveOutcome, look: fn() -> Found) {
   if app.range is some(screen) { range_view.show(screen, app.design.label) } else { workbench(app) }
   status_line(app)
   hints(match app.focus {
