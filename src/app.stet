@@ -6,9 +6,9 @@ import ./gauge
 import ./key_rule { is_answered }
 import ./measure { Measurements }
 import ./min_wall_rule
+import ./notices
 import ./outline { Point }
 import ./range { Member }
-import ./readout
 import ./section_rule { is_next_section }
 import ./settings { Setting }
 import ./shaping { Surface, outline_of }
@@ -139,7 +139,7 @@ pub fn App.adjust(edit self, setting: Setting, steps: Int) {
   adjusted = setting.adjusted(@design, steps, @step) else return @warn(setting.limits)
   if not @adopt(adjusted) { return }
   if setting is :section and settings.passes_over_oval(before, steps) {
-    @notice = Notice { text: readout.passed_over_text(before) }
+    @notice = Notice { text: notices.passed_over_text(before) }
   } else if @design.bottle.outside.outline != before.bottle.outside.outline {
     @notice = Notice { text: "The body was widened where it would be narrower than the neck." }
   }
@@ -160,7 +160,7 @@ pub fn App.fit_cavity(edit self) {
       and gauge.passes(@design.bottle, @design.min_wall) {
     proof min_wall_rule.exact_outlines_leave_no_thin_wall(@design.bottle, @design.min_wall)
     @notice = Notice {
-      text: readout.left_text(@design, fitted.bottle.capacity()),
+      text: notices.left_text(@design, fitted.bottle.capacity()),
       is_warning: had < @design.needed_space(),
     }
 
@@ -170,7 +170,7 @@ pub fn App.fit_cavity(edit self) {
   drawn_base = @design.bottle.base()
   @change_to(fitted)
   @notice = Notice {
-    text: readout.outcome_text(@design, outcome, drawn_base),
+    text: notices.outcome_text(@design, outcome, drawn_base),
     is_warning: outcome is not :fitted,
   }
 }

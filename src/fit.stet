@@ -146,6 +146,11 @@ fn outcome_of(space: Volume, volume: Volume, is_least: Bool) -> Outcome {
   if space > volume and is_least { :oversized(space - volume) } else { :fitted }
 }
 
+// Whether nothing stops a fit from raising the floor until only the bore is left.
+pub fn shrinks_to_bore(constraints: Constraints) -> Bool {
+  not constraints.pump.is_on and not constraints.keeps_base
+}
+
 // Whether the cavity's floor is low enough for the pump, and for some cavity below the body's top.
 pub fn can_keep_base(shape: Bottle, pump: Pump) -> Bool {
   pump.allows_floor(shape.outside, shape.base())

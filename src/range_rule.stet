@@ -7,7 +7,7 @@ import ./geometry { depth_of }
 import ./min_wall_rule { has_no_thin_wall }
 import ./outline { Point }
 import ./range { Member, full_body_scale }
-import ./readout
+import ./size_notes
 import ./units { max_length, shortfall_text }
 
 // A size differs from the design only in its label and its two outlines. It keeps the minimum wall,
@@ -63,7 +63,7 @@ pub proof fn every_size_is_told_truly(drawn: Design, member: Member) {
   require drawn.flaw() is none
   claim if range.members(drawn) returns members
       and any each in members { identical(each, member) }
-      and readout.cautions(member) returns cautions {
+      and size_notes.cautions(member) returns cautions {
     is_cautioned_truly(member.design, cautions, drawn)
   }
 }

@@ -4,7 +4,9 @@ import ./bottle { Outside }
 import ./design { Design }
 import ./outline { Outline }
 import ./range { Member }
-import ./readout { Column }
+import ./range_table { Column }
+import ./readout
+import ./size_notes
 import ./units { label_text, length_text }
 
 pub fn text(drawn: Design, is_saved: Bool = true) -> Text {
@@ -12,7 +14,7 @@ pub fn text(drawn: Design, is_saved: Bool = true) -> Text {
   claim is_saved or result.starts_with("Perfume bottle range\nWARNING: This design isn't saved.\n")
 
   members = range.members(drawn)
-  parts = [heading(drawn), summary(members, readout.columns(drawn))]
+  parts = [heading(drawn), summary(members, range_table.columns(drawn))]
     + members.map(member => details(member, drawn))
   warning = if is_saved { "" } else { "WARNING: This design isn't saved.\n" }
   "Perfume bottle range\n{warning}{parts.join("\n")}"
@@ -52,8 +54,8 @@ fn summary(members: [Member], columns: [Column]) -> Text {
 
 fn details(member: Member, drawn: Design) -> Text {
   size = member.design
-  var lines: List<Text> = ["{label_text(size.label)} ml, {readout.origin(size, drawn)}"]
-  for caution in readout.cautions(member) { lines.push("WARNING: {caution}") }
+  var lines: List<Text> = ["{label_text(size.label)} ml, {size_notes.origin(size, drawn)}"]
+  for caution in size_notes.cautions(member) { lines.push("WARNING: {caution}") }
   lines.push("Neck: {readout.neck_text(size.bottle.outside.neck)}")
   for reading in readout.readings(size, member.measured) {
     lines.push("{reading.title}: {reading.value}")

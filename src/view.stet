@@ -10,6 +10,7 @@ import ./range { Member }
 import ./range_view
 import ./readout
 import ./settings { Setting }
+import ./size_notes
 import ./units { label_text, length_text, shortfall_text, volume_text }
 
 const side_columns = 34
@@ -127,8 +128,8 @@ fn setting_status(app: App) -> Text {
 }
 
 fn size_status(app: App, member: Member) -> Text {
-  origin = readout.origin(member.design, app.design)
-  cautions = readout.cautions(member)
+  origin = size_notes.origin(member.design, app.design)
+  cautions = size_notes.cautions(member)
   rest = if cautions.is_empty() {
     "Step {label_text(app.step.volume)} ml."
   } else {
