@@ -38,9 +38,9 @@ pub fn outcome_text(fitted: Design, outcome: Outcome, drawn_base: Length) -> Tex
     :oversized(spare) => "{shortfall_text(spare)} ml over {needed}. {least_text(fitted, capacity)}"
   }
 
-  // None of those ends as "kept." does.
-  prove told.size >= 2 and told[told.size - 2] != 't'
-  "{told}{base_text(fitted, drawn_base, is_warning: outcome is not :fitted)}"
+  // Where `base_text` adds nothing, the notice mustn't end "The base is kept." by itself.
+  prove not told.ends_with("kept.")
+  "{told}{base_text(fitted, outcome, drawn_base)}"
 }
 
 // Says that this design's cavity wasn't replaced by a fitted one, which would hold only `reached`.
@@ -57,7 +57,7 @@ pub fn left_text(drawn: Design, reached: Volume) -> Text {
   missing = drawn.needed_capacity() - drawn.bottle.capacity()
   left = "The cavity is left as it is. {reach_text(drawn, reached)}"
   if missing <= 0 { return left }
-  "{short_text(drawn, missing)} {left}{base_text(drawn, drawn.bottle.base(), is_warning: true)}"
+  "{short_text(drawn, missing)} {left}{kept_text(drawn)}"
 }
 
 fn short_text(drawn: Design, missing: Volume) -> Text {
@@ -77,10 +77,16 @@ fn least_text(fitted: Design, capacity: Volume) -> Text {
   "The narrowest fit {holds}{advice}"
 }
 
-// What a notice ends with. A base that's as it was drawn is only mentioned in a warning.
-fn base_text(fitted: Design, drawn_base: Length, is_warning: Bool) -> Text {
-  if not fitted.keeps_base { return "" }
+// What a fit's notice ends with. A base that's as it was drawn is only mentioned in a warning.
+fn base_text(fitted: Design, outcome: Outcome, drawn_base: Length) -> Text {
   base = fitted.bottle.base()
-  if base > drawn_base { return " The base is thickened to {length_text(base)} mm." }
-  if is_warning { " The base is kept." } else { "" }
+  if fitted.keeps_base and base > drawn_base {
+    return " The base is thickened to {length_text(base)} mm."
+  }
+
+  if outcome is :fitted { "" } else { kept_text(fitted) }
+}
+
+fn kept_text(drawn: Design) -> Text {
+  if drawn.keeps_base { " The base is kept." } else { "" }
 }
