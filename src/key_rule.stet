@@ -6,7 +6,7 @@ import ./design_rule { constraints_of, space_of, with_headspace }
 import ./fit_rule { has_fitted_walls, is_largest, is_smallest, is_snug }
 import ./min_wall_rule { has_no_thin_wall }
 import ./outline { Outline }
-import ./units { length_text, shortfall_text }
+import ./units { length_text, rounded_up_text }
 import ./wall { Wall }
 import ./wall_steps/exact_outlines { exact_outlines_are_apart }
 
@@ -59,11 +59,11 @@ spec fn is_told_truly(fitted: Design, notice: Notice) -> Bool {
   missing = needed - space_of(shape, fitted)
   if missing > 0 {
     notice.is_warning
-      and notice.text.starts_with("{shortfall_text(missing)} ml short of ")
+      and notice.text.starts_with("{rounded_up_text(missing)} ml short of ")
       and is_largest(shape.outside, shape.cavity.points, constraints_of(fitted))
   } else if notice.is_warning {
     missing < 0
-      and notice.text.starts_with("{shortfall_text(-missing)} ml over ")
+      and notice.text.starts_with("{rounded_up_text(-missing)} ml over ")
       and is_smallest(shape.outside, shape.cavity.points, constraints_of(fitted))
   } else {
     notice.text.starts_with("The cavity is fitted")
@@ -85,7 +85,8 @@ spec fn is_rightly_left(drawn: Design, notice: Notice, thinnest: Wall) -> Bool {
         and space_of(Bottle { outside, cavity: largest }, drawn) < min(space, needed)
     })
     and if space < needed {
-      notice.is_warning and notice.text.starts_with("{shortfall_text(needed - space)} ml short of ")
+      notice.is_warning
+        and notice.text.starts_with("{rounded_up_text(needed - space)} ml short of ")
     } else {
       notice.text.starts_with("The cavity is left")
     }

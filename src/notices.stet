@@ -2,7 +2,7 @@
 import ./design { Design }
 import ./fit { Outcome, shrinks_to_bore }
 import ./readout { needs_text }
-import ./units { Length, Volume, length_text, shortfall_text, volume_text }
+import ./units { Length, Volume, length_text, rounded_up_text, volume_text }
 
 pub fn passed_over_text(drawn: Design) -> Text {
   (neck, pump) =
@@ -18,8 +18,8 @@ pub fn passed_over_text(drawn: Design) -> Text {
 pub fn outcome_text(fitted: Design, outcome: Outcome, drawn_base: Length) -> Text {
   claim match outcome {
     :fitted => result.starts_with("The cavity is fitted")
-    :short(missing) => result.starts_with("{shortfall_text(missing)} ml short of ")
-    :oversized(spare) => result.starts_with("{shortfall_text(spare)} ml over ")
+    :short(missing) => result.starts_with("{rounded_up_text(missing)} ml short of ")
+    :oversized(spare) => result.starts_with("{rounded_up_text(spare)} ml over ")
   }
 
   spec is_thickened = fitted.keeps_base and fitted.bottle.base() > drawn_base
@@ -35,7 +35,7 @@ pub fn outcome_text(fitted: Design, outcome: Outcome, drawn_base: Length) -> Tex
   told: Text = match outcome {
     :fitted => "The cavity is fitted to {needed}."
     :short(missing) => "{short_text(fitted, missing)} {reach_text(fitted, capacity)}"
-    :oversized(spare) => "{shortfall_text(spare)} ml over {needed}. {least_text(fitted, capacity)}"
+    :oversized(spare) => "{rounded_up_text(spare)} ml over {needed}. {least_text(fitted, capacity)}"
   }
 
   // Where `base_text` adds nothing, the notice mustn't end "The base is kept." by itself.
@@ -47,7 +47,7 @@ pub fn outcome_text(fitted: Design, outcome: Outcome, drawn_base: Length) -> Tex
 pub fn left_text(drawn: Design, reached: Volume) -> Text {
   spec lack = drawn.needed_capacity() - drawn.bottle.capacity()
   claim if lack > 0 {
-    result.starts_with("{shortfall_text(lack)} ml short of ")
+    result.starts_with("{rounded_up_text(lack)} ml short of ")
   } else {
     result.starts_with("The cavity is left")
   }
@@ -61,7 +61,7 @@ pub fn left_text(drawn: Design, reached: Volume) -> Text {
 }
 
 fn short_text(drawn: Design, missing: Volume) -> Text {
-  "{shortfall_text(missing)} ml short of {needs_text(drawn)}."
+  "{rounded_up_text(missing)} ml short of {needs_text(drawn)}."
 }
 
 fn reach_text(drawn: Design, reached: Volume) -> Text {

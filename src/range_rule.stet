@@ -8,7 +8,7 @@ import ./min_wall_rule { has_no_thin_wall }
 import ./outline { Point }
 import ./range { Member, full_body_scale }
 import ./size_notes
-import ./units { max_length, shortfall_text }
+import ./units { max_length, rounded_up_text }
 
 // A size differs from the design only in its label and its two outlines. It keeps the minimum wall,
 // and holds its label and headspace around the pump unless it has a fit's largest cavity in a body
@@ -72,12 +72,12 @@ spec fn is_cautioned_truly(size: Design, cautions: [Text], drawn: Design) -> Boo
   needed = with_headspace(size.label, drawn)
   missing = needed - space_of(size.bottle, drawn)
   if missing > 0 {
-    begins_with(cautions, "It's {shortfall_text(missing)} ml short of ")
+    begins_with(cautions, "It's {rounded_up_text(missing)} ml short of ")
   } else {
     missing == 0
       or size.label == drawn.label
       or is_snug(size.bottle, drawn.pump, needed)
-      or begins_with(cautions, "It's {shortfall_text(-missing)} ml over ")
+      or begins_with(cautions, "It's {rounded_up_text(-missing)} ml over ")
   }
 }
 

@@ -2,7 +2,7 @@
 import ./bottle { Neck }
 import ./design { Design }
 import ./measure { Measurements }
-import ./units { label_text, length_text, shortfall_text, volume_text }
+import ./units { label_text, length_text, rounded_up_text, volume_text }
 
 // A warning is a figure that the designer has to do something about.
 pub data Reading { title: Text, value: Text, is_warning: Bool = false }
@@ -39,7 +39,7 @@ fn pump_readings(drawn: Design) -> List<Reading> {
   (pump, shape) = (drawn.pump, drawn.bottle)
   if not pump.is_on { return [] }
   [
-    Reading { title: "Pump takes", value: "{shortfall_text(pump.volume_in(shape))} ml" },
+    Reading { title: "Pump takes", value: "{rounded_up_text(pump.volume_in(shape))} ml" },
     Reading { title: "Dip tube", value: "{length_text(pump.tube_length(shape))} mm" },
   ]
 }
@@ -60,7 +60,7 @@ fn fill_readings(drawn: Design, measured: Measurements) -> List<Reading> {
     :overflows(spilled) => [
       Reading {
         title: "Fill line",
-        value: "{shortfall_text(spilled)} ml spills",
+        value: "{rounded_up_text(spilled)} ml spills",
         is_warning: true,
       },
       Reading { title: "Below the lip", value: "-" },

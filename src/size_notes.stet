@@ -3,7 +3,7 @@ import ./design { Design }
 import ./fit { shrinks_to_bore }
 import ./range { Member }
 import ./readout { needs_text }
-import ./units { length_text, shortfall_text }
+import ./units { length_text, rounded_up_text }
 
 pub fn origin(size: Design, drawn: Design) -> Str {
   if size.label == drawn.label { "as drawn" } else { "scaled and fitted" }
@@ -13,16 +13,16 @@ pub fn origin(size: Design, drawn: Design) -> Str {
 pub fn cautions(member: Member) -> List<Text> {
   spec lack = member.design.needed_capacity() - member.measured.capacity
   claim if lack > 0 {
-    result.size > 0 and result[0].starts_with("It's {shortfall_text(lack)} ml short of ")
+    result.size > 0 and result[0].starts_with("It's {rounded_up_text(lack)} ml short of ")
   } else if member.is_oversized {
-    result.size > 0 and result[0].starts_with("It's {shortfall_text(-lack)} ml over ")
+    result.size > 0 and result[0].starts_with("It's {rounded_up_text(-lack)} ml over ")
   }
 
   (drawn, measured) = (member.design, member.measured)
   var found = List<Text>()
   missing = drawn.needed_capacity() - measured.capacity
   if missing > 0 {
-    found.push("It's {shortfall_text(missing)} ml short of {needs_text(drawn)}.")
+    found.push("It's {rounded_up_text(missing)} ml short of {needs_text(drawn)}.")
   } else if member.is_oversized {
     least = if shrinks_to_bore(drawn.constraints()) {
       "in the bore alone"
@@ -30,7 +30,7 @@ pub fn cautions(member: Member) -> List<Text> {
       "at its narrowest"
     }
 
-    found.push("It's {shortfall_text(-missing)} ml over {needs_text(drawn)}, {least}.")
+    found.push("It's {rounded_up_text(-missing)} ml over {needs_text(drawn)}, {least}.")
   }
 
   if measured.thinnest.is_under(drawn.min_wall) {

@@ -32,8 +32,9 @@ pub fn length_text(length: Int) -> Text { in_mm(length).to_fixed(2) }
 // Rounded down, so that a bottle never seems to hold more than it does.
 pub fn volume_text(volume: Volume) -> Text { (F64(volume / 10) / 100.0).to_fixed(2) }
 
-// Rounded up, so that a shortfall or an excess never reads as 0.00.
-pub fn shortfall_text(volume: Volume) -> Text { volume_text(volume.round_up(10)) }
+// For a volume that counts against the bottle, such as a shortfall, an excess, a spill or what the
+// pump takes. It never seems less than it is, and so never reads as 0.00.
+pub fn rounded_up_text(volume: Volume) -> Text { volume_text(volume.round_up(10)) }
 
 // A volume as a label would give it, with no zeros at the end.
 pub fn label_text(volume: Volume) -> Text { "{F64(volume) / F64(ml)}" }
@@ -41,4 +42,4 @@ pub fn label_text(volume: Volume) -> Text { "{F64(volume) / F64(ml)}" }
 expect label_text(50_000) == "50" and label_text(7500) == "7.5"
 expect length_text(1205) == "12.05"
 expect volume_text(54_016) == "54.01"
-expect shortfall_text(1) == "0.01" and shortfall_text(20) == "0.02"
+expect rounded_up_text(1) == "0.01" and rounded_up_text(20) == "0.02"

@@ -8,9 +8,9 @@ fn hundredths(text: Str) -> Int {
   "{whole}{places}".to_int() else panic("it isn't a number")
 }
 
-test "a volume is shown rounded down, and a shortfall rounded up" (volume: Amount) {
+test "a volume is shown rounded down, or up if it counts against the bottle" (volume: Amount) {
   expect volume - 10 < 10 * hundredths(volume_text(volume)) <= volume
-  expect volume <= 10 * hundredths(shortfall_text(volume)) < volume + 10
+  expect volume <= 10 * hundredths(rounded_up_text(volume)) < volume + 10
 }
 
 test "every length is shown exactly" {

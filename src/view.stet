@@ -11,7 +11,7 @@ import ./range_view
 import ./readout
 import ./settings { Setting }
 import ./size_notes
-import ./units { label_text, length_text, shortfall_text, volume_text }
+import ./units { label_text, length_text, rounded_up_text, volume_text }
 
 const side_columns = 34
 const border_rows = 2
@@ -119,7 +119,7 @@ fn setting_status(app: App) -> Text {
   setting = "{app.setting.title}: {app.setting.value_text(app.design)}"
   needed = app.design.needed_capacity()
   needs = if app.design.pump.is_on {
-    "Label, headspace and pump need {shortfall_text(needed)} ml"
+    "Label, headspace and pump need {rounded_up_text(needed)} ml"
   } else {
     "Label and headspace need {volume_text(needed)} ml"
   }
