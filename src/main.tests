@@ -77,7 +77,8 @@ test "Keep base is saved, and each size is printed with its own base" {
   Stdin.after(1s, "\t\tklqs")
   expect main() == 0
   Env.arguments = ["--print"]
-  expect main() == 0 and Stdout.out.ends_with(sheet.text(samples.kept(samples.thick_square())))
+  printed = sheet.text(samples.kept(samples.thick_square()), is_saved: true)
+  expect main() == 0 and Stdout.out.ends_with(printed)
   expect Stdout.out.lines().filter_map(line => line.strip_prefix("Base: "))
     == ["6.56 mm", "8.10 mm", "9.52 mm", "12.00 mm", "15.11 mm"]
 }
@@ -90,7 +91,7 @@ test "--print prints the named file's design with no terminal" {
 
   rose = Design { ..Design.starter(), headspace: 5 }
   expect file.save("rose.json", rose, :anything) is :saved(_)
-  expect main() == 0 and Stdout.out == sheet.text(rose)
+  expect main() == 0 and Stdout.out == sheet.text(rose, is_saved: true)
 }
 
 test "if the save fails, it says so and doesn't leave" {

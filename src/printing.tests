@@ -37,7 +37,7 @@ test "a sheet's warning goes by what the file holds when it's printed" {
     expect press(program, "p").contains(leaving_question)
     write_file(design_file, contents.text())
     expect_exit(program, "d")
-    saved = sheet.text(Design.starter())
+    saved = sheet.text(Design.starter(), is_saved: true)
     is_saved = contents is :opened | :respaced
     expect sheet_of(program) == if is_saved { saved } else { with_warning(saved) }
   })
@@ -58,7 +58,7 @@ test "p on an untouched new design asks nothing, writes nothing, and says that i
   scenarios.run(main.main, autostart: false, () => {
     program = open_terminal()
     expect_exit(program, "p")
-    expect sheet_of(program) == with_warning(sheet.text(Design.starter()))
+    expect sheet_of(program) == with_warning(sheet.text(Design.starter(), is_saved: true))
     expect read_file(design_file) is none
   })
 }

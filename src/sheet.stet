@@ -9,7 +9,7 @@ import ./readout
 import ./size_notes
 import ./units { label_text, length_text }
 
-pub fn text(drawn: Design, is_saved: Bool = true) -> Text {
+pub fn text(drawn: Design, is_saved: Bool) -> Text {
   proved require drawn.flaw() is none
   claim is_saved or result.starts_with("Perfume bottle range\nWARNING: This design isn't saved.\n")
 

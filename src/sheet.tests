@@ -2,9 +2,11 @@ import ./bottle { Neck }
 import ./samples { bottle_of, design_of, kept, pumped, straight }
 import ./units { ml }
 
+fn saved_text(drawn: Design) -> Text { text(drawn, is_saved: true) }
+
 test "the sheet gives every measurement and every point" {
   drawn = Design { ..design_of(straight(:oval)), label: 20 * ml, sizes: [] }
-  expect text(drawn) == """
+  expect saved_text(drawn) == """
     Perfume bottle range
     Lengths are in mm and volumes in ml. Heights are from the base.
     Cross section: oval, 50% as deep as it's wide
@@ -35,7 +37,7 @@ test "the sheet gives every measurement and every point" {
 
 // The rods take 635 mm³. The tube raises the liquid by 0.09 mm.
 test "with the pump on, it's in the heading, the table and each size's figures" {
-  printed = text(pumped(Design { ..design_of(straight(:oval)), label: 20 * ml, sizes: [] }))
+  printed = saved_text(pumped(Design { ..design_of(straight(:oval)), label: 20 * ml, sizes: [] }))
   expect printed.contains("""
     Headspace: 8% of the label
     Pump: 6.00 wide and 20.00 long, with a tube 1.50 wide
@@ -57,24 +59,25 @@ test "with the pump on, it's in the heading, the table and each size's figures" 
 test "with Keep base on, the sheet gains Base in a size's figures, and nothing else" {
   drawn = Design { ..design_of(straight(:oval)), sizes: [] }
   wall = "Thinnest wall: 2.50 mm\n"
-  expect text(drawn).contains(wall)
-  expect text(kept(drawn)) == text(drawn).replace(wall, "{wall}Base: 10.00 mm\n")
+  expect saved_text(drawn).contains(wall)
+  expect saved_text(kept(drawn)) == saved_text(drawn).replace(wall, "{wall}Base: 10.00 mm\n")
 }
 
 test "the heading gives the cap when it has weight" {
   var drawn = Design { ..Design.starter(), sizes: [] }
   drawn.cap.height = 3000
-  expect not text(drawn).contains("Cap:")
+  expect not saved_text(drawn).contains("Cap:")
   drawn.cap.weight = 40_500
-  expect text(drawn).contains("of the label\nCap: 40.5 g and 30.00 tall\n\nLabel")
+  expect saved_text(drawn).contains("of the label\nCap: 40.5 g and 30.00 tall\n\nLabel")
 }
 
 test "each size is printed with the same neck" {
-  expect text(Design.starter()).count("Neck: 15.00 across, 8.00 in the bore and 12.00 tall\n") == 5
+  expect saved_text(Design.starter()).count("Neck: 15.00 across, 8.00 in the bore and 12.00 tall\n")
+    == 5
 }
 
 test "a shortfall and a thin wall are printed as warnings" {
-  printed = text(Design { ..design_of(straight(:oval)), min_wall: 300 })
+  printed = saved_text(Design { ..design_of(straight(:oval)), min_wall: 300 })
   expect printed.contains("WARNING: It's 24.98 ml short of 50 ml and 8% of headspace.")
   expect printed.contains("WARNING: Its wall is under the minimum of 3.00 mm.")
   expect printed.count("WARNING") == 2
@@ -84,7 +87,7 @@ test "a shortfall and a thin wall are printed as warnings" {
 // 12 mm of bore, holds 133,929 mm³.
 test "a derived size that can't be made large enough is printed with its shortfall" {
   slim = design_of(bottle_of(:round, [(9, 0), (9, 400)], [(6, 5), (6, 395)]))
-  printed = text(Design { ..slim, label: 40 * ml, sizes: [200 * ml] })
+  printed = saved_text(Design { ..slim, label: 40 * ml, sizes: [200 * ml] })
   expect printed.contains(
     "200 ml, scaled and fitted\nWARNING: It's 82.08 ml short of 200 ml and 8%"
   )
@@ -95,21 +98,21 @@ test "a derived size that can't be made large enough is printed with its shortfa
 test "a derived size whose bore alone holds too much is printed with its excess" {
   var drawn = Design { ..design_of(straight(:round)), sizes: [1 * ml, 2 * ml] }
   drawn.bottle.outside.neck = Neck { radius: 1000, bore_radius: 650, height: 1200 }
-  printed = text(drawn)
+  printed = saved_text(drawn)
   expect printed.contains("1 ml, scaled and fitted\nWARNING: It's 0.78 ml over 1 ml and 8%")
   expect printed.count("WARNING") == 1
 }
 
 // The lip is 58 mm up, and 56 mm of bore holds 2,814 mm³. The pump takes 1,556.
 test "a size whose floor is as high as the pump allows is printed with its excess" {
-  printed = text(pumped(Design { ..Design.starter(), headspace: 0, sizes: [1 * ml] }, 5500))
+  printed = saved_text(pumped(Design { ..Design.starter(), headspace: 0, sizes: [1 * ml] }, 5500))
   expect printed.contains("WARNING: It's 0.26 ml over 1 ml and 0% of headspace with the pump in,")
 }
 
 // The floor is 1.85 mm up when scaled, so it's at the minimum wall. 47.14 mm of bore holds 2,369
 // mm³.
 test "a size that holds too much over its kept base is printed with its excess" {
-  printed = text(kept(Design { ..samples.vial(), sizes: [1 * ml] }))
+  printed = saved_text(kept(Design { ..samples.vial(), sizes: [1 * ml] }))
   expect printed.contains("WARNING: It's 1.29 ml over 1 ml and 8% of headspace, at its narrowest.")
 }
 
@@ -118,6 +121,6 @@ test "an oval that holds too much is at its narrowest, which may not be its smal
   drawn.bottle.outside.outline = samples.exactly([(1600, 0), (1600, 12_000)])
   drawn.bottle.outside.neck.bore_radius = 500
   drawn.bottle.cavity = samples.exactly([(1300, 1200), (1300, 11_600)])
-  expect text(drawn)
+  expect saved_text(drawn)
     .contains("\nWARNING: It's 2.01 ml over 5 ml and 8% of headspace, at its narrowest.\n")
 }
