@@ -58,6 +58,27 @@ test "a design that's saved on leaving is there the next time" {
   expect not Stdout.out.contains("WARNING")
 }
 
+test "a new design that's fitted and saved prints the range that README.md shows" {
+  run_as_written()
+  Stdin.after(1s, "fsq")
+  expect main() == 0
+  Env.arguments = ["--print"]
+  expect main() == 0 and Stdout.out.contains("""
+    Perfume bottle range
+    Lengths are in mm and volumes in ml. Heights are from the base.
+    Cross section: round
+    Minimum wall: 2.00
+    Headspace: 8% of the label
+
+    Label  Width  Depth  Height   Holds  Fill  Wall  Glass g  Tips at
+       15  34.80  34.80   52.16   16.21  35.2  2.81     42.9    32.2°
+       30  43.84  43.84   62.60   32.40  43.0  3.35     80.5    33.5°
+       50  52.00  52.00   72.00   54.00  50.5  3.50    130.9    34.0°
+      100  65.50  65.50   87.59  108.03  63.1  3.50    256.1    34.4°
+      200  82.54  82.54  107.24  216.00  79.3  3.50    507.5    34.7°
+    """)
+}
+
 test "a pump that's switched on and fitted is saved, and prints the same figures" {
   run_as_written()
   Stdin.after(1s, "\t\tjjjjjjjjlfqs")
