@@ -75,8 +75,8 @@ a bottle "holds" is the volume that the program works out, less the pump's if th
   headspace unless its body has reached the limit of 500 mm. A size that's short has a warning that says by
   how much (src/range.stet, src/range_rule.stet).
 - **You never get an impossible bottle, or a pump that's on and doesn't go in.** That's proved outright for
-  a fit and a derived size. An edit or a file is checked each time, and it's proved that the check is right
-  and is never skipped (src/bottle_rule.stet, src/pump_rule.stet).
+  a fit and a derived size. An edit or a file is checked each time, and it's proved that the check is never
+  skipped and lets no such bottle through (src/bottle_rule.stet, src/pump_rule.stet).
 - **The figures and the range that the screen is given are never those of an earlier design** (src/app.stet).
 - **A save reads the file first, and only replaces contents that it was told to expect,** unless it's told
   to overwrite. No key but o asks for that (src/file.stet, src/keys.stet).
@@ -90,15 +90,15 @@ The search for a cavity is proved to finish without crashing. The other proofs a
 The tests use worked examples, and generated designs from a hand's size out to every limit in NOTES.md.
 Those have up to ten points on an outline, and one script prints the largest bottle with a thousand.
 
-- **The measurements are only tested:** the capacity, what the pump takes, the fill line, the weight, the
-  tipping angles and the thinnest wall that's shown. They're compared with separate arithmetic in
-  src/model.tests, to 0.001 mm for the fill line, 0.001 g for the weight and 0.1° for the angles.
-- So is the look of a result: that a fitted cavity follows the drawn one, and that a derived body is in
-  proportion and no larger than it has to be.
-- So is the rest of saving: that the program notices changes to the design and to the file, remembers what
-  it read or wrote, asks its questions, and opens a saved design unchanged. Two programs are run on one
-  file while it's rewritten and deleted.
-- So are the screen, the printed sheet, the rounding of each figure, the other keys and messages, which
-  files are refused, and that measuring, checking walls, scaling and drawing don't crash.
+- **The measurements** are compared with separate arithmetic in src/model.tests. They're the capacity, what
+  the pump takes, the fill line, the weight, the tipping angles and the thinnest wall that's shown. The fill
+  line has to agree to 0.001 mm, the weight to 0.001 g and the angles to 0.1°.
+- **The look of a result** is only tested: that a fitted cavity follows the drawn one, and that a derived
+  body is in proportion and no larger than it has to be.
+- **The rest of saving** is tested with two programs on one file, while it's rewritten and deleted. That
+  covers noticing changes to the design and to the file, remembering what was read or written, and asking
+  the questions. Other tests check that a saved design opens unchanged, and which files are refused.
+- **Everything that you see** is only tested: the screen, the printed sheet, the rounding of each figure,
+  and the other keys and messages. So is that measuring, checking walls, scaling and drawing don't crash.
 
 To check it all, run `stet prove --thorough` and then `stet test --thorough --scripts`.

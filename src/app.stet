@@ -27,8 +27,7 @@ pub type Dialog =
   | help
   // Asks whether to save before leaving this way.
   | unsaved(Exit)
-  // A save has found the file changed. It holds the way of leaving that waits for that save, if
-  // any.
+  // A save has found the file changed. It holds any way of leaving that waits for that save.
   | overwrite(Exit?)
 
 // What the last key did, or why it did nothing.

@@ -1,6 +1,7 @@
-// A fit's second step toward min_wall_rule.stet. It asks how near any empty place inside is to any
-// place outside, and so takes it for granted neither that the narrow side is the nearest nor that
-// only the body needs looking at, as rounded_outlines.stet does. Only claims use this.
+// A fit's second step toward min_wall_rule.stet. Only claims use this.
+//
+// rounded_outlines.stet argues that only the narrow side and the body need looking at. This takes
+// none of that for granted. It asks how near any empty place inside is to any place outside.
 //
 // It asks for more than the promise does. Each surface is rounded toward the other, and the whole
 // cavity stays away from the lip. A fit has that much to spare, but a drawn cavity needn't.
